@@ -1,0 +1,128 @@
+// Splits pasted text into words, and compares them without regard to how they were typed.
+
+import unicode
+
+// What separates a word from the one before it. A later case is a stronger break.
+pub type Gap = space | comma | line
+
+// `text` is the word as it was typed, and `key` is the form that's compared.
+pub data Word { text: Text, key: Text, gap: Gap }
+
+// Returns the gap that a character makes, or none if it's part of a word.
+fn gap_made_by(c: Char) -> Gap? {
+  match c {
+    '\n' | '\r' | '\u{b}' | '\u{c}' | '\u{85}' | '\u{2028}' | '\u{2029}' => :line
+    // A tab separates the cells of a row that was copied from a spreadsheet.
+    ',' | ';' | '\t' | '，' | '、' | '،' => :comma
+    '\u{200b}' | '\u{feff}' => :space
+    else => if c.is_space() or c.is_unsafe_to_print() { :space } else { none }
+  }
+}
+
+pub fn split(text: Str) -> List<Word> {
+  var words = List<Word>(), gap = Gap.line, word = ""
+  for c in (text + "\n").chars {
+    if gap_made_by(c) is some(made) {
+      if not word.is_empty() {
+        words.push(Word { key: key_of(word), text: replace(edit word, ""), gap })
+        gap = :space
+      }
+
+      if Int(made) > Int(gap) { gap = made }
+    } else {
+      word.push_char(c)
+    }
+  }
+
+  words
+}
+
+// Writes words on one line, with a comma for any break between them.
+pub fn join(words: [Word]) -> Text {
+  var text = ""
+  for at, word in words {
+    if at > 0 {
+      text.add(if word.gap == :space { " " } else { ", " })
+    }
+
+    text.add(word.text)
+  }
+
+  text
+}
+
+// Leaves out case, accents, periods and parentheses, and writes every kind of dash as a hyphen.
+pub fn key_of(word: Str) -> Text {
+  var key = ""
+  for c in unicode.fold_full(unicode.nfkd(word)).chars {
+    match c {
+      '.' | '(' | ')' | '\u{300}'..='\u{36f}' => {}
+      '\u{2010}'..='\u{2015}' | '\u{2212}' => key.push('-')
+      else => key.push_char(c)
+    }
+  }
+
+  key
+}
+
+// Digits of any script count, and so do characters such as ½.
+pub fn has_digit(text: Str) -> Bool {
+  for c in text.chars {
+    if unicode.category(c) is :decimal_number | :letter_number | :other_number { return true }
+  }
+
+  false
+}
+
+// A lone letter counts, since it does a number's job in "Flat B" or "Block C".
+pub fn Word.is_number(self) -> Bool { has_digit(@text) or @is_lone_letter() }
+
+pub fn Word.is_lone_letter(self) -> Bool { @key.size == 1 and @key[0].is_letter() }
+
+// Words to look for, such as "PO Box". One that's written with a hyphen first, as in "-straße",
+// matches the end of a word.
+pub type Phrase { keys: List<Text>, pub readonly is_ending: Bool } where keys.size > 0
+
+// Returns none if the text has nothing to look for, or is an ending of several words.
+pub fn Phrase.parse(text: Str) -> Phrase? {
+  keys = split(text.trim_prefix("-")).map(word => word.key)
+  is_ending = text.starts_with("-")
+  if keys.is_empty() or keys.any(key => key.is_empty()) { return none }
+  if is_ending and keys.size > 1 { return none }
+  Phrase { keys, is_ending }
+}
+
+pub fn Phrase.word_count(self) -> Size { @keys.size }
+
+// Returns true if `words` begin with the phrase. A phrase doesn't continue past a break.
+pub fn Phrase.begins(self, words: [Word]) -> Bool {
+  if words.size < @keys.size { return false }
+  if @is_ending { return words[0].key.ends_with(@keys[0]) }
+  for at, key in @keys {
+    if words[at].key != key or (at > 0 and words[at].gap != :space) { return false }
+  }
+
+  true
+}
+
+// Returns the number of words in the longest phrase that `words` begin with, or 0.
+pub fn match_at_start(phrases: [Phrase], words: [Word]) -> Size {
+  var longest: Size = 0
+  for phrase in phrases {
+    if phrase.begins(words) { longest = max(longest, phrase.word_count()) }
+  }
+
+  longest
+}
+
+// Returns the number of words in the longest phrase that `words` end with, or 0.
+pub fn match_at_end(phrases: [Phrase], words: [Word]) -> Size {
+  var longest: Size = 0
+  for phrase in phrases {
+    if phrase.begins(words.last_items(phrase.word_count())) {
+      longest = max(longest, phrase.word_count())
+    }
+  }
+
+  longest
+}

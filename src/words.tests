@@ -1,0 +1,49 @@
+fn phrases(texts: [Str]) -> List<Phrase> { texts.filter_map(text => Phrase.parse(text)) }
+
+test "a word has the strongest break that comes before it" {
+  words = split(" Ann\u{a0}Lee,\r\n\n12 Elm St ,Ely\tUK")
+  expect words.map(word => word.text) == ["Ann", "Lee", "12", "Elm", "St", "Ely", "UK"]
+  expect words.map(word => word.gap) == [:line, :space, :line, :space, :space, :comma, :comma]
+  expect join(words) == "Ann Lee, 12 Elm St, Ely, UK"
+}
+
+test "invisible and unsafe characters only separate words" {
+  expect join(split("\u{feff}10115\u{200b}Berlin\u{202e}\u{1b}")) == "10115 Berlin"
+}
+
+test "joining words and splitting them again changes none" (text: Text) {
+  words = split(text)
+  expect split(join(words)).map(word => word.text) == words.map(word => word.text)
+}
+
+test key_of {
+  "Straße"          => "strasse"
+  "P.O."            => "po"
+  "(Québec)"        => "quebec"
+  "１００−０００１" => "100-0001"
+}
+
+test has_digit {
+  "Elm" => false
+  "4B"  => true
+  "½"   => true
+  "٣"   => true
+}
+
+test "the longest phrase wins" {
+  states = phrases(["Virginia", "West Virginia", "West"])
+  expect match_at_end(states, split("Elkins west VIRGINIA")) == 2
+  expect match_at_end(states, split("Key West, Virginia")) == 1
+  expect match_at_start(states, split("West Virginia 26241")) == 2
+  expect match_at_start(states, split("Ohio")) == 0
+  expect match_at_end(states, []) == 0
+}
+
+test "an ending matches the end of a word" {
+  expect match_at_start(phrases(["-straße"]), split("HAUPTSTRASSE 5")) == 1
+  expect match_at_start(phrases(["-straße"]), split("Straßenbahn")) == 0
+}
+
+test "a phrase needs something to look for" {
+  expect Phrase.parse(each("", " ", ".", "-", "-two words")) is none
+}
