@@ -1,1 +1,19 @@
 // Reads pasted postal addresses, and lays them out within a label's limits.
+
+import ./src/template { Country, Template, TemplateError }
+
+// Writes labels for the countries that it has templates for.
+pub type LabelWriter { countries: List<Country>, home: Text }
+
+// Checks the templates. `home` is the code of the country that the mail is sent from.
+export fn LabelWriter.new(templates: [Template], home: Str) -> LabelWriter fails TemplateError {
+  var countries = List<Country>(), codes = Set<Text>()
+  for each in templates {
+    if not codes.add(each.code) { fail TemplateError { code: each.code, flaw: :repeated_code } }
+    country = Country.new(each) catch flaw { fail TemplateError { code: each.code, flaw } }
+    countries.push(country)
+  }
+
+  if not codes.has(home) { fail TemplateError { code: home, flaw: :missing } }
+  LabelWriter { countries, home }
+}

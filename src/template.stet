@@ -1,0 +1,168 @@
+// Checks a caller's template, and turns it into the form that reading and layout use.
+
+import ./address { Field }
+import ./postal_shape { Shape }
+import ./words { Phrase }
+
+// How one country writes its addresses.
+pub data Template {
+  // What the caller calls the country, such as "DE". It's never looked for in a paste.
+  code: Text,
+  // The last line of mail from abroad, such as "GERMANY".
+  name: Text,
+  // The label's lines from the top, such as "{postal_code} {city}", without the country's name.
+  lines: List<Text>,
+  // Other names that a paste may use, such as "Deutschland".
+  aliases: List<Text> = [],
+  // The shapes of its postal codes, where # is a digit and @ is a letter, such as "@# #@@".
+  postal_codes: List<Text> = [],
+  // The words by which parts are recognized.
+  keywords: List<Keywords> = [],
+}
+
+// Words that mark a field, such as "Apt" or "PO Box". For a region or a city, they're whole names.
+// One that begins with a hyphen, such as "-straße", matches the end of a word.
+pub data Keywords { field: Field, phrases: List<Text> }
+
+// What's wrong with a template.
+pub type Flaw =
+  | bad_name(Text)
+  | bad_line(Text)
+  | repeated_field(Field)
+  | bad_postal_shape(Text)
+  | postal_code_mismatch
+  | bad_phrase(Text)
+  | takes_no_keywords(Field)
+  | no_regions
+  | repeated_code
+  | missing
+
+// A flaw, and the code of the template that has it.
+pub data TemplateError { code: Text, flaw: Flaw }
+
+TemplateError is Shown {
+  fn text(self) -> Text {
+    why = match @flaw {
+      :bad_name(name) => "can't use \"{name}\" as a name"
+      :bad_line(line) => "has a line that isn't fields with separators between them: {line}"
+      :repeated_field(field) => "has {field.name} twice"
+      :bad_postal_shape(shape) => "has a postal code shape with no # or @: {shape}"
+      :postal_code_mismatch => "needs both a postal_code field and its shapes, or neither"
+      :bad_phrase(phrase) => "can't look for \"{phrase}\""
+      :takes_no_keywords(field) => "has keywords for {field.name}, which takes none"
+      :no_regions => "has a region field, but no keywords that name its regions"
+      :repeated_code => "is given twice"
+      :missing => "is missing"
+    }
+
+    "the template for {@code} {why}"
+  }
+}
+
+// A field's place on a label. `separator` goes before it, unless it's first on its line.
+pub data Slot { field: Field, line: Size, separator: Text }
+
+// A template that has been checked.
+pub type Country {
+  pub readonly code: Text,
+  pub readonly name: Text,
+  pub readonly names: List<Phrase>,
+  pub readonly slots: List<Slot>,
+  pub readonly shapes: List<Shape>,
+  // There's a list for each field, in the order of `Field.all`.
+  keywords_by_field: List<List<Phrase>>,
+}
+
+pub fn Country.new(template: Template) -> Country fails Flaw {
+  if not is_printable(template.name) { fail Flaw.bad_name(template.name) }
+  names = ([template.name] + template.aliases).map(name => parse_name(name))
+  slots = parse_lines(template.lines)
+  shapes =
+    template.postal_codes.map(text => Shape.parse(text) else fail Flaw.bad_postal_shape(text))
+  keywords_by_field = parse_keywords(template.keywords)
+
+  country = Country {
+    code: template.code,
+    name: template.name,
+    names,
+    slots,
+    shapes,
+    keywords_by_field,
+  }
+
+  if country.has(:postal_code) == country.shapes.is_empty() { fail Flaw.postal_code_mismatch }
+
+  // Without their names, a region would be read as the city.
+  if country.has(:region) and country.keywords(:region).is_empty() { fail Flaw.no_regions }
+  country
+}
+
+pub fn Country.keywords(self, field: Field) -> [Phrase] { @keywords_by_field[Int(field)] }
+
+pub fn Country.position(self, field: Field) -> Size? {
+  @slots.find_where(slot => slot.field == field)
+}
+
+pub fn Country.has(self, field: Field) -> Bool { @position(field) is not none }
+
+// Returns true if the country has both fields, and writes `first` before `second`.
+pub fn Country.puts_before(self, first: Field, second: Field) -> Bool {
+  @position(first) is some(a) and @position(second) is some(b) and a < b
+}
+
+// A line break or a control character would make a label's size differ from what was measured.
+pub fn is_printable(text: Str) -> Bool {
+  for c in text.chars {
+    if c.is_unsafe_to_print() { return false }
+  }
+
+  true
+}
+
+fn parse_name(name: Str) -> Phrase fails Flaw {
+  if Phrase.parse(name) is some(phrase) and not phrase.is_ending { return phrase }
+  fail Flaw.bad_name(name)
+}
+
+fn parse_lines(lines: [Text]) -> List<Slot> fails Flaw {
+  var slots = List<Slot>()
+  for index, line in lines {
+    for slot in parse_line(line, index) else fail Flaw.bad_line(line) {
+      if slots.any(other => other.field == slot.field) { fail Flaw.repeated_field(slot.field) }
+      slots.push(slot)
+    }
+  }
+
+  slots
+}
+
+fn parse_line(text: Str, line: Size) -> List<Slot>? {
+  if not is_printable(text) { return none }
+  var slots = List<Slot>(), separator: Str = " "
+  for piece in (try text.strip_prefix("\{")).split('{') {
+    (name, after) = piece.cut('}')
+    field = try Field.from_name(name)
+
+    // With no separator, a house number could run into an apartment's.
+    if field == :unclassified or separator.is_empty() or separator.has('}') { return none }
+    slots.push(Slot { field, line, separator })
+    separator = try after
+  }
+
+  if separator.is_empty() { slots } else { none }
+}
+
+fn parse_keywords(all: [Keywords]) -> List<List<Phrase>> fails Flaw {
+  var by_field = List.filled(Field.all.size, List<Phrase>())
+  for keywords in all {
+    if keywords.field is :recipient | :postal_code | :unclassified {
+      fail Flaw.takes_no_keywords(keywords.field)
+    }
+
+    for text in keywords.phrases {
+      by_field[Int(keywords.field)].push(Phrase.parse(text) else fail Flaw.bad_phrase(text))
+    }
+  }
+
+  by_field
+}
