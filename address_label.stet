@@ -1,6 +1,10 @@
 // Reads pasted postal addresses, and lays them out within a label's limits.
 
+import ./src/address { Address }
+import ./src/reader
+import ./src/refusal { Refusal }
 import ./src/template { Country, Template, TemplateError }
+import ./src/words
 
 // Writes labels for the countries that it has templates for.
 pub type LabelWriter { countries: List<Country>, home: Text }
@@ -16,4 +20,13 @@ export fn LabelWriter.new(templates: [Template], home: Str) -> LabelWriter fails
 
   if not codes.has(home) { fail TemplateError { code: home, flaw: :missing } }
   LabelWriter { countries, home }
+}
+
+// Reads a pasted address whose country is already known.
+export fn LabelWriter.read_as(self, pasted: Str, code: Str) -> Address fails Refusal {
+  reader.read_words(words.split(pasted), @country(code)).to_address()
+}
+
+fn LabelWriter.country(self, code: Str) -> read Country fails Refusal {
+  @countries.first_where(country => country.code == code) else fail Refusal.no_template(code)
 }

@@ -15,3 +15,23 @@ pub type Field =
   | region
   | postal_code
   | unclassified
+
+// A part of an address, spelled as it was pasted.
+pub data Part { field: Field, text: Text }
+
+// Something in an address that a person should look at.
+pub type Flag =
+  // This text was kept, but isn't known to be any part of an address.
+  | unclassified(Text)
+  // The country's addresses usually have this part, and it wasn't found.
+  | missing(Field)
+  // The paste could be read in another way, which would change this part.
+  | guessed(Field)
+
+// `country` is a template's code, and the parts are in the order in which they were pasted.
+pub data Address { country: Text, parts: List<Part>, flags: List<Flag> = [] }
+
+// Returns the text of the first part of that field.
+export fn Address.text_of(self, field: Field) -> Text? {
+  @parts.first_where(part => part.field == field)?.text
+}

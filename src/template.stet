@@ -110,6 +110,13 @@ pub fn Country.puts_before(self, first: Field, second: Field) -> Bool {
   @position(first) is some(a) and @position(second) is some(b) and a < b
 }
 
+// Returns true if addresses go from the city down to the street, as they do in China.
+pub fn Country.is_largest_first(self) -> Bool { @puts_before(:city, :street) }
+
+pub fn Country.shares_line(self, first: Field, second: Field) -> Bool {
+  @position(first) is some(a) and @position(second) is some(b) and @slots[a].line == @slots[b].line
+}
+
 // A line break or a control character would make a label's size differ from what was measured.
 pub fn is_printable(text: Str) -> Bool {
   for c in text.chars {

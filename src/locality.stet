@@ -1,0 +1,69 @@
+// Finds the region and the city, which are next to the postal code.
+
+import ./reading { Reading, Span }
+import ./words
+
+pub fn find_region(edit reading: Reading) {
+  if not reading.country.has(:region) { return }
+  if region_span(reading) is some(span) { reading.assign(span, :region) }
+}
+
+// A region is known by its name, which comes at the end of a run, as in "Springfield IL", or at the
+// start where addresses are written largest first.
+fn region_span(reading: Reading) -> Span? {
+  country = reading.country
+  names = country.keywords(:region)
+  side = reading.side_of(:region)
+  runs = reading.runs_on(side)
+  nearest = try runs.first()
+
+  var name = if country.is_largest_first() {
+    nearest.first(words.match_at_start(names, reading.words_in(nearest)))
+  } else {
+    nearest.last(words.match_at_end(names, reading.words_in(nearest)))
+  }
+
+  // In "00184 Roma, RM" the city comes between, and may have a region's name itself.
+  is_city_between = reading.anchor.size() > 0
+    and country.puts_before(:postal_code, :city) == (side == :after)
+    and country.puts_before(:city, :region) == (side == :after)
+  if is_city_between and (name.size() == 0 or name == nearest) {
+    name = try runs.get(1)
+    if words.match_at_start(names, reading.words_in(name)) != name.size() { return none }
+  }
+
+  if name.size() > 0 { name } else { none }
+}
+
+pub fn find_city(edit reading: Reading) {
+  if not reading.country.has(:city) { return }
+  side = reading.side_of(:city)
+  usual = reading.runs_on(side).first()
+  if usual is some(run) and side == :after and reading.touches_anchor(run) {
+    // Here a number is the city's own, as in "75008 Paris Cedex 08".
+    reading.assign(run, :city)
+    return
+  }
+
+  // People also write "Berlin 10115". That beats a run on the usual side that's set further off
+  // than the template would have it.
+  var choices = [usual].filter_map(run => run)
+  if reading.runs_on(side.opposite()).first() is some(run) and reading.touches_anchor(run) {
+    is_usual_far = reading.country.shares_line(:city, :postal_code)
+      and not reading.has(:region)
+      and not choices.any(other => reading.touches_anchor(other))
+    choices.insert(if is_usual_far { 0 } else { choices.size }, run)
+  }
+
+  if choices.first_where(run => could_be_city(reading, run)) is some(run) {
+    reading.assign(run, :city)
+  }
+}
+
+// A run with a number is likelier to be the street, unless it names a known city, as "Dublin 2"
+// does.
+fn could_be_city(reading: Reading, run: Span) -> Bool {
+  pasted = reading.words_in(run)
+  words.match_at_start(reading.country.keywords(:city), pasted) > 0
+    or not pasted.any(word => words.has_digit(word.text))
+}

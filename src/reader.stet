@@ -1,0 +1,70 @@
+// Reads a paste as an address of a given country, by anchoring on its postal code.
+//
+// A house number or a phone number may have a postal code's shape too. So the paste is read once
+// for each candidate, and the reading that's most like the country's addresses wins.
+
+import ./address { Field }
+import ./locality
+import ./reading { Reading, Span }
+import ./template { Country }
+import ./words { Word }
+
+// Trying every candidate would take quadratic time on a paste that's full of numbers.
+const max_candidates = 8
+
+pub fn read_words(pasted: [Word], country: read Country) -> Reading {
+  var best = read_around(pasted, country, none), best_score = likeness(best)
+  for candidate in postal_code_candidates(pasted, country) {
+    var next = read_around(pasted, country, candidate)
+    score = likeness(next)
+    if score < best_score { continue }
+    if score == best_score and best.has(:postal_code) { next.flag_guess(:postal_code) }
+    best = next
+    best_score = score
+  }
+
+  best
+}
+
+// Returns the spans with a postal code's shape that are nearest to the city's end of the paste,
+// with the nearest one last.
+fn postal_code_candidates(pasted: [Word], country: Country) -> List<Span> {
+  var spans = List<Span>()
+  for from in 0..pasted.size {
+    sizes = country.shapes.filter_map(shape => shape.match_at_start(pasted[from..]))
+    if sizes.max() is some(size) { spans.push(Span { from, to: from + size }) }
+  }
+
+  if country.is_largest_first() { spans.reverse() }
+  spans.last_items(max_candidates)
+}
+
+// Each rule takes words that the ones before it left, so the surest rules come first.
+fn read_around(pasted: [Word], country: read Country, postal_code: Span?) -> Reading {
+  var found = Reading.new(pasted, country, postal_code)
+  locality.find_region(edit found)
+  locality.find_city(edit found)
+  found
+}
+
+// What finding each field counts for. Other fields are left out, so that a template isn't favored
+// just because it has more places to put text.
+const evidence: List<(Field, Int)> = [(:postal_code, 4), (:city, 2), (:region, 1)]
+const out_of_order_penalty = 2
+
+// Scores how much a reading looks like an address of its country.
+pub fn likeness(found: Reading) -> Int {
+  var score = 0, places = List<(Size, Field)>()
+  for (field, weight) in evidence {
+    at = found.find(field) else continue
+    score += weight
+    places.push((at, field))
+  }
+
+  places.sort_by(place => place.0)
+  for at in 1..places.size {
+    if found.country.puts_before(places[at].1, places[at - 1].1) { score -= out_of_order_penalty }
+  }
+
+  score
+}

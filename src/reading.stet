@@ -1,0 +1,139 @@
+// Records which field each pasted word belongs to. The words can't be changed or removed here, so a
+// rule that misreads an address can't lose any of it.
+
+import ./address { Address, Field, Flag, Part }
+import ./refusal { Refusal }
+import ./template { Country }
+import ./words { Word }
+
+// The words from `from` up to, but not including, `to`.
+pub data Span { from: Size, to: Size }
+
+pub fn Span.size(self) -> Size { @to - @from }
+
+pub fn Span.first(self, count: Size) -> Span { Span { from: @from, to: @from + count } }
+
+pub fn Span.last(self, count: Size) -> Span { Span { from: @to - count, to: @to } }
+
+pub type Side = before | after
+
+pub fn Side.opposite(self) -> Side {
+  if self == :before { :after } else { :before }
+}
+
+type Mark { field: Field = :unclassified, begins_part: Bool = false }
+
+// One way to read a paste as an address of one country.
+pub type Reading {
+  pub readonly words: [Word],
+  pub readonly country: read Country,
+  // Where the postal code is. Without one, it's an empty span at the city's end of the paste.
+  pub readonly anchor: Span,
+  marks: List<Mark>,
+  guesses: List<Field> = [],
+}
+
+pub fn Reading.new(pasted: [Word], country: read Country, postal_code: Span?) -> Reading {
+  edge = if country.is_largest_first() { 0 } else { pasted.size }
+  var reading = Reading {
+    words: pasted,
+    country,
+    anchor: postal_code else Span { from: edge, to: edge },
+    marks: List.filled(pasted.size, Mark {}),
+  }
+
+  reading.assign(reading.anchor, :postal_code)
+  reading
+}
+
+// Makes the span a part.
+pub fn Reading.assign(edit self, span: Span, field: Field) {
+  for at in span.from..span.to { @marks[at] = Mark { field, begins_part: at == span.from } }
+}
+
+pub fn Reading.flag_guess(edit self, field: Field) { @guesses.push_unique(field) }
+
+pub fn Reading.words_in(self, span: Span) -> [Word] { @words[span.from..span.to] }
+
+// Returns the first word of the field's first part.
+pub fn Reading.find(self, field: Field) -> Size? { @marks.find_where(mark => mark.field == field) }
+
+pub fn Reading.has(self, field: Field) -> Bool { @find(field) is not none }
+
+// Returns the runs, in order. A run is a stretch of unassigned words with no comma or line break.
+pub fn Reading.runs(self) -> List<Span> {
+  var runs = List<Span>()
+  for at, mark in @marks {
+    if mark.field != :unclassified { continue }
+    if edit runs.last() is some(run) and run.to == at and @words[at].gap == :space {
+      run.to = at + 1
+    } else {
+      runs.push(Span { from: at, to: at + 1 })
+    }
+  }
+
+  runs
+}
+
+// Returns the runs on one side of the anchor, nearest first.
+pub fn Reading.runs_on(self, side: Side) -> List<Span> {
+  match side {
+    :before => @runs().filter(run => run.to <= @anchor.from).reversed()
+    :after => @runs().filter(run => run.from >= @anchor.to)
+  }
+}
+
+// Returns the side of the anchor where the country writes a field.
+pub fn Reading.side_of(self, field: Field) -> Side {
+  is_after = if @anchor.size() == 0 {
+    @country.is_largest_first()
+  } else {
+    @country.puts_before(:postal_code, field)
+  }
+
+  if is_after { :after } else { :before }
+}
+
+// Returns true if only a space is between the span and the postal code.
+pub fn Reading.touches_anchor(self, span: Span) -> Bool {
+  if @anchor.size() == 0 { return false }
+  (span.to == @anchor.from and @words[span.to].gap == :space)
+    or (span.from == @anchor.to and @words[span.from].gap == :space)
+}
+
+// Each line of words that no rule assigned becomes an unclassified part.
+pub fn Reading.parts(self) -> List<Part> {
+  var parts = List<Part>(), from = 0
+  for to in 1..=@marks.size {
+    field = @marks[from].field
+    if @marks.get(to) is some(next) and next.field == field and not next.begins_part {
+      if field != :unclassified or @words[to].gap != :line { continue }
+    }
+
+    parts.push(Part { field, text: words.join(@words[from..to]) })
+    from = to
+  }
+
+  parts
+}
+
+pub fn Reading.to_address(self) -> Address fails Refusal {
+  parts = @parts()
+  if parts.is_empty() { fail Refusal.empty }
+
+  var flags = List<Flag>()
+  for part in parts {
+    if part.field == :unclassified { flags.push(:unclassified(part.text)) }
+  }
+
+  for slot in @country.slots {
+    if @is_expected(slot.field) and not @has(slot.field) { flags.push(:missing(slot.field)) }
+  }
+
+  for field in @guesses { flags.push(:guessed(field)) }
+
+  Address { country: @country.code, parts, flags }
+}
+
+// Returns true if mail is unlikely to arrive without the field.
+fn Reading.is_expected(self, field: Field) -> Bool { field is :city | :region | :postal_code }
