@@ -36,7 +36,7 @@ fn region_span(reading: Reading) -> Span? {
 }
 
 pub fn find_city(edit reading: Reading) {
-  if not reading.country.has(:city) { return }
+  if reading.has(:city) or not reading.country.has(:city) { return }
   side = reading.side_of(:city)
   usual = reading.runs_on(side).first()
   if usual is some(run) and side == :after and reading.touches_anchor(run) {
@@ -55,9 +55,8 @@ pub fn find_city(edit reading: Reading) {
     choices.insert(if is_usual_far { 0 } else { choices.size }, run)
   }
 
-  if choices.first_where(run => could_be_city(reading, run)) is some(run) {
-    reading.assign(run, :city)
-  }
+  city = choices.first_where(run => reading.reaches_anchor(run) and could_be_city(reading, run))
+  if city is some(run) { reading.assign(run, :city) }
 }
 
 // A run with a number is likelier to be the street, unless it names a known city, as "Dublin 2"

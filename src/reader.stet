@@ -6,6 +6,7 @@
 import ./address { Field }
 import ./locality
 import ./reading { Reading, Span }
+import ./street
 import ./template { Country }
 import ./words { Word }
 
@@ -44,22 +45,34 @@ fn read_around(pasted: [Word], country: read Country, postal_code: Span?) -> Rea
   var found = Reading.new(pasted, country, postal_code)
   locality.find_region(edit found)
   locality.find_city(edit found)
+  street.find_numbered(edit found)
+  locality.find_city(edit found)  // It may have been in the street's run.
+  street.find_unnumbered(edit found)
   found
 }
 
 // What finding each field counts for. Other fields are left out, so that a template isn't favored
 // just because it has more places to put text.
-const evidence: List<(Field, Int)> = [(:postal_code, 4), (:city, 2), (:region, 1)]
-const out_of_order_penalty = 2
+const evidence: List<(Field, Int)> = [
+  (:postal_code, 4),
+  (:city, 3),
+  (:region, 1),
+  (:street, 1),
+  (:house_number, 1),
+]
+
+const out_of_order_penalty = 3
 
 // Scores how much a reading looks like an address of its country.
 pub fn likeness(found: Reading) -> Int {
   var score = 0, places = List<(Size, Field)>()
   for (field, weight) in evidence {
-    at = found.find(field) else continue
+    span = found.span_of(field) else continue
     score += weight
-    places.push((at, field))
+    places.push((span.from, field))
   }
+
+  if found.span_of(:street) is some(span) and found.has_keyword(span, :street) { score += 1 }
 
   places.sort_by(place => place.0)
   for at in 1..places.size {

@@ -48,3 +48,39 @@ test "a postal code is only missing where the country has them" {
 }
 
 test "a paste with no words is refused" { expect read_as("DE", each("", " ,\n")) fails :empty }
+
+fn street_and_number(code: Str, pasted: Str) -> Text {
+  found = read_as(code, pasted)
+  "{found.text_of(:street) else "?"}|{found.text_of(:house_number) else "?"}"
+}
+
+test street_and_number {
+  "US", "350 5th Avenue, New York, NY 10118"                   => "5th Avenue|350"
+  "US", "12345 Broadway, Springfield, IL 62704"                => "Broadway|12345"
+  "US", "12345 Elm St, Springfield, IL"                        => "Elm St|12345"
+  "US", "12345 Broadway, Springfield"                          => "Broadway|12345"
+  "US", "12 1/2 N Elm St, Springfield, IL 62704"               => "N Elm St|12 1/2"
+  "US", "Ann Lee, County Road 12 N, Ava, MO 65608"             => "County Road 12 N|?"
+  "GB", "Studio 54 Ltd, 12 - 14 Strand, London WC2N 5HY"       => "Strand|12 - 14"
+  "GB", "221B Baker Street, 2 doors down, London NW1 6XE"      => "Baker Street|221B"
+  "FR", "12 bis, rue du 8 Mai, 75001 Paris"                    => "rue du 8 Mai|12 bis"
+  "FR", "12bis rue de Rivoli 75001 Paris"                      => "rue de Rivoli|12bis"
+  "DE", "Straße des 17. Juni 135, 10623 Berlin"                => "Straße des 17. Juni|135"
+  "DE", "Am Markt 5 a 10115 Berlin"                            => "Am Markt|5 a"
+  "BR", "Rua 25 de Março, 100 - Sé, São Paulo - SP, 01021-000" => "Rua 25 de Março|100"
+  "IT", "Via Roma 5, 2 B, 00184 Roma"                          => "Via Roma|5"
+  "CN", "518000\n广东省 深圳市\n深南路 12号"                   => "深南路|12号"
+  "HK", "12 Nathan Road, Kowloon"                              => "Nathan Road|12"
+}
+
+test "with no commas, the city is guessed to begin after the street's keyword" {
+  found = read_as("US", "12 St Marks Ave St Louis MO 63101")
+  expect samples.outline(found)
+    == "house_number=12|street=St Marks Ave|city=St Louis|region=MO|postal_code=63101"
+  expect found.flags.has(:guessed(:city))
+}
+
+test "neither the street nor what's above it stands in for a missing city" {
+  found = read_as("GB", "Ann Lee\n10 Downing Street\nSW1A 2AA")
+  expect found.text_of(:street) == "Downing Street" and found.flags.has(:missing(:city))
+}

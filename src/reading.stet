@@ -55,10 +55,14 @@ pub fn Reading.flag_guess(edit self, field: Field) { @guesses.push_unique(field)
 
 pub fn Reading.words_in(self, span: Span) -> [Word] { @words[span.from..span.to] }
 
-// Returns the first word of the field's first part.
-pub fn Reading.find(self, field: Field) -> Size? { @marks.find_where(mark => mark.field == field) }
+// Returns the first stretch of words that belong to the field.
+pub fn Reading.span_of(self, field: Field) -> Span? {
+  from = try @marks.find_where(mark => mark.field == field)
+  size = @marks[from..].find_where(mark => mark.field != field) else (@marks.size - from)
+  Span { from, to: from + size }
+}
 
-pub fn Reading.has(self, field: Field) -> Bool { @find(field) is not none }
+pub fn Reading.has(self, field: Field) -> Bool { @marks.any(mark => mark.field == field) }
 
 // Returns the runs, in order. A run is a stretch of unassigned words with no comma or line break.
 pub fn Reading.runs(self) -> List<Span> {
@@ -101,6 +105,26 @@ pub fn Reading.touches_anchor(self, span: Span) -> Bool {
     or (span.from == @anchor.to and @words[span.from].gap == :space)
 }
 
+// Returns true if nothing but the region is between the span and the anchor.
+pub fn Reading.reaches_anchor(self, span: Span) -> Bool {
+  between = if span.to <= @anchor.from {
+    @marks[span.to..@anchor.from]
+  } else {
+    @marks[@anchor.to..span.from]
+  }
+
+  between.all(mark => mark.field == :region)
+}
+
+// Returns true if one of the country's keywords for the field is anywhere in the span.
+pub fn Reading.has_keyword(self, span: Span, field: Field) -> Bool {
+  for from in span.from..span.to {
+    if words.match_at_start(@country.keywords(field), @words[from..span.to]) > 0 { return true }
+  }
+
+  false
+}
+
 // Each line of words that no rule assigned becomes an unclassified part.
 pub fn Reading.parts(self) -> List<Part> {
   var parts = List<Part>(), from = 0
@@ -136,4 +160,11 @@ pub fn Reading.to_address(self) -> Address fails Refusal {
 }
 
 // Returns true if mail is unlikely to arrive without the field.
-fn Reading.is_expected(self, field: Field) -> Bool { field is :city | :region | :postal_code }
+fn Reading.is_expected(self, field: Field) -> Bool {
+  match field {
+    :city | :region | :postal_code => true
+    :street => not @has(:po_box)
+    :house_number => @has(:street) and not @has(:building)
+    else => false
+  }
+}

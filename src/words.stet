@@ -13,7 +13,7 @@ fn gap_made_by(c: Char) -> Gap? {
   match c {
     '\n' | '\r' | '\u{b}' | '\u{c}' | '\u{85}' | '\u{2028}' | '\u{2029}' => :line
     // A tab separates the cells of a row that was copied from a spreadsheet.
-    ',' | ';' | '\t' | '，' | '、' | '،' => :comma
+    ',' | ';' | '\t' | '|' | '•' | '，' | '、' | '،' => :comma
     '\u{200b}' | '\u{feff}' => :space
     else => if c.is_space() or c.is_unsafe_to_print() { :space } else { none }
   }
@@ -34,7 +34,34 @@ pub fn split(text: Str) -> List<Word> {
     }
   }
 
-  words
+  without_separating_dashes(words)
+}
+
+// A dash between spaces does a comma's job in "Rua Augusta, 100 - Centro", but not in "12 - 14".
+fn without_separating_dashes(words: [Word]) -> List<Word> {
+  var kept = List<Word>(), is_after_dash = false
+  for at, word in words {
+    if word.key == "-"
+        and word.gap == :space
+        and words.get(at + 1) is some(next)
+        and next.gap == :space
+        and next.key != "-"
+        and not is_one_number(words[at - 1], next) {
+      is_after_dash = true
+      continue
+    }
+
+    kept.push(if is_after_dash { Word { ..word, gap: :comma } } else { word })
+    is_after_dash = false
+  }
+
+  kept
+}
+
+fn is_one_number(first: Word, second: Word) -> Bool {
+  first.is_number()
+    and second.is_number()
+    and (second.is_lone_letter() or (first.key.size - second.key.size).abs() <= 1)
 }
 
 // Writes words on one line, with a comma for any break between them.

@@ -47,3 +47,8 @@ test "an ending matches the end of a word" {
 test "a phrase needs something to look for" {
   expect Phrase.parse(each("", " ", ".", "-", "-two words")) is none
 }
+
+test "a dash between spaces separates parts, unless it's inside a number" {
+  expect join(split("Via Roma 1 - 00184 Roma – RM")) == "Via Roma 1, 00184 Roma, RM"
+  expect join(split("12 - 14 Elm St | 100 - B")) == "12 - 14 Elm St, 100 - B"
+}
