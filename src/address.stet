@@ -16,6 +16,9 @@ pub type Field =
   | postal_code
   | unclassified
 
+// These are the only fields that a template may call optional.
+pub fn Field.is_detail(self) -> Bool { self is :organization | :building | :district | :region }
+
 // A part of an address, spelled as it was pasted.
 pub data Part { field: Field, text: Text }
 

@@ -62,7 +62,6 @@ pub fn find_city(edit reading: Reading) {
 // A run with a number is likelier to be the street, unless it names a known city, as "Dublin 2"
 // does.
 fn could_be_city(reading: Reading, run: Span) -> Bool {
-  pasted = reading.words_in(run)
-  words.match_at_start(reading.country.keywords(:city), pasted) > 0
-    or not pasted.any(word => words.has_digit(word.text))
+  not reading.has_digit(run)
+    or words.match_at_start(reading.country.keywords(:city), reading.words_in(run)) > 0
 }

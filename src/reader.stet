@@ -5,9 +5,11 @@
 
 import ./address { Field }
 import ./locality
+import ./marked
 import ./reading { Reading, Span }
 import ./street
 import ./template { Country }
+import ./unmarked
 import ./words { Word }
 
 // Trying every candidate would take quadratic time on a paste that's full of numbers.
@@ -33,21 +35,37 @@ fn postal_code_candidates(pasted: [Word], country: Country) -> List<Span> {
   var spans = List<Span>()
   for from in 0..pasted.size {
     sizes = country.shapes.filter_map(shape => shape.match_at_start(pasted[from..]))
-    if sizes.max() is some(size) { spans.push(Span { from, to: from + size }) }
+    size = sizes.max() else continue
+    if pasted[from].gap == :space and calls_for_number(country, pasted[..from]) { continue }
+    spans.push(Span { from, to: from + size })
   }
 
   if country.is_largest_first() { spans.reverse() }
   spans.last_items(max_candidates)
 }
 
+// The number after "PO Box" or "Unit" isn't a postal code, but "FL" is a state as well as a floor.
+fn calls_for_number(country: Country, before: [Word]) -> Bool {
+  [Field.po_box, :apartment].any(field => words.match_at_end(country.keywords(field), before) > 0)
+    and words.match_at_end(country.keywords(:region), before) == 0
+}
+
 // Each rule takes words that the ones before it left, so the surest rules come first.
 fn read_around(pasted: [Word], country: read Country, postal_code: Span?) -> Reading {
   var found = Reading.new(pasted, country, postal_code)
   locality.find_region(edit found)
+  marked.find_led_by_keyword(edit found, :care_of)
+  marked.find_numbered(edit found)
   locality.find_city(edit found)
   street.find_numbered(edit found)
   locality.find_city(edit found)  // It may have been in the street's run.
+  marked.find_organizations(edit found)
+  unmarked.find_recipient(edit found)
   street.find_unnumbered(edit found)
+  marked.find_with_keyword(edit found, :apartment)
+  marked.find_with_keyword(edit found, :building)
+  marked.find_led_by_keyword(edit found, :district)
+  unmarked.find_district(edit found)
   found
 }
 
@@ -59,6 +77,7 @@ const evidence: List<(Field, Int)> = [
   (:region, 1),
   (:street, 1),
   (:house_number, 1),
+  (:po_box, 3),
 ]
 
 const out_of_order_penalty = 3

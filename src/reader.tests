@@ -84,3 +84,53 @@ test "neither the street nor what's above it stands in for a missing city" {
   found = read_as("GB", "Ann Lee\n10 Downing Street\nSW1A 2AA")
   expect found.text_of(:street) == "Downing Street" and found.flags.has(:missing(:city))
 }
+
+fn apartment(code: Str, pasted: Str) -> Text? { read_as(code, pasted).text_of(:apartment) }
+
+test apartment {
+  "US", "12 Elm St Apt. 4B, Ava, MO 65608"             => "Apt. 4B"
+  "US", "12 Elm St Apt # 4 B, Ava, MO 65608"           => "Apt # 4 B"
+  "US", "12 Elm St #4 Ava MO 65608"                    => "#4"
+  "US", "12 Elm St 3rd Floor, Ava, MO 65608"           => "3rd Floor"
+  "US", "12 W 3rd Unit 4, Ava, MO 65608"               => "Unit 4"
+  "US", "12 Elm St, Unit 12345, Ava 65608"             => "Unit 12345"
+  "US", "12 Elm St, Fl 2, Miami FL 33101"              => "Fl 2"
+  "GB", "Flat B 12 High Street, Ely CB7 4DL"           => "Flat B"
+  "GB", "Al, Garden Flat, 12 High Street, Ely CB7 4DL" => "Garden Flat"
+  "GB", "12 Flat Rock Road, Ely CB7 4DL"               => none
+  "DE", "Hauptstr. 5, 3. OG, 10115 Berlin"             => "3. OG"
+}
+
+test "a box's number is neither a house number nor a postal code" {
+  expect parts("DE", "Acme GmbH, Postfach 10 20 30 10115 Berlin")
+    == "organization=Acme GmbH|po_box=Postfach 10 20 30|postal_code=10115|city=Berlin"
+  expect parts("US", "Al, P.O. Box 12345, Ava, MO")
+    == "recipient=Al|po_box=P.O. Box 12345|city=Ava|region=MO"
+}
+
+test "a whole address is read, with nothing to flag" {
+  found = read_as("US", "Lois Lane\nc/o Jo Kent\nAcme, Inc.\nSears Tower\n12 Elm St\nAva, MO 65608")
+  expect samples.outline(found)
+    == "recipient=Lois Lane|care_of=c/o Jo Kent|organization=Acme, Inc.|building=Sears Tower|"
+      + "house_number=12|street=Elm St|city=Ava|region=MO|postal_code=65608"
+  expect found.flags.is_empty()
+}
+
+test "the recipient may follow an organization, or come last" {
+  expect read_as("DE", "Acme GmbH\nAnna Roth\nAm Markt 5\n10115 Berlin").text_of(:recipient)
+    == "Anna Roth"
+  expect read_as("CN", "518000\n广东省 深圳市\n深南路 12号\n王伟").text_of(:recipient) == "王伟"
+  expect read_as("GB", "Acme Ltd\nAcme House\n1 Strand\nEly\nCB7 4DL").text_of(:recipient) is none
+}
+
+test "a district is a guess, unless a keyword marks it" {
+  guessed = read_as("GB", "Al\n12 High Street\nHeadington\nOxford\nOX3 9AA")
+  expect guessed.text_of(:district) == "Headington" and guessed.flags == [:guessed(:district)]
+  certain = read_as("DE", "Al\nOT Buch\nAm Markt 5\n10115 Berlin")
+  expect certain.text_of(:district) == "OT Buch" and certain.flags.is_empty()
+}
+
+test "text that fits nowhere is kept and flagged" {
+  found = read_as("GB", "Al\n12 High Street\nring twice\nHeadington\nOxford\nOX3 9AA")
+  expect found.flags == [:unclassified("ring twice"), :unclassified("Headington")]
+}

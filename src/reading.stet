@@ -108,12 +108,20 @@ pub fn Reading.touches_anchor(self, span: Span) -> Bool {
 // Returns true if nothing but the region is between the span and the anchor.
 pub fn Reading.reaches_anchor(self, span: Span) -> Bool {
   between = if span.to <= @anchor.from {
-    @marks[span.to..@anchor.from]
+    Span { from: span.to, to: @anchor.from }
   } else {
-    @marks[@anchor.to..span.from]
+    Span { from: @anchor.to, to: span.from }
   }
 
-  between.all(mark => mark.field == :region)
+  @is_all(between, :region)
+}
+
+pub fn Reading.is_all(self, span: Span, field: Field) -> Bool {
+  @marks[span.from..span.to].all(mark => mark.field == field)
+}
+
+pub fn Reading.has_digit(self, span: Span) -> Bool {
+  @words_in(span).any(word => words.has_digit(word.text))
 }
 
 // Returns true if one of the country's keywords for the field is anywhere in the span.
@@ -162,7 +170,9 @@ pub fn Reading.to_address(self) -> Address fails Refusal {
 // Returns true if mail is unlikely to arrive without the field.
 fn Reading.is_expected(self, field: Field) -> Bool {
   match field {
-    :city | :region | :postal_code => true
+    :city | :postal_code => true
+    :region => not @country.optional.has(:region)
+    :recipient => not @has(:organization)
     :street => not @has(:po_box)
     :house_number => @has(:street) and not @has(:building)
     else => false

@@ -89,6 +89,7 @@ pub fn united_states() -> Template {
       keywords(:building, "Building|Tower"),
       keywords(:region, "IL|Illinois|NY|New York|FL|MO|New Mexico|Georgia"),
     ],
+    optional: [:building, :organization],
   }
 }
 
@@ -115,6 +116,7 @@ pub fn britain() -> Template {
       keywords(:building, "House|Court|Cottage|Block"),
       keywords(:region, "Surrey|Kent"),
     ],
+    optional: [:region, :district, :building, :organization],
   }
 }
 

@@ -18,6 +18,9 @@ pub data Template {
   postal_codes: List<Text> = [],
   // The words by which parts are recognized.
   keywords: List<Keywords> = [],
+  // Which of organization, building, district and region the mail can do without, in the order in
+  // which to give them up.
+  optional: List<Field> = [],
 }
 
 // Words that mark a field, such as "Apt" or "PO Box". For a region or a city, they're whole names.
@@ -34,6 +37,7 @@ pub type Flaw =
   | bad_phrase(Text)
   | takes_no_keywords(Field)
   | no_regions
+  | never_optional(Field)
   | repeated_code
   | missing
 
@@ -51,6 +55,7 @@ TemplateError is Shown {
       :bad_phrase(phrase) => "can't look for \"{phrase}\""
       :takes_no_keywords(field) => "has keywords for {field.name}, which takes none"
       :no_regions => "has a region field, but no keywords that name its regions"
+      :never_optional(field) => "calls {field.name} optional, which it never is"
       :repeated_code => "is given twice"
       :missing => "is missing"
     }
@@ -69,6 +74,7 @@ pub type Country {
   pub readonly names: List<Phrase>,
   pub readonly slots: List<Slot>,
   pub readonly shapes: List<Shape>,
+  pub readonly optional: List<Field>,
   // There's a list for each field, in the order of `Field.all`.
   keywords_by_field: List<List<Phrase>>,
 }
@@ -80,6 +86,10 @@ pub fn Country.new(template: Template) -> Country fails Flaw {
   shapes =
     template.postal_codes.map(text => Shape.parse(text) else fail Flaw.bad_postal_shape(text))
   keywords_by_field = parse_keywords(template.keywords)
+  for at, field in template.optional {
+    if not field.is_detail() { fail Flaw.never_optional(field) }
+    if template.optional[..at].has(field) { fail Flaw.repeated_field(field) }
+  }
 
   country = Country {
     code: template.code,
@@ -87,6 +97,7 @@ pub fn Country.new(template: Template) -> Country fails Flaw {
     names,
     slots,
     shapes,
+    optional: template.optional,
     keywords_by_field,
   }
 

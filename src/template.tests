@@ -53,3 +53,9 @@ test "keywords that could never match are refused" {
   expect Country.new(Template { ..plain(), keywords: [blank] }) fails :bad_phrase(_)
   expect Country.new(Template { ..plain(), keywords: [title] }) fails :takes_no_keywords(:recipient)
 }
+
+test "only details can be optional" {
+  field = each(Field.house_number, :apartment, :postal_code, :po_box, :recipient, :unclassified)
+  expect Country.new(Template { ..plain(), optional: [field] }) fails :never_optional(_)
+  expect Country.new(Template { ..plain(), optional: [:region, :region] }) fails :repeated_field(_)
+}

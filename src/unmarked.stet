@@ -1,0 +1,46 @@
+// Finds the parts that are known only by where they are.
+
+import ./address { Field }
+import ./reading { Reading, Span }
+
+// The recipient is at the far end of the paste from the city, with at most an organization beyond.
+pub fn find_recipient(edit reading: Reading) {
+  if not reading.country.has(:recipient) { return }
+  runs = reading.runs()
+  is_last = reading.country.puts_before(:city, :recipient)
+  run = (if is_last { runs.last() } else { runs.first() }) else return
+  beyond = if is_last {
+    Span { from: run.to, to: reading.words.size }
+  } else {
+    Span { from: 0, to: run.from }
+  }
+
+  if not reading.is_all(beyond, :organization) or reading.has_digit(run) { return }
+
+  // "Lois Lane" is a name on the first line, but under "Acme Ltd" it's likelier to be a place.
+  is_place = reading.has_keyword(run, :street) or reading.has_keyword(run, :building)
+  if beyond.size() > 0 and is_place { return }
+  reading.assign(run, :recipient)
+}
+
+// A run is taken for the district if it's all that lies between the street and the city, and the
+// country puts a district there. A note for the carrier would look the same, so that's flagged.
+pub fn find_district(edit reading: Reading) {
+  if reading.has(:district) { return }
+  (first, second) = if reading.country.is_largest_first() {
+    (Field.city, Field.street)
+  } else {
+    (Field.street, Field.city)
+  }
+
+  if not reading.country.puts_before(first, :district) { return }
+  if not reading.country.puts_before(:district, second) { return }
+
+  before = reading.span_of(first) else return
+  after = reading.span_of(second) else return
+  [run] =
+    reading.runs().filter(each => before.to <= each.from and each.to <= after.from) else return
+  if reading.has_digit(run) or reading.has_keyword(run, :street) { return }
+  reading.assign(run, :district)
+  reading.flag_guess(:district)
+}
