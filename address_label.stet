@@ -1,6 +1,7 @@
 // Reads pasted postal addresses, and lays them out within a label's limits.
 
 import ./src/address { Address }
+import ./src/identify
 import ./src/reader
 import ./src/refusal { Refusal }
 import ./src/template { Country, Template, TemplateError }
@@ -22,9 +23,17 @@ export fn LabelWriter.new(templates: [Template], home: Str) -> LabelWriter fails
   LabelWriter { countries, home }
 }
 
-// Reads a pasted address whose country is already known.
+// Identifies a pasted address's country, and reads it into parts.
+export fn LabelWriter.read(self, pasted: Str) -> Address fails Refusal {
+  identify.read_any(words.split(pasted), @countries, @home)
+}
+
+// Reads a pasted address whose country is already known, such as one that `read` couldn't place.
 export fn LabelWriter.read_as(self, pasted: Str, code: Str) -> Address fails Refusal {
-  reader.read_words(words.split(pasted), @country(code)).to_address()
+  country = @country(code)
+  pasted_words = words.split(pasted)
+  identify.read_named(pasted_words, [country])
+    else reader.read_words(pasted_words, country).to_address()
 }
 
 fn LabelWriter.country(self, code: Str) -> read Country fails Refusal {

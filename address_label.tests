@@ -1,3 +1,7 @@
+import ./src/samples
+
+fn writer_in(home: Str) -> LabelWriter { LabelWriter.new(samples.all(), home) }
+
 test "a writer needs one sound template for each code, and one for home" {
   hong_kong = Template { code: "HK", name: "HONG KONG", lines: [`{recipient}`] }
   expect LabelWriter.new([hong_kong], "HK") succeeds
@@ -11,4 +15,13 @@ test "a writer needs one sound template for each code, and one for home" {
     code: "HK",
     flaw: :bad_name(_),
   }
+}
+
+test "the caller can settle which country a paste is for" {
+  writer = writer_in("GB")
+  pasted = "Al\nAm Markt 5\n10115 Berlin\nring twice"
+  expect writer.read(pasted) fails :unknown_country("ring twice")
+  expect writer.read_as(pasted, "DE").flags == [:unclassified("ring twice")]
+  expect writer.read_as(pasted + "\nGermany", "DE") == writer.read_as(pasted, "DE")
+  expect writer.read_as(pasted, "XX") fails :no_template("XX")
 }

@@ -30,6 +30,8 @@ pub type Flag =
   | missing(Field)
   // The paste could be read in another way, which would change this part.
   | guessed(Field)
+  // The paste names no country, or what was taken for its name could be part of the address.
+  | guessed_country
 
 // `country` is a template's code, and the parts are in the order in which they were pasted.
 pub data Address { country: Text, parts: List<Part>, flags: List<Flag> = [] }

@@ -31,7 +31,7 @@ pub fn read_words(pasted: [Word], country: read Country) -> Reading {
 
 // Returns the spans with a postal code's shape that are nearest to the city's end of the paste,
 // with the nearest one last.
-fn postal_code_candidates(pasted: [Word], country: Country) -> List<Span> {
+pub fn postal_code_candidates(pasted: [Word], country: Country) -> List<Span> {
   var spans = List<Span>()
   for from in 0..pasted.size {
     sizes = country.shapes.filter_map(shape => shape.match_at_start(pasted[from..]))

@@ -4,12 +4,21 @@ pub type Refusal =
   | empty
   // No template has this code.
   | no_template(Text)
+  // The paste has neither a known country's name nor a postal code and a city.
+  | no_country
+  // The paste names no known country, and this text could be the name of another.
+  | unknown_country(Text)
+  // The paste names no country, and fits the ones with these codes equally well.
+  | ambiguous_country(List<Text>)
 
 Refusal is Shown {
   fn text(self) -> Text {
     match self {
       :empty => "there's no address"
       :no_template(code) => "there's no template for {code}"
+      :no_country => "can't tell which country the address is in"
+      :unknown_country(name) => "\"{name}\" may be a country that has no template"
+      :ambiguous_country(codes) => "the address could be in any of {codes.join(", ")}"
     }
   }
 }

@@ -1,0 +1,74 @@
+import ./samples
+import ./template { Template }
+
+fn read_among(templates: [Template], home: Str, pasted: Str) -> Address {
+  read_any(words.split(pasted), templates.map(each => Country.new(each)), home)
+}
+
+fn mexico() -> Template {
+  Template { ..samples.germany(), code: "MX", name: "MEXICO", aliases: [] }
+}
+
+fn georgia() -> Template {
+  Template { ..samples.germany(), code: "GE", name: "GEORGIA", aliases: [], postal_codes: ["####"] }
+}
+
+// Returns the country's code, with a question mark if it's flagged as a guess.
+fn country_of(home: Str, pasted: Str) -> Text {
+  found = read_among(samples.all() + [mexico(), georgia()], home, pasted)
+  found.country + if found.flags.has(:guessed_country) { "?" } else { "" }
+}
+
+test country_of {
+  "US", "Am Markt 5, 10115 Berlin, deutschland"             => "DE"
+  "US", "Am Markt 5, Berlin, Germany"                       => "DE"
+  "US", "Am Markt 5\n10115 Berlin\nGermany\nTel. 030 123"   => "DE"
+  "US", "Am Markt 5 10115 Berlin Germany"                   => "DE?"
+  "DE", "1 Elm St, Ava, MO 65608 U.S.A."                    => "US"
+  "DE", "1 Elm St, Ava, MO 65608, United States of America" => "US"
+  "DE", "1 Mall, Belfast BT1 1AA, Northern Ireland"         => "GB"
+  "DE", "中国\n518000\n广东省 深圳市\n王伟"                 => "CN"
+  "DE", "1 Nathan Road, Kowloon, Hong Kong"                 => "HK"
+  "DE", "1 Elm St, Ava, MO 65608"                           => "US?"
+  "DE", "1 Strand, London WC2N 5HY"                         => "GB?"
+  "DE", "12 rue de Rivoli, 75001 Paris"                     => "FR?"
+  "DE", "Via Roma 5, 00184 Roma"                            => "IT?"
+  "DE", "Am Markt 5, 10115 Berlin"                          => "DE?"
+  "HK", "1 Nathan Road, Kowloon"                            => "HK?"
+}
+
+test "a person or a place with a country's name isn't that country" {
+  expect country_of("DE", "Georgia\n1 Elm St\nAva, MO 65608") == "US?"
+  expect country_of("DE", "Al, 1 Elm St, Mexico, MO 65265") == "US?"
+  expect country_of("DE", "Al, 1 Elm St, Santa Fe, New Mexico 87501") == "US?"
+  expect country_of("DE", "Al, 12345 Elm St, Santa Fe, New Mexico") fails :unknown_country(
+    "Santa Fe"
+  )
+  expect country_of("DE", "Al, 1 Elm St, Atlanta, Georgia") fails :no_country
+  expect country_of("DE", "Al, Rustaveli 1, 0108 Tbilisi, Georgia") == "GE?"
+  expect country_of(
+    "DE",
+    "Hauptstr. 5\n10115 Berlin\njust back from France",
+  ) fails :unknown_country(_)
+}
+
+test "the country's name isn't left among the parts" {
+  found = read_among(samples.all(), "US", "10115 Berlin Germany\nTel. 030")
+  expect samples.outline(found) == "postal_code=10115|city=Berlin|unclassified=Tel. 030"
+}
+
+test "mail for a country with no template doesn't go to one with the same postal codes" {
+  pasted = each("Calle Mayor 5, 28013 Madrid, Spain", "Calle Mayor 5, Madrid 28013, Spain, Tel 1")
+  expect country_of("DE", pasted) fails :unknown_country("Spain")
+}
+
+test "a tie between foreign countries is refused" {
+  expect read_among(samples.all(), "GB", "Am Markt 5, 10115 Berlin") fails :ambiguous_country([
+    "DE", "IT",
+  ])
+}
+
+test "a paste needs an address, and some sign of its country" {
+  expect country_of("DE", each("", "Germany")) fails :empty
+  expect country_of("DE", each("Anna Roth, Berlin", "12345")) fails :no_country
+}
