@@ -2,6 +2,7 @@
 
 import ./src/address { Address }
 import ./src/identify
+import ./src/label { Label, LabelSize }
 import ./src/reader
 import ./src/refusal { Refusal }
 import ./src/template { Country, Template, TemplateError }
@@ -34,6 +35,17 @@ export fn LabelWriter.read_as(self, pasted: Str, code: Str) -> Address fails Ref
   pasted_words = words.split(pasted)
   identify.read_named(pasted_words, [country])
     else reader.read_words(pasted_words, country).to_address()
+}
+
+// Lays out a record, which may have been stored or corrected since it was read.
+export fn LabelWriter.lay_out(self, record: Address, size: LabelSize) -> Label fails Refusal {
+  label.lay_out(record.parts, @country(record.country), record.country != @home, size)
+}
+
+// Reads a pasted address and lays it out. Look at the record's flags before you print the label.
+export fn LabelWriter.write(self, pasted: Str, size: LabelSize) -> (Address, Label) fails Refusal {
+  record = @read(pasted)
+  (record, @lay_out(record, size))
 }
 
 fn LabelWriter.country(self, code: Str) -> read Country fails Refusal {

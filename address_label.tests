@@ -25,3 +25,11 @@ test "the caller can settle which country a paste is for" {
   expect writer.read_as(pasted + "\nGermany", "DE") == writer.read_as(pasted, "DE")
   expect writer.read_as(pasted, "XX") fails :no_template("XX")
 }
+
+test "only mail that goes abroad names its country" {
+  pasted = "Anna Roth, Am Markt 5, 10115 Berlin, Deutschland"
+  size = LabelSize { max_lines: 5, max_width: 30 }
+  (record, at_home) = writer_in("DE").write(pasted, size)
+  expect at_home.lines == ["Anna Roth", "Am Markt 5", "10115 Berlin"]
+  expect writer_in("GB").lay_out(record, size).lines == at_home.lines + ["GERMANY"]
+}

@@ -1,3 +1,5 @@
+import ./address { Field }
+
 // Why a paste can't be read, or a label can't be written.
 pub type Refusal =
   // There's no text, or none but a country's name.
@@ -10,6 +12,10 @@ pub type Refusal =
   | unknown_country(Text)
   // The paste names no country, and fits the ones with these codes equally well.
   | ambiguous_country(List<Text>)
+  // A part of this field is blank, or has a line break or a control character in it.
+  | bad_part(Field)
+  // The address can't be made small enough for the label.
+  | does_not_fit
 
 Refusal is Shown {
   fn text(self) -> Text {
@@ -19,6 +25,8 @@ Refusal is Shown {
       :no_country => "can't tell which country the address is in"
       :unknown_country(name) => "\"{name}\" may be a country that has no template"
       :ambiguous_country(codes) => "the address could be in any of {codes.join(", ")}"
+      :bad_part(field) => "the {field.name} is blank, or has a character that can't be printed"
+      :does_not_fit => "the address doesn't fit on the label"
     }
   }
 }

@@ -1,0 +1,45 @@
+import ./reader
+import ./samples
+import ./template { Template }
+import ./words
+
+fn label_for(each: Template, pasted: Str, max_lines: Size, max_width: Size) -> Label {
+  country = Country.new(each)
+  parts = reader.read_words(words.split(pasted), country).parts()
+  lay_out(parts, country, true, LabelSize { max_lines, max_width })
+}
+
+test "parts go where the template puts them, and a foreign country's name goes last" {
+  expect label_for(
+    samples.germany(),
+    "Anna Roth, Acme GmbH, Whg 3, Am Markt 5, Berlin 10115",
+    9,
+    40,
+  ).lines == ["Acme GmbH", "Anna Roth", "Am Markt 5, Whg 3", "10115 Berlin", "GERMANY"]
+  expect label_for(samples.brazil(), "Rua Augusta 100, São Paulo SP 01305-000", 9, 40).lines
+    == ["Rua Augusta, 100", "São Paulo - SP", "01305-000", "BRAZIL"]
+}
+
+test "unclassified text is printed under the part that it followed" {
+  pasted = "No. 7\n12 Elm St\nrear door\nAva MO 65608\nTel 555"
+  expect label_for(samples.united_states(), pasted, 9, 40).lines
+    == ["No. 7", "12 Elm St", "rear door", "Ava, MO 65608", "Tel 555", "UNITED STATES"]
+}
+
+test "width is counted in columns, and may reach the limit" {
+  expect label_for(samples.china(), "518000, 深圳市深圳", 9, 10).lines
+    == ["518000", "深圳市深圳", "CHINA"]
+  expect label_for(samples.china(), "518000, 深圳市深圳", 9, 9) fails :does_not_fit
+  expect label_for(samples.france(), "Cre\u{301}py", 2, 6).lines == ["Cre\u{301}py", "FRANCE"]
+}
+
+test "the country's name needs a line that's wide enough" {
+  expect label_for(samples.germany(), "Ulm", each(0, 1), 40) fails :does_not_fit
+  expect label_for(samples.germany(), "Ulm", 2, each(0, 6)) fails :does_not_fit
+}
+
+test "an edited part can't be blank, or bring a line break with it" {
+  part = Part { field: :city, text: each("", " ", "A\nB", "A\u{2028}B") }
+  size = LabelSize { max_lines: 9, max_width: 40 }
+  expect lay_out([part], Country.new(samples.germany()), false, size) fails :bad_part(:city)
+}
