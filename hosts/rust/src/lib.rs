@@ -1,0 +1,134 @@
+//! The club's country templates. They're a starting point, and not a postal authority's full lists.
+
+use stet_address_label::{Field, Keywords, Template};
+
+pub fn templates() -> Vec<Template> {
+    vec![germany(), france(), britain(), united_states(), japan()]
+}
+
+/// Splits "a|b" into its items, to keep the lists below short.
+fn list(items: &str) -> Vec<String> {
+    items.split('|').map(String::from).collect()
+}
+
+fn keywords(field: Field, phrases: &str) -> Keywords {
+    Keywords { field, phrases: list(phrases) }
+}
+
+fn germany() -> Template {
+    Template {
+        code: "DE".into(),
+        name: "GERMANY".into(),
+        aliases: list("Deutschland|Allemagne"),
+        lines: list(
+            "{organization}|{recipient}|{care_of}|{district}|\
+             {street} {house_number}, {apartment}|{po_box}|{postal_code} {city}",
+        ),
+        postal_codes: list("#####|D-#####"),
+        keywords: vec![
+            keywords(Field::Street, "-straße|-str|-weg|-platz|-allee|-gasse|-damm"),
+            keywords(Field::Apartment, "Wohnung|Whg|OG|Stock|Etage"),
+            keywords(Field::PoBox, "Postfach"),
+            keywords(Field::CareOf, "c/o|bei|z. Hd."),
+            keywords(Field::Organization, "GmbH|AG|e.V."),
+            keywords(Field::District, "OT|Ortsteil"),
+        ],
+        optional: vec![Field::District, Field::Organization],
+    }
+}
+
+fn france() -> Template {
+    Template {
+        code: "FR".into(),
+        name: "FRANCE".into(),
+        aliases: list("Frankreich"),
+        lines: list(
+            "{organization}|{recipient}|{care_of}|{apartment}|{building}|\
+             {house_number} {street}|{po_box}|{postal_code} {city}",
+        ),
+        postal_codes: list("#####|F-#####"),
+        keywords: vec![
+            keywords(Field::Street, "rue|avenue|av|boulevard|bd|place|chemin|quai|impasse"),
+            keywords(Field::HouseNumber, "bis|ter"),
+            keywords(Field::Apartment, "Appartement|Appt|Apt|Étage"),
+            keywords(Field::PoBox, "BP|CS"),
+            keywords(Field::CareOf, "chez"),
+            keywords(Field::Organization, "SARL|SAS"),
+            keywords(Field::Building, "Résidence|Bâtiment|Bât|Immeuble"),
+        ],
+        optional: vec![Field::Building, Field::Organization],
+    }
+}
+
+fn britain() -> Template {
+    Template {
+        code: "GB".into(),
+        name: "UNITED KINGDOM".into(),
+        aliases: list("UK|Great Britain|England|Scotland|Wales|Northern Ireland"),
+        lines: list(
+            "{recipient}|{care_of}|{organization}|{apartment}, {building}|\
+             {house_number} {street}|{po_box}|{district}|{city}|{region}|{postal_code}",
+        ),
+        postal_codes: list("@# #@@|@## #@@|@@# #@@|@@## #@@|@#@ #@@|@@#@ #@@"),
+        keywords: vec![
+            keywords(Field::Street, "Street|St|Road|Rd|Lane|Avenue|Close|Drive|Way|Gardens"),
+            keywords(Field::Apartment, "Flat|Apartment|Unit|Floor"),
+            keywords(Field::PoBox, "PO Box"),
+            keywords(Field::CareOf, "c/o"),
+            keywords(Field::Organization, "Ltd|Limited|plc|LLP"),
+            keywords(Field::Building, "House|Court|Cottage|Mansions|Block"),
+            keywords(Field::Region, "-shire|Cornwall|Devon|Essex|Kent|Norfolk|Suffolk|Surrey"),
+        ],
+        optional: vec![Field::Region, Field::District, Field::Building, Field::Organization],
+    }
+}
+
+fn united_states() -> Template {
+    Template {
+        code: "US".into(),
+        name: "UNITED STATES".into(),
+        aliases: list("USA|US|United States of America"),
+        lines: list(
+            "{recipient}|{care_of}|{organization}|{building}|\
+             {house_number} {street} {apartment}|{po_box}|{city}, {region} {postal_code}",
+        ),
+        postal_codes: list("#####|#####-####"),
+        keywords: vec![
+            keywords(Field::Street, "Street|St|Avenue|Ave|Road|Rd|Boulevard|Blvd|Drive|Dr|Lane|Ln"),
+            keywords(Field::HouseNumber, "1/2"),
+            keywords(Field::Apartment, "Apartment|Apt|Suite|Ste|Unit|Floor|#"),
+            keywords(Field::PoBox, "PO Box|P. O. Box"),
+            keywords(Field::CareOf, "c/o|Attn|Attn:"),
+            keywords(Field::Organization, "Inc|LLC|Corporation|Corp"),
+            keywords(Field::Building, "Building|Tower"),
+            keywords(
+                Field::Region,
+                "AL|AK|AZ|AR|CA|CO|CT|DE|DC|FL|GA|HI|ID|IL|IN|IA|KS|KY|LA|ME|MD|MA|MI|MN|MS|MO|\
+                 MT|NE|NV|NH|NJ|NM|NY|NC|ND|OH|OK|OR|PA|RI|SC|SD|TN|TX|UT|VT|VA|WA|WV|WI|WY|\
+                 California|Georgia|Illinois|Massachusetts|New Mexico|New York|Texas",
+            ),
+        ],
+        optional: vec![Field::Building, Field::Organization],
+    }
+}
+
+/// Japanese addresses as they're written in the Latin alphabet, where a neighborhood does the
+/// street's job.
+fn japan() -> Template {
+    Template {
+        code: "JP".into(),
+        name: "JAPAN".into(),
+        aliases: list("Nippon|日本"),
+        lines: list(
+            "{recipient}|{building} {apartment}|{house_number} {street}|\
+             {city}, {region} {postal_code}",
+        ),
+        postal_codes: list("###-####|〒###-####"),
+        keywords: vec![
+            keywords(Field::Apartment, "Room|#"),
+            keywords(Field::Building, "Building|Bldg|Heights|Mansion"),
+            keywords(Field::Region, "Tokyo|Osaka|Kyoto|Hokkaido|Kanagawa|Aichi|Fukuoka"),
+        ],
+        optional: vec![],
+    }
+}
