@@ -16,6 +16,9 @@ pub type Field =
   | postal_code
   | unclassified
 
+// These fields are printed exactly as they are, and on one line.
+pub fn Field.is_number(self) -> Bool { self is :house_number | :apartment | :po_box | :postal_code }
+
 // These are the only fields that a template may call optional.
 pub fn Field.is_detail(self) -> Bool { self is :organization | :building | :district | :region }
 

@@ -3,27 +3,41 @@
 import ./address { Field, Part }
 import ./template { Country }
 
-// Text in its place on a label. `separator` goes before it, unless it's first on its line.
-pub data Piece { field: Field, text: Text, row: Row, separator: Text }
+// Text in its place on a label. `separator` goes before it, unless it begins a line.
+pub data Piece { field: Field, text: Text, separator: Text, begins_line: Bool }
 
-// A row is one of the template's lines if `extra` is 0, and otherwise a line of its own under that.
-pub data Row { line: Int, extra: Size }
+// `extra` is 0 on one of the template's lines, and otherwise orders the lines added under that one.
+data Place { line: Int, extra: Size, slot: Size? }
 
-// A part that the template has no place for gets its own row, under the part that it followed.
 pub fn arrange(parts: [Part], country: Country) -> List<Piece> {
-  var pieces = List<Piece>(), line = -1
-  for at, part in parts {
-    var extra = at + 1, separator: Str = ", "
-    if country.position(part.field) is some(position) {
-      line = country.slots[position].line
-      extra = 0
-      is_repeat = pieces.last()?.field == part.field
-      if not is_repeat { separator = country.slots[position].separator }
+  var placed = places(parts, country)
+  placed.sort_by(((_, place)) => (place.line, place.extra, place.slot else 0))
+
+  var pieces = List<Piece>()
+  for at, (part, place) in placed {
+    before = placed.get(at - 1)?.1
+    begins_line =
+      not (before is some(other) and other.line == place.line and other.extra == place.extra)
+    separator: Str = if place.slot is some(slot) and before != place {
+      country.slots[slot].separator
+    } else {
+      ", "
     }
 
-    pieces.push(Piece { field: part.field, text: part.text, row: Row { line, extra }, separator })
+    pieces.push(Piece { field: part.field, text: part.text, separator, begins_line })
   }
 
-  pieces.sort_by(piece => (piece.row.line, piece.row.extra, country.position(piece.field) else 0))
   pieces
+}
+
+// A part that the template has no slot for gets its own line, under the part that it followed.
+fn places(parts: [Part], country: Country) -> List<(Part, Place)> {
+  var placed = List<(Part, Place)>(), line = -1
+  for at, part in parts {
+    slot = country.position(part.field)
+    if slot is some(index) { line = country.slots[index].line }
+    placed.push((part, Place { line, extra: if slot is none { at + 1 } else { 0 }, slot }))
+  }
+
+  placed
 }

@@ -25,7 +25,9 @@ pub fn lay_out(parts: [Part], country: Country, is_foreign: Bool, size: LabelSiz
     }
   }
 
-  var written = lines.write(arrange(parts, country))
+  var pieces = lines.wrap(arrange(parts, country), size.max_width)
+  lines.join(edit pieces, size.max_lines - if is_foreign { 1 } else { 0 }, size.max_width)
+  var written = lines.write(pieces)
   if is_foreign { written.push(country.name) }
   if not fits(written, size) { fail Refusal.does_not_fit }
   Label { lines: written }

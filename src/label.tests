@@ -43,3 +43,37 @@ test "an edited part can't be blank, or bring a line break with it" {
   size = LabelSize { max_lines: 9, max_width: 40 }
   expect lay_out([part], Country.new(samples.germany()), false, size) fails :bad_part(:city)
 }
+
+test "lines are joined from the top, and only as many as need be" {
+  pasted = "Al Lee\nFlat 3\n12 High Street\nEly\nCB7 4DL"
+  expect label_for(samples.britain(), pasted, 5, 40).lines
+    == ["Al Lee, Flat 3", "12 High Street", "Ely", "CB7 4DL", "UNITED KINGDOM"]
+  expect label_for(samples.britain(), pasted, 4, 14).lines
+    == ["Al Lee, Flat 3", "12 High Street", "Ely, CB7 4DL", "UNITED KINGDOM"]
+  expect label_for(samples.britain(), pasted, 2, 44).lines
+    == ["Al Lee, Flat 3, 12 High Street, Ely, CB7 4DL", "UNITED KINGDOM"]
+  expect label_for(samples.britain(), pasted, 2, 43) fails :does_not_fit
+}
+
+test "a wide line is broken between words, and a house number stays with its street" {
+  expect label_for(
+    samples.germany(),
+    "Al, Unter den Linden 77, 60311 Frankfurt am Main",
+    9,
+    18,
+  ).lines == ["Al", "Unter den", "Linden 77", "60311 Frankfurt am", "Main", "GERMANY"]
+  expect label_for(samples.united_states(), "Saint Charles, MO 63301", 9, 18).lines
+    == ["Saint Charles", "MO 63301", "UNITED STATES"]
+}
+
+test "a number is never broken across lines" {
+  expect label_for(samples.france(), "Appartement 12, 75001 Paris", 9, 14).lines[0]
+    == "Appartement 12"
+  expect label_for(samples.france(), "Appartement 12, 75001 Paris", 9, 13) fails :does_not_fit
+  expect label_for(samples.ireland(), "D02 X285", 9, 7) fails :does_not_fit
+}
+
+test "two parts of one field have a comma between them" {
+  expect label_for(samples.united_states(), "1 Elm St Floor 3 Apt 4, Ava MO 65608", 9, 40).lines[0]
+    == "1 Elm St Floor 3, Apt 4"
+}

@@ -1,17 +1,85 @@
-// Turns arranged pieces into lines of text.
+// Decides where a label's lines break, and writes them. Nothing here changes or removes a word.
 
+import unicode { display_width }
 import ./arrange { Piece }
 
-// Writes a line for each row.
+const joiner = ", "
+
 pub fn write(pieces: [Piece]) -> List<Text> {
   var lines = List<Text>()
-  for at, piece in pieces {
-    if at > 0 and pieces[at - 1].row == piece.row {
-      lines[lines.size - 1].add(piece.separator + piece.text)
-    } else {
+  for piece in pieces {
+    if piece.begins_line or lines.is_empty() {
       lines.push(piece.text)
+    } else {
+      lines[lines.size - 1].add(piece.separator + piece.text)
     }
   }
 
   lines
+}
+
+// Breaks the lines that are too wide, between words. A word or a number that's too wide stays so.
+pub fn wrap(pieces: [Piece], max_width: Size) -> List<Piece> {
+  var units = pieces.flat_map(piece => unbreakable_units(piece)), width = 0
+  for at in 0..units.size {
+    own = display_width(units[at].text)
+    added = display_width(units[at].separator) + own
+
+    // If the next unit belongs with this one, they move down together.
+    var following = 0
+    if units.get(at + 1) is some(next) and belong_together(units[at], next) {
+      following = display_width(next.separator) + display_width(next.text)
+      if own + following > max_width { following = 0 }
+    }
+
+    if width + added + following > max_width { units[at].begins_line = true }
+    width = if units[at].begins_line { own } else { width + added }
+  }
+
+  units
+}
+
+fn unbreakable_units(piece: Piece) -> List<Piece> {
+  if piece.field.is_number() { return [piece] }
+  var units = List<Piece>()
+  for word in piece.text.words() {
+    units.push(
+      if units.is_empty() {
+        Piece { ..piece, text: word }
+      } else {
+        Piece { field: piece.field, text: word, separator: " ", begins_line: false }
+      }
+    )
+  }
+
+  units
+}
+
+// A house number that began a line after its street would seem to belong to what follows it.
+fn belong_together(first: Piece, second: Piece) -> Bool {
+  not second.begins_line
+    and (first.field, second.field) is (:street, :house_number)
+      | (:house_number, :street)
+      | (:region, :postal_code)
+}
+
+// Joins lines until there are few enough, or no more fit side by side. It works from the top, so
+// that the postal code's line, which machines read, is usually the last to change.
+pub fn join(edit pieces: List<Piece>, max_lines: Int, max_width: Size) {
+  widths = write(pieces).map(line => display_width(line))
+  var excess = widths.size - max_lines, line = 0, width = 0
+  for edit piece in pieces {
+    if not piece.begins_line { continue }
+    joined = width + joiner.size + widths[line]
+    if line > 0 and excess > 0 and joined <= max_width {
+      piece.begins_line = false
+      piece.separator = joiner
+      excess -= 1
+      width = joined
+    } else {
+      width = widths[line]
+    }
+
+    line += 1
+  }
 }
