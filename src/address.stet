@@ -19,6 +19,8 @@ pub type Field =
 // These fields are printed exactly as they are, and on one line.
 pub fn Field.is_number(self) -> Bool { self is :house_number | :apartment | :po_box | :postal_code }
 
+pub fn Field.can_abbreviate(self) -> Bool { @is_detail() or self is :street | :city }
+
 // These are the only fields that a template may call optional.
 pub fn Field.is_detail(self) -> Bool { self is :organization | :building | :district | :region }
 

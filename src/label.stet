@@ -1,11 +1,13 @@
 // Fits an address on a label, or refuses to.
 
 import unicode
+import ./abbreviate
 import ./address { Part }
-import ./arrange { arrange }
+import ./arrange { Piece, arrange }
 import ./lines
 import ./refusal { Refusal }
 import ./template { Country }
+import ./words
 
 // A label's limits. Width is in the columns of a fixed-width font, where a character such as 中
 // takes two, and a combining accent takes none.
@@ -14,23 +16,51 @@ pub data LabelSize { max_lines: Size, max_width: Size }
 pub data Label {
   // The lines to print, from the top.
   lines: List<Text>,
+  // The parts that were abbreviated, as they were in full.
+  abbreviated: List<Part> = [],
 }
 
 pub fn lay_out(parts: [Part], country: Country, is_foreign: Bool, size: LabelSize) -> Label
     fails Refusal {
   if parts.is_empty() { fail Refusal.empty }
   for part in parts {
-    if part.text.is_blank() or not template.is_printable(part.text) {
+    if part.text.is_blank() or not words.is_printable(part.text) {
       fail Refusal.bad_part(part.field)
     }
   }
 
-  var pieces = lines.wrap(arrange(parts, country), size.max_width)
+  squeeze(parts, country, is_foreign, size) else fail Refusal.does_not_fit
+}
+
+// Fits all of the parts if it can: in full, or else abbreviated, with any line that's still too
+// wide wrapped.
+fn squeeze(parts: [Part], country: Country, is_foreign: Bool, size: LabelSize) -> Label? {
+  if finish(arrange(parts, country), country, is_foreign, size) is some(written) {
+    return Label { lines: written }
+  }
+
+  short = parts.map(part => shortened(part, country))
+  written =
+    try finish(lines.wrap(arrange(short, country), size.max_width), country, is_foreign, size)
+  Label { lines: written, abbreviated: parts.filter(part => shortened(part, country) != part) }
+}
+
+fn shortened(part: Part, country: Country) -> Part {
+  if not part.field.can_abbreviate() { return part }
+  Part { field: part.field, text: abbreviate.shorten(part.text, part.field, country.abbreviations) }
+}
+
+// Joins lines as needed and adds the country's name. Returns none if the result doesn't fit.
+fn finish(
+  take pieces: List<Piece>,
+  country: Country,
+  is_foreign: Bool,
+  size: LabelSize,
+) -> List<Text>? {
   lines.join(edit pieces, size.max_lines - if is_foreign { 1 } else { 0 }, size.max_width)
   var written = lines.write(pieces)
   if is_foreign { written.push(country.name) }
-  if not fits(written, size) { fail Refusal.does_not_fit }
-  Label { lines: written }
+  if fits(written, size) { written } else { none }
 }
 
 fn fits(written: [Text], size: LabelSize) -> Bool {

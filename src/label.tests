@@ -77,3 +77,17 @@ test "two parts of one field have a comma between them" {
   expect label_for(samples.united_states(), "1 Elm St Floor 3 Apt 4, Ava MO 65608", 9, 40).lines[0]
     == "1 Elm St Floor 3, Apt 4"
 }
+
+test "parts are abbreviated only if joining lines isn't enough, and before any is wrapped" {
+  pasted = "Al Street\n12 Lincoln Avenue Apartment 4\nUrbana, Illinois 61801"
+  joined = label_for(samples.united_states(), pasted, 3, 40)
+  expect joined.lines[0] == "Al Street, 12 Lincoln Avenue Apartment 4"
+  expect joined.abbreviated.is_empty()
+
+  narrow = label_for(samples.united_states(), pasted, 9, 26)
+  expect narrow.lines
+    == ["Al Street", "12 Lincoln Ave Apartment 4", "Urbana, IL 61801", "UNITED STATES"]
+  expect narrow.abbreviated.map(part => part.text) == ["Lincoln Avenue", "Illinois"]
+  expect label_for(samples.united_states(), pasted, 3, 37).lines[0]
+    == "Al Street, 12 Lincoln Ave Apartment 4"
+}

@@ -1,5 +1,6 @@
 // Templates that the tests share. Each country is here for a different way of writing addresses.
 
+import ./abbreviate { Abbreviation }
 import ./address { Address, Field }
 import ./template { Keywords, Template }
 
@@ -30,6 +31,7 @@ pub fn germany() -> Template {
       keywords(:organization, "GmbH"),
       keywords(:district, "OT"),
     ],
+    abbreviations: [Abbreviation { field: :street, full: "-straße", short: "-str." }],
   }
 }
 
@@ -88,6 +90,12 @@ pub fn united_states() -> Template {
       keywords(:organization, "Inc|Corporation"),
       keywords(:building, "Building|Tower"),
       keywords(:region, "IL|Illinois|NY|New York|FL|MO|New Mexico|Georgia"),
+    ],
+    abbreviations: [
+      Abbreviation { field: :street, full: "Avenue", short: "Ave" },
+      Abbreviation { field: :street, full: "Street", short: "St" },
+      Abbreviation { field: :organization, full: "Corporation", short: "Corp" },
+      Abbreviation { field: :region, full: "Illinois", short: "IL" },
     ],
     optional: [:building, :organization],
   }

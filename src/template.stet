@@ -1,5 +1,6 @@
 // Checks a caller's template, and turns it into the form that reading and layout use.
 
+import ./abbreviate { Abbreviation, Rule }
 import ./address { Field }
 import ./postal_shape { Shape }
 import ./words { Phrase }
@@ -18,6 +19,8 @@ pub data Template {
   postal_codes: List<Text> = [],
   // The words by which parts are recognized.
   keywords: List<Keywords> = [],
+  // How words may be shortened when a label is too small.
+  abbreviations: List<Abbreviation> = [],
   // Which of organization, building, district and region the mail can do without, in the order in
   // which to give them up.
   optional: List<Field> = [],
@@ -37,6 +40,7 @@ pub type Flaw =
   | bad_phrase(Text)
   | takes_no_keywords(Field)
   | no_regions
+  | bad_abbreviation(Text)
   | never_optional(Field)
   | repeated_code
   | missing
@@ -55,6 +59,7 @@ TemplateError is Shown {
       :bad_phrase(phrase) => "can't look for \"{phrase}\""
       :takes_no_keywords(field) => "has keywords for {field.name}, which takes none"
       :no_regions => "has a region field, but no keywords that name its regions"
+      :bad_abbreviation(full) => "can't abbreviate \"{full}\" that way"
       :never_optional(field) => "calls {field.name} optional, which it never is"
       :repeated_code => "is given twice"
       :missing => "is missing"
@@ -74,18 +79,22 @@ pub type Country {
   pub readonly names: List<Phrase>,
   pub readonly slots: List<Slot>,
   pub readonly shapes: List<Shape>,
+  pub readonly abbreviations: List<Rule>,
   pub readonly optional: List<Field>,
   // There's a list for each field, in the order of `Field.all`.
   keywords_by_field: List<List<Phrase>>,
 }
 
 pub fn Country.new(template: Template) -> Country fails Flaw {
-  if not is_printable(template.name) { fail Flaw.bad_name(template.name) }
+  if not words.is_printable(template.name) { fail Flaw.bad_name(template.name) }
   names = ([template.name] + template.aliases).map(name => parse_name(name))
   slots = parse_lines(template.lines)
   shapes =
     template.postal_codes.map(text => Shape.parse(text) else fail Flaw.bad_postal_shape(text))
   keywords_by_field = parse_keywords(template.keywords)
+  abbreviations =
+    template.abbreviations.map(each => Rule.new(each) else fail Flaw.bad_abbreviation(each.full))
+
   for at, field in template.optional {
     if not field.is_detail() { fail Flaw.never_optional(field) }
     if template.optional[..at].has(field) { fail Flaw.repeated_field(field) }
@@ -97,6 +106,7 @@ pub fn Country.new(template: Template) -> Country fails Flaw {
     names,
     slots,
     shapes,
+    abbreviations,
     optional: template.optional,
     keywords_by_field,
   }
@@ -128,15 +138,6 @@ pub fn Country.shares_line(self, first: Field, second: Field) -> Bool {
   @position(first) is some(a) and @position(second) is some(b) and @slots[a].line == @slots[b].line
 }
 
-// A line break or a control character would make a label's size differ from what was measured.
-pub fn is_printable(text: Str) -> Bool {
-  for c in text.chars {
-    if c.is_unsafe_to_print() { return false }
-  }
-
-  true
-}
-
 fn parse_name(name: Str) -> Phrase fails Flaw {
   if Phrase.parse(name) is some(phrase) and not phrase.is_ending { return phrase }
   fail Flaw.bad_name(name)
@@ -155,7 +156,7 @@ fn parse_lines(lines: [Text]) -> List<Slot> fails Flaw {
 }
 
 fn parse_line(text: Str, line: Size) -> List<Slot>? {
-  if not is_printable(text) { return none }
+  if not words.is_printable(text) { return none }
   var slots = List<Slot>(), separator: Str = " "
   for piece in (try text.strip_prefix("\{")).split('{') {
     (name, after) = piece.cut('}')

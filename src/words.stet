@@ -92,6 +92,15 @@ pub fn key_of(word: Str) -> Text {
   key
 }
 
+// A line break or a control character would make a label's size differ from what was measured.
+pub fn is_printable(text: Str) -> Bool {
+  for c in text.chars {
+    if c.is_unsafe_to_print() { return false }
+  }
+
+  true
+}
+
 // Digits of any script count, and so do characters such as ½.
 pub fn has_digit(text: Str) -> Bool {
   for c in text.chars {
@@ -130,6 +139,19 @@ pub fn Phrase.begins(self, words: [Word]) -> Bool {
   }
 
   true
+}
+
+// Returns how many bytes of a word come before this ending.
+pub fn Phrase.stem_size(self, word: Str) -> Size? {
+  for at in reverse 0..word.size {
+    if not word.is_boundary(at) { continue }
+    key = key_of(word[at..])
+    if key.size >= @keys[0].size {
+      return if key == @keys[0] { at } else { none }
+    }
+  }
+
+  none
 }
 
 // Returns the number of words in the longest phrase that `words` begin with, or 0.

@@ -1,6 +1,6 @@
 //! The club's country templates. They're a starting point, and not a postal authority's full lists.
 
-use stet_address_label::{Field, Keywords, Template};
+use stet_address_label::{Abbreviation, Field, Keywords, Template};
 
 pub fn templates() -> Vec<Template> {
     vec![germany(), france(), britain(), united_states(), japan()]
@@ -13,6 +13,18 @@ fn list(items: &str) -> Vec<String> {
 
 fn keywords(field: Field, phrases: &str) -> Keywords {
     Keywords { field, phrases: list(phrases) }
+}
+
+/// Reads pairs such as "Street=St|Road=Rd" for each field.
+fn abbreviations(by_field: &[(Field, &str)]) -> Vec<Abbreviation> {
+    let mut all = Vec::new();
+    for &(field, pairs) in by_field {
+        for pair in pairs.split('|') {
+            let (full, short) = pair.split_once('=').expect("a pair has an equals sign");
+            all.push(Abbreviation { field, full: full.into(), short: short.into() });
+        }
+    }
+    all
 }
 
 fn germany() -> Template {
@@ -33,6 +45,10 @@ fn germany() -> Template {
             keywords(Field::Organization, "GmbH|AG|e.V."),
             keywords(Field::District, "OT|Ortsteil"),
         ],
+        abbreviations: abbreviations(&[
+            (Field::Street, "-straße=-str.|-platz=-pl."),
+            (Field::City, "am Main=a. M.|Sankt=St."),
+        ]),
         optional: vec![Field::District, Field::Organization],
     }
 }
@@ -56,6 +72,11 @@ fn france() -> Template {
             keywords(Field::Organization, "SARL|SAS"),
             keywords(Field::Building, "Résidence|Bâtiment|Bât|Immeuble"),
         ],
+        abbreviations: abbreviations(&[
+            (Field::Street, "avenue=av|boulevard=bd|place=pl|impasse=imp|Général=Gal"),
+            (Field::Building, "Résidence=Rés|Bâtiment=Bât"),
+            (Field::City, "Saint=St"),
+        ]),
         optional: vec![Field::Building, Field::Organization],
     }
 }
@@ -79,6 +100,11 @@ fn britain() -> Template {
             keywords(Field::Building, "House|Court|Cottage|Mansions|Block"),
             keywords(Field::Region, "-shire|Cornwall|Devon|Essex|Kent|Norfolk|Suffolk|Surrey"),
         ],
+        abbreviations: abbreviations(&[
+            (Field::Street, "Street=St|Road=Rd|Avenue=Ave|Gardens=Gdns"),
+            (Field::Organization, "Limited=Ltd"),
+            (Field::Region, "Oxfordshire=Oxon|Hampshire=Hants"),
+        ]),
         optional: vec![Field::Region, Field::District, Field::Building, Field::Organization],
     }
 }
@@ -108,6 +134,13 @@ fn united_states() -> Template {
                  California|Georgia|Illinois|Massachusetts|New Mexico|New York|Texas",
             ),
         ],
+        abbreviations: abbreviations(&[
+            (Field::Street, "Street=St|Avenue=Ave|Road=Rd|Boulevard=Blvd|Drive=Dr"),
+            (Field::Street, "North=N|South=S|East=E|West=W|Northwest=NW"),
+            (Field::Organization, "Corporation=Corp"),
+            (Field::Building, "Building=Bldg"),
+            (Field::Region, "California=CA|Illinois=IL|Massachusetts=MA|New York=NY"),
+        ]),
         optional: vec![Field::Building, Field::Organization],
     }
 }
@@ -129,6 +162,7 @@ fn japan() -> Template {
             keywords(Field::Building, "Building|Bldg|Heights|Mansion"),
             keywords(Field::Region, "Tokyo|Osaka|Kyoto|Hokkaido|Kanagawa|Aichi|Fukuoka"),
         ],
+        abbreviations: abbreviations(&[(Field::Building, "Building=Bldg")]),
         optional: vec![],
     }
 }

@@ -37,6 +37,9 @@ fn run() -> Result<bool, Box<dyn Error>> {
         match writer.write(&pasted.join("\n"), &size) {
             Ok((record, label)) => {
                 println!("{}", label.lines.join("\n"));
+                for part in &label.abbreviated {
+                    println!("  - abbreviated: {}", part.text);
+                }
                 for flag in &record.flags {
                     println!("  ! check: {flag:?}");
                 }
