@@ -2,7 +2,7 @@
 
 import unicode
 import ./abbreviate
-import ./address { Part }
+import ./address { Field, Part }
 import ./arrange { Piece, arrange }
 import ./lines
 import ./refusal { Refusal }
@@ -18,6 +18,8 @@ pub data Label {
   lines: List<Text>,
   // The parts that were abbreviated, as they were in full.
   abbreviated: List<Part> = [],
+  // The optional details that were left off, in the order in which they were given up.
+  dropped: List<Part> = [],
 }
 
 pub fn lay_out(parts: [Part], country: Country, is_foreign: Bool, size: LabelSize) -> Label
@@ -29,7 +31,41 @@ pub fn lay_out(parts: [Part], country: Country, is_foreign: Bool, size: LabelSiz
     }
   }
 
-  squeeze(parts, country, is_foreign, size) else fail Refusal.does_not_fit
+  if squeeze(parts, country, is_foreign, size) is some(whole) { return whole }
+
+  var kept = copy parts, dropped = List<Part>()
+  for field in country.optional {
+    if not can_do_without(field, parts) { continue }
+    going = kept.filter(part => is_spare(part, field))
+    if going.is_empty() { continue }
+    dropped.append(going)
+    kept.retain(part => not is_spare(part, field))
+    if squeeze(kept, country, is_foreign, size) is some(smaller) {
+      return Label { ..smaller, dropped }
+    }
+  }
+
+  fail Refusal.does_not_fit
+}
+
+// A detail is only optional if something else does its job. "Rose Cottage" may be all that tells a
+// house from its neighbors, and a firm's name may be the only addressee.
+fn can_do_without(field: Field, parts: [Part]) -> Bool {
+  match field {
+    :organization => has(parts, :recipient)
+    :building => has(parts, :house_number)
+    :district => has(parts, :street) and has(parts, :city)
+    :region => has(parts, :postal_code) and has(parts, :city)
+    else => false
+  }
+}
+
+fn has(parts: [Part], field: Field) -> Bool { parts.any(part => part.field == field) }
+
+// A number in a detail could be a house or an apartment that wasn't recognized, so that detail
+// stays.
+fn is_spare(part: Part, field: Field) -> Bool {
+  part.field == field and not words.has_number(part.text)
 }
 
 // Fits all of the parts if it can: in full, or else abbreviated, with any line that's still too

@@ -91,3 +91,42 @@ test "parts are abbreviated only if joining lines isn't enough, and before any i
   expect label_for(samples.united_states(), pasted, 3, 37).lines[0]
     == "Al Street, 12 Lincoln Ave Apartment 4"
 }
+
+// The label is too narrow for any two of these lines to be joined.
+fn dropped_from(pasted: Str, max_lines: Size) -> List<Text> {
+  label_for(samples.britain(), pasted, max_lines, 14).dropped.map(part => part.text)
+}
+
+test "details are given up in the template's order, until the rest fits" {
+  pasted = "Alice Long, Acme Ltd, Rose Court, 12 High Street, Merrow, Guildford, Surrey, GU12 2AA"
+  expect dropped_from(pasted, 9) == []
+  expect dropped_from(pasted, 8) == ["Surrey"]
+  expect dropped_from(pasted, 7) == ["Surrey", "Merrow"]
+  expect dropped_from(pasted, 6) == ["Surrey", "Merrow", "Rose Court"]
+  expect dropped_from(pasted, 5) == ["Surrey", "Merrow", "Rose Court", "Acme Ltd"]
+  expect dropped_from(pasted, 4) fails :does_not_fit
+}
+
+test "a detail stays if it has a number, or nothing else does its job" {
+  pasted = each(
+    "Alice Long, Block C North, 12 High Street, Guildford, GU12 2AA",
+    "Alice Long, 3 Rose Court, 12 High Street, Guildford, GU12 2AA",
+    "Alice Long, Rose Cottage, High Street, Guildford, GU12 2AA",
+    "Acme Ltd, Flat 123, 12 High Street, Guildford, GU12 2AA",
+    "Alice Long, Flat 123, 12 High Street, Guildford, Surrey",
+    "Alice Long, 12 High Street, Guildford, GU12 2AA, ring twice",
+  )
+
+  expect dropped_from(pasted, 6) == []
+  expect dropped_from(pasted, 5) fails :does_not_fit
+}
+
+test "a detail that the template doesn't call optional stays" {
+  pasted = "Alice Long, 12 High Street, Guildford, Surrey, GU12 2AA"
+  expect label_for(
+    Template { ..samples.britain(), optional: [] },
+    pasted,
+    5,
+    14,
+  ) fails :does_not_fit
+}

@@ -113,6 +113,10 @@ pub fn has_digit(text: Str) -> Bool {
 // A lone letter counts, since it does a number's job in "Flat B" or "Block C".
 pub fn Word.is_number(self) -> Bool { has_digit(@text) or @is_lone_letter() }
 
+pub fn has_number(text: Str) -> Bool {
+  has_digit(text) or split(text).any(word => word.is_lone_letter())
+}
+
 pub fn Word.is_lone_letter(self) -> Bool { @key.size == 1 and @key[0].is_letter() }
 
 // Words to look for, such as "PO Box". One that's written with a hyphen first, as in "-straße",

@@ -40,6 +40,9 @@ fn run() -> Result<bool, Box<dyn Error>> {
                 for part in &label.abbreviated {
                     println!("  - abbreviated: {}", part.text);
                 }
+                for part in &label.dropped {
+                    println!("  - left off: {}", part.text);
+                }
                 for flag in &record.flags {
                     println!("  ! check: {flag:?}");
                 }
