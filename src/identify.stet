@@ -117,10 +117,15 @@ fn candidate(pasted: [Word], country: Country, home: Str) -> Candidate? fails Re
   if needs_code and not found.has(:postal_code) { return none }
   if country.has(:city) and not found.has(:city) { return none }
 
-  stray = found.runs_on(:after).first_where(run => not found.has_digit(run))
+  stray = found.runs_on(:after).first_where(run => could_be_country(found.words_in(run)))
   Candidate {
     address: found.to_address(),
     score: reader.likeness(found),
     stray: stray.map(run => words.join(found.words_in(run))),
   }
+}
+
+// This passes over phone numbers and e-mail addresses.
+fn could_be_country(run: [Word]) -> Bool {
+  not run.any(word => words.has_digit(word.text) or word.text.has('@'))
 }

@@ -72,3 +72,7 @@ test "a paste needs an address, and some sign of its country" {
   expect country_of("DE", each("", "Germany")) fails :empty
   expect country_of("DE", each("Anna Roth, Berlin", "12345")) fails :no_country
 }
+
+test "an e-mail address isn't taken for an unknown country" {
+  expect country_of("DE", "Am Markt 5\n10115 Berlin\nal@example.com") == "DE?"
+}

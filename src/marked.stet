@@ -66,6 +66,19 @@ fn is_ordinal(word: Word) -> Bool {
   not digits.is_empty() and ending.size > 0 and (ending == "." or ending.size > 1)
 }
 
+// Takes "Unit East" from "Elm St Unit East", where it could be abbreviated, but leaves "Big Flat
+// Road".
+pub fn find_apartment_in_street(edit reading: Reading) {
+  street = reading.span_of(:street) else return
+  keywords = reading.country.keywords(:apartment)
+  for from in street.from + 1..street.to {
+    rest = Span { from, to: street.to }
+    if not (0 < words.match_at_start(keywords, reading.words_in(rest)) < rest.size()) { continue }
+    if not reading.has_keyword(rest, :street) { reading.assign(rest, :apartment) }
+    return
+  }
+}
+
 // Takes each run that begins with a keyword for the field.
 pub fn find_led_by_keyword(edit reading: Reading, field: Field) {
   for run in reading.runs() {
@@ -87,7 +100,11 @@ pub fn find_organizations(edit reading: Reading) {
   keywords = reading.country.keywords(:organization)
   runs = reading.runs()
   for at, run in runs {
-    if not reading.has_keyword(run, :organization) { continue }
+    // An organization can be dropped, so it mustn't take an apartment with it.
+    if not reading.has_keyword(run, :organization) or reading.has_keyword(run, :apartment) {
+      continue
+    }
+
     var from = run.from
     is_bare = words.match_at_start(keywords, reading.words_in(run)) == run.size()
     if is_bare and runs.get(at - 1) is some(name) and name.to == run.from {

@@ -54,14 +54,15 @@ fn calls_for_number(country: Country, before: [Word]) -> Bool {
 fn read_around(pasted: [Word], country: read Country, postal_code: Span?) -> Reading {
   var found = Reading.new(pasted, country, postal_code)
   locality.find_region(edit found)
-  marked.find_led_by_keyword(edit found, :care_of)
   marked.find_numbered(edit found)
+  marked.find_led_by_keyword(edit found, :care_of)
   locality.find_city(edit found)
   street.find_numbered(edit found)
   locality.find_city(edit found)  // It may have been in the street's run.
   marked.find_organizations(edit found)
   unmarked.find_recipient(edit found)
   street.find_unnumbered(edit found)
+  marked.find_apartment_in_street(edit found)
   marked.find_with_keyword(edit found, :apartment)
   marked.find_with_keyword(edit found, :building)
   marked.find_led_by_keyword(edit found, :district)

@@ -134,3 +134,15 @@ test "text that fits nowhere is kept and flagged" {
   found = read_as("GB", "Al\n12 High Street\nring twice\nHeadington\nOxford\nOX3 9AA")
   expect found.flags == [:unclassified("ring twice"), :unclassified("Headington")]
 }
+
+test "an apartment isn't left inside a part that could be shortened, wrapped or dropped" {
+  expect apartment("US", "12 Elm St Unit East, Ava, MO 65608") == "Unit East"
+  expect apartment("US", "Al, Acme Inc Unit East, 12 Elm St, Ava, MO 65608") == "Acme Inc Unit East"
+  expect apartment("US", "c/o Jo Apt 2, 12 Elm St, Ava, MO 65608") == "Apt 2"
+  expect apartment("GB", "12 Big Flat Road, Ely CB7 4DL") is none
+}
+
+test "a number in the middle of a line is only a house number before a street's keyword" {
+  expect read_as("US", "Al\nRR 2 Box 152\nAva MO 65608").flags.has(:unclassified("RR 2 Box 152"))
+  expect street_and_number("US", "Al Lee 12 Elm St, Ava MO 65608") == "Elm St|12"
+}

@@ -55,8 +55,10 @@ fn street_line(reading: Reading, runs: [Span], at: Size) -> StreetLine? {
     street_then_number(reading, run, runs.get(at - 1))
   }
 
-  // This rules out "Studio 54 Ltd" and "County Road 12 North".
-  is_doubtful = reading.has_keyword(run, :organization) or reading.has_keyword(run, :street)
+  // This rules out "RR 2 Box 152", "County Road 12 North" and "3M Ltd".
+  is_doubtful = min(line.number.from, line.street.from) > run.from
+    or reading.has_keyword(run, :organization)
+    or reading.has_keyword(run, :street)
   if is_doubtful and not reading.has_keyword(line.street, :street) { none } else { line }
 }
 
