@@ -1,0 +1,47 @@
+//! Nothing limits a paste's size or the number of templates, so these try far more than a club has.
+
+use stet_address_label::{stet, LabelSize, LabelWriter, Refusal};
+
+#[test]
+fn a_huge_paste_keeps_every_digit_or_is_refused() {
+    let writer = LabelWriter::new(&mailer::templates(), "DE").unwrap();
+    let digits = |text: &str| text.bytes().filter(u8::is_ascii_digit).count();
+
+    for scrap in
+        ["12345 ", "12345\n", "Apt 4 ", "Elm Street ", "Acme, Inc, ", "France\n", "- ", "7"]
+    {
+        let filler = scrap.repeat(200_000 / scrap.len());
+        let pasted = format!("Al\n1 {filler}\nAva, MO 65608\nUSA");
+
+        let one_wide_line = LabelSize { max_lines: 2, max_width: 1_000_000 };
+        let (_, label) = writer.write(&pasted, &one_wide_line).unwrap();
+        assert_eq!(digits(&label.lines[0]), digits(&pasted), "{scrap:?}");
+
+        let small = writer.write(&pasted, &LabelSize { max_lines: 5, max_width: 30 });
+        if scrap == "Acme, Inc, " {
+            // All of those organizations are optional.
+            assert_eq!(small.unwrap().1.lines, ["Al", "1 Acme", "Ava, MO 65608", "UNITED STATES"]);
+        } else {
+            assert!(matches!(small, Err(stet::Error::Failed(Refusal::DoesNotFit))), "{scrap:?}");
+        }
+    }
+}
+
+#[test]
+fn a_template_for_every_country_still_finds_the_right_one() {
+    let mut templates = mailer::templates();
+    for number in 0..250 {
+        let mut other = templates[1].clone();
+        other.code = format!("X{number}");
+        other.name = format!("COUNTRY X{number}");
+        other.aliases.clear();
+        templates.push(other);
+    }
+
+    let writer = LabelWriter::new(&templates, "DE").unwrap();
+    for number in 0..250 {
+        let named = format!("Al, 12 rue Foch, 06000 Nice, Country X{number}");
+        assert_eq!(writer.read(&named).unwrap().country, format!("X{number}"));
+        assert_eq!(writer.read("Al, 12 Elm St, Ava, MO 65608").unwrap().country, "US");
+    }
+}
