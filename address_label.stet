@@ -39,13 +39,27 @@ export fn LabelWriter.read_as(self, pasted: Str, code: Str) -> Address fails Ref
 
 // Lays out a record, which may have been stored or corrected since it was read.
 export fn LabelWriter.lay_out(self, record: Address, size: LabelSize) -> Label fails Refusal {
+  claim if succeeds { @is_sound(result, record, size) }
+
   label.lay_out(record.parts, @country(record.country), record.country != @home, size)
 }
 
 // Reads a pasted address and lays it out. Look at the record's flags before you print the label.
 export fn LabelWriter.write(self, pasted: Str, size: LabelSize) -> (Address, Label) fails Refusal {
+  claim if succeeds { @is_sound(result.1, result.0, size) }
+
   record = @read(pasted)
   (record, @lay_out(record, size))
+}
+
+// What every label promises about the record that it was written from.
+spec fn LabelWriter.is_sound(self, written: Label, record: Address, size: LabelSize) -> Bool {
+  label.is_within(written.lines, size) and any country in @countries {
+    country.code == record.country
+      and (record.country == @home or written.lines.last() == country.name)
+      and every part in written.dropped { label.may_give_up(part, record.parts, country) }
+      and label.follows_order(written.dropped, record.parts, country)
+  }
 }
 
 fn LabelWriter.country(self, code: Str) -> read Country fails Refusal {

@@ -22,8 +22,61 @@ pub data Label {
   dropped: List<Part> = [],
 }
 
+pub spec fn is_within(written: [Text], size: LabelSize) -> Bool {
+  written.size <= size.max_lines
+    and every line in written { unicode.display_width(line) <= size.max_width }
+}
+
+pub spec fn may_give_up(part: Part, parts: [Part], country: Country) -> Bool {
+  parts.has(part)
+    and country.optional.has(part.field)
+    and not words.has_number(part.text)
+    and match part.field {
+      :organization => includes(parts, :recipient)
+      :building => includes(parts, :house_number)
+      :district => includes(parts, :street) and includes(parts, :city)
+      :region => includes(parts, :postal_code) and includes(parts, :city)
+      else => false
+    }
+}
+
+spec fn includes(parts: [Part], field: Field) -> Bool {
+  any part in parts { part.field == field }
+}
+
+// A detail is only given up after all those that the template lists before it.
+pub spec fn follows_order(dropped: [Part], parts: [Part], country: Country) -> Bool {
+  every turns in 0..country.optional.size {
+    if any gone in dropped { not country.optional[..turns].has(gone.field) } {
+      is_spent(dropped, parts, country, turns)
+    }
+  }
+}
+
+// Everything that may go from the first `turns` optional fields has gone.
+spec fn is_spent(dropped: [Part], parts: [Part], country: Country, turns: Int) -> Bool {
+  every part in parts {
+    every turn, field in country.optional {
+      if turn < turns and field == part.field and may_give_up(part, parts, country) {
+        dropped.has(part)
+      }
+    }
+  }
+}
+
 pub fn lay_out(parts: [Part], country: Country, is_foreign: Bool, size: LabelSize) -> Label
     fails Refusal {
+  claim if succeeds { is_within(result.lines, size) }
+  claim if succeeds and is_foreign { result.lines.last() == country.name }
+  claim if succeeds {
+    every part in result.dropped { may_give_up(part, parts, country) }
+  }
+
+  claim if succeeds { follows_order(result.dropped, parts, country) }
+  claim if succeeds and squeeze(parts, country, is_foreign, size) is not none {
+    result.dropped.is_empty()
+  }
+
   if parts.is_empty() { fail Refusal.empty }
   for part in parts {
     if part.text.is_blank() or not words.is_printable(part.text) {
@@ -34,7 +87,13 @@ pub fn lay_out(parts: [Part], country: Country, is_foreign: Bool, size: LabelSiz
   if squeeze(parts, country, is_foreign, size) is some(whole) { return whole }
 
   var kept = copy parts, dropped = List<Part>()
-  for field in country.optional {
+  for turn, field in country.optional {
+    invariant every part in kept { parts.has(part) }
+    invariant every part in parts { kept.has(part) or dropped.has(part) }
+    invariant every part in dropped { may_give_up(part, parts, country) }
+    invariant every part in dropped { country.optional[..turn].has(part.field) }
+    invariant is_spent(dropped, parts, country, turn)
+
     if not can_do_without(field, parts) { continue }
     going = kept.filter(part => is_spare(part, field))
     if going.is_empty() { continue }
@@ -71,6 +130,9 @@ fn is_spare(part: Part, field: Field) -> Bool {
 // Fits all of the parts if it can: in full, or else abbreviated, with any line that's still too
 // wide wrapped.
 fn squeeze(parts: [Part], country: Country, is_foreign: Bool, size: LabelSize) -> Label? {
+  claim if result is some(fitted) { is_within(fitted.lines, size) and fitted.dropped.is_empty() }
+  claim if result is some(fitted) and is_foreign { fitted.lines.last() == country.name }
+
   if finish(arrange(parts, country), country, is_foreign, size) is some(written) {
     return Label { lines: written }
   }
@@ -93,6 +155,9 @@ fn finish(
   is_foreign: Bool,
   size: LabelSize,
 ) -> List<Text>? {
+  claim if result is some(all) { is_within(all, size) }
+  claim if result is some(all) and is_foreign { all.last() == country.name }
+
   lines.join(edit pieces, size.max_lines - if is_foreign { 1 } else { 0 }, size.max_width)
   var written = lines.write(pieces)
   if is_foreign { written.push(country.name) }
