@@ -13,6 +13,14 @@ pub type LabelWriter { countries: List<Country>, home: Text }
 
 // Checks the templates. `home` is the code of the country that the mail is sent from.
 export fn LabelWriter.new(templates: [Template], home: Str) -> LabelWriter fails TemplateError {
+  claim if succeeds {
+    result.home == home and result.countries.size == templates.size
+  }
+
+  claim if succeeds {
+    every at, given in templates { result.countries[at].is_from(given) }
+  }
+
   var countries = List<Country>(), codes = Set<Text>()
   for each in templates {
     if not codes.add(each.code) { fail TemplateError { code: each.code, flaw: :repeated_code } }
@@ -54,12 +62,14 @@ export fn LabelWriter.write(self, pasted: Str, size: LabelSize) -> (Address, Lab
 
 // What every label promises about the record that it was written from.
 spec fn LabelWriter.is_sound(self, written: Label, record: Address, size: LabelSize) -> Bool {
-  label.is_within(written.lines, size) and any country in @countries {
-    country.code == record.country
-      and (record.country == @home or written.lines.last() == country.name)
-      and every part in written.dropped { label.may_give_up(part, record.parts, country) }
-      and label.follows_order(written.dropped, record.parts, country)
-  }
+  label.is_within(written.lines, size)
+    and label.shows_numbers(written.lines, record.parts)
+    and any country in @countries {
+      country.code == record.country
+        and (record.country == @home or written.lines.last() == country.name)
+        and every part in written.dropped { label.may_give_up(part, record.parts, country) }
+        and label.follows_order(written.dropped, record.parts, country)
+    }
 }
 
 fn LabelWriter.country(self, code: Str) -> read Country fails Refusal {

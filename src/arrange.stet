@@ -9,12 +9,23 @@ pub data Piece { field: Field, text: Text, separator: Text, begins_line: Bool }
 // `extra` is 0 on one of the template's lines, and otherwise orders the lines added under that one.
 data Place { line: Int, extra: Size, slot: Size? }
 
+pub spec fn has_piece(pieces: [Piece], field: Field, text: Str) -> Bool {
+  any piece in pieces { piece.field == field and piece.text == text }
+}
+
 pub fn arrange(parts: [Part], country: Country) -> List<Piece> {
+  claim every part in parts { has_piece(result, part.field, part.text) }
+
   var placed = places(parts, country)
   placed.sort_by(((_, place)) => (place.line, place.extra, place.slot else 0))
 
   var pieces = List<Piece>()
   for at, (part, place) in placed {
+    invariant pieces.size == at
+    invariant every i in 0..at {
+      pieces[i].field == placed[i].0.field and pieces[i].text == placed[i].0.text
+    }
+
     before = placed.get(at - 1)?.1
     begins_line =
       not (before is some(other) and other.line == place.line and other.extra == place.extra)
@@ -32,6 +43,9 @@ pub fn arrange(parts: [Part], country: Country) -> List<Piece> {
 
 // A part that the template has no slot for gets its own line, under the part that it followed.
 fn places(parts: [Part], country: Country) -> List<(Part, Place)> {
+  claim result.size == parts.size
+  claim every i in 0..parts.size { result[i].0 == parts[i] }
+
   var placed = List<(Part, Place)>(), line = -1
   for at, part in parts {
     slot = country.position(part.field)

@@ -27,6 +27,14 @@ pub spec fn is_within(written: [Text], size: LabelSize) -> Bool {
     and every line in written { unicode.display_width(line) <= size.max_width }
 }
 
+pub spec fn shows_numbers(written: [Text], parts: [Part]) -> Bool {
+  every part in parts {
+    if part.field is :house_number | :apartment | :po_box | :postal_code {
+      lines.shows(written, part.text)
+    }
+  }
+}
+
 pub spec fn may_give_up(part: Part, parts: [Part], country: Country) -> Bool {
   parts.has(part)
     and country.optional.has(part.field)
@@ -72,6 +80,7 @@ pub fn lay_out(parts: [Part], country: Country, is_foreign: Bool, size: LabelSiz
     every part in result.dropped { may_give_up(part, parts, country) }
   }
 
+  claim if succeeds { shows_numbers(result.lines, parts) }
   claim if succeeds { follows_order(result.dropped, parts, country) }
   claim if succeeds and squeeze(parts, country, is_foreign, size) is not none {
     result.dropped.is_empty()
@@ -131,6 +140,7 @@ fn is_spare(part: Part, field: Field) -> Bool {
 // wide wrapped.
 fn squeeze(parts: [Part], country: Country, is_foreign: Bool, size: LabelSize) -> Label? {
   claim if result is some(fitted) { is_within(fitted.lines, size) and fitted.dropped.is_empty() }
+  claim if result is some(fitted) { shows_numbers(fitted.lines, parts) }
   claim if result is some(fitted) and is_foreign { fitted.lines.last() == country.name }
 
   if finish(arrange(parts, country), country, is_foreign, size) is some(written) {
@@ -156,6 +166,10 @@ fn finish(
   size: LabelSize,
 ) -> List<Text>? {
   claim if result is some(all) { is_within(all, size) }
+  claim if result is some(all) {
+    every piece in old pieces { lines.shows(all, piece.text) }
+  }
+
   claim if result is some(all) and is_foreign { all.last() == country.name }
 
   lines.join(edit pieces, size.max_lines - if is_foreign { 1 } else { 0 }, size.max_width)

@@ -1,13 +1,22 @@
 // Decides where a label's lines break, and writes them. Nothing here changes or removes a word.
 
 import unicode { display_width }
-import ./arrange { Piece }
+import ./arrange { Piece, has_piece }
 
 const joiner = ", "
 
+// The text is on one of the lines, whole.
+pub spec fn shows(lines: [Text], text: Str) -> Bool {
+  any line in lines { line.contains(text) }
+}
+
 pub fn write(pieces: [Piece]) -> List<Text> {
+  claim every piece in pieces { shows(result, piece.text) }
+
   var lines = List<Text>()
-  for piece in pieces {
+  for at, piece in pieces {
+    invariant every done in pieces[..at] { shows(lines, done.text) }
+
     if piece.begins_line or lines.is_empty() {
       lines.push(piece.text)
     } else {
@@ -20,6 +29,10 @@ pub fn write(pieces: [Piece]) -> List<Text> {
 
 // Breaks the lines that are too wide, between words. A word or a number that's too wide stays so.
 pub fn wrap(pieces: [Piece], max_width: Size) -> List<Piece> {
+  claim every piece in pieces {
+    if piece.field.is_number() { has_piece(result, piece.field, piece.text) }
+  }
+
   var units = pieces.flat_map(piece => unbreakable_units(piece)), width = 0
   for at in 0..units.size {
     own = display_width(units[at].text)
@@ -66,6 +79,9 @@ fn belong_together(first: Piece, second: Piece) -> Bool {
 // Joins lines until there are few enough, or no more fit side by side. It works from the top, so
 // that the postal code's line, which machines read, is usually the last to change.
 pub fn join(edit pieces: List<Piece>, max_lines: Int, max_width: Size) {
+  claim pieces.size == (old pieces).size
+  claim every i in 0..pieces.size { pieces[i].text == (old pieces)[i].text }
+
   widths = write(pieces).map(line => display_width(line))
   var excess = widths.size - max_lines, line = 0, width = 0
   for edit piece in pieces {

@@ -85,7 +85,14 @@ pub type Country {
   keywords_by_field: List<List<Phrase>>,
 }
 
+// The country has the template's own values for all that a label's claims depend on.
+pub spec fn Country.is_from(self, template: Template) -> Bool {
+  @code == template.code and @name == template.name and @optional == template.optional
+}
+
 pub fn Country.new(template: Template) -> Country fails Flaw {
+  claim if succeeds { result.is_from(template) }
+
   if not words.is_printable(template.name) { fail Flaw.bad_name(template.name) }
   names = ([template.name] + template.aliases).map(name => parse_name(name))
   slots = parse_lines(template.lines)
