@@ -121,25 +121,26 @@ pub fn Word.is_lone_letter(self) -> Bool { @key.size == 1 and @key[0].is_letter(
 
 // Words to look for, such as "PO Box". One that's written with a hyphen first, as in "-straße",
 // matches the end of a word.
-pub type Phrase { keys: List<Text>, pub readonly is_ending: Bool } where keys.size > 0
+pub type Phrase { own: List<Word>, pub readonly is_ending: Bool } where own.size > 0
 
 // Returns none if the text has nothing to look for, or is an ending of several words.
 pub fn Phrase.parse(text: Str) -> Phrase? {
-  keys = split(text.trim_prefix("-")).map(word => word.key)
+  own = split(text.trim_prefix("-"))
   is_ending = text.starts_with("-")
-  if keys.is_empty() or keys.any(key => key.is_empty()) { return none }
-  if is_ending and keys.size > 1 { return none }
-  Phrase { keys, is_ending }
+  if own.is_empty() or own.any(word => word.key.is_empty()) { return none }
+  if is_ending and own.size > 1 { return none }
+  Phrase { own, is_ending }
 }
 
-pub fn Phrase.word_count(self) -> Size { @keys.size }
+pub fn Phrase.word_count(self) -> Size { @own.size }
 
-// Returns true if `words` begin with the phrase. A phrase doesn't continue past a break.
+// Returns true if `words` begin with the phrase. It only continues past a break where it has one
+// itself, as "Korea, Republic of" does.
 pub fn Phrase.begins(self, words: [Word]) -> Bool {
-  if words.size < @keys.size { return false }
-  if @is_ending { return words[0].key.ends_with(@keys[0]) }
-  for at, key in @keys {
-    if words[at].key != key or (at > 0 and words[at].gap != :space) { return false }
+  if words.size < @own.size { return false }
+  if @is_ending { return words[0].key.ends_with(@own[0].key) }
+  for at, word in @own {
+    if words[at].key != word.key or Int(words[at].gap) > Int(word.gap) { return false }
   }
 
   true
@@ -147,15 +148,10 @@ pub fn Phrase.begins(self, words: [Word]) -> Bool {
 
 // Returns how many bytes of a word come before this ending.
 pub fn Phrase.stem_size(self, word: Str) -> Size? {
-  for at in reverse 0..word.size {
-    if not word.is_boundary(at) { continue }
-    key = key_of(word[at..])
-    if key.size >= @keys[0].size {
-      return if key == @keys[0] { at } else { none }
-    }
-  }
-
-  none
+  ending = @own[0].key
+  var stem = word, key_size = 0
+  while key_size < ending.size { key_size += key_of("{try stem.next_back()}").size }
+  if key_of(word[stem.size..]) == ending { stem.size } else { none }
 }
 
 // Returns the number of words in the longest phrase that `words` begin with, or 0.

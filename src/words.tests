@@ -52,3 +52,15 @@ test "a dash between spaces separates parts, unless it's inside a number" {
   expect join(split("Via Roma 1 - 00184 Roma – RM")) == "Via Roma 1, 00184 Roma, RM"
   expect join(split("12 - 14 Elm St | 100 - B")) == "12 - 14 Elm St, 100 - B"
 }
+
+test "a phrase may have a comma of its own" {
+  korea = phrases(["Korea, Republic of"])
+  expect match_at_end(korea, split(each("Seoul, Korea, Republic of", "Korea Republic of"))) == 3
+  expect match_at_end(korea, split("Korea\nRepublic of")) == 0
+}
+
+test "an ending's stem is found however the ending is spelled" {
+  [ending] = phrases(["-straße"]) else panic("a bad phrase")
+  expect ending.stem_size(each("Hofstraße", "HOFSTRASSE.", "Hofstraße" + ".".repeat(20_000))) == 3
+  expect ending.stem_size(each("Hofweg", "Hofstrecke")) is none
+}
