@@ -29,7 +29,21 @@ export fn LabelWriter.new(templates: [Template], home: Str) -> LabelWriter fails
   }
 
   if not codes.has(home) { fail TemplateError { code: home, flaw: :missing } }
+  check_names_differ(templates)
   LabelWriter { countries, home }
+}
+
+// If two countries were both "Congo", the order of their templates would decide where mail goes.
+fn check_names_differ(templates: [Template]) fails TemplateError {
+  var owners = Map<List<Text>, Text>()
+  for each in templates {
+    for name in [each.name] + each.aliases {
+      keys = words.split(name).map(word => word.key)
+      if owners.get_or_insert(keys, each.code) != each.code {
+        fail TemplateError { code: each.code, flaw: :shared_name(name) }
+      }
+    }
+  }
 }
 
 // Identifies a pasted address's country, and reads it into parts.

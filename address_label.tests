@@ -33,3 +33,13 @@ test "only mail that goes abroad names its country" {
   expect at_home.lines == ["Anna Roth", "Am Markt 5", "10115 Berlin"]
   expect writer_in("GB").lay_out(record, size).lines == at_home.lines + ["GERMANY"]
 }
+
+test "two countries can't share a name, though one may repeat its own" {
+  first = Template { code: "CG", name: "CONGO", lines: [], aliases: ["Congo"] }
+  second = Template { code: "CD", name: "DR CONGO", lines: [], aliases: ["Congo."] }
+  expect LabelWriter.new([first], "CG") succeeds
+  expect LabelWriter.new([first, second], "CG") fails TemplateError {
+    code: "CD",
+    flaw: :shared_name("Congo."),
+  }
+}

@@ -42,6 +42,7 @@ pub type Flaw =
   | no_regions
   | bad_abbreviation(Text)
   | never_optional(Field)
+  | shared_name(Text)
   | repeated_code
   | missing
 
@@ -61,6 +62,7 @@ TemplateError is Shown {
       :no_regions => "has a region field, but no keywords that name its regions"
       :bad_abbreviation(full) => "can't abbreviate \"{full}\" that way"
       :never_optional(field) => "calls {field.name} optional, which it never is"
+      :shared_name(name) => "has the name \"{name}\", which another template has too"
       :repeated_code => "is given twice"
       :missing => "is missing"
     }
