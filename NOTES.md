@@ -14,3 +14,31 @@
 4. Nothing that I pasted vanishes from the record. What can't be classified is flagged, and printed.
 5. Only optional details are given up, in the set order, only when needed, and I'm told which.
 6. A country is never guessed silently.
+
+## Other rules
+
+Reading:
+- Words are compared without case, accents, periods or parentheses, and are kept as they were typed.
+- Commas, semicolons, tabs, bars, bullets and dashes between spaces separate parts, and aren't kept.
+  A dash inside a number, as in "12 - 14", stays. Control characters count as spaces.
+- Words are never split, so "Hauptstr.5", or Japanese written without spaces, stays unclassified.
+- A country's name counts if it stands alone at the end, or follows that country's postal code and a
+  city. One that's also a listed region or city, such as Georgia, needs the postal code, and is flagged.
+- If no country is named and words that could be one follow the postal code, the paste is refused.
+- Of the numbers with a postal code's shape, only the eight nearest the city's end are considered.
+- A street with its number on the wrong side is kept as pasted, and the number is flagged as missing.
+- A region that the template doesn't list may be read as the city.
+- A district that's known only by its position is flagged as a guess, and may still be given up.
+- Two templates can't share a code, a name or an alias.
+
+Layout:
+- Width is in fixed-width columns: 中 takes two, and a combining accent none.
+- Mail within the home country has no country line. A country's name is never abbreviated or joined.
+- Unclassified text starts its own line, under the part that it followed. It's never abbreviated.
+- Lines are joined from the top, with ", ". Abbreviations are applied all at once, or not at all.
+- An apartment or a PO box is printed whole with its keyword, so "Apartment 4" never becomes "Apt 4".
+- People's names and words with digits are never abbreviated, nor is every word of a longer street name.
+- A detail with a digit or a lone letter in it, such as "Block C", is never given up.
+- An organization stays if there's no recipient, and a building if there's no house number. A district
+  stays unless there's a street and a city, and a region unless there's a postal code and a city.
+- A detail that was given up isn't put back, even if giving up a later one made room for it.
