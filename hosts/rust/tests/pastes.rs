@@ -1,0 +1,62 @@
+//! Everyday pastes, read by the club's templates. " / " stands for a line break.
+
+use stet_address_label::{Address, Field, Flag, LabelSize, LabelWriter};
+
+const ROOMY: LabelSize = LabelSize { max_lines: 6, max_width: 32 };
+
+/// Returns the record and the label, on which nothing may be abbreviated or left off.
+fn write(home: &str, pasted: &str, size: LabelSize) -> (Address, String) {
+    let writer = LabelWriter::new(&mailer::templates(), home).unwrap();
+    let (record, label) = writer.write(&pasted.replace(" / ", "\n"), &size).unwrap();
+    assert_eq!((label.abbreviated, label.dropped), (vec![], vec![]));
+    (record, label.lines.join(" / "))
+}
+
+fn text_of(record: &Address, field: Field) -> String {
+    record.text_of(field).unwrap().unwrap()
+}
+
+#[test]
+fn an_alias_above_the_postal_code_names_the_country() {
+    for ending in [" / UK", ""] {
+        let pasted =
+            format!("Alice Long / 10 Princes Street / Edinburgh / Scotland / EH2 2AN{ending}");
+        let (record, label) = write("DE", &pasted, LabelSize { max_lines: 4, max_width: 20 });
+        assert_eq!(label, "Alice Long / 10 Princes Street / Edinburgh, EH2 2AN / UNITED KINGDOM");
+        assert_eq!(text_of(&record, Field::City), "Edinburgh");
+        assert_eq!(record.flags, []);
+    }
+}
+
+#[test]
+fn a_name_between_the_city_and_the_postal_code_names_the_country() {
+    let (record, label) = write("DE", "Marie Curie / 12 rue Foch / Paris, France 75002", ROOMY);
+    assert_eq!(label, "Marie Curie / 12 rue Foch / 75002 Paris / FRANCE");
+    assert_eq!(record.flags, []);
+}
+
+#[test]
+fn a_name_between_the_region_and_the_postal_code_names_the_country() {
+    let (record, label) = write("DE", "John Doe / 123 Main St / Austin, TX, USA 78701", ROOMY);
+    assert_eq!(label, "John Doe / 123 Main St / Austin, TX 78701 / UNITED STATES");
+    assert_eq!(text_of(&record, Field::City), "Austin");
+    assert_eq!(text_of(&record, Field::Region), "TX");
+    assert_eq!(record.flags, []);
+}
+
+#[test]
+fn a_paste_may_end_with_two_names_of_its_country() {
+    let pasted = "Al Long / 10 Downing Street / London / SW1A 2AA / England / United Kingdom";
+    let (record, label) = write("DE", pasted, ROOMY);
+    assert_eq!(label, "Al Long / 10 Downing Street / London / SW1A 2AA / UNITED KINGDOM");
+    assert_eq!(record.flags, []);
+}
+
+#[test]
+fn the_village_of_wales_is_a_district() {
+    let pasted = "Al Long / 5 Church Street / Wales / Sheffield / S26 5LQ / UK";
+    let (record, label) = write("DE", pasted, ROOMY);
+    assert_eq!(label, "Al Long / 5 Church Street / Wales / Sheffield / S26 5LQ / UNITED KINGDOM");
+    assert_eq!(text_of(&record, Field::District), "Wales");
+    assert_eq!(record.flags, [Flag::Guessed(Field::District)]);
+}
