@@ -105,7 +105,7 @@ pub fn britain() -> Template {
   Template {
     code: "GB",
     name: "UNITED KINGDOM",
-    aliases: ["UK", "Northern Ireland"],
+    aliases: ["UK", "Scotland", "Wales", "Northern Ireland"],
     lines: [
       `{recipient}`,
       `{organization}`,
