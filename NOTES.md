@@ -1,11 +1,8 @@
 # Notes
 
 ## Open questions
-- **Who sets the order in which details are given up?** The spec says only "a set order". Each template
-  does, since a region is optional in Britain and required in the United States.
-- **What makes a country foreign?** The caller names the club's home country. Any other is foreign.
-- **What if a paste names no country?** It's inferred from the postal code and flagged as a guess. If
-  several countries fit equally well and none is home, the paste is refused.
+- **Is the first of two final names ever the town?** The ticket says that neither is a part, so
+  "5 Church Street, Wales, UK" is flagged as having no city. A template can list such a town as a city.
 
 ## Rules that must always hold
 1. No label has more lines, or a wider line, than I asked for. If that can't be done, I get a refusal.
@@ -14,6 +11,8 @@
 4. Nothing that I pasted vanishes from the record. What can't be classified is flagged, and printed.
 5. Only optional details are given up, in the set order, only when needed, and I'm told which.
 6. A country is never guessed silently.
+7. Moving the country's name from the end to just before a postal code that follows the city doesn't
+   change the record, unless that name is also a listed place.
 
 ## Other rules
 
@@ -24,7 +23,15 @@ Reading:
 - Words are never split, so "Hauptstr.5", or Japanese written without spaces, stays unclassified.
 - A country's name counts if it stands alone at the end, or follows that country's postal code and a
   city. One that's also a listed region or city, such as Georgia, needs the postal code, and is flagged.
-- If no country is named and words that could be one follow the postal code, the paste is refused.
+- Failing that, a name counts between a separator (or the paste's start) and that country's postal
+  code, if the rest has a city and the name isn't a listed place. If the city comes after the code, no
+  other postal code may follow, so that "Lee, Jordan, 12345 Elm St, Ava, MO 65608" isn't sent to Jordan.
+- The record's country may be named again in that place, or alone just before a name that counts.
+  None of those names is a part. Another country's name, or a listed place's, is kept.
+- Where the postal code belongs before the city, a paste that ends with its country and has no other
+  city gets the leftover before the code, as in "Paris, 75002, France".
+- If no country is named, it's inferred from the postal code and flagged as a guess. The paste is
+  refused if countries tie and none is home, or if words that could be a country follow the code.
 - Of the numbers with a postal code's shape, only the eight nearest the city's end are considered.
 - A street with its number on the wrong side is kept as pasted, and the number is flagged as missing.
 - A region that the template doesn't list may be read as the city.
@@ -33,6 +40,7 @@ Reading:
 
 Layout:
 - Width is in fixed-width columns: 中 takes two, and a combining accent none.
+- The caller names the home country, and any other is foreign.
 - Mail within the home country has no country line. A country's name is never abbreviated or joined.
 - Unclassified text starts its own line, under the part that it followed. It's never abbreviated.
 - Lines are joined from the top, with ", ". Abbreviations are applied all at once, or not at all.

@@ -79,7 +79,7 @@ it when its label is refused. `read_as` takes the country's code, for a paste th
 
 | In a template | What it says |
 |-|-|
-| `name`, `aliases` | What's printed last on mail from abroad, and other names that a paste may use |
+| `name`, `aliases` | What's printed last on mail from abroad, and other names that a paste may use, at its end or just before the postal code |
 | `lines` | Fields in braces, with separators between them: recipient, care_of, organization, building, street, house_number, apartment, po_box, district, city, region and postal_code |
 | `postal_codes` | Shapes, in which `#` is a digit, `@` is a letter, and a space may be left out |
 | `keywords` | Words that mark a field, such as "Apt", "Ltd" or "Road". For a region, and for a city with a number such as "Dublin 2", they're names. For a house number, they're suffixes such as "bis". "-straße" matches the end of a word |

@@ -3,7 +3,6 @@
 import ./src/address { Address }
 import ./src/identify
 import ./src/label { Label, LabelSize }
-import ./src/reader
 import ./src/refusal { Refusal }
 import ./src/template { Country, Template, TemplateError }
 import ./src/words
@@ -53,10 +52,7 @@ export fn LabelWriter.read(self, pasted: Str) -> Address fails Refusal {
 
 // Reads a pasted address whose country is already known, such as one that `read` couldn't place.
 export fn LabelWriter.read_as(self, pasted: Str, code: Str) -> Address fails Refusal {
-  country = @country(code)
-  pasted_words = words.split(pasted)
-  identify.read_named(pasted_words, [country])
-    else reader.read_words(pasted_words, country).to_address()
+  identify.read_as(words.split(pasted), @country(code), @countries)
 }
 
 // Lays out a record, which may have been stored or corrected since it was read.

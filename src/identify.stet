@@ -1,90 +1,96 @@
 // Works out which country a paste is for: by its name if it has one, and else by its postal code.
 
-import ./address { Address, Field }
+import ./address { Address }
+import ./locality
+import ./names
 import ./reader
 import ./reading { Span }
 import ./refusal { Refusal }
 import ./template { Country }
 import ./words { Word }
 
-// Words that spell the name of countries[index].
+// Words that spell the name of possible[index].
 data Mention { index: Size, span: Span }
 
-pub fn read_any(pasted: [Word], countries: [Country], home: Str) -> Address fails Refusal {
+pub fn read_any(pasted: [Word], known: [Country], home: Str) -> Address fails Refusal {
   if pasted.is_empty() { fail Refusal.empty }
-  read_named(pasted, countries) else infer(pasted, countries, home)
+  read_named(pasted, known, known) else infer(pasted, known, home)
 }
 
-// Returns none unless the paste names one of the countries as its own.
-pub fn read_named(pasted: [Word], countries: [Country]) -> Address? fails Refusal {
-  var mentions = List<Mention>()
-  for index, country in countries {
-    if last_mention(pasted, country) is some(span) { mentions.push(Mention { index, span }) }
-  }
-
-  // The last name is tried first, and "Northern Ireland" before "Ireland".
-  mentions.sort_by(mention => (0 - mention.span.to, mention.span.from))
-  for mention in mentions {
-    if read_mentioned(pasted, countries, mention) is some(found) { return found }
-  }
-
-  none
+pub fn read_as(pasted: [Word], country: Country, known: [Country]) -> Address fails Refusal {
+  read_named(pasted, [country], known) else reader.read_words(pasted, country).to_address()
 }
 
-// A country's name only counts just before a break, which rules out "Lebanon Road".
-fn last_mention(pasted: [Word], country: Country) -> Span? {
-  for last in reverse 0..pasted.size {
-    to = last + 1
-    if pasted.get(to)?.gap == :space { continue }
-    size = words.match_at_end(country.names, pasted[..to])
-    if size > 0 { return Span { from: to - size, to } }
-  }
-
-  none
-}
-
-// Returns none if the mention is likelier to be a person or a place within some other country.
-fn read_mentioned(pasted: [Word], countries: [Country], mention: Mention) -> Address?
-    fails Refusal {
-  country = countries[mention.index]
-  span = mention.span
-
-  // This tells "New Mexico" from "Mexico".
-  place_size = longest_place_name(countries, pasted[..span.to])
-  if place_size > span.size() { return none }
-
-  var rest = pasted[..span.from] + pasted[span.to..]
-  if span.from < rest.size { rest[span.from].gap = :line }
-  found = reader.read_words(rest, country)
-
-  is_alone = pasted[span.from].gap != :space
-  is_at_edge = span.to == pasted.size or (span.from == 0 and country.is_largest_first())
-  is_also_place = place_size == span.size()
-  if is_alone and is_at_edge and not is_also_place { return found.to_address() }
-
-  // In any other case, the country's own postal code and a city have to come before the name.
-  if not (found.has(:postal_code) and found.has(:city)) { return none }
-  if found.anchor.to > span.from { return none }
-  is_after_code = found.anchor.to == span.from
-  word_before = Span { from: span.from - 1, to: span.from }
-  if not is_alone and found.is_all(word_before, :unclassified) { return none }
-
-  // In "10115 Berlin Germany", the last word might have been the end of the city's name.
-  var named = found.to_address()
-  if is_also_place or not (is_alone or is_after_code) { named.flags.push(:guessed_country) }
-  named
-}
-
-// Returns the number of words in the longest name of a city or region that `pasted` ends with.
-fn longest_place_name(countries: [Country], pasted: [Word]) -> Size {
-  var longest: Size = 0
-  for country in countries {
-    for field in [Field.city, :region] {
-      longest = max(longest, words.match_at_end(country.keywords(field), pasted))
+// Returns none unless the paste names one of the `possible` countries as its own.
+fn read_named(pasted: [Word], possible: [Country], known: [Country]) -> Address? fails Refusal {
+  for mention in mentions(possible, country => names.last_before_break(pasted, country)) {
+    country = possible[mention.index]
+    place_size = names.longest_place(possible, pasted[..mention.span.to])
+    for span in names.with_any_extra(pasted, mention.span, country, known) {
+      if read_mentioned(pasted, span, place_size, country, known) is some(found) { return found }
     }
   }
 
-  longest
+  for mention in mentions(possible, country => names.last_before_code(pasted, country)) {
+    country = possible[mention.index]
+    if names.without_before_code(pasted, mention.span, country, known) is some(rest) {
+      return reader.read_words(rest, country).to_address()
+    }
+  }
+
+  none
+}
+
+// The last name comes first, and "Northern Ireland" before "Ireland".
+fn mentions(possible: [Country], find: fn(Country) -> Span?) -> List<Mention> {
+  var found = List<Mention>()
+  for index, country in possible {
+    if find(country) is some(span) { found.push(Mention { index, span }) }
+  }
+
+  found.sort_by(mention => (0 - mention.span.to, mention.span.from))
+  found
+}
+
+// Returns none if the name at `span` is likelier to be a person or a place within some other
+// country. `place_size` is the size of the longest place's name that ends where it does.
+fn read_mentioned(
+  pasted: [Word],
+  span: Span,
+  place_size: Size,
+  country: Country,
+  known: [Country],
+) -> Address? fails Refusal {
+  // This tells "New Mexico" from "Mexico".
+  if place_size > span.size() { return none }
+
+  // `at` is where in `rest` the name was.
+  var rest = names.without(pasted, span), at = span.from, may_be_place = place_size == span.size()
+  if names.last_before_code(rest[..at], country) is some(extra)
+      and names.without_before_code(rest, extra, country, known) is some(shorter) {
+    at -= rest.size - shorter.size
+    rest = shorter
+    may_be_place = false
+  }
+
+  is_last = span.to == pasted.size
+  var found = reader.read_words(rest, country)
+  if is_last and not may_be_place { locality.find_leftover_city(edit found) }
+
+  is_alone = pasted[span.from].gap != :space
+  is_at_edge = is_last or (span.from == 0 and country.is_largest_first())
+  if is_alone and is_at_edge and not may_be_place { return found.to_address() }
+
+  // In any other case, the country's own postal code and a city have to come before the name.
+  if not (found.has(:postal_code) and found.has(:city)) { return none }
+  if found.anchor.to > at { return none }
+  is_after_code = found.anchor.to == at
+  if not is_alone and found.has_leftover_before(at) { return none }
+
+  // In "10115 Berlin Germany", the last word might have been the end of the city's name.
+  var named = found.to_address()
+  if may_be_place or not (is_alone or is_after_code) { named.flags.push(:guessed_country) }
+  named
 }
 
 // A reading of a paste that names no country. `stray` is a leftover that could be a country's name.

@@ -57,6 +57,48 @@ test "the country's name isn't left among the parts" {
   expect samples.outline(found) == "postal_code=10115|city=Berlin|unclassified=Tel. 030"
 }
 
+fn parts(pasted: Str) -> Text {
+  samples.outline(read_among(samples.all() + [mexico(), georgia()], "DE", pasted))
+}
+
+test "a name before the postal code stays if there's no other city" {
+  expect parts(each("5 Church Street, Wales, S26 5LQ, UK", "5 Church Street, Wales, UK S26 5LQ"))
+    == "house_number=5|street=Church Street|city=Wales|postal_code=S26 5LQ"
+
+  above = each("Al", "Al\n12 rue Foch", "Al\nrue Foch", "Al\n12 rue Foch\nBâtiment Est")
+  expect parts("{above}\nFrance 75002").ends_with("city=France|postal_code=75002")
+}
+
+test "a name may come before both the postal code and the city" {
+  expect parts("Am Markt 5, links, Germany" + each(" 10115 Berlin", "\t10115\tBerlin"))
+    == "street=Am Markt|house_number=5|unclassified=links|postal_code=10115|city=Berlin"
+  expect country_of("DE", "中国 518000\n广东省 深圳市\n王伟") == "CN"
+}
+
+test "a note under the postal code doesn't take the place of the city before the name" {
+  expect parts("12 rue Foch\nParis" + each(", ", "\n") + "France 75002\nring twice")
+    == "house_number=12|street=rue Foch|city=Paris|postal_code=75002|unclassified=ring twice"
+}
+
+test "a name before a house number, or another country's postal code, isn't the country" {
+  expect country_of("DE", "Roy, France, 12345 Elm St, Ava, MO 65608-1234") == "US?"
+  expect country_of("DE", "Al, 1 Elm St, Ava, Scotland 65608") == "US?"
+}
+
+test "a different country at the end wins, and the other name is kept" {
+  pasted =
+    "Al, 1 Elm St, Ava, " + each("France 65608, USA", "France 65608 USA", "65608, France, USA")
+  expect country_of("DE", pasted) == "US" and parts(pasted).contains("=France")
+}
+
+test "a listed place's name isn't taken out before a postal code or another name" {
+  expect parts("Tbilisi, Georgia 0108").contains("=Georgia")
+
+  templates = samples.all() + [Template { ..georgia(), aliases: ["Sakartvelo"] }]
+  found = read_among(templates, "DE", "Al, Rustaveli 1, 0108 Tbilisi, Georgia, Sakartvelo")
+  expect found.flags == [:unclassified("Georgia")]
+}
+
 test "mail for a country with no template doesn't go to one with the same postal codes" {
   pasted = each("Calle Mayor 5, 28013 Madrid, Spain", "Calle Mayor 5, Madrid 28013, Spain, Tel 1")
   expect country_of("DE", pasted) fails :unknown_country("Spain")

@@ -59,6 +59,15 @@ pub fn find_city(edit reading: Reading) {
   if city is some(run) { reading.assign(run, :city) }
 }
 
+// Takes Paris from "Paris, 75002" if no other rule wanted it, and there's no city. That's only safe
+// once the country is known, since an American address would look French too.
+pub fn find_leftover_city(edit reading: Reading) {
+  if reading.has(:city) or not reading.country.puts_before(:postal_code, :city) { return }
+  code = reading.span_of(:postal_code) else return
+  run = reading.runs_on(:before).first() else return
+  if run.to == code.from and could_be_city(reading, run) { reading.assign(run, :city) }
+}
+
 // A run with a number is likelier to be the street, unless it names a known city, as "Dublin 2"
 // does.
 fn could_be_city(reading: Reading, run: Span) -> Bool {

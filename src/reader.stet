@@ -34,8 +34,7 @@ pub fn read_words(pasted: [Word], country: read Country) -> Reading {
 pub fn postal_code_candidates(pasted: [Word], country: Country) -> List<Span> {
   var spans = List<Span>()
   for from in 0..pasted.size {
-    sizes = country.shapes.filter_map(shape => shape.match_at_start(pasted[from..]))
-    size = sizes.max() else continue
+    size = country.postal_code_size(pasted[from..]) else continue
     if pasted[from].gap == :space and calls_for_number(country, pasted[..from]) { continue }
     spans.push(Span { from, to: from + size })
   }

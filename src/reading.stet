@@ -120,6 +120,11 @@ pub fn Reading.is_all(self, span: Span, field: Field) -> Bool {
   @marks[span.from..span.to].all(mark => mark.field == field)
 }
 
+// Returns true if the word just before `at` is unassigned.
+pub fn Reading.has_leftover_before(self, at: Size) -> Bool {
+  @marks.get(at - 1)?.field == :unclassified
+}
+
 pub fn Reading.has_digit(self, span: Span) -> Bool {
   @words_in(span).any(word => words.has_digit(word.text))
 }

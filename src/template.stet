@@ -3,7 +3,7 @@
 import ./abbreviate { Abbreviation, Rule }
 import ./address { Field }
 import ./postal_shape { Shape }
-import ./words { Phrase }
+import ./words { Phrase, Word }
 
 // How one country writes its addresses.
 pub data Template {
@@ -128,6 +128,11 @@ pub fn Country.new(template: Template) -> Country fails Flaw {
 }
 
 pub fn Country.keywords(self, field: Field) -> [Phrase] { @keywords_by_field[Int(field)] }
+
+// If `pasted` begins with one of the country's postal codes, returns how many words that takes.
+pub fn Country.postal_code_size(self, pasted: [Word]) -> Size? {
+  @shapes.filter_map(shape => shape.match_at_start(pasted)).max()
+}
 
 pub fn Country.position(self, field: Field) -> Size? {
   @slots.find_where(slot => slot.field == field)

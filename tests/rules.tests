@@ -40,14 +40,18 @@ fn words_of(text: Str) -> List<Text> {
 
 fn words_in(record: Address) -> List<Text> { record.parts.flat_map(part => words_of(part.text)) }
 
-// Returns true if `kept` is `all` with one stretch that spells a name left out, or with nothing.
-fn lacks_only_a_name(all: [Text], kept: [Text], names: [Text]) -> Bool {
-  missing = all.size - kept.size
-  if missing <= 0 { return all == kept }
+// Returns true if `kept` is `all` with at most `most` stretches left out, which each spell a name.
+fn lacks_only_names(all: [Text], kept: [Text], names: [Text], most: Size) -> Bool {
+  if most == 0 or all.size <= kept.size { return all == kept }
   for at in 0..=kept.size {
-    name = all[at..at + missing].join(" ")
-    is_name = names.any(each => unicode.equals_no_case(each, name))
-    if is_name and all[..at] + all[at + missing..] == kept { return true }
+    if all[..at] != kept[..at] { break }
+    for name in names {
+      stretch = all[at..].first_items(words_of(name).size)
+      if unicode.equals_no_case(name, stretch.join(" "))
+          and lacks_only_names(all[at + stretch.size..], kept[at..], names, most - 1) {
+        return true
+      }
+    }
   }
 
   false
@@ -55,7 +59,9 @@ fn lacks_only_a_name(all: [Text], kept: [Text], names: [Text]) -> Bool {
 
 fn check_record(pasted: Str, record: Address) {
   given = samples.all().first_where(each => each.code == record.country) else panic("no template")
-  expect lacks_only_a_name(words_of(pasted), words_in(record), [given.name] + given.aliases)
+
+  // There may be a pair of names before the postal code, and a pair at the end.
+  expect lacks_only_names(words_of(pasted), words_in(record), [given.name] + given.aliases, 4)
   for part in record.parts {
     expect (part.field == :unclassified) == record.flags.has(:unclassified(part.text))
       or record.parts.count(other => other.text == part.text) > 1

@@ -1,0 +1,105 @@
+// Finds a country's names in a paste. `known` is every country that has a template.
+
+import ./address { Field }
+import ./reader
+import ./reading { Reading, Span }
+import ./template { Country }
+import ./words { Word }
+
+// Returns the last name that's just before a break, which rules out "Lebanon Road".
+pub fn last_before_break(pasted: [Word], country: Country) -> Span? {
+  for last in reverse 0..pasted.size {
+    to = last + 1
+    if pasted.get(to)?.gap == :space { continue }
+    size = words.match_at_end(country.names, pasted[..to])
+    if size > 0 { return Span { from: to - size, to } }
+  }
+
+  none
+}
+
+// Returns the last name that's between a break and something with the postal code's shape.
+pub fn last_before_code(pasted: [Word], country: Country) -> Span? {
+  for from, word in reverse pasted {
+    if word.gap == :space { continue }
+    to = from + words.match_at_start(country.names, pasted[from..])
+    if to > from and country.postal_code_size(pasted[to..]) is not none { return Span { from, to } }
+  }
+
+  none
+}
+
+// Returns the words that may stand for the country: first the name with another that's alone just
+// before it, as in "England, UK", and then the name by itself.
+pub fn with_any_extra(
+  pasted: [Word],
+  name: Span,
+  country: Country,
+  known: [Country],
+) -> List<Span> {
+  before = pasted[..name.from]
+  size = words.match_at_end(country.names, before)
+  both = Span { ..name, from: name.from - size }
+  is_alone = pasted[both.from].gap != :space and pasted[name.from].gap != :space
+  if is_alone and size > 0 and size > longest_place(known, before) { [both, name] } else { [name] }
+}
+
+// Returns the number of words in the longest name of a city or region that `pasted` ends with.
+pub fn longest_place(countries: [Country], pasted: [Word]) -> Size {
+  var longest: Size = 0
+  for country in countries {
+    for field in [Field.city, :region] {
+      longest = max(longest, words.match_at_end(country.keywords(field), pasted))
+    }
+  }
+
+  longest
+}
+
+// Returns the paste with a line break in place of the name.
+pub fn without(pasted: [Word], name: Span) -> List<Word> {
+  var rest = pasted[..name.from] + pasted[name.to..]
+  if name.from < rest.size { rest[name.from].gap = :line }
+  rest
+}
+
+// Takes out a name that `last_before_code` found. Returns none if it may be a place's, or unless
+// the rest has a city, and has its postal code where the name was.
+pub fn without_before_code(
+  pasted: [Word],
+  name: Span,
+  country: Country,
+  known: [Country],
+) -> List<Word>? {
+  if longest_place(known, pasted[..name.to]) >= name.size() { return none }
+
+  for span in with_any_extra(pasted, name, country, known) {
+    rest = without(pasted, span)
+    found = reader.read_words(rest, country)
+    is_whole = has_locality_at(found, span.from, known)
+
+    // "Paris, France 75002" means "Paris 75002", where only the space shows that Paris is the city.
+    // The line above the name isn't joined like that if it's some other part, such as the
+    // recipient.
+    may_follow_city = pasted[span.from].gap == :comma or found.has_leftover_before(span.from)
+    if may_follow_city and (pasted[span.to].gap == :space or not is_whole) {
+      var joined = rest
+      joined[span.from].gap = :space
+      if has_locality_at(reader.read_words(joined, country), span.from, known) { return joined }
+    }
+
+    if is_whole { return rest }
+  }
+
+  none
+}
+
+// Returns true if the reading has a city, and a postal code that begins at `at`.
+fn has_locality_at(found: Reading, at: Size, known: [Country]) -> Bool {
+  city = found.span_of(:city) else return false
+  if found.span_of(:postal_code)?.from != at { return false }
+
+  // In "Lee, Jordan, 12345 Elm St, Ava, MO 65608", a street only looks like a code and its city.
+  later = found.words[city.to..]
+  city.from < at or known.all(other => reader.postal_code_candidates(later, other).is_empty())
+}
