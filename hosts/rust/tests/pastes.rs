@@ -60,3 +60,26 @@ fn the_village_of_wales_is_a_district() {
     assert_eq!(text_of(&record, Field::District), "Wales");
     assert_eq!(record.flags, [Flag::Guessed(Field::District)]);
 }
+
+#[test]
+fn a_phone_number_may_come_before_or_after_the_country() {
+    for ending in ["Germany / Tel. 06221 123456", "Tel. 06221 123456 / Germany"] {
+        let pasted = format!("Anna Roth / Am Markt 5 / 69117 Heidelberg / {ending}");
+        let (record, label) = write("FR", &pasted, ROOMY);
+        assert_eq!(
+            label,
+            "Anna Roth / Am Markt 5 / 69117 Heidelberg / Tel. 06221 123456 / GERMANY"
+        );
+        assert_eq!(record.flags, [Flag::Unclassified("Tel. 06221 123456".into())]);
+    }
+}
+
+#[test]
+fn a_bare_phone_number_is_neither_the_postal_code_nor_the_city() {
+    let pasted = "Anna Roth / Hauptstraße 5 / 69117 Heidelberg / 06221 123456";
+    let (record, label) = write("DE", pasted, ROOMY);
+    assert_eq!(label, pasted);
+    assert_eq!(text_of(&record, Field::PostalCode), "69117");
+    assert_eq!(text_of(&record, Field::City), "Heidelberg");
+    assert_eq!(record.flags, [Flag::Unclassified("06221 123456".into()), Flag::GuessedCountry]);
+}
