@@ -2,6 +2,7 @@
 // same record from each.
 
 import ../address_label { LabelWriter }
+import ../src/address { Address, Part }
 import ../src/samples
 
 // An address without its recipient. In `before_code`, "/" stands for a separator.
@@ -94,6 +95,97 @@ test "wherever a country is named, once or twice, the record is just the address
         expect samples.outline(record) == "recipient=Al Long|{known.outline}"
         expect record.country == known.country and record.flags.is_empty()
         expect writer.read_as(top + ending, known.country) == record
+      }
+    }
+  }
+}
+
+// Pastes up to the end of their postal code and city, and the lines that may follow.
+const complete: List<(Text, List<Text>)> = [
+  ("Al/Am Markt 5/69117 Heidelberg", ["Deutschland", "Germany"]),
+  ("Al/12 rue Foch/75008 Paris Cedex 08", ["France"]),
+  ("Al/12 rue Foch/Paris 75002", ["France"]),
+  ("Al/12 rue Foch/Paris/France 75002", []),
+  ("Al/12345 Elm St/Ava/MO/65608-1234", ["USA"]),
+  ("Al/1 Elm St/Ava/MO/USA 65608-1234", []),
+  ("Al/1 Strand/Ely/CB7 4DL", ["UK", "al@example.com"]),
+  ("Al/Via Roma 5/00184 Roma", ["RM", "Italy"]),
+  ("Al/Calle Mayor 5/28013 Madrid", ["Spain"]),
+  ("Al/Postfach 10 20 30 40/10115 Berlin", ["ring twice"]),
+  ("Al/1 Nathan Road/Kowloon/Hong Kong", []),
+  ("518000/广东省 深圳市", ["深南路 12号", "王伟", "中国"]),
+]
+
+// Most of these have a postal code's shape in them. # stands for a digit.
+const phone_forms: List<Text> = [
+  "##### ######",
+  "##### #####",
+  "(#####) ## ## ##",
+  "#####/######",
+  "+## (#) #### ######",
+  "+# ###-###-####",
+  "##.##.##.##.##",
+  "#######",
+  "##### - ## ## ##",
+  "### – ####### - #",
+  "##### / #####-####",
+]
+
+table Lead | typed: Str {
+  bare     | ""
+  period   | "Tel. "
+  colon    | "Mobile: "
+  unspaced | "Tél:"
+}
+
+fn phone_of(lead: Lead, form: Str, digits: [u8; 16]) -> Text {
+  var phone = "{lead.typed}"
+  for at, piece in form.split('#').list() {
+    if at > 0 { phone.add("{digits[at] % 10}") }
+    phone.add(piece)
+  }
+
+  phone
+}
+
+// Expects the same refusal for both pastes, or the same record but for one flagged part.
+fn check_only_adds(writer: LabelWriter, plain: Str, pasted: Str, phone: Str) {
+  expected = writer.read(plain) catch refusal {
+    _ = writer.read(pasted) catch same {
+      expect same == refusal
+      return
+    }
+
+    panic("a phone number got this accepted: {pasted}")
+  }
+
+  expect without(writer.read(pasted), phone) == expected
+  expect without(writer.read_as(pasted, expected.country), phone)
+    == writer.read_as(plain, expected.country)
+}
+
+fn without(take record: Address, phone: Str) -> Address {
+  part = Part { field: :unclassified, text: phone }
+  expect record.parts.count(each => each == part) == 1 and record.flags.has(:unclassified(phone))
+  record.parts.retain(each => each != part)
+  record.flags.retain(flag => flag != :unclassified(phone))
+  record
+}
+
+test "a phone number after the postal code and the city only adds itself" (
+  between: Separator,
+  lead: Lead,
+  digits: [u8; 16],
+  pick: u8,
+) {
+  phone = phone_of(lead, phone_forms[Int(pick) % phone_forms.size], digits)
+  writer = LabelWriter.new(samples.all(), each("DE", "GB"))
+  for (address, later) in complete {
+    for count in 0..=later.size {
+      lines = [address.replace("/", between.typed)] + later[..count]
+      for at in 1..=lines.size {
+        pasted = (lines[..at] + [phone] + lines[at..]).join(between.typed)
+        check_only_adds(writer, lines.join(between.typed), pasted, phone)
       }
     }
   }
