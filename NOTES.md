@@ -13,6 +13,7 @@
 6. A country is never guessed silently.
 7. Moving the country's name from the end to just before a postal code that follows the city doesn't
    change the record, unless that name is also a listed place.
+8. A phone number after a complete address changes neither its country nor any other part.
 
 ## Other rules
 
@@ -32,6 +33,11 @@ Reading:
   city gets the leftover before the code, as in "Paris, 75002, France".
 - If no country is named, it's inferred from the postal code and flagged as a guess. The paste is
   refused if countries tie and none is home, or if words that could be a country follow the code.
+- A dash between a phone number's digits stays, as in "030 - 1234567". Any template's keyword or postal
+  code rules a phone number out, so "555-1234" isn't one if there's a template for Japan.
+- A phone number in the middle of a line of unclassified text is listed after that text.
+- A paste is read without its phone numbers at most four times, each with more of the earlier ones
+  put back. If none of those finds the postal code and the city before the rest, it's read as pasted.
 - Of the numbers with a postal code's shape, only the eight nearest the city's end are considered.
 - A street with its number on the wrong side is kept as pasted, and the number is flagged as missing.
 - A region that the template doesn't list may be read as the city.

@@ -77,6 +77,12 @@ fn main() -> Result<(), Box<dyn std::error::Error>> {
 `write` is `read` followed by `lay_out`. Call those yourself to store or correct a record, or to keep
 it when its label is refused. `read_as` takes the country's code, for a paste that `read` can't place.
 
+A phone number after the postal code and the city is kept as one unclassified part, flagged and printed,
+and the rest is read as if it weren't there. It has to stand between separators, and have seven or more
+digits, with nothing else but spaces, the signs `+ ( ) / - .` and at most one leading word. It doesn't
+count if that word is a template's keyword, or if its digits are just one postal code. Phone numbers of
+other forms, or in other places, may be misread.
+
 | In a template | What it says |
 |-|-|
 | `name`, `aliases` | What's printed last on mail from abroad, and other names that a paste may use, at its end or just before the postal code |
@@ -101,8 +107,9 @@ Proved of every label that's returned, for any record, templates and size:
   number is only tested.
 
 Only tested, by examples and generated pastes:
-- All of reading: finding the country, giving each part the right field, keeping every word, and
-  flagging leftovers and guesses. Reading is a set of rules of thumb, so an odd address can be misread.
+- All of reading: finding the country wherever it's named, setting phone numbers aside, giving each part
+  the right field, keeping every word, and flagging leftovers and guesses. Reading is a set of rules of
+  thumb, so an odd address can be misread.
 - That every other word is printed or reported, and that abbreviating keeps every digit.
 - That lines follow the template, that no more is given up than the order requires, and that an address
   which these steps can fit isn't refused.

@@ -38,6 +38,10 @@ pub type Flag =
   // The paste names no country, or what was taken for its name could be part of the address.
   | guessed_country
 
+pub fn unclassified_flags(parts: [Part]) -> List<Flag> {
+  parts.filter(part => part.field == :unclassified).map(part => Flag.unclassified(part.text))
+}
+
 // `country` is a template's code, and the parts are in the order in which they were pasted.
 pub data Address { country: Text, parts: List<Part>, flags: List<Flag> = [] }
 

@@ -3,8 +3,9 @@
 import ./address { Address }
 import ./locality
 import ./names
+import ./phone
 import ./reader
-import ./reading { Span }
+import ./reading { Reading, Span }
 import ./refusal { Refusal }
 import ./template { Country }
 import ./words { Word }
@@ -12,17 +13,76 @@ import ./words { Word }
 // Words that spell the name of possible[index].
 data Mention { index: Size, span: Span }
 
+// A record that a paste may stand for.
+data Candidate {
+  address: Address,
+  // Where in the paste each part begins.
+  starts: List<Size>,
+  locality_end: Size?,
+  // In a paste that names no country, a leftover that could be a country's name.
+  stray: Text? = none,
+}
+
+fn Candidate.new(found: Reading, is_guess: Bool = false) -> Candidate fails Refusal {
+  var record = found.to_address()
+  if is_guess { record.flags.push(:guessed_country) }
+  starts = found.part_spans().map(span => found.words[span.from].index)
+  Candidate { address: record, starts, locality_end: found.locality_end() }
+}
+
 pub fn read_any(pasted: [Word], known: [Country], home: Str) -> Address fails Refusal {
   if pasted.is_empty() { fail Refusal.empty }
-  read_named(pasted, known, known) else infer(pasted, known, home)
+  best = with_phones_aside(pasted, known, rest => {
+    if read_named(rest, known, known) is some(named) {
+      [named]
+    } else {
+      likeliest(rest, known, home)
+    }
+  })
+
+  choose(best, home)
 }
 
 pub fn read_as(pasted: [Word], country: Country, known: [Country]) -> Address fails Refusal {
-  read_named(pasted, [country], known) else reader.read_words(pasted, country).to_address()
+  only = with_phones_aside(pasted, known, rest => {
+    [read_named(rest, [country], known) else Candidate.new(reader.read_words(rest, country))]
+  })
+
+  only[0].address
+}
+
+// One more try for each number would take quadratic time on a paste that's full of them.
+const max_phone_tries = 4
+
+// Reads the paste without the phone numbers that follow its postal code and city, and then adds
+// them. Only a reading shows which those are, so all are taken out at first, and the earlier ones
+// put back.
+fn with_phones_aside(
+  pasted: [Word],
+  known: [Country],
+  read_rest: fn([Word]) -> List<Candidate> fails Refusal,
+) -> List<Candidate> fails Refusal {
+  var start: Size = 0
+  for _ in 0..max_phone_tries {
+    phones = phone.find(pasted, start, known)
+    first = phones.first() else break
+    var candidates = read_rest(phone.without(pasted, phones)) catch :empty { [] }
+    match candidates.filter_map(each => each.locality_end).max() {
+      some(end) if end <= first.span.from => {
+        for edit each in candidates { phone.add_to(edit each.address, each.starts, phones) }
+        return candidates
+      }
+      some(end) => start = end
+      // What's missing may be in the first, as in "Ava 65608 1234".
+      none => start = first.span.from + 1
+    }
+  }
+
+  read_rest(pasted)
 }
 
 // Returns none unless the paste names one of the `possible` countries as its own.
-fn read_named(pasted: [Word], possible: [Country], known: [Country]) -> Address? fails Refusal {
+fn read_named(pasted: [Word], possible: [Country], known: [Country]) -> Candidate? fails Refusal {
   for mention in mentions(possible, country => names.last_before_break(pasted, country)) {
     country = possible[mention.index]
     place_size = names.longest_place(possible, pasted[..mention.span.to])
@@ -34,7 +94,7 @@ fn read_named(pasted: [Word], possible: [Country], known: [Country]) -> Address?
   for mention in mentions(possible, country => names.last_before_code(pasted, country)) {
     country = possible[mention.index]
     if names.without_before_code(pasted, mention.span, country, known) is some(rest) {
-      return reader.read_words(rest, country).to_address()
+      return Candidate.new(reader.read_words(rest, country))
     }
   }
 
@@ -60,7 +120,7 @@ fn read_mentioned(
   place_size: Size,
   country: Country,
   known: [Country],
-) -> Address? fails Refusal {
+) -> Candidate? fails Refusal {
   // This tells "New Mexico" from "Mexico".
   if place_size > span.size() { return none }
 
@@ -79,7 +139,7 @@ fn read_mentioned(
 
   is_alone = pasted[span.from].gap != :space
   is_at_edge = is_last or (span.from == 0 and country.is_largest_first())
-  if is_alone and is_at_edge and not may_be_place { return found.to_address() }
+  if is_alone and is_at_edge and not may_be_place { return Candidate.new(found) }
 
   // In any other case, the country's own postal code and a city have to come before the name.
   if not (found.has(:postal_code) and found.has(:city)) { return none }
@@ -88,18 +148,18 @@ fn read_mentioned(
   if not is_alone and found.has_leftover_before(at) { return none }
 
   // In "10115 Berlin Germany", the last word might have been the end of the city's name.
-  var named = found.to_address()
-  if may_be_place or not (is_alone or is_after_code) { named.flags.push(:guessed_country) }
-  named
+  Candidate.new(found, is_guess: may_be_place or not (is_alone or is_after_code))
 }
 
-// A reading of a paste that names no country. `stray` is a leftover that could be a country's name.
-data Candidate { address: Address, score: Int, stray: Text? }
+// For a paste that names no country, returns the readings that are most like their countries' own.
+fn likeliest(pasted: [Word], countries: [Country], home: Str) -> List<Candidate> fails Refusal {
+  scored = countries.filter_map(country => scored_candidate(pasted, country, home))
+  top = scored.map(each => each.0).max()
+  scored.filter(each => each.0 == top).map(each => each.1)
+}
 
-fn infer(pasted: [Word], countries: [Country], home: Str) -> Address fails Refusal {
-  candidates = countries.filter_map(country => candidate(pasted, country, home))
-  top = candidates.map(each => each.score).max() else fail Refusal.no_country
-  best = candidates.filter(each => each.score == top)
+fn choose(best: [Candidate], home: Str) -> Address fails Refusal {
+  if best.is_empty() { fail Refusal.no_country }
 
   // Without this, "00184 Roma, Italy" would go to Germany if there were no template for Italy.
   if best.filter_map(each => each.stray).first() is some(name) {
@@ -110,12 +170,12 @@ fn infer(pasted: [Word], countries: [Country], home: Str) -> Address fails Refus
   at_home = codes.find_where(code => code == home)
   if at_home is none and best.size > 1 { fail Refusal.ambiguous_country(codes) }
 
-  chosen = best[at_home else 0].address
-  Address { ..chosen, flags: chosen.flags + [:guessed_country] }
+  best[at_home else 0].address
 }
 
 // A country is a candidate if the paste has its postal code, or if it's home and has no such codes.
-fn candidate(pasted: [Word], country: Country, home: Str) -> Candidate? fails Refusal {
+fn scored_candidate(pasted: [Word], country: Country, home: Str) -> (Int, Candidate)?
+    fails Refusal {
   needs_code = country.code != home or country.has(:postal_code)
   if needs_code and reader.postal_code_candidates(pasted, country).is_empty() { return none }
 
@@ -124,11 +184,9 @@ fn candidate(pasted: [Word], country: Country, home: Str) -> Candidate? fails Re
   if country.has(:city) and not found.has(:city) { return none }
 
   stray = found.runs_on(:after).first_where(run => could_be_country(found.words_in(run)))
-  Candidate {
-    address: found.to_address(),
-    score: reader.likeness(found),
-    stray: stray.map(run => words.join(found.words_in(run))),
-  }
+  var guess = Candidate.new(found, is_guess: true)
+  guess.stray = stray.map(run => words.join(found.words_in(run)))
+  (reader.likeness(found), guess)
 }
 
 // This passes over phone numbers and e-mail addresses.

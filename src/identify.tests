@@ -1,3 +1,4 @@
+import ./address { Flag }
 import ./samples
 import ./template { Template }
 
@@ -117,4 +118,36 @@ test "a paste needs an address, and some sign of its country" {
 
 test "an e-mail address isn't taken for an unknown country" {
   expect country_of("DE", "Am Markt 5\n10115 Berlin\nal@example.com") == "DE?"
+}
+
+test "each phone number is a part of its own, in the order in which it was pasted" {
+  found = read_among(
+    samples.all(),
+    "FR",
+    "69117 Heidelberg\nTel. 06221 123456, links, Germany, Fax 06221 123457\nring twice",
+  )
+
+  extras = ["Tel. 06221 123456", "links", "Fax 06221 123457", "ring twice"]
+  expect found.parts[2..].map(part => part.text) == extras.map(text => "{text}")
+  expect found.flags
+    == extras.map(text => Flag.unclassified(text)) + [:missing(:recipient), :missing(:street)]
+}
+
+test "a phone number doesn't divide the part that it's in the middle of" {
+  expect parts("69117 Heidelberg, Germany, call, 06221 123456, after six")
+    == "postal_code=69117|city=Heidelberg|unclassified=call, after six|unclassified=06221 123456"
+}
+
+test "only the numbers after the postal code and the city are set aside" {
+  expect parts("Al, Markt 1001-1003, 69117 Heidelberg, 06221 123456")
+    == "recipient=Al|street=Markt|house_number=1001-1003|postal_code=69117|city=Heidelberg|"
+      + "unclassified=06221 123456"
+  expect parts("1 Elm St, Ava 65608 1234, USA, 06221 123456")
+    == "house_number=1|street=Elm St|city=Ava|postal_code=65608|unclassified=1234|"
+      + "unclassified=06221 123456"
+}
+
+test "a dash may separate a phone number from the postal code or the country" {
+  pasted = each("12 rue Foch - Paris 75002", "Am Markt 5 - 69117 Heidelberg - Germany")
+  expect parts("{pasted} - 01 23 45 67 89") == parts(pasted) + "|unclassified=01 23 45 67 89"
 }

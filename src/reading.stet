@@ -138,31 +138,43 @@ pub fn Reading.has_keyword(self, span: Span, field: Field) -> Bool {
   false
 }
 
-// Each line of words that no rule assigned becomes an unclassified part.
 pub fn Reading.parts(self) -> List<Part> {
-  var parts = List<Part>(), from = 0
+  @part_spans()
+    .map(span => Part { field: @marks[span.from].field, text: words.join(@words_in(span)) })
+}
+
+// Each line of words that no rule assigned becomes an unclassified part.
+pub fn Reading.part_spans(self) -> List<Span> {
+  var spans = List<Span>(), from = 0
   for to in 1..=@marks.size {
     field = @marks[from].field
     if @marks.get(to) is some(next) and next.field == field and not next.begins_part {
       if field != :unclassified or @words[to].gap != :line { continue }
     }
 
-    parts.push(Part { field, text: words.join(@words[from..to]) })
+    spans.push(Span { from, to })
     from = to
   }
 
-  parts
+  spans
+}
+
+// Returns where in the whole paste the postal code and the city have both ended. Returns none if
+// one is missing, unless the country has no such field.
+pub fn Reading.locality_end(self) -> Size? {
+  if [Field.postal_code, :city].any(field => @country.has(field) and not @has(field)) {
+    return none
+  }
+
+  last = try @words[..max(@anchor.to, @span_of(:city)?.to else 0)].last()
+  last.index + 1
 }
 
 pub fn Reading.to_address(self) -> Address fails Refusal {
   parts = @parts()
   if parts.is_empty() { fail Refusal.empty }
 
-  var flags = List<Flag>()
-  for part in parts {
-    if part.field == :unclassified { flags.push(:unclassified(part.text)) }
-  }
-
+  var flags = address.unclassified_flags(parts)
   for slot in @country.slots {
     if @is_expected(slot.field) and not @has(slot.field) { flags.push(:missing(slot.field)) }
   }

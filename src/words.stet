@@ -5,8 +5,17 @@ import unicode
 // What separates a word from the one before it. A later case is a stronger break.
 pub type Gap = space | comma | line
 
-// `text` is the word as it was typed, and `key` is the form that's compared.
-pub data Word { text: Text, key: Text, gap: Gap }
+pub data Word {
+  // The word as it was typed.
+  text: Text,
+  // The form that's compared.
+  key: Text,
+  gap: Gap,
+  // The dash before the word, if that's what made its gap a comma.
+  dash: Text? = none,
+  // The word's place in the whole paste, which it keeps when other words are taken out.
+  index: Size = 0,
+}
 
 // Returns the gap that a character makes, or none if it's part of a word.
 fn gap_made_by(c: Char) -> Gap? {
@@ -51,7 +60,10 @@ fn without_separating_dashes(words: [Word]) -> List<Word> {
       continue
     }
 
-    kept.push(if is_after_dash { Word { ..word, gap: :comma } } else { word })
+    placed = Word { ..word, index: kept.size }
+    kept.push(
+      if is_after_dash { Word { ..placed, gap: :comma, dash: words[at - 1].text } } else { placed }
+    )
     is_after_dash = false
   }
 
@@ -70,6 +82,20 @@ pub fn join(words: [Word]) -> Text {
   for at, word in words {
     if at > 0 {
       text.add(if word.gap == :space { " " } else { ", " })
+    }
+
+    text.add(word.text)
+  }
+
+  text
+}
+
+// Writes words that only spaces and dashes separate as they were typed.
+pub fn join_with_dashes(words: [Word]) -> Text {
+  var text = ""
+  for at, word in words {
+    if at > 0 {
+      text.add(if word.dash is some(dash) { " {dash} " } else { " " })
     }
 
     text.add(word.text)

@@ -1,0 +1,107 @@
+// Takes phone numbers out of a paste, so that no rule can misread one, and adds them to its record.
+
+import unicode
+import ./address { Address, Field, Part }
+import ./reading { Span }
+import ./template { Country }
+import ./words { Gap, Word }
+
+const min_digits = 7
+
+pub data Phone { span: Span, text: Text }
+
+// Returns what has a phone number's form, from the word at `start` on.
+pub fn find(pasted: [Word], start: Size, known: [Country]) -> List<Phone> {
+  var phones = List<Phone>(), from = start
+  while from < pasted.size {
+    span = Span { from, to: number_end(pasted, from) }
+    if pasted[from].gap != :space and is_phone(pasted[from..span.to], known) {
+      phones.push(Phone { span, text: words.join_with_dashes(pasted[from..span.to]) })
+      from = span.to
+    } else {
+      from = next_break(pasted, from)
+    }
+  }
+
+  phones
+}
+
+fn next_break(pasted: [Word], from: Size) -> Size {
+  var to = from + 1
+  while pasted.get(to)?.gap == :space { to += 1 }
+  to
+}
+
+// Returns the next break, passing over a dash between digits, as in "030 - 1234567".
+fn number_end(pasted: [Word], from: Size) -> Size {
+  var to = next_break(pasted, from)
+  while to < pasted.size and pasted[to].dash is not none and words.has_digit(pasted[to - 1].text) {
+    end = next_break(pasted, to)
+    if not is_all_dialed(pasted[to..end]) { break }
+    to = end
+  }
+
+  to
+}
+
+fn is_phone(run: [Word], known: [Country]) -> Bool {
+  if not is_all_dialed(run[1..]) { return false }
+
+  // The leading word may have no space after it, as in "Tel:030".
+  (lead, first_group) = unicode.split_suffix_where(run[0].key, c => is_dialed(c))
+  digits = digit_count(first_group) + run[1..].sum(word => digit_count(word.key))
+  if digits < min_digits { return false }
+
+  lead_words = words.split(lead)
+  not known.any(
+    country => is_keyword(run[..1], country)
+      or is_keyword(lead_words, country)
+      or is_postal_code(run, country)
+      or (digit_count(first_group) == 0 and is_postal_code(run[1..], country))
+  )
+}
+
+// This is for a word's key, which has no periods or parentheses.
+fn is_dialed(c: Char) -> Bool { unicode.is_digit(c) or c is '+' | '/' | '-' }
+
+fn is_all_dialed(run: [Word]) -> Bool {
+  run.all(word => word.key.char_list().all(c => is_dialed(c)))
+}
+
+fn digit_count(text: Str) -> Size { text.char_list().count(c => unicode.is_digit(c)) }
+
+fn is_keyword(run: [Word], country: Country) -> Bool {
+  Field.all.any(field => words.match_at_start(country.keywords(field), run) > 0)
+}
+
+fn is_postal_code(run: [Word], country: Country) -> Bool {
+  country.postal_code_size(run) == run.size
+}
+
+// The strongest of the breaks around a number stays in its place.
+pub fn without(pasted: [Word], phones: [Phone]) -> List<Word> {
+  var rest = List<Word>(), next = 0, gap = Gap.space
+  for at, word in pasted {
+    if Int(word.gap) > Int(gap) { gap = word.gap }
+    if phones.get(next) is some(phone) and phone.span.from <= at {
+      if at + 1 == phone.span.to { next += 1 }
+    } else {
+      rest.push(Word { ..word, gap })
+      gap = :space
+    }
+  }
+
+  rest
+}
+
+// Adds each number as a flagged part. `starts` says where in the paste the record's parts begin.
+pub fn add_to(edit record: Address, starts: [Size], phones: [Phone]) {
+  var placed =
+    phones.map(phone => (phone.span.from, Part { field: :unclassified, text: phone.text }))
+  for at, part in record.parts { placed.push((starts[at], part)) }
+  placed.sort_by(each => each.0)
+
+  record.parts = placed.map(each => each.1)
+  record.flags.retain(flag => flag is not :unclassified(_))
+  record.flags = address.unclassified_flags(record.parts) + record.flags
+}
