@@ -3,6 +3,8 @@
 ## Open questions
 - **Is the first of two final names ever the town?** The ticket says that neither is a part, so
   "5 Church Street, Wales, UK" is flagged as having no city. A template can list such a town as a city.
+- **Should "Paris, 75002, France" be flagged?** It isn't, since rule 7 has it read as
+  "Paris, France 75002" does. So in a paste that lacks its city, a note in that place is taken for one.
 
 ## Rules that must always hold
 1. No label has more lines, or a wider line, than I asked for. If that can't be done, I get a refusal.

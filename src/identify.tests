@@ -67,7 +67,14 @@ test "a name before the postal code stays if there's no other city" {
     == "house_number=5|street=Church Street|city=Wales|postal_code=S26 5LQ"
 
   above = each("Al", "Al\n12 rue Foch", "Al\nrue Foch", "Al\n12 rue Foch\nBâtiment Est")
-  expect parts("{above}\nFrance 75002").ends_with("city=France|postal_code=75002")
+  expect parts("{above}\nFrance\n75002").ends_with("city=France|postal_code=75002")
+  expect parts("Al\n12 rue Foch\nFrance 75002").ends_with("city=France|postal_code=75002")
+}
+
+test "moving the name keeps a city that could be a street or a recipient" {
+  top = each("Al\nPostfach 12\nNeustadt an der Weinstraße", "Neustadt")
+  expect read_among(samples.all(), "FR", "{top}\nGermany 67433")
+    == read_among(samples.all(), "FR", "{top} 67433\nGermany")
 }
 
 test "a name may come before both the postal code and the city" {

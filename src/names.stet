@@ -79,10 +79,8 @@ pub fn without_before_code(
     is_whole = has_locality_at(found, span.from, known)
 
     // "Paris, France 75002" means "Paris 75002", where only the space shows that Paris is the city.
-    // The line above the name isn't joined like that if it's some other part, such as the
-    // recipient.
-    may_follow_city = pasted[span.from].gap == :comma or found.has_leftover_before(span.from)
-    if may_follow_city and (pasted[span.to].gap == :space or not is_whole) {
+    // A code with a break of its own is only joined to a leftover, and only for want of a city.
+    if pasted[span.to].gap == :space or (not is_whole and found.has_leftover_before(span.from)) {
       var joined = rest
       joined[span.from].gap = :space
       if has_locality_at(reader.read_words(joined, country), span.from, known) { return joined }
