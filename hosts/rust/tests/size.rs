@@ -1,6 +1,6 @@
 //! Nothing limits a paste's size or the number of templates, so these try far more than a club has.
 
-use stet_address_label::{stet, LabelSize, LabelWriter, Refusal};
+use stet_address_label::{stet, Field, Flag, LabelSize, LabelWriter, Refusal};
 
 #[test]
 fn a_huge_paste_keeps_every_digit_or_is_refused() {
@@ -43,5 +43,23 @@ fn a_template_for_every_country_still_finds_the_right_one() {
         let named = format!("Al, 12 rue Foch, 06000 Nice, Country X{number}");
         assert_eq!(writer.read(&named).unwrap().country, format!("X{number}"));
         assert_eq!(writer.read("Al, 12 Elm St, Ava, MO 65608").unwrap().country, "US");
+    }
+}
+
+#[test]
+fn a_huge_paste_of_phone_numbers_or_names_keeps_its_address() {
+    let writer = LabelWriter::new(&mailer::templates(), "DE").unwrap();
+    let address = "1 Elm St\nAva, MO, USA 65608";
+
+    let phones = "\n06221 123456".repeat(20_000);
+    let record = writer.read(&format!("Al\n{address}{phones}")).unwrap();
+    assert_eq!(record.flags, vec![Flag::Unclassified("06221 123456".into()); 20_000]);
+
+    for scrap in ["06221 123456\n", "1 - 234 - ", "France 75002\n"] {
+        let filler = scrap.repeat(200_000 / scrap.len());
+        let pasted = format!("Al\n{filler}\n{address}\n06221 123456");
+        let record = writer.read(&pasted).unwrap();
+        assert_eq!(record.text_of(Field::City).unwrap().as_deref(), Some("Ava"), "{scrap:?}");
+        assert!(writer.read_as(&pasted, "US").unwrap() == record, "{scrap:?}");
     }
 }
