@@ -57,11 +57,37 @@ fn lacks_only_names(all: [Text], kept: [Text], names: [Text], most: Size) -> Boo
   false
 }
 
+// A phone number that was between the commas of an unclassified part is listed after that part.
+fn movable_words(record: Address) -> List<Text> {
+  var movable = List<Text>(), is_after_commas = false
+  for part in record.parts {
+    if part.field != :unclassified {
+      is_after_commas = false
+    } else if part.text.has(',') {
+      is_after_commas = true
+    } else if is_after_commas and part.text.bytes.count(byte => byte.is_digit()) >= 7 {
+      movable.append(words_of(part.text))
+    } else {
+      is_after_commas = false
+    }
+  }
+
+  movable
+}
+
 fn check_record(pasted: Str, record: Address) {
   given = samples.all().first_where(each => each.code == record.country) else panic("no template")
+  names = [given.name] + given.aliases
+  var all = words_of(pasted), kept = words_in(record)
+  for moved in movable_words(record) {
+    expect names.any(name => unicode.equals_no_case(name, moved))
+      or all.count(word => word == moved) == kept.count(word => word == moved)
+    all.retain(word => word != moved)
+    kept.retain(word => word != moved)
+  }
 
   // There may be a pair of names before the postal code, and a pair at the end.
-  expect lacks_only_names(words_of(pasted), words_in(record), [given.name] + given.aliases, 4)
+  expect lacks_only_names(all, kept, names, 4)
   for part in record.parts {
     expect (part.field == :unclassified) == record.flags.has(:unclassified(part.text))
       or record.parts.count(other => other.text == part.text) > 1
@@ -77,6 +103,11 @@ test "a record has every pasted word in order, and flags what's unclassified or 
   pasted = paste_of(picks) + each("", "\n10115 Berlin", "\nUSA", "\nUK", "\n中国")
   record = LabelWriter.new(samples.all(), "DE").read(pasted) catch _ { return }
   check_record(pasted, record)
+}
+
+test "a phone number in the middle of unclassified text loses none of it" {
+  pasted = "Alice Long\n10115\nAlice Long, 10115 12, Alice Long\nUSA"
+  check_record(pasted, LabelWriter.new(samples.all(), "DE").read(pasted))
 }
 
 test "any text at all is read or refused, and loses no letter or digit" (pasted: Text, pick: u8) {
