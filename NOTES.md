@@ -26,7 +26,10 @@ Reading:
 - Words are never split, so "Hauptstr.5", or Japanese written without spaces, stays unclassified.
 - A country's name counts if it stands alone at the end, or follows that country's postal code and a
   city. One that's also a listed region or city, such as Georgia, needs the postal code, and is flagged.
-- Failing that, a name counts between a separator (or the paste's start) and that country's postal
+  So is one that's between the postal code and the city.
+- If no street was found, a name after a postal code doesn't count where another country's region and
+  postal code follow it, so that "12345 Elm St, Mexico, MO 65265" isn't sent to Mexico.
+- Failing those, a name counts between a separator (or the paste's start) and that country's postal
   code, if the rest has a city and the name isn't a listed place. If the city comes after the code, no
   other postal code may follow, so that "Lee, Jordan, 12345 Elm St, Ava, MO 65608" isn't sent to Jordan.
 - The record's country may be named again in that place, or alone just before a name that counts.
@@ -37,7 +40,7 @@ Reading:
   refused if countries tie and none is home, or if words that could be a country follow the code.
 - A dash between a phone number's digits stays, as in "030 - 1234567". Any template's keyword or postal
   code rules a phone number out, so "555-1234" isn't one if there's a template for Japan.
-- A phone number in the middle of a line of unclassified text is listed after that text.
+- A phone number between two commas of a part, as in "Acme, 030 1234567, Ltd", is listed after it.
 - A paste is read without its phone numbers at most four times, each with more of the earlier ones
   put back. If none of those finds the postal code and the city before the rest, it's read as pasted.
 - Of the numbers with a postal code's shape, only the eight nearest the city's end are considered.

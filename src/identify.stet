@@ -141,14 +141,18 @@ fn read_mentioned(
   is_at_edge = is_last or (span.from == 0 and country.is_largest_first())
   if is_alone and is_at_edge and not may_be_place { return Candidate.new(found) }
 
-  // In any other case, the country's own postal code and a city have to come before the name.
-  if not (found.has(:postal_code) and found.has(:city)) { return none }
-  if found.anchor.to > at { return none }
+  // In any other case there has to be a city, and the country's own postal code before the name.
+  city = try found.span_of(:city)
+  if not found.has(:postal_code) or found.anchor.to > at { return none }
   is_after_code = found.anchor.to == at
   if not is_alone and found.has_leftover_before(at) { return none }
 
+  // In "12345 Elm St, Mexico, MO 65265", a street only looks like a code and its city.
+  if not found.has(:street) and names.has_other_locality(rest[at..], country, known) { return none }
+
   // In "10115 Berlin Germany", the last word might have been the end of the city's name.
-  Candidate.new(found, is_guess: may_be_place or not (is_alone or is_after_code))
+  is_plain = city.from < at and (is_alone or is_after_code)
+  Candidate.new(found, is_guess: may_be_place or not is_plain)
 }
 
 // For a paste that names no country, returns the readings that are most like their countries' own.

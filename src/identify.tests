@@ -53,6 +53,17 @@ test "a person or a place with a country's name isn't that country" {
   ) fails :unknown_country(_)
 }
 
+test "a house number isn't taken for the postal code of a country that a town is named after" {
+  pasted = each("Al, 12345 Elm St, Mexico, MO 65265", "Al, 12345 France, Ava, MO 65608")
+  expect country_of("DE", pasted) == "US?" and parts(pasted).contains("house_number=12345")
+  expect country_of("US", "Am Markt 5, 10115 Berlin, Germany, was at Ava MO 65608") == "DE"
+}
+
+test "a name between the postal code and the city is only a guess" {
+  expect country_of("US", "Al, Am Markt 5, 10115, Germany, Berlin") == "DE?"
+  expect country_of("US", "518000 中国\nAlice Long") == "CN?"
+}
+
 test "the country's name isn't left among the parts" {
   found = read_among(samples.all(), "US", "10115 Berlin Germany\nTel. 030")
   expect samples.outline(found) == "postal_code=10115|city=Berlin|unclassified=Tel. 030"

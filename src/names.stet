@@ -101,3 +101,15 @@ fn has_locality_at(found: Reading, at: Size, known: [Country]) -> Bool {
   later = found.words[city.to..]
   city.from < at or known.all(other => reader.postal_code_candidates(later, other).is_empty())
 }
+
+// Returns true if `later` has another country's region just before its postal code, as "MO 65265".
+pub fn has_other_locality(later: [Word], country: Country, known: [Country]) -> Bool {
+  for other in known {
+    if other.code == country.code or not other.has(:region) { continue }
+    for code in reader.postal_code_candidates(later, other) {
+      if words.match_at_end(other.keywords(:region), later[..code.from]) > 0 { return true }
+    }
+  }
+
+  false
+}

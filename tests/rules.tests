@@ -5,6 +5,7 @@ import ../address_label { LabelWriter }
 import ../src/address { Address }
 import ../src/label { LabelSize }
 import ../src/samples
+import ./audit
 
 // Scraps that the sample templates give a meaning to, so that random pastes reach every rule.
 const scraps: List<Text> = [
@@ -12,7 +13,8 @@ const scraps: List<Text> = [
   "221B", "1/2", "bis", "Lincoln Avenue", "High Street", "Hauptstraße", "rue", "Apt 4", "Flat B",
   "#9", "3rd Floor", "PO Box 77", "Postfach", "OT Buch", "Merrow", "Guildford", "Dublin 2",
   "Surrey", "Illinois", "RM", "10115", "62704-1234", "GU1 2AA", "D02 X285", "518000", "深南路",
-  "广东省", "-", "Germany", "USA", "UK", "中国", "Hong Kong", "ring twice",
+  "广东省", "-", "Germany", "USA", "UK", "中国", "Hong Kong", "ring twice", "France",
+  "Marie France", "Wales", "Tel. 10115 12",
 ]
 
 type Break = space | comma | line
@@ -40,74 +42,47 @@ fn words_of(text: Str) -> List<Text> {
 
 fn words_in(record: Address) -> List<Text> { record.parts.flat_map(part => words_of(part.text)) }
 
-// Returns true if `kept` is `all` with at most `most` stretches left out, which each spell a name.
-fn lacks_only_names(all: [Text], kept: [Text], names: [Text], most: Size) -> Bool {
-  if most == 0 or all.size <= kept.size { return all == kept }
-  for at in 0..=kept.size {
-    if all[..at] != kept[..at] { break }
-    for name in names {
-      stretch = all[at..].first_items(words_of(name).size)
-      if unicode.equals_no_case(name, stretch.join(" "))
-          and lacks_only_names(all[at + stretch.size..], kept[at..], names, most - 1) {
-        return true
-      }
-    }
-  }
-
-  false
-}
-
-// A phone number that was between the commas of an unclassified part is listed after that part.
-fn movable_words(record: Address) -> List<Text> {
-  var movable = List<Text>(), is_after_commas = false
-  for part in record.parts {
-    if part.field != :unclassified {
-      is_after_commas = false
-    } else if part.text.has(',') {
-      is_after_commas = true
-    } else if is_after_commas and part.text.bytes.count(byte => byte.is_digit()) >= 7 {
-      movable.append(words_of(part.text))
-    } else {
-      is_after_commas = false
-    }
-  }
-
-  movable
-}
-
-fn check_record(pasted: Str, record: Address) {
-  given = samples.all().first_where(each => each.code == record.country) else panic("no template")
-  names = [given.name] + given.aliases
-  var all = words_of(pasted), kept = words_in(record)
-  for moved in movable_words(record) {
-    expect names.any(name => unicode.equals_no_case(name, moved))
-      or all.count(word => word == moved) == kept.count(word => word == moved)
-    all.retain(word => word != moved)
-    kept.retain(word => word != moved)
-  }
-
-  // There may be a pair of names before the postal code, and a pair at the end.
-  expect lacks_only_names(all, kept, names, 4)
-  for part in record.parts {
-    expect (part.field == :unclassified) == record.flags.has(:unclassified(part.text))
-      or record.parts.count(other => other.text == part.text) > 1
-  }
-
-  is_named = words_of(pasted).size > words_in(record).size
-  expect is_named or record.flags.has(:guessed_country)
-}
-
 test "a record has every pasted word in order, and flags what's unclassified or guessed" (
   picks: [(u8, Break)],
 ) {
-  pasted = paste_of(picks) + each("", "\n10115 Berlin", "\nUSA", "\nUK", "\n中国")
-  record = LabelWriter.new(samples.all(), "DE").read(pasted) catch _ { return }
-  check_record(pasted, record)
+  ending = each("", "\n10115 Berlin", "\nUSA", "\nUK", "\n中国", "\nFrance")
+  check_records(LabelWriter.new(samples.all(), "DE"), paste_of(picks) + ending)
 }
 
-test "a phone number in the middle of unclassified text loses none of it" {
-  pasted = "Alice Long\n10115\nAlice Long, 10115 12, Alice Long\nUSA"
-  check_record(pasted, LabelWriter.new(samples.all(), "DE").read(pasted))
+fn check_records(writer: LabelWriter, pasted: Str) {
+  record = writer.read(pasted) catch _ { return }
+  expect (pasted, audit.is_faithful(record, pasted)) == (pasted, true)
+
+  told = writer.read_as(pasted, record.country)
+  expect (pasted, audit.is_faithful(told, pasted, is_country_given: true)) == (pasted, true)
+}
+
+// Random pastes seldom repeat a name or a phone number's words, so these do it in every order.
+const clashing: List<Text> = [
+  "Marie France", "12 rue de France", "France", "75002", "Paris", "France 75002", "75002 12",
+]
+
+test "a word is kept in its place, even if it's spelled like the country or a phone number" {
+  writer = LabelWriter.new([samples.france()], "FR")
+  top = each("", "75002 Paris\n") + clashing[each(0..clashing.size)]
+  for second in clashing {
+    for third in clashing {
+      for fourth in clashing { check_records(writer, "{top}, {second}, {third}, {fourth}") }
+    }
+  }
+}
+
+test "a phone number in the middle of a part loses none of it" {
+  pasted = each(
+    "Alice Long\n10115\nAlice Long, 10115 12, Alice Long\nUSA",
+    "Ely GU1 2AA, Acme, Tel. 10115 12, Ltd",
+  )
+  expect audit.is_faithful(LabelWriter.new(samples.all(), "DE").read(pasted), pasted)
+}
+
+test "a dash that doesn't separate anything is kept" {
+  pasted = "- GU1 2AA, Wales\n10115 Berlin"
+  expect audit.is_faithful(LabelWriter.new(samples.all(), "DE").read(pasted), pasted)
 }
 
 test "any text at all is read or refused, and loses no letter or digit" (pasted: Text, pick: u8) {
