@@ -28,7 +28,7 @@ pub fn Rule.new(given: Abbreviation) -> Rule? {
 data Replacement { text: Text, word_count: Size }
 
 pub fn shorten(text: Str, field: Field, rules: [Rule]) -> Text {
-  pasted = text.words().map(word => Word { text: word, key: words.key_of(word), gap: :space })
+  pasted = text.words().map(word => Word.new(word, :space))
   var shortened = List<Text>(), replaced = 0, first_size = 1, at = 0
   while at < pasted.size {
     if longest_replacement(pasted[at..], field, rules) is some(found) {

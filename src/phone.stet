@@ -86,7 +86,9 @@ pub fn without(pasted: [Word], phones: [Phone]) -> List<Word> {
     if phones.get(next) is some(phone) and phone.span.from <= at {
       if at + 1 == phone.span.to { next += 1 }
     } else {
-      rest.push(Word { ..word, gap })
+      var kept = word
+      kept.gap = gap
+      rest.push(kept)
       gap = :space
     }
   }

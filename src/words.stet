@@ -1,24 +1,36 @@
 // Splits pasted text into words, and compares them without regard to how they were typed.
 
 import unicode
+import ./typed
 
 // What separates a word from the one before it. A later case is a stronger break.
 pub type Gap = space | comma | line
 
-pub data Word {
+pub type Word {
   // The word as it was typed.
-  text: Text,
+  pub readonly text: Text,
   // The form that's compared.
-  key: Text,
-  gap: Gap,
+  pub readonly key: Text,
+  pub gap: Gap,
   // The dash before the word, if that's what made its gap a comma.
-  dash: Text? = none,
+  pub readonly dash: Text? = none,
   // The word's place in the whole paste, which it keeps when other words are taken out.
-  index: Size = 0,
+  pub readonly index: Size = 0,
+}
+  claim typed.has_key(@text, @key)
+  claim if @dash is some(dash) { typed.is_wordless(dash) }
+
+pub fn Word.new(take text: Text, gap: Gap) -> Word { Word { key: key_of(text), text, gap } }
+
+// How often a word is among these.
+pub spec fn count(words: [Word], word: Str) -> Int {
+  words.sum(each => typed.count(each.text, word))
 }
 
 // Returns the gap that a character makes, or none if it's part of a word.
 fn gap_made_by(c: Char) -> Gap? {
+  claim (result is not none) == typed.is_separator(Int(c))
+
   match c {
     '\n' | '\r' | '\u{b}' | '\u{c}' | '\u{85}' | '\u{2028}' | '\u{2029}' => :line
     // A tab separates the cells of a row that was copied from a spreadsheet.
@@ -29,33 +41,68 @@ fn gap_made_by(c: Char) -> Gap? {
 }
 
 pub fn split(text: Str) -> List<Word> {
+  claim every word: Text { count(result, word) == typed.count(text, word) }
+
+  proof typed.words_add_up(text, '\n', "")
   var words = List<Word>(), gap = Gap.line, word = ""
   for c in (text + "\n").chars {
+    invariant words.map(each => utf8_chars(each.text))
+        + typed.words_from(utf8_chars(word), utf8_chars(_rest))
+      == typed.words_of(text)
+    invariant every each in words { typed.is_one_word(each.text) }
+    invariant every point in utf8_chars(word) { not typed.is_separator(point) }
+    invariant if _rest.is_empty() { word.is_empty() } else { utf8_chars(_rest).last() == Int('\n') }
+
     if gap_made_by(c) is some(made) {
       if not word.is_empty() {
-        words.push(Word { key: key_of(word), text: replace(edit word, ""), gap })
+        proof typed.unbroken_word([], utf8_chars(word))
+        words.push(Word.new(replace(edit word, ""), gap))
         gap = :space
       }
 
       if Int(made) > Int(gap) { gap = made }
     } else {
+      proof utf8_push(word, Int(c))
       word.push_char(c)
     }
+  }
+
+  prove every each: Text { count(words, each) == typed.count(text, each) } by {
+    count_of_single_words(words, each)
   }
 
   without_separating_dashes(words)
 }
 
+proof fn count_of_single_words(all: [Word], word: Str) {
+  require every each in all { typed.is_one_word(each.text) }
+  claim count(all, word)
+    == if typed.has_key(word, "-") {
+      0
+    } else {
+      all.map(each => utf8_chars(each.text)).count_of(utf8_chars(word))
+    }
+
+  if all.size > 0 { count_of_single_words(all[..all.size - 1], word) }
+}
+
 // A dash between spaces does a comma's job in "Rua Augusta, 100 - Centro", but not in "12 - 14".
 fn without_separating_dashes(words: [Word]) -> List<Word> {
+  proved require every each in words { typed.is_one_word(each.text) }
+  claim every each: Text { count(result, each) == count(words, each) }
+
   var kept = List<Word>(), is_after_dash = false
   for at, word in words {
+    invariant every each: Text { count(kept, each) == count(words[..at], each) }
+    invariant if is_after_dash { at > 0 and typed.is_wordless(words[at - 1].text) }
+
     if word.key == "-"
         and word.gap == :space
         and words.get(at + 1) is some(next)
         and next.gap == :space
         and next.key != "-"
         and not is_one_number(words[at - 1], next) {
+      proof typed.dash_is_wordless(word.text)
       is_after_dash = true
       continue
     }
@@ -78,8 +125,14 @@ fn is_one_number(first: Word, second: Word) -> Bool {
 
 // Writes words on one line, with a comma for any break between them.
 pub fn join(words: [Word]) -> Text {
+  claim every each: Text { typed.count(result, each) == count(words, each) }
+
   var text = ""
   for at, word in words {
+    invariant every each: Text { typed.count(text, each) == count(words[..at], each) }
+    invariant at > 0 or text.is_empty()
+
+    proof typed.counts_add_up(text, word.text)
     if at > 0 {
       text.add(if word.gap == :space { " " } else { ", " })
     }
@@ -92,8 +145,15 @@ pub fn join(words: [Word]) -> Text {
 
 // Writes words that only spaces and dashes separate as they were typed.
 pub fn join_with_dashes(words: [Word]) -> Text {
+  claim every each: Text { typed.count(result, each) == count(words, each) }
+
   var text = ""
   for at, word in words {
+    invariant every each: Text { typed.count(text, each) == count(words[..at], each) }
+    invariant at > 0 or text.is_empty()
+
+    proof typed.counts_add_up(text, word.text)
+    proof typed.counts_add_up_around(text, word.dash else "", word.text)
     if at > 0 {
       text.add(if word.dash is some(dash) { " {dash} " } else { " " })
     }
