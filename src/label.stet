@@ -7,6 +7,7 @@ import ./arrange { Piece, arrange }
 import ./lines
 import ./refusal { Refusal }
 import ./template { Country }
+import ./typed
 import ./words
 
 // A label's limits. Width is in the columns of a fixed-width font, where a character such as 中
@@ -38,7 +39,7 @@ pub spec fn shows_numbers(written: [Text], parts: [Part]) -> Bool {
 pub spec fn may_give_up(part: Part, parts: [Part], country: Country) -> Bool {
   parts.has(part)
     and country.optional.has(part.field)
-    and not words.has_number(part.text)
+    and not typed.has_number(part.text)
     and match part.field {
       :organization => includes(parts, :recipient)
       :building => includes(parts, :house_number)

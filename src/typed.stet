@@ -1,5 +1,6 @@
 // Defines the words of a text, for claims about a paste and about its parts. None of this is built.
 
+import unicode
 import ./words
 
 pub spec fn is_separator(point: Int) -> Bool {
@@ -44,6 +45,31 @@ pub spec fn count(text: [u8], word: Str) -> Int {
 
 pub spec fn is_wordless(text: [u8]) -> Bool {
   every word: Text { count(text, word) == 0 }
+}
+
+pub spec fn is_numeral(c: Char) -> Bool {
+  opaque
+
+  unicode.category(c) is :decimal_number | :letter_number | :other_number
+}
+
+pub spec fn has_numeral(text: Str) -> Bool {
+  any c in text.chars { is_numeral(c) }
+}
+
+// Its key is one letter, so "C", "(C)" and "É." all count.
+pub spec fn is_lone_letter(word: Str) -> Bool {
+  words.key_of(word) returns _
+    and words.key_of(word).size == 1
+    and words.key_of(word)[0] is 'a'..='z' | 'A'..='Z'
+}
+
+pub spec fn has_number(text: Str) -> Bool {
+  opaque
+
+  has_numeral(text) or any word: Text {
+    words_of(text).has(utf8_chars(word)) and is_lone_letter(word)
+  }
 }
 
 pub proof fn unbroken_word(begun: [Int], rest: [Int]) {

@@ -43,6 +43,18 @@ fn gap_made_by(c: Char) -> Gap? {
 pub fn split(text: Str) -> List<Word> {
   claim every word: Text { count(result, word) == typed.count(text, word) }
 
+  all = split_at_separators(text)
+  prove every word: Text { count(all, word) == typed.count(text, word) } by {
+    count_of_single_words(all, word)
+  }
+
+  without_separating_dashes(all)
+}
+
+fn split_at_separators(text: Str) -> List<Word> {
+  claim result.map(each => utf8_chars(each.text)) == typed.words_of(text)
+  claim every each in result { typed.is_one_word(each.text) }
+
   proof typed.words_add_up(text, '\n', "")
   var words = List<Word>(), gap = Gap.line, word = ""
   for c in (text + "\n").chars {
@@ -67,11 +79,7 @@ pub fn split(text: Str) -> List<Word> {
     }
   }
 
-  prove every each: Text { count(words, each) == typed.count(text, each) } by {
-    count_of_single_words(words, each)
-  }
-
-  without_separating_dashes(words)
+  words
 }
 
 proof fn count_of_single_words(all: [Word], word: Str) {
@@ -188,9 +196,17 @@ pub fn is_printable(text: Str) -> Bool {
 }
 
 // Digits of any script count, and so do characters such as ½.
+fn is_digit(c: Char) -> Bool {
+  claim result == typed.is_numeral(c)
+
+  unicode.category(c) is :decimal_number | :letter_number | :other_number
+}
+
 pub fn has_digit(text: Str) -> Bool {
+  claim result == typed.has_numeral(text)
+
   for c in text.chars {
-    if unicode.category(c) is :decimal_number | :letter_number | :other_number { return true }
+    if is_digit(c) { return true }
   }
 
   false
@@ -200,7 +216,9 @@ pub fn has_digit(text: Str) -> Bool {
 pub fn Word.is_number(self) -> Bool { has_digit(@text) or @is_lone_letter() }
 
 pub fn has_number(text: Str) -> Bool {
-  has_digit(text) or split(text).any(word => word.is_lone_letter())
+  claim result == typed.has_number(text)
+
+  has_digit(text) or split_at_separators(text).any(word => word.is_lone_letter())
 }
 
 pub fn Word.is_lone_letter(self) -> Bool { @key.size == 1 and @key[0].is_letter() }

@@ -30,6 +30,27 @@ test has_digit {
   "٣"   => true
 }
 
+// The claims about numbers and dashes take `key_of` as it is, so these two pin what they need of
+// it.
+test "every digit and every lone letter is a number, however it's dressed" {
+  for c in "0123456789abcdefghijklmnopqrstuvwxyzABCDEFGHIJKLMNOPQRSTUVWXYZÉＣⅣ".chars {
+    expect ["{c}", "Block {c}", "{c}. Wing", "Rose ({c}) Court", "Block,{c}"].all(
+      text => has_number(text)
+    )
+  }
+
+  expect ["Rose Court", "Oak & Ash", "St. Al", "深 圳"].all(text => not has_number(text))
+}
+
+test "no character but a dash has a dash's key" {
+  for point in 0..0x2_0000 {
+    c = Char.of(u32(point)) else continue
+    if key_of("{c}") == "-" {
+      expect unicode.category(c) == :dash_punctuation or c is '−' | '⁻' | '₋'
+    }
+  }
+}
+
 test "the longest phrase wins" {
   states = phrases(["Virginia", "West Virginia", "West"])
   expect match_at_end(states, split("Elkins west VIRGINIA")) == 2
