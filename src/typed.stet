@@ -57,11 +57,15 @@ pub spec fn has_numeral(text: Str) -> Bool {
   any c in text.chars { is_numeral(c) }
 }
 
-// Its key is one letter, so "C", "(C)" and "É." all count.
+// Its key is one letter of an alphabet, so "C", "(C)", "É." and "Б" all count.
 pub spec fn is_lone_letter(word: Str) -> Bool {
-  words.key_of(word) returns _
-    and words.key_of(word).size == 1
-    and words.key_of(word)[0] is 'a'..='z' | 'A'..='Z'
+  words.key_of(word) returns _ and is_one_letter(words.key_of(word))
+}
+
+pub spec fn is_one_letter(key: Str) -> Bool {
+  opaque
+
+  key.chars.remaining() is [c] and Int(c) <= 0x7ff and unicode.is_letter(c)
 }
 
 pub spec fn has_number(text: Str) -> Bool {

@@ -218,7 +218,15 @@ pub fn Word.is_number(self) -> Bool { has_digit(@text) or @is_lone_letter() }
 pub fn has_number(text: Str) -> Bool {
   claim result == typed.has_number(text)
 
-  has_digit(text) or split_at_separators(text).any(word => word.is_lone_letter())
+  has_digit(text) or split_at_separators(text).any(word => is_one_letter(word.key))
+}
+
+// Latin, Greek, Cyrillic, Hebrew and Arabic letters all number buildings, as in "корпус Б". They
+// take at most two bytes, unlike a character such as 王, which is a whole word.
+fn is_one_letter(key: Str) -> Bool {
+  claim result == typed.is_one_letter(key)
+
+  key.char_list() is [c] and c.utf8_size() <= 2 and unicode.is_letter(c)
 }
 
 pub fn Word.is_lone_letter(self) -> Bool { @key.size == 1 and @key[0].is_letter() }

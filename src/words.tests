@@ -33,7 +33,7 @@ test has_digit {
 // The claims about numbers and dashes take `key_of` as it is, so these two pin what they need of
 // it.
 test "every digit and every lone letter is a number, however it's dressed" {
-  for c in "0123456789abcdefghijklmnopqrstuvwxyzABCDEFGHIJKLMNOPQRSTUVWXYZÉＣⅣ".chars {
+  for c in "0123456789abcdefghijklmnopqrstuvwxyzABCDEFGHIJKLMNOPQRSTUVWXYZÉＣⅣБΒבب".chars {
     expect ["{c}", "Block {c}", "{c}. Wing", "Rose ({c}) Court", "Block,{c}"].all(
       text => has_number(text)
     )
