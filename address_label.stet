@@ -77,6 +77,7 @@ spec fn LabelWriter.is_sound(self, written: Label, record: Address, size: LabelS
     and any country in @countries {
       country.code == record.country
         and (record.country == @home or written.lines.last() == country.name)
+        and label.accounts_for(written, record.parts, country, record.country != @home)
         and every part in written.dropped { label.may_give_up(part, record.parts, country) }
         and label.follows_order(written.dropped, record.parts, country)
     }

@@ -13,15 +13,33 @@ pub spec fn has_piece(pieces: [Piece], field: Field, text: Str) -> Bool {
   any piece in pieces { piece.field == field and piece.text == text }
 }
 
+pub spec fn parts_in(pieces: [Piece]) -> [Part] {
+  pieces.map(piece => Part { field: piece.field, text: piece.text })
+}
+
+// No piece runs into the one before it.
+pub spec fn are_separated(pieces: [Piece], country: Country) -> Bool {
+  every piece in pieces { is_separator(piece.separator, country) }
+}
+
+pub spec fn is_separator(text: Str, country: Country) -> Bool {
+  not text.is_empty()
+    and (text == " " or text == ", " or any slot in country.slots { slot.separator == text })
+}
+
 pub fn arrange(parts: [Part], country: Country) -> List<Piece> {
+  claim is_permutation(parts_in(result), parts) and are_separated(result, country)
   claim every part in parts { has_piece(result, part.field, part.text) }
 
   var placed = places(parts, country)
+  spec unsorted = placed
+  prove unsorted.map(each => each.0) == parts
   placed.sort_by(((_, place)) => (place.line, place.extra, place.slot else 0))
+  proof permutation_map(placed, unsorted, each => each.0)
 
   var pieces = List<Piece>()
   for at, (part, place) in placed {
-    invariant pieces.size == at
+    invariant pieces.size == at and are_separated(pieces, country)
     invariant every i in 0..at {
       pieces[i].field == placed[i].0.field and pieces[i].text == placed[i].0.text
     }
@@ -38,6 +56,7 @@ pub fn arrange(parts: [Part], country: Country) -> List<Piece> {
     pieces.push(Piece { field: part.field, text: part.text, separator, begins_line })
   }
 
+  prove parts_in(pieces) == placed.map(each => each.0)
   pieces
 }
 

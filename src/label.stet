@@ -3,7 +3,7 @@
 import unicode
 import ./abbreviate
 import ./address { Field, Part }
-import ./arrange { Piece, arrange }
+import ./arrange { Piece, are_separated, arrange, parts_in }
 import ./lines
 import ./refusal { Refusal }
 import ./template { Country }
@@ -34,6 +34,68 @@ pub spec fn shows_numbers(written: [Text], parts: [Part]) -> Bool {
       lines.shows(written, part.text)
     }
   }
+}
+
+// The lines are these texts in order, with a line break or a separator between each and the next,
+// and nothing else but a last line for a foreign country.
+spec fn spells(written: [Text], texts: [[u8]], country: Country, is_foreign: Bool) -> Bool {
+  opaque
+
+  ending: [[u8]] = if is_foreign { [country.name.bytes] } else { [] }
+  any pieces: List<Piece> {
+    lines.texts_in(pieces) == texts
+      and are_separated(pieces, country)
+      and lines.bytes_of(written) == lines.lines_of(pieces) + ending
+  }
+}
+
+// Each part is printed once, in a place of its own, so the 5 in 10115 isn't house number 5.
+spec fn prints(written: [Text], parts: [Part], country: Country, is_foreign: Bool) -> Bool {
+  opaque
+
+  any pieces: List<Piece> {
+    is_permutation(parts_in(pieces), parts)
+      and (spells(written, lines.texts_in(pieces), country, is_foreign)
+        or spells(
+          written,
+          parts_in(pieces).flat_map(part => lines.unbroken(part)),
+          country,
+          is_foreign,
+        ))
+  }
+}
+
+// Every part is printed as it is, unless it's reported as given up, or as abbreviated.
+pub spec fn accounts_for(label: Label, parts: [Part], country: Country, is_foreign: Bool) -> Bool {
+  prints_shortened(
+    label.lines,
+    parts.filter(part => not label.dropped.has(part)),
+    label.abbreviated,
+    country,
+    is_foreign,
+  )
+}
+
+spec fn prints_shortened(
+  written: [Text],
+  parts: [Part],
+  abbreviated: [Part],
+  country: Country,
+  is_foreign: Bool,
+) -> Bool {
+  opaque
+
+  (every part in abbreviated {
+    parts.has(part)
+      and part.field is :street | :city | :region | :district | :building | :organization
+  })
+    and any shown: List<Part> {
+      prints(written, shown, country, is_foreign)
+        and shown.size == parts.size
+        and every at, part in parts {
+          shown[at].field == part.field and (shown[at].text != part.text) == abbreviated.has(part)
+        }
+    }
 }
 
 pub spec fn may_give_up(part: Part, parts: [Part], country: Country) -> Bool {
@@ -81,6 +143,7 @@ pub fn lay_out(parts: [Part], country: Country, is_foreign: Bool, size: LabelSiz
     every part in result.dropped { may_give_up(part, parts, country) }
   }
 
+  claim if succeeds { accounts_for(result, parts, country, is_foreign) }
   claim if succeeds { shows_numbers(result.lines, parts) }
   claim if succeeds { follows_order(result.dropped, parts, country) }
   claim if succeeds and squeeze(parts, country, is_foreign, size) is not none {
@@ -98,6 +161,7 @@ pub fn lay_out(parts: [Part], country: Country, is_foreign: Bool, size: LabelSiz
 
   var kept = copy parts, dropped = List<Part>()
   for turn, field in country.optional {
+    invariant kept == parts.filter(part => not dropped.has(part))
     invariant every part in kept { parts.has(part) }
     invariant every part in parts { kept.has(part) or dropped.has(part) }
     invariant every part in dropped { may_give_up(part, parts, country) }
@@ -107,8 +171,15 @@ pub fn lay_out(parts: [Part], country: Country, is_foreign: Bool, size: LabelSiz
     if not can_do_without(field, parts) { continue }
     going = kept.filter(part => is_spare(part, field))
     if going.is_empty() { continue }
+    spec earlier = dropped
     dropped.append(going)
     kept.retain(part => not is_spare(part, field))
+    proof filter_twice(
+      parts,
+      part => not earlier.has(part),
+      part => not is_spare(part, field),
+      part => not dropped.has(part),
+    )
     if squeeze(kept, country, is_foreign, size) is some(smaller) {
       return Label { ..smaller, dropped }
     }
@@ -141,6 +212,10 @@ fn is_spare(part: Part, field: Field) -> Bool {
 // wide wrapped.
 fn squeeze(parts: [Part], country: Country, is_foreign: Bool, size: LabelSize) -> Label? {
   claim if result is some(fitted) { is_within(fitted.lines, size) and fitted.dropped.is_empty() }
+  claim if result is some(fitted) {
+    prints_shortened(fitted.lines, parts, fitted.abbreviated, country, is_foreign)
+  }
+
   claim if result is some(fitted) { shows_numbers(fitted.lines, parts) }
   claim if result is some(fitted) and is_foreign { fitted.lines.last() == country.name }
 
@@ -151,10 +226,18 @@ fn squeeze(parts: [Part], country: Country, is_foreign: Bool, size: LabelSize) -
   short = parts.map(part => shortened(part, country))
   written =
     try finish(lines.wrap(arrange(short, country), size.max_width), country, is_foreign, size)
-  Label { lines: written, abbreviated: parts.filter(part => shortened(part, country) != part) }
+  abbreviated = parts.filter(part => shortened(part, country) != part)
+  prove prints(written, short, country, is_foreign)
+  prove every at, part in parts {
+    short[at].field == part.field and (short[at].text != part.text) == abbreviated.has(part)
+  }
+
+  Label { lines: written, abbreviated }
 }
 
 fn shortened(part: Part, country: Country) -> Part {
+  claim result.field == part.field and (part.field.can_abbreviate() or result == part)
+
   if not part.field.can_abbreviate() { return part }
   Part { field: part.field, text: abbreviate.shorten(part.text, part.field, country.abbreviations) }
 }
@@ -166,7 +249,9 @@ fn finish(
   is_foreign: Bool,
   size: LabelSize,
 ) -> List<Text>? {
+  proved require are_separated(pieces, country)
   claim if result is some(all) { is_within(all, size) }
+  claim if result is some(all) { spells(all, lines.texts_in(old pieces), country, is_foreign) }
   claim if result is some(all) {
     every piece in old pieces { lines.shows(all, piece.text) }
   }
@@ -182,4 +267,14 @@ fn finish(
 fn fits(written: [Text], size: LabelSize) -> Bool {
   written.size <= size.max_lines
     and written.all(line => unicode.display_width(line) <= size.max_width)
+}
+
+proof fn filter_twice(
+  parts: [Part],
+  first: fn(Part) -> Bool,
+  second: fn(Part) -> Bool,
+  both: fn(Part) -> Bool,
+) {
+  require every part in parts { both(part) == (first(part) and second(part)) }
+  claim parts.filter(first).filter(second) == parts.filter(both)
 }

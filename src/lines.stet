@@ -1,7 +1,8 @@
 // Decides where a label's lines break, and writes them. Nothing here changes or removes a word.
 
 import unicode { display_width }
-import ./arrange { Piece, has_piece }
+import ./address { Part }
+import ./arrange { Piece, has_piece, parts_in }
 
 const joiner = ", "
 
@@ -10,11 +11,34 @@ pub spec fn shows(lines: [Text], text: Str) -> Bool {
   any line in lines { line.contains(text) }
 }
 
+// The lines that have each piece once and in order, after a line break or else its separator.
+pub spec fn lines_of(pieces: [Piece]) -> [[u8]] {
+  last = pieces.last() else return []
+  above = lines_of(pieces[..pieces.size - 1])
+  if last.begins_line or above.is_empty() { return above + [last.text.bytes] }
+  above[..above.size - 1] + [above[above.size - 1] + last.separator.bytes + last.text.bytes]
+}
+
+pub spec fn bytes_of(lines: [Text]) -> [[u8]] { lines.map(line => line.bytes) }
+
+pub spec fn texts_in(pieces: [Piece]) -> [[u8]] { pieces.map(piece => piece.text.bytes) }
+
+// What a line break may not divide: the whole of a number, or each word of anything else.
+pub spec fn unbroken(part: Part) -> [[u8]] {
+  if part.field is :house_number | :apartment | :po_box | :postal_code {
+    [part.text.bytes]
+  } else {
+    part.text.word_list()
+  }
+}
+
 pub fn write(pieces: [Piece]) -> List<Text> {
+  claim bytes_of(result) == lines_of(pieces)
   claim every piece in pieces { shows(result, piece.text) }
 
   var lines = List<Text>()
   for at, piece in pieces {
+    invariant bytes_of(lines) == lines_of(pieces[..at])
     invariant every done in pieces[..at] { shows(lines, done.text) }
 
     if piece.begins_line or lines.is_empty() {
@@ -33,8 +57,21 @@ pub fn wrap(pieces: [Piece], max_width: Size) -> List<Piece> {
     if piece.field.is_number() { has_piece(result, piece.field, piece.text) }
   }
 
-  var units = pieces.flat_map(piece => unbreakable_units(piece)), width = 0
+  claim texts_in(result) == parts_in(pieces).flat_map(part => unbroken(part))
+  claim every unit in result {
+    unit.separator == " " or any piece in pieces { piece.separator == unit.separator }
+  }
+
+  var units = all_units(pieces), width = 0
+  spec given = units
   for at in 0..units.size {
+    invariant units.size == given.size
+    invariant every i in 0..given.size {
+      units[i].text == given[i].text
+        and units[i].field == given[i].field
+        and units[i].separator == given[i].separator
+    }
+
     own = display_width(units[at].text)
     added = display_width(units[at].separator) + own
 
@@ -52,7 +89,23 @@ pub fn wrap(pieces: [Piece], max_width: Size) -> List<Piece> {
   units
 }
 
+fn all_units(pieces: [Piece]) -> List<Piece> {
+  claim every piece in pieces {
+    if piece.field.is_number() { has_piece(result, piece.field, piece.text) }
+  }
+
+  claim texts_in(result) == parts_in(pieces).flat_map(part => unbroken(part))
+  claim every unit in result {
+    unit.separator == " " or any piece in pieces { piece.separator == unit.separator }
+  }
+
+  pieces.flat_map(piece => unbreakable_units(piece))
+}
+
 fn unbreakable_units(piece: Piece) -> List<Piece> {
+  claim texts_in(result) == unbroken(Part { field: piece.field, text: piece.text })
+  claim every unit in result { unit.separator == " " or unit.separator == piece.separator }
+
   if piece.field.is_number() { return [piece] }
   var units = List<Piece>()
   for word in piece.text.words() {
@@ -81,6 +134,9 @@ fn belong_together(first: Piece, second: Piece) -> Bool {
 pub fn join(edit pieces: List<Piece>, max_lines: Int, max_width: Size) {
   claim pieces.size == (old pieces).size
   claim every i in 0..pieces.size { pieces[i].text == (old pieces)[i].text }
+  claim every i in 0..pieces.size {
+    pieces[i].separator == ", " or pieces[i].separator == (old pieces)[i].separator
+  }
 
   widths = write(pieces).map(line => display_width(line))
   var excess = widths.size - max_lines, line = 0, width = 0

@@ -86,6 +86,7 @@ pub type Country {
   // There's a list for each field, in the order of `Field.all`.
   keywords_by_field: List<List<Phrase>>,
 }
+  claim every slot in @slots { not slot.separator.is_empty() }
 
 // The country has the template's own values for all that a label's claims depend on.
 pub spec fn Country.is_from(self, template: Template) -> Bool {
@@ -158,6 +159,10 @@ fn parse_name(name: Str) -> Phrase fails Flaw {
 }
 
 fn parse_lines(lines: [Text]) -> List<Slot> fails Flaw {
+  claim if succeeds {
+    every slot in result { not slot.separator.is_empty() }
+  }
+
   var slots = List<Slot>()
   for index, line in lines {
     for slot in parse_line(line, index) else fail Flaw.bad_line(line) {
@@ -170,6 +175,10 @@ fn parse_lines(lines: [Text]) -> List<Slot> fails Flaw {
 }
 
 fn parse_line(text: Str, line: Size) -> List<Slot>? {
+  claim if result is some(all) {
+    every slot in all { not slot.separator.is_empty() }
+  }
+
   if not words.is_printable(text) { return none }
   var slots = List<Slot>(), separator: Str = " "
   for piece in (try text.strip_prefix("\{")).split('{') {
