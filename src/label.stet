@@ -135,6 +135,18 @@ spec fn is_spent(dropped: [Part], parts: [Part], country: Country, turns: Int) -
   }
 }
 
+// What's left once the details of these fields have been given up.
+pub spec fn remaining(parts: [Part], country: Country, fields: [Field]) -> [Part] {
+  parts.filter(part => not (fields.has(part.field) and may_give_up(part, parts, country)))
+}
+
+// There's something to print, and no part could bring a line break of its own.
+pub spec fn are_printable(parts: [Part]) -> Bool {
+  not parts.is_empty() and every part in parts {
+    not part.text.is_blank() and every c in part.text.chars { not c.is_unsafe_to_print() }
+  }
+}
+
 pub fn lay_out(parts: [Part], country: Country, is_foreign: Bool, size: LabelSize) -> Label
     fails Refusal {
   claim if succeeds { is_within(result.lines, size) }
@@ -146,8 +158,20 @@ pub fn lay_out(parts: [Part], country: Country, is_foreign: Bool, size: LabelSiz
   claim if succeeds { accounts_for(result, parts, country, is_foreign) }
   claim if succeeds { shows_numbers(result.lines, parts) }
   claim if succeeds { follows_order(result.dropped, parts, country) }
-  claim if succeeds and squeeze(parts, country, is_foreign, size) is not none {
-    result.dropped.is_empty()
+
+  // It stops giving up details as soon as the rest can be squeezed in, and then doesn't refuse.
+  claim every turns in 0..=country.optional.size {
+    if are_printable(parts)
+        and squeeze(remaining(parts, country, country.optional[..turns]), country, is_foreign, size)
+          is not none {
+      succeeds and every part in result.dropped { country.optional[..turns].has(part.field) }
+    }
+  }
+
+  claim if are_printable(parts) {
+    succeeds or fails :does_not_fit
+  } else {
+    fails :empty or fails :bad_part(_)
   }
 
   if parts.is_empty() { fail Refusal.empty }
@@ -157,23 +181,56 @@ pub fn lay_out(parts: [Part], country: Country, is_foreign: Bool, size: LabelSiz
     }
   }
 
+  prove remaining(parts, country, country.optional[..0]) == parts
   if squeeze(parts, country, is_foreign, size) is some(whole) { return whole }
 
   var kept = copy parts, dropped = List<Part>()
   for turn, field in country.optional {
     invariant kept == parts.filter(part => not dropped.has(part))
+    invariant kept == remaining(parts, country, country.optional[..turn])
+    invariant every turns in 0..=turn {
+      squeeze(remaining(parts, country, country.optional[..turns]), country, is_foreign, size)
+        is none
+    }
+
     invariant every part in kept { parts.has(part) }
     invariant every part in parts { kept.has(part) or dropped.has(part) }
     invariant every part in dropped { may_give_up(part, parts, country) }
     invariant every part in dropped { country.optional[..turn].has(part.field) }
     invariant is_spent(dropped, parts, country, turn)
 
-    if not can_do_without(field, parts) { continue }
+    prove country.optional[..turn + 1] == country.optional[..turn] + [field]
+    proof next_remaining(parts, country, country.optional[..turn], field)
+    prove every part in kept {
+      (part.field == field and may_give_up(part, parts, country))
+        == (can_do_without(field, parts)
+          and part.field == field
+          and not typed.has_number(part.text))
+    }
+
+    if not can_do_without(field, parts) {
+      proof filter_all(
+        kept,
+        part => not (part.field == field and may_give_up(part, parts, country)),
+      )
+      continue
+    }
+
     going = kept.filter(part => is_spare(part, field))
-    if going.is_empty() { continue }
+    if going.is_empty() {
+      proof filter_all(
+        kept,
+        part => not (part.field == field and may_give_up(part, parts, country)),
+      )
+      continue
+    }
+
+    spec before = kept
     spec earlier = dropped
     dropped.append(going)
     kept.retain(part => not is_spare(part, field))
+    prove kept
+      == before.filter(part => not (part.field == field and may_give_up(part, parts, country)))
     proof filter_twice(
       parts,
       part => not earlier.has(part),
@@ -205,6 +262,8 @@ fn has(parts: [Part], field: Field) -> Bool { parts.any(part => part.field == fi
 // A number in a detail could be a house or an apartment that wasn't recognized, so that detail
 // stays.
 fn is_spare(part: Part, field: Field) -> Bool {
+  claim result == (part.field == field and not typed.has_number(part.text))
+
   part.field == field and not words.has_number(part.text)
 }
 
@@ -277,4 +336,16 @@ proof fn filter_twice(
 ) {
   require every part in parts { both(part) == (first(part) and second(part)) }
   claim parts.filter(first).filter(second) == parts.filter(both)
+}
+
+proof fn next_remaining(parts: [Part], country: Country, done: [Field], field: Field) {
+  claim remaining(parts, country, done + [field]) == remaining(parts, country, done)
+    .filter(part => not (part.field == field and may_give_up(part, parts, country)))
+
+  filter_twice(
+    parts,
+    part => not (done.has(part.field) and may_give_up(part, parts, country)),
+    part => not (part.field == field and may_give_up(part, parts, country)),
+    part => not ((done + [field]).has(part.field) and may_give_up(part, parts, country)),
+  )
 }

@@ -188,7 +188,15 @@ pub fn key_of(word: Str) -> Text {
 
 // A line break or a control character would make a label's size differ from what was measured.
 pub fn is_printable(text: Str) -> Bool {
+  claim result == every c in text.chars { not c.is_unsafe_to_print() }
+
   for c in text.chars {
+    invariant every each in text.chars {
+      not each.is_unsafe_to_print() or _rest.chars.remaining().has(each)
+    }
+
+    invariant every each in _rest.chars { text.chars.remaining().has(each) }
+
     if c.is_unsafe_to_print() { return false }
   }
 
