@@ -58,6 +58,7 @@ export fn LabelWriter.read_as(self, pasted: Str, code: Str) -> Address fails Ref
 // Lays out a record, which may have been stored or corrected since it was read.
 export fn LabelWriter.lay_out(self, record: Address, size: LabelSize) -> Label fails Refusal {
   claim if succeeds { @is_sound(result, record, size) }
+  claim if @has_room(record, size) { succeeds and is_in_full(result) }
 
   label.lay_out(record.parts, @country(record.country), record.country != @home, size)
 }
@@ -65,6 +66,9 @@ export fn LabelWriter.lay_out(self, record: Address, size: LabelSize) -> Label f
 // Reads a pasted address and lays it out. Look at the record's flags before you print the label.
 export fn LabelWriter.write(self, pasted: Str, size: LabelSize) -> (Address, Label) fails Refusal {
   claim if succeeds { @is_sound(result.1, result.0, size) }
+  claim if @read(pasted) returns found {
+    if @has_room(found, size) { succeeds and is_in_full(result.1) }
+  }
 
   record = @read(pasted)
   (record, @lay_out(record, size))
@@ -81,6 +85,16 @@ spec fn LabelWriter.is_sound(self, written: Label, record: Address, size: LabelS
         and every part in written.dropped { label.may_give_up(part, record.parts, country) }
         and label.follows_order(written.dropped, record.parts, country)
     }
+}
+
+spec fn LabelWriter.has_room(self, record: Address, size: LabelSize) -> Bool {
+  @countries.first_where(each => each.code == record.country) is some(country)
+    and label.are_printable(record.parts)
+    and label.has_room(record.parts, country, record.country != @home, size)
+}
+
+spec fn is_in_full(written: Label) -> Bool {
+  written.dropped.is_empty() and written.abbreviated.is_empty()
 }
 
 fn LabelWriter.country(self, code: Str) -> read Country fails Refusal {

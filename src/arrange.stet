@@ -29,6 +29,7 @@ pub spec fn is_separator(text: Str, country: Country) -> Bool {
 
 pub fn arrange(parts: [Part], country: Country) -> List<Piece> {
   claim is_permutation(parts_in(result), parts) and are_separated(result, country)
+  claim result.is_empty() or result[0].begins_line
   claim every part in parts { has_piece(result, part.field, part.text) }
 
   var placed = places(parts, country)

@@ -147,6 +147,21 @@ pub spec fn are_printable(parts: [Part]) -> Bool {
   }
 }
 
+// The template's lines fit in full, as they are or joined in some way, above any country's name.
+pub spec fn has_room(parts: [Part], country: Country, is_foreign: Bool, size: LabelSize) -> Bool {
+  opaque
+
+  parts.size <= 1 << 48
+    and arrange(parts, country) returns _
+    and has_room_for(arrange(parts, country), country, is_foreign, size)
+}
+
+spec fn has_room_for(pieces: [Piece], country: Country, is_foreign: Bool, size: LabelSize) -> Bool {
+  if not is_foreign { return lines.can_fit(pieces, size.max_lines, size.max_width) }
+  unicode.display_width(country.name) <= size.max_width
+    and lines.can_fit(pieces, size.max_lines - 1, size.max_width)
+}
+
 pub fn lay_out(parts: [Part], country: Country, is_foreign: Bool, size: LabelSize) -> Label
     fails Refusal {
   claim if succeeds { is_within(result.lines, size) }
@@ -166,6 +181,23 @@ pub fn lay_out(parts: [Part], country: Country, is_foreign: Bool, size: LabelSiz
           is not none {
       succeeds and every part in result.dropped { country.optional[..turns].has(part.field) }
     }
+  }
+
+  // The same, in terms of the room that there is, whatever `squeeze` makes of it.
+  claim every turns in 0..=country.optional.size {
+    if are_printable(parts)
+        and has_room(
+          remaining(parts, country, country.optional[..turns]),
+          country,
+          is_foreign,
+          size,
+        ) {
+      succeeds and every part in result.dropped { country.optional[..turns].has(part.field) }
+    }
+  }
+
+  claim if are_printable(parts) and has_room(parts, country, is_foreign, size) {
+    succeeds and result.dropped.is_empty() and result.abbreviated.is_empty()
   }
 
   claim if are_printable(parts) {
@@ -191,6 +223,10 @@ pub fn lay_out(parts: [Part], country: Country, is_foreign: Bool, size: LabelSiz
     invariant every turns in 0..=turn {
       squeeze(remaining(parts, country, country.optional[..turns]), country, is_foreign, size)
         is none
+    }
+
+    invariant every turns in 0..=turn {
+      not has_room(remaining(parts, country, country.optional[..turns]), country, is_foreign, size)
     }
 
     invariant every part in kept { parts.has(part) }
@@ -275,6 +311,10 @@ fn squeeze(parts: [Part], country: Country, is_foreign: Bool, size: LabelSize) -
     prints_shortened(fitted.lines, parts, fitted.abbreviated, country, is_foreign)
   }
 
+  claim if has_room(parts, country, is_foreign, size) {
+    result is some(fitted) and fitted.abbreviated.is_empty()
+  }
+
   claim if result is some(fitted) { shows_numbers(fitted.lines, parts) }
   claim if result is some(fitted) and is_foreign { fitted.lines.last() == country.name }
 
@@ -309,6 +349,7 @@ fn finish(
   size: LabelSize,
 ) -> List<Text>? {
   proved require are_separated(pieces, country)
+  claim if has_room_for(old pieces, country, is_foreign, size) { result is not none }
   claim if result is some(all) { is_within(all, size) }
   claim if result is some(all) { spells(all, lines.texts_in(old pieces), country, is_foreign) }
   claim if result is some(all) {

@@ -3,6 +3,7 @@
 import unicode { display_width }
 import ./address { Part }
 import ./arrange { Piece, has_piece, parts_in }
+import ./packing { merged, width_of }
 
 const joiner = ", "
 
@@ -138,20 +139,96 @@ pub fn join(edit pieces: List<Piece>, max_lines: Int, max_width: Size) {
     pieces[i].separator == ", " or pieces[i].separator == (old pieces)[i].separator
   }
 
-  widths = write(pieces).map(line => display_width(line))
+  // If any way of joining the lines would fit, this one does.
+  spec is_possible = can_fit(old pieces, max_lines, max_width)
+  claim if is_possible {
+    lines_of(pieces).size <= max_lines
+      and every line in lines_of(pieces) { width_of(line) <= max_width }
+  }
+
+  spec given = pieces
+  spec all = lines_of(pieces)
+  spec var marks: [Bool] = []
+  widths = widths_of(pieces)
   var excess = widths.size - max_lines, line = 0, width = 0
-  for edit piece in pieces {
-    if not piece.begins_line { continue }
+  for at in 0..pieces.size {
+    invariant pieces.size == given.size and every i in at..given.size { pieces[i] == given[i] }
+    invariant every i in 0..at {
+      pieces[i].text == given[i].text
+        and (pieces[i].separator == ", " or pieces[i].separator == given[i].separator)
+    }
+
+    invariant line == marks.size and line <= all.size
+    invariant if is_possible { is_merged(pieces[..at], given[..at], marks) }
+    invariant if is_possible {
+      excess == merged(all[..line], marks).size + all.size - line - max_lines
+    }
+
+    invariant if is_possible and line > 0 {
+      packing.is_on_track(merged(all[..line], marks), width, all[line..], max_lines, max_width)
+    }
+
+    prove given[..at + 1] == given[..at] + [given[at]]
+    spec above = pieces[..at]
+    proof merge_next(above, given[..at], marks, given[at])
+    if not pieces[at].begins_line {
+      prove pieces[..at + 1] == above + [given[at]]
+      continue
+    }
+
     joined = width + joiner.size + widths[line]
-    if line > 0 and excess > 0 and joined <= max_width {
-      piece.begins_line = false
-      piece.separator = joiner
+    joins = line > 0 and excess > 0 and joined <= max_width
+    proof if is_possible {
+      packing.stays_on_track(all, marks, width, max_lines, max_width, joins)
+    }
+
+    if joins {
+      pieces[at].begins_line = false
+      pieces[at].separator = joiner
       excess -= 1
       width = joined
     } else {
       width = widths[line]
     }
 
+    prove pieces[..at + 1] == above + [pieces[at]]
+    spec marks += [joins]
     line += 1
   }
+}
+
+pub spec fn can_fit(pieces: [Piece], room: Int, max_width: Int) -> Bool {
+  pieces.size > 0 and pieces[0].begins_line and packing.can_fit(lines_of(pieces), room, max_width)
+}
+
+fn widths_of(pieces: [Piece]) -> List<Int> {
+  claim result.size == lines_of(pieces).size
+  claim every at, line in lines_of(pieces) { result[at] == width_of(line) }
+
+  write(pieces).map(line => display_width(line))
+}
+
+// `after` is `before` with each marked line joined to the one above.
+spec fn is_merged(after: [Piece], before: [Piece], marks: [Bool]) -> Bool {
+  opaque
+
+  marks.size == lines_of(before).size and lines_of(after) == merged(lines_of(before), marks)
+}
+
+proof fn merge_next(after: [Piece], before: [Piece], marks: [Bool], next: Piece) {
+  spec joined = Piece { ..next, begins_line: false, separator: joiner }
+  claim if is_merged(after, before, marks) and next.begins_line {
+    is_merged(after + [next], before + [next], marks + [false])
+  }
+
+  claim if is_merged(after, before, marks) and next.begins_line {
+    is_merged(after + [joined], before + [next], marks + [true])
+  }
+
+  claim if is_merged(after, before, marks) and not next.begins_line and before.size > 0 {
+    is_merged(after + [next], before + [next], marks)
+  }
+
+  prove (after + [next])[..after.size] == after and (after + [joined])[..after.size] == after
+  prove (before + [next])[..before.size] == before
 }
