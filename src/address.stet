@@ -1,5 +1,7 @@
 // The record that an address is read into.
 
+import ./typed
+
 // What a part of an address is. A template writes one as its name in braces, as in {postal_code}.
 pub type Field =
   | recipient
@@ -39,11 +41,29 @@ pub type Flag =
   | guessed_country
 
 pub fn unclassified_flags(parts: [Part]) -> List<Flag> {
+  claim every text: Text { result.has(:unclassified(text)) == has_leftover(parts, text) }
+
   parts.filter(part => part.field == :unclassified).map(part => Flag.unclassified(part.text))
 }
 
 // `country` is a template's code, and the parts are in the order in which they were pasted.
 pub data Address { country: Text, parts: List<Part>, flags: List<Flag> = [] }
+
+// How often a word is in these parts.
+pub spec fn count(parts: [Part], word: Str) -> Int {
+  parts.sum(part => typed.count(part.text, word))
+}
+
+spec fn has_leftover(parts: [Part], text: Str) -> Bool {
+  any part in parts { part.field == :unclassified and part.text == text }
+}
+
+// The texts that are flagged as unclassified are exactly those of the unclassified parts.
+pub spec fn Address.flags_leftovers(self) -> Bool {
+  every text: Text {
+    @flags.has(:unclassified(text)) == has_leftover(@parts, text)
+  }
+}
 
 // Returns the text of the first part of that field.
 export fn Address.text_of(self, field: Field) -> Text? {

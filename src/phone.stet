@@ -4,16 +4,38 @@ import unicode
 import ./address { Address, Field, Part }
 import ./reading { Span }
 import ./template { Country }
+import ./typed
 import ./words { Gap, Word }
 
 const min_digits = 7
 
 pub data Phone { span: Span, text: Text }
 
+// The numbers are in order and apart, and each has the words of its span.
+pub spec fn are_from(phones: [Phone], pasted: [Word]) -> Bool {
+  every at, phone in phones {
+    phone.span.from < phone.span.to <= pasted.size
+      and (at == 0 or phones[at - 1].span.to <= phone.span.from)
+      and every word: Text {
+        typed.count(phone.text, word) == phone.span.count(pasted, word)
+      }
+  }
+}
+
+// How often a word is in these numbers.
+pub spec fn count(phones: [Phone], word: Str) -> Int {
+  phones.sum(phone => typed.count(phone.text, word))
+}
+
 // Returns what has a phone number's form, from the word at `start` on.
 pub fn find(pasted: [Word], start: Size, known: [Country]) -> List<Phone> {
+  claim are_from(result, pasted)
+
   var phones = List<Phone>(), from = start
   while from < pasted.size {
+    invariant are_from(phones, pasted)
+    invariant every phone in phones { phone.span.to <= from }
+
     span = Span { from, to: number_end(pasted, from) }
     if pasted[from].gap != :space and is_phone(pasted[from..span.to], known) {
       phones.push(Phone { span, text: words.join_with_dashes(pasted[from..span.to]) })
@@ -27,6 +49,8 @@ pub fn find(pasted: [Word], start: Size, known: [Country]) -> List<Phone> {
 }
 
 fn next_break(pasted: [Word], from: Size) -> Size {
+  claim result > from
+
   var to = from + 1
   while pasted.get(to)?.gap == :space { to += 1 }
   to
@@ -34,6 +58,8 @@ fn next_break(pasted: [Word], from: Size) -> Size {
 
 // Returns the next break, passing over a dash between digits, as in "030 - 1234567".
 fn number_end(pasted: [Word], from: Size) -> Size {
+  claim result > from
+
   var to = next_break(pasted, from)
   while to < pasted.size and pasted[to].dash is not none and words.has_digit(pasted[to - 1].text) {
     end = next_break(pasted, to)
@@ -80,8 +106,21 @@ fn is_postal_code(run: [Word], country: Country) -> Bool {
 
 // The strongest of the breaks around a number stays in its place.
 pub fn without(pasted: [Word], phones: [Phone]) -> List<Word> {
+  proved require are_from(phones, pasted)
+  claim every each: Text {
+    words.count(result, each) + count(phones, each) == words.count(pasted, each)
+  }
+
   var rest = List<Word>(), next = 0, gap = Gap.space
   for at, word in pasted {
+    invariant 0 <= next <= phones.size and (next == phones.size or at < phones[next].span.to)
+
+    spec done = if next < phones.size { min(at, phones[next].span.from) } else { at }
+
+    invariant every each: Text {
+      words.count(rest, each) + count(phones[..next], each) == words.count(pasted[..done], each)
+    }
+
     if Int(word.gap) > Int(gap) { gap = word.gap }
     if phones.get(next) is some(phone) and phone.span.from <= at {
       if at + 1 == phone.span.to { next += 1 }
@@ -96,11 +135,31 @@ pub fn without(pasted: [Word], phones: [Phone]) -> List<Word> {
   rest
 }
 
+// `record` is `plain` with the numbers' words added, and is flagged to match.
+pub spec fn adds_only(record: Address, plain: Address, phones: [Phone]) -> Bool {
+  record.country == plain.country
+    and record.flags_leftovers()
+    and (record.flags.has(:guessed_country) or not plain.flags.has(:guessed_country))
+    and every word: Text {
+      address.count(record.parts, word) == address.count(plain.parts, word) + count(phones, word)
+    }
+}
+
 // Adds each number as a flagged part. `starts` says where in the paste the record's parts begin.
 pub fn add_to(edit record: Address, starts: [Size], phones: [Phone]) {
+  claim adds_only(record, old record, phones)
+
   var placed =
     phones.map(phone => (phone.span.from, Part { field: :unclassified, text: phone.text }))
-  for at, part in record.parts { placed.push((starts[at], part)) }
+  for at, part in record.parts {
+    invariant every word: Text {
+      placed.sum(each => typed.count(each.1.text, word))
+        == address.count(record.parts[..at], word) + count(phones, word)
+    }
+
+    placed.push((starts[at], part))
+  }
+
   placed.sort_by(each => each.0)
 
   record.parts = placed.map(each => each.1)

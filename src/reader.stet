@@ -16,6 +16,8 @@ import ./words { Word }
 const max_candidates = 8
 
 pub fn read_words(pasted: [Word], country: read Country) -> Reading {
+  claim identical(result.words, pasted) and result.country.code == country.code
+
   var best = read_around(pasted, country, none), best_score = likeness(best)
   for candidate in postal_code_candidates(pasted, country) {
     var next = read_around(pasted, country, candidate)
@@ -51,6 +53,8 @@ fn calls_for_number(country: Country, before: [Word]) -> Bool {
 
 // Each rule takes words that the ones before it left, so the surest rules come first.
 fn read_around(pasted: [Word], country: read Country, postal_code: Span?) -> Reading {
+  claim identical(result.words, pasted) and result.country.code == country.code
+
   var found = Reading.new(pasted, country, postal_code)
   locality.find_region(edit found)
   marked.find_numbered(edit found)

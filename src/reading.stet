@@ -15,6 +15,11 @@ pub fn Span.first(self, count: Size) -> Span { Span { from: @from, to: @from + c
 
 pub fn Span.last(self, count: Size) -> Span { Span { from: @to - count, to: @to } }
 
+// How often a word is in this span of the paste.
+pub spec fn Span.count(self, pasted: [Word], word: Str) -> Int {
+  if @from <= @to <= pasted.size { words.count(pasted[@from..@to], word) } else { 0 }
+}
+
 pub type Side = before | after
 
 pub fn Side.opposite(self) -> Side {
@@ -32,6 +37,7 @@ pub type Reading {
   marks: List<Mark>,
   guesses: List<Field> = [],
 }
+  claim @marks.size == @words.size
 
 pub fn Reading.new(pasted: [Word], country: read Country, postal_code: Span?) -> Reading {
   edge = if country.is_largest_first() { 0 } else { pasted.size }
@@ -139,14 +145,32 @@ pub fn Reading.has_keyword(self, span: Span, field: Field) -> Bool {
 }
 
 pub fn Reading.parts(self) -> List<Part> {
+  claim every word: Text { address.count(result, word) == words.count(@words, word) }
+  claim result.is_empty() == @words.is_empty()
+
   @part_spans()
     .map(span => Part { field: @marks[span.from].field, text: words.join(@words_in(span)) })
 }
 
 // Each line of words that no rule assigned becomes an unclassified part.
 pub fn Reading.part_spans(self) -> List<Span> {
+  claim every span in result { span.from < span.to <= @words.size }
+  claim every word: Text {
+    result.sum(span => span.count(@words, word)) == words.count(@words, word)
+  }
+
+  claim result.is_empty() == @words.is_empty()
+
   var spans = List<Span>(), from = 0
-  for to in 1..=@marks.size {
+  for to in 1..@marks.size + 1 {
+    invariant 0 <= from < to
+      and (to <= @marks.size or from == @marks.size)
+      and spans.is_empty() == (from == 0)
+    invariant every span in spans { span.from < span.to <= @words.size }
+    invariant every word: Text {
+      spans.sum(span => span.count(@words, word)) == words.count(@words[..from], word)
+    }
+
     field = @marks[from].field
     if @marks.get(to) is some(next) and next.field == field and not next.begins_part {
       if field != :unclassified or @words[to].gap != :line { continue }
@@ -171,6 +195,14 @@ pub fn Reading.locality_end(self) -> Size? {
 }
 
 pub fn Reading.to_address(self) -> Address fails Refusal {
+  claim fails == @words.is_empty()
+  claim if succeeds { result.country == @country.code and result.flags_leftovers() }
+  claim if succeeds {
+    every word: Text {
+      address.count(result.parts, word) == words.count(@words, word)
+    }
+  }
+
   parts = @parts()
   if parts.is_empty() { fail Refusal.empty }
 
