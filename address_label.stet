@@ -5,6 +5,7 @@ import ./src/identify
 import ./src/label { Label, LabelSize }
 import ./src/refusal { Refusal }
 import ./src/template { Country, Template, TemplateError }
+import ./src/typed
 import ./src/words
 
 // Writes labels for the countries that it has templates for.
@@ -47,11 +48,17 @@ fn check_names_differ(templates: [Template]) fails TemplateError {
 
 // Identifies a pasted address's country, and reads it into parts.
 export fn LabelWriter.read(self, pasted: Str) -> Address fails Refusal {
+  claim if succeeds { @is_faithful(result, pasted, false) }
+
   identify.read_any(words.split(pasted), @countries, @home)
 }
 
 // Reads a pasted address whose country is already known, such as one that `read` couldn't place.
 export fn LabelWriter.read_as(self, pasted: Str, code: Str) -> Address fails Refusal {
+  claim if succeeds {
+    result.country == code and @is_faithful(result, pasted, true)
+  }
+
   identify.read_as(words.split(pasted), @country(code), @countries)
 }
 
@@ -65,13 +72,27 @@ export fn LabelWriter.lay_out(self, record: Address, size: LabelSize) -> Label f
 
 // Reads a pasted address and lays it out. Look at the record's flags before you print the label.
 export fn LabelWriter.write(self, pasted: Str, size: LabelSize) -> (Address, Label) fails Refusal {
-  claim if succeeds { @is_sound(result.1, result.0, size) }
+  claim if succeeds {
+    @is_faithful(result.0, pasted, false) and @is_sound(result.1, result.0, size)
+  }
+
   claim if @read(pasted) returns found {
     if @has_room(found, size) { succeeds and is_in_full(result.1) }
   }
 
   record = @read(pasted)
   (record, @lay_out(record, size))
+}
+
+// What every record promises about the paste that it was read from. The first half ties the words
+// that were read to the pasted text itself.
+spec fn LabelWriter.is_faithful(self, record: Address, pasted: Str, is_given: Bool) -> Bool {
+  (every word: Text {
+    words.count(words.split(pasted), word) == typed.count(pasted, word)
+  })
+    and any country in @countries {
+      identify.is_faithful(record, words.split(pasted), country, is_given)
+    }
 }
 
 // What every label promises about the record that it was written from.

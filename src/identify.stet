@@ -23,14 +23,45 @@ data Candidate {
   stray: Text? = none,
 }
 
+// The record has each word as often as the paste does, but for up to four names of its country. If
+// no name was taken out, it's flagged as a guess, unless the caller gave the country.
+pub spec fn is_faithful(record: Address, pasted: [Word], country: Country, is_given: Bool) -> Bool {
+  opaque
+
+  record.country == country.code and record.flags_leftovers() and any taken: List<List<Word>> {
+    taken.size <= 4
+      and (taken.size > 0 or is_given or record.flags.has(:guessed_country))
+      and (every name in taken { country.is_called(name) })
+      and every word: Text {
+        address.count(record.parts, word) + names.count(taken, word) == words.count(pasted, word)
+      }
+  }
+}
+
+spec fn Candidate.has_words(self, rest: [Word], country: Country) -> Bool {
+  @address.country == country.code and @address.flags_leftovers() and every word: Text {
+    address.count(@address.parts, word) == words.count(rest, word)
+  }
+}
+
 fn Candidate.new(found: Reading, is_guess: Bool = false) -> Candidate fails Refusal {
+  claim if succeeds { result.has_words(found.words, found.country) }
+  claim if succeeds {
+    is_faithful(result.address, found.words, found.country, not is_guess)
+  }
+
   var record = found.to_address()
   if is_guess { record.flags.push(:guessed_country) }
+  proof whole_is_faithful(record, found.words, found.country, not is_guess, [])
   starts = found.part_spans().map(span => found.words[span.from].index)
   Candidate { address: record, starts, locality_end: found.locality_end() }
 }
 
 pub fn read_any(pasted: [Word], known: [Country], home: Str) -> Address fails Refusal {
+  claim if succeeds {
+    any country in known { is_faithful(result, pasted, country, false) }
+  }
+
   if pasted.is_empty() { fail Refusal.empty }
   best = with_phones_aside(pasted, known, rest => {
     if read_named(rest, known, known) is some(named) {
@@ -44,6 +75,8 @@ pub fn read_any(pasted: [Word], known: [Country], home: Str) -> Address fails Re
 }
 
 pub fn read_as(pasted: [Word], country: Country, known: [Country]) -> Address fails Refusal {
+  claim if succeeds { is_faithful(result, pasted, country, true) }
+
   only = with_phones_aside(pasted, known, rest => {
     [read_named(rest, [country], known) else Candidate.new(reader.read_words(rest, country))]
   })
@@ -66,12 +99,9 @@ fn with_phones_aside(
   for _ in 0..max_phone_tries {
     phones = phone.find(pasted, start, known)
     first = phones.first() else break
-    var candidates = read_rest(phone.without(pasted, phones)) catch :empty { [] }
+    candidates = read_rest(phone.without(pasted, phones)) catch :empty { [] }
     match candidates.filter_map(each => each.locality_end).max() {
-      some(end) if end <= first.span.from => {
-        for edit each in candidates { phone.add_to(edit each.address, each.starts, phones) }
-        return candidates
-      }
+      some(end) if end <= first.span.from => return with_phones(candidates, phones)
       some(end) => start = end
       // What's missing may be in the first, as in "Ava 65608 1234".
       none => start = first.span.from + 1
@@ -81,9 +111,22 @@ fn with_phones_aside(
   read_rest(pasted)
 }
 
+fn with_phones(take candidates: List<Candidate>, phones: [phone.Phone]) -> List<Candidate> {
+  claim every each in result {
+    any plain in old candidates { phone.adds_only(each.address, plain.address, phones) }
+  }
+
+  for edit each in candidates { phone.add_to(edit each.address, each.starts, phones) }
+  candidates
+}
+
 // Returns none unless the paste names one of the `possible` countries as its own.
 fn read_named(pasted: [Word], possible: [Country], known: [Country]) -> Candidate? fails Refusal {
-  for mention in mentions(possible, country => names.last_before_break(pasted, country)) {
+  claim if succeeds and result is some(named) {
+    any each in possible { is_faithful(named.address, pasted, each, false) }
+  }
+
+  for mention in mentions(pasted, possible, before: :a_break) {
     country = possible[mention.index]
     place_size = names.longest_place(possible, pasted[..mention.span.to])
     for span in names.with_any_extra(pasted, mention.span, country, known) {
@@ -91,7 +134,7 @@ fn read_named(pasted: [Word], possible: [Country], known: [Country]) -> Candidat
     }
   }
 
-  for mention in mentions(possible, country => names.last_before_code(pasted, country)) {
+  for mention in mentions(pasted, possible, before: :postal_code) {
     country = possible[mention.index]
     if names.without_before_code(pasted, mention.span, country, known) is some(rest) {
       return Candidate.new(reader.read_words(rest, country))
@@ -101,11 +144,23 @@ fn read_named(pasted: [Word], possible: [Country], known: [Country]) -> Candidat
   none
 }
 
+// What a name has to be just before.
+type Follower = a_break | postal_code
+
 // The last name comes first, and "Northern Ireland" before "Ireland".
-fn mentions(possible: [Country], find: fn(Country) -> Span?) -> List<Mention> {
+fn mentions(pasted: [Word], possible: [Country], before: Follower) -> List<Mention> {
+  claim every each in result {
+    each.index < possible.size and names.is_name(pasted, each.span, possible[each.index])
+  }
+
   var found = List<Mention>()
   for index, country in possible {
-    if find(country) is some(span) { found.push(Mention { index, span }) }
+    last = match before {
+      :a_break => names.last_before_break(pasted, country)
+      :postal_code => names.last_before_code(pasted, country)
+    }
+
+    if last is some(span) { found.push(Mention { index, span }) }
   }
 
   found.sort_by(mention => (0 - mention.span.to, mention.span.from))
@@ -121,18 +176,24 @@ fn read_mentioned(
   country: Country,
   known: [Country],
 ) -> Candidate? fails Refusal {
+  proved require names.is_name_or_two(pasted, span, country)
+  claim if succeeds and result is some(named) { is_faithful(named.address, pasted, country, false) }
+
   // This tells "New Mexico" from "Mexico".
   if place_size > span.size() { return none }
 
   // `at` is where in `rest` the name was.
   var rest = names.without(pasted, span), at = span.from, may_be_place = place_size == span.size()
+  proof names.span_is_lacking(rest, pasted, span, country)
   if names.last_before_code(rest[..at], country) is some(extra)
       and names.without_before_code(rest, extra, country, known) is some(shorter) {
+    proof names.lacks_add_up(shorter, rest, pasted, country)
     at -= rest.size - shorter.size
     rest = shorter
     may_be_place = false
   }
 
+  prove names.lacks_names(rest, pasted, country, 4)
   is_last = span.to == pasted.size
   var found = reader.read_words(rest, country)
   if is_last and not may_be_place { locality.find_leftover_city(edit found) }
@@ -157,12 +218,22 @@ fn read_mentioned(
 
 // For a paste that names no country, returns the readings that are most like their countries' own.
 fn likeliest(pasted: [Word], countries: [Country], home: Str) -> List<Candidate> fails Refusal {
+  claim if succeeds {
+    every each in result {
+      any country in countries { is_faithful(each.address, pasted, country, false) }
+    }
+  }
+
   scored = countries.filter_map(country => scored_candidate(pasted, country, home))
   top = scored.map(each => each.0).max()
   scored.filter(each => each.0 == top).map(each => each.1)
 }
 
 fn choose(best: [Candidate], home: Str) -> Address fails Refusal {
+  claim if succeeds {
+    any each in best { each.address == result }
+  }
+
   if best.is_empty() { fail Refusal.no_country }
 
   // Without this, "00184 Roma, Italy" would go to Germany if there were no template for Italy.
@@ -180,6 +251,10 @@ fn choose(best: [Candidate], home: Str) -> Address fails Refusal {
 // A country is a candidate if the paste has its postal code, or if it's home and has no such codes.
 fn scored_candidate(pasted: [Word], country: Country, home: Str) -> (Int, Candidate)?
     fails Refusal {
+  claim if succeeds and result is some(scored) {
+    is_faithful(scored.1.address, pasted, country, false)
+  }
+
   needs_code = country.code != home or country.has(:postal_code)
   if needs_code and reader.postal_code_candidates(pasted, country).is_empty() { return none }
 
@@ -196,4 +271,20 @@ fn scored_candidate(pasted: [Word], country: Country, home: Str) -> (Int, Candid
 // This passes over phone numbers and e-mail addresses.
 fn could_be_country(run: [Word]) -> Bool {
   not run.any(word => words.has_digit(word.text) or word.text.has('@'))
+}
+
+proof fn whole_is_faithful(
+  record: Address,
+  pasted: [Word],
+  country: Country,
+  is_given: Bool,
+  taken: [List<Word>],
+) {
+  require record.country == country.code, record.flags_leftovers(), taken.is_empty()
+  require is_given or record.flags.has(:guessed_country)
+  require every word: Text {
+    address.count(record.parts, word) + names.count(taken, word) == words.count(pasted, word)
+  }
+
+  claim is_faithful(record, pasted, country, is_given)
 }

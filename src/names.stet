@@ -6,8 +6,41 @@ import ./reading { Reading, Span }
 import ./template { Country }
 import ./words { Word }
 
+pub spec fn is_name(pasted: [Word], span: Span, country: Country) -> Bool {
+  span.from <= span.to <= pasted.size and country.is_called(pasted[span.from..span.to])
+}
+
+pub spec fn is_name_or_two(pasted: [Word], span: Span, country: Country) -> Bool {
+  is_name(pasted, span, country) or any middle: Size {
+    is_name(pasted, Span { ..span, to: middle }, country)
+      and is_name(pasted, Span { ..span, from: middle }, country)
+  }
+}
+
+// How often a word is in these names.
+pub spec fn count(names: [List<Word>], word: Str) -> Int {
+  names.sum(name => words.count(name, word))
+}
+
+// `rest` has the paste's words, except for at least one of the country's names, and up to `most`.
+pub spec fn lacks_names(rest: [Word], pasted: [Word], country: Country, most: Int) -> Bool {
+  opaque
+
+  any names: List<List<Word>> {
+    1 <= names.size <= most and lacks(rest, pasted, country, names)
+  }
+}
+
+pub spec fn lacks(rest: [Word], pasted: [Word], country: Country, names: [List<Word>]) -> Bool {
+  (every name in names { country.is_called(name) }) and every word: Text {
+    words.count(rest, word) + count(names, word) == words.count(pasted, word)
+  }
+}
+
 // Returns the last name that's just before a break, which rules out "Lebanon Road".
 pub fn last_before_break(pasted: [Word], country: Country) -> Span? {
+  claim if result is some(span) { is_name(pasted, span, country) }
+
   for last in reverse 0..pasted.size {
     to = last + 1
     if pasted.get(to)?.gap == :space { continue }
@@ -20,6 +53,8 @@ pub fn last_before_break(pasted: [Word], country: Country) -> Span? {
 
 // Returns the last name that's between a break and something with the postal code's shape.
 pub fn last_before_code(pasted: [Word], country: Country) -> Span? {
+  claim if result is some(span) { is_name(pasted, span, country) }
+
   for from, word in reverse pasted {
     if word.gap == :space { continue }
     to = from + words.match_at_start(country.names, pasted[from..])
@@ -37,6 +72,10 @@ pub fn with_any_extra(
   country: Country,
   known: [Country],
 ) -> List<Span> {
+  claim if is_name(pasted, name, country) {
+    every span in result { is_name_or_two(pasted, span, country) }
+  }
+
   before = pasted[..name.from]
   size = words.match_at_end(country.names, before)
   both = Span { ..name, from: name.from - size }
@@ -58,6 +97,12 @@ pub fn longest_place(countries: [Country], pasted: [Word]) -> Size {
 
 // Returns the paste with a line break in place of the name.
 pub fn without(pasted: [Word], name: Span) -> List<Word> {
+  claim if name.from <= name.to {
+    every word: Text {
+      words.count(result, word) + name.count(pasted, word) == words.count(pasted, word)
+    }
+  }
+
   var rest = pasted[..name.from] + pasted[name.to..]
   if name.from < rest.size { rest[name.from].gap = :line }
   rest
@@ -71,10 +116,14 @@ pub fn without_before_code(
   country: Country,
   known: [Country],
 ) -> List<Word>? {
+  proved require is_name(pasted, name, country)
+  claim if result is some(shorter) { lacks_names(shorter, pasted, country, 2) }
+
   if longest_place(known, pasted[..name.to]) >= name.size() { return none }
 
   for span in with_any_extra(pasted, name, country, known) {
     rest = without(pasted, span)
+    proof span_is_lacking(rest, pasted, span, country)
     found = reader.read_words(rest, country)
     is_whole = has_locality_at(found, span.from, known)
 
@@ -83,6 +132,7 @@ pub fn without_before_code(
     if pasted[span.to].gap == :space or (not is_whole and found.has_leftover_before(span.from)) {
       var joined = rest
       joined[span.from].gap = :space
+      proof span_is_lacking(joined, pasted, span, country)
       if has_locality_at(reader.read_words(joined, country), span.from, known) { return joined }
     }
 
@@ -112,4 +162,45 @@ pub fn has_other_locality(later: [Word], country: Country, known: [Country]) -> 
   }
 
   false
+}
+
+pub proof fn span_is_lacking(rest: [Word], pasted: [Word], span: Span, country: Country) {
+  require is_name_or_two(pasted, span, country), pasted.size <= 1 << 48
+  require every word: Text {
+    words.count(rest, word) + span.count(pasted, word) == words.count(pasted, word)
+  }
+
+  claim lacks_names(rest, pasted, country, 2)
+
+  prove if is_name(pasted, span, country) {
+    lacks(rest, pasted, country, [pasted[span.from..span.to]])
+  }
+
+  prove every middle: Size {
+    if is_name(pasted, Span { ..span, to: middle }, country)
+        and is_name(pasted, Span { ..span, from: middle }, country) {
+      lacks_names(rest, pasted, country, 2)
+    }
+  } by {
+    prove lacks(rest, pasted, country, [pasted[span.from..middle], pasted[middle..span.to]])
+  }
+}
+
+pub proof fn lacks_add_up(shorter: [Word], rest: [Word], pasted: [Word], country: Country) {
+  require lacks_names(shorter, rest, country, 2), lacks_names(rest, pasted, country, 2)
+  claim lacks_names(shorter, pasted, country, 4)
+
+  prove every first: List<List<Word>> {
+    if 1 <= first.size <= 2 and lacks(rest, pasted, country, first) {
+      lacks_names(shorter, pasted, country, 4)
+    }
+  } by {
+    prove every second: List<List<Word>> {
+      if second.size <= 2 and lacks(shorter, rest, country, second) {
+        lacks_names(shorter, pasted, country, 4)
+      }
+    } by {
+      prove lacks(shorter, pasted, country, first + second)
+    }
+  }
 }

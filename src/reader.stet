@@ -16,7 +16,7 @@ import ./words { Word }
 const max_candidates = 8
 
 pub fn read_words(pasted: [Word], country: read Country) -> Reading {
-  claim identical(result.words, pasted) and result.country.code == country.code
+  claim identical(result.words, pasted) and identical(result.country, country)
 
   var best = read_around(pasted, country, none), best_score = likeness(best)
   for candidate in postal_code_candidates(pasted, country) {
@@ -53,7 +53,7 @@ fn calls_for_number(country: Country, before: [Word]) -> Bool {
 
 // Each rule takes words that the ones before it left, so the surest rules come first.
 fn read_around(pasted: [Word], country: read Country, postal_code: Span?) -> Reading {
-  claim identical(result.words, pasted) and result.country.code == country.code
+  claim identical(result.words, pasted) and identical(result.country, country)
 
   var found = Reading.new(pasted, country, postal_code)
   locality.find_region(edit found)

@@ -87,10 +87,21 @@ pub type Country {
   keywords_by_field: List<List<Phrase>>,
 }
   claim every slot in @slots { not slot.separator.is_empty() }
+  claim every name in @names { not name.is_ending }
 
-// The country has the template's own values for all that a label's claims depend on.
+pub spec fn Country.is_called(self, name: [Word]) -> Bool {
+  opaque
+
+  any own in @names { own.is_spelled_by(name) }
+}
+
+// The country has the template's own values for its names and its optional details.
 pub spec fn Country.is_from(self, template: Template) -> Bool {
-  @code == template.code and @name == template.name and @optional == template.optional
+  @code == template.code
+    and @name == template.name
+    and @optional == template.optional
+    and @names.size == 1 + template.aliases.size
+    and every at, name in [template.name] + template.aliases { Phrase.parse(name) == @names[at] }
 }
 
 pub fn Country.new(template: Template) -> Country fails Flaw {

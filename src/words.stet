@@ -254,9 +254,18 @@ pub fn Phrase.parse(text: Str) -> Phrase? {
 
 pub fn Phrase.word_count(self) -> Size { @own.size }
 
+// These words are the whole phrase, however they were typed.
+pub spec fn Phrase.is_spelled_by(self, words: [Word]) -> Bool {
+  words.size == @own.size and every at, word in @own { words[at].key == word.key }
+}
+
 // Returns true if `words` begin with the phrase. It only continues past a break where it has one
 // itself, as "Korea, Republic of" does.
 pub fn Phrase.begins(self, words: [Word]) -> Bool {
+  claim if result {
+    @own.size <= words.size and (@is_ending or @is_spelled_by(words[..@own.size]))
+  }
+
   if words.size < @own.size { return false }
   if @is_ending { return words[0].key.ends_with(@own[0].key) }
   for at, word in @own {
@@ -276,6 +285,10 @@ pub fn Phrase.stem_size(self, word: Str) -> Size? {
 
 // Returns the number of words in the longest phrase that `words` begin with, or 0.
 pub fn match_at_start(phrases: [Phrase], words: [Word]) -> Size {
+  claim result <= words.size
+    and (result == 0
+      or any phrase in phrases { phrase.is_ending or phrase.is_spelled_by(words[..result]) })
+
   var longest: Size = 0
   for phrase in phrases {
     if phrase.begins(words) { longest = max(longest, phrase.word_count()) }
@@ -286,6 +299,11 @@ pub fn match_at_start(phrases: [Phrase], words: [Word]) -> Size {
 
 // Returns the number of words in the longest phrase that `words` end with, or 0.
 pub fn match_at_end(phrases: [Phrase], words: [Word]) -> Size {
+  claim result <= words.size
+    and (result == 0 or any phrase in phrases {
+      phrase.is_ending or phrase.is_spelled_by(words[words.size - result..])
+    })
+
   var longest: Size = 0
   for phrase in phrases {
     if phrase.begins(words.last_items(phrase.word_count())) {
