@@ -2,6 +2,7 @@
 
 import unicode
 import ./address { Field }
+import ./typed
 import ./words { Phrase, Word }
 
 // In parts of this field, `short` may stand for `full`. If both begin with a hyphen, as "-straße"
@@ -27,11 +28,43 @@ pub fn Rule.new(given: Abbreviation) -> Rule? {
 // `text` stands for `word_count` words.
 data Replacement { text: Text, word_count: Size }
 
+// Each word with a digit is still there, whole, and at least as often as it was.
+pub spec fn keeps_numbers(short: Str, full: Str) -> Bool {
+  opaque
+
+  short == full or any kept: List<Text> {
+    short == kept.join(" ") and every word: Text {
+      if typed.has_numeral(word) { kept.count_of(word) >= full.word_list().count_of(word.bytes) }
+    }
+  }
+}
+
 pub fn shorten(text: Str, field: Field, rules: [Rule]) -> Text {
+  claim keeps_numbers(result, text)
+
   pasted = text.words().map(word => Word.new(word, :space))
+  prove pasted.map(each => each.text.bytes) == text.word_list()
+  prove every word: Text {
+    pasted.count(each => each.text == word) == text.word_list().count_of(word.bytes)
+  } by {
+    count_by_bytes(pasted, word)
+  }
+
   var shortened = List<Text>(), replaced = 0, first_size = 1, at = 0
   while at < pasted.size {
+    invariant 0 <= replaced <= at <= pasted.size
+    invariant if replaced == at {
+      every each in pasted[..at] { not typed.has_numeral(each.text) }
+    }
+
+    invariant every word: Text {
+      if typed.has_numeral(word) {
+        shortened.count_of(word) >= pasted[..at].count(each => each.text == word)
+      }
+    }
+
     if longest_replacement(pasted[at..], field, rules) is some(found) {
+      proof no_number_between(pasted, at, at + found.word_count)
       if at == 0 { first_size = found.word_count }
       shortened.push(found.text)
       replaced += found.word_count
@@ -55,6 +88,11 @@ pub fn shorten(text: Str, field: Field, rules: [Rule]) -> Text {
 
 // Of the rules that match equally many words, the first wins.
 fn longest_replacement(rest: [Word], field: Field, rules: [Rule]) -> Replacement? {
+  claim if result is some(found) {
+    found.word_count <= rest.size
+      and every word in rest[..found.word_count] { not typed.has_numeral(word.text) }
+  }
+
   var best: Replacement? = none
   for rule in rules {
     if rule.field != field or not rule.full.begins(rest) { continue }
@@ -67,6 +105,10 @@ fn longest_replacement(rest: [Word], field: Field, rules: [Rule]) -> Replacement
 }
 
 fn Rule.apply(self, matched: [Word]) -> Text? {
+  claim if result is not none {
+    every word in matched { not typed.has_numeral(word.text) }
+  }
+
   // Keys leave out parentheses, so a replacement would lose them.
   if matched.any(word => word.is_number() or word.text.has('(') or word.text.has(')')) {
     return none
@@ -85,4 +127,22 @@ fn in_case_of(original: Str, short: Str) -> Text {
   if initial != unicode.upper(initial) { return short }
   first = short.first_chars(1)
   unicode.upper(first) + short[first.size..]
+}
+
+proof fn count_by_bytes(pasted: [Word], word: Str) {
+  claim pasted.count(each => each.text == word)
+    == pasted.map(each => each.text.bytes).count_of(word.bytes)
+}
+
+proof fn no_number_between(pasted: [Word], from: Int, to: Int) {
+  require 0 <= from <= to <= pasted.size
+  require every each in pasted[from..to] { not typed.has_numeral(each.text) }
+  claim every word: Text {
+    if typed.has_numeral(word) {
+      pasted[..to].count(each => each.text == word)
+        == pasted[..from].count(each => each.text == word)
+    }
+  } by {
+    prove pasted[from..to].count(each => each.text == word) == 0
+  }
 }

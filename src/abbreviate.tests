@@ -47,3 +47,21 @@ test "an abbreviation has to be shorter, printable and free of digits" {
   )
   expect Rule.new(Abbreviation { field: :street, full, short }) is none
 }
+
+// Words of a street's name, and what each should become.
+const street_words: List<(Text, Text)> = [
+  ("Street", "St"),
+  ("North", "N"),
+  ("North West", "NW"),
+  ("Hofstraße", "Hofstr."),
+  ("Elm", "Elm"),
+  ("5.Straße", "5.Straße"),
+  ("(North)", "(North)"),
+]
+
+test "each word is replaced by its own short form, or else stays in its place" (picks: [u8]) {
+  chosen = picks.map(pick => street_words[Int(pick) % street_words.size])
+  full = chosen.map(pair => pair.0) + ["66"]
+  short = chosen.map(pair => pair.1) + ["66"]
+  expect shortened(:street, full.join(" ")) == short.join(" ")
+}

@@ -93,7 +93,9 @@ spec fn prints_shortened(
       prints(written, shown, country, is_foreign)
         and shown.size == parts.size
         and every at, part in parts {
-          shown[at].field == part.field and (shown[at].text != part.text) == abbreviated.has(part)
+          shown[at].field == part.field
+            and abbreviate.keeps_numbers(shown[at].text, part.text)
+            and (shown[at].text != part.text) == abbreviated.has(part)
         }
     }
 }
@@ -336,6 +338,7 @@ fn squeeze(parts: [Part], country: Country, is_foreign: Bool, size: LabelSize) -
 
 fn shortened(part: Part, country: Country) -> Part {
   claim result.field == part.field and (part.field.can_abbreviate() or result == part)
+  claim abbreviate.keeps_numbers(result.text, part.text)
 
   if not part.field.can_abbreviate() { return part }
   Part { field: part.field, text: abbreviate.shorten(part.text, part.field, country.abbreviations) }
