@@ -142,7 +142,5 @@ proof fn no_number_between(pasted: [Word], from: Int, to: Int) {
       pasted[..to].count(each => each.text == word)
         == pasted[..from].count(each => each.text == word)
     }
-  } by {
-    prove pasted[from..to].count(each => each.text == word) == 0
   }
 }

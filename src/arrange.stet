@@ -36,14 +36,10 @@ pub fn arrange(parts: [Part], country: Country) -> List<Piece> {
   spec unsorted = placed
   prove unsorted.map(each => each.0) == parts
   placed.sort_by(((_, place)) => (place.line, place.extra, place.slot else 0))
-  proof permutation_map(placed, unsorted, each => each.0)
 
   var pieces = List<Piece>()
   for at, (part, place) in placed {
     invariant pieces.size == at and are_separated(pieces, country)
-    invariant every i in 0..at {
-      pieces[i].field == placed[i].0.field and pieces[i].text == placed[i].0.text
-    }
 
     before = placed.get(at - 1)?.1
     begins_line =

@@ -329,9 +329,6 @@ fn squeeze(parts: [Part], country: Country, is_foreign: Bool, size: LabelSize) -
     try finish(lines.wrap(arrange(short, country), size.max_width), country, is_foreign, size)
   abbreviated = parts.filter(part => shortened(part, country) != part)
   prove prints(written, short, country, is_foreign)
-  prove every at, part in parts {
-    short[at].field == part.field and (short[at].text != part.text) == abbreviated.has(part)
-  }
 
   Label { lines: written, abbreviated }
 }

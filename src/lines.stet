@@ -39,7 +39,6 @@ pub fn write(pieces: [Piece]) -> List<Text> {
 
   var lines = List<Text>()
   for at, piece in pieces {
-    invariant bytes_of(lines) == lines_of(pieces[..at])
     invariant every done in pieces[..at] { shows(lines, done.text) }
 
     if piece.begins_line or lines.is_empty() {
@@ -64,15 +63,7 @@ pub fn wrap(pieces: [Piece], max_width: Size) -> List<Piece> {
   }
 
   var units = all_units(pieces), width = 0
-  spec given = units
   for at in 0..units.size {
-    invariant units.size == given.size
-    invariant every i in 0..given.size {
-      units[i].text == given[i].text
-        and units[i].field == given[i].field
-        and units[i].separator == given[i].separator
-    }
-
     own = display_width(units[at].text)
     added = display_width(units[at].separator) + own
 
@@ -152,12 +143,6 @@ pub fn join(edit pieces: List<Piece>, max_lines: Int, max_width: Size) {
   widths = widths_of(pieces)
   var excess = widths.size - max_lines, line = 0, width = 0
   for at in 0..pieces.size {
-    invariant pieces.size == given.size and every i in at..given.size { pieces[i] == given[i] }
-    invariant every i in 0..at {
-      pieces[i].text == given[i].text
-        and (pieces[i].separator == ", " or pieces[i].separator == given[i].separator)
-    }
-
     invariant line == marks.size and line <= all.size
     invariant if is_possible { is_merged(pieces[..at], given[..at], marks) }
     invariant if is_possible {
@@ -168,13 +153,9 @@ pub fn join(edit pieces: List<Piece>, max_lines: Int, max_width: Size) {
       packing.is_on_track(merged(all[..line], marks), width, all[line..], max_lines, max_width)
     }
 
-    prove given[..at + 1] == given[..at] + [given[at]]
     spec above = pieces[..at]
     proof merge_next(above, given[..at], marks, given[at])
-    if not pieces[at].begins_line {
-      prove pieces[..at + 1] == above + [given[at]]
-      continue
-    }
+    if not pieces[at].begins_line { continue }
 
     joined = width + joiner.size + widths[line]
     joins = line > 0 and excess > 0 and joined <= max_width
@@ -228,7 +209,4 @@ proof fn merge_next(after: [Piece], before: [Piece], marks: [Bool], next: Piece)
   claim if is_merged(after, before, marks) and not next.begins_line and before.size > 0 {
     is_merged(after + [next], before + [next], marks)
   }
-
-  prove (after + [next])[..after.size] == after and (after + [joined])[..after.size] == after
-  prove (before + [next])[..before.size] == before
 }

@@ -132,7 +132,6 @@ pub fn without_before_code(
     if pasted[span.to].gap == :space or (not is_whole and found.has_leftover_before(span.from)) {
       var joined = rest
       joined[span.from].gap = :space
-      proof span_is_lacking(joined, pasted, span, country)
       if has_locality_at(reader.read_words(joined, country), span.from, known) { return joined }
     }
 

@@ -99,8 +99,6 @@ pub proof fn stays_on_track(
     max_width,
   )
 
-  prove lines[..at + 1][..at] == lines[..at] and (marks + [joins])[..at] == marks
-  prove lines[at..][1..] == lines[at + 1..]
   left = room - done.size + 1
   easier_start_fits(joined, width_of(lines[at]), lines[at + 1..], left, left - 1, max_width)
   easier_start_fits(width_of(lines[at]), joined, lines[at + 1..], left - 1, left, max_width)

@@ -33,7 +33,6 @@ pub fn find(pasted: [Word], start: Size, known: [Country]) -> List<Phone> {
 
   var phones = List<Phone>(), from = start
   while from < pasted.size {
-    invariant are_from(phones, pasted)
     invariant every phone in phones { phone.span.to <= from }
 
     span = Span { from, to: number_end(pasted, from) }

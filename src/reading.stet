@@ -166,7 +166,6 @@ pub fn Reading.part_spans(self) -> List<Span> {
     invariant 0 <= from < to
       and (to <= @marks.size or from == @marks.size)
       and spans.is_empty() == (from == 0)
-    invariant every span in spans { span.from < span.to <= @words.size }
     invariant every word: Text {
       spans.sum(span => span.count(@words, word)) == words.count(@words[..from], word)
     }

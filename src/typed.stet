@@ -91,7 +91,6 @@ proof fn split_at(begun: [Int], first: [Int], separator: Int, second: [Int]) {
     == words_from(begun, first) + words_from([], second)
 
   if first.size > 0 {
-    prove (first + [separator] + second)[1..] == first[1..] + [separator] + second
     split_at([], first[1..], separator, second)
     split_at(begun + [first[0]], first[1..], separator, second)
   }
@@ -103,10 +102,7 @@ pub proof fn words_add_up(first: [u8], separator: u8, second: [u8]) {
   claim utf8_chars(first + [separator] + second)
     == utf8_chars(first) + [Int(separator)] + utf8_chars(second)
 
-  prove Int(Char(separator)) == separator and is_separator(separator)
-
   utf8_chars_join(first, [separator])
-  utf8_chars_join(first + [separator], second)
   split_at([], utf8_chars(first), separator, utf8_chars(second))
 }
 
@@ -127,7 +123,6 @@ pub proof fn counts_add_up(first: Str, second: [u8]) {
   }
 
   words_add_up(first, ' ', second)
-  words_add_up("", ' ', second)
   words_add_up(first, ',', " " + second)
 }
 

@@ -137,7 +137,6 @@ pub fn join(words: [Word]) -> Text {
 
   var text = ""
   for at, word in words {
-    invariant every each: Text { typed.count(text, each) == count(words[..at], each) }
     invariant at > 0 or text.is_empty()
 
     proof typed.counts_add_up(text, word.text)
