@@ -273,6 +273,7 @@ fn could_be_country(run: [Word]) -> Bool {
   not run.any(word => words.has_digit(word.text) or word.text.has('@'))
 }
 
+// This offers the prover the empty list, as the names that were taken out.
 proof fn whole_is_faithful(
   record: Address,
   pasted: [Word],
