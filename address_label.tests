@@ -43,3 +43,11 @@ test "two countries can't share a name, though one may repeat its own" {
     flaw: :shared_name("Congo."),
   }
 }
+
+test "a stored record needs some parts, and a country that has a template" {
+  size = LabelSize { max_lines: 5, max_width: 30 }
+  expect writer_in("GB").lay_out(Address { country: "DE", parts: [] }, size) fails :empty
+  expect writer_in("GB").lay_out(Address { country: "XX", parts: [] }, size) fails :no_template(
+    "XX"
+  )
+}

@@ -28,6 +28,17 @@ test shortened {
   :region, "West Virginia"         => "West Virginia"
 }
 
+test "the rule for the most words wins, wherever it's listed" {
+  rules = given().reversed().filter_map(each => Rule.new(each))
+  expect shorten("Elm Street North West", :street, rules) == "Elm St NW"
+}
+
+test "a word stays if its short form is no shorter as it would be printed" {
+  rule =
+    Rule.new(Abbreviation { field: :street, full: "Ave..", short: "Av." }) else panic("a bad rule")
+  expect shorten("Elm Ave", :street, [rule]) == "Elm Ave"
+}
+
 test "numbers, people and unclassified text have no abbreviations" {
   field =
     each(Field.house_number, :apartment, :po_box, :postal_code, :recipient, :care_of, :unclassified)

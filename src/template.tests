@@ -59,3 +59,8 @@ test "only details can be optional" {
   expect Country.new(Template { ..plain(), optional: [field] }) fails :never_optional(_)
   expect Country.new(Template { ..plain(), optional: [:region, :region] }) fails :repeated_field(_)
 }
+
+test "a template can't abbreviate a number" {
+  flat = Abbreviation { field: :apartment, full: "Apartment", short: "Apt" }
+  expect Country.new(Template { ..plain(), abbreviations: [flat] }) fails :bad_abbreviation(_)
+}

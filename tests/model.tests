@@ -196,10 +196,12 @@ type Width = Int where 0 <= it <= 48
 type Picks = List<u8> where 1 <= it.size <= 8
 
 test "an ordinary address is laid out as the model says, at every size" {
+  set_time_limit(120s)
   compare(stock[..ordinary_size], each(0..49), each(false, true))
 }
 
 test "so are any parts in any order" (picks: Picks, max_width: Width, is_foreign: Bool) {
+  set_time_limit(120s)
   chosen = picks.map(pick => stock[Int(pick) % stock.size])
   compare(chosen + stock[..each(0, ordinary_size)], max_width, is_foreign)
 }

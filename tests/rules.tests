@@ -2,9 +2,10 @@
 
 import unicode
 import ../address_label { LabelWriter }
-import ../src/address { Address }
+import ../src/address { Address, Field, Part }
 import ../src/label { LabelSize }
 import ../src/samples
+import ../src/template { Template }
 import ./audit
 
 // Scraps that the sample templates give a meaning to, so that random pastes reach every rule.
@@ -83,6 +84,33 @@ test "a phone number in the middle of a part loses none of it" {
 test "a dash that doesn't separate anything is kept" {
   pasted = "- GU1 2AA, Wales\n10115 Berlin"
   expect audit.is_faithful(LabelWriter.new(samples.all(), "DE").read(pasted), pasted)
+}
+
+test "a phone number changes no paste that has a postal code and a city" (picks: [(u8, Break)]) {
+  writer = LabelWriter.new(samples.all(), "DE")
+  pasted = paste_of(picks.first_items(8)) + each("", "\n10115 Berlin", "\nEly GU1 2AA\nUK")
+  plain = writer.read(pasted) catch _ { return }
+  if plain.text_of(:postal_code) is none or plain.text_of(:city) is none { return }
+
+  phone = Part { field: :unclassified, text: "Tel. 06221 123456" }
+  record = writer.read("{pasted}\n{phone.text}")
+  expect record.country == plain.country and record.parts == plain.parts + [phone]
+  expect record.flags.filter(flag => flag != :unclassified(phone.text)) == plain.flags
+}
+
+// The claims say nothing of a call that panics, and every sample template has the usual fields.
+test "a template with any fields in any order can read a paste and print all of it" (
+  fields: [Field],
+  picks: [(u8, Break)],
+) {
+  used = Set.of(fields).keys().filter(field => field != :unclassified)
+  var given = Template { ..samples.united_states(), lines: used.map(field => "\{{field.name}}") }
+  if not used.has(:postal_code) { given.postal_codes = [] }
+
+  writer = LabelWriter.new([given], "US")
+  record = writer.read_as("Al\n12 Elm Street Ava\n" + paste_of(picks.first_items(8)), "US")
+  written = writer.lay_out(record, LabelSize { max_lines: 99, max_width: 999 })
+  expect words_of(written.lines.join(" ")).sorted() == words_in(record).sorted()
 }
 
 test "any text at all is read or refused, and loses no letter or digit" (pasted: Text, pick: u8) {
