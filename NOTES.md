@@ -27,8 +27,8 @@ Reading:
 - A country's name counts if it stands alone at the end, or follows that country's postal code and a
   city. One that's also a listed region or city, such as Georgia, needs the postal code, and is flagged.
   So is one that's between the postal code and the city.
-- If no street was found, a name after a postal code doesn't count where another country's region and
-  postal code follow it, so that "12345 Elm St, Mexico, MO 65265" isn't sent to Mexico.
+- If no street was found, a name after a postal code doesn't count where another country's region
+  follows, by itself or with its postal code. So "12345 Elm St, Mexico, MO 65265" isn't sent to Mexico.
 - Failing those, a name counts between a separator (or the paste's start) and that country's postal
   code, if the rest has a city and the name isn't a listed place. If the city comes after the code, no
   other postal code may follow, so that "Lee, Jordan, 12345 Elm St, Ava, MO 65608" isn't sent to Jordan.

@@ -151,10 +151,14 @@ fn has_locality_at(found: Reading, at: Size, known: [Country]) -> Bool {
   city.from < at or known.all(other => reader.postal_code_candidates(later, other).is_empty())
 }
 
-// Returns true if `later` has another country's region just before its postal code, as "MO 65265".
+// Returns true if `later` is just another country's region, or has one before its postal code.
 pub fn has_other_locality(later: [Word], country: Country, known: [Country]) -> Bool {
   for other in known {
     if other.code == country.code or not other.has(:region) { continue }
+    if 0 < later.size and words.match_at_end(other.keywords(:region), later) == later.size {
+      return true
+    }
+
     for code in reader.postal_code_candidates(later, other) {
       if words.match_at_end(other.keywords(:region), later[..code.from]) > 0 { return true }
     }
