@@ -55,6 +55,8 @@ Layout:
 - Mail within the home country has no country line. A country's name is never abbreviated or joined.
 - Unclassified text starts its own line, under the part that it followed. It's never abbreviated.
 - Lines are joined from the top, with ", ". Abbreviations are applied all at once, or not at all.
+- A wide line is wrapped between words. A house number stays with the street's nearest word, and a
+  postal code with the region's last word before it, if the two fit on a line.
 - An apartment or a PO box is printed whole with its keyword, so "Apartment 4" never becomes "Apt 4".
 - People's names and words with digits are never abbreviated, nor is every word of a longer street name.
 - A detail with a digit or a lone letter in it, such as "Block C" or "корпус Б", is never given up.

@@ -96,22 +96,42 @@ hosts/rust/src/lib.rs has five sample templates. NOTES.md has the finer rules.
 
 ## What's proved, and what's tested
 
-Proved of every label that's returned, for any record, templates and size:
+The proofs cover any paste, record, templates and size, for calls that don't panic.
+
+Proved of every record that's read:
+- Its parts have each word exactly as often as the paste does, except for dashes that stand alone, and
+  up to four of the names that the template gives the record's country. That the words keep their order,
+  and that a name is only taken from where a name counts, so that "Marie France" keeps hers, is only tested.
+- The text of each unclassified part is flagged as unclassified, and no other text is.
+- `read` flags the country as a guess unless it took one of that country's names out of the paste.
+  Flagging a name that's doubtful is only tested.
+
+Proved of every label that's returned:
 - It's within the line and width limits. Each attempt is measured on every call, and the proof is
   that only one that passed is returned.
 - If the record's country isn't home, the last line is exactly its template's name.
-- The text of each part that the record calls a house number, apartment, PO box or postal code appears
-  whole on one line. That it appears as its own word, and not just inside another number, is tested.
-- Each part that's reported as given up is a detail that the template calls optional, and none is
-  given up before those that the template lists earlier. None has a number in it, though spotting a
-  number is only tested.
+- Each part that isn't reported as given up is printed once, in a place of its own, with a separator or
+  a line break before the next. Nothing else is printed but that name.
+- A house number, apartment, PO box or postal code is printed exactly, on one line. Any other part that's
+  printed keeps all its words in order, unless it's reported as abbreviated.
+- Only a street, city, region, district, building or organization is abbreviated, and it keeps each word
+  that has a digit. That its other words stay, or become the template's short forms, is only tested.
+- Each part that's given up is a detail that the template calls optional, with no digit or lone letter
+  in it. None goes before those that the template lists earlier and that may go.
 
-Only tested, by examples and generated pastes:
-- All of reading: finding the country wherever it's named, setting phone numbers aside, giving each part
-  the right field, keeping every word, and flagging leftovers and guesses. Reading is a set of rules of
-  thumb, so an odd address can be misread.
-- That every other word is printed or reported, and that abbreviating keeps every digit.
-- That lines follow the template, that no more is given up than the order requires, and that an address
-  which these steps can fit isn't refused.
+Proved of when a label is refused or a detail given up, if no part is blank or unprintable:
+- If the address's lines fit in full, as they are or with neighbors joined in any way, it's accepted,
+  with nothing abbreviated or given up. If they'd fit that way without the first few optional details,
+  it's accepted, and no later detail goes. This leaves out any text that gets wider by being joined.
+- The same goes for keeping later details if the library's own abbreviating and wrapping make the rest
+  fit. That those two save as much room as NOTES.md says is only tested.
+
+Only tested, by examples and generated input:
+- Finding the right country, setting phone numbers aside, giving each part the right field, and not
+  refusing a good paste or template. Reading is a set of rules of thumb, so an odd address can be misread.
+- Ignoring case, accents and periods, which the proofs rely on to tell a name, a dash or a lone letter.
+- That lines follow the template. tests/model.tests compares whole labels with a separate, plain model,
+  and tests/audit.tests traces each pasted word to its place in the record.
+- That a template can't bring a line break into a label, and that no call panics.
 
 The Rust tests also share a writer among threads, and try huge pastes and 255 templates.
