@@ -60,7 +60,7 @@ Layout:
 - An apartment or a PO box is printed whole with its keyword, so "Apartment 4" never becomes "Apt 4".
 - People's names and words with digits are never abbreviated, nor is every word of a longer street name.
 - A detail with a digit or a lone letter in it, such as "Block C" or "корпус Б", is never given up.
-  The letter has to be a word by itself, so "Block-C" may go.
+  The letter has to be a word by itself, unlike in "Block-C", and Indic and East Asian ones don't count.
 - An organization stays if there's no recipient, and a building if there's no house number. A district
   stays unless there's a street and a city, and a region unless there's a postal code and a city.
 - A detail that was given up isn't put back, even if giving up a later one made room for it.

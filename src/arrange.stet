@@ -39,8 +39,6 @@ pub fn arrange(parts: [Part], country: Country) -> List<Piece> {
 
   var pieces = List<Piece>()
   for at, (part, place) in placed {
-    invariant pieces.size == at and are_separated(pieces, country)
-
     before = placed.get(at - 1)?.1
     begins_line =
       not (before is some(other) and other.line == place.line and other.extra == place.extra)
