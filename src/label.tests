@@ -1,3 +1,4 @@
+import ./abbreviate { Abbreviation }
 import ./reader
 import ./samples
 import ./template { Template }
@@ -129,4 +130,11 @@ test "a detail that the template doesn't call optional stays" {
     5,
     14,
   ) fails :does_not_fit
+}
+
+test "a street that's named North isn't abbreviated to N, however its kind is typed" {
+  north = Abbreviation { field: :street, full: "North", short: "N" }
+  given = Template { ..samples.united_states(), abbreviations: [north] }
+  expect label_for(given, "12345 North St NW, Ava MO 65608", 9, 13).lines[..2]
+    == ["12345 North", "St NW"]
 }
