@@ -1,0 +1,45 @@
+// What would send a member's mail astray. Each test builds pastes from parts that it knows, and
+// looks for the harm in the record, or on labels of every size.
+
+import ../address_label { LabelWriter }
+import ../src/abbreviate { Abbreviation }
+import ../src/address { Address }
+import ../src/label { LabelSize }
+import ../src/samples
+import ../src/template { Template }
+
+fn pick_from(all: [Str], pick: u8) -> Str { all[Int(pick) % all.size] }
+
+// Expects each label that the record fits on to have these words, together, and some label to fit.
+fn check_always_printed(writer: LabelWriter, record: Address, needed: Str) {
+  var is_ever_printed = false
+  for max_lines in 2..9 {
+    for max_width in 13..32 by 3 {
+      written = writer.lay_out(record, LabelSize { max_lines, max_width }) catch :does_not_fit {
+        continue
+      }
+
+      printed = " {written.lines.join(" ").replace(",", "")} "
+      expect printed.contains(" {needed} ")
+      is_ever_printed = true
+    }
+  }
+
+  expect is_ever_printed
+}
+
+test "the word that names a street is printed in full, whatever is around it" (picks: [u8; 4]) {
+  var given = samples.united_states()
+  for (full, short) in [("North", "N"), ("West", "W"), ("South East", "SE")] {
+    given.abbreviations.push(Abbreviation { field: :street, full, short })
+  }
+
+  name = pick_from(["North", "South East", "Avenue"], picks[0])
+  before = pick_from(["", "West", "W"], picks[1])
+  kind = pick_from(["Street", "St", "St.", "Lane"], picks[2])
+  after = pick_from(["", "West", "NW"], picks[3])
+
+  writer = LabelWriter.new([given], "US")
+  record = writer.read("Al\n12345 {before} {name} {kind} {after}\nAva, MO 65608")
+  check_always_printed(writer, record, name)
+}
