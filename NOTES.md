@@ -59,6 +59,7 @@ Layout:
   postal code with the region's last word before it, if the two fit on a line.
 - An apartment or a PO box is printed whole with its keyword, so "Apartment 4" never becomes "Apt 4".
 - People's names and words with digits are never abbreviated, nor is every word of a longer street name.
+- The word before a street's last keyword is its name, and stays: "West North Avenue" is "W North Ave".
 - A detail with a digit or a lone letter in it, such as "Block C" or "корпус Б", is never given up.
   The letter has to be a word by itself, unlike in "Block-C", and Indic and East Asian ones don't count.
 - An organization stays if there's no recipient, and a building if there's no house number. A district

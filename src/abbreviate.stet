@@ -39,7 +39,8 @@ pub spec fn keeps_numbers(short: Str, full: Str) -> Bool {
   }
 }
 
-pub fn shorten(text: Str, field: Field, rules: [Rule]) -> Text {
+// `kinds` are the words for a kind of street, such as "Road".
+pub fn shorten(text: Str, field: Field, rules: [Rule], kinds: [Phrase]) -> Text {
   claim keeps_numbers(result, text)
 
   pasted = text.words().map(word => Word.new(word, :space))
@@ -49,6 +50,9 @@ pub fn shorten(text: Str, field: Field, rules: [Rule]) -> Text {
   } by {
     count_by_bytes(pasted, word)
   }
+
+  // The word before a street's kind is its name, so "West North Ave" isn't "W N Ave".
+  name_end = if field == :street { start_of_last(kinds, pasted) } else { none }
 
   var shortened = List<Text>(), replaced = 0, first_size = 1, at = 0
   while at < pasted.size {
@@ -63,7 +67,8 @@ pub fn shorten(text: Str, field: Field, rules: [Rule]) -> Text {
       }
     }
 
-    if longest_replacement(pasted[at..], field, rules) is some(found) {
+    if longest_replacement(pasted[at..], field, rules) is some(found)
+        and name_end != at + found.word_count {
       proof no_number_between(pasted, at, at + found.word_count)
       if at == 0 { first_size = found.word_count }
       shortened.push(found.text)
@@ -78,12 +83,20 @@ pub fn shorten(text: Str, field: Field, rules: [Rule]) -> Text {
   // A region's code stands for its whole name, so "West Virginia" isn't "West VA".
   if replaced == 0 or (field == :region and shortened.size > 1) { return text }
 
-  // A street keeps some of its name, so "North Street" isn't "N St".
+  // Even a street of no known kind keeps some of its name.
   if field == :street and replaced == pasted.size and shortened.size > 1 {
     shortened[0] = words.join(pasted[..first_size])
   }
 
   shortened.join(" ")
+}
+
+fn start_of_last(phrases: [Phrase], pasted: [Word]) -> Int? {
+  for from in reverse 0..pasted.size {
+    if words.match_at_start(phrases, pasted[from..]) > 0 { return from }
+  }
+
+  none
 }
 
 // Of the rules that match equally many words, the first wins.

@@ -9,7 +9,7 @@ fn given() -> List<Abbreviation> {
 }
 
 fn shortened(field: Field, text: Str) -> Text {
-  shorten(text, field, given().map(each => Rule.new(each) else panic("a bad rule")))
+  shorten(text, field, given().map(each => Rule.new(each) else panic("a bad rule")), [])
 }
 
 test shortened {
@@ -30,13 +30,13 @@ test shortened {
 
 test "the rule for the most words wins, wherever it's listed" {
   rules = given().reversed().filter_map(each => Rule.new(each))
-  expect shorten("Elm Street North West", :street, rules) == "Elm St NW"
+  expect shorten("Elm Street North West", :street, rules, []) == "Elm St NW"
 }
 
 test "a word stays if its short form is no shorter as it would be printed" {
   rule =
     Rule.new(Abbreviation { field: :street, full: "Ave..", short: "Av." }) else panic("a bad rule")
-  expect shorten("Elm Ave", :street, [rule]) == "Elm Ave"
+  expect shorten("Elm Ave", :street, [rule], []) == "Elm Ave"
 }
 
 test "numbers, people and unclassified text have no abbreviations" {

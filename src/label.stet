@@ -175,7 +175,8 @@ fn shortened(part: Part, country: Country) -> Part {
   claim abbreviate.keeps_numbers(result.text, part.text)
 
   if not part.field.can_abbreviate() { return part }
-  Part { field: part.field, text: abbreviate.shorten(part.text, part.field, country.abbreviations) }
+  text = abbreviate.shorten(part.text, part.field, country.abbreviations, country.keywords(:street))
+  Part { field: part.field, text }
 }
 
 // Joins lines as needed and adds the country's name. Returns none if the result doesn't fit.
