@@ -138,3 +138,8 @@ test "a street that's named North isn't abbreviated to N, however its kind is ty
   expect label_for(given, "12345 North St NW, Ava MO 65608", 9, 13).lines[..2]
     == ["12345 North", "St NW"]
 }
+
+test "an apartment's letter isn't given up with the building that it follows" {
+  pasted = "Alice Long, Sears Tower #B, 12 Elm St, Ava MO 65608"
+  expect label_for(samples.united_states(), pasted, 4, 16) fails :does_not_fit
+}
