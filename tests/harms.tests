@@ -43,3 +43,16 @@ test "the word that names a street is printed in full, whatever is around it" (p
   record = writer.read("Al\n12345 {before} {name} {kind} {after}\nAva, MO 65608")
   check_always_printed(writer, record, name)
 }
+
+test "an apartment's number or letter is printed, however it's joined and whatever it follows" (
+  picks: [u8; 5],
+) {
+  apartment = pick_from(["Flat", "Apt", "No", "Block"], picks[0])
+    + pick_from([" ", "-", "–", ".", ". ", "#", " #", ":", "/"], picks[1])
+    + pick_from(["B", "b", "É", "Б", "4", "4B", "B.", "B/C"], picks[2])
+  line = pick_from(["", "Rose Court ", "Acme Ltd ", "Merrow "], picks[3]) + apartment
+  middle = pick_from(["@\n12 High Street", "12 High Street\n@"], picks[4]).replace("@", line)
+
+  writer = LabelWriter.new([samples.britain()], "GB")
+  check_always_printed(writer, writer.read("Alice Long\n{middle}\nGuildford\nGU12 2AA"), apartment)
+}
