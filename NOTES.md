@@ -61,7 +61,8 @@ Layout:
 - People's names and words with digits are never abbreviated, nor is every word of a longer street name.
 - The word before a street's last keyword is its name, and stays: "West North Avenue" is "W North Ave".
 - A detail with a digit or a lone letter in it, such as "Block C" or "корпус Б", is never given up.
-  The letter has to be a word by itself, unlike in "Block-C", and Indic and East Asian ones don't count.
+  Nor is one with "#", or a letter that a sign joins on, as in "Block-C" or "Apt.B". Initials such as
+  "e.V." don't count, and nor do Indic and East Asian letters.
 - An organization stays if there's no recipient, and a building if there's no house number. A district
   stays unless there's a street and a city, and a region unless there's a postal code and a city.
 - A detail that was given up isn't put back, even if giving up a later one made room for it.

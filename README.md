@@ -117,7 +117,8 @@ Proved of every label that's returned:
 - Only a street, city, region, district, building or organization is abbreviated, and it keeps each word
   that has a digit. That its other words stay, or become the template's short forms, is only tested.
 - Each part that's given up is a detail that the template calls optional, with no digit or lone letter
-  in it. None goes before those that the template lists earlier and that may go.
+  in it. None goes before those that the template lists earlier and that may go. That a letter which is
+  joined on, as in "Flat-B", keeps a detail too is only tested.
 
 Proved of when a label is refused or a detail given up, if no part is blank or unprintable:
 - If the address's lines fit in full, as they are or with neighbors joined in any way, it's accepted,

@@ -225,7 +225,43 @@ pub fn Word.is_number(self) -> Bool { has_digit(@text) or @is_lone_letter() }
 pub fn has_number(text: Str) -> Bool {
   claim result == typed.has_number(text)
 
-  has_digit(text) or split_at_separators(text).any(word => is_one_letter(word.key))
+  if has_digit(text) { return true }
+  all = split_at_separators(text)
+  prove every word: Text {
+    if typed.words_of(text).has(utf8_chars(word)) {
+      any each in all { each.text == word }
+    }
+  } by {
+    prove every each in all {
+      if utf8_chars(each.text) == utf8_chars(word) { each.text == word }
+    } by {
+      utf8_back(each.text, word)
+    }
+  }
+
+  all.any(word => word.is_lettered())
+}
+
+fn Word.is_lettered(self) -> Bool {
+  claim result == typed.is_lettered(@text)
+
+  is_one_letter(@key) or has_joined_letter(@text)
+}
+
+const letter_joiners = ascii_set("-/:")
+
+// A sign makes letters a number in "Block-C", "Apt.B" and "#PH", but "e.V." is only initials.
+pub fn has_joined_letter(word: Str) -> Bool {
+  key = key_of(word)
+  if key.has('#') { return true }
+  if key.find_in(letter_joiners) is not none {
+    return key.split_in(letter_joiners).any(piece => is_one_letter(piece))
+  }
+
+  pieces = word.split('.').map(piece => key_of(piece)).filter(piece => not piece.is_empty())
+  pieces.last() is some(last)
+    and is_one_letter(last)
+    and pieces.any(piece => not is_one_letter(piece))
 }
 
 // Latin, Greek, Cyrillic, Hebrew and Arabic letters all number buildings, as in "корпус Б". They

@@ -42,6 +42,16 @@ test "every digit and every lone letter is a number, however it's dressed" {
   expect ["Rose Court", "Oak & Ash", "St. Al", "深 圳"].all(text => not has_number(text))
 }
 
+test has_joined_letter {
+  "A-Wing"         => true
+  "(Ste.B.)"       => true
+  "#PH"            => true
+  "Stoke-on-Trent" => false
+  "St.John's"      => false
+  "e.V."           => false
+  "G.m.b.H."       => false
+}
+
 test "no character but a dash has a dash's key" {
   for point in 0..0x2_0000 {
     c = Char.of(u32(point)) else continue
