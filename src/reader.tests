@@ -146,3 +146,8 @@ test "a number in the middle of a line is only a house number before a street's 
   expect read_as("US", "Al\nRR 2 Box 152\nAva MO 65608").flags.has(:unclassified("RR 2 Box 152"))
   expect street_and_number("US", "Al Lee 12 Elm St, Ava MO 65608") == "Elm St|12"
 }
+
+test "a firm's floor isn't its recipient" {
+  found = read_as("US", "Acme Inc\nFirst Floor\n12 Elm St\nAva, MO 65608")
+  expect found.text_of(:recipient) is none and found.text_of(:apartment) == "First Floor"
+}
