@@ -56,3 +56,29 @@ test "an apartment's number or letter is printed, however it's joined and whatev
   writer = LabelWriter.new([samples.britain()], "GB")
   check_always_printed(writer, writer.read("Alice Long\n{middle}\nGuildford\nGU12 2AA"), apartment)
 }
+
+// A place's keyword may be a surname too, so each of these could be a person.
+const places: List<(Text, Text)> = [
+  ("Acme Inc\nFirst Floor", "12 Elm St\nAva, MO 65608\nUSA"),
+  ("Acme Inc\nJoan Tower", "12 Elm St\nAva, MO 65608\nUSA"),
+  ("Acme Ltd\nGarden Flat", "12 High Street\nGuildford\nGU12 2AA\nUK"),
+  ("Acme Ltd\nGregory House", "12 High Street\nGuildford\nGU12 2AA\nUK"),
+  ("Acme Ltd\nSusan Lane", "12 High Street\nGuildford\nGU12 2AA\nUK"),
+  ("Acme GmbH\nOT Buchholz", "Am Markt 5\n10115 Berlin\nGermany"),
+]
+
+test "a place under a firm doesn't stand in for it, and is flagged in case it's a person" {
+  germany = Template { ..samples.germany(), optional: [:district, :organization] }
+  writer = LabelWriter.new([samples.united_states(), samples.britain(), germany], "DE")
+  for (top, rest) in places {
+    record = writer.read("{top}\n{rest}")
+    check_always_printed(writer, record, top.cut('\n').0)
+    expect not record.flags.is_empty()
+  }
+}
+
+test "a room or a building above a firm is flagged, since it's taken for the recipient" {
+  top = each("First Floor", "Sears Tower", "Unit East")
+  record = LabelWriter.new(samples.all(), "US").read("{top}\nAcme Inc\n12 Elm St\nAva, MO 65608")
+  expect record.flags.has(:guessed(:recipient))
+}
