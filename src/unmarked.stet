@@ -18,8 +18,12 @@ pub fn find_recipient(edit reading: Reading) {
   if not reading.is_all(beyond, :organization) or reading.has_digit(run) { return }
 
   // "Lois Lane" is a name on the first line, but under "Acme Ltd" it's likelier to be a place.
-  is_place = reading.has_keyword(run, :street) or reading.has_keyword(run, :building)
-  if beyond.size() > 0 and is_place { return }
+  is_premises =
+    [Field.apartment, :building, :district].any(field => reading.has_keyword(run, field))
+
+  // Whether "Gregory House" or "First Floor" is a person decides whether it or the firm may go.
+  if is_premises and reading.has(:organization) { reading.flag_guess(:recipient) }
+  if beyond.size() > 0 and (is_premises or reading.has_keyword(run, :street)) { return }
   reading.assign(run, :recipient)
 }
 
