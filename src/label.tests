@@ -143,3 +143,8 @@ test "an apartment's letter isn't given up with the building that it follows" {
   pasted = "Alice Long, Sears Tower #B, 12 Elm St, Ava MO 65608"
   expect label_for(samples.united_states(), pasted, 4, 16) fails :does_not_fit
 }
+
+test "a line that's read as a firm stays if there's no street, since it may be the street" {
+  pasted = "Alice Long, One Corporation Way, Ava MO 65608"
+  expect label_for(samples.united_states(), pasted, 3, 18) fails :does_not_fit
+}
