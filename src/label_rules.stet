@@ -87,7 +87,8 @@ pub spec fn may_give_up(part: Part, parts: [Part], country: Country) -> Bool {
     and country.optional.has(part.field)
     and not typed.has_number(part.text)
     and match part.field {
-      :organization => includes(parts, :recipient)
+      :organization =>
+        includes(parts, :recipient) and (includes(parts, :street) or includes(parts, :po_box))
       :building => includes(parts, :house_number)
       :district => includes(parts, :street) and includes(parts, :city)
       :region => includes(parts, :postal_code) and includes(parts, :city)

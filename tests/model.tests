@@ -141,6 +141,10 @@ fn can_go(part: Part, parts: [Part]) -> Bool {
     else => [:postal_code, :city]
   }
 
+  if part.field == :organization and parts.all(each => each.field is not :street | :po_box) {
+    return false
+  }
+
   not numbered_details.has(part.text) and needs.all(field => parts.any(each => each.field == field))
 }
 
