@@ -66,6 +66,7 @@ Layout:
 - A detail with a digit or a lone letter in it, such as "Block C" or "корпус Б", is never given up.
   Nor is one with "#", or a letter that a sign joins on, as in "Block-C" or "Apt.B". Initials such as
   "e.V." don't count, and nor do Indic and East Asian letters.
-- An organization stays if there's no recipient, and a building if there's no house number. A district
-  stays unless there's a street and a city, and a region unless there's a postal code and a city.
+- An organization stays unless there's a recipient, and a street or a PO box. A building stays unless
+  there's a house number, a district unless there's a street and a city, and a region unless there's a
+  postal code and a city.
 - A detail that was given up isn't put back, even if giving up a later one made room for it.

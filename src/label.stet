@@ -121,10 +121,10 @@ pub fn lay_out(parts: [Part], country: Country, is_foreign: Bool, size: LabelSiz
 }
 
 // A detail is only optional if something else does its job. "Rose Cottage" may be all that tells a
-// house from its neighbors, and a firm's name may be the only addressee.
+// house from its neighbors, and a firm's name may be the only addressee, or the only place.
 fn can_do_without(field: Field, parts: [Part]) -> Bool {
   match field {
-    :organization => has(parts, :recipient)
+    :organization => has(parts, :recipient) and (has(parts, :street) or has(parts, :po_box))
     :building => has(parts, :house_number)
     :district => has(parts, :street) and has(parts, :city)
     :region => has(parts, :postal_code) and has(parts, :city)
