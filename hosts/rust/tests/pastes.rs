@@ -83,3 +83,12 @@ fn a_bare_phone_number_is_neither_the_postal_code_nor_the_city() {
     assert_eq!(text_of(&record, Field::City), "Heidelberg");
     assert_eq!(record.flags, [Flag::Unclassified("06221 123456".into()), Flag::GuessedCountry]);
 }
+
+#[test]
+fn the_north_of_north_yorkshire_is_not_the_town() {
+    let pasted = "Al Long / 12 High Street / Harrogate / North Yorkshire / HG1 1AA / UK";
+    let (record, _) = write("DE", pasted, ROOMY);
+    assert_eq!(text_of(&record, Field::City), "Harrogate");
+    assert_eq!(text_of(&record, Field::Region), "North Yorkshire");
+    assert_eq!(record.flags, []);
+}
