@@ -6,7 +6,7 @@ import ../src/abbreviate { Abbreviation }
 import ../src/address { Address }
 import ../src/label { LabelSize }
 import ../src/samples
-import ../src/template { Template }
+import ../src/template { Keywords, Template }
 
 fn pick_from(all: [Str], pick: u8) -> Str { all[Int(pick) % all.size] }
 
@@ -81,4 +81,19 @@ test "a room or a building above a firm is flagged, since it's taken for the rec
   top = each("First Floor", "Sears Tower", "Unit East")
   record = LabelWriter.new(samples.all(), "US").read("{top}\nAcme Inc\n12 Elm St\nAva, MO 65608")
   expect record.flags.has(:guessed(:recipient))
+}
+
+test "a town is printed even if the template knows only the end of its county's name" (
+  picks: [u8; 4],
+) {
+  var given = samples.britain()
+  given.keywords.push(Keywords { field: :region, phrases: ["-shire"] })
+  county = pick_from(["", "North ", "Co. ", "East Riding of "], picks[0])
+    + pick_from(["Yorkshire", "Kent"], picks[1])
+  between = pick_from(["\n", ", "], picks[2])
+  before_code = pick_from(["\n", " "], picks[3])
+
+  writer = LabelWriter.new([given], "GB")
+  above = ["Alice Long", "12 High Street", "Harrogate", county].join(between)
+  check_always_printed(writer, writer.read("{above}{before_code}HG12 1AA"), "Harrogate")
 }
