@@ -47,6 +47,8 @@ Reading:
 - A street with its number on the wrong side is kept as pasted, and the number is flagged as missing.
 - A region that the template doesn't list may be read as the city.
 - A district that's known only by its position is flagged as a guess, and may still be given up.
+  It stays unclassified, and the city is flagged, if only a space is between a city and a region that
+  the template puts on different lines, since "North Devon" may be one name.
 - A line with a place's keyword, such as "First Floor" or "Gregory House", is the recipient if it's
   first, but not under an organization. Beside one, the recipient is flagged as a guess, unless the
   keyword is a street's.

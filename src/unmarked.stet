@@ -45,6 +45,21 @@ pub fn find_district(edit reading: Reading) {
   [run] =
     reading.runs().filter(each => before.to <= each.from and each.to <= after.from) else return
   if reading.has_digit(run) or reading.has_keyword(run, :street) { return }
+  if may_be_in_region(reading) {
+    reading.flag_guess(:city)
+    return
+  }
+
   reading.assign(run, :district)
   reading.flag_guess(:district)
+}
+
+// Returns true if the city could be the rest of the region's name, as "North" is in "Harrogate,
+// North Yorkshire". Then what looks like a district is the real city, and mustn't be given up.
+fn may_be_in_region(reading: Reading) -> Bool {
+  city = reading.span_of(:city) else return false
+  region = reading.span_of(:region) else return false
+  city.to == region.from
+    and reading.words[region.from].gap == :space
+    and not reading.country.shares_line(:city, :region)
 }

@@ -99,6 +99,8 @@ fn britain() -> Template {
             keywords(Field::Organization, "Ltd|Limited|plc|LLP"),
             keywords(Field::Building, "House|Court|Cottage|Mansions|Block"),
             keywords(Field::Region, "-shire|Cornwall|Devon|Essex|Kent|Norfolk|Suffolk|Surrey"),
+            keywords(Field::Region, "North Yorkshire|South Yorkshire|West Yorkshire"),
+            keywords(Field::Region, "East Yorkshire|East Riding of Yorkshire"),
         ],
         abbreviations: abbreviations(&[
             (Field::Street, "Street=St|Road=Rd|Avenue=Ave|Gardens=Gdns"),
