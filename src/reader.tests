@@ -151,3 +151,9 @@ test "a firm's floor isn't its recipient" {
   found = read_as("US", "Acme Inc\nFirst Floor\n12 Elm St\nAva, MO 65608")
   expect found.text_of(:recipient) is none and found.text_of(:apartment) == "First Floor"
 }
+
+test "a dash that stands for an empty cell isn't the city" {
+  expect parts("GB", "Al\t12 High Street\tGuildford\t-\tGU1 2AA")
+    == "recipient=Al|house_number=12|street=High Street|city=Guildford|unclassified=-|"
+      + "postal_code=GU1 2AA"
+}
