@@ -149,26 +149,26 @@ fn phone_of(lead: Lead, form: Str, digits: [u8; 16]) -> Text {
 }
 
 // Expects the same refusal for both pastes, or the same record but for one flagged part.
-fn check_only_adds(writer: LabelWriter, plain: Str, pasted: Str, phone: Str) {
+fn check_only_adds(writer: LabelWriter, plain: Str, pasted: Str, extra: Str) {
   expected = writer.read(plain) catch refusal {
     _ = writer.read(pasted) catch same {
       expect same == refusal
       return
     }
 
-    panic("a phone number got this accepted: {pasted}")
+    panic("extra text got this accepted: {pasted}")
   }
 
-  expect without(writer.read(pasted), phone) == expected
-  expect without(writer.read_as(pasted, expected.country), phone)
+  expect without(writer.read(pasted), extra) == expected
+  expect without(writer.read_as(pasted, expected.country), extra)
     == writer.read_as(plain, expected.country)
 }
 
-fn without(take record: Address, phone: Str) -> Address {
-  part = Part { field: :unclassified, text: phone }
-  expect record.parts.count(each => each == part) == 1 and record.flags.has(:unclassified(phone))
+fn without(take record: Address, extra: Str) -> Address {
+  part = Part { field: :unclassified, text: extra }
+  expect record.parts.count(each => each == part) == 1 and record.flags.has(:unclassified(extra))
   record.parts.retain(each => each != part)
-  record.flags.retain(flag => flag != :unclassified(phone))
+  record.flags.retain(flag => flag != :unclassified(extra))
   record
 }
 
@@ -187,6 +187,19 @@ test "a phone number after the postal code and the city only adds itself" (
         pasted = (lines[..at] + [phone] + lines[at..]).join(between.typed)
         check_only_adds(writer, lines.join(between.typed), pasted, phone)
       }
+    }
+  }
+}
+
+test "signs in place of an empty cell only add themselves" (between: Separator) {
+  signs = each("-", "–", "----", "?", ".", "* * *")
+  writer = LabelWriter.new(samples.all(), "DE")
+  for known in city_first {
+    cells = "Al Long/{known.before_code}".split('/').map(cell => "{cell}")
+      + ["{known.code}", name_of(known.country, 0)]
+    for at in 0..cells.size {
+      pasted = (cells[..at] + ["{signs}"] + cells[at..]).join(between.typed)
+      check_only_adds(writer, cells.join(between.typed), pasted, signs)
     }
   }
 }
