@@ -23,6 +23,7 @@ Reading:
 - Words are compared without case, accents, periods or parentheses, and are kept as they were typed.
 - Commas, semicolons, tabs, bars, bullets and dashes between spaces separate parts, and aren't kept.
   A dash inside a number, as in "12 - 14", stays. Control characters count as spaces.
+- Signs with no letter or digit, such as "-" for an empty cell, stay unclassified, and are passed over.
 - Words are never split, so "Hauptstr.5", or Japanese written without spaces, stays unclassified.
 - A country's name counts if it stands alone at the end, or follows that country's postal code and a
   city. One that's also a listed region or city, such as Georgia, needs the postal code, and is flagged.

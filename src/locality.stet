@@ -63,9 +63,9 @@ pub fn find_city(edit reading: Reading) {
 // once the country is known, since an American address would look French too.
 pub fn find_leftover_city(edit reading: Reading) {
   if reading.has(:city) or not reading.country.puts_before(:postal_code, :city) { return }
-  code = reading.span_of(:postal_code) else return
+  if not reading.has(:postal_code) { return }
   run = reading.runs_on(:before).first() else return
-  if run.to == code.from and could_be_city(reading, run) { reading.assign(run, :city) }
+  if reading.reaches_anchor(run) and could_be_city(reading, run) { reading.assign(run, :city) }
 }
 
 // A run with a number is likelier to be the street, unless it names a known city, as "Dublin 2"

@@ -71,6 +71,7 @@ pub fn Reading.span_of(self, field: Field) -> Span? {
 pub fn Reading.has(self, field: Field) -> Bool { @marks.any(mark => mark.field == field) }
 
 // Returns the runs, in order. A run is a stretch of unassigned words with no comma or line break.
+// One that's only signs is left out, so that no rule takes it for a part.
 pub fn Reading.runs(self) -> List<Span> {
   var runs = List<Span>()
   for at, mark in @marks {
@@ -82,8 +83,10 @@ pub fn Reading.runs(self) -> List<Span> {
     }
   }
 
-  runs
+  runs.filter(run => not @has_only_signs(run))
 }
+
+pub fn Reading.has_only_signs(self, span: Span) -> Bool { words.are_signs(@words_in(span)) }
 
 // Returns the runs on one side of the anchor, nearest first.
 pub fn Reading.runs_on(self, side: Side) -> List<Span> {
@@ -122,8 +125,13 @@ pub fn Reading.reaches_anchor(self, span: Span) -> Bool {
   @is_all(between, :region)
 }
 
+// Returns true if the span has nothing but that field and signs.
 pub fn Reading.is_all(self, span: Span, field: Field) -> Bool {
-  @marks[span.from..span.to].all(mark => mark.field == field)
+  for at in span.from..span.to {
+    if @marks[at].field != field and not words.are_signs(@words[at..at + 1]) { return false }
+  }
+
+  true
 }
 
 // Returns true if the word just before `at` is unassigned.

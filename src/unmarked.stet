@@ -23,7 +23,8 @@ pub fn find_recipient(edit reading: Reading) {
 
   // Whether "Gregory House" or "First Floor" is a person decides whether it or the firm may go.
   if is_premises and reading.has(:organization) { reading.flag_guess(:recipient) }
-  if beyond.size() > 0 and (is_premises or reading.has_keyword(run, :street)) { return }
+  is_under_firm = not reading.has_only_signs(beyond)
+  if is_under_firm and (is_premises or reading.has_keyword(run, :street)) { return }
   reading.assign(run, :recipient)
 }
 

@@ -274,6 +274,11 @@ fn is_one_letter(key: Str) -> Bool {
 
 pub fn Word.is_lone_letter(self) -> Bool { @key.size == 1 and @key[0].is_letter() }
 
+// Returns true if the words have no letter or digit, as when "-" stands for an empty cell.
+pub fn are_signs(words: [Word]) -> Bool {
+  words.all(word => not word.text.chars.any(c => unicode.is_letter(c) or is_digit(c)))
+}
+
 // Words to look for, such as "PO Box". One that's written with a hyphen first, as in "-straße",
 // matches the end of a word.
 pub type Phrase { own: List<Word>, pub readonly is_ending: Bool } where own.size > 0
