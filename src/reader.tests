@@ -157,3 +157,8 @@ test "a dash that stands for an empty cell isn't the city" {
     == "recipient=Al|house_number=12|street=High Street|city=Guildford|unclassified=-|"
       + "postal_code=GU1 2AA"
 }
+
+test "a number with spaces around its sign is one part" {
+  expect apartment("US", "12 Elm St Apt 4 - B, Ava, MO 65608") == "Apt 4 - B"
+  expect street_and_number("DE", "Hauptstraße 5 / 3, 10115 Berlin") == "Hauptstraße|5 / 3"
+}
