@@ -3,7 +3,7 @@
 
 import ../address_label { LabelWriter }
 import ../src/abbreviate { Abbreviation }
-import ../src/address { Address }
+import ../src/address { Address, Field }
 import ../src/label { LabelSize }
 import ../src/samples
 import ../src/template { Keywords, Template }
@@ -96,4 +96,29 @@ test "a town is printed even if the template knows only the end of its county's 
   writer = LabelWriter.new([given], "GB")
   above = ["Alice Long", "12 High Street", "Harrogate", county].join(between)
   check_always_printed(writer, writer.read("{above}{before_code}HG12 1AA"), "Harrogate")
+}
+
+// In each paste, @ stands for a number of that field, whose halves are given.
+const halved: List<(Text, Field, Text, Text)> = [
+  ("Al\n@ High Street\nEly CB7 4DL\nUK", :house_number, "12", "14"),
+  ("Al\n@ High Street\nEly CB7 4DL\nUK", :house_number, "12", "A"),
+  ("Al\nAm Markt @\n10115 Berlin\nGermany", :house_number, "5", "3"),
+  ("Al\nAm Markt @ 10115 Berlin\nGermany", :house_number, "5", "a"),
+  ("Al\n@\n12 High Street\nEly CB7 4DL\nUK", :apartment, "Flat 2", "1"),
+  ("Al\n12 Elm St @\nAva, MO 65608\nUSA", :apartment, "Suite 100", "102"),
+  ("Al\n12 Elm St @ Ava MO 65608\nUSA", :apartment, "Apt # 4", "B"),
+  ("Al\n@\n10115 Berlin\nGermany", :po_box, "Postfach 12", "34"),
+  ("Al\n12 Elm St\nAva, MO @ USA", :postal_code, "65608", "1234"),
+  ("Al\n12 Elm St\nAva, MO\n@\nUSA", :postal_code, "65608", "1234"),
+]
+
+test "a number is one part, with or without spaces around its sign" {
+  sign = each("-", " - ", " – ", "/", " / ")
+  writer = LabelWriter.new(samples.all(), "DE")
+  for (pasted, field, first, second) in halved {
+    if field == :postal_code and sign.has('/') { continue }
+    number = first + sign + second
+    record = writer.read(pasted.replace("@", number))
+    expect record.text_of(field) == number and record.flags.is_empty()
+  }
 }
