@@ -29,7 +29,7 @@ fn box_size(reading: Reading, rest: [Word]) -> Size? {
   keyword = words.match_at_start(reading.country.keywords(:po_box), rest)
   if keyword == 0 { return none }
   size = rest[keyword..].find_where(word => not word.is_number()) else (rest.size - keyword)
-  if size > 0 { keyword + size } else { none }
+  if size > 0 { with_second_half(rest, keyword + size) } else { none }
 }
 
 fn apartment_size(reading: Reading, rest: [Word], begins_run: Bool) -> Size? {
@@ -44,13 +44,21 @@ fn apartment_size(reading: Reading, rest: [Word], begins_run: Bool) -> Size? {
   keyword = words.match_at_start(keywords, rest)
   if keyword > 0 {
     number = number_size(rest[keyword..])
-    return if number > 0 { keyword + number } else { none }
+    return if number > 0 { with_second_half(rest, keyword + number) } else { none }
   }
 
   // Or it may be run together with the keyword, as in "#4".
   (prefix, number) = unicode.split_prefix_where(rest[0].text, c => not unicode.is_digit(c))
   is_joined = not number.is_empty() and words.match_at_start(keywords, words.split(prefix)) > 0
-  if is_joined { 1 } else { none }
+  if is_joined { with_second_half(rest, 1) } else { none }
+}
+
+// Extends a part of `size` words over the end of "Apt 4 - B" or "Flat 2 / 1". A number that more
+// words follow is left, since it's the house's in "Flat 3 - 12 High Street".
+fn with_second_half(rest: [Word], size: Size) -> Size {
+  [sign, half, ..] = rest[size..] else return size
+  is_half = half.is_lone_letter() or (half.is_number() and rest.size == size + 2)
+  if sign.is_joiner() and is_half { size + 2 } else { size }
 }
 
 // Returns how many words the apartment number at the start has, as in "4B", "# 4" or "4 B".

@@ -21,21 +21,28 @@ fn stands_for(symbol: Char, c: Char) -> Bool {
 }
 
 // If `pasted` begins with a code of this shape, returns how many words it takes. People often leave
-// out a code's spaces, so those are optional.
+// out a code's spaces, so those are optional, and so are spaces around its hyphen.
 pub fn Shape.match_at_start(self, pasted: [Word]) -> Size? {
-  var used: Size = 0, rest: Str = ""
+  var used: Size = 0, rest: Str = "", is_spread = false
   for group in @groups {
-    if rest.is_empty() {
-      word = try pasted.get(used)
-      if used > 0 and word.gap != :space { return none }
-      rest = word.key
-      used += 1
-    }
+    for at, symbol in group {
+      if rest.is_empty() {
+        if at > 0 {
+          if symbol != '-' and group[at - 1] != '-' { return none }
+          is_spread = true
+        }
 
-    for symbol in group {
+        word = try pasted.get(used)
+        if used > 0 and word.gap != :space { return none }
+        rest = word.key
+        used += 1
+      }
+
       if not stands_for(symbol, try rest.next_char()) { return none }
     }
   }
 
+  // In "Rue Haute 123 - 1000 Bruxelles", the dash is between two parts.
+  if is_spread and pasted.get(used)?.gap == :space { return none }
   if rest.is_empty() { used } else { none }
 }

@@ -69,7 +69,7 @@ fn number_then_street(reading: Reading, run: Span, next: Span?) -> StreetLine? {
   while to < run.to {
     if is_number_suffix(country, reading.words[to]) {
       to += 1
-    } else if reading.words[to].key == "-" and to + 1 < run.to {
+    } else if is_second_half(country, reading.words[to..run.to]) {
       to += 2
     } else {
       break
@@ -93,17 +93,20 @@ fn street_then_number(reading: Reading, run: Span, previous: Span?) -> StreetLin
   var from =
     run.from + try reading.words_in(run).find_last_where(word => is_house_number(country, word))
   var to = from + 1
-  while from > run.from
-      and (reading.words[from - 1].key == "-"
-        or is_house_number(country, reading.words[from - 1])) {
-    from -= 1
+  while from > run.from {
+    step = if reading.words[from - 1].is_joiner() and from - 1 > run.from { 2 } else { 1 }
+    if not is_house_number(country, reading.words[from - step]) { break }
+    from -= step
   }
 
-  while to < run.to
-      and (reading.words[to].key == "-"
-        or reading.words[to].is_lone_letter()
-        or is_number_suffix(country, reading.words[to])) {
-    to += 1
+  while to < run.to {
+    if reading.words[to].is_lone_letter() or is_number_suffix(country, reading.words[to]) {
+      to += 1
+    } else if is_second_half(country, reading.words[to..run.to]) {
+      to += 2
+    } else {
+      break
+    }
   }
 
   number = Span { from, to }
@@ -116,6 +119,13 @@ fn street_then_number(reading: Reading, run: Span, previous: Span?) -> StreetLin
   if number != run or street.to != run.from { return none }
   if is_house_number(country, reading.words[street.to - 1]) { return none }
   StreetLine { street, number }
+}
+
+// Returns true if the words begin with what follows the 12 in "12 - 14" or "12 / A".
+fn is_second_half(country: Country, rest: [Word]) -> Bool {
+  [sign, half, ..] = rest else return false
+  sign.is_joiner()
+    and (half.is_lone_letter() or is_house_number(country, half) or is_number_suffix(country, half))
 }
 
 // "12", "221B", "5/12" and "12bis" are house numbers, but "5th" isn't.

@@ -274,6 +274,9 @@ fn is_one_letter(key: Str) -> Bool {
 
 pub fn Word.is_lone_letter(self) -> Bool { @key.size == 1 and @key[0].is_letter() }
 
+// A sign that may stand between two halves of a number, as in "12 - 14" or "5 / 3".
+pub fn Word.is_joiner(self) -> Bool { @key == "-" or @key == "/" }
+
 // Returns true if the words have no letter or digit, as when "-" stands for an empty cell.
 pub fn are_signs(words: [Word]) -> Bool {
   words.all(word => not word.text.chars.any(c => unicode.is_letter(c) or is_digit(c)))
