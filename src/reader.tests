@@ -162,3 +162,8 @@ test "a number with spaces around its sign is one part" {
   expect apartment("US", "12 Elm St Apt 4 - B, Ava, MO 65608") == "Apt 4 - B"
   expect street_and_number("DE", "Hauptstraße 5 / 3, 10115 Berlin") == "Hauptstraße|5 / 3"
 }
+
+test "a dash between a house number and the postal code belongs to neither" {
+  expect parts("IT", "Via Roma 12/A - 00184 Roma")
+    == "street=Via Roma|house_number=12/A|postal_code=00184|city=Roma"
+}
