@@ -203,3 +203,24 @@ test "signs in place of an empty cell only add themselves" (between: Separator) 
     }
   }
 }
+
+type Number = Int where 1 <= it <= 99_999
+
+test "dashes between the parts read as commas do, whatever numbers meet at one" (
+  house: Number,
+  other: Number,
+) {
+  writer = LabelWriter.new(samples.all(), "DE")
+  for shorter in [1, 10, 100, 1000, 10_000] {
+    (a, b) = (house / shorter + 1, other / shorter + 1)
+    for cells in [
+      "Al|Am Markt {a}|10115 Berlin|Germany",
+      "Al|Am Markt {a}a|3. OG|10115 Berlin|Germany",
+      "Al|Postfach {a}|10115 Berlin|Germany",
+      "Al|Flat {a}|{b} Strand|Ely|CB7 4DL|UK",
+      "Al|{a}|5th Avenue|Suite {b}|3rd Floor|Ava MO 65608|USA",
+    ] {
+      expect writer.read(cells.replace("|", " - ")) == writer.read(cells.replace("|", ", "))
+    }
+  }
+}
