@@ -23,9 +23,10 @@ Reading:
 - Words are compared without case, accents, periods or parentheses, and are kept as they were typed.
 - Commas, semicolons, tabs, bars, bullets and dashes between spaces separate parts, and aren't kept.
   A dash inside a number, as in "12 - 14", stays. Control characters count as spaces.
-- A dash between spaces is inside a number if the two sides are about as long, or the second is a letter.
-  That or a slash joins the halves of a house number. It joins those of an apartment, a PO box or (for a
-  dash) a postal code if a separator follows or the half is a letter, so not in "Flat 3 - 12 High Street".
+- A spaced dash can only be inside a number if its sides are about as long, or the second is a letter.
+  Such a dash, or a slash, joins the halves of a house number, an apartment or a PO box, as in "5 / 3" or
+  "Apt 4 - B". A postal code's hyphen may be spaced too. But except in a house number, a second half
+  with digits has to end its line or have a separator after it, so "Flat 3 - 12 High Street" is two parts.
 - Signs with no letter or digit, such as "-" for an empty cell, stay unclassified, and are passed over.
 - Words are never split, so "Hauptstr.5", or Japanese written without spaces, stays unclassified.
 - A country's name counts if it stands alone at the end, or follows that country's postal code and a

@@ -1,5 +1,5 @@
-// Records which field each pasted word belongs to. The words can't be changed or removed here, so a
-// rule that misreads an address can't lose any of it.
+// Records which field each pasted word belongs to. A rule can't change or remove a word, so one
+// that misreads an address can't lose any of it.
 
 import ./address { Address, Field, Flag, Part }
 import ./refusal { Refusal }
@@ -75,7 +75,7 @@ pub fn Reading.has(self, field: Field) -> Bool { @marks.any(mark => mark.field =
 pub fn Reading.runs(self) -> List<Span> {
   var runs = List<Span>()
   for at, mark in @marks {
-    if mark.field != :unclassified { continue }
+    if mark.field != :unclassified or @is_separator(at) { continue }
     if edit runs.last() is some(run) and run.to == at and @words[at].gap == :space {
       run.to = at + 1
     } else {
@@ -84,6 +84,14 @@ pub fn Reading.runs(self) -> List<Span> {
   }
 
   runs.filter(run => not @has_only_signs(run))
+}
+
+// A dash between two numbers turns out to be a separator once a part has taken just one of them.
+fn Reading.is_separator(self, at: Size) -> Bool {
+  at > 0
+    and @words[at].is_inner_dash
+    and @marks[at].field == :unclassified
+    and not (@has_leftover_before(at) and @marks.get(at + 1)?.field == :unclassified)
 }
 
 pub fn Reading.has_only_signs(self, span: Span) -> Bool { words.are_signs(@words_in(span)) }
@@ -183,7 +191,7 @@ pub fn Reading.part_spans(self) -> List<Span> {
       if field != :unclassified or @words[to].gap != :line { continue }
     }
 
-    spans.push(Span { from, to })
+    if not (to == from + 1 and @is_separator(from)) { spans.push(Span { from, to }) }
     from = to
   }
 

@@ -14,11 +14,14 @@ pub type Word {
   pub gap: Gap,
   // The dash before the word, if that's what made its gap a comma.
   pub readonly dash: Text? = none,
+  // The word is a dash between two numbers, which may be halves of one or belong to two parts.
+  pub readonly is_inner_dash: Bool = false,
   // The word's place in the whole paste, which it keeps when other words are taken out.
   pub readonly index: Size = 0,
 }
   claim typed.has_key(@text, @key)
   claim if @dash is some(dash) { typed.is_wordless(dash) }
+  claim if @is_inner_dash { typed.is_wordless(@text) }
 
 pub fn Word.new(take text: Text, gap: Gap) -> Word { Word { key: key_of(text), text, gap } }
 
@@ -104,18 +107,21 @@ fn without_separating_dashes(words: [Word]) -> List<Word> {
     invariant every each: Text { count(kept, each) == count(words[..at], each) }
     invariant if is_after_dash { at > 0 and typed.is_wordless(words[at - 1].text) }
 
+    var placed = Word { ..word, index: kept.size }
     if word.key == "-"
         and word.gap == :space
         and words.get(at + 1) is some(next)
         and next.gap == :space
-        and next.key != "-"
-        and not is_one_number(words[at - 1], next) {
+        and next.key != "-" {
       proof typed.dash_is_wordless(word.text)
-      is_after_dash = true
-      continue
+      if not is_one_number(words[at - 1], next) {
+        is_after_dash = true
+        continue
+      }
+
+      placed.is_inner_dash = true
     }
 
-    placed = Word { ..word, index: kept.size }
     kept.push(
       if is_after_dash { Word { ..placed, gap: :comma, dash: words[at - 1].text } } else { placed }
     )
