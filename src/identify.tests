@@ -170,3 +170,7 @@ test "a dash may separate a phone number from the postal code or the country" {
   pasted = each("12 rue Foch - Paris 75002", "Am Markt 5 - 69117 Heidelberg - Germany")
   expect parts("{pasted} - 01 23 45 67 89") == parts(pasted) + "|unclassified=01 23 45 67 89"
 }
+
+test "an apartment above the street doesn't send the town of Mexico to Mexico" {
+  expect country_of("DE", "Al, Apt 5, 12345 Elm St, Mexico, MO 65265") == "US?"
+}
