@@ -174,3 +174,12 @@ test "a dash may separate a phone number from the postal code or the country" {
 test "an apartment above the street doesn't send the town of Mexico to Mexico" {
   expect country_of("DE", "Al, Apt 5, 12345 Elm St, Mexico, MO 65265") == "US?"
 }
+
+test "an American address is never surely foreign, whatever its people and town are called" {
+  top = each("", "Al, ", "Al, Apt 5, ", "Al, Route 5, ") + each("", "Mexico, ")
+  street = each("12345 Elm St", "12345 Broadway", "12 Elm St")
+  town = each("Mexico", "Ava")
+  ending = each("MO 65265", "MO", "Missouri 65265", "65265", "MO, 65265-1234")
+  found = country_of("DE", "{top}{street}, {town}, {ending}") catch _ { return }
+  expect found == "US" or found.ends_with("?")
+}
