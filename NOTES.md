@@ -32,11 +32,13 @@ Reading:
 - A country's name counts if it stands alone at the end, or follows that country's postal code and a
   city. One that's also a listed region or city, such as Georgia, needs the postal code, and is flagged.
   So is one that's between the postal code and the city.
-- If no street was found, a name after a postal code doesn't count where another country's region
-  follows, by itself or with its postal code. So "12345 Elm St, Mexico, MO 65265" isn't sent to Mexico.
+- A name doesn't count just before another country's region and postal code, so "12345 Elm St, Mexico,
+  MO 65265" isn't sent to Mexico. If no street was found, those two may come later, or the region alone.
 - Failing those, a name counts between a separator (or the paste's start) and that country's postal
   code, if the rest has a city and the name isn't a listed place. If the city comes after the code, no
   other postal code may follow, so that "Lee, Jordan, 12345 Elm St, Ava, MO 65608" isn't sent to Jordan.
+- A name that isn't at the paste's end is flagged if the postal code and the city are followed by
+  another country's postal code, or by text that ends with its region.
 - The record's country may be named again in that place, or alone just before a name that counts.
   None of those names is a part. Another country's name, or a listed place's, is kept.
 - Where the postal code belongs before the city, a paste that ends with its country and has no other

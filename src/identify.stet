@@ -137,7 +137,8 @@ fn read_named(pasted: [Word], possible: [Country], known: [Country]) -> Candidat
   for mention in mentions(pasted, possible, before: :postal_code) {
     country = possible[mention.index]
     if names.without_before_code(pasted, mention.span, country, known) is some(rest) {
-      return Candidate.new(reader.read_words(rest, country))
+      found = reader.read_words(rest, country)
+      return Candidate.new(found, is_guess: names.may_end_elsewhere(found, known))
     }
   }
 
@@ -209,11 +210,15 @@ fn read_mentioned(
   if not is_alone and found.has_leftover_before(at) { return none }
 
   // In "12345 Elm St, Mexico, MO 65265", a street only looks like a code and its city.
+  if names.begins_with_other_locality(rest[at..], country, known) { return none }
   if not found.has(:street) and names.has_other_locality(rest[at..], country, known) { return none }
 
   // In "10115 Berlin Germany", the last word might have been the end of the city's name.
   is_plain = city.from < at and (is_alone or is_after_code)
-  Candidate.new(found, is_guess: may_be_place or not is_plain)
+  Candidate.new(
+    found,
+    is_guess: may_be_place or not is_plain or names.may_end_elsewhere(found, known),
+  )
 }
 
 // For a paste that names no country, returns the readings that are most like their countries' own.

@@ -57,7 +57,7 @@ test "a house number isn't taken for the postal code of a country that a town is
   pasted = each("Al, 12345 Elm St, Mexico, MO 65265", "Al, 12345 France, Ava, MO 65608")
   expect country_of("DE", pasted) == "US?" and parts(pasted).contains("house_number=12345")
   expect country_of("DE", "Al, 12345 Elm St, Mexico, MO") fails :unknown_country("Mexico")
-  expect country_of("US", "Am Markt 5, 10115 Berlin, Germany, was at Ava MO 65608") == "DE"
+  expect country_of("US", "Am Markt 5, 10115 Berlin, Germany, was at Ava MO 65608") == "DE?"
 }
 
 test "a name between the postal code and the city is only a guess" {

@@ -167,6 +167,24 @@ pub fn has_other_locality(later: [Word], country: Country, known: [Country]) -> 
   false
 }
 
+// Returns true if `later` begins with another country's region and postal code.
+pub fn begins_with_other_locality(later: [Word], country: Country, known: [Country]) -> Bool {
+  known.any(other => {
+    size = words.match_at_start(other.keywords(:region), later)
+    other.code != country.code and size > 0 and other.postal_code_size(later[size..]) is not none
+  })
+}
+
+// Returns true if what follows the postal code and the city could end another country's address.
+pub fn may_end_elsewhere(found: Reading, known: [Country]) -> Bool {
+  later = found.words[max(found.anchor.to, found.span_of(:city)?.to else 0)..]
+  known.any(
+    other => other.code != found.country.code
+      and (words.match_at_end(other.keywords(:region), later) > 0
+        or not reader.postal_code_candidates(later, other).is_empty())
+  )
+}
+
 pub proof fn span_is_lacking(rest: [Word], pasted: [Word], span: Span, country: Country) {
   require is_name_or_two(pasted, span, country), pasted.size <= 1 << 48
   require every word: Text {
