@@ -183,3 +183,9 @@ test "an American address is never surely foreign, whatever its people and town 
   found = country_of("DE", "{top}{street}, {town}, {ending}") catch _ { return }
   expect found == "US" or found.ends_with("?")
 }
+
+test "a phone number with a note after it isn't the postal code and the city" {
+  expect parts("Am Markt 5\n69117 Heidelberg\n06221 123456 (privat)\nGermany")
+    == "street=Am Markt|house_number=5|postal_code=69117|city=Heidelberg|"
+      + "unclassified=06221 123456 (privat)"
+}
