@@ -224,3 +224,27 @@ test "dashes between the parts read as commas do, whatever numbers meet at one" 
     }
   }
 }
+
+test "a phone number among any words is never the city, and changes no part silently" (
+  digits: [u8; 16],
+  pick: u8,
+) {
+  phone = phone_of(:bare, phone_forms[Int(pick) % phone_forms.size], digits)
+  note = each("Mobile phone @", "@ (privat)", "Tel. @ abends", "Tel. @ Fax @").replace("@", phone)
+  writer = LabelWriter.new(samples.all(), "DE")
+  address = "Al\nAm Markt 5\n69117 Heidelberg"
+  for pasted in [
+    "{address}\n{note}\nGermany",
+    "{address}\nGermany\n{note}",
+    "{address} {note}\nGermany",
+  ] {
+    record = writer.read(pasted)
+    city = record.text_of(:city) else panic("no city")
+    expect record.country == "DE" and not city[0].is_digit()
+
+    // "06221 12345 abends" has the very form of a box's number, a postal code and a city.
+    if record.flags.has(:guessed(:postal_code)) { continue }
+    expect record.text_of(:postal_code) == "69117"
+    expect city == "Heidelberg" or record.flags.has(:guessed(:city))
+  }
+}
