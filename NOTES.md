@@ -50,6 +50,8 @@ Reading:
 - A phone number between two commas of a part, as in "Acme, 030 1234567, Ltd", is listed after it.
 - A paste is read without its phone numbers at most four times, each with more of the earlier ones
   put back. If none of those finds the postal code and the city before the rest, it's read as pasted.
+- A city that follows its postal code can't begin with a number, unless the template lists it, as it
+  might "9 de Julio". One with more than two digits in it is flagged as a guess.
 - Of the numbers with a postal code's shape, only the eight nearest the city's end are considered.
 - A street with its number on the wrong side is kept as pasted, and the number is flagged as missing.
 - A region that the template doesn't list may be read as the city.

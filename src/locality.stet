@@ -35,12 +35,20 @@ fn region_span(reading: Reading) -> Span? {
   if name.size() > 0 { name } else { none }
 }
 
+// A city's own number is that of a district or a sorting office.
+const max_city_digits = 2
+
 pub fn find_city(edit reading: Reading) {
   if reading.has(:city) or not reading.country.has(:city) { return }
   side = reading.side_of(:city)
   usual = reading.runs_on(side).first()
-  if usual is some(run) and side == :after and reading.touches_anchor(run) {
-    // Here a number is the city's own, as in "75008 Paris Cedex 08".
+  if usual is some(run)
+      and side == :after
+      and reading.touches_anchor(run)
+      and not reading.has_digit(run.first(1)) {
+    // Here a later number is the city's own, as in "75008 Paris Cedex 08", unless it's a long one.
+    digits = reading.words_in(run).sum(word => word.key.bytes.count(byte => byte.is_digit()))
+    if digits > max_city_digits { reading.flag_guess(:city) }
     reading.assign(run, :city)
     return
   }
