@@ -167,3 +167,7 @@ test "a dash between a house number and the postal code belongs to neither" {
   expect parts("IT", "Via Roma 12/A - 00184 Roma")
     == "street=Via Roma|house_number=12/A|postal_code=00184|city=Roma"
 }
+
+test "a house number is a guess if the street's line has another" {
+  expect read_as("DE", "Al, Hauptstraße 5 App. 12, 10115 Berlin").flags == [:guessed(:house_number)]
+}
