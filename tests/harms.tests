@@ -122,3 +122,18 @@ test "a number is one part, with or without spaces around its sign" {
     expect record.text_of(field) == number and record.flags.is_empty()
   }
 }
+
+type Number = Int where 1 <= it <= 999
+
+test "whatever follows a house number, it's recorded as it is or something is flagged" (
+  house: Number,
+  other: Number,
+) {
+  after = each("App. @", "Haus @", "@ OG", "@. OG", "Whg @", "Top @ links", "+ @", "bis @", "@")
+  line = each("Hauptstraße", "Am Markt", "Straße des 17. Juni") + " {house}"
+  writer = LabelWriter.new(samples.all(), "DE")
+  expect writer.read("Al\n{line}\n10115 Berlin\nGermany").flags.is_empty()
+
+  record = writer.read("Al\n{line} {after.replace("@", "{other}")}\n10115 Berlin\nGermany")
+  expect record.text_of(:house_number) == "{house}" or not record.flags.is_empty()
+}
