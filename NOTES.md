@@ -53,6 +53,8 @@ Reading:
 - A city that follows its postal code can't begin with a number, unless the template lists it, as it
   might "9 de Julio". One with more than two digits in it is flagged as a guess.
 - Of the numbers with a postal code's shape, only the eight nearest the city's end are considered.
+- Where the house number follows the street, it's the line's last number. If there's another that isn't
+  an ordinal such as "17.", it's flagged as a guess.
 - A street with its number on the wrong side is kept as pasted, and the number is flagged as missing.
 - A region that the template doesn't list may be read as the city.
 - A district that's known only by its position is flagged as a guess, and may still be given up.

@@ -32,8 +32,29 @@ pub fn find_numbered(edit reading: Reading) {
     }
   }
 
+  if line.street.from < line.number.from and has_two_numbers(reading, line) {
+    reading.flag_guess(:house_number)
+  }
+
   reading.assign(Span { ..line.street, to }, :street)
   reading.assign(line.number, :house_number)
+}
+
+// The last number is taken for the house's, but in "Hauptstraße 5 App. 12" it's the apartment's. An
+// ordinal, as in "Straße des 17. Juni", is no rival, and nor is a number's second half.
+fn has_two_numbers(reading: Reading, line: StreetLine) -> Bool {
+  for at in line.street.from..line.number.to {
+    word = reading.words[at]
+    if not is_house_number(reading.country, word) or word.text.ends_with(".") { continue }
+    if at < line.street.to { return true }
+    if at > line.number.from
+        and not reading.words[at - 1].is_joiner()
+        and not is_number_suffix(reading.country, word) {
+      return true
+    }
+  }
+
+  false
 }
 
 // Takes a street that has no number where the country puts one. It needs a keyword.
