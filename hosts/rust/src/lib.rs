@@ -123,6 +123,7 @@ fn united_states() -> Template {
         postal_codes: list("#####|#####-####"),
         keywords: vec![
             keywords(Field::Street, "Street|St|Avenue|Ave|Road|Rd|Boulevard|Blvd|Drive|Dr|Lane|Ln"),
+            keywords(Field::Street, "Way|Place|Court|Circle|Terrace|Parkway"),
             keywords(Field::HouseNumber, "1/2"),
             keywords(Field::Apartment, "Apartment|Apt|Suite|Ste|Unit|Floor|#"),
             keywords(Field::PoBox, "PO Box|P. O. Box"),

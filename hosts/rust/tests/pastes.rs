@@ -92,3 +92,10 @@ fn the_north_of_north_yorkshire_is_not_the_town() {
     assert_eq!(text_of(&record, Field::Region), "North Yorkshire");
     assert_eq!(record.flags, []);
 }
+
+#[test]
+fn north_way_is_wrapped_rather_than_called_n_way() {
+    let pasted = "Al Long / 12345 North Way / Ava, MO 65608 / USA";
+    let (_, label) = write("US", pasted, LabelSize { max_lines: 4, max_width: 14 });
+    assert_eq!(label, "Al Long / 12345 North / Way / Ava, MO 65608");
+}
