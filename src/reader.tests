@@ -1,5 +1,6 @@
 import ./address { Address }
 import ./samples
+import ./template { Keywords }
 
 fn read_as(code: Str, pasted: Str) -> Address {
   country =
@@ -170,4 +171,13 @@ test "a dash between a house number and the postal code belongs to neither" {
 
 test "a house number is a guess if the street's line has another" {
   expect read_as("DE", "Al, Hauptstraße 5 App. 12, 10115 Berlin").flags == [:guessed(:house_number)]
+}
+
+test "a city may begin with a number if the template lists it" {
+  var given = samples.germany()
+  given.keywords.push(Keywords { field: :city, phrases: ["9 de Julio"] })
+  country = Country.new(given)
+  expect read_words(words.split("65000 9 de Julio"), country).to_address().text_of(:city)
+    == "9 de Julio"
+  expect read_as("DE", "65000 9 de Julio").flags.has(:missing(:city))
 }
