@@ -37,8 +37,8 @@ Reading:
 - Failing those, a name counts between a separator (or the paste's start) and that country's postal
   code, if the rest has a city and the name isn't a listed place. If the city comes after the code, no
   other postal code may follow, so that "Lee, Jordan, 12345 Elm St, Ava, MO 65608" isn't sent to Jordan.
-- A name that isn't at the paste's end is flagged if the postal code and the city are followed by
-  another country's postal code, or by text that ends with its region.
+- A name that isn't at the paste's end is flagged if the city is after the postal code, and is followed
+  by another country's postal code, or by text that ends with its region.
 - The record's country may be named again in that place, or alone just before a name that counts.
   None of those names is a part. Another country's name, or a listed place's, is kept.
 - Where the postal code belongs before the city, a paste that ends with its country and has no other

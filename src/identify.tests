@@ -189,3 +189,9 @@ test "a phone number with a note after it isn't the postal code and the city" {
     == "street=Am Markt|house_number=5|postal_code=69117|city=Heidelberg|"
       + "unclassified=06221 123456 (privat)"
 }
+
+test "a note that ends like an American address casts no doubt if the city is before the code" {
+  note = each("call me", "door code 12345")
+  expect read_among(samples.all(), "DE", "1 Strand\nEly\nUK CB7 4DL\n{note}")
+    == read_among(samples.all(), "DE", "1 Strand\nEly CB7 4DL\n{note}\nUK")
+}

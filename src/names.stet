@@ -175,9 +175,12 @@ pub fn begins_with_other_locality(later: [Word], country: Country, known: [Count
   })
 }
 
-// Returns true if what follows the postal code and the city could end another country's address.
+// Returns true if the postal code and the city could be a house number and a street, and what
+// follows them could end another country's address.
 pub fn may_end_elsewhere(found: Reading, known: [Country]) -> Bool {
-  later = found.words[max(found.anchor.to, found.span_of(:city)?.to else 0)..]
+  city = found.span_of(:city) else return false
+  if city.from < found.anchor.to { return false }
+  later = found.words[city.to..]
   known.any(
     other => other.code != found.country.code
       and (words.match_at_end(other.keywords(:region), later) > 0
