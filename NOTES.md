@@ -5,6 +5,20 @@
   "5 Church Street, Wales, UK" is flagged as having no city. A template can list such a town as a city.
 - **Should "Paris, 75002, France" be flagged?** It isn't, since rule 7 has it read as
   "Paris, France 75002" does. So in a paste that lacks its city, a note in that place is taken for one.
+- **May a district that's only a guess be given up?** It may, and it's flagged. But under a county that
+  the template doesn't list, it's the town: "Birmingham / West Midlands" can lose Birmingham. Keeping
+  every such line would be safer, and would refuse more small labels.
+- **Should a firm go when the recipient may be a department?** "Accounts Dept / Acme Ltd" can lose its
+  firm, with no flag, since a department looks like a person. A template can leave firms out of `optional`.
+- **Does a building's number count when it's in words?** "Block II", "Tower Two" and a lone Indic or
+  East Asian letter aren't seen as numbers, so they may be given up. The alternative is a list of them.
+- **Should a detail be put back if there turns out to be room?** It isn't, so that the order is strict. So
+  one firm's name that's too wide costs every detail before it, and two buildings go together.
+- **Should a name be taken off the end of a city?** "93290 Tremblay en France", with no country after it,
+  gets the city "Tremblay en", flagged as a guessed country. Keeping it would keep "Berlin Germany" too.
+- **Should any text after a country's name make it a guess?** It doesn't, since notes are common. So
+  "12345 Elm St, Mexico, Missouri", with no ZIP code and a state that isn't listed, goes to Mexico. Only
+  its missing street and its leftover are flagged.
 
 ## Rules that must always hold
 1. No label has more lines, or a wider line, than I asked for. If that can't be done, I get a refusal.
@@ -76,6 +90,7 @@ Layout:
 - An apartment or a PO box is printed whole with its keyword, so "Apartment 4" never becomes "Apt 4".
 - People's names and words with digits are never abbreviated, nor is every word of a longer street name.
 - The word before a street's last keyword is its name, and stays: "West North Avenue" is "W North Ave".
+  So a template has to list each kind of street, or "North Way" may become "N Way".
 - A detail with a digit or a lone letter in it, such as "Block C" or "корпус Б", is never given up.
   Nor is one with "#", or a letter that a sign joins on, as in "Block-C" or "Apt.B". Initials such as
   "e.V." don't count, and nor do Indic and East Asian letters.

@@ -96,7 +96,8 @@ hosts/rust/src/lib.rs has five sample templates. NOTES.md has the finer rules.
 
 ## What's proved, and what's tested
 
-The proofs cover any paste, record, templates and size, for calls that don't panic.
+The proofs cover any paste, record, templates and size, for calls that don't panic. Those about labels
+go by the record's fields, so a town that was misread as a district is treated as a district.
 
 Proved of every record that's read:
 - Its parts have each word exactly as often as the paste does, except for dashes that stand alone, and
@@ -115,15 +116,17 @@ Proved of every label that's returned:
 - A house number, apartment, PO box or postal code is printed exactly, on one line. Any other part that's
   printed keeps all its words in order, unless it's reported as abbreviated.
 - Only a street, city, region, district, building or organization is abbreviated, and it keeps each word
-  that has a digit. That its other words stay, or become the template's short forms, is only tested.
+  that has a digit. That its other words stay, or become the template's short forms, is only tested. So
+  is that a street keeps the word that names it.
 - Each part that's given up is a detail that the template calls optional, with no digit or lone letter
   in it. None goes before those that the template lists earlier and that may go. That a letter which is
   joined on, as in "Flat-B", keeps a detail too is only tested.
 
 Proved of when a label is refused or a detail given up, if no part is blank or unprintable:
 - If the address's lines fit in full, as they are or with neighbors joined in any way, it's accepted,
-  with nothing abbreviated or given up. If they'd fit that way without the first few optional details,
-  it's accepted, and no later detail goes. This leaves out any text that gets wider by being joined.
+  with nothing abbreviated or given up. If they'd fit that way without the first few details that may
+  go (NOTES.md says which), it's accepted, and no later detail goes. This leaves out any text that gets
+  wider by being joined.
 - The same goes for keeping later details if the library's own abbreviating and wrapping make the rest
   fit. That those two save as much room as NOTES.md says is only tested.
 
@@ -133,6 +136,8 @@ Only tested, by examples and generated input:
 - Ignoring case, accents and periods, which the proofs rely on to tell a name, a dash or a lone letter.
 - That lines follow the template. tests/model.tests compares whole labels with a separate, plain model,
   and tests/audit.tests traces each pasted word to its place in the record.
+- That a paste's whole house number, apartment or postal code ends up in one part, and that its town or
+  only addressee isn't taken for an optional detail. tests/harms.tests tries these on labels of many sizes.
 - That a template can't bring a line break into a label, and that no call panics.
 
 The Rust tests also share a writer among threads, and try huge pastes and 255 templates.
