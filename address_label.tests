@@ -51,3 +51,9 @@ test "a stored record needs some parts, and a country that has a template" {
     "XX"
   )
 }
+
+test "a town that's taken for a district isn't given up" {
+  pasted = "Alice Long\n12 High Street\nBirmingham\nWest Midlands\nB1 1AA\nUK"
+  size = LabelSize { max_lines: 5, max_width: 20 }
+  expect writer_in("DE").write(pasted, size) fails :does_not_fit
+}
