@@ -64,7 +64,10 @@ export fn LabelWriter.read_as(self, pasted: Str, code: Str) -> Address fails Ref
 
 // Lays out a record, which may have been stored or corrected since it was read.
 export fn LabelWriter.lay_out(self, record: Address, size: LabelSize) -> Label fails Refusal {
-  claim if succeeds { @is_sound(result, record, size) }
+  claim if succeeds {
+    @is_sound(result, record, size) and keeps_town(result, record)
+  }
+
   claim if @has_room(record, size) { succeeds and is_in_full(result) }
 
   label.lay_out(record.parts, @country(record.country), record.country != @home, size)
@@ -73,7 +76,9 @@ export fn LabelWriter.lay_out(self, record: Address, size: LabelSize) -> Label f
 // Reads a pasted address and lays it out. Look at the record's flags before you print the label.
 export fn LabelWriter.write(self, pasted: Str, size: LabelSize) -> (Address, Label) fails Refusal {
   claim if succeeds {
-    @is_faithful(result.0, pasted, false) and @is_sound(result.1, result.0, size)
+    @is_faithful(result.0, pasted, false)
+      and @is_sound(result.1, result.0, size)
+      and keeps_town(result.1, result.0)
   }
 
   claim if @read(pasted) returns found {
@@ -106,6 +111,15 @@ spec fn LabelWriter.is_sound(self, written: Label, record: Address, size: LabelS
         and every part in written.dropped { label.may_give_up(part, record.parts, country) }
         and label.follows_order(written.dropped, record.parts, country)
     }
+}
+
+// With no region, the "city" may be a county, and the guessed district its town.
+spec fn keeps_town(written: Label, record: Address) -> Bool {
+  every gone in written.dropped {
+    if gone.field == :district and record.flags.has(:guessed(:district)) {
+      any part in record.parts { part.field == :region }
+    }
+  }
 }
 
 spec fn LabelWriter.has_room(self, record: Address, size: LabelSize) -> Bool {

@@ -98,6 +98,17 @@ test "a town is printed even if the template knows only the end of its county's 
   check_always_printed(writer, writer.read("{above}{before_code}HG12 1AA"), "Harrogate")
 }
 
+test "a town is printed even if the template doesn't know its county at all" (picks: [u8; 4]) {
+  top = pick_from(["", "Rose Court\n", "Acme Ltd\n", "Flat 3\n"], picks[0])
+  county = pick_from(["West Midlands", "Powys", "Co. Durham", "Tyne and Wear"], picks[1])
+  code = pick_from(["\nB12 1AA", " B12 1AA", ""], picks[2])
+  pasted = "Alice Long\n{top}12 High Street\nBirmingham\n{county}{code}\nUK"
+
+  writer = LabelWriter.new([samples.britain()], "GB")
+  record = writer.read(pasted.replace("\n", pick_from(["\n", ", "], picks[3])))
+  check_always_printed(writer, record, "Birmingham")
+}
+
 // In each paste, @ stands for a number of that field, whose halves are given.
 const halved: List<(Text, Field, Text, Text)> = [
   ("Al\n@ High Street\nEly CB7 4DL\nUK", :house_number, "12", "14"),
