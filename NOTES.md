@@ -5,9 +5,6 @@
   "5 Church Street, Wales, UK" is flagged as having no city. A template can list such a town as a city.
 - **Should "Paris, 75002, France" be flagged?** It isn't, since rule 7 has it read as
   "Paris, France 75002" does. So in a paste that lacks its city, a note in that place is taken for one.
-- **May a district that's only a guess be given up?** It may, and it's flagged. But under a county that
-  the template doesn't list, it's the town: "Birmingham / West Midlands" can lose Birmingham. Keeping
-  every such line would be safer, and would refuse more small labels.
 - **Should a firm go when the recipient may be a department?** "Accounts Dept / Acme Ltd" can lose its
   firm, with no flag, since a department looks like a person. A template can leave firms out of `optional`.
 - **Does a building's number count when it's in words?** "Block II", "Tower Two" and a lone Indic or
@@ -30,6 +27,7 @@
 7. Moving the country's name from the end to just before a postal code that follows the city doesn't
    change the record, unless that name is also a listed place.
 8. A phone number after a complete address changes neither its country nor any other part.
+9. A district that's flagged as a guess is never left off, unless the record has a region.
 
 ## Other rules
 
@@ -71,7 +69,7 @@ Reading:
   an ordinal such as "17.", it's flagged as a guess.
 - A street with its number on the wrong side is kept as pasted, and the number is flagged as missing.
 - A region that the template doesn't list may be read as the city.
-- A district that's known only by its position is flagged as a guess, and may still be given up.
+- A district that's known only by its position is flagged as a guess.
   It stays unclassified, and the city is flagged, if only a space is between a city and a region that
   the template puts on different lines, since "North Devon" may be one name.
 - A line with a place's keyword, such as "First Floor" or "Gregory House", is the recipient if it's
@@ -97,4 +95,6 @@ Layout:
 - An organization stays unless there's a recipient, and a street or a PO box. A building stays unless
   there's a house number, a district unless there's a street and a city, and a region unless there's a
   postal code and a city.
+- The region that lets a guessed district go may itself be left off. Without that flag, the district may
+  go as any other does. Details that come after one that stays still go in their order.
 - A detail that was given up isn't put back, even if giving up a later one made room for it.

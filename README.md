@@ -97,7 +97,7 @@ hosts/rust/src/lib.rs has five sample templates. NOTES.md has the finer rules.
 ## What's proved, and what's tested
 
 The proofs cover any paste, record, templates and size, for calls that don't panic. Those about labels
-go by the record's fields, so a town that was misread as a district is treated as a district.
+go by the record's fields and flags, so a town that was misread as a building is treated as a building.
 
 Proved of every record that's read:
 - Its parts have each word exactly as often as the paste does, except for dashes that stand alone, and
@@ -121,6 +121,7 @@ Proved of every label that's returned:
 - Each part that's given up is a detail that the template calls optional, with no digit or lone letter
   in it. None goes before those that the template lists earlier and that may go. That a letter which is
   joined on, as in "Flat-B", keeps a detail too is only tested.
+- A district that's flagged as a guess is never given up, unless the record has a region.
 
 Proved of when a label is refused or a detail given up, if no part is blank or unprintable:
 - If the address's lines fit in full, as they are or with neighbors joined in any way, it's accepted,

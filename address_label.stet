@@ -70,7 +70,7 @@ export fn LabelWriter.lay_out(self, record: Address, size: LabelSize) -> Label f
 
   claim if @has_room(record, size) { succeeds and is_in_full(result) }
 
-  label.lay_out(record.parts, @country(record.country), record.country != @home, size)
+  label.lay_out(record, @country(record.country), record.country != @home, size)
 }
 
 // Reads a pasted address and lays it out. Look at the record's flags before you print the label.
@@ -108,8 +108,8 @@ spec fn LabelWriter.is_sound(self, written: Label, record: Address, size: LabelS
       country.code == record.country
         and (record.country == @home or written.lines.last() == country.name)
         and label.accounts_for(written, record.parts, country, record.country != @home)
-        and every part in written.dropped { label.may_give_up(part, record.parts, country) }
-        and label.follows_order(written.dropped, record.parts, country)
+        and every part in written.dropped { label.may_give_up(part, record, country) }
+        and label.follows_order(written.dropped, record, country)
     }
 }
 

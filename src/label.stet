@@ -4,7 +4,7 @@ part label_rules
 
 import unicode
 import ./abbreviate
-import ./address { Field, Part }
+import ./address { Address, Field, Part }
 import ./arrange { Piece, are_separated, arrange, parts_in }
 import ./lines
 import ./refusal { Refusal }
@@ -25,32 +25,36 @@ pub data Label {
   dropped: List<Part> = [],
 }
 
-pub fn lay_out(parts: [Part], country: Country, is_foreign: Bool, size: LabelSize) -> Label
+pub fn lay_out(record: Address, country: Country, is_foreign: Bool, size: LabelSize) -> Label
     fails Refusal {
   claim if succeeds { is_within(result.lines, size) }
   claim if succeeds and is_foreign { result.lines.last() == country.name }
   claim if succeeds {
-    every part in result.dropped { may_give_up(part, parts, country) }
+    every part in result.dropped { may_give_up(part, record, country) }
   }
 
-  claim if succeeds { accounts_for(result, parts, country, is_foreign) }
-  claim if succeeds { shows_numbers(result.lines, parts) }
-  claim if succeeds { follows_order(result.dropped, parts, country) }
+  claim if succeeds { accounts_for(result, record.parts, country, is_foreign) }
+  claim if succeeds { shows_numbers(result.lines, record.parts) }
+  claim if succeeds { follows_order(result.dropped, record, country) }
 
   // It stops giving up details as soon as the rest can be squeezed in, and then doesn't refuse.
   claim every turns in 0..=country.optional.size {
-    if are_printable(parts)
-        and squeeze(remaining(parts, country, country.optional[..turns]), country, is_foreign, size)
-          is not none {
+    if are_printable(record.parts)
+        and squeeze(
+          remaining(record, country, country.optional[..turns]),
+          country,
+          is_foreign,
+          size,
+        ) is not none {
       succeeds and every part in result.dropped { country.optional[..turns].has(part.field) }
     }
   }
 
   // The same, in terms of the room that there is, whatever `squeeze` makes of it.
   claim every turns in 0..=country.optional.size {
-    if are_printable(parts)
+    if are_printable(record.parts)
         and has_room(
-          remaining(parts, country, country.optional[..turns]),
+          remaining(record, country, country.optional[..turns]),
           country,
           is_foreign,
           size,
@@ -59,19 +63,20 @@ pub fn lay_out(parts: [Part], country: Country, is_foreign: Bool, size: LabelSiz
     }
   }
 
-  claim if are_printable(parts) and has_room(parts, country, is_foreign, size) {
+  claim if are_printable(record.parts) and has_room(record.parts, country, is_foreign, size) {
     succeeds and result.dropped.is_empty() and result.abbreviated.is_empty()
   }
 
   // Each refusal gives its true reason.
-  claim if are_printable(parts) {
+  claim if are_printable(record.parts) {
     succeeds or fails :does_not_fit
-  } else if parts.is_empty() {
+  } else if record.parts.is_empty() {
     fails :empty
   } else {
     fails :bad_part(_)
   }
 
+  parts = record.parts
   if parts.is_empty() { fail Refusal.empty }
   for part in parts {
     if part.text.is_blank() or not words.is_printable(part.text) {
@@ -79,30 +84,30 @@ pub fn lay_out(parts: [Part], country: Country, is_foreign: Bool, size: LabelSiz
     }
   }
 
-  prove remaining(parts, country, country.optional[..0]) == parts
+  prove remaining(record, country, country.optional[..0]) == parts
   if squeeze(parts, country, is_foreign, size) is some(whole) { return whole }
 
   var kept = copy parts, dropped = List<Part>()
   for turn, field in country.optional {
-    invariant kept == remaining(parts, country, country.optional[..turn])
+    invariant kept == remaining(record, country, country.optional[..turn])
     invariant every turns in 0..=turn {
-      squeeze(remaining(parts, country, country.optional[..turns]), country, is_foreign, size)
+      squeeze(remaining(record, country, country.optional[..turns]), country, is_foreign, size)
         is none
     }
 
     invariant every turns in 0..=turn {
-      not has_room(remaining(parts, country, country.optional[..turns]), country, is_foreign, size)
+      not has_room(remaining(record, country, country.optional[..turns]), country, is_foreign, size)
     }
 
     invariant every part in kept { parts.has(part) }
     invariant every part in parts { kept.has(part) or dropped.has(part) }
-    invariant every part in dropped { may_give_up(part, parts, country) }
+    invariant every part in dropped { may_give_up(part, record, country) }
     invariant every part in dropped { country.optional[..turn].has(part.field) }
-    invariant is_spent(dropped, parts, country, turn)
+    invariant is_spent(dropped, record, country, turn)
 
     prove country.optional[..turn + 1] == country.optional[..turn] + [field]
-    proof next_remaining(parts, country, country.optional[..turn], field)
-    if not can_do_without(field, parts) { continue }
+    proof next_remaining(record, country, country.optional[..turn], field)
+    if not can_do_without(field, record) { continue }
     going = kept.filter(part => is_spare(part, field))
     if going.is_empty() { continue }
 
@@ -110,8 +115,8 @@ pub fn lay_out(parts: [Part], country: Country, is_foreign: Bool, size: LabelSiz
     dropped.append(going)
     kept.retain(part => not is_spare(part, field))
     prove kept
-      == before.filter(part => not (part.field == field and may_give_up(part, parts, country)))
-    proof remaining_is_undropped(parts, country, country.optional[..turn + 1], dropped)
+      == before.filter(part => not (part.field == field and may_give_up(part, record, country)))
+    proof remaining_is_undropped(record, country, country.optional[..turn + 1], dropped)
     if squeeze(kept, country, is_foreign, size) is some(smaller) {
       return Label { ..smaller, dropped }
     }
@@ -122,11 +127,15 @@ pub fn lay_out(parts: [Part], country: Country, is_foreign: Bool, size: LabelSiz
 
 // A detail is only optional if something else does its job. "Rose Cottage" may be all that tells a
 // house from its neighbors, and a firm's name may be the only addressee, or the only place.
-fn can_do_without(field: Field, parts: [Part]) -> Bool {
+// A guessed district may be the town, if its county wasn't recognized and was taken for the city.
+fn can_do_without(field: Field, record: Address) -> Bool {
+  parts = record.parts
   match field {
     :organization => has(parts, :recipient) and (has(parts, :street) or has(parts, :po_box))
     :building => has(parts, :house_number)
-    :district => has(parts, :street) and has(parts, :city)
+    :district => has(parts, :street)
+      and has(parts, :city)
+      and (has(parts, :region) or not record.flags.has(:guessed(:district)))
     :region => has(parts, :postal_code) and has(parts, :city)
     else => false
   }
@@ -217,26 +226,26 @@ proof fn filter_twice(
   claim parts.filter(first).filter(second) == parts.filter(both)
 }
 
-proof fn next_remaining(parts: [Part], country: Country, done: [Field], field: Field) {
-  spec before = remaining(parts, country, done)
-  spec after = remaining(parts, country, done + [field])
+proof fn next_remaining(record: Address, country: Country, done: [Field], field: Field) {
+  spec before = remaining(record, country, done)
+  spec after = remaining(record, country, done + [field])
   claim after
-    == before.filter(part => not (part.field == field and may_give_up(part, parts, country)))
+    == before.filter(part => not (part.field == field and may_give_up(part, record, country)))
   claim after == before
-    or any part in before { part.field == field and may_give_up(part, parts, country) }
+    or any part in before { part.field == field and may_give_up(part, record, country) }
 
   filter_twice(
-    parts,
-    part => not (done.has(part.field) and may_give_up(part, parts, country)),
-    part => not (part.field == field and may_give_up(part, parts, country)),
-    part => not ((done + [field]).has(part.field) and may_give_up(part, parts, country)),
+    record.parts,
+    part => not (done.has(part.field) and may_give_up(part, record, country)),
+    part => not (part.field == field and may_give_up(part, record, country)),
+    part => not ((done + [field]).has(part.field) and may_give_up(part, record, country)),
   )
 }
 
-proof fn remaining_is_undropped(parts: [Part], country: Country, done: [Field], dropped: [Part]) {
-  require every part in parts {
-    dropped.has(part) == (done.has(part.field) and may_give_up(part, parts, country))
+proof fn remaining_is_undropped(record: Address, country: Country, done: [Field], dropped: [Part]) {
+  require every part in record.parts {
+    dropped.has(part) == (done.has(part.field) and may_give_up(part, record, country))
   }
 
-  claim remaining(parts, country, done) == parts.filter(part => not dropped.has(part))
+  claim remaining(record, country, done) == record.parts.filter(part => not dropped.has(part))
 }

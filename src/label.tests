@@ -6,8 +6,8 @@ import ./words
 
 fn label_for(each: Template, pasted: Str, max_lines: Size, max_width: Size) -> Label {
   country = Country.new(each)
-  parts = reader.read_words(words.split(pasted), country).parts()
-  lay_out(parts, country, true, LabelSize { max_lines, max_width })
+  record = reader.read_words(words.split(pasted), country).to_address()
+  lay_out(record, country, true, LabelSize { max_lines, max_width })
 }
 
 test "parts go where the template puts them, and a foreign country's name goes last" {
@@ -42,7 +42,8 @@ test "the country's name needs a line that's wide enough" {
 test "an edited part can't be blank, or bring a line break with it" {
   part = Part { field: :city, text: each("", " ", "A\nB", "A\u{2028}B") }
   size = LabelSize { max_lines: 9, max_width: 40 }
-  expect lay_out([part], Country.new(samples.germany()), false, size) fails :bad_part(:city)
+  record = Address { country: "DE", parts: [part] }
+  expect lay_out(record, Country.new(samples.germany()), false, size) fails :bad_part(:city)
 }
 
 test "lines are joined from the top, and only as many as need be" {

@@ -82,7 +82,8 @@ spec fn prints_shortened(
     }
 }
 
-pub spec fn may_give_up(part: Part, parts: [Part], country: Country) -> Bool {
+pub spec fn may_give_up(part: Part, record: Address, country: Country) -> Bool {
+  parts = record.parts
   parts.has(part)
     and country.optional.has(part.field)
     and not typed.has_number(part.text)
@@ -90,7 +91,9 @@ pub spec fn may_give_up(part: Part, parts: [Part], country: Country) -> Bool {
       :organization =>
         includes(parts, :recipient) and (includes(parts, :street) or includes(parts, :po_box))
       :building => includes(parts, :house_number)
-      :district => includes(parts, :street) and includes(parts, :city)
+      :district => includes(parts, :street)
+        and includes(parts, :city)
+        and (includes(parts, :region) or not record.flags.has(:guessed(:district)))
       :region => includes(parts, :postal_code) and includes(parts, :city)
       else => false
     }
@@ -101,19 +104,19 @@ spec fn includes(parts: [Part], field: Field) -> Bool {
 }
 
 // A detail is only given up after all those that the template lists before it.
-pub spec fn follows_order(dropped: [Part], parts: [Part], country: Country) -> Bool {
+pub spec fn follows_order(dropped: [Part], record: Address, country: Country) -> Bool {
   every turns in 0..country.optional.size {
     if any gone in dropped { not country.optional[..turns].has(gone.field) } {
-      is_spent(dropped, parts, country, turns)
+      is_spent(dropped, record, country, turns)
     }
   }
 }
 
 // Everything that may go from the first `turns` optional fields has gone.
-spec fn is_spent(dropped: [Part], parts: [Part], country: Country, turns: Int) -> Bool {
-  every part in parts {
+spec fn is_spent(dropped: [Part], record: Address, country: Country, turns: Int) -> Bool {
+  every part in record.parts {
     every turn, field in country.optional {
-      if turn < turns and field == part.field and may_give_up(part, parts, country) {
+      if turn < turns and field == part.field and may_give_up(part, record, country) {
         dropped.has(part)
       }
     }
@@ -121,8 +124,8 @@ spec fn is_spent(dropped: [Part], parts: [Part], country: Country, turns: Int) -
 }
 
 // What's left once the details of these fields have been given up.
-pub spec fn remaining(parts: [Part], country: Country, fields: [Field]) -> [Part] {
-  parts.filter(part => not (fields.has(part.field) and may_give_up(part, parts, country)))
+pub spec fn remaining(record: Address, country: Country, fields: [Field]) -> [Part] {
+  record.parts.filter(part => not (fields.has(part.field) and may_give_up(part, record, country)))
 }
 
 // There's something to print, and no part could bring a line break of its own.

@@ -3,7 +3,7 @@
 
 import unicode { display_width }
 import ../address_label { LabelWriter }
-import ../src/address { Address, Field, Part }
+import ../src/address { Address, Field, Flag, Part }
 import ../src/label { Label, LabelSize }
 import ../src/samples
 import ../src/template { Template }
@@ -133,10 +133,11 @@ fn short_form(part: Part, given: Template) -> Text {
   }
 }
 
-fn can_go(part: Part, parts: [Part]) -> Bool {
+fn can_go(part: Part, parts: [Part], flags: [Flag]) -> Bool {
   needs: List<Field> = match part.field {
     :organization => [:recipient]
     :building => [:house_number]
+    :district if flags.has(:guessed(:district)) => [:street, :city, :region]
     :district => [:street, :city]
     else => [:postal_code, :city]
   }
@@ -148,11 +149,11 @@ fn can_go(part: Part, parts: [Part]) -> Bool {
   not numbered_details.has(part.text) and needs.all(field => parts.any(each => each.field == field))
 }
 
-fn model(parts: [Part], given: Template, ending: [Text], size: LabelSize) -> Label? {
+fn model(parts: [Part], flags: [Flag], given: Template, ending: [Text], size: LabelSize) -> Label? {
   (room, width) = (size.max_lines - ending.size, size.max_width)
   for turns in 0..=given.optional.size {
     dropped = given.optional[..turns].flat_map(
-      field => parts.filter(part => part.field == field and can_go(part, parts))
+      field => parts.filter(part => part.field == field and can_go(part, parts, flags))
     )
     kept = parts.filter(part => not dropped.has(part))
     if joined(filled(kept, given).map(line => text_of(line)), room, width) is some(lines) {
@@ -171,7 +172,7 @@ fn model(parts: [Part], given: Template, ending: [Text], size: LabelSize) -> Lab
 }
 
 // Compares the two at every height, so that each limit is tried from both sides.
-fn compare(chosen: [(Field, Text)], max_width: Size, is_foreign: Bool) {
+fn compare(chosen: [(Field, Text)], max_width: Size, is_foreign: Bool, flags: [Flag] = []) {
   parts = chosen.map(((field, text)) => Part { field, text })
   for given in [
     samples.germany(),
@@ -182,12 +183,12 @@ fn compare(chosen: [(Field, Text)], max_width: Size, is_foreign: Bool) {
   ] {
     writer =
       LabelWriter.new([given, samples.hong_kong()], if is_foreign { "HK" } else { given.code })
-    record = Address { country: given.code, parts }
+    record = Address { country: given.code, parts, flags }
     ending: List<Text> = if is_foreign { [given.name] } else { [] }
     is_wide_enough = ending.all(name => display_width(name) <= max_width)
     for max_lines in 0..=parts.size + 3 {
       size = LabelSize { max_lines, max_width }
-      if is_wide_enough and model(parts, given, ending, size) is some(expected) {
+      if is_wide_enough and model(parts, flags, given, ending, size) is some(expected) {
         expect writer.lay_out(record, size) == expected
       } else {
         expect writer.lay_out(record, size) fails :does_not_fit
@@ -208,4 +209,14 @@ test "so are any parts in any order" (picks: Picks, max_width: Width, is_foreign
   set_time_limit(120s)
   chosen = picks.map(pick => stock[Int(pick) % stock.size])
   compare(chosen + stock[..each(0, ordinary_size)], max_width, is_foreign)
+}
+
+test "so is one with a guessed district or city, with a region or without" (
+  max_width: Width,
+  is_foreign: Bool,
+) {
+  set_time_limit(120s)
+  has_region = each(false, true)
+  chosen = stock[..ordinary_size].filter(((field, _)) => has_region or field != :region)
+  compare(chosen, max_width, is_foreign, [:guessed(each(Field.district, :city))])
 }

@@ -1,6 +1,6 @@
 //! Everyday pastes, read by the club's templates. " / " stands for a line break.
 
-use stet_address_label::{Address, Field, Flag, LabelSize, LabelWriter};
+use stet_address_label::{stet, Address, Field, Flag, LabelSize, LabelWriter, Refusal};
 
 const ROOMY: LabelSize = LabelSize { max_lines: 6, max_width: 32 };
 
@@ -10,6 +10,25 @@ fn write(home: &str, pasted: &str, size: LabelSize) -> (Address, String) {
     let (record, label) = writer.write(&pasted.replace(" / ", "\n"), &size).unwrap();
     assert_eq!((label.abbreviated, label.dropped), (vec![], vec![]));
     (record, label.lines.join(" / "))
+}
+
+/// Reads a paste for mail from Germany.
+fn read(pasted: &str) -> Address {
+    let writer = LabelWriter::new(&mailer::templates(), "DE").unwrap();
+    writer.read(&pasted.replace(" / ", "\n")).unwrap()
+}
+
+/// Returns the label with what was left off in brackets, or "refused". Nothing may be abbreviated.
+fn lay_out(record: &Address, max_lines: usize, max_width: usize) -> String {
+    let writer = LabelWriter::new(&mailer::templates(), "DE").unwrap();
+    let label = match writer.lay_out(record, &LabelSize { max_lines, max_width }) {
+        Err(stet::Error::Failed(Refusal::DoesNotFit)) => return "refused".into(),
+        other => other.unwrap(),
+    };
+
+    assert_eq!(label.abbreviated, []);
+    let left_off: String = label.dropped.iter().map(|part| format!(" [{}]", part.text)).collect();
+    label.lines.join(" / ") + &left_off
 }
 
 fn text_of(record: &Address, field: Field) -> String {
@@ -98,4 +117,41 @@ fn north_way_is_wrapped_rather_than_called_n_way() {
     let pasted = "Al Long / 12345 North Way / Ava, MO 65608 / USA";
     let (_, label) = write("US", pasted, LabelSize { max_lines: 4, max_width: 14 });
     assert_eq!(label, "Al Long / 12345 North / Way / Ava, MO 65608");
+}
+
+const BIRMINGHAM: &str = "12 High Street / Birmingham / West Midlands / B1 1AA";
+
+#[test]
+fn a_guessed_district_stays_if_there_is_no_region() {
+    let record = read(&format!("Alice Long / {BIRMINGHAM} / UK"));
+    assert_eq!(text_of(&record, Field::District), "Birmingham");
+    assert_eq!(record.flags, [Flag::Guessed(Field::District)]);
+
+    let whole = format!("Alice Long / {BIRMINGHAM} / UNITED KINGDOM");
+    assert_eq!(lay_out(&record, 5, 20), "refused");
+    assert_eq!(lay_out(&record, 6, 20), whole);
+
+    let with_building = read(&format!("Alice Long / Rose Court / {BIRMINGHAM} / UK"));
+    assert_eq!(lay_out(&with_building, 6, 20), whole + " [Rose Court]");
+}
+
+#[test]
+fn a_district_may_go_once_its_flag_is_taken_off() {
+    let mut record = read(&format!("Alice Long / {BIRMINGHAM} / UK"));
+    record.flags.clear();
+    assert_eq!(
+        lay_out(&record, 5, 20),
+        "Alice Long / 12 High Street / West Midlands / B1 1AA / UNITED KINGDOM [Birmingham]"
+    );
+}
+
+#[test]
+fn a_guessed_district_may_go_after_its_region() {
+    let pasted =
+        "Alice Long / 12 High Street / Little Snoring / Fakenham / Norfolk / NR21 0AA / UK";
+    assert_eq!(
+        lay_out(&read(pasted), 4, 18),
+        "Alice Long / 12 High Street / Fakenham, NR21 0AA / UNITED KINGDOM \
+         [Norfolk] [Little Snoring]"
+    );
 }
