@@ -149,3 +149,8 @@ test "a line that's read as a firm stays if there's no street, since it may be t
   pasted = "Alice Long, One Corporation Way, Ava MO 65608"
   expect label_for(samples.united_states(), pasted, 3, 18) fails :does_not_fit
 }
+
+test "a block isn't given up when its number is Roman" {
+  pasted = "Alice Long, Block II, 12 High Street, Guildford, GU1 2AA"
+  expect label_for(samples.britain(), pasted, 4, 18) fails :does_not_fit
+}
