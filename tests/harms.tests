@@ -3,7 +3,7 @@
 
 import ../address_label { LabelWriter }
 import ../src/abbreviate { Abbreviation }
-import ../src/address { Address, Field }
+import ../src/address { Address, Field, Part }
 import ../src/label { LabelSize }
 import ../src/samples
 import ../src/template { Keywords, Template }
@@ -55,6 +55,23 @@ test "an apartment's number or letter is printed, however it's joined and whatev
 
   writer = LabelWriter.new([samples.britain()], "GB")
   check_always_printed(writer, writer.read("Alice Long\n{middle}\nGuildford\nGU12 2AA"), apartment)
+}
+
+type Capitals = List<u8> where 1 <= it.size <= 6
+
+test "a Roman numeral is printed, whatever detail it's in and whatever is around it" (
+  capitals: Capitals,
+  picks: [u8; 2],
+) {
+  numeral = pick_from(["@", "@.", "(@)", "(@.)", "(@).", ".@", "@)"], picks[0])
+    .replace("@", capitals.map(pick => pick_from(["I", "V", "X"], pick)).join(""))
+  detail = pick_from(["Block @", "@ Wing", "Phase @ North", "Acme, @"], picks[1])
+  field = each(Field.organization, :building, :district, :region)
+
+  writer = LabelWriter.new([samples.britain()], "GB")
+  var record = writer.read("Alice Long\n12 High Street\nGuildford\nGU12 2AA")
+  record.parts.push(Part { field, text: detail.replace("@", numeral) })
+  check_always_printed(writer, record, numeral)
 }
 
 // A place's keyword may be a surname too, so each of these could be a person.
