@@ -7,8 +7,6 @@
   "Paris, France 75002" does. So in a paste that lacks its city, a note in that place is taken for one.
 - **Should a firm go when the recipient may be a department?** "Accounts Dept / Acme Ltd" can lose its
   firm, with no flag, since a department looks like a person. A template can leave firms out of `optional`.
-- **Does a building's number count when it's in words?** "Block II", "Tower Two" and a lone Indic or
-  East Asian letter aren't seen as numbers, so they may be given up. The alternative is a list of them.
 - **Should a detail be put back if there turns out to be room?** It isn't, so that the order is strict. So
   one firm's name that's too wide costs every detail before it, and two buildings go together.
 - **Should a name be taken off the end of a city?** "93290 Tremblay en France", with no country after it,
@@ -92,6 +90,8 @@ Layout:
 - A detail with a digit or a lone letter in it, such as "Block C" or "корпус Б", is never given up.
   Nor is one with "#", or a letter that a sign joins on, as in "Block-C" or "Apt.B". Initials such as
   "e.V." don't count, and nor do Indic and East Asian letters.
+- A detail also stays for a whole word of the capitals I, V and X, whatever periods and parentheses are
+  around it, as in "Block (II)". "Block ii", "Block-II" and "I.V." don't count.
 - An organization stays unless there's a recipient, and a street or a PO box. A building stays unless
   there's a house number, a district unless there's a street and a city, and a region unless there's a
   postal code and a city.

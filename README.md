@@ -119,8 +119,8 @@ Proved of every label that's returned:
   that has a digit. That its other words stay, or become the template's short forms, is only tested. So
   is that a street keeps the word that names it.
 - Each part that's given up is a detail that the template calls optional, with no digit or lone letter
-  in it. None goes before those that the template lists earlier and that may go. That a letter which is
-  joined on, as in "Flat-B", keeps a detail too is only tested.
+  in it. None goes before those that the template lists earlier and that may go. That a Roman numeral, or a
+  letter which is joined on as in "Flat-B", keeps a detail too is only tested.
 - A district that's flagged as a guess is never given up, unless the record has a region.
 
 Proved of when a label is refused or a detail given up, if no part is blank or unprintable:

@@ -68,12 +68,13 @@ pub spec fn is_one_letter(key: Str) -> Bool {
   key.chars.remaining() is [c] and Int(c) <= 0x7ff and unicode.is_letter(c)
 }
 
-// The second half is the code's own answer, so only tests say which words it covers.
+// The last two cases are the code's own answers, so only tests say which words they cover.
 pub spec fn is_lettered(word: Str) -> Bool {
   opaque
 
   is_lone_letter(word)
     or (words.has_joined_letter(word) returns _ and words.has_joined_letter(word))
+    or (words.is_roman_numeral(word) returns _ and words.is_roman_numeral(word))
 }
 
 pub spec fn has_number(text: Str) -> Bool {

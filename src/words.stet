@@ -251,7 +251,13 @@ pub fn has_number(text: Str) -> Bool {
 fn Word.is_lettered(self) -> Bool {
   claim result == typed.is_lettered(@text)
 
-  is_one_letter(@key) or has_joined_letter(@text)
+  is_one_letter(@key) or has_joined_letter(@text) or is_roman_numeral(@text)
+}
+
+// Case matters here, since "Vi" and "Xi" are names.
+pub fn is_roman_numeral(word: Str) -> Bool {
+  numeral = word.trim_chars(ascii_set(".()"))
+  not numeral.is_empty() and numeral.bytes.all(byte => byte is 'I' | 'V' | 'X')
 }
 
 const letter_joiners = ascii_set("-/:")

@@ -52,6 +52,18 @@ test has_joined_letter {
   "G.m.b.H."       => false
 }
 
+test is_roman_numeral {
+  "II"     => true
+  "(XIV)." => true
+  "VVX"    => true
+  "Xi"     => false
+  "ii"     => false
+  "XL"     => false
+  "VIXEN"  => false
+  "I.V."   => false
+  "(.)"    => false
+}
+
 test "no character but a dash has a dash's key" {
   for point in 0..0x2_0000 {
     c = Char.of(u32(point)) else continue

@@ -116,12 +116,14 @@ const stock: List<(Field, Text)> = [
   (:unclassified, "ring twice, then wait"),
   (:unclassified, "Illinois"),
   (:recipient, "Lincoln Avenue"),
+  (:building, "Block II"),
+  (:building, "Tower Two"),
 ]
 
 // This many of the first parts in stock make an ordinary address.
 const ordinary_size = 10
 
-const numbered_details: List<Text> = ["3M Ltd", "Block C", "Zone Ⅳ"]
+const numbered_details: List<Text> = ["3M Ltd", "Block C", "Zone Ⅳ", "Block II"]
 
 fn short_form(part: Part, given: Template) -> Text {
   match "{given.code} {part.field.name} {part.text}" {

@@ -155,3 +155,14 @@ fn a_guessed_district_may_go_after_its_region() {
          [Norfolk] [Little Snoring]"
     );
 }
+
+#[test]
+fn a_block_with_a_roman_numeral_stays() {
+    let pasted = "Alice Long / Block II / 12 High Street / Guildford / GU1 2AA / UK";
+    let rest = "12 High Street / Guildford, GU1 2AA / UNITED KINGDOM";
+    assert_eq!(lay_out(&read(pasted), 4, 18), "refused");
+    assert_eq!(lay_out(&read(pasted), 4, 20), format!("Alice Long, Block II / {rest}"));
+
+    let unnumbered = read(&pasted.replace("Block II", "Rose Court"));
+    assert_eq!(lay_out(&unnumbered, 4, 18), format!("Alice Long / {rest} [Rose Court]"));
+}
