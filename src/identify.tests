@@ -195,3 +195,7 @@ test "a note that ends like an American address casts no doubt if the city is be
   expect read_among(samples.all(), "DE", "1 Strand\nEly\nUK CB7 4DL\n{note}")
     == read_among(samples.all(), "DE", "1 Strand\nEly CB7 4DL\n{note}\nUK")
 }
+
+test "a town with a country's name is only a guess above a state that isn't listed" {
+  expect country_of("DE", "John Doe, Room 5, 12345 Elm St, Germany, Pennsylvania") == "DE?"
+}
