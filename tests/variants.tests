@@ -191,6 +191,44 @@ test "a phone number after the postal code and the city only adds itself" (
   }
 }
 
+// What may follow a country's name, and whether it could be the rest of an address.
+const trailers: List<(Text, Bool)> = [
+  ("Pennsylvania", true),
+  ("bitte klingeln", true),
+  ("al@example.com", true),
+  ("7", true),
+  ("王", true),
+  ("Tel. 030 123", true),
+  ("030 1234567 (privat)", true),
+  ("Tel. 030 1234567", false),
+  ("06221 - 123456", false),
+  ("-", false),
+  ("* * *", false),
+]
+
+test "a name is a guess just if more than phone numbers and signs follow it" (
+  between: Separator,
+  picks: [u8],
+  name_pick: u8,
+) {
+  later = picks.first_items(4).map(pick => trailers[Int(pick) % trailers.size])
+  after = later.map(((text, _)) => between.typed + text).join("")
+  writer = LabelWriter.new(samples.all(), "DE")
+  for known in city_first {
+    address = "Al Long/{known.before_code} {known.code}".replace("/", between.typed)
+    name = between.typed + name_of(known.country, name_pick)
+    for pasted in [address + name + after, address + name + name + after] {
+      record = writer.read(pasted)
+      expect record.country == known.country
+      expect samples.outline(record).starts_with("recipient=Al Long|{known.outline}")
+      expect record.flags.has(:guessed_country) == later.any(((_, is_text)) => is_text)
+      expect writer.read_as(pasted, known.country) == record
+    }
+
+    expect not writer.read(address + name + after + name).flags.has(:guessed_country)
+  }
+}
+
 test "signs in place of an empty cell only add themselves" (between: Separator) {
   signs = each("-", "–", "----", "?", ".", "* * *")
   writer = LabelWriter.new(samples.all(), "DE")
