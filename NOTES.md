@@ -11,9 +11,6 @@
   one firm's name that's too wide costs every detail before it, and two buildings go together.
 - **Should a name be taken off the end of a city?** "93290 Tremblay en France", with no country after it,
   gets the city "Tremblay en", flagged as a guessed country. Keeping it would keep "Berlin Germany" too.
-- **Should any text after a country's name make it a guess?** It doesn't, since notes are common. So
-  "12345 Elm St, Mexico, Missouri", with no ZIP code and a state that isn't listed, goes to Mexico. Only
-  its missing street and its leftover are flagged.
 
 ## Rules that must always hold
 1. No label has more lines, or a wider line, than I asked for. If that can't be done, I get a refusal.
@@ -26,6 +23,8 @@
    change the record, unless that name is also a listed place.
 8. A phone number after a complete address changes neither its country nor any other part.
 9. A district that's flagged as a guess is never left off, unless the record has a region.
+10. A country's name after the postal code and the city is a guess if anything but phone numbers and
+    signs follows it.
 
 ## Other rules
 
@@ -47,7 +46,8 @@ Reading:
 - Failing those, a name counts between a separator (or the paste's start) and that country's postal
   code, if the rest has a city and the name isn't a listed place. If the city comes after the code, no
   other postal code may follow, so that "Lee, Jordan, 12345 Elm St, Ava, MO 65608" isn't sent to Jordan.
-- A name that isn't at the paste's end is flagged if the city is after the postal code, and is followed
+- Rule 10 goes by the last name that counts, and holds for `read_as` too.
+- A name that isn't at the paste's end is also flagged if the city is after the postal code, and is followed
   by another country's postal code, or by text that ends with its region.
 - The record's country may be named again in that place, or alone just before a name that counts.
   None of those names is a part. Another country's name, or a listed place's, is kept.

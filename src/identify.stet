@@ -217,8 +217,17 @@ fn read_mentioned(
   is_plain = city.from < at and (is_alone or is_after_code)
   Candidate.new(
     found,
-    is_guess: may_be_place or not is_plain or names.may_end_elsewhere(found, known),
+    is_guess: may_be_place
+      or not is_plain
+      or may_go_on(pasted[span.to..], known)
+      or names.may_end_elsewhere(found, known),
   )
+}
+
+// Returns true if what follows a name could be more of the address. Nothing tells a note from the
+// state in "Germany, Pennsylvania".
+fn may_go_on(later: [Word], known: [Country]) -> Bool {
+  not words.are_signs(phone.without(later, phone.find(later, 0, known)))
 }
 
 // For a paste that names no country, returns the readings that are most like their countries' own.

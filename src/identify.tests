@@ -23,7 +23,7 @@ fn country_of(home: Str, pasted: Str) -> Text {
 test country_of {
   "US", "Am Markt 5, 10115 Berlin, deutschland"             => "DE"
   "US", "Am Markt 5, Berlin, Germany"                       => "DE"
-  "US", "Am Markt 5\n10115 Berlin\nGermany\nTel. 030 123"   => "DE"
+  "US", "Am Markt 5\n10115 Berlin\nGermany\nTel. 030 123"   => "DE?"
   "US", "Am Markt 5 10115 Berlin Germany"                   => "DE?"
   "DE", "1 Elm St, Ava, MO 65608 U.S.A."                    => "US"
   "DE", "1 Elm St, Ava, MO 65608, United States of America" => "US"
@@ -149,7 +149,8 @@ test "each phone number is a part of its own, in the order in which it was paste
   extras = ["Tel. 06221 123456", "links", "Fax 06221 123457", "ring twice"]
   expect found.parts[2..].map(part => part.text) == extras.map(text => "{text}")
   expect found.flags
-    == extras.map(text => Flag.unclassified(text)) + [:missing(:recipient), :missing(:street)]
+    == extras.map(text => Flag.unclassified(text))
+      + [:missing(:recipient), :missing(:street), :guessed_country]
 }
 
 test "a phone number doesn't divide the part that it's in the middle of" {
@@ -198,4 +199,9 @@ test "a note that ends like an American address casts no doubt if the city is be
 
 test "a town with a country's name is only a guess above a state that isn't listed" {
   expect country_of("DE", "John Doe, Room 5, 12345 Elm St, Germany, Pennsylvania") == "DE?"
+}
+
+test "a phone number after the name casts no doubt, even if it couldn't be set aside" {
+  top = "Fax 030 1234567, ".repeat(max_phone_tries)
+  expect country_of("DE", "{top}1 Elm St, Ava 65608 1234, USA, 512 555 1234") == "US"
 }

@@ -166,3 +166,19 @@ fn a_block_with_a_roman_numeral_stays() {
     let unnumbered = read(&pasted.replace("Block II", "Rose Court"));
     assert_eq!(lay_out(&unnumbered, 4, 18), format!("Alice Long / {rest} [Rose Court]"));
 }
+
+#[test]
+fn text_after_the_name_makes_the_country_a_guess() {
+    let record = read("John Doe, Room 5, 12345 Elm St, Germany, Pennsylvania");
+    assert_eq!(record.flags, [Flag::Unclassified("Pennsylvania".into()), Flag::GuessedCountry]);
+
+    let flags = |last: &str| {
+        read(&format!("Anna Roth / Hauptstraße 5 / 10115 Berlin / Germany / {last}")).flags
+    };
+
+    let note = "bitte klingeln";
+    assert_eq!(flags(note), [Flag::Unclassified(note.into()), Flag::GuessedCountry]);
+    for harmless in ["Tel. 030 1234567", "-"] {
+        assert_eq!(flags(harmless), [Flag::Unclassified(harmless.into())]);
+    }
+}
