@@ -205,3 +205,9 @@ test "a phone number after the name casts no doubt, even if it couldn't be set a
   top = "Fax 030 1234567, ".repeat(max_phone_tries)
   expect country_of("DE", "{top}1 Elm St, Ava 65608 1234, USA, 512 555 1234") == "US"
 }
+
+test "a phone number under the street isn't taken for it" {
+  expect parts("John Doe\n123 Broadway\n512 555 1234\nAva, MO 65608\nUSA")
+    == "recipient=John Doe|house_number=123|street=Broadway|unclassified=512 555 1234|"
+      + "city=Ava|region=MO|postal_code=65608"
+}
