@@ -191,6 +191,41 @@ test "a phone number after the postal code and the city only adds itself" (
   }
 }
 
+// Pastes with a street and a house number: the lines before the city's, and the rest.
+const with_streets: List<(List<Text>, Text)> = [
+  (["Al", "123 Broadway"], "Ava MO 65608/USA"),
+  (["Al", "Acme Inc", "12345 Broadway", "Apt 4"], "Ava/MO/65608-1234"),
+  (["Al", "1 Strand"], "Ely/Kent/UK"),
+  (["Al", "Am Markt 5"], "69117 Heidelberg"),
+  (["Al", "Am Markt 5"], "69117 Heidelberg/Fax 06221 123457/Germany/ring twice"),
+  (["Al", "Hauptstraße 5", "69117"], "Heidelberg/Germany"),
+  (["Al", "Am Markt 5"], "Heidelberg/Germany"),
+  (["Al", "12 Foch"], "Paris/75002/France"),
+  (["Al", "12 rue Foch"], "Paris/France 75002"),
+  (["Al", "1 Strand", "Merrow"], "Ely/CB7 4DL/UK"),
+  (["Al", "1 Nathan Road"], "Kowloon/Hong Kong"),
+  (["518000"], "广东省 深圳市/深南路 12号/王伟/中国"),
+]
+
+test "a phone number before the city only adds itself, if the rest has a street" (
+  between: Separator,
+  lead: Lead,
+  digits: [u8; 16],
+  pick: u8,
+) {
+  phone = phone_of(lead, phone_forms[Int(pick) % phone_forms.size], digits)
+  writer = LabelWriter.new(samples.all(), "DE")
+  for (above, below) in with_streets {
+    lines = above + [below.replace("/", between.typed)]
+    plain = writer.read(lines.join(between.typed))
+    expect plain.text_of(:street) is not none and plain.text_of(:house_number) is not none
+    for at in 0..=above.size {
+      pasted = (lines[..at] + [phone] + lines[at..]).join(between.typed)
+      check_only_adds(writer, lines.join(between.typed), pasted, phone)
+    }
+  }
+}
+
 // What may follow a country's name, and whether it could be the rest of an address.
 const trailers: List<(Text, Bool)> = [
   ("Pennsylvania", true),
