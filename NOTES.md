@@ -25,6 +25,8 @@
 9. A district that's flagged as a guess is never left off, unless the record has a region.
 10. A country's name after the postal code and the city is a guess if anything but phone numbers and
     signs follows it.
+11. A phone number before the city never takes the place of a street and house number that the rest of
+    the paste has.
 
 ## Other rules
 
@@ -60,6 +62,10 @@ Reading:
 - A phone number between two commas of a part, as in "Acme, 030 1234567, Ltd", is listed after it.
 - A paste is read without its phone numbers at most four times, each with more of the earlier ones
   put back. If none of those finds the postal code and the city before the rest, it's read as pasted.
+  Each of those readings has four tries of its own, in which the later ones are put back, to find a
+  street, a house number and a city without the numbers before that city.
+- Where the postal code follows the city, a number isn't set aside if it holds the only one, as
+  "Ava 65608 1234" does.
 - A city that follows its postal code can't begin with a number, unless the template lists it, as it
   might "9 de Julio". One with more than two digits in it is flagged as a guess.
 - Of the numbers with a postal code's shape, only the eight nearest the city's end are considered.

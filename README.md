@@ -78,10 +78,12 @@ fn main() -> Result<(), Box<dyn std::error::Error>> {
 it when its label is refused. `read_as` takes the country's code, for a paste that `read` can't place.
 
 A phone number after the postal code and the city is kept as one unclassified part, flagged and printed,
-and the rest is read as if it weren't there. It has to stand between separators, and have seven or more
-digits, with nothing else but spaces, the signs `+ ( ) / - .` and at most one leading word. It doesn't
-count if that word is a template's keyword, or if its digits are just one postal code. Phone numbers of
-other forms, or in other places, may be misread.
+and the rest is read as if it weren't there. So is one before the city, if the rest has a street and a
+house number. If it hasn't, the number may be taken for those, as "Ring 1001-1003" is. A phone number has
+to stand between separators, and have seven or more digits, with nothing else but spaces, the signs
+`+ ( ) / - .` and at most one leading word. It doesn't count if that word is a template's keyword, or if
+its digits are just one postal code. Phone numbers of other forms, or in other places, such as between
+the city and a postal code that follows it, may be misread.
 
 | In a template | What it says |
 |-|-|

@@ -18,7 +18,10 @@ data Candidate {
   address: Address,
   // Where in the paste each part begins.
   starts: List<Size>,
+  city_start: Size?,
   locality_end: Size?,
+  // The country writes the postal code after the city.
+  is_code_last: Bool,
   // In a paste that names no country, a leftover that could be a country's name.
   stray: Text? = none,
 }
@@ -54,7 +57,13 @@ fn Candidate.new(found: Reading, is_guess: Bool = false) -> Candidate fails Refu
   if is_guess { record.flags.push(:guessed_country) }
   proof whole_is_faithful(record, found.words, found.country, not is_guess, [])
   starts = found.part_spans().map(span => found.words[span.from].index)
-  Candidate { address: record, starts, locality_end: found.locality_end() }
+  Candidate {
+    address: record,
+    starts,
+    city_start: found.city_start(),
+    locality_end: found.locality_end(),
+    is_code_last: found.country.puts_before(:city, :postal_code),
+  }
 }
 
 pub fn read_any(pasted: [Word], known: [Country], home: Str) -> Address fails Refusal {
@@ -63,25 +72,46 @@ pub fn read_any(pasted: [Word], known: [Country], home: Str) -> Address fails Re
   }
 
   if pasted.is_empty() { fail Refusal.empty }
-  best = with_phones_aside(pasted, known, rest => {
-    if read_named(rest, known, known) is some(named) {
-      [named]
-    } else {
-      likeliest(rest, known, home)
-    }
-  })
-
-  choose(best, home)
+  choose(with_late_phones_aside(pasted, known, :home(home)), home)
 }
 
 pub fn read_as(pasted: [Word], country: Country, known: [Country]) -> Address fails Refusal {
   claim if succeeds { is_faithful(result, pasted, country, true) }
 
-  only = with_phones_aside(pasted, known, rest => {
-    [read_named(rest, [country], known) else Candidate.new(reader.read_words(rest, country))]
-  })
+  with_late_phones_aside(pasted, known, :given(country))[0].address
+}
 
-  only[0].address
+// What the caller says of a paste: just the home country's code, or the country that it's for.
+type Hint = home(Str) | given(read Country)
+
+spec fn are_faithful(
+  candidates: [Candidate],
+  pasted: [Word],
+  known: [Country],
+  hint: Hint,
+) -> Bool {
+  every each in candidates {
+    match hint {
+      :home(_) => any country in known { is_faithful(each.address, pasted, country, false) }
+      :given(country) => is_faithful(each.address, pasted, country, true)
+    }
+  }
+}
+
+// Reads all of the words, with no phone number set aside.
+fn read_whole(pasted: [Word], known: [Country], hint: Hint) -> List<Candidate> fails Refusal {
+  claim if succeeds { are_faithful(result, pasted, known, hint) }
+
+  match hint {
+    :home(home) => if read_named(pasted, known, known) is some(named) {
+      [named]
+    } else {
+      likeliest(pasted, known, home)
+    }
+    :given(country) => [
+      read_named(pasted, [country], known) else Candidate.new(reader.read_words(pasted, country)),
+    ]
+  }
 }
 
 // One more try for each number would take quadratic time on a paste that's full of them.
@@ -90,16 +120,18 @@ const max_phone_tries = 4
 // Reads the paste without the phone numbers that follow its postal code and city, and then adds
 // them. Only a reading shows which those are, so all are taken out at first, and the earlier ones
 // put back.
-fn with_phones_aside(
-  pasted: [Word],
-  known: [Country],
-  read_rest: fn([Word]) -> List<Candidate> fails Refusal,
-) -> List<Candidate> fails Refusal {
+fn with_late_phones_aside(pasted: [Word], known: [Country], hint: Hint) -> List<Candidate>
+    fails Refusal {
+  claim if succeeds { are_faithful(result, pasted, known, hint) }
+
   var start: Size = 0
   for _ in 0..max_phone_tries {
     phones = phone.find(pasted, start, known)
     first = phones.first() else break
-    candidates = read_rest(phone.without(pasted, phones)) catch :empty { [] }
+    candidates = with_early_phones_aside(phone.without(pasted, phones), known, hint) catch :empty {
+      []
+    }
+
     match candidates.filter_map(each => each.locality_end).max() {
       some(end) if end <= first.span.from => return with_phones(candidates, phones)
       some(end) => start = end
@@ -108,7 +140,52 @@ fn with_phones_aside(
     }
   }
 
-  read_rest(pasted)
+  with_early_phones_aside(pasted, known, hint)
+}
+
+// Does the same for the numbers that come before the city, if the rest has a street and a house
+// number. Here it's the later ones that are put back.
+fn with_early_phones_aside(pasted: [Word], known: [Country], hint: Hint) -> List<Candidate>
+    fails Refusal {
+  claim if succeeds { are_faithful(result, pasted, known, hint) }
+
+  var phones = phone.find(pasted, 0, known)
+  for _ in 0..max_phone_tries {
+    invariant phone.are_from(phones, pasted)
+
+    last = phones.last() else break
+    candidates = read_whole(phone.without(pasted, phones), known, hint) catch :empty { [] }
+
+    // What's missing may be in the last, as in "Ava 65608 1234".
+    if candidates.all(each => each.locality_end is none)
+        and read_whole(pasted, known, hint).any(each => each.ends_in(last)) {
+      _ = phones.pop()
+      continue
+    }
+
+    start = candidates.filter_map(each => each.city_start).max() else break
+    if last.index > start {
+      phones.retain(each => each.index < start)
+    } else if candidates.any(each => each.has_numbered_street()) {
+      return with_phones(candidates, phones)
+    } else {
+      break
+    }
+  }
+
+  read_whole(pasted, known, hint)
+}
+
+// Returns true if the postal code is in this number. Where the city comes after the code, that's
+// only a misreading, with "Tel." for the city.
+fn Candidate.ends_in(self, number: phone.Phone) -> Bool {
+  @is_code_last
+    and @locality_end is some(end)
+    and number.index < end <= number.index + number.span.size()
+}
+
+fn Candidate.has_numbered_street(self) -> Bool {
+  @address.text_of(:street) is not none and @address.text_of(:house_number) is not none
 }
 
 fn with_phones(take candidates: List<Candidate>, phones: [phone.Phone]) -> List<Candidate> {
@@ -116,7 +193,11 @@ fn with_phones(take candidates: List<Candidate>, phones: [phone.Phone]) -> List<
     any plain in old candidates { phone.adds_only(each.address, plain.address, phones) }
   }
 
-  for edit each in candidates { phone.add_to(edit each.address, each.starts, phones) }
+  for edit each in candidates {
+    phone.add_to(edit each.address, each.starts, phones)
+    each.starts = (each.starts + phones.map(added => added.index)).sorted()
+  }
+
   candidates
 }
 

@@ -211,3 +211,29 @@ test "a phone number under the street isn't taken for it" {
     == "recipient=John Doe|house_number=123|street=Broadway|unclassified=512 555 1234|"
       + "city=Ava|region=MO|postal_code=65608"
 }
+
+test "a phone number under the street is set aside, however the postal code is written" {
+  ending = each("Ava MO, USA", "Ava 65608 1234, USA", "Ava, 65608 1234, USA, 512 555 9999")
+  expect parts("Al, 123 Broadway, 512 555 1234, {ending}")
+    .starts_with("recipient=Al|house_number=123|street=Broadway|unclassified=512 555 1234|city=Ava")
+}
+
+test "phone numbers on both sides of the city keep their places" {
+  expect parts(
+    "030 1234561, Al, 030 1234562, Am Markt 5, 030 1234563, 10115 Berlin, 030 1234564, x, Germany"
+  )
+    == "unclassified=030 1234561|recipient=Al|unclassified=030 1234562|street=Am Markt|house_number=5|"
+      + "unclassified=030 1234563|postal_code=10115|city=Berlin|unclassified=030 1234564|unclassified=x"
+}
+
+test "a phone number's form is still a street if there's no other with a house number" {
+  expect parts("Al, 1001-1003, rue Foch, 75002 Paris, France")
+    == "recipient=Al|house_number=1001-1003|street=rue Foch|postal_code=75002|city=Paris"
+  expect parts("Al, Tel. 030 1234567, Fax 030 12345678, 10115 Berlin").contains("street=Fax|")
+}
+
+test "a postal code with a phone number's form isn't set aside for a note to be the city" {
+  ending = each("Ava 65608 1234", "Ava, MO, 65608 1234")
+  found = parts("Al, 1 Elm St, {ending}, ring twice, USA")
+  expect found.contains("city=Ava|") and found.contains("postal_code=65608|")
+}

@@ -9,13 +9,14 @@ import ./words { Gap, Word }
 
 const min_digits = 7
 
-pub data Phone { span: Span, text: Text }
+// `span` is among the words that were searched, and `index` is the first word's in the whole paste.
+pub data Phone { span: Span, index: Size, text: Text }
 
 // The numbers are in order and apart, and each has the words of its span.
 pub spec fn are_from(phones: [Phone], pasted: [Word]) -> Bool {
   every at, phone in phones {
     phone.span.from < phone.span.to <= pasted.size
-      and (at == 0 or phones[at - 1].span.to <= phone.span.from)
+      and (every earlier in phones[..at] { earlier.span.to <= phone.span.from })
       and every word: Text {
         typed.count(phone.text, word) == phone.span.count(pasted, word)
       }
@@ -37,7 +38,8 @@ pub fn find(pasted: [Word], start: Size, known: [Country]) -> List<Phone> {
 
     span = Span { from, to: number_end(pasted, from) }
     if pasted[from].gap != :space and is_phone(pasted[from..span.to], known) {
-      phones.push(Phone { span, text: words.join_with_dashes(pasted[from..span.to]) })
+      text = words.join_with_dashes(pasted[from..span.to])
+      phones.push(Phone { span, index: pasted[from].index, text })
       from = span.to
     } else {
       from = next_break(pasted, from)
@@ -148,8 +150,7 @@ pub spec fn adds_only(record: Address, plain: Address, phones: [Phone]) -> Bool 
 pub fn add_to(edit record: Address, starts: [Size], phones: [Phone]) {
   claim adds_only(record, old record, phones)
 
-  var placed =
-    phones.map(phone => (phone.span.from, Part { field: :unclassified, text: phone.text }))
+  var placed = phones.map(phone => (phone.index, Part { field: :unclassified, text: phone.text }))
   for at, part in record.parts {
     invariant every word: Text {
       placed.sum(each => typed.count(each.1.text, word))

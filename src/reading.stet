@@ -198,6 +198,9 @@ pub fn Reading.part_spans(self) -> List<Span> {
   spans
 }
 
+// Returns where in the whole paste the city begins.
+pub fn Reading.city_start(self) -> Size? { @span_of(:city).map(city => @words[city.from].index) }
+
 // Returns where in the whole paste the postal code and the city have both ended. Returns none if
 // one is missing, unless the country has no such field.
 pub fn Reading.locality_end(self) -> Size? {

@@ -35,6 +35,10 @@ fn text_of(record: &Address, field: Field) -> String {
     record.text_of(field).unwrap().unwrap()
 }
 
+fn street_and_number(record: &Address) -> [String; 2] {
+    [Field::Street, Field::HouseNumber].map(|field| text_of(record, field))
+}
+
 #[test]
 fn an_alias_above_the_postal_code_names_the_country() {
     for ending in [" / UK", ""] {
@@ -181,4 +185,24 @@ fn text_after_the_name_makes_the_country_a_guess() {
     for harmless in ["Tel. 030 1234567", "-"] {
         assert_eq!(flags(harmless), [Flag::Unclassified(harmless.into())]);
     }
+}
+
+#[test]
+fn a_phone_number_before_the_city_is_not_the_street() {
+    let top = "John Doe / 123 Broadway / 512 555 1234 / Austin, TX 78701";
+    let (record, label) = write("DE", &format!("{top} / USA"), ROOMY);
+    assert_eq!(label, format!("{top} / UNITED STATES"));
+    assert_eq!(street_and_number(&record), ["Broadway", "123"]);
+    assert_eq!(record.flags, [Flag::Unclassified("512 555 1234".into())]);
+
+    let record = read("Anna Roth / Am Markt 5 / Tel. 030 1234567 / 10115 Berlin / Germany");
+    assert_eq!(street_and_number(&record), ["Am Markt", "5"]);
+    assert_eq!(record.flags, [Flag::Unclassified("Tel. 030 1234567".into())]);
+}
+
+#[test]
+fn the_only_street_may_look_like_a_phone_number() {
+    let record = read("Anna Roth / Ring 1001-1003 / 10115 Berlin / Germany");
+    assert_eq!(street_and_number(&record), ["Ring", "1001-1003"]);
+    assert_eq!(record.flags, []);
 }
