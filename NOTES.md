@@ -64,6 +64,8 @@ Reading:
   put back. If none of those finds the postal code and the city before the rest, it's read as pasted.
   Each of those readings has four tries of its own, in which the later ones are put back, to find a
   street, a house number and a city without the numbers before that city.
+- If there's no street without them, those that could be a range of houses are put back first. So
+  "Ring 1001-1003" is still the street beside a real phone number. Its halves have to be equally long.
 - Where the postal code follows the city, a number isn't set aside if it holds the only one, as
   "Ava 65608 1234" does.
 - A city that follows its postal code can't begin with a number, unless the template lists it, as it

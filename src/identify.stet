@@ -168,6 +168,8 @@ fn with_early_phones_aside(pasted: [Word], known: [Country], hint: Hint) -> List
       phones.retain(each => each.index < start)
     } else if candidates.any(each => each.has_numbered_street()) {
       return with_phones(candidates, phones)
+    } else if phones.any(each => each.may_be_houses()) {
+      phones.retain(each => not each.may_be_houses())
     } else {
       break
     }

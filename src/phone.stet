@@ -97,6 +97,15 @@ fn is_all_dialed(run: [Word]) -> Bool {
 
 fn digit_count(text: Str) -> Size { text.char_list().count(c => unicode.is_digit(c)) }
 
+const range_signs = ascii_set("-/")
+
+// Returns true if the digits are two numbers of the same length, as in "Ring 1001-1003".
+pub fn Phone.may_be_houses(self) -> Bool {
+  key = words.key_of(@text)
+  sizes = key.split_in(range_signs).map(half => digit_count(half)).filter(size => size > 0)
+  sizes is [first, second] and first == second
+}
+
 fn is_keyword(run: [Word], country: Country) -> Bool {
   Field.all.any(field => words.match_at_start(country.keywords(field), run) > 0)
 }

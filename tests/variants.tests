@@ -226,6 +226,23 @@ test "a phone number before the city only adds itself, if the rest has a street"
   }
 }
 
+test "that goes for a street that has a phone number's form too" (
+  lead: Lead,
+  digits: [u8; 16],
+  pick: u8,
+) {
+  phone = phone_of(lead, phone_forms[Int(pick) % phone_forms.size], digits)
+  houses = "1001" + each("-", " - ", "/") + "1003"
+  (street, rest) =
+    each(("Ring {houses}", "10115 Berlin\nGermany"), ("{houses}, Broadway", "Ava MO 65608"))
+  writer = LabelWriter.new(samples.all(), "DE")
+  plain = "Al\n{street}\n{rest}"
+  expect writer.read(plain).text_of(:house_number) == houses
+  for middle in ["{street}\n{phone}", "{phone}\n{street}"] {
+    check_only_adds(writer, plain, "Al\n{middle}\n{rest}", phone)
+  }
+}
+
 // What may follow a country's name, and whether it could be the rest of an address.
 const trailers: List<(Text, Bool)> = [
   ("Pennsylvania", true),
