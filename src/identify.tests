@@ -237,3 +237,7 @@ test "a postal code with a phone number's form isn't set aside for a note to be 
   found = parts("Al, 1 Elm St, {ending}, ring twice, USA")
   expect found.contains("city=Ava|") and found.contains("postal_code=65608|")
 }
+
+test "a soft hyphen doesn't hide a country's name" {
+  expect country_of("DE", "Anna Roth\nHauptstraße 5\n10115 Berlin\nDeutsch\u{ad}land") == "DE"
+}
