@@ -165,3 +165,14 @@ test "whatever follows a house number, it's recorded as it is or something is fl
   record = writer.read("Al\n{line} {after.replace("@", "{other}")}\n10115 Berlin\nGermany")
   expect record.text_of(:house_number) == "{house}" or not record.flags.is_empty()
 }
+
+test "soft hyphens hide no detail's number, and no word that can be abbreviated" {
+  writer = LabelWriter.new(samples.all(), "DE")
+  number = each("C\u{ad}", "I\u{ad}I", "\u{ad}(IV)\u{ad}", "Wing\u{ad}-B")
+  record = writer.read("Alice Long, Block {number}, 12 High Street, Guildford, GU12 2AA")
+  check_always_printed(writer, record, number)
+
+  german = writer.read("Al, Haupt\u{ad}stra\u{ad}ße 5, 10115 Berlin")
+  expect writer.lay_out(german, LabelSize { max_lines: 3, max_width: 13 }).lines[1]
+    == "Haupt\u{ad}str. 5"
+}

@@ -2,7 +2,7 @@
 // same record from each.
 
 import ../address_label { LabelWriter }
-import ../src/address { Address, Part }
+import ../src/address { Address, Flag, Part }
 import ../src/samples
 
 // An address without its recipient. In `before_code`, "/" stands for a separator.
@@ -336,5 +336,43 @@ test "a phone number among any words is never the city, and changes no part sile
     if record.flags.has(:guessed(:postal_code)) { continue }
     expect record.text_of(:postal_code) == "69117"
     expect city == "Heidelberg" or record.flags.has(:guessed(:city))
+  }
+}
+
+// Between them, these have each kind of word that reading looks for.
+const worded: List<Text> = [
+  "Al, c/o Jo, Acme GmbH, OT Buch, Straße des 17. Juni 5 a, 3. OG, 10115 Berlin, Deutschland",
+  "Al, Hauptstraße 5, Tel. 030 1234567, Postfach 12, D-10115 Berlin",
+  "Al, Sears Tower, 12 Elm Street 3rd Floor #4, Santa Fe, New Mexico 87501-1234, United States",
+  "Al, 12 Unit Road, 3B Floor, Ava, Illinois 65608, USA",
+  "Al, Flat B, Rose Court, 12 High Street, Merrow, Ely, Surrey, CB7 4DL, Northern Ireland",
+  "Al, Résidence Foch, 12bis avenue Foch, Paris, France 75002",
+]
+
+fn visible(text: Str) -> Text { text.replace("\u{ad}", "") }
+
+fn visible_record(record: Address) -> Address {
+  parts = record.parts.map(part => Part { ..part, text: visible(part.text) })
+  flags = record.flags.map(flag => if flag is :unclassified(text) {
+    Flag.unclassified(visible(text))
+  } else {
+    flag
+  })
+
+  Address { ..record, parts, flags }
+}
+
+test "a soft hyphen anywhere in a word changes no reading, and is kept with the word" {
+  writer = LabelWriter.new(samples.all(), "DE")
+  plain = worded[each(0..worded.size)]
+  expected = writer.read(plain)
+  for word in plain.replace(",", "").words() {
+    for count in 0..=word.char_count() {
+      start = word.first_chars(count)
+      typed = "{start}\u{ad}{word[start.size..]}"
+      record = writer.read(plain.replace(word, typed))
+      expect visible_record(record) == expected
+      expect samples.outline(record).contains(typed) == samples.outline(expected).contains(word)
+    }
   }
 }
