@@ -31,7 +31,8 @@
 ## Other rules
 
 Reading:
-- Words are compared without case, accents, periods or parentheses, and are kept as they were typed.
+- Words are compared without case, accents, periods, parentheses or soft hyphens, and are kept as they
+  were typed.
 - Commas, semicolons, tabs, bars, bullets and dashes between spaces separate parts, and aren't kept.
   A dash inside a number, as in "12 - 14", stays. Control characters count as spaces.
 - A spaced dash can only be inside a number if its sides are about as long, or the second is a letter.
@@ -84,7 +85,7 @@ Reading:
 - Two templates can't share a code, a name or an alias.
 
 Layout:
-- Width is in fixed-width columns: 中 takes two, and a combining accent none.
+- Width is in fixed-width columns: 中 takes two, a soft hyphen one, and a combining accent none.
 - The caller names the home country, and any other is foreign.
 - Mail within the home country has no country line. A country's name is never abbreviated or joined.
 - Unclassified text starts its own line, under the part that it followed. It's never abbreviated.

@@ -136,7 +136,8 @@ Proved of when a label is refused or a detail given up, if no part is blank or u
 Only tested, by examples and generated input:
 - Finding the right country, setting phone numbers aside, giving each part the right field, and not
   refusing a good paste or template. Reading is a set of rules of thumb, so an odd address can be misread.
-- Ignoring case, accents and periods, which the proofs rely on to tell a name, a dash or a lone letter.
+- Ignoring case, accents, periods and soft hyphens, which the proofs rely on to tell a name, a dash or a
+  lone letter.
 - That lines follow the template. tests/model.tests compares whole labels with a separate, plain model,
   and tests/audit.tests traces each pasted word to its place in the record.
 - That a paste's whole house number, apartment or postal code ends up in one part, and that its town or

@@ -45,7 +45,11 @@ pub fn find_numbered(edit reading: Reading) {
 fn has_two_numbers(reading: Reading, line: StreetLine) -> Bool {
   for at in line.street.from..line.number.to {
     word = reading.words[at]
-    if not is_house_number(reading.country, word) or word.text.ends_with(".") { continue }
+    if not is_house_number(reading.country, word)
+        or words.without_soft_hyphens(word.text).ends_with(".") {
+      continue
+    }
+
     if at < line.street.to { return true }
     if at > line.number.from
         and not reading.words[at - 1].is_joiner()
@@ -152,7 +156,7 @@ fn is_second_half(country: Country, rest: [Word]) -> Bool {
 
 // "12", "221B", "5/12" and "12bis" are house numbers, but "5th" isn't.
 fn is_house_number(country: Country, word: Word) -> Bool {
-  if not words.has_digit(word.text.first_chars(1)) { return false }
+  if not words.has_digit(words.without_soft_hyphens(word.text).first_chars(1)) { return false }
   (_, letters) = unicode.split_suffix_where(word.key, c => unicode.is_letter(c))
   letters.char_count() <= 1 or words.split(letters).all(suffix => is_number_suffix(country, suffix))
 }

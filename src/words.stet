@@ -177,12 +177,13 @@ pub fn join_with_dashes(words: [Word]) -> Text {
   text
 }
 
-// Leaves out case, accents, periods and parentheses, and writes every kind of dash as a hyphen.
+// Leaves out case, accents, periods, parentheses and soft hyphens, and writes every kind of dash as
+// a hyphen.
 pub fn key_of(word: Str) -> Text {
   var key = ""
   for c in unicode.fold_full(unicode.nfkd(word)).chars {
     match c {
-      '.' | '(' | ')' | '\u{300}'..='\u{36f}' => {}
+      '.' | '(' | ')' | '\u{ad}' | '\u{300}'..='\u{36f}' => {}
       '\u{2010}'..='\u{2015}' | '\u{2212}' => key.push('-')
       else => key.push_char(c)
     }
@@ -190,6 +191,9 @@ pub fn key_of(word: Str) -> Text {
 
   key
 }
+
+// For a rule that can't use a word's key, because its case or its periods matter.
+pub fn without_soft_hyphens(word: Str) -> Text { word.replace("\u{ad}", "") }
 
 // A line break or a control character would make a label's size differ from what was measured.
 pub fn is_printable(text: Str) -> Bool {
@@ -256,7 +260,8 @@ fn Word.is_lettered(self) -> Bool {
 
 // Case matters here, since "Vi" and "Xi" are names.
 pub fn is_roman_numeral(word: Str) -> Bool {
-  numeral = word.trim_chars(ascii_set(".()"))
+  visible = without_soft_hyphens(word)
+  numeral = visible.trim_chars(ascii_set(".()"))
   not numeral.is_empty() and numeral.bytes.all(byte => byte is 'I' | 'V' | 'X')
 }
 

@@ -18,6 +18,7 @@ test "joining words and splitting them again changes none" (text: Text) {
 
 test key_of {
   "Straße"          => "strasse"
+  "Stra\u{ad}ße"    => "strasse"
   "P.O."            => "po"
   "(Québec)"        => "quebec"
   "１００−０００１" => "100-0001"

@@ -206,3 +206,11 @@ fn the_only_street_may_look_like_a_phone_number() {
     assert_eq!(street_and_number(&record), ["Ring", "1001-1003"]);
     assert_eq!(record.flags, []);
 }
+
+#[test]
+fn a_soft_hyphen_in_the_name_is_ignored() {
+    let top = "Anna Roth / Hauptstraße 5 / 10115 Berlin";
+    let (record, label) = write("DE", &format!("{top} / Deutsch\u{ad}land"), ROOMY);
+    assert_eq!(label, top);
+    assert_eq!(record.flags, []);
+}
