@@ -1,16 +1,7 @@
 # Notes
 
 ## Open questions
-- **Is the first of two final names ever the town?** The ticket says that neither is a part, so
-  "5 Church Street, Wales, UK" is flagged as having no city. A template can list such a town as a city.
-- **Should "Paris, 75002, France" be flagged?** It isn't, since rule 7 has it read as
-  "Paris, France 75002" does. So in a paste that lacks its city, a note in that place is taken for one.
-- **Should a firm go when the recipient may be a department?** "Accounts Dept / Acme Ltd" can lose its
-  firm, with no flag, since a department looks like a person. A template can leave firms out of `optional`.
-- **Should a detail be put back if there turns out to be room?** It isn't, so that the order is strict. So
-  one firm's name that's too wide costs every detail before it, and two buildings go together.
-- **Should a name be taken off the end of a city?** "93290 Tremblay en France", with no country after it,
-  gets the city "Tremblay en", flagged as a guessed country. Keeping it would keep "Berlin Germany" too.
+None.
 
 ## Rules that must always hold
 1. No label has more lines, or a wider line, than I asked for. If that can't be done, I get a refusal.
@@ -54,8 +45,6 @@ Reading:
   by another country's postal code, or by text that ends with its region.
 - The record's country may be named again in that place, or alone just before a name that counts.
   None of those names is a part. Another country's name, or a listed place's, is kept.
-- Where the postal code belongs before the city, a paste that ends with its country and has no other
-  city gets the leftover before the code, as in "Paris, 75002, France".
 - If no country is named, it's inferred from the postal code and flagged as a guess. The paste is
   refused if countries tie and none is home, or if words that could be a country follow the code.
 - A dash between a phone number's digits stays, as in "030 - 1234567". Any template's keyword or postal
@@ -106,4 +95,3 @@ Layout:
   postal code and a city.
 - The region that lets a guessed district go may itself be left off. Without that flag, the district may
   go as any other does. Details that come after one that stays still go in their order.
-- A detail that was given up isn't put back, even if giving up a later one made room for it.

@@ -77,6 +77,18 @@ fn main() -> Result<(), Box<dyn std::error::Error>> {
 `write` is `read` followed by `lay_out`. Call those yourself to store or correct a record, or to keep
 it when its label is refused. `read_as` takes the country's code, for a paste that `read` can't place.
 
+### What to know about reading
+
+Reading can't tell some pastes apart:
+- A country's name after the postal code and the city is flagged as a guess if anything but phone numbers
+  and signs follows it, since a note looks like the state in "Germany, Pennsylvania".
+- Neither of two final names is the town, so "5 Church Street, Wales, UK" is flagged as having no city.
+  A template can list such a town as a city.
+- Where the postal code belongs before the city, a paste that ends with its country and has no other city
+  gets the leftover before the code, with no flag. That's right for "Paris, 75002, France", but in a paste
+  with no city, a note in that place is taken for one.
+- "93290 Tremblay en France", with no country after it, loses its last word to the country, which is flagged.
+
 A phone number after the postal code and the city is kept as one unclassified part, flagged and printed,
 and the rest is read as if it weren't there. So is one before the city, if the rest has a street and a
 house number. If it hasn't, the number may be taken for those, as "Ring 1001-1003" is. A phone number has
@@ -84,6 +96,21 @@ to stand between separators, and have seven or more digits, with nothing else bu
 `+ ( ) / - .` and at most one leading word. It doesn't count if that word is a template's keyword, or if
 its digits are just one postal code. Phone numbers of other forms, or in other places, such as between
 the city and a postal code that follows it, may be misread.
+
+### What to know about small labels
+
+- A district that's flagged as a guess stays unless the record has a region, since it's the town in
+  "Birmingham / West Midlands" if the template doesn't list that county. Take the flag off the record to
+  let it go.
+- A detail with a number stays, as "Block 2", "Block C" and "Block II" do. A number in words doesn't
+  count, so "Tower Two" may be given up.
+- A department looks like a person, so "Accounts Dept / Acme Ltd" may lose its firm, with no flag.
+  A template can leave firms out of `optional`.
+- A detail that was given up isn't put back, even if giving up a later one made room for it.
+- `max_lines` and `max_width` can each be at most 2^56 (`1 << 56`). Anything larger, such as `usize::MAX`,
+  is an `InvalidArgument` error.
+
+### Templates
 
 | In a template | What it says |
 |-|-|

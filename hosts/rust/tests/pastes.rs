@@ -214,3 +214,28 @@ fn a_soft_hyphen_in_the_name_is_ignored() {
     assert_eq!(label, top);
     assert_eq!(record.flags, []);
 }
+
+#[test]
+fn reading_has_the_limits_that_the_readme_gives() {
+    assert!(read("Al, 5 Church Street, Wales, UK").flags.contains(&Flag::Missing(Field::City)));
+
+    let record = read("Al, 12 rue Foch, ring twice, 75002, France");
+    assert_eq!((text_of(&record, Field::City), record.flags), ("ring twice".into(), vec![]));
+
+    let record = read("Al, 12 rue Foch, 93290 Tremblay en France");
+    assert_eq!(text_of(&record, Field::City), "Tremblay en");
+    assert_eq!(record.flags, [Flag::GuessedCountry]);
+}
+
+#[test]
+fn a_firm_or_a_number_in_words_may_go() {
+    let rest = "12 High Street / Guildford, GU1 2AA";
+    for detail in ["Acme Ltd", "Block Two"] {
+        let record = read(&format!("Accounts Dept / {detail} / {rest} / UK"));
+        assert_eq!(record.flags, []);
+        assert_eq!(
+            lay_out(&record, 4, 18),
+            format!("Accounts Dept / {rest} / UNITED KINGDOM [{detail}]")
+        );
+    }
+}

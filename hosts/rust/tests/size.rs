@@ -63,3 +63,18 @@ fn a_huge_paste_of_phone_numbers_or_names_keeps_its_address() {
         assert!(writer.read_as(&pasted, "US").unwrap() == record, "{scrap:?}");
     }
 }
+
+#[test]
+fn a_label_has_a_largest_size() {
+    let writer = LabelWriter::new(&mailer::templates(), "DE").unwrap();
+    let write = |max_lines, max_width| {
+        writer.write("Al, 1 Strand, Ely CB7 4DL, UK", &LabelSize { max_lines, max_width })
+    };
+
+    let most = 1 << 56;
+    assert_eq!(write(most, most).unwrap().1.lines.len(), 5);
+    for result in [write(most + 1, most), write(most, most + 1), write(usize::MAX, usize::MAX)] {
+        let Err(stet::Error::Call(error)) = result else { panic!("{result:?}") };
+        assert_eq!(error.kind, stet::ErrorKind::InvalidArgument);
+    }
+}
