@@ -70,6 +70,7 @@ fn number_size(rest: [Word]) -> Size {
 
 // "3rd", "3." and "3º" are ordinals, but "3" and "3B" aren't.
 fn is_ordinal(word: Word) -> Bool {
+  if not word.begins_with_digit() { return false }
   visible = words.without_soft_hyphens(word.text)
   (digits, ending) = unicode.split_prefix_where(visible, c => unicode.is_digit(c))
   not digits.is_empty() and ending.size > 0 and (ending == "." or ending.size > 1)

@@ -156,7 +156,7 @@ fn is_second_half(country: Country, rest: [Word]) -> Bool {
 
 // "12", "221B", "5/12" and "12bis" are house numbers, but "5th" isn't.
 fn is_house_number(country: Country, word: Word) -> Bool {
-  if not words.has_digit(words.without_soft_hyphens(word.text).first_chars(1)) { return false }
+  if not word.begins_with_digit() { return false }
   (_, letters) = unicode.split_suffix_where(word.key, c => unicode.is_letter(c))
   letters.char_count() <= 1 or words.split(letters).all(suffix => is_number_suffix(country, suffix))
 }

@@ -229,6 +229,10 @@ pub fn has_digit(text: Str) -> Bool {
   false
 }
 
+pub fn Word.begins_with_digit(self) -> Bool {
+  @text.chars.first_where(c => c != '\u{ad}') is some(first) and is_digit(first)
+}
+
 // A lone letter counts, since it does a number's job in "Flat B" or "Block C".
 pub fn Word.is_number(self) -> Bool { has_digit(@text) or @is_lone_letter() }
 
