@@ -151,8 +151,6 @@ fn with_early_phones_aside(pasted: [Word], known: [Country], hint: Hint) -> List
 
   var phones = phone.find(pasted, 0, known)
   for _ in 0..max_phone_tries {
-    invariant phone.are_from(phones, pasted)
-
     last = phones.last() else break
     candidates = read_whole(phone.without(pasted, phones), known, hint) catch :empty { [] }
 

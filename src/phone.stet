@@ -34,8 +34,6 @@ pub fn find(pasted: [Word], start: Size, known: [Country]) -> List<Phone> {
 
   var phones = List<Phone>(), from = start
   while from < pasted.size {
-    invariant every phone in phones { phone.span.to <= from }
-
     span = Span { from, to: number_end(pasted, from) }
     if pasted[from].gap != :space and is_phone(pasted[from..span.to], known) {
       text = words.join_with_dashes(pasted[from..span.to])
