@@ -1,7 +1,9 @@
 # Notes
 
 ## Open questions
-None.
+- "Jordan 030 1234567" has a phone number's form, and is also a name-only name with numbers after it.
+  Under a complete address, rule 8 wins and it's a phone number. So "Via Roma 5 / 00184 Roma / Italy +39 06
+  1234567" is still guessed from its postal code, and isn't sent to Italy. Should the name win instead?
 
 ## Rules that must always hold
 1. No label has more lines, or a wider line, than I asked for. If that can't be done, I get a refusal.
@@ -11,13 +13,17 @@ None.
 5. Only optional details are given up, in the set order, only when needed, and I'm told which.
 6. A country is never guessed silently.
 7. Moving the country's name from the end to just before a postal code that follows the city doesn't
-   change the record, unless that name is also a listed place.
+   change the record, unless that name is also a listed place. This is only for a country with a template.
 8. A phone number after a complete address changes neither its country nor any other part.
 9. A district that's flagged as a guess is never left off, unless the record has a region.
 10. A country's name after the postal code and the city is a guess if anything but phone numbers and
     signs follows it.
 11. A phone number before the city never takes the place of a street and house number that the rest of
-    the paste has.
+    the paste has. This is only for a country with a template.
+12. For a name-only country, every pasted word but its name is printed, unchanged and in the pasted order.
+13. A plain line is never broken beside a number, except after a comma.
+14. A paste that names a template's country, or has no name-only name, gets the same answer as it would
+    with no name-only countries.
 
 ## Other rules
 
@@ -45,8 +51,8 @@ Reading:
   by another country's postal code, or by text that ends with its region.
 - The record's country may be named again in that place, or alone just before a name that counts.
   None of those names is a part. Another country's name, or a listed place's, is kept.
-- If no country is named, it's inferred from the postal code and flagged as a guess. The paste is
-  refused if countries tie and none is home, or if words that could be a country follow the code.
+- If no country of either kind is named, it's inferred from the postal code and flagged as a guess. The
+  paste is refused if countries tie and none is home, or if words that could be a country follow the code.
 - A dash between a phone number's digits stays, as in "030 - 1234567". Any template's keyword or postal
   code rules a phone number out, so "555-1234" isn't one if there's a template for Japan.
 - A phone number between two commas of a part, as in "Acme, 030 1234567, Ltd", is listed after it.
@@ -71,7 +77,20 @@ Reading:
 - A line with a place's keyword, such as "First Floor" or "Gregory House", is the recipient if it's
   first, but not under an organization. Beside one, the recipient is flagged as a guess, unless the
   keyword is a street's.
-- Two templates can't share a code, a name or an alias.
+- Two countries can't share a code, a name or an alias, whether or not they have templates.
+
+Reading for a name-only country:
+- The paste's start counts as a separator. A name stands alone if only signs are between it and the next
+  separator. Only the longest name that ends at a word is tried, so "Papua New Guinea" is never Guinea.
+- A name that leads a phone number's form, as in "Brasil 01304-001", only counts if nothing before it gives
+  a country: neither another name, nor a postal code and a city that the country could be guessed from.
+- Signs are kept in plain lines. A name with only signs or phone numbers isn't refused as empty.
+- A line stays one part when the name is taken out of it, so "Kyiv, Ukraine, 01001" is "Kyiv, 01001".
+  A phone number after the name divides its line, so that the words keep their order.
+- `read_as` looks only for the given country's names, and flags one that `read` would. It doesn't count one
+  at the end of a longer place, as in "New Mexico".
+- If `read_as` finds no name, it cuts the paste as if the name were before any final phone numbers and
+  signs. Each of those numbers is a plain line of its own, with no flag, since it may be the postal code.
 
 Layout:
 - Width is in fixed-width columns: 中 takes two, a soft hyphen one, and a combining accent none.
@@ -81,6 +100,10 @@ Layout:
 - Lines are joined from the top, with ", ". Abbreviations are applied all at once, or not at all.
 - A wide line is wrapped between words. A house number stays with the street's nearest word, and a
   postal code with the region's last word before it, if the two fit on a line.
+- In a plain line, a number is a word that has a digit, or is a lone letter or a Roman numeral as those are
+  defined for details below. A letter that a sign joins on, as in "c/o", doesn't make one.
+- In a record that also has a template's fields, a plain line goes under the part that it followed, but
+  never above an earlier plain line. For a name-only country, each part of any field starts its own line.
 - An apartment or a PO box is printed whole with its keyword, so "Apartment 4" never becomes "Apt 4".
 - People's names and words with digits are never abbreviated, nor is every word of a longer street name.
 - The word before a street's last keyword is its name, and stays: "West North Avenue" is "W North Ave".
