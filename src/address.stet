@@ -17,6 +17,11 @@ pub type Field =
   | region
   | postal_code
   | unclassified
+  // A line that's printed as it was pasted, for a country that has no template.
+  | plain_line
+
+// A template has no place for these, and no keywords.
+pub fn Field.is_free_text(self) -> Bool { self is :unclassified | :plain_line }
 
 // These fields are printed exactly as they are, and on one line.
 pub fn Field.is_number(self) -> Bool { self is :house_number | :apartment | :po_box | :postal_code }

@@ -56,14 +56,20 @@ pub fn arrange(parts: [Part], country: Country) -> List<Piece> {
 }
 
 // A part that the template has no slot for gets its own line, under the part that it followed.
+// But a plain line never goes above an earlier one, even if the template moves the parts between.
 fn places(parts: [Part], country: Country) -> List<(Part, Place)> {
   claim result.size == parts.size
   claim every i in 0..parts.size { result[i].0 == parts[i] }
 
-  var placed = List<(Part, Place)>(), line = -1
+  var placed = List<(Part, Place)>(), line = -1, last_plain = -1
   for at, part in parts {
     slot = country.position(part.field)
     if slot is some(index) { line = country.slots[index].line }
+    if part.field == :plain_line {
+      line = max(line, last_plain)
+      last_plain = line
+    }
+
     placed.push((part, Place { line, extra: if slot is none { at + 1 } else { 0 }, slot }))
   }
 

@@ -154,3 +154,52 @@ test "a block isn't given up when its number is Roman" {
   pasted = "Alice Long, Block II, 12 High Street, Guildford, GU1 2AA"
   expect label_for(samples.britain(), pasted, 4, 18) fails :does_not_fit
 }
+
+// Returns the American label for one plain line, at the least width that it fits in.
+fn narrowest(text: Str) -> Text {
+  record = Address { country: "US", parts: [Part { field: :plain_line, text }] }
+  country = Country.new(samples.united_states())
+  for max_width in 0..40 {
+    written = lay_out(record, country, false, LabelSize { max_lines: 9, max_width }) catch _ {
+      continue
+    }
+
+    return written.lines.join(" / ")
+  }
+
+  "refused"
+}
+
+test narrowest {
+  "Lincoln Avenue"       => "Lincoln / Avenue"
+  "1015 CS Amsterdam"    => "1015 CS / Amsterdam"
+  "Ottawa ON K1M 1M4"    => "Ottawa / ON K1M 1M4"
+  "Via Roma 12 - 14 int" => "Via / Roma 12 - 14 int"
+  "Rua Augusta, 1500"    => "Rua / Augusta, / 1500"
+  "12, 14"               => "12, / 14"
+  "Block C, Sion"        => "Block C, / Sion"
+  "корпус Б дом"         => "корпус Б дом"
+  "Block (II), Sion"     => "Block (II), / Sion"
+  "Block I\u{ad}V"       => "Block I\u{ad}V"
+  "شارع ١٢"              => "شارع ١٢"
+  "Xi Vi"                => "Xi / Vi"
+  "c/o Bob"              => "c/o / Bob"
+  "王 伟"                => "王 / 伟"
+}
+
+test "plain lines keep their order, even if the template moves the parts between them" {
+  parts = [
+    Part { field: :city, text: "Ulm" },
+    Part { field: :plain_line, text: "first" },
+    Part { field: :recipient, text: "Al" },
+    Part { field: :plain_line, text: "second" },
+  ]
+
+  size = LabelSize { max_lines: 9, max_width: 40 }
+  expect lay_out(
+    Address { country: "DE", parts },
+    Country.new(samples.germany()),
+    false,
+    size,
+  ).lines == ["Al", "Ulm", "first", "second"]
+}

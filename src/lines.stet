@@ -4,6 +4,8 @@ import unicode { display_width }
 import ./address { Part }
 import ./arrange { Piece, has_piece, parts_in }
 import ./packing { merged, width_of }
+import ./typed
+import ./words
 
 const joiner = ", "
 
@@ -24,13 +26,30 @@ pub spec fn bytes_of(lines: [Text]) -> [[u8]] { lines.map(line => line.bytes) }
 
 pub spec fn texts_in(pieces: [Piece]) -> [[u8]] { pieces.map(piece => piece.text.bytes) }
 
-// What a line break may not divide: the whole of a number, or each word of anything else.
+// What a line break may not divide: the whole of a number, a plain line's numbers with the words
+// beside them, or each word of anything else.
 pub spec fn unbroken(part: Part) -> [[u8]] {
   if part.field is :house_number | :apartment | :po_box | :postal_code {
     [part.text.bytes]
+  } else if part.field == :plain_line {
+    tied(part.text.word_list())
   } else {
     part.text.word_list()
   }
+}
+
+// The words, with neighbors made one if either may be a number and no comma is between them.
+spec fn tied(all: [[u8]]) -> [[u8]] {
+  claim result.is_empty() == all.is_empty()
+
+  if all.size <= 1 { return all }
+  (before, last) = (all[all.size - 2], all[all.size - 1])
+  above = tied(all[..all.size - 1])
+  if before.last() == ',' or not (typed.may_be_number(before) or typed.may_be_number(last)) {
+    return above + [last]
+  }
+
+  above[..above.size - 1] + [above[above.size - 1] + " " + last]
 }
 
 pub fn write(pieces: [Piece]) -> List<Text> {
@@ -99,18 +118,26 @@ fn unbreakable_units(piece: Piece) -> List<Piece> {
   claim every unit in result { unit.separator == " " or unit.separator == piece.separator }
 
   if piece.field.is_number() { return [piece] }
-  var units = List<Piece>()
+  var units = List<Piece>(), before: Str = ""
   for word in piece.text.words() {
-    units.push(
-      if units.is_empty() {
-        Piece { ..piece, text: word }
-      } else {
-        Piece { field: piece.field, text: word, separator: " ", begins_line: false }
-      }
-    )
+    if units.is_empty() {
+      units.push(Piece { ..piece, text: word })
+    } else if piece.field == :plain_line and not may_break_between(before, word) {
+      units[units.size - 1].text.add(" " + word)
+    } else {
+      units.push(Piece { field: piece.field, text: word, separator: " ", begins_line: false })
+    }
+
+    before = word
   }
 
   units
+}
+
+// Any number in a plain line could be the postal code or the house's, and so could its neighbors,
+// as in "1015 CS".
+fn may_break_between(first: Str, second: Str) -> Bool {
+  first.ends_with(",") or not (words.may_be_number(first) or words.may_be_number(second))
 }
 
 // A house number that began a line after its street would seem to belong to what follows it.

@@ -197,7 +197,7 @@ fn parse_line(text: Str, line: Size) -> List<Slot>? {
     field = try Field.from_name(name)
 
     // With no separator, a house number could run into an apartment's.
-    if field == :unclassified or separator.is_empty() or separator.has('}') { return none }
+    if field.is_free_text() or separator.is_empty() or separator.has('}') { return none }
     slots.push(Slot { field, line, separator })
     separator = try after
   }
@@ -208,7 +208,7 @@ fn parse_line(text: Str, line: Size) -> List<Slot>? {
 fn parse_keywords(all: [Keywords]) -> List<List<Phrase>> fails Flaw {
   var by_field = List.filled(Field.all.size, List<Phrase>())
   for keywords in all {
-    if keywords.field is :recipient | :postal_code | :unclassified {
+    if keywords.field is :recipient | :postal_code or keywords.field.is_free_text() {
       fail Flaw.takes_no_keywords(keywords.field)
     }
 

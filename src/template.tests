@@ -27,6 +27,7 @@ test "a line is only fields with separators between them" {
     `{city}{street}`,
     `{city}} {street}`,
     `{unclassified}`,
+    `{plain_line}`,
     "\{city}\n\{street}",
   )
   expect Country.new(Template { ..plain(), lines: [line] }) fails :bad_line(_)
@@ -63,4 +64,12 @@ test "only details can be optional" {
 test "a template can't abbreviate a number" {
   flat = Abbreviation { field: :apartment, full: "Apartment", short: "Apt" }
   expect Country.new(Template { ..plain(), abbreviations: [flat] }) fails :bad_abbreviation(_)
+}
+
+test "a template can't use plain lines in any way" {
+  marked = Keywords { field: :plain_line, phrases: ["Via"] }
+  short = Abbreviation { field: :plain_line, full: "Viale", short: "V.le" }
+  expect Country.new(Template { ..plain(), keywords: [marked] }) fails :takes_no_keywords(_)
+  expect Country.new(Template { ..plain(), abbreviations: [short] }) fails :bad_abbreviation(_)
+  expect Country.new(Template { ..plain(), optional: [:plain_line] }) fails :never_optional(_)
 }

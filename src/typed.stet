@@ -83,6 +83,17 @@ pub spec fn has_number(text: Str) -> Bool {
   has_numeral(text) or any word: Text { words_of(text).has(utf8_chars(word)) and is_lettered(word) }
 }
 
+// It has a digit, or is a lone letter or a Roman numeral but for any separators around it.
+pub spec fn may_be_number(text: [u8]) -> Bool {
+  opaque
+
+  (any same: Text { same.bytes == text and has_numeral(same) }) or any word: Text {
+    words_of(text).has(utf8_chars(word))
+      and (is_lone_letter(word)
+        or (words.is_roman_numeral(word) returns _ and words.is_roman_numeral(word)))
+  }
+}
+
 pub proof fn unbroken_word(begun: [Int], rest: [Int]) {
   require begun.size + rest.size > 0, every point in rest { not is_separator(point) }
   decreases rest.size

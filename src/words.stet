@@ -262,6 +262,15 @@ fn Word.is_lettered(self) -> Bool {
   is_one_letter(@key) or has_joined_letter(@text) or is_roman_numeral(@text)
 }
 
+// Returns true if a word of a plain line could be some of a postal code or of a house's number.
+// It's split again because it may have a comma on it, as "C," has.
+pub fn may_be_number(text: Str) -> Bool {
+  claim result == typed.may_be_number(text)
+
+  has_digit(text)
+    or split_at_separators(text).any(word => is_one_letter(word.key) or is_roman_numeral(word.text))
+}
+
 // Case matters here, since "Vi" and "Xi" are names.
 pub fn is_roman_numeral(word: Str) -> Bool {
   visible = without_soft_hyphens(word)

@@ -19,15 +19,28 @@ fn line_of(field: Field, given: Template) -> Size? {
   given.lines.find_where(line => line.contains("\{{field.name}}"))
 }
 
-// Fills in the template. A part with no slot gets a line under the last part before it that has
-// one.
+// A part with no slot goes under the last part before it that has one. A plain line also stays
+// under every earlier plain line, and takes along the parts with no slot that follow it.
+fn line_above(parts: [Part], given: Template) -> Int {
+  last = parts.last() else return -1
+  if line_of(last.field, given) is some(own) { return own }
+  above = line_above(parts[..parts.size - 1], given)
+  if last.field != :plain_line { return above }
+  earlier = parts[..parts.size - 1].find_last_where(each => each.field == :plain_line)
+  if earlier is some(at) and parts[at..].any(each => line_of(each.field, given) is not none) {
+    max(above, line_above(parts[..at + 1], given))
+  } else {
+    above
+  }
+}
+
+// Fills in the template, with a line of its own for each part that has no slot.
 fn filled(parts: [Part], given: Template) -> List<List<Unit>> {
   var lines = List<List<Unit>>()
   for number in -1..given.lines.size {
     if number >= 0 { lines.push(filled_line(parts, given.lines[number])) }
     for at, part in parts {
-      under: Int = parts[..at].filter_map(each => line_of(each.field, given)).last() else -1
-      if line_of(part.field, given) is none and under == number {
+      if line_of(part.field, given) is none and line_above(parts[..at + 1], given) == number {
         lines.push([Unit { field: part.field, text: part.text, separator: "" }])
       }
     }
@@ -51,9 +64,19 @@ fn filled_line(parts: [Part], pattern: Str) -> List<Unit> {
   line
 }
 
+// Writes ~ for each space at which a plain line can't be broken.
+table with_ties(text: Str) -> Text {
+  "Rua Augusta, 1500"           => "Rua Augusta, 1500"
+  "Ottawa ON K1M 1M4"           => "Ottawa ON~K1M~1M4"
+  "Old Block C, Phase II North" => "Old Block~C, Phase~II~North"
+  else                          => text
+}
+
 fn words_of(unit: Unit) -> List<Unit> {
   if unit.field is :house_number | :apartment | :po_box | :postal_code { return [unit] }
-  var all = unit.text.words().map(word => Unit { field: unit.field, text: word, separator: " " })
+  marked: Text = if unit.field == :plain_line { with_ties(unit.text) } else { unit.text }
+  var all = marked.words()
+    .map(word => Unit { field: unit.field, text: word.replace("~", " "), separator: " " })
   all[0].separator = unit.separator
   all
 }
@@ -118,6 +141,10 @@ const stock: List<(Field, Text)> = [
   (:recipient, "Lincoln Avenue"),
   (:building, "Block II"),
   (:building, "Tower Two"),
+  (:plain_line, "Lincoln Avenue"),
+  (:plain_line, "Rua Augusta, 1500"),
+  (:plain_line, "Ottawa ON K1M 1M4"),
+  (:plain_line, "Old Block C, Phase II North"),
 ]
 
 // This many of the first parts in stock make an ordinary address.
@@ -221,4 +248,9 @@ test "so is one with a guessed district or city, with a region or without" (
   has_region = each(false, true)
   chosen = stock[..ordinary_size].filter(((field, _)) => has_region or field != :region)
   compare(chosen, max_width, is_foreign, [:guessed(each(Field.district, :city))])
+}
+
+test "so are plain lines, whatever template their country has been given" {
+  set_time_limit(120s)
+  compare(stock.filter(((field, _)) => field is :plain_line | :unclassified), each(0..49), true)
 }
