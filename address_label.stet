@@ -3,13 +3,14 @@
 import ./src/address { Address }
 import ./src/identify
 import ./src/label { Label, LabelSize }
+import ./src/name_only { NameOnlyCountry }
 import ./src/refusal { Refusal }
 import ./src/template { Country, Template, TemplateError }
 import ./src/typed
 import ./src/words
 
-// Writes labels for the countries that it has templates for.
-pub type LabelWriter { countries: List<Country>, home: Text }
+// Writes labels for the countries that it has templates or just names for.
+pub type LabelWriter { countries: List<Country>, name_only: List<Country>, home: Text }
 
 // Checks the templates. `home` is the code of the country that the mail is sent from.
 export fn LabelWriter.new(templates: [Template], home: Str) -> LabelWriter fails TemplateError {
@@ -21,16 +22,54 @@ export fn LabelWriter.new(templates: [Template], home: Str) -> LabelWriter fails
     every at, given in templates { result.countries[at].is_from(given) }
   }
 
-  var countries = List<Country>(), codes = Set<Text>()
+  LabelWriter.with_name_only(templates, [], home)
+}
+
+// Like `new`, with more countries whose addresses are printed as pasted. Home can't be one of
+// those.
+export fn LabelWriter.with_name_only(
+  templates: [Template],
+  name_only: [NameOnlyCountry],
+  home: Str,
+) -> LabelWriter fails TemplateError {
+  claim if succeeds {
+    result.home == home
+      and result.countries.size == templates.size
+      and result.name_only.size == name_only.size
+  }
+
+  claim if succeeds {
+    every at, given in templates { result.countries[at].is_from(given) }
+  }
+
+  claim if succeeds {
+    every at, given in name_only { result.name_only[at].is_from(given.as_template()) }
+  }
+
+  var codes = Set<Text>()
+  countries = checked(templates, edit codes)
+  if not codes.has(home) { fail TemplateError { code: home, flaw: :missing } }
+
+  bare = name_only.map(each => each.as_template())
+  others = checked(bare, edit codes)
+  check_names_differ(templates + bare)
+  LabelWriter { countries, name_only: others, home }
+}
+
+// `codes` are those that have been given so far.
+fn checked(templates: [Template], edit codes: Set<Text>) -> List<Country> fails TemplateError {
+  claim if succeeds {
+    result.size == templates.size and every at, given in templates { result[at].is_from(given) }
+  }
+
+  var countries = List<Country>()
   for each in templates {
     if not codes.add(each.code) { fail TemplateError { code: each.code, flaw: :repeated_code } }
     country = Country.new(each) catch flaw { fail TemplateError { code: each.code, flaw } }
     countries.push(country)
   }
 
-  if not codes.has(home) { fail TemplateError { code: home, flaw: :missing } }
-  check_names_differ(templates)
-  LabelWriter { countries, home }
+  countries
 }
 
 // If two countries were both "Congo", the order of their templates would decide where mail goes.
@@ -59,7 +98,8 @@ export fn LabelWriter.read_as(self, pasted: Str, code: Str) -> Address fails Ref
     result.country == code and @is_faithful(result, pasted, true)
   }
 
-  identify.read_as(words.split(pasted), @country(code), @countries)
+  country = @countries.first_where(each => each.code == code) else fail Refusal.no_template(code)
+  identify.read_as(words.split(pasted), country, @countries)
 }
 
 // Lays out a record, which may have been stored or corrected since it was read.
@@ -104,7 +144,7 @@ spec fn LabelWriter.is_faithful(self, record: Address, pasted: Str, is_given: Bo
 spec fn LabelWriter.is_sound(self, written: Label, record: Address, size: LabelSize) -> Bool {
   label.is_within(written.lines, size)
     and label.shows_numbers(written.lines, record.parts)
-    and any country in @countries {
+    and any country in @all_countries() {
       country.code == record.country
         and (record.country == @home or written.lines.last() == country.name)
         and label.accounts_for(written, record.parts, country, record.country != @home)
@@ -123,7 +163,7 @@ spec fn keeps_town(written: Label, record: Address) -> Bool {
 }
 
 spec fn LabelWriter.has_room(self, record: Address, size: LabelSize) -> Bool {
-  @countries.first_where(each => each.code == record.country) is some(country)
+  @all_countries().first_where(each => each.code == record.country) is some(country)
     and label.are_printable(record.parts)
     and label.has_room(record.parts, country, record.country != @home, size)
 }
@@ -132,6 +172,10 @@ spec fn is_in_full(written: Label) -> Bool {
   written.dropped.is_empty() and written.abbreviated.is_empty()
 }
 
+spec fn LabelWriter.all_countries(self) -> [Country] { @countries + @name_only }
+
 fn LabelWriter.country(self, code: Str) -> read Country fails Refusal {
-  @countries.first_where(country => country.code == code) else fail Refusal.no_template(code)
+  @countries.first_where(country => country.code == code)
+    else @name_only.first_where(country => country.code == code)
+    else fail Refusal.no_template(code)
 }

@@ -1,3 +1,4 @@
+import ./src/address { Part }
 import ./src/samples
 
 fn writer_in(home: Str) -> LabelWriter { LabelWriter.new(samples.all(), home) }
@@ -56,4 +57,47 @@ test "a town that's taken for a district isn't given up" {
   pasted = "Alice Long\n12 High Street\nBirmingham\nWest Midlands\nB1 1AA\nUK"
   size = LabelSize { max_lines: 5, max_width: 20 }
   expect writer_in("DE").write(pasted, size) fails :does_not_fit
+}
+
+fn spain() -> NameOnlyCountry {
+  NameOnlyCountry { code: "ES", name: "SPAIN", aliases: ["España"] }
+}
+
+fn beside_spain(other: NameOnlyCountry, home: Str = "DE") -> LabelWriter {
+  LabelWriter.with_name_only(samples.all(), [spain(), other], home)
+}
+
+test "a name-only country is checked as a template is, and can't be home" {
+  peru = NameOnlyCountry { code: "PE", name: "PERU", aliases: ["Perú"] }
+  expect beside_spain(peru) succeeds
+  expect beside_spain(peru, home: "PE") fails TemplateError { code: "PE", flaw: :missing }
+  expect beside_spain(NameOnlyCountry { ..peru, code: each("FR", "ES") }) fails TemplateError {
+    flaw: :repeated_code,
+    ..,
+  }
+
+  expect beside_spain(NameOnlyCountry {
+    ..peru,
+    aliases: [each("U.K.", "espana")],
+  }) fails TemplateError { code: "PE", flaw: :shared_name(_) }
+
+  expect beside_spain(NameOnlyCountry {
+    ..peru,
+    name: each("", "A\nB", "-land"),
+  }) fails TemplateError { code: "PE", flaw: :bad_name(_) }
+}
+
+test "a stored record can be laid out for a name-only country, whatever its fields" {
+  writer = LabelWriter.with_name_only(samples.all(), [spain()], "DE")
+  parts = [
+    Part { field: each(:plain_line, :organization), text: "Acme" },
+    Part { field: :plain_line, text: "28013 Madrid" },
+  ]
+
+  record = Address { country: "ES", parts }
+  expect writer.lay_out(record, LabelSize { max_lines: 3, max_width: 12 }).lines
+    == ["Acme", "28013 Madrid", "SPAIN"]
+  expect writer.lay_out(record, LabelSize { max_lines: 2, max_width: 18 }).lines
+    == ["Acme, 28013 Madrid", "SPAIN"]
+  expect writer.lay_out(record, LabelSize { max_lines: 2, max_width: 17 }) fails :does_not_fit
 }

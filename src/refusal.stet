@@ -4,7 +4,7 @@ import ./address { Field }
 pub type Refusal =
   // There's no text, or none but a country's name.
   | empty
-  // No template has this code.
+  // No template or name-only country has this code.
   | no_template(Text)
   // The paste has neither a known country's name nor a postal code and a city.
   | no_country

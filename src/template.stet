@@ -46,7 +46,7 @@ pub type Flaw =
   | repeated_code
   | missing
 
-// A flaw, and the code of the template that has it.
+// A flaw, and the code of the template or the name-only country that has it.
 pub data TemplateError { code: Text, flaw: Flaw }
 
 TemplateError is Shown {
