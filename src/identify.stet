@@ -364,9 +364,7 @@ fn scored_candidate(pasted: [Word], country: Country, home: Str) -> (Int, Candid
 }
 
 // This passes over phone numbers and e-mail addresses.
-fn could_be_country(run: [Word]) -> Bool {
-  not run.any(word => words.has_digit(word.text) or word.text.has('@'))
-}
+fn could_be_country(run: [Word]) -> Bool { not run.any(word => word.has_digit_or_at_sign()) }
 
 // This offers the prover the empty list, as the names that were taken out.
 proof fn whole_is_faithful(

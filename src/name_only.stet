@@ -1,6 +1,10 @@
-// Countries that have a name but no template.
+// Finds the name of a country that has no template. `known` is every country that has one.
 
-import ./template { Template }
+import ./names
+import ./phone
+import ./reading { Span }
+import ./template { Country, Template }
+import ./words { Word }
 
 // A country whose addresses are printed as they were pasted. Its fields are like a template's.
 pub data NameOnlyCountry { code: Text, name: Text, aliases: List<Text> = [] }
@@ -8,4 +12,85 @@ pub data NameOnlyCountry { code: Text, name: Text, aliases: List<Text> = [] }
 // With no lines, a template gives each part a line of its own, and shortens or gives up nothing.
 pub fn NameOnlyCountry.as_template(self) -> Template {
   Template { code: @code, name: @name, aliases: @aliases, lines: [] }
+}
+
+// The name-only countries. There may be hundreds, so they're looked up by their names' last words.
+pub type Directory { pub readonly countries: List<Country>, by_last_key: Map<Text, List<Size>> }
+
+pub fn Directory.new(take countries: List<Country>) -> Directory {
+  claim identical(result.countries, old countries)
+
+  var by_last_key = Map<Text, List<Size>>()
+  for index, country in countries {
+    for name in country.names {
+      by_last_key.get_or_insert(name.last_key(), []).push_unique(index)
+    }
+  }
+
+  Directory { countries, by_last_key }
+}
+
+// Words that spell the name of the directory's countries[index].
+pub data Mention {
+  index: Size,
+  span: Span,
+  // There's more after the name than phone numbers and signs.
+  is_followed: Bool,
+}
+
+pub spec fn Directory.is_named_by(self, mention: Mention, pasted: [Word]) -> Bool {
+  mention.index < @countries.size and names.is_name(pasted, mention.span, @countries[mention.index])
+}
+
+// Returns the last name that's in a place where one counts.
+pub fn Directory.find(self, pasted: [Word], known: [Country]) -> Mention? {
+  claim if result is some(found) { @is_named_by(found, pasted) }
+
+  in_phone = phone.marks(pasted, known)
+  var is_followed = false
+  for at, word in reverse pasted {
+    // "Brasil 01304-001" has a phone number's form.
+    if @longest_at_end(pasted[..at + 1], is_followed or in_phone[at]) is some(found)
+        and is_in_place(pasted, found)
+        and not is_listed(pasted, found.span, known) {
+      return found
+    }
+
+    if in_phone[at] or words.are_signs(pasted[at..at + 1]) { continue }
+    if not word.has_digit_or_at_sign() { break }
+    is_followed = true
+  }
+
+  none
+}
+
+fn Directory.longest_at_end(self, pasted: [Word], is_followed: Bool) -> Mention? {
+  claim if result is some(found) { @is_named_by(found, pasted) }
+
+  var longest: Mention? = none
+  for index in try @by_last_key.get((try pasted.last()).key) {
+    size = words.match_at_end(@countries[index].names, pasted)
+    if size > (longest?.span.size() else 0) {
+      span = Span { from: pasted.size - size, to: pasted.size }
+      longest = Mention { index, span, is_followed }
+    }
+  }
+
+  longest
+}
+
+// A name has to follow a separator, unless it's at the end and there's a digit since the last one.
+// That tells "00184 Roma Italy" from "c/o Michael Jordan".
+fn is_in_place(pasted: [Word], name: Mention) -> Bool {
+  from = name.span.from
+  start = pasted[..from + 1].find_last_where(word => word.gap != :space) else 0
+  start == from
+    or (not name.is_followed and pasted[start..from].any(word => words.has_digit(word.text)))
+}
+
+// Returns true if a template has the name as a place, or at the end of a place or of its own name.
+fn is_listed(pasted: [Word], name: Span, known: [Country]) -> Bool {
+  before = pasted[..name.to]
+  names.longest_place(known, before) >= name.size()
+    or known.any(country => words.match_at_end(country.names, before) >= name.size())
 }

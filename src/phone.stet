@@ -47,6 +47,16 @@ pub fn find(pasted: [Word], start: Size, known: [Country]) -> List<Phone> {
   phones
 }
 
+// Returns whether each word is in something that has a phone number's form.
+pub fn marks(pasted: [Word], known: [Country]) -> List<Bool> {
+  var marked = List.filled(pasted.size, false)
+  for phone in find(pasted, 0, known) {
+    for at in phone.span.from..phone.span.to { marked[at] = true }
+  }
+
+  marked
+}
+
 fn next_break(pasted: [Word], from: Size) -> Size {
   claim result > from
 

@@ -2,6 +2,7 @@
 
 import ./abbreviate { Abbreviation }
 import ./address { Address, Field }
+import ./name_only { NameOnlyCountry }
 import ./template { Keywords, Template }
 
 fn keywords(field: Field, phrases: Str) -> Keywords {
@@ -184,6 +185,23 @@ pub fn all() -> List<Template> {
     brazil(),
     china(),
     hong_kong(),
+  ]
+}
+
+// The templates that name-only countries are tried beside.
+pub fn few() -> List<Template> { [germany(), france(), united_states(), britain()] }
+
+pub fn name_only() -> List<NameOnlyCountry> {
+  [
+    NameOnlyCountry { code: "IT", name: "ITALY", aliases: ["Italia"] },
+    NameOnlyCountry { code: "BR", name: "BRAZIL", aliases: ["Brasil"] },
+    NameOnlyCountry { code: "GN", name: "GUINEA" },
+    NameOnlyCountry { code: "PG", name: "PAPUA NEW GUINEA" },
+    NameOnlyCountry { code: "KR", name: "SOUTH KOREA", aliases: ["Korea", "Korea, Republic of"] },
+    NameOnlyCountry { code: "GE", name: "GEORGIA" },
+    NameOnlyCountry { code: "MX", name: "MEXICO" },
+    NameOnlyCountry { code: "IE", name: "IRELAND" },
+    NameOnlyCountry { code: "JO", name: "JORDAN" },
   ]
 }
 

@@ -236,6 +236,8 @@ pub fn Word.begins_with_digit(self) -> Bool {
 // A lone letter counts, since it does a number's job in "Flat B" or "Block C".
 pub fn Word.is_number(self) -> Bool { has_digit(@text) or @is_lone_letter() }
 
+pub fn Word.has_digit_or_at_sign(self) -> Bool { has_digit(@text) or @text.has('@') }
+
 pub fn has_number(text: Str) -> Bool {
   claim result == typed.has_number(text)
 
@@ -326,6 +328,8 @@ pub fn Phrase.parse(text: Str) -> Phrase? {
 }
 
 pub fn Phrase.word_count(self) -> Size { @own.size }
+
+pub fn Phrase.last_key(self) -> Str { @own[@own.size - 1].key }
 
 // These words are the whole phrase, however they were typed.
 pub spec fn Phrase.is_spelled_by(self, words: [Word]) -> Bool {
