@@ -3,14 +3,14 @@
 import ./src/address { Address }
 import ./src/identify
 import ./src/label { Label, LabelSize }
-import ./src/name_only { NameOnlyCountry }
+import ./src/name_only { Directory, NameOnlyCountry }
 import ./src/refusal { Refusal }
 import ./src/template { Country, Template, TemplateError }
 import ./src/typed
 import ./src/words
 
 // Writes labels for the countries that it has templates or just names for.
-pub type LabelWriter { countries: List<Country>, name_only: List<Country>, home: Text }
+pub type LabelWriter { countries: List<Country>, name_only: Directory, home: Text }
 
 // Checks the templates. `home` is the code of the country that the mail is sent from.
 export fn LabelWriter.new(templates: [Template], home: Str) -> LabelWriter fails TemplateError {
@@ -35,7 +35,7 @@ export fn LabelWriter.with_name_only(
   claim if succeeds {
     result.home == home
       and result.countries.size == templates.size
-      and result.name_only.size == name_only.size
+      and result.name_only.countries.size == name_only.size
   }
 
   claim if succeeds {
@@ -43,7 +43,7 @@ export fn LabelWriter.with_name_only(
   }
 
   claim if succeeds {
-    every at, given in name_only { result.name_only[at].is_from(given.as_template()) }
+    every at, given in name_only { result.name_only.countries[at].is_from(given.as_template()) }
   }
 
   var codes = Set<Text>()
@@ -53,7 +53,7 @@ export fn LabelWriter.with_name_only(
   bare = name_only.map(each => each.as_template())
   others = checked(bare, edit codes)
   check_names_differ(templates + bare)
-  LabelWriter { countries, name_only: others, home }
+  LabelWriter { countries, name_only: Directory.new(others), home }
 }
 
 // `codes` are those that have been given so far.
@@ -89,7 +89,7 @@ fn check_names_differ(templates: [Template]) fails TemplateError {
 export fn LabelWriter.read(self, pasted: Str) -> Address fails Refusal {
   claim if succeeds { @is_faithful(result, pasted, false) }
 
-  identify.read_any(words.split(pasted), @countries, @home)
+  identify.read_any(words.split(pasted), @countries, @name_only, @home)
 }
 
 // Reads a pasted address whose country is already known, such as one that `read` couldn't place.
@@ -135,7 +135,7 @@ spec fn LabelWriter.is_faithful(self, record: Address, pasted: Str, is_given: Bo
   (every word: Text {
     words.count(words.split(pasted), word) == typed.count(pasted, word)
   })
-    and any country in @countries {
+    and any country in @all_countries() {
       identify.is_faithful(record, words.split(pasted), country, is_given)
     }
 }
@@ -172,10 +172,10 @@ spec fn is_in_full(written: Label) -> Bool {
   written.dropped.is_empty() and written.abbreviated.is_empty()
 }
 
-spec fn LabelWriter.all_countries(self) -> [Country] { @countries + @name_only }
+spec fn LabelWriter.all_countries(self) -> [Country] { @countries + @name_only.countries }
 
 fn LabelWriter.country(self, code: Str) -> read Country fails Refusal {
   @countries.first_where(country => country.code == code)
-    else @name_only.first_where(country => country.code == code)
+    else @name_only.countries.first_where(country => country.code == code)
     else fail Refusal.no_template(code)
 }

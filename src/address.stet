@@ -44,6 +44,8 @@ pub type Flag =
   | guessed(Field)
   // The paste names no country, or what was taken for its name could be part of the address.
   | guessed_country
+  // The country has no template, so nothing was checked and the lines are printed as pasted.
+  | as_pasted
 
 pub fn unclassified_flags(parts: [Part]) -> List<Flag> {
   claim every text: Text { result.has(:unclassified(text)) == has_leftover(parts, text) }
@@ -51,7 +53,7 @@ pub fn unclassified_flags(parts: [Part]) -> List<Flag> {
   parts.filter(part => part.field == :unclassified).map(part => Flag.unclassified(part.text))
 }
 
-// `country` is a template's code, and the parts are in the order in which they were pasted.
+// `country` is a country's code, and the parts are in the order in which they were pasted.
 pub data Address { country: Text, parts: List<Part>, flags: List<Flag> = [] }
 
 // How often a word is in these parts.

@@ -1,7 +1,9 @@
 // Works out which country a paste is for: by its name if it has one, and else by its postal code.
 
 import ./address { Address }
+import ./as_pasted
 import ./locality
+import ./name_only { Directory }
 import ./names
 import ./phone
 import ./reader
@@ -22,6 +24,8 @@ data Candidate {
   locality_end: Size?,
   // The country writes the postal code after the city.
   is_code_last: Bool,
+  // The paste names no template's country, so this one goes by the postal code.
+  is_inferred: Bool = false,
   // In a paste that names no country, a leftover that could be a country's name.
   stray: Text? = none,
 }
@@ -66,13 +70,19 @@ fn Candidate.new(found: Reading, is_guess: Bool = false) -> Candidate fails Refu
   }
 }
 
-pub fn read_any(pasted: [Word], known: [Country], home: Str) -> Address fails Refusal {
+pub fn read_any(pasted: [Word], known: [Country], others: Directory, home: Str) -> Address
+    fails Refusal {
   claim if succeeds {
-    any country in known { is_faithful(result, pasted, country, false) }
+    any country in known + others.countries { is_faithful(result, pasted, country, false) }
   }
 
   if pasted.is_empty() { fail Refusal.empty }
-  choose(with_late_phones_aside(pasted, known, :home(home)), home)
+  best = with_late_phones_aside(pasted, known, :home(home))
+  if best.all(each => each.is_inferred) and others.find(pasted, known) is some(name) {
+    return as_pasted.read_named(pasted, name, others.countries[name.index], known)
+  }
+
+  choose(best, home)
 }
 
 pub fn read_as(pasted: [Word], country: Country, known: [Country]) -> Address fails Refusal {
@@ -359,6 +369,7 @@ fn scored_candidate(pasted: [Word], country: Country, home: Str) -> (Int, Candid
 
   stray = found.runs_on(:after).first_where(run => could_be_country(found.words_in(run)))
   var guess = Candidate.new(found, is_guess: true)
+  guess.is_inferred = true
   guess.stray = stray.map(run => words.join(found.words_in(run)))
   (reader.likeness(found), guess)
 }

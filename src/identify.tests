@@ -3,7 +3,7 @@ import ./samples
 import ./template { Template }
 
 fn read_among(templates: [Template], home: Str, pasted: Str) -> Address {
-  read_any(words.split(pasted), templates.map(each => Country.new(each)), home)
+  read_any(words.split(pasted), templates.map(each => Country.new(each)), Directory.new([]), home)
 }
 
 fn mexico() -> Template {

@@ -1,0 +1,85 @@
+// Reads a paste for a name-only country, whose lines are kept as they were pasted.
+
+import ./address { Address, Part }
+import ./name_only { Mention }
+import ./names
+import ./phone { Phone }
+import ./reading { Span }
+import ./refusal { Refusal }
+import ./template { Country }
+import ./words { Gap, Word }
+
+pub fn read_named(pasted: [Word], name: Mention, country: Country, known: [Country]) -> Address
+    fails Refusal {
+  span = name.span
+  is_alone = stands_alone(pasted, span)
+  rest = if is_alone { without(pasted, span) } else { copy pasted }
+  if rest.is_empty() { fail Refusal.empty }
+
+  phones = phone.find(rest, if is_alone { span.from } else { span.to }, known)
+  parts = parts_of(rest, phones, weakest_cut(pasted[..span.from]))
+  var flags = address.unclassified_flags(parts)
+  flags.push(:as_pasted)
+  if name.is_followed or not is_alone { flags.push(:guessed_country) }
+  Address { country: country.code, parts, flags }
+}
+
+// Signs after the name are passed over.
+fn stands_alone(pasted: [Word], name: Span) -> Bool {
+  later = pasted[name.to..]
+  size = later.find_where(word => word.gap != :space) else later.size
+  pasted[name.from].gap != :space and words.are_signs(later[..size])
+}
+
+// The stronger of the breaks around the name stays in its place, so its line isn't divided.
+fn without(pasted: [Word], name: Span) -> List<Word> {
+  claim if name.from <= name.to {
+    every word: Text {
+      words.count(result, word) + name.count(pasted, word) == words.count(pasted, word)
+    }
+  }
+
+  var rest = pasted[..name.from] + pasted[name.to..]
+  if name.from < rest.size and rest[name.from].gap != :line {
+    rest[name.from].gap = pasted[name.from].gap
+  }
+
+  rest
+}
+
+// An address that was pasted on one line is cut at every separator.
+fn weakest_cut(before_name: [Word]) -> Gap {
+  if before_name.find_last_where(word => word.gap == :line) is some(at) and at > 0 {
+    :line
+  } else {
+    :comma
+  }
+}
+
+// A phone number divides its line, since the words have to keep their order.
+fn parts_of(pasted: [Word], phones: [Phone], cut: Gap) -> List<Part> {
+  proved require phone.are_from(phones, pasted)
+  claim every word: Text { address.count(result, word) == words.count(pasted, word) }
+
+  var parts = List<Part>(), from: Size = 0
+  for number in phones {
+    parts.append(plain_lines(pasted[from..number.span.from], cut))
+    parts.push(Part { field: :unclassified, text: number.text })
+    from = number.span.to
+  }
+
+  parts + plain_lines(pasted[from..], cut)
+}
+
+fn plain_lines(pasted: [Word], cut: Gap) -> List<Part> {
+  claim every word: Text { address.count(result, word) == words.count(pasted, word) }
+
+  var parts = List<Part>(), from = 0
+  for to in 1..pasted.size + 1 {
+    if pasted.get(to) is some(next) and Int(next.gap) < Int(cut) { continue }
+    parts.push(Part { field: :plain_line, text: words.join(pasted[from..to]) })
+    from = to
+  }
+
+  parts
+}

@@ -1,0 +1,50 @@
+import ../address_label { LabelWriter }
+import ./samples
+
+// Writes the parts and then the flags. An unclassified part is in brackets.
+fn outline(record: Address) -> Text {
+  parts =
+    record.parts.map(part => if part.field == :plain_line { part.text } else { "[{part.text}]" })
+  leftovers = address.unclassified_flags(record.parts)
+  expect record.flags.first_items(leftovers.size + 1) == leftovers + [:as_pasted]
+  parts.join("|") + match record.flags[leftovers.size + 1..] {
+    [] => ""
+    [:guessed_country] => " ?"
+    else => " and other flags"
+  }
+}
+
+fn writer() -> LabelWriter {
+  LabelWriter.with_name_only(samples.few(), samples.name_only(), "DE")
+}
+
+fn parts_read(pasted: Str) -> Text { outline(writer().read(pasted)) }
+
+test parts_read {
+  "Al\nVia Po; 5 - int 2\n\n00184 Roma\nItalia" => "Al|Via Po, 5, int 2|00184 Roma"
+  "Al\nVia Po 12 - 14\tRoma\nItalia"            => "Al|Via Po 12 - 14, Roma"
+  "Al, Via Po - Roma, Italia"                   => "Al|Via Po|Roma"
+  "\nAl, Roma\nItalia\n00184, al@x.it"          => "Al|Roma|00184|al@x.it ?"
+  "Al, Via Po\n00184 Roma Italy"                => "Al, Via Po|00184 Roma Italy ?"
+  "Al\nRoma, Italia, 00184"                     => "Al|Roma, 00184 ?"
+  "Al\nRoma, Italia\n00184"                     => "Al|Roma|00184 ?"
+  "Al\nRoma\nItalia, 00184"                     => "Al|Roma|00184 ?"
+  "Al\nRoma\nItalia 00184"                      => "Al|Roma|Italia 00184 ?"
+  "Al\nItalia\nItalia"                          => "Al|Italia"
+  "Al\nRoma\nItalia *\n-"                       => "Al|Roma|*|-"
+  "Al\n06 1234567\nRoma\nItalia"                => "Al|06 1234567|Roma"
+  "Al\nRoma, Italia, 06 - 1234567"              => "Al|Roma|[06 - 1234567]"
+  "Al\nRoma, Italia, Tel. 06 1234567, 00184"    => "Al|Roma|[Tel. 06 1234567]|00184 ?"
+  "Al\nSantos\nBrasil 11010-000\n13 3201 5000"  => "Al|Santos|Brasil 11010-000|[13 3201 5000] ?"
+}
+
+test "a name with nothing else is refused as empty" {
+  expect writer().read(each("Italia", "\nPapua New Guinea,")) fails :empty
+}
+
+test "a template's name comes before a name-only one, and that before a postal code" {
+  top = "Anna Roth\nHauptstraße 5\n10115 Berlin"
+  expect writer().read(top).country == "DE"
+  expect writer().read("{top}\nJordan").country == "JO"
+  expect writer().read("{top}\nGermany\nJordan").country == "DE"
+}
