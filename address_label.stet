@@ -1,6 +1,7 @@
 // Reads pasted postal addresses, and lays them out within a label's limits.
 
 import ./src/address { Address }
+import ./src/as_pasted
 import ./src/identify
 import ./src/label { Label, LabelSize }
 import ./src/name_only { Directory, NameOnlyCountry }
@@ -98,8 +99,11 @@ export fn LabelWriter.read_as(self, pasted: Str, code: Str) -> Address fails Ref
     result.country == code and @is_faithful(result, pasted, true)
   }
 
-  country = @countries.first_where(each => each.code == code) else fail Refusal.no_template(code)
-  identify.read_as(words.split(pasted), country, @countries)
+  if @name_only.countries.find_where(country => country.code == code) is some(index) {
+    return as_pasted.read_as(words.split(pasted), @name_only, index, @countries)
+  }
+
+  identify.read_as(words.split(pasted), @country(code), @countries)
 }
 
 // Lays out a record, which may have been stored or corrected since it was read.

@@ -1,7 +1,7 @@
 // Reads a paste for a name-only country, whose lines are kept as they were pasted.
 
-import ./address { Address, Part }
-import ./name_only { Mention }
+import ./address { Address, Field, Part }
+import ./name_only { Directory, Mention }
 import ./names
 import ./phone { Phone }
 import ./reading { Span }
@@ -17,11 +17,36 @@ pub fn read_named(pasted: [Word], name: Mention, country: Country, known: [Count
   if rest.is_empty() { fail Refusal.empty }
 
   phones = phone.find(rest, if is_alone { span.from } else { span.to }, known)
-  parts = parts_of(rest, phones, weakest_cut(pasted[..span.from]))
+  parts = parts_of(rest, phones, :unclassified, weakest_cut(pasted[..span.from]))
   var flags = address.unclassified_flags(parts)
   flags.push(:as_pasted)
   if name.is_followed or not is_alone { flags.push(:guessed_country) }
   Address { country: country.code, parts, flags }
+}
+
+// Reads a paste that the caller says is for the directory's countries[index].
+pub fn read_as(pasted: [Word], others: Directory, index: Size, known: [Country]) -> Address
+    fails Refusal {
+  country = others.countries[index]
+  if others.find(pasted, known, given: index) is some(name) {
+    return read_named(pasted, name, country, known)
+  }
+
+  if pasted.is_empty() { fail Refusal.empty }
+
+  // A final phone number mustn't change the other parts. But with no name before it, it's as likely
+  // to be a postal code, so it's a plain line.
+  end = address_end(pasted, known)
+  parts = parts_of(pasted, phone.find(pasted, end, known), :plain_line, weakest_cut(pasted[..end]))
+  Address { country: country.code, parts, flags: [:as_pasted] }
+}
+
+// Returns where any phone numbers and signs at the paste's end begin.
+fn address_end(pasted: [Word], known: [Country]) -> Size {
+  in_phone = phone.marks(pasted, known)
+  var end = pasted.size
+  while end > 0 and (in_phone[end - 1] or words.are_signs(pasted[end - 1..end])) { end -= 1 }
+  end
 }
 
 // Signs after the name are passed over.
@@ -57,14 +82,14 @@ fn weakest_cut(before_name: [Word]) -> Gap {
 }
 
 // A phone number divides its line, since the words have to keep their order.
-fn parts_of(pasted: [Word], phones: [Phone], cut: Gap) -> List<Part> {
+fn parts_of(pasted: [Word], phones: [Phone], phone_field: Field, cut: Gap) -> List<Part> {
   proved require phone.are_from(phones, pasted)
   claim every word: Text { address.count(result, word) == words.count(pasted, word) }
 
   var parts = List<Part>(), from: Size = 0
   for number in phones {
     parts.append(plain_lines(pasted[from..number.span.from], cut))
-    parts.push(Part { field: :unclassified, text: number.text })
+    parts.push(Part { field: phone_field, text: number.text })
     from = number.span.to
   }
 

@@ -48,3 +48,30 @@ test "a template's name comes before a name-only one, and that before a postal c
   expect writer().read("{top}\nJordan").country == "JO"
   expect writer().read("{top}\nGermany\nJordan").country == "DE"
 }
+
+fn parts_given(code: Str, pasted: Str) -> Text {
+  record = writer().read_as(pasted, code)
+  expect record.country == code
+  outline(record)
+}
+
+test parts_given {
+  "GE", "Al\nTbilisi"                            => "Al|Tbilisi"
+  "GE", "Al\nTbilisi\nGeorgia"                   => "Al|Tbilisi"
+  "GE", "Al\nTbilisi\nGeorgia\n0108"             => "Al|Tbilisi|0108 ?"
+  "GE", "Al\n0108 Tbilisi Georgia"               => "Al|0108 Tbilisi Georgia ?"
+  "GE", "Al\nTbilisi\nGeorgia\nTel. 32 212 3456" => "Al|Tbilisi|[Tel. 32 212 3456]"
+  "GE", "Al\nTbilisi\nGeorgia\nring twice"       => "Al|Tbilisi|Georgia|ring twice"
+  "GE", "Al\nTbilisi\nItalia"                    => "Al|Tbilisi|Italia"
+  "GE", "Al\n10115 Berlin\nGermany"              => "Al|10115 Berlin|Germany"
+  "GE", "Al, Tbilisi"                            => "Al|Tbilisi"
+  "GE", "Al, Tbilisi\nTel. 32 212 3456\n-"       => "Al|Tbilisi|Tel. 32 212 3456|-"
+  "GE", "Al\n0108, Tbilisi, 32 - 2123456"        => "Al|0108, Tbilisi|32 - 2123456"
+  "BR", "Al\nSantos - SP\n11010-000"             => "Al|Santos, SP|11010-000"
+  "GN", "Al\n411 Lae Papua New Guinea"           => "Al|411 Lae Papua New Guinea"
+  "MX", "Al\n87501 Santa Fe New Mexico"          => "Al|87501 Santa Fe New Mexico"
+}
+
+test "a paste needs more than its country's name, even if the caller gives the country" {
+  expect writer().read_as(each("", " ,", "Georgia"), "GE") fails :empty
+}

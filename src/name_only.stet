@@ -42,17 +42,21 @@ pub spec fn Directory.is_named_by(self, mention: Mention, pasted: [Word]) -> Boo
   mention.index < @countries.size and names.is_name(pasted, mention.span, @countries[mention.index])
 }
 
-// Returns the last name that's in a place where one counts.
-pub fn Directory.find(self, pasted: [Word], known: [Country]) -> Mention? {
-  claim if result is some(found) { @is_named_by(found, pasted) }
+// Returns the last name that's in a place where one counts. If the caller has `given` the index of
+// a country, it has to be one of that country's.
+pub fn Directory.find(self, pasted: [Word], known: [Country], given: Size? = none) -> Mention? {
+  claim if result is some(found) {
+    @is_named_by(found, pasted) and (given is none or given == found.index)
+  }
 
   in_phone = phone.marks(pasted, known)
   var is_followed = false
   for at, word in reverse pasted {
     // "Brasil 01304-001" has a phone number's form.
     if @longest_at_end(pasted[..at + 1], is_followed or in_phone[at]) is some(found)
+        and (given is none or given == found.index)
         and is_in_place(pasted, found)
-        and not is_listed(pasted, found.span, known) {
+        and not is_listed(pasted, found.span, known, is_given: given is not none) {
       return found
     }
 
@@ -89,8 +93,11 @@ fn is_in_place(pasted: [Word], name: Mention) -> Bool {
 }
 
 // Returns true if a template has the name as a place, or at the end of a place or of its own name.
-fn is_listed(pasted: [Word], name: Span, known: [Country]) -> Bool {
+// Giving the country settles what "Georgia" is, but "New Mexico" is still a longer name.
+fn is_listed(pasted: [Word], name: Span, known: [Country], is_given: Bool) -> Bool {
   before = pasted[..name.to]
-  names.longest_place(known, before) >= name.size()
+  place_size = names.longest_place(known, before)
+  place_size > name.size()
+    or (place_size == name.size() and not is_given)
     or known.any(country => words.match_at_end(country.names, before) >= name.size())
 }
