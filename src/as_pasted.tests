@@ -75,3 +75,23 @@ test parts_given {
 test "a paste needs more than its country's name, even if the caller gives the country" {
   expect writer().read_as(each("", " ,", "Georgia"), "GE") fails :empty
 }
+
+test "a phone number that a country's name leads doesn't move a complete address" {
+  top = each(
+    "Anna Roth\nHauptstraße 5\n10115 Berlin",
+    "Al\nRoma\nItalia",
+    "Al\n00184 Roma Italy",
+    "Al\nSantos\nBrasil 11010-000",
+  )
+
+  plain = writer().read(top)
+  phone = Part { field: :unclassified, text: "Jordan 030 1234567" }
+  record = writer().read("{top}\n{phone.text}")
+  expect record.country == plain.country and record.parts == plain.parts + [phone]
+}
+
+test "such a name counts if the paste would be refused without it" {
+  top = each("Al\nRua Augusta 1500\nSantos", "Al\nRua Augusta 15000\nSantos\nSP")
+  expect writer().read(top) fails
+  expect writer().read("{top}\nBrasil 11010-000").country == "BR"
+}

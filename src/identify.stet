@@ -78,11 +78,20 @@ pub fn read_any(pasted: [Word], known: [Country], others: Directory, home: Str) 
 
   if pasted.is_empty() { fail Refusal.empty }
   best = with_late_phones_aside(pasted, known, :home(home))
-  if best.all(each => each.is_inferred) and others.find(pasted, known) is some(name) {
+  if best.all(each => each.is_inferred)
+      and others.find(pasted, known) is some(name)
+      and not (name.leads_phone and is_settled_before(name.span.from, best, home)) {
     return as_pasted.read_named(pasted, name, others.countries[name.index], known)
   }
 
   choose(best, home)
+}
+
+// Returns true if the words before `end` are an address whose country can be guessed. A phone
+// number after those can't change the country, even if it's written as "Jordan 030 1234567".
+fn is_settled_before(end: Size, best: [Candidate], home: Str) -> Bool {
+  _ = choose(best, home) catch _ { return false }
+  best.all(each => each.locality_end is some(own) and own <= end)
 }
 
 pub fn read_as(pasted: [Word], country: Country, known: [Country]) -> Address fails Refusal {

@@ -36,6 +36,8 @@ pub data Mention {
   span: Span,
   // There's more after the name than phone numbers and signs.
   is_followed: Bool,
+  // With the digits after it, the name has a phone number's form, as "Brasil 01304-001" has.
+  leads_phone: Bool,
 }
 
 pub spec fn Directory.is_named_by(self, mention: Mention, pasted: [Word]) -> Bool {
@@ -43,21 +45,22 @@ pub spec fn Directory.is_named_by(self, mention: Mention, pasted: [Word]) -> Boo
 }
 
 // Returns the last name that's in a place where one counts. If the caller has `given` the index of
-// a country, it has to be one of that country's.
+// a country, it has to be one of that country's. A name that leads a phone number gives way to any
+// earlier one, since it may just say whose number that is.
 pub fn Directory.find(self, pasted: [Word], known: [Country], given: Size? = none) -> Mention? {
   claim if result is some(found) {
     @is_named_by(found, pasted) and (given is none or given == found.index)
   }
 
   in_phone = phone.marks(pasted, known)
-  var is_followed = false
+  var is_followed = false, last_resort: Mention? = none
   for at, word in reverse pasted {
-    // "Brasil 01304-001" has a phone number's form.
-    if @longest_at_end(pasted[..at + 1], is_followed or in_phone[at]) is some(found)
+    if @longest_at_end(pasted[..at + 1], is_followed, in_phone[at]) is some(found)
         and (given is none or given == found.index)
         and is_in_place(pasted, found)
         and not is_listed(pasted, found.span, known, is_given: given is not none) {
-      return found
+      if not found.leads_phone { return found }
+      last_resort = found
     }
 
     if in_phone[at] or words.are_signs(pasted[at..at + 1]) { continue }
@@ -65,10 +68,15 @@ pub fn Directory.find(self, pasted: [Word], known: [Country], given: Size? = non
     is_followed = true
   }
 
-  none
+  last_resort
 }
 
-fn Directory.longest_at_end(self, pasted: [Word], is_followed: Bool) -> Mention? {
+fn Directory.longest_at_end(
+  self,
+  pasted: [Word],
+  is_followed: Bool,
+  leads_phone: Bool,
+) -> Mention? {
   claim if result is some(found) { @is_named_by(found, pasted) }
 
   var longest: Mention? = none
@@ -76,7 +84,7 @@ fn Directory.longest_at_end(self, pasted: [Word], is_followed: Bool) -> Mention?
     size = words.match_at_end(@countries[index].names, pasted)
     if size > (longest?.span.size() else 0) {
       span = Span { from: pasted.size - size, to: pasted.size }
-      longest = Mention { index, span, is_followed }
+      longest = Mention { index, span, is_followed: is_followed or leads_phone, leads_phone }
     }
   }
 
