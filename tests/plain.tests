@@ -1,0 +1,163 @@
+// Tries the rules for name-only countries on generated pastes, through the library's exports alone.
+
+import unicode
+import ../address_label { LabelWriter }
+import ../src/address { Address, Part }
+import ../src/label { LabelSize }
+import ../src/samples
+
+fn writer() -> LabelWriter {
+  LabelWriter.with_name_only(samples.few(), samples.name_only(), "DE")
+}
+
+// None of these has a name-only name that could count.
+const scraps: List<Text> = [
+  "Alice Long", "Acme Corporation", "Lincoln Avenue", "Hauptstraße", "Block C", "Phase II", "Б",
+  "12", "221B", "1015 CS", "01304-001", "10115", "Berlin", "Ava", "MO", "GU1 2AA", "深南路", "*",
+  "al@example.com", "Tel. 06 1234567", "ring twice", "Jordan Road", "New Mexico", "Georgia",
+  "Northern Ireland", "Germany", "USA",
+]
+
+// This many of the last scraps name a template's country.
+const template_names = 3
+
+table Break | typed: Str {
+  space     | " "
+  comma     | ", "
+  line      | "\n"
+}
+
+type Picks = List<(u8, Break)> where it.size <= 10
+
+fn paste_of(picks: Picks, stock: [Text] = scraps) -> Text {
+  picks.map(((pick, after)) => stock[Int(pick) % stock.size] + after.typed).join("")
+}
+
+// The top of a paste that names no template's country.
+fn top_of(picks: Picks) -> Text {
+  paste_of(picks, scraps[..scraps.size - template_names]) + "Roma"
+}
+
+fn words_of(text: Str) -> List<Text> { text.replace(",", " ").words().map(word => "{word}") }
+
+// What may follow an address, what's printed of it, and whether the country is then a guess.
+const endings: List<(Text, Text, Bool)> = [
+  ("\nItalia", "", false),
+  (", Italy, *", "*", false),
+  ("\nItalia\nTel. 06 1234567", "Tel. 06 1234567", false),
+  ("\nItalia\nItalia", "Italia", false),
+  (", Italia, 06 1234567, 00184\nal@x.it", "06 1234567 00184 al@x.it", true),
+  ("\nItalia 00184", "Italia 00184", true),
+  (" 00184 Italy", "00184 Italy", true),
+]
+
+type Width = Int where 0 <= it <= 40
+
+fn may_be_number(word: Str) -> Bool {
+  word.bytes.any(byte => byte.is_digit()) or word is "C" | "II" | "Б"
+}
+
+test "every word but the name is printed in order, and no plain line is broken beside a number" (
+  picks: Picks,
+  max_width: Width,
+) {
+  top = top_of(picks)
+  (ending, kept, is_guess) = endings[each(0..endings.size)]
+  labels = writer()
+  record = labels.read(top + ending)
+  expect record.country == "IT" and record.flags.has(:guessed_country) == is_guess
+  expect labels.read_as(top + ending, "IT") == record
+  expect labels.lay_out(record, LabelSize { max_lines: 2, max_width: 999 }) succeeds
+
+  for max_lines in [2, 4, 6, 99] {
+    written = labels.lay_out(record, LabelSize { max_lines, max_width }) catch :does_not_fit {
+      continue
+    }
+
+    lines = written.lines[..written.lines.size - 1]
+    expect written.lines.last() == "ITALY" and written.lines.size <= max_lines
+    expect lines.all(line => unicode.display_width(line) <= max_width)
+    expect words_of(lines.join(" ")) == words_of("{top} {kept}")
+    check_breaks(lines, record.parts)
+  }
+}
+
+// The lines have the parts' words, so a count of words says where in the parts each line ends.
+fn check_breaks(lines: [Text], parts: [Part]) {
+  var line_starts = Set<Int>(), at = 0
+  for line in lines {
+    line_starts.add(at)
+    at += words_of(line).size
+  }
+
+  at = 0
+  for part in parts {
+    own = part.text.words().list()
+    for offset in 1..own.size {
+      if part.field != :plain_line or not line_starts.has(at + offset) { continue }
+      (before, after) = (own[offset - 1], own[offset].trim_suffix(","))
+      expect before.ends_with(",") or not (may_be_number(before) or may_be_number(after))
+    }
+
+    at += own.size
+  }
+}
+
+test "a phone number after the address changes neither its country nor any other part" (
+  picks: Picks,
+) {
+  labels = writer()
+  phone = each("Tel. 06221 123456", "+39 06 - 1234567")
+  after = each("\n", ", ") + phone
+  for (ending, _, _) in endings {
+    pasted = top_of(picks) + ending
+    (plain, record) = (labels.read(pasted), labels.read(pasted + after))
+    expect record.country == plain.country
+    expect record.parts == plain.parts + [Part { field: :unclassified, text: phone }]
+    expect record.flags.filter(flag => flag != :unclassified(phone))
+      == plain.flags.filter(flag => flag != :unclassified(phone))
+  }
+
+  expect labels.read_as(top_of(picks) + after, "IT").parts
+    == labels.read_as(top_of(picks), "IT").parts + [Part { field: :plain_line, text: phone }]
+}
+
+fn check_same_as_without(pasted: Str) {
+  (before, labels) = (LabelWriter.new(samples.few(), "DE"), writer())
+  expected = before.read(pasted) catch refusal {
+    _ = labels.read(pasted) catch same {
+      expect same == refusal
+      return
+    }
+
+    panic("{pasted} wasn't refused")
+  }
+
+  expect labels.read(pasted) == expected
+  expect labels.read_as(pasted, expected.country) == before.read_as(pasted, expected.country)
+}
+
+test "a paste with no name-only name gets the answer that it would with no such countries" (
+  picks: Picks,
+) {
+  check_same_as_without(paste_of(picks) + each("", "\n10115 Berlin", "\nAva, MO 65608"))
+}
+
+test "so does one that names a template's country, whatever else it names" (picks: Picks) {
+  named = each("\n10115 Berlin\nGermany", "\nEly\nUK CB7 4DL", "\nAva, MO 65608 USA")
+  other = each("\nItalia", ", Jordan 11118", "\nFlat 2 Italy", "\nBrasil 01304-001")
+  check_same_as_without("Al\n12 Elm St" + named + other)
+  check_same_as_without(top_of(picks) + other + "\nFrance")
+}
+
+test "any text at all is read for a given country, and loses no letter or digit" (pasted: Text) {
+  record = writer().read_as("x {pasted} x" + each("", "\nGeorgia"), "GE")
+  expect letters_and_digits(record) == "x{pasted}x".char_list().filter(c => is_letter_or_digit(c))
+  expect writer().lay_out(record, LabelSize { max_lines: 1 << 56, max_width: 1 << 56 }) succeeds
+}
+
+fn is_letter_or_digit(c: Char) -> Bool { unicode.is_letter(c) or unicode.is_digit(c) }
+
+fn letters_and_digits(record: Address) -> List<Char> {
+  record.parts.flat_map(part => part.text.char_list()).filter(c => is_letter_or_digit(c))
+}
