@@ -36,7 +36,13 @@ bitte zweimal klingeln
 10115 Berlin
   ! check: Unclassified("bitte zweimal klingeln")
 
-  ! refused "Luca Bruni, Via Roma 5, 00184 Roma, Italy": "Italy" may be a country that has no template
+Luca Bruni
+Via Roma 5
+00184 Roma
+ITALY
+  ! check: AsPasted
+
+  ! refused "Nino Beridze, 12 Rustaveli Ave, 0108 Tbilisi, Georgia": can't tell which country the address is in
 ```
 
 ## Use it

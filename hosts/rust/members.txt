@@ -17,3 +17,5 @@ bitte zweimal klingeln
 Deutschland
 
 Luca Bruni, Via Roma 5, 00184 Roma, Italy
+
+Nino Beridze, 12 Rustaveli Ave, 0108 Tbilisi, Georgia

@@ -1,9 +1,20 @@
-//! The club's country templates. They're a starting point, and not a postal authority's full lists.
+//! The club's countries. The templates are a starting point, and not a postal authority's full lists.
 
-use stet_address_label::{Abbreviation, Field, Keywords, Template};
+use stet_address_label::{Abbreviation, Field, Keywords, NameOnlyCountry, Template};
 
 pub fn templates() -> Vec<Template> {
     vec![germany(), france(), britain(), united_states(), japan()]
+}
+
+/// Every other member of the UN, Hong Kong and Taiwan. Each line of the file has an ISO code, the
+/// English name and any aliases. Those needn't repeat a name with other accents, as "México" would.
+pub fn name_only() -> Vec<NameOnlyCountry> {
+    let country = |line| {
+        let [code, name, aliases @ ..] = &list(line)[..] else { panic!("no name in {line}") };
+        NameOnlyCountry { code: code.clone(), name: name.clone(), aliases: aliases.to_vec() }
+    };
+
+    include_str!("name_only.txt").lines().map(country).collect()
 }
 
 /// Splits "a|b" into its items, to keep the lists below short.

@@ -28,7 +28,7 @@ fn run() -> Result<bool, Box<dyn Error>> {
         max_width: max_width.parse().map_err(|_| USAGE)?,
     };
 
-    let writer = LabelWriter::new(&mailer::templates(), home)?;
+    let writer = LabelWriter::with_name_only(&mailer::templates(), &mailer::name_only(), home)?;
     let input = read_to_string(std::io::stdin())?;
     let lines: Vec<&str> = input.lines().collect();
     let mut all_written = true;

@@ -74,3 +74,25 @@ fn threads_can_share_a_writer() {
         }
     });
 }
+
+#[test]
+fn every_name_of_a_name_only_country_finds_it() {
+    let others = mailer::name_only();
+    let writer = LabelWriter::with_name_only(&mailer::templates(), &others, "DE").unwrap();
+
+    // The UN has 193 members.
+    assert_eq!(mailer::templates().len() + others.len(), 193 + 2);
+    for country in &others {
+        assert_eq!(country.name, country.name.to_uppercase());
+        for name in country.aliases.iter().chain([&country.name]) {
+            let pasted = format!("Al\n12 Long Road\n10115 Town\n{name}");
+            let record = writer.read_as(&pasted, &country.code).unwrap();
+            let label = writer.lay_out(&record, &size(4, 32)).unwrap();
+            assert_eq!(label.lines, ["Al", "12 Long Road", "10115 Town", &country.name]);
+            assert_eq!(record.flags, [Flag::AsPasted]);
+            if name != "GEORGIA" {
+                assert_eq!(writer.read(&pasted).unwrap(), record);
+            }
+        }
+    }
+}

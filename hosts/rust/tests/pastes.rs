@@ -1,27 +1,28 @@
-//! Everyday pastes, read by the club's templates. " / " stands for a line break.
+//! Everyday pastes, read with the club's countries. " / " stands for a line break.
 
 use stet_address_label::{stet, Address, Field, Flag, LabelSize, LabelWriter, Refusal};
 
 const ROOMY: LabelSize = LabelSize { max_lines: 6, max_width: 32 };
 
+fn writer(home: &str) -> LabelWriter {
+    LabelWriter::with_name_only(&mailer::templates(), &mailer::name_only(), home).unwrap()
+}
+
 /// Returns the record and the label, on which nothing may be abbreviated or left off.
 fn write(home: &str, pasted: &str, size: LabelSize) -> (Address, String) {
-    let writer = LabelWriter::new(&mailer::templates(), home).unwrap();
-    let (record, label) = writer.write(&pasted.replace(" / ", "\n"), &size).unwrap();
+    let (record, label) = writer(home).write(&pasted.replace(" / ", "\n"), &size).unwrap();
     assert_eq!((label.abbreviated, label.dropped), (vec![], vec![]));
     (record, label.lines.join(" / "))
 }
 
 /// Reads a paste for mail from Germany.
 fn read(pasted: &str) -> Address {
-    let writer = LabelWriter::new(&mailer::templates(), "DE").unwrap();
-    writer.read(&pasted.replace(" / ", "\n")).unwrap()
+    writer("DE").read(&pasted.replace(" / ", "\n")).unwrap()
 }
 
 /// Returns the label with what was left off in brackets, or "refused". Nothing may be abbreviated.
 fn lay_out(record: &Address, max_lines: usize, max_width: usize) -> String {
-    let writer = LabelWriter::new(&mailer::templates(), "DE").unwrap();
-    let label = match writer.lay_out(record, &LabelSize { max_lines, max_width }) {
+    let label = match writer("DE").lay_out(record, &LabelSize { max_lines, max_width }) {
         Err(stet::Error::Failed(Refusal::DoesNotFit)) => return "refused".into(),
         other => other.unwrap(),
     };
