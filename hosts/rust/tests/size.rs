@@ -78,3 +78,24 @@ fn a_label_has_a_largest_size() {
         assert_eq!(error.kind, stet::ErrorKind::InvalidArgument);
     }
 }
+
+#[test]
+fn a_huge_paste_for_a_name_only_country_keeps_every_digit() {
+    let writer =
+        LabelWriter::with_name_only(&mailer::templates(), &mailer::name_only(), "DE").unwrap();
+    let digits = |text: &str| text.bytes().filter(u8::is_ascii_digit).count();
+
+    for scrap in ["12345 ", "12345\n", "06221 123456\n", "Chad 06221 123456, ", "- ", "7"] {
+        let filler = scrap.repeat(100_000 / scrap.len());
+        let pasted = format!("Al\n{filler}\nRoma\nItalia\n{filler}");
+        let record = writer.read(&pasted).unwrap();
+        assert!(writer.read_as(&pasted, "IT").unwrap() == record, "{scrap:?}");
+
+        let one_wide_line = LabelSize { max_lines: 2, max_width: 1_000_000 };
+        let label = writer.lay_out(&record, &one_wide_line).unwrap();
+        assert_eq!(digits(&label.lines[0]), digits(&pasted), "{scrap:?}");
+
+        let small = writer.lay_out(&record, &LabelSize { max_lines: 5, max_width: 30 });
+        assert!(matches!(small, Err(stet::Error::Failed(Refusal::DoesNotFit))), "{scrap:?}");
+    }
+}
