@@ -1,6 +1,7 @@
 // Reads a paste for a name-only country, whose lines are kept as they were pasted.
 
 import ./address { Address, Field, Part }
+import ./identify
 import ./name_only { Directory, Mention }
 import ./names
 import ./phone { Phone }
@@ -9,8 +10,19 @@ import ./refusal { Refusal }
 import ./template { Country }
 import ./words { Gap, Word }
 
+// The record is flagged as pasted, and has no field that a label could shorten, give up or move.
+pub spec fn is_plain(record: Address) -> Bool {
+  record.flags.has(:as_pasted)
+    and every part in record.parts { part.field is :plain_line | :unclassified }
+}
+
 pub fn read_named(pasted: [Word], name: Mention, country: Country, known: [Country]) -> Address
     fails Refusal {
+  proved require names.is_name(pasted, name.span, country)
+  claim if succeeds {
+    identify.is_faithful(result, pasted, country, false) and is_plain(result)
+  }
+
   span = name.span
   is_alone = stands_alone(pasted, span)
   rest = if is_alone { without(pasted, span) } else { copy pasted }
@@ -21,12 +33,23 @@ pub fn read_named(pasted: [Word], name: Mention, country: Country, known: [Count
   var flags = address.unclassified_flags(parts)
   flags.push(:as_pasted)
   if name.is_followed or not is_alone { flags.push(:guessed_country) }
-  Address { country: country.code, parts, flags }
+  record = Address { country: country.code, parts, flags }
+  proof if is_alone {
+    identify.is_faithful_without(record, pasted, country, false, [pasted[span.from..span.to]])
+  } else {
+    identify.is_faithful_without(record, pasted, country, false, [])
+  }
+
+  record
 }
 
 // Reads a paste that the caller says is for the directory's countries[index].
 pub fn read_as(pasted: [Word], others: Directory, index: Size, known: [Country]) -> Address
     fails Refusal {
+  claim if succeeds {
+    identify.is_faithful(result, pasted, others.countries[index], true) and is_plain(result)
+  }
+
   country = others.countries[index]
   if others.find(pasted, known, given: index) is some(name) {
     return read_named(pasted, name, country, known)
@@ -38,7 +61,9 @@ pub fn read_as(pasted: [Word], others: Directory, index: Size, known: [Country])
   // to be a postal code, so it's a plain line.
   end = address_end(pasted, known)
   parts = parts_of(pasted, phone.find(pasted, end, known), :plain_line, weakest_cut(pasted[..end]))
-  Address { country: country.code, parts, flags: [:as_pasted] }
+  record = Address { country: country.code, parts, flags: [:as_pasted] }
+  proof identify.is_faithful_without(record, pasted, country, true, [])
+  record
 }
 
 // Returns where any phone numbers and signs at the paste's end begin.
@@ -84,10 +109,16 @@ fn weakest_cut(before_name: [Word]) -> Gap {
 // A phone number divides its line, since the words have to keep their order.
 fn parts_of(pasted: [Word], phones: [Phone], phone_field: Field, cut: Gap) -> List<Part> {
   proved require phone.are_from(phones, pasted)
+  claim every part in result { part.field == :plain_line or part.field == phone_field }
   claim every word: Text { address.count(result, word) == words.count(pasted, word) }
 
   var parts = List<Part>(), from: Size = 0
-  for number in phones {
+  for at, number in phones {
+    invariant from == if at == 0 { 0 } else { phones[at - 1].span.to }
+    invariant every word: Text {
+      address.count(parts, word) == words.count(pasted[..from], word)
+    }
+
     parts.append(plain_lines(pasted[from..number.span.from], cut))
     parts.push(Part { field: phone_field, text: number.text })
     from = number.span.to
@@ -97,10 +128,16 @@ fn parts_of(pasted: [Word], phones: [Phone], phone_field: Field, cut: Gap) -> Li
 }
 
 fn plain_lines(pasted: [Word], cut: Gap) -> List<Part> {
+  claim every part in result { part.field == :plain_line }
   claim every word: Text { address.count(result, word) == words.count(pasted, word) }
 
   var parts = List<Part>(), from = 0
   for to in 1..pasted.size + 1 {
+    invariant 0 <= from < to and (to <= pasted.size or from == pasted.size)
+    invariant every word: Text {
+      address.count(parts, word) == words.count(pasted[..from], word)
+    }
+
     if pasted.get(to) is some(next) and Int(next.gap) < Int(cut) { continue }
     parts.push(Part { field: :plain_line, text: words.join(pasted[from..to]) })
     from = to

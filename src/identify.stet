@@ -59,7 +59,7 @@ fn Candidate.new(found: Reading, is_guess: Bool = false) -> Candidate fails Refu
 
   var record = found.to_address()
   if is_guess { record.flags.push(:guessed_country) }
-  proof whole_is_faithful(record, found.words, found.country, not is_guess, [])
+  proof is_faithful_without(record, found.words, found.country, not is_guess, [])
   starts = found.part_spans().map(span => found.words[span.from].index)
   Candidate {
     address: record,
@@ -386,16 +386,17 @@ fn scored_candidate(pasted: [Word], country: Country, home: Str) -> (Int, Candid
 // This passes over phone numbers and e-mail addresses.
 fn could_be_country(run: [Word]) -> Bool { not run.any(word => word.has_digit_or_at_sign()) }
 
-// This offers the prover the empty list, as the names that were taken out.
-proof fn whole_is_faithful(
+// This offers the prover a list of the names that were taken out.
+pub proof fn is_faithful_without(
   record: Address,
   pasted: [Word],
   country: Country,
   is_given: Bool,
   taken: [List<Word>],
 ) {
-  require record.country == country.code, record.flags_leftovers(), taken.is_empty()
-  require is_given or record.flags.has(:guessed_country)
+  require record.country == country.code, record.flags_leftovers()
+  require taken.size <= 4, every name in taken { country.is_called(name) }
+  require taken.size > 0 or is_given or record.flags.has(:guessed_country)
   require every word: Text {
     address.count(record.parts, word) + names.count(taken, word) == words.count(pasted, word)
   }

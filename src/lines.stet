@@ -119,7 +119,14 @@ fn unbreakable_units(piece: Piece) -> List<Piece> {
 
   if piece.field.is_number() { return [piece] }
   var units = List<Piece>(), before: Str = ""
+  spec all = piece.text.word_list()
   for word in piece.text.words() {
+    spec done = all[..all.size - _rest.remaining().size]
+
+    invariant all == done + _rest.remaining()
+    invariant texts_in(units) == if piece.field == :plain_line { tied(done) } else { done }
+    invariant done.is_empty() or done.last() == before.bytes
+
     if units.is_empty() {
       units.push(Piece { ..piece, text: word })
     } else if piece.field == :plain_line and not may_break_between(before, word) {

@@ -87,7 +87,7 @@ pub spec fn has_number(text: Str) -> Bool {
 pub spec fn may_be_number(text: [u8]) -> Bool {
   opaque
 
-  (any same: Text { same.bytes == text and has_numeral(same) }) or any word: Text {
+  (is_utf8(text) and has_numeral(text)) or any word: Text {
     words_of(text).has(utf8_chars(word))
       and (is_lone_letter(word)
         or (words.is_roman_numeral(word) returns _ and words.is_roman_numeral(word)))

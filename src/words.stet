@@ -243,7 +243,13 @@ pub fn has_number(text: Str) -> Bool {
 
   if has_digit(text) { return true }
   all = split_at_separators(text)
-  prove every word: Text {
+  proof each_word_is_found(text, all)
+  all.any(word => word.is_lettered())
+}
+
+proof fn each_word_is_found(text: Str, all: [Word]) {
+  require all.map(each => utf8_chars(each.text)) == typed.words_of(text)
+  claim every word: Text {
     if typed.words_of(text).has(utf8_chars(word)) {
       any each in all { each.text == word }
     }
@@ -254,8 +260,6 @@ pub fn has_number(text: Str) -> Bool {
       utf8_back(each.text, word)
     }
   }
-
-  all.any(word => word.is_lettered())
 }
 
 fn Word.is_lettered(self) -> Bool {
@@ -269,8 +273,10 @@ fn Word.is_lettered(self) -> Bool {
 pub fn may_be_number(text: Str) -> Bool {
   claim result == typed.may_be_number(text)
 
-  has_digit(text)
-    or split_at_separators(text).any(word => is_one_letter(word.key) or is_roman_numeral(word.text))
+  if has_digit(text) { return true }
+  all = split_at_separators(text)
+  proof each_word_is_found(text, all)
+  all.any(word => is_one_letter(word.key) or is_roman_numeral(word.text))
 }
 
 // Case matters here, since "Vi" and "Xi" are names.
