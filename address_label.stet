@@ -142,6 +142,7 @@ spec fn LabelWriter.is_faithful(self, record: Address, pasted: Str, is_given: Bo
     and any country in @all_countries() {
       identify.is_faithful(record, words.split(pasted), country, is_given)
     }
+    and (as_pasted.is_plain(record) or any country in @countries { country.code == record.country })
 }
 
 // What every label promises about the record that it was written from.

@@ -61,6 +61,11 @@ pub spec fn count(parts: [Part], word: Str) -> Int {
   parts.sum(part => typed.count(part.text, word))
 }
 
+// No part has a field that a template could shorten, give up or move.
+pub spec fn are_plain(parts: [Part]) -> Bool {
+  every part in parts { part.field is :plain_line | :unclassified }
+}
+
 spec fn has_leftover(parts: [Part], text: Str) -> Bool {
   any part in parts { part.field == :unclassified and part.text == text }
 }

@@ -29,6 +29,7 @@ pub spec fn is_separator(text: Str, country: Country) -> Bool {
 
 pub fn arrange(parts: [Part], country: Country) -> List<Piece> {
   claim is_permutation(parts_in(result), parts) and are_separated(result, country)
+  claim if address.are_plain(parts) { parts_in(result) == parts }
   claim result.is_empty() or result[0].begins_line
   claim every part in parts { has_piece(result, part.field, part.text) }
 
@@ -36,6 +37,7 @@ pub fn arrange(parts: [Part], country: Country) -> List<Piece> {
   spec unsorted = placed
   prove unsorted.map(each => each.0) == parts
   placed.sort_by(((_, place)) => (place.line, place.extra, place.slot else 0))
+  prove if address.are_plain(parts) { placed == unsorted }
 
   var pieces = List<Piece>()
   for at, (part, place) in placed {
@@ -60,6 +62,9 @@ pub fn arrange(parts: [Part], country: Country) -> List<Piece> {
 fn places(parts: [Part], country: Country) -> List<(Part, Place)> {
   claim result.size == parts.size
   claim every i in 0..parts.size { result[i].0 == parts[i] }
+  claim if address.are_plain(parts) {
+    every i in 0..parts.size { result[i].1.line == -1 and result[i].1.extra == i + 1 }
+  }
 
   var placed = List<(Part, Place)>(), line = -1, last_plain = -1
   for at, part in parts {

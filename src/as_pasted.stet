@@ -10,10 +10,8 @@ import ./refusal { Refusal }
 import ./template { Country }
 import ./words { Gap, Word }
 
-// The record is flagged as pasted, and has no field that a label could shorten, give up or move.
 pub spec fn is_plain(record: Address) -> Bool {
-  record.flags.has(:as_pasted)
-    and every part in record.parts { part.field is :plain_line | :unclassified }
+  record.flags.has(:as_pasted) and address.are_plain(record.parts)
 }
 
 pub fn read_named(pasted: [Word], name: Mention, country: Country, known: [Country]) -> Address

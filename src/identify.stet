@@ -76,6 +76,10 @@ pub fn read_any(pasted: [Word], known: [Country], others: Directory, home: Str) 
     any country in known + others.countries { is_faithful(result, pasted, country, false) }
   }
 
+  claim if succeeds {
+    as_pasted.is_plain(result) or any country in known { country.code == result.country }
+  }
+
   if pasted.is_empty() { fail Refusal.empty }
   best = with_late_phones_aside(pasted, known, :home(home))
   if best.all(each => each.is_inferred)

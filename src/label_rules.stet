@@ -29,12 +29,14 @@ spec fn spells(written: [Text], texts: [[u8]], country: Country, is_foreign: Boo
   }
 }
 
-// Each part is printed once, in a place of its own, so the 5 in 10115 isn't house number 5.
+// Each part is printed once, in a place of its own, so the 5 in 10115 isn't house number 5. Plain
+// parts keep their order too.
 spec fn prints(written: [Text], parts: [Part], country: Country, is_foreign: Bool) -> Bool {
   opaque
 
   any pieces: List<Piece> {
     is_permutation(parts_in(pieces), parts)
+      and (parts_in(pieces) == parts or not address.are_plain(parts))
       and (spells(written, lines.texts_in(pieces), country, is_foreign)
         or spells(
           written,

@@ -87,6 +87,7 @@ pub type Country {
   keywords_by_field: List<List<Phrase>>,
 }
   claim every slot in @slots { not slot.separator.is_empty() }
+  claim every slot in @slots { slot.field is not :plain_line | :unclassified }
   claim every name in @names { not name.is_ending }
 
 pub spec fn Country.is_called(self, name: [Word]) -> Bool {
@@ -171,7 +172,9 @@ fn parse_name(name: Str) -> Phrase fails Flaw {
 
 fn parse_lines(lines: [Text]) -> List<Slot> fails Flaw {
   claim if succeeds {
-    every slot in result { not slot.separator.is_empty() }
+    every slot in result {
+      not slot.separator.is_empty() and not slot.field.is_free_text()
+    }
   }
 
   var slots = List<Slot>()
@@ -187,7 +190,9 @@ fn parse_lines(lines: [Text]) -> List<Slot> fails Flaw {
 
 fn parse_line(text: Str, line: Size) -> List<Slot>? {
   claim if result is some(all) {
-    every slot in all { not slot.separator.is_empty() }
+    every slot in all {
+      not slot.separator.is_empty() and not slot.field.is_free_text()
+    }
   }
 
   if not words.is_printable(text) { return none }
