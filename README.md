@@ -3,6 +3,7 @@
 A library, written in Stet and called from Rust, that reads a pasted postal address by per-country
 templates and lays it out within a label's limits. If the label is too small, it joins lines, then
 abbreviates and wraps, then gives up optional details in the template's order, and then refuses.
+For a country that has a name but no template, it prints the address as it was pasted.
 
 ## Try it
 
@@ -85,7 +86,7 @@ it when its label is refused. `read_as` takes the country's code, for a paste th
 
 ### What to know about reading
 
-Reading can't tell some pastes apart:
+Reading by a template can't tell some pastes apart:
 - A country's name after the postal code and the city is flagged as a guess if anything but phone numbers
   and signs follows it, since a note looks like the state in "Germany, Pennsylvania".
 - Neither of two final names is the town, so "5 Church Street, Wales, UK" is flagged as having no city.
@@ -129,6 +130,45 @@ the city and a postal code that follows it, may be misread.
 
 hosts/rust/src/lib.rs has five sample templates. NOTES.md has the finer rules.
 
+### Countries with no template
+
+`LabelWriter::with_name_only(&templates, &name_only, "DE")` also takes a list of `NameOnlyCountry`, each
+with just a `code`, a `name` and `aliases`. Those are checked as a template's are, with the same errors,
+and home still needs a template. hosts/rust/src/name_only.txt has every other UN member, Hong Kong and Taiwan.
+
+If a paste names no template's country, the last name-only name in one of these places decides, before any
+guess from a postal code. Phone numbers and signs after it are passed over, and the longest name is meant.
+
+| Where the name is | Example | The country is |
+|-|-|-|
+| Alone at the end | "Roma, Italy" | not flagged |
+| After a separator, with only words that have a digit or "@" after it | "India 560001" | flagged as a guess |
+| At the end, with a digit between it and the last separator | "00184 Roma Italy" | flagged as a guess |
+
+The record is flagged `AsPasted`, and each pasted line is a `PlainLine` part. If all that comes before the
+name is on one line, the paste is cut at every separator instead. The name is only taken out if it stands
+alone, and phone numbers after it are unclassified. With `read_as`, the paste needn't name the country.
+
+Plain lines are joined and wrapped, but never abbreviated, given up or reordered, even once their country
+has a template. Except after a comma, one is never broken beside a word that has a digit, or is a lone
+letter or a Roman numeral. So "Keizersgracht 12" needs 16 columns, and is refused on fewer.
+
+The limits:
+- Nothing is checked, so a missing street or postal code isn't flagged.
+- A town or a person in one of those places is taken for a country. "Lebanon 17042" goes to Lebanon and
+  "10314 Staten Island" to Iceland (Ísland), as guesses. "Jordan" alone on the last line goes to Jordan, and
+  isn't flagged as one. "Lebanon, PA 17042" is safe, and so is a paste that names a template's country.
+- A name elsewhere is missed, as in "Roma Italy", or with a note under it. The paste is then refused, or
+  its country is guessed from the postal code.
+- A name doesn't count where it's a template's listed place, or ends one or a template's name, as in
+  "Georgia", "New Mexico" and "Northern Ireland". Use `read_as` for the country of Georgia.
+- A postal code after the name may have a phone number's form, as in "Brasil / 11010-000". It's then
+  unclassified, flagged and printed.
+- A name with seven or more digits after it may be a phone number and its owner. It's taken for that after an
+  address whose country is named or can be guessed, so "00184 Roma / Italy +39 06 1234567" gets a guess of
+  Germany.
+- In the sample list, "Congo" is the Republic of the Congo, and "Korea" is South Korea.
+
 ## What's proved, and what's tested
 
 The proofs cover any paste, record, templates and size, for calls that don't panic. Those about labels
@@ -136,20 +176,26 @@ go by the record's fields and flags, so a town that was misread as a building is
 
 Proved of every record that's read:
 - Its parts have each word exactly as often as the paste does, except for dashes that stand alone, and
-  up to four of the names that the template gives the record's country. That the words keep their order,
+  up to four of the names that were given for the record's country. That the words keep their order,
   and that a name is only taken from where a name counts, so that "Marie France" keeps hers, is only tested.
 - The text of each unclassified part is flagged as unclassified, and no other text is.
 - `read` flags the country as a guess unless it took one of that country's names out of the paste.
   Flagging a name that's doubtful is only tested.
+- If its country has no template, it's flagged as pasted, and has only plain lines and unclassified parts.
+  Where the paste is cut, and that just one name is taken out, is only tested.
 
 Proved of every label that's returned:
 - It's within the line and width limits. Each attempt is measured on every call, and the proof is
   that only one that passed is returned.
-- If the record's country isn't home, the last line is exactly its template's name.
+- If the record's country isn't home, the last line is exactly that country's name.
 - Each part that isn't reported as given up is printed once, in a place of its own, with a separator or
   a line break before the next. Nothing else is printed but that name.
 - A house number, apartment, PO box or postal code is printed exactly, on one line. Any other part that's
   printed keeps all its words in order, unless it's reported as abbreviated.
+- A plain line is never abbreviated or given up. Except after a comma, it's never broken beside a word that
+  has a digit or is a lone letter. That a Roman numeral counts too is only tested.
+- A record with only plain lines and unclassified parts is printed in its own order, whatever template its
+  country has. That plain lines keep their order among other fields is only tested.
 - Only a street, city, region, district, building or organization is abbreviated, and it keeps each word
   that has a digit. That its other words stay, or become the template's short forms, is only tested. So
   is that a street keeps the word that names it.
@@ -175,6 +221,9 @@ Only tested, by examples and generated input:
   and tests/audit.tests traces each pasted word to its place in the record.
 - That a paste's whole house number, apartment or postal code ends up in one part, and that its town or
   only addressee isn't taken for an optional detail. tests/harms.tests tries these on labels of many sizes.
+- That a pasted address for a name-only country keeps its words' order all the way to the label, and that
+  such countries change nothing for a paste that names a template's country or none of theirs.
+  tests/plain.tests tries these.
 - That a template can't bring a line break into a label, and that no call panics.
 
 The Rust tests also share a writer among threads, and try huge pastes and 255 templates.
