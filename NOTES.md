@@ -1,9 +1,9 @@
 # Notes
 
 ## Open questions
-- "Jordan 030 1234567" has a phone number's form, and is also a name-only name with numbers after it.
-  Under a complete address, rule 8 wins and it's a phone number. So "Via Roma 5 / 00184 Roma / Italy +39 06
-  1234567" is still guessed from its postal code, and isn't sent to Italy. Should the name win instead?
+- A postal code or a house number can have a phone number's form, as "11010-000", "Haifa 3100001" and
+  "Vinohradská 2396/184" do. Rule 3 wins, so a number that could be one is still printed, and so is a short
+  phone number with no "Tel." or "+", such as Hong Kong's "2123 4567". Is that the right way to err?
 
 ## Rules that must always hold
 1. No label has more lines, or a wider line, than I asked for. If that can't be done, I get a refusal.
@@ -20,10 +20,14 @@
     signs follows it.
 11. A phone number before the city never takes the place of a street and house number that the rest of
     the paste has. This is only for a country with a template.
-12. For a name-only country, every pasted word but its name is printed, unchanged and in the pasted order.
+12. For a name-only country, every pasted word but its name and phone numbers is printed, unchanged and in
+    the pasted order.
 13. A plain line is never broken beside a number, except after a comma.
 14. A paste that names a template's country, or has no name-only name, gets the same answer as it would
     with no name-only countries.
+15. A phone number that's left off the label is still in the record, as pasted.
+16. A record gets the label, or the refusal, that it would get without its phone parts.
+17. A paste with no phone number gets the answer that it did before phone numbers were left off.
 
 ## Other rules
 
@@ -53,10 +57,14 @@ Reading:
   None of those names is a part. Another country's name, or a listed place's, is kept.
 - If no country of either kind is named, it's inferred from the postal code and flagged as a guess. The
   paste is refused if countries tie and none is home, or if words that could be a country follow the code.
+- The rules for reading call anything with a phone number's form a phone number. Only those that README.md
+  says are left off become phone parts. The others keep the field that they'd have had.
+- A number that's left off wherever it stands is taken out first, and the rest is read as if it weren't
+  there. So a template's country with nothing but such numbers is refused as empty.
 - A dash between a phone number's digits stays, as in "030 - 1234567". Any template's keyword or postal
   code rules a phone number out, so "555-1234" isn't one if there's a template for Japan.
 - A phone number between two commas of a part, as in "Acme, 030 1234567, Ltd", is listed after it.
-- A paste is read without its phone numbers at most four times, each with more of the earlier ones
+- A paste is read without its other phone numbers at most four times, each with more of the earlier ones
   put back. If none of those finds the postal code and the city before the rest, it's read as pasted.
   Each of those readings has four tries of its own, in which the later ones are put back, to find a
   street, a house number and a city without the numbers before that city.
@@ -84,18 +92,22 @@ Reading for a name-only country:
   separator. Only the longest name that ends at a word is tried, so "Papua New Guinea" is never Guinea.
 - A name that leads a phone number's form, as in "Brasil 01304-001", only counts if nothing before it gives
   a country: neither another name, nor a postal code and a city that the country could be guessed from.
-- Signs are kept in plain lines. A name with only signs or phone numbers isn't refused as empty.
+- Signs are kept in plain lines. A name with nothing but phone parts is refused as empty, but not one with
+  signs, or with a number that's still printed.
 - A line stays one part when the name is taken out of it, so "Kyiv, Ukraine, 01001" is "Kyiv, 01001".
-  A phone number after the name divides its line, so that the words keep their order.
+  A phone part, or any phone number after the name, divides its line, so that the words keep their order.
+- Phone parts don't count in deciding whether the address was pasted on one line.
 - `read_as` looks only for the given country's names, and flags one that `read` would. It doesn't count one
   at the end of a longer place, as in "New Mexico".
 - If `read_as` finds no name, it cuts the paste as if the name were before any final phone numbers and
-  signs. Each of those numbers is a plain line of its own, with no flag, since it may be the postal code.
+  signs. Each of those numbers that isn't left off is a plain line of its own, with no flag, since it may
+  be the postal code.
 
 Layout:
 - Width is in fixed-width columns: 中 takes two, a soft hyphen one, and a combining accent none.
 - The caller names the home country, and any other is foreign.
 - Mail within the home country has no country line. A country's name is never abbreviated or joined.
+- A phone part is never printed, takes no room, and isn't reported as given up. It may even be blank.
 - Unclassified text starts its own line, under the part that it followed. It's never abbreviated.
 - Lines are joined from the top, with ", ". Abbreviations are applied all at once, or not at all.
 - A wide line is wrapped between words. A house number stays with the street's nearest word, and a
