@@ -106,7 +106,8 @@ export fn LabelWriter.read_as(self, pasted: Str, code: Str) -> Address fails Ref
   identify.read_as(words.split(pasted), @country(code), @countries)
 }
 
-// Lays out a record, which may have been stored or corrected since it was read.
+// Lays out a record, which may have been stored or corrected since it was read. Its phone parts are
+// left off.
 export fn LabelWriter.lay_out(self, record: Address, size: LabelSize) -> Label fails Refusal {
   claim if succeeds {
     @is_sound(result, record, size) and keeps_town(result, record)
@@ -114,7 +115,7 @@ export fn LabelWriter.lay_out(self, record: Address, size: LabelSize) -> Label f
 
   claim if @has_room(record, size) { succeeds and is_in_full(result) }
 
-  label.lay_out(record, @country(record.country), record.country != @home, size)
+  label.lay_out(record.without_phones(), @country(record.country), record.country != @home, size)
 }
 
 // Reads a pasted address and lays it out. Look at the record's flags before you print the label.

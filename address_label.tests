@@ -101,3 +101,16 @@ test "a stored record can be laid out for a name-only country, whatever its fiel
     == ["Acme, 28013 Madrid", "SPAIN"]
   expect writer.lay_out(record, LabelSize { max_lines: 2, max_width: 17 }) fails :does_not_fit
 }
+
+test "a phone part takes no room and isn't given up, wherever it is and whatever it holds" {
+  writer = writer_in("GB")
+  plain = writer.read("Anna Roth, Am Markt 5, links, 10115 Berlin, Germany")
+  var record = copy plain
+  phone = Part { field: :phone, text: each("Tel. 030 1234567", "", "030\n1234567") }
+  record.parts.insert(each(0..=plain.parts.size), phone)
+
+  size = LabelSize { max_lines: 5, max_width: 12 }
+  expect writer.lay_out(record, size) == writer.lay_out(plain, size)
+  expect writer.lay_out(record, LabelSize { ..size, max_lines: 4 }) fails :does_not_fit
+  expect writer.lay_out(Address { ..plain, parts: [phone] }, size) fails :empty
+}

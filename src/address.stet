@@ -19,9 +19,11 @@ pub type Field =
   | unclassified
   // A line that's printed as it was pasted, for a country that has no template.
   | plain_line
+  // A phone, fax or mobile number, which is kept in the record and never printed.
+  | phone
 
 // A template has no place for these, and no keywords.
-pub fn Field.is_free_text(self) -> Bool { self is :unclassified | :plain_line }
+pub fn Field.is_free_text(self) -> Bool { self is :unclassified | :plain_line | :phone }
 
 // These fields are printed exactly as they are, and on one line.
 pub fn Field.is_number(self) -> Bool { self is :house_number | :apartment | :po_box | :postal_code }
@@ -55,6 +57,10 @@ pub fn unclassified_flags(parts: [Part]) -> List<Flag> {
 
 // `country` is a country's code, and the parts are in the order in which they were pasted.
 pub data Address { country: Text, parts: List<Part>, flags: List<Flag> = [] }
+
+pub fn Address.without_phones(self) -> Address {
+  Address { country: @country, parts: @parts.filter(part => part.field != :phone), flags: @flags }
+}
 
 // How often a word is in these parts.
 pub spec fn count(parts: [Part], word: Str) -> Int {

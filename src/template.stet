@@ -87,7 +87,7 @@ pub type Country {
   keywords_by_field: List<List<Phrase>>,
 }
   claim every slot in @slots { not slot.separator.is_empty() }
-  claim every slot in @slots { slot.field is not :plain_line | :unclassified }
+  claim every slot in @slots { slot.field is not :plain_line | :unclassified | :phone }
   claim every name in @names { not name.is_ending }
 
 pub spec fn Country.is_called(self, name: [Word]) -> Bool {

@@ -28,6 +28,7 @@ test "a line is only fields with separators between them" {
     `{city}} {street}`,
     `{unclassified}`,
     `{plain_line}`,
+    `{phone}`,
     "\{city}\n\{street}",
   )
   expect Country.new(Template { ..plain(), lines: [line] }) fails :bad_line(_)
@@ -66,10 +67,11 @@ test "a template can't abbreviate a number" {
   expect Country.new(Template { ..plain(), abbreviations: [flat] }) fails :bad_abbreviation(_)
 }
 
-test "a template can't use plain lines in any way" {
-  marked = Keywords { field: :plain_line, phrases: ["Via"] }
-  short = Abbreviation { field: :plain_line, full: "Viale", short: "V.le" }
+test "a template can't use plain lines or phone numbers in any way" {
+  field = each(Field.plain_line, :phone)
+  marked = Keywords { field, phrases: ["Via"] }
+  short = Abbreviation { field, full: "Viale", short: "V.le" }
   expect Country.new(Template { ..plain(), keywords: [marked] }) fails :takes_no_keywords(_)
   expect Country.new(Template { ..plain(), abbreviations: [short] }) fails :bad_abbreviation(_)
-  expect Country.new(Template { ..plain(), optional: [:plain_line] }) fails :never_optional(_)
+  expect Country.new(Template { ..plain(), optional: [field] }) fails :never_optional(_)
 }

@@ -145,6 +145,8 @@ const stock: List<(Field, Text)> = [
   (:plain_line, "Rua Augusta, 1500"),
   (:plain_line, "Ottawa ON K1M 1M4"),
   (:plain_line, "Old Block C, Phase II North"),
+  (:phone, "Tel. 030 1234567"),
+  (:phone, "Illinois"),
 ]
 
 // This many of the first parts in stock make an ordinary address.
@@ -184,7 +186,7 @@ fn model(parts: [Part], flags: [Flag], given: Template, ending: [Text], size: La
     dropped = given.optional[..turns].flat_map(
       field => parts.filter(part => part.field == field and can_go(part, parts, flags))
     )
-    kept = parts.filter(part => not dropped.has(part))
+    kept = parts.filter(part => part.field != :phone and not dropped.has(part))
     if joined(filled(kept, given).map(line => text_of(line)), room, width) is some(lines) {
       return Label { lines: lines + ending, dropped }
     }
@@ -217,7 +219,9 @@ fn compare(chosen: [(Field, Text)], max_width: Size, is_foreign: Bool, flags: [F
     is_wide_enough = ending.all(name => display_width(name) <= max_width)
     for max_lines in 0..=parts.size + 3 {
       size = LabelSize { max_lines, max_width }
-      if is_wide_enough and model(parts, flags, given, ending, size) is some(expected) {
+      if parts.all(part => part.field == :phone) {
+        expect writer.lay_out(record, size) fails :empty
+      } else if is_wide_enough and model(parts, flags, given, ending, size) is some(expected) {
         expect writer.lay_out(record, size) == expected
       } else {
         expect writer.lay_out(record, size) fails :does_not_fit

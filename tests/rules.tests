@@ -103,7 +103,7 @@ test "a template with any fields in any order can read a paste and print all of 
   fields: [Field],
   picks: [(u8, Break)],
 ) {
-  used = Set.of(fields).keys().filter(field => field is not :unclassified | :plain_line)
+  used = Set.of(fields).keys().filter(field => field is not :unclassified | :plain_line | :phone)
   var given = Template { ..samples.united_states(), lines: used.map(field => "\{{field.name}}") }
   if not used.has(:postal_code) { given.postal_codes = [] }
 
