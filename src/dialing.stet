@@ -1,0 +1,128 @@
+// Decides whether something with a phone number's form surely is one, and so can be left off a
+// label. "11010-000" and "Vinohradská 2396/184" have that form too, and mail needs them.
+
+import unicode
+import ./words
+
+// What's known of the address around a number.
+pub data Setting {
+  // The number comes after the postal code and the city, or after a name-only country's name.
+  is_below: Bool = false,
+  // The address was read by a template, and has every part that it needs without the number.
+  is_whole: Bool = false,
+}
+
+pub fn is_sure(number: Str, setting: Setting = Setting {}) -> Bool {
+  form = Form.new(number)
+  if form.lead == :needed { return false }
+  if not form.is_dialed() {
+    return setting.is_whole and setting.is_below and form.lead == :bare and not form.is_list()
+  }
+
+  setting.is_whole or (not form.may_hold_more() and (setting.is_below or form.lead != :unknown))
+}
+
+// What comes before the digits.
+type Lead =
+  | phone_word
+  // There's nothing, or just a word that says where the phone is.
+  | bare
+  // It may be a street, a town or a person.
+  | unknown
+  // It has a number of its own, or is an e-mail address.
+  | needed
+
+// These are written as words are compared, and with no signs.
+const phone_words: List<Text> = [
+  "tel", "telephone", "telefon", "telefone", "telefono", "telefoon", "telf", "tlf", "tfno", "telnr",
+  "telno", "phone", "ph", "fon", "fone", "fax", "telefax", "telfax", "faxnr", "mobile", "mobil",
+  "mobiel", "mob", "movil", "cell", "cel", "cellphone", "cellulare", "celular", "handy", "portable",
+  "gsm", "whatsapp", "тел", "телефон", "факс", "моб", "τηλ", "電話", "电话", "手机", "携帯",
+]
+
+const phone_signs = "☎☏✆📞📱📠"
+
+// These prove nothing, since "Office 1201-1203" and "F 1201-1203" may be rooms.
+const place_words: List<Text> = [
+  "t", "f", "m", "p", "office", "home", "work", "direct", "buro", "privat", "festnetz",
+]
+
+data Form {
+  lead: Lead,
+  // The digits, with the spaces, hyphens, slashes and pluses among them.
+  digits: Text,
+  // How many digits there are in each unbroken group.
+  groups: List<Int>,
+  // The number begins with "0" or "(".
+  has_area_code: Bool,
+}
+
+const breaks = ascii_set(" -/+")
+
+fn Form.new(number: Str) -> Form {
+  // A key has no periods or parentheses, but here they end a group.
+  typed = unicode.nfkd(number)
+  key = words.key_of(typed.replace(".", "-").replace(")", " "))
+  (word, rest) =
+    unicode.split_suffix_where(key, c => unicode.is_digit(c) or c is ' ' | '-' | '/' | '+')
+  digits = rest.trim_chars(ascii_set(" -/"))
+  (before_digits, _) = unicode.split_prefix_where(typed, c => not unicode.is_digit(c))
+  Form {
+    lead: lead_of(word, digits),
+    digits,
+    groups: digits.split_in(breaks).map(group => group.char_count()).filter(size => size > 0),
+    has_area_code: digits.starts_with("0") or before_digits.ends_with("("),
+  }
+}
+
+fn lead_of(word: Str, digits: Str) -> Lead {
+  if words.has_digit(word) or word.has('@') { return :needed }
+  letters = word.chars.filter(c => unicode.is_letter(c)).map(c => "{c}").join("")
+  if word.is_empty() or place_words.has(letters) { return :bare }
+
+  // "Mobile 36602 1234" is a city in Alabama and its postal code.
+  if word == "mobile" and digits.starts_with("366") { return :unknown }
+
+  is_sign = letters.is_empty() and word.chars.any(c => phone_signs.chars.has(c))
+  if is_sign or phone_words.has(letters) { :phone_word } else { :unknown }
+}
+
+fn Form.is_marked(self) -> Bool { @lead == :phone_word or @digits.starts_with("+") }
+
+// Returns true if it isn't written as any one postal code or house number is. A code may have eight
+// digits, or nine or ten if its first group is long, but none of ten begins with 0.
+fn Form.is_dialed(self) -> Bool {
+  if @is_marked() { return true }
+  size = @groups.sum()
+  is_grouped = size >= 9 and @groups[0] <= 3
+  if @has_area_code { return is_grouped or size >= 10 }
+  is_grouped and @lead == :bare and not @is_list() and not @is_divided()
+}
+
+// Returns true if it could be several houses or rooms, as "1001-1003" and "101/102/103" could.
+fn Form.is_list(self) -> Bool {
+  @digits.find_in(ascii_set("-/")) is not none and @groups.all(size => size == @groups[0])
+}
+
+// A spaced dash may end an area code, but it's between two things in "00184 - 06 1234567", and in
+// "Tel. 06 1234567 - 00184". So is a plus, in "00184 +39 06 1234567".
+fn Form.is_divided(self) -> Bool {
+  if @digits.has('+') and not @is_marked() { return true }
+  (before, after) = @digits.cut_last_text(" - ")
+  longest_area_code = if @is_marked() { 6 } else if @has_area_code { 3 } else { 0 }
+  after is not none and before.char_list().count(c => unicode.is_digit(c)) > longest_area_code
+}
+
+// Returns true if a postal code or a house number could be among the digits of a dialed number.
+fn Form.may_hold_more(self) -> Bool {
+  if @is_divided() { return true }
+  if @is_marked() { return false }
+
+  // "00184 06 1234567" begins with a postal code, but "06221 123456" is too short to.
+  if @has_area_code {
+    return @groups.size > 1 and @groups[0] >= 5 and @groups is not [5, 6]
+  }
+
+  // "125 1000-001" is a house and its postal code, unlike "612 345 678" or "416-555-1234".
+  @groups.any(size => size > 4) or [" ", "-", "/"].count(sign => @digits.contains(sign)) > 1
+}
