@@ -85,7 +85,8 @@ test "a phone number that a country's name leads doesn't move a complete address
   )
 
   plain = writer().read(top)
-  phone = Part { field: :unclassified, text: "Jordan 030 1234567" }
+  field: Field = if plain.country == "DE" { :phone } else { :unclassified }
+  phone = Part { field, text: "Jordan 030 1234567" }
   record = writer().read("{top}\n{phone.text}")
   expect record.country == plain.country and record.parts == plain.parts + [phone]
 }

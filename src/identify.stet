@@ -81,7 +81,7 @@ pub fn read_any(pasted: [Word], known: [Country], others: Directory, home: Str) 
   }
 
   if pasted.is_empty() { fail Refusal.empty }
-  best = with_late_phones_aside(pasted, known, :home(home))
+  best = with_phones_aside(pasted, known, :home(home))
   if best.all(each => each.is_inferred)
       and others.find(pasted, known) is some(name)
       and not (name.leads_phone and is_settled_before(name.span.from, best, home)) {
@@ -101,7 +101,7 @@ fn is_settled_before(end: Size, best: [Candidate], home: Str) -> Bool {
 pub fn read_as(pasted: [Word], country: Country, known: [Country]) -> Address fails Refusal {
   claim if succeeds { is_faithful(result, pasted, country, true) }
 
-  with_late_phones_aside(pasted, known, :given(country))[0].address
+  with_phones_aside(pasted, known, :given(country))[0].address
 }
 
 // What the caller says of a paste: just the home country's code, or the country that it's for.
@@ -137,6 +137,16 @@ fn read_whole(pasted: [Word], known: [Country], hint: Hint) -> List<Candidate> f
   }
 }
 
+// Reads the paste without the numbers that can only be phone numbers, and then adds them.
+fn with_phones_aside(pasted: [Word], known: [Country], hint: Hint) -> List<Candidate>
+    fails Refusal {
+  claim if succeeds { are_faithful(result, pasted, known, hint) }
+
+  phones = phone.find_sure(pasted, known)
+  if phones.is_empty() { return with_late_phones_aside(pasted, known, hint) }
+  with_phones(with_late_phones_aside(phone.without(pasted, phones), known, hint), phones)
+}
+
 // One more try for each number would take quadratic time on a paste that's full of them.
 const max_phone_tries = 4
 
@@ -156,8 +166,8 @@ fn with_late_phones_aside(pasted: [Word], known: [Country], hint: Hint) -> List<
     }
 
     match candidates.filter_map(each => each.locality_end).max() {
-      some(end) if end <= first.span.from => return with_phones(candidates, phones)
-      some(end) => start = end
+      some(end) if end <= first.index => return with_phones(candidates, phones)
+      some(end) => start = pasted.partition_point(word => word.index < end)
       // What's missing may be in the first, as in "Ava 65608 1234".
       none => start = first.span.from + 1
     }
@@ -217,7 +227,7 @@ fn with_phones(take candidates: List<Candidate>, phones: [phone.Phone]) -> List<
   }
 
   for edit each in candidates {
-    phone.add_to(edit each.address, each.starts, phones)
+    phone.add_to(edit each.address, each.starts, each.locality_end, phones)
     each.starts = (each.starts + phones.map(added => added.index)).sorted()
   }
 

@@ -2,6 +2,7 @@
 
 import unicode
 import ./address { Address, Field, Part }
+import ./dialing { Setting }
 import ./reading { Span }
 import ./template { Country }
 import ./typed
@@ -45,6 +46,13 @@ pub fn find(pasted: [Word], start: Size, known: [Country]) -> List<Phone> {
   }
 
   phones
+}
+
+// Returns the numbers that are left off wherever they stand.
+pub fn find_sure(pasted: [Word], known: [Country]) -> List<Phone> {
+  claim are_from(result, pasted)
+
+  find(pasted, 0, known).filter(phone => dialing.is_sure(phone.text))
 }
 
 // Returns whether each word is in something that has a phone number's form.
@@ -163,11 +171,22 @@ pub spec fn adds_only(record: Address, plain: Address, phones: [Phone]) -> Bool 
     }
 }
 
-// Adds each number as a flagged part. `starts` says where in the paste the record's parts begin.
-pub fn add_to(edit record: Address, starts: [Size], phones: [Phone]) {
+// A number that isn't surely a phone's is flagged and printed.
+pub fn Phone.to_part(self, setting: Setting) -> Part {
+  Part { field: if dialing.is_sure(@text, setting) { :phone } else { :unclassified }, text: @text }
+}
+
+// Adds each number as a part. `starts` says where in the paste the record's parts begin, and
+// `locality_end` where its postal code and city have both ended.
+pub fn add_to(edit record: Address, starts: [Size], locality_end: Size?, phones: [Phone]) {
   claim adds_only(record, old record, phones)
 
-  var placed = phones.map(phone => (phone.index, Part { field: :unclassified, text: phone.text }))
+  is_whole = not record.flags.any(flag => flag is :missing(_))
+  var placed = phones.map(phone => {
+    is_below = locality_end is some(end) and end <= phone.index
+    (phone.index, phone.to_part(Setting { is_below, is_whole }))
+  })
+
   for at, part in record.parts {
     invariant every word: Text {
       placed.sum(each => typed.count(each.1.text, word))

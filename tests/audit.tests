@@ -42,7 +42,7 @@ fn runs_of(part: Part) -> List<Run> {
 
 fn is_phone(part: Part) -> Bool {
   after_lead = part.text.cut(' ').1 else ""
-  part.field == :unclassified
+  part.field is :phone | :unclassified
     and not part.text.has(',')
     and part.text.bytes.count(byte => byte.is_digit()) >= 7
     and after_lead.bytes.all(byte => byte.is_digit() or " +()/-.".bytes.has(byte))
@@ -74,6 +74,7 @@ pub fn is_faithful(record: Address, pasted: Str, is_country_given: Bool = false)
   leftovers = record.parts.filter(part => part.field == :unclassified)
   record.flags.filter(flag => flag is :unclassified(_))
       == leftovers.map(part => Flag.unclassified(part.text))
+    and record.parts.all(part => part.field != :phone or is_phone(part))
     and audit.can_trace(typed_words(pasted), record.parts.flat_map(part => runs_of(part)), [])
 }
 

@@ -43,6 +43,10 @@ fn words_of(text: Str) -> List<Text> {
 
 fn words_in(record: Address) -> List<Text> { record.parts.flat_map(part => words_of(part.text)) }
 
+fn phone_words(record: Address) -> List<Text> {
+  record.parts.filter(part => part.field == :phone).flat_map(part => words_of(part.text))
+}
+
 test "a record has every pasted word in order, and flags what's unclassified or guessed" (
   picks: [(u8, Break)],
 ) {
@@ -92,14 +96,14 @@ test "a phone number changes no paste that has a postal code and a city" (picks:
   plain = writer.read(pasted) catch _ { return }
   if plain.text_of(:postal_code) is none or plain.text_of(:city) is none { return }
 
-  phone = Part { field: :unclassified, text: "Tel. 06221 123456" }
+  phone = Part { field: :phone, text: "Tel. 06221 123456" }
   record = writer.read("{pasted}\n{phone.text}")
   expect record.country == plain.country and record.parts == plain.parts + [phone]
-  expect record.flags.filter(flag => flag != :unclassified(phone.text)) == plain.flags
+  expect record.flags == plain.flags
 }
 
 // The claims say nothing of a call that panics, and every sample template has the usual fields.
-test "a template with any fields in any order can read a paste and print all of it" (
+test "a template with any fields in any order can read a paste and print all but phone numbers" (
   fields: [Field],
   picks: [(u8, Break)],
 ) {
@@ -110,7 +114,8 @@ test "a template with any fields in any order can read a paste and print all of 
   writer = LabelWriter.new([given], "US")
   record = writer.read_as("Al\n12 Elm Street Ava\n" + paste_of(picks.first_items(8)), "US")
   written = writer.lay_out(record, LabelSize { max_lines: 99, max_width: 999 })
-  expect words_of(written.lines.join(" ")).sorted() == words_in(record).sorted()
+  expect (words_of(written.lines.join(" ")) + phone_words(record)).sorted()
+    == words_in(record).sorted()
 }
 
 test "any text at all is read or refused, and loses no letter or digit" (pasted: Text, pick: u8) {
@@ -148,11 +153,11 @@ test "a label fits, keeps every number, and accounts for every other word" (
 
   printed =
     words_of(written.lines[..written.lines.size - if given.code == "DE" { 0 } else { 1 }].join(" "))
-  expect printed.filter(word => has_digit(word)).sorted()
+  expect (printed + phone_words(record)).filter(word => has_digit(word)).sorted()
     == words_of(pasted).filter(word => has_digit(word)).sorted()
 
   // Each of the sample abbreviations replaces one word with one.
-  left_off = written.dropped.flat_map(part => words_of(part.text))
+  left_off = written.dropped.flat_map(part => words_of(part.text)) + phone_words(record)
   expect printed.size + left_off.size == words_in(record).size
   if written.abbreviated.is_empty() {
     expect (printed + left_off).sorted() == words_in(record).sorted()

@@ -3,6 +3,7 @@
 
 import ../address_label { LabelWriter }
 import ../src/address { Address, Flag, Part }
+import ../src/dialing { Setting }
 import ../src/samples
 
 // An address without its recipient. In `before_code`, "/" stands for a separator.
@@ -148,8 +149,15 @@ fn phone_of(lead: Lead, form: Str, digits: [u8; 16]) -> Text {
   phone
 }
 
-// Expects the same refusal for both pastes, or the same record but for one flagged part.
-fn check_only_adds(writer: LabelWriter, plain: Str, pasted: Str, extra: Str) {
+// Expects the same refusal for both pastes, or the same record but for one part. `is_below` is
+// given for a phone number, and says whether it follows the postal code and the city.
+fn check_only_adds(
+  writer: LabelWriter,
+  plain: Str,
+  pasted: Str,
+  extra: Str,
+  is_below: Bool? = none,
+) {
   expected = writer.read(plain) catch refusal {
     _ = writer.read(pasted) catch same {
       expect same == refusal
@@ -159,16 +167,20 @@ fn check_only_adds(writer: LabelWriter, plain: Str, pasted: Str, extra: Str) {
     panic("extra text got this accepted: {pasted}")
   }
 
-  expect without(writer.read(pasted), extra) == expected
-  expect without(writer.read_as(pasted, expected.country), extra)
+  is_whole = expected.flags.all(flag => flag is not :missing(_))
+  is_phone =
+    is_below is some(below) and dialing.is_sure(extra, Setting { is_below: below, is_whole })
+  part = Part { field: if is_phone { :phone } else { :unclassified }, text: extra }
+  expect without(writer.read(pasted), part) == expected
+  expect without(writer.read_as(pasted, expected.country), part)
     == writer.read_as(plain, expected.country)
 }
 
-fn without(take record: Address, extra: Str) -> Address {
-  part = Part { field: :unclassified, text: extra }
-  expect record.parts.count(each => each == part) == 1 and record.flags.has(:unclassified(extra))
+fn without(take record: Address, part: Part) -> Address {
+  expect record.parts.count(each => each == part) == 1
+  expect record.flags.has(:unclassified(part.text)) == (part.field == :unclassified)
   record.parts.retain(each => each != part)
-  record.flags.retain(flag => flag != :unclassified(extra))
+  record.flags.retain(flag => flag != :unclassified(part.text))
   record
 }
 
@@ -185,7 +197,7 @@ test "a phone number after the postal code and the city only adds itself" (
       lines = [address.replace("/", between.typed)] + later[..count]
       for at in 1..=lines.size {
         pasted = (lines[..at] + [phone] + lines[at..]).join(between.typed)
-        check_only_adds(writer, lines.join(between.typed), pasted, phone)
+        check_only_adds(writer, lines.join(between.typed), pasted, phone, is_below: true)
       }
     }
   }
@@ -221,7 +233,7 @@ test "a phone number before the city only adds itself, if the rest has a street"
     expect plain.text_of(:street) is not none and plain.text_of(:house_number) is not none
     for at in 0..=above.size {
       pasted = (lines[..at] + [phone] + lines[at..]).join(between.typed)
-      check_only_adds(writer, lines.join(between.typed), pasted, phone)
+      check_only_adds(writer, lines.join(between.typed), pasted, phone, is_below: false)
     }
   }
 }
@@ -239,7 +251,7 @@ test "that goes for a street that has a phone number's form too" (
   plain = "Al\n{street}\n{rest}"
   expect writer.read(plain).text_of(:house_number) == houses
   for middle in ["{street}\n{phone}", "{phone}\n{street}"] {
-    check_only_adds(writer, plain, "Al\n{middle}\n{rest}", phone)
+    check_only_adds(writer, plain, "Al\n{middle}\n{rest}", phone, is_below: false)
   }
 }
 

@@ -4,7 +4,7 @@ use std::error::Error;
 use std::io::read_to_string;
 use std::process::ExitCode;
 
-use stet_address_label::{stet, LabelSize, LabelWriter};
+use stet_address_label::{stet, Field, LabelSize, LabelWriter};
 
 const USAGE: &str = "usage: mailer HOME_COUNTRY MAX_LINES MAX_WIDTH < addresses";
 
@@ -42,6 +42,9 @@ fn run() -> Result<bool, Box<dyn Error>> {
                 }
                 for part in &label.dropped {
                     println!("  - left off: {}", part.text);
+                }
+                for part in record.parts.iter().filter(|part| part.field == Field::Phone) {
+                    println!("  - phone: {}", part.text);
                 }
                 for flag in &record.flags {
                     println!("  ! check: {flag:?}");

@@ -90,11 +90,9 @@ fn a_phone_number_may_come_before_or_after_the_country() {
     for ending in ["Germany / Tel. 06221 123456", "Tel. 06221 123456 / Germany"] {
         let pasted = format!("Anna Roth / Am Markt 5 / 69117 Heidelberg / {ending}");
         let (record, label) = write("FR", &pasted, ROOMY);
-        assert_eq!(
-            label,
-            "Anna Roth / Am Markt 5 / 69117 Heidelberg / Tel. 06221 123456 / GERMANY"
-        );
-        assert_eq!(record.flags, [Flag::Unclassified("Tel. 06221 123456".into())]);
+        assert_eq!(label, "Anna Roth / Am Markt 5 / 69117 Heidelberg / GERMANY");
+        assert_eq!(text_of(&record, Field::Phone), "Tel. 06221 123456");
+        assert_eq!(record.flags, []);
     }
 }
 
@@ -102,10 +100,11 @@ fn a_phone_number_may_come_before_or_after_the_country() {
 fn a_bare_phone_number_is_neither_the_postal_code_nor_the_city() {
     let pasted = "Anna Roth / Hauptstraße 5 / 69117 Heidelberg / 06221 123456";
     let (record, label) = write("DE", pasted, ROOMY);
-    assert_eq!(label, pasted);
+    assert_eq!(label, "Anna Roth / Hauptstraße 5 / 69117 Heidelberg");
     assert_eq!(text_of(&record, Field::PostalCode), "69117");
     assert_eq!(text_of(&record, Field::City), "Heidelberg");
-    assert_eq!(record.flags, [Flag::Unclassified("06221 123456".into()), Flag::GuessedCountry]);
+    assert_eq!(text_of(&record, Field::Phone), "06221 123456");
+    assert_eq!(record.flags, [Flag::GuessedCountry]);
 }
 
 #[test]
@@ -183,22 +182,21 @@ fn text_after_the_name_makes_the_country_a_guess() {
 
     let note = "bitte klingeln";
     assert_eq!(flags(note), [Flag::Unclassified(note.into()), Flag::GuessedCountry]);
-    for harmless in ["Tel. 030 1234567", "-"] {
-        assert_eq!(flags(harmless), [Flag::Unclassified(harmless.into())]);
-    }
+    assert_eq!(flags("-"), [Flag::Unclassified("-".into())]);
+    assert_eq!(flags("Tel. 030 1234567"), []);
 }
 
 #[test]
 fn a_phone_number_before_the_city_is_not_the_street() {
     let top = "John Doe / 123 Broadway / 512 555 1234 / Austin, TX 78701";
     let (record, label) = write("DE", &format!("{top} / USA"), ROOMY);
-    assert_eq!(label, format!("{top} / UNITED STATES"));
+    assert_eq!(label, "John Doe / 123 Broadway / Austin, TX 78701 / UNITED STATES");
     assert_eq!(street_and_number(&record), ["Broadway", "123"]);
-    assert_eq!(record.flags, [Flag::Unclassified("512 555 1234".into())]);
+    assert_eq!((text_of(&record, Field::Phone), record.flags), ("512 555 1234".into(), vec![]));
 
     let record = read("Anna Roth / Am Markt 5 / Tel. 030 1234567 / 10115 Berlin / Germany");
     assert_eq!(street_and_number(&record), ["Am Markt", "5"]);
-    assert_eq!(record.flags, [Flag::Unclassified("Tel. 030 1234567".into())]);
+    assert_eq!((text_of(&record, Field::Phone), record.flags), ("Tel. 030 1234567".into(), vec![]));
 }
 
 #[test]

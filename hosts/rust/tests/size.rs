@@ -1,6 +1,6 @@
 //! Nothing limits a paste's size or the number of templates, so these try far more than a club has.
 
-use stet_address_label::{stet, Field, Flag, LabelSize, LabelWriter, Refusal};
+use stet_address_label::{stet, Field, LabelSize, LabelWriter, Part, Refusal};
 
 #[test]
 fn a_huge_paste_keeps_every_digit_or_is_refused() {
@@ -51,11 +51,17 @@ fn a_huge_paste_of_phone_numbers_or_names_keeps_its_address() {
     let writer = LabelWriter::new(&mailer::templates(), "DE").unwrap();
     let address = "1 Elm St\nAva, MO, USA 65608";
 
-    let phones = "\n06221 123456".repeat(20_000);
-    let record = writer.read(&format!("Al\n{address}{phones}")).unwrap();
-    assert_eq!(record.flags, vec![Flag::Unclassified("06221 123456".into()); 20_000]);
+    for number in ["06221 123456", "06221 123 456"] {
+        let phones = format!("\n{number}").repeat(20_000);
+        let record = writer.read(&format!("Al\n{address}{phones}")).unwrap();
+        assert_eq!(
+            record.parts[6..],
+            vec![Part { field: Field::Phone, text: number.into() }; 20_000]
+        );
+        assert_eq!(record.flags, []);
+    }
 
-    for scrap in ["06221 123456\n", "1 - 234 - ", "France 75002\n"] {
+    for scrap in ["06221 123456\n", "06221 123 456\n", "1 - 234 - ", "France 75002\n"] {
         let filler = scrap.repeat(200_000 / scrap.len());
         let pasted = format!("Al\n{filler}\n{address}\n06221 123456");
         let record = writer.read(&pasted).unwrap();
