@@ -69,7 +69,7 @@ pub spec fn count(parts: [Part], word: Str) -> Int {
 
 // No part has a field that a template could shorten, give up or move.
 pub spec fn are_plain(parts: [Part]) -> Bool {
-  every part in parts { part.field is :plain_line | :unclassified }
+  every part in parts { part.field is :plain_line | :unclassified | :phone }
 }
 
 spec fn has_leftover(parts: [Part], text: Str) -> Bool {

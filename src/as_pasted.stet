@@ -1,6 +1,7 @@
 // Reads a paste for a name-only country, whose lines are kept as they were pasted.
 
 import ./address { Address, Field, Part }
+import ./dialing { Setting }
 import ./identify
 import ./name_only { Directory, Mention }
 import ./names
@@ -14,6 +15,8 @@ pub spec fn is_plain(record: Address) -> Bool {
   record.flags.has(:as_pasted) and address.are_plain(record.parts)
 }
 
+const below_name = Setting { is_below: true }
+
 pub fn read_named(pasted: [Word], name: Mention, country: Country, known: [Country]) -> Address
     fails Refusal {
   proved require names.is_name(pasted, name.span, country)
@@ -24,10 +27,12 @@ pub fn read_named(pasted: [Word], name: Mention, country: Country, known: [Count
   span = name.span
   is_alone = stands_alone(pasted, span)
   rest = if is_alone { without(pasted, span) } else { copy pasted }
-  if rest.is_empty() { fail Refusal.empty }
+  above = phone.find_sure(rest[..span.from], known)
+  start = if is_alone or leads_sure_phone(pasted, name, known) { span.from } else { span.to }
+  phones = above + phone.find(rest, start, known)
+  parts = parts_of(rest, phones, below_name, :unclassified, weakest_cut(rest[..span.from], above))
+  if parts.all(part => part.field == :phone) { fail Refusal.empty }
 
-  phones = phone.find(rest, if is_alone { span.from } else { span.to }, known)
-  parts = parts_of(rest, phones, :unclassified, weakest_cut(pasted[..span.from]))
   var flags = address.unclassified_flags(parts)
   flags.push(:as_pasted)
   if name.is_followed or not is_alone { flags.push(:guessed_country) }
@@ -53,15 +58,24 @@ pub fn read_as(pasted: [Word], others: Directory, index: Size, known: [Country])
     return read_named(pasted, name, country, known)
   }
 
-  if pasted.is_empty() { fail Refusal.empty }
-
-  // A final phone number mustn't change the other parts. But with no name before it, it's as likely
-  // to be a postal code, so it's a plain line.
+  // A final phone number mustn't change the other parts. But with no name before it, a doubtful one
+  // is as likely to be a postal code, so it's a plain line.
   end = address_end(pasted, known)
-  parts = parts_of(pasted, phone.find(pasted, end, known), :plain_line, weakest_cut(pasted[..end]))
+  above = phone.find_sure(pasted[..end], known)
+  phones = above + phone.find(pasted, end, known)
+  parts = parts_of(pasted, phones, Setting {}, :plain_line, weakest_cut(pasted[..end], above))
+  if parts.all(part => part.field == :phone) { fail Refusal.empty }
+
   record = Address { country: country.code, parts, flags: [:as_pasted] }
   proof identify.is_faithful_without(record, pasted, country, true, [])
   record
+}
+
+// This tells "Italy +39 06 1234567", which is left off, from "Brasil 01304-001".
+fn leads_sure_phone(pasted: [Word], name: Mention, known: [Country]) -> Bool {
+  name.leads_phone
+    and phone.find(pasted, name.span.from, known).first() is some(number)
+    and dialing.is_sure(number.text, below_name)
 }
 
 // Returns where any phone numbers and signs at the paste's end begin.
@@ -95,9 +109,12 @@ fn without(pasted: [Word], name: Span) -> List<Word> {
   rest
 }
 
-// An address that was pasted on one line is cut at every separator.
-fn weakest_cut(before_name: [Word]) -> Gap {
-  if before_name.find_last_where(word => word.gap == :line) is some(at) and at > 0 {
+// An address that was pasted on one line, but for its phone numbers, is cut at every separator.
+fn weakest_cut(before_name: [Word], phones: [Phone]) -> Gap {
+  proved require phone.are_from(phones, before_name)
+
+  rest = phone.without(before_name, phones)
+  if rest.find_last_where(word => word.gap == :line) is some(at) and at > 0 {
     :line
   } else {
     :comma
@@ -105,9 +122,18 @@ fn weakest_cut(before_name: [Word]) -> Gap {
 }
 
 // A phone number divides its line, since the words have to keep their order.
-fn parts_of(pasted: [Word], phones: [Phone], phone_field: Field, cut: Gap) -> List<Part> {
+fn parts_of(
+  pasted: [Word],
+  phones: [Phone],
+  setting: Setting,
+  if_doubtful: Field,
+  cut: Gap,
+) -> List<Part> {
   proved require phone.are_from(phones, pasted)
-  claim every part in result { part.field == :plain_line or part.field == phone_field }
+  claim every part in result {
+    part.field is :plain_line | :phone or part.field == if_doubtful
+  }
+
   claim every word: Text { address.count(result, word) == words.count(pasted, word) }
 
   var parts = List<Part>(), from: Size = 0
@@ -118,7 +144,7 @@ fn parts_of(pasted: [Word], phones: [Phone], phone_field: Field, cut: Gap) -> Li
     }
 
     parts.append(plain_lines(pasted[from..number.span.from], cut))
-    parts.push(Part { field: phone_field, text: number.text })
+    parts.push(number.to_part(setting, if_doubtful))
     from = number.span.to
   }
 

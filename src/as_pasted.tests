@@ -1,10 +1,15 @@
 import ../address_label { LabelWriter }
 import ./samples
 
-// Writes the parts and then the flags. An unclassified part is in brackets.
+// Writes the parts and then the flags. An unclassified part is in brackets, and a phone part in
+// angle brackets.
 fn outline(record: Address) -> Text {
-  parts =
-    record.parts.map(part => if part.field == :plain_line { part.text } else { "[{part.text}]" })
+  parts = record.parts.map(part => match part.field {
+    :plain_line => part.text
+    :phone => "<{part.text}>"
+    else => "[{part.text}]"
+  })
+
   leftovers = address.unclassified_flags(record.parts)
   expect record.flags.first_items(leftovers.size + 1) == leftovers + [:as_pasted]
   parts.join("|") + match record.flags[leftovers.size + 1..] {
@@ -32,13 +37,23 @@ test parts_read {
   "Al\nRoma\nItalia 00184"                      => "Al|Roma|Italia 00184 ?"
   "Al\nItalia\nItalia"                          => "Al|Italia"
   "Al\nRoma\nItalia *\n-"                       => "Al|Roma|*|-"
-  "Al\n06 1234567\nRoma\nItalia"                => "Al|06 1234567|Roma"
-  "Al\nRoma, Italia, 06 - 1234567"              => "Al|Roma|[06 - 1234567]"
-  "Al\nRoma, Italia, Tel. 06 1234567, 00184"    => "Al|Roma|[Tel. 06 1234567]|00184 ?"
-  "Al\nSantos\nBrasil 11010-000\n13 3201 5000"  => "Al|Santos|Brasil 11010-000|[13 3201 5000] ?"
+  "Al\n06 1234567\nRoma\nItalia"                => "Al|<06 1234567>|Roma"
+  "Al, Tel. 1234567, Acme\nRoma\nItalia"        => "Al|<Tel. 1234567>|Acme|Roma"
+  "Al, Roma\nTel. 1234567\nItalia"              => "Al|Roma|<Tel. 1234567>"
+  "Al\n00184, Roma +39 06 1234567\nItalia"      => "Al|00184, Roma +39 06 1234567"
+  "Al\nRoma\nItalia\nLuca 06 1234567"           => "Al|Roma|<Luca 06 1234567>"
+  "Al\nRoma\nItalia +39 06 1234567"             => "Al|Roma|<Italia +39 06 1234567> ?"
+  "Al\nSantos, 11010-000\nBrasil"               => "Al|Santos, 11010-000"
+  "Al\nSantos\nBrasil\n11010-000"               => "Al|Santos|[11010-000]"
+  "Al\nRoma, Italia, 06 - 1234567"              => "Al|Roma|<06 - 1234567>"
+  "Al\nRoma, Italia, Tel. 06 1234567, 00184"    => "Al|Roma|<Tel. 06 1234567>|00184 ?"
+  "Al\nSantos\nBrasil 11010-000\n13 3201 5000"  => "Al|Santos|Brasil 11010-000|<13 3201 5000> ?"
 }
 
-test "a name with nothing else is refused as empty" {
+test "a name with nothing else but phone numbers is refused as empty" {
+  expect writer().read(
+    each("", "Fax 1234567\n") + "Italia" + each("\nTel. 1234567", " +39 1234567")
+  ) fails :empty
   expect writer().read(each("Italia", "\nPapua New Guinea,")) fails :empty
 }
 
@@ -60,12 +75,13 @@ test parts_given {
   "GE", "Al\nTbilisi\nGeorgia"                   => "Al|Tbilisi"
   "GE", "Al\nTbilisi\nGeorgia\n0108"             => "Al|Tbilisi|0108 ?"
   "GE", "Al\n0108 Tbilisi Georgia"               => "Al|0108 Tbilisi Georgia ?"
-  "GE", "Al\nTbilisi\nGeorgia\nTel. 32 212 3456" => "Al|Tbilisi|[Tel. 32 212 3456]"
+  "GE", "Al\nTbilisi\nGeorgia\nTel. 32 212 3456" => "Al|Tbilisi|<Tel. 32 212 3456>"
   "GE", "Al\nTbilisi\nGeorgia\nring twice"       => "Al|Tbilisi|Georgia|ring twice"
   "GE", "Al\nTbilisi\nItalia"                    => "Al|Tbilisi|Italia"
   "GE", "Al\n10115 Berlin\nGermany"              => "Al|10115 Berlin|Germany"
   "GE", "Al, Tbilisi"                            => "Al|Tbilisi"
-  "GE", "Al, Tbilisi\nTel. 32 212 3456\n-"       => "Al|Tbilisi|Tel. 32 212 3456|-"
+  "GE", "Al, Tbilisi\nTel. 32 212 3456\n-"       => "Al|Tbilisi|<Tel. 32 212 3456>|-"
+  "GE", "Al\n+995 32 2123456\nTbilisi"           => "Al|<+995 32 2123456>|Tbilisi"
   "GE", "Al\n0108, Tbilisi, 32 - 2123456"        => "Al|0108, Tbilisi|32 - 2123456"
   "BR", "Al\nSantos - SP\n11010-000"             => "Al|Santos, SP|11010-000"
   "GN", "Al\n411 Lae Papua New Guinea"           => "Al|411 Lae Papua New Guinea"
@@ -73,7 +89,8 @@ test parts_given {
 }
 
 test "a paste needs more than its country's name, even if the caller gives the country" {
-  expect writer().read_as(each("", " ,", "Georgia"), "GE") fails :empty
+  expect writer()
+    .read_as(each("", " ,", "Georgia", "Tel. 1234567", "Georgia\nTel. 1234567"), "GE") fails :empty
 }
 
 test "a phone number that a country's name leads doesn't move a complete address" {
@@ -85,8 +102,7 @@ test "a phone number that a country's name leads doesn't move a complete address
   )
 
   plain = writer().read(top)
-  field: Field = if plain.country == "DE" { :phone } else { :unclassified }
-  phone = Part { field, text: "Jordan 030 1234567" }
+  phone = Part { field: :phone, text: "Jordan 030 1234567" }
   record = writer().read("{top}\n{phone.text}")
   expect record.country == plain.country and record.parts == plain.parts + [phone]
 }

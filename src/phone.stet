@@ -171,9 +171,9 @@ pub spec fn adds_only(record: Address, plain: Address, phones: [Phone]) -> Bool 
     }
 }
 
-// A number that isn't surely a phone's is flagged and printed.
-pub fn Phone.to_part(self, setting: Setting) -> Part {
-  Part { field: if dialing.is_sure(@text, setting) { :phone } else { :unclassified }, text: @text }
+// A number that isn't surely a phone's gets the field `if_doubtful`, and is printed.
+pub fn Phone.to_part(self, setting: Setting, if_doubtful: Field) -> Part {
+  Part { field: if dialing.is_sure(@text, setting) { :phone } else { if_doubtful }, text: @text }
 }
 
 // Adds each number as a part. `starts` says where in the paste the record's parts begin, and
@@ -184,7 +184,7 @@ pub fn add_to(edit record: Address, starts: [Size], locality_end: Size?, phones:
   is_whole = not record.flags.any(flag => flag is :missing(_))
   var placed = phones.map(phone => {
     is_below = locality_end is some(end) and end <= phone.index
-    (phone.index, phone.to_part(Setting { is_below, is_whole }))
+    (phone.index, phone.to_part(Setting { is_below, is_whole }, :unclassified))
   })
 
   for at, part in record.parts {

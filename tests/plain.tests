@@ -44,12 +44,25 @@ fn words_of(text: Str) -> List<Text> { text.replace(",", " ").words().map(word =
 const endings: List<(Text, Text, Bool)> = [
   ("\nItalia", "", false),
   (", Italy, *", "*", false),
-  ("\nItalia\nTel. 06 1234567", "Tel. 06 1234567", false),
+  ("\nItalia\nTel. 06 1234567", "", false),
   ("\nItalia\nItalia", "Italia", false),
-  (", Italia, 06 1234567, 00184\nal@x.it", "06 1234567 00184 al@x.it", true),
+  (", Italia, 06 1234567, 00184\nal@x.it", "00184 al@x.it", true),
   ("\nItalia 00184", "Italia 00184", true),
   (" 00184 Italy", "00184 Italy", true),
 ]
+
+fn without_phones(top: Str) -> Text {
+  top.replace("\n", ",").split(',').filter(run => not is_phone(run.trim())).join(" ")
+}
+
+// Of what the scraps can make between separators, only these are phone numbers.
+fn is_phone(run: Str) -> Bool {
+  if run.strip_prefix("Tel. 06 1234567") is some(rest) {
+    return rest.words().all(word => word is "12" | "01304-001" | "10115")
+  }
+
+  run.words().count() >= 5 and run.words().all(word => word == "12")
+}
 
 type Width = Int where 0 <= it <= 40
 
@@ -57,7 +70,7 @@ fn may_be_number(word: Str) -> Bool {
   word.bytes.any(byte => byte.is_digit()) or word is "C" | "II" | "Б"
 }
 
-test "every word but the name is printed in order, and no plain line is broken beside a number" (
+test "all but the name and phones is printed in order, and no plain line is broken beside a number" (
   picks: Picks,
   max_width: Width,
 ) {
@@ -77,8 +90,8 @@ test "every word but the name is printed in order, and no plain line is broken b
     lines = written.lines[..written.lines.size - 1]
     expect written.lines.last() == "ITALY" and written.lines.size <= max_lines
     expect lines.all(line => unicode.display_width(line) <= max_width)
-    expect words_of(lines.join(" ")) == words_of("{top} {kept}")
-    check_breaks(lines, record.parts)
+    expect words_of(lines.join(" ")) == words_of("{without_phones(top)} {kept}")
+    check_breaks(lines, record.parts.filter(part => part.field != :phone))
   }
 }
 
@@ -113,13 +126,12 @@ test "a phone number after the address changes neither its country nor any other
     pasted = top_of(picks) + ending
     (plain, record) = (labels.read(pasted), labels.read(pasted + after))
     expect record.country == plain.country
-    expect record.parts == plain.parts + [Part { field: :unclassified, text: phone }]
-    expect record.flags.filter(flag => flag != :unclassified(phone))
-      == plain.flags.filter(flag => flag != :unclassified(phone))
+    expect record.parts == plain.parts + [Part { field: :phone, text: phone }]
+    expect record.flags == plain.flags
   }
 
   expect labels.read_as(top_of(picks) + after, "IT").parts
-    == labels.read_as(top_of(picks), "IT").parts + [Part { field: :plain_line, text: phone }]
+    == labels.read_as(top_of(picks), "IT").parts + [Part { field: :phone, text: phone }]
 }
 
 fn check_same_as_without(pasted: Str) {

@@ -49,10 +49,9 @@ fn a_paste_is_printed_as_it_is_above_its_country() {
         assert_eq!(read(&pasted), expected);
         assert_eq!(lay_out(&expected, 6, 32), format!("{LUCA} / ITALY"));
 
-        expected.parts.push(Part { field: Field::Unclassified, text: phone.into() });
-        expected.flags.insert(0, Flag::Unclassified(phone.into()));
+        expected.parts.push(Part { field: Field::Phone, text: phone.into() });
         assert_eq!(read(&format!("{pasted} / {phone}")), expected);
-        assert_eq!(lay_out(&expected, 6, 32), format!("{LUCA} / {phone} / ITALY"));
+        assert_eq!(lay_out(&expected, 6, 32), format!("{LUCA} / ITALY"));
     }
 
     assert_eq!(read_with(&writer(), "Italia"), Err(Refusal::Empty));

@@ -91,7 +91,9 @@ fn a_huge_paste_for_a_name_only_country_keeps_every_digit() {
         LabelWriter::with_name_only(&mailer::templates(), &mailer::name_only(), "DE").unwrap();
     let digits = |text: &str| text.bytes().filter(u8::is_ascii_digit).count();
 
-    for scrap in ["12345 ", "12345\n", "06221 123456\n", "Chad 06221 123456, ", "- ", "7"] {
+    for scrap in
+        ["12345 ", "12345\n", "06221 123456\n", "11010-000\n", "Chad 06221 123456, ", "- ", "7"]
+    {
         let filler = scrap.repeat(100_000 / scrap.len());
         let pasted = format!("Al\n{filler}\nRoma\nItalia\n{filler}");
         let record = writer.read(&pasted).unwrap();
@@ -99,9 +101,16 @@ fn a_huge_paste_for_a_name_only_country_keeps_every_digit() {
 
         let one_wide_line = LabelSize { max_lines: 2, max_width: 1_000_000 };
         let label = writer.lay_out(&record, &one_wide_line).unwrap();
-        assert_eq!(digits(&label.lines[0]), digits(&pasted), "{scrap:?}");
+        let phones = record.parts.iter().filter(|part| part.field == Field::Phone);
+        let left_off: usize = phones.map(|part| digits(&part.text)).sum();
+        assert_eq!(digits(&label.lines[0]) + left_off, digits(&pasted), "{scrap:?}");
+        assert_eq!(left_off > 0, scrap.contains("06221"), "{scrap:?}");
 
         let small = writer.lay_out(&record, &LabelSize { max_lines: 5, max_width: 30 });
-        assert!(matches!(small, Err(stet::Error::Failed(Refusal::DoesNotFit))), "{scrap:?}");
+        if scrap == "06221 123456\n" {
+            assert_eq!(small.unwrap().lines, ["Al", "Roma", "ITALY"]);
+        } else {
+            assert!(matches!(small, Err(stet::Error::Failed(Refusal::DoesNotFit))), "{scrap:?}");
+        }
     }
 }
