@@ -1,0 +1,123 @@
+//! Phone numbers in mail from Germany to the club's countries. " / " stands for a line break.
+
+use stet_address_label::{stet, Address, Field, Flag, Flaw, LabelSize, LabelWriter, Refusal};
+
+fn writer() -> LabelWriter {
+    LabelWriter::with_name_only(&mailer::templates(), &mailer::name_only(), "DE").unwrap()
+}
+
+fn read(pasted: &str) -> Address {
+    writer().read(&pasted.replace(" / ", "\n")).unwrap()
+}
+
+fn read_as(pasted: &str, code: &str) -> Address {
+    writer().read_as(&pasted.replace(" / ", "\n"), code).unwrap()
+}
+
+/// Returns the label with what was given up in brackets. Nothing may be abbreviated.
+fn lay_out(record: &Address, max_lines: usize, max_width: usize) -> String {
+    let label = writer().lay_out(record, &LabelSize { max_lines, max_width }).unwrap();
+    assert_eq!(label.abbreviated, []);
+    let given_up: String = label.dropped.iter().map(|part| format!(" [{}]", part.text)).collect();
+    label.lines.join(" / ") + &given_up
+}
+
+fn texts(record: &Address, field: Field) -> Vec<&str> {
+    record.parts.iter().filter(|part| part.field == field).map(|part| &part.text[..]).collect()
+}
+
+const ANNA: &str = "Anna Roth / Hauptstraße 5 / 10115 Berlin";
+
+#[test]
+fn a_phone_number_is_in_the_record_and_not_on_the_label() {
+    for phone in ["Tel. 030 1234567", "030 1234567", "Mobile: +49 171 1234567"] {
+        for pasted in [
+            format!("{ANNA} / Germany / {phone}"),
+            format!("Anna Roth / {phone} / Hauptstraße 5 / 10115 Berlin / Germany"),
+        ] {
+            let record = read(&pasted);
+            assert_eq!(texts(&record, Field::Phone), [phone]);
+            assert_eq!(record.flags, []);
+            assert_eq!(lay_out(&record, 6, 32), ANNA);
+            assert_eq!(lay_out(&record, 3, 16), ANNA);
+            assert_eq!(read_as(&pasted, "DE"), record);
+        }
+    }
+}
+
+#[test]
+fn phone_numbers_cost_no_detail_and_are_not_given_up() {
+    let record = read(
+        "Alice Long / Oak & Ash Ltd / 12 High Street / Guildford / GU1 2AA / United Kingdom / \
+         Tel. +44 1483 123456 / Fax +44 1483 654321",
+    );
+    assert_eq!(texts(&record, Field::Phone), ["Tel. +44 1483 123456", "Fax +44 1483 654321"]);
+
+    let rest = "12 High Street / Guildford, GU1 2AA / UNITED KINGDOM";
+    assert_eq!(lay_out(&record, 5, 20), format!("Alice Long / Oak & Ash Ltd / {rest}"));
+    assert_eq!(lay_out(&record, 4, 20), format!("Alice Long / {rest} [Oak & Ash Ltd]"));
+}
+
+#[test]
+fn a_name_only_country_loses_its_phone_number_above_or_below_its_name() {
+    for pasted in [
+        "Luca Bruni / Via Roma 5 / 00184 Roma / Italia / Tel. +39 06 1234567",
+        "Luca Bruni / Tel. 06 1234567 / Via Roma 5 / 00184 Roma / Italia",
+        "Luca Bruni, Via Roma 5, 00184 Roma, +39 06 1234567, Italia",
+    ] {
+        let record = read(pasted);
+        assert_eq!(texts(&record, Field::PlainLine), ["Luca Bruni", "Via Roma 5", "00184 Roma"]);
+        assert_eq!((texts(&record, Field::Phone).len(), record.parts.len()), (1, 4));
+        assert_eq!(record.flags, [Flag::AsPasted]);
+        assert_eq!(lay_out(&record, 6, 32), "Luca Bruni / Via Roma 5 / 00184 Roma / ITALY");
+        assert_eq!(lay_out(&record, 4, 12), "Luca Bruni / Via Roma 5 / 00184 Roma / ITALY");
+    }
+}
+
+#[test]
+fn so_does_one_whose_code_is_given() {
+    let top = "Nino Beridze / 12 Rustaveli Ave / 0108 Tbilisi";
+    let record = read_as(&format!("{top} / Tel. +995 32 1234567"), "GE");
+    assert_eq!(lay_out(&record, 6, 32), format!("{top} / GEORGIA"));
+}
+
+#[test]
+fn a_name_with_only_a_phone_number_is_empty() {
+    let result = writer().read("Italia\nTel. +39 06 1234567");
+    assert!(matches!(result, Err(stet::Error::Failed(Refusal::Empty))));
+}
+
+#[test]
+fn a_note_is_still_flagged_and_printed() {
+    let top = "Anna Roth / Hauptstraße 5 / bitte zweimal klingeln / 10115 Berlin";
+    let record = read(&format!("{top} / Germany / Tel. 030 1234567"));
+    assert_eq!(lay_out(&record, 6, 32), top);
+    assert_eq!(record.flags, [Flag::Unclassified("bitte zweimal klingeln".into())]);
+}
+
+#[test]
+fn a_stored_record_goes_by_its_fields() {
+    let mut record = read(&format!("{ANNA} / Germany / Tel. 030 1234567"));
+    record.parts[5].field = Field::Unclassified;
+    assert_eq!(lay_out(&record, 6, 32), format!("{ANNA} / Tel. 030 1234567"));
+
+    let mut record = read(&format!("{ANNA} / 030 1234567 (privat) / Germany"));
+    assert_eq!(lay_out(&record, 6, 32), format!("{ANNA} / 030 1234567 (privat)"));
+    record.parts[5].field = Field::Phone;
+    assert_eq!(lay_out(&record, 6, 32), ANNA);
+}
+
+#[test]
+fn a_template_has_no_place_for_a_phone_number() {
+    let mut templates = mailer::templates();
+    templates[0].lines.push("{phone}".into());
+    let Err(stet::Error::Failed(error)) = LabelWriter::new(&templates, "DE") else { panic!() };
+    assert_eq!(error.flaw, Flaw::BadLine("{phone}".into()));
+}
+
+#[test]
+fn a_name_that_leads_a_phone_number_under_a_complete_address_is_not_the_country() {
+    let record = read("Luca Bruni / Via Roma 5 / 00184 Roma / Italy +39 06 1234567");
+    assert_eq!(texts(&record, Field::Phone), ["Italy +39 06 1234567"]);
+    assert_eq!((&record.country[..], record.flags), ("DE", vec![Flag::GuessedCountry]));
+}
