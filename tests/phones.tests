@@ -1,0 +1,115 @@
+// The two harms of leaving phone numbers off: a number that the mail needs goes with them, or a
+// phone number is still on the envelope. Each paste is built from parts that the test knows.
+
+import ../address_label { LabelWriter }
+import ../src/address { Address, Part }
+import ../src/label { LabelSize }
+import ../src/samples
+
+fn writer() -> LabelWriter {
+  LabelWriter.with_name_only(samples.few(), samples.name_only(), "DE")
+}
+
+const roomy = LabelSize { max_lines: 99, max_width: 999 }
+
+// Puts a digit for each #.
+fn filled(form: Str, digits: [u8; 16]) -> Text {
+  var text = ""
+  for at, piece in form.split('#').list() {
+    if at > 0 { text.add("{digits[at] % 10}") }
+    text.add(piece)
+  }
+
+  text
+}
+
+fn digits_of(text: Str) -> List<u8> { text.bytes.filter(byte => byte.is_digit()).sorted() }
+
+// How postal codes, houses, rooms and boxes are written somewhere, with seven digits or more.
+const needed_forms: List<Text> = [
+  "#####-###", "##.###-###", "########", "####-###", "###-####", "#######", "#### ####",
+  "#####-####", "#####-#####", "#########", "1#########", "####-#####", "####-####", "####/###",
+  "#### - ####", "1##/1##/1##", "1## ##-###", "1# ### ##", "1## ####-###", "1## #####-###",
+  "1### - #####-###", "#####-### ###",
+]
+
+// In each paste, @ stands for a number that it needs.
+const needing: List<Text> = [
+  "Al/Rua Augusta 15/Santos/@/Brasil",
+  "Al/Rua Augusta 15/Santos/Brasil/@",
+  "Al/Rua Augusta 15/Santos/Brasil @",
+  "Al/@/Santos/Brasil/Tel. 13 3201 5000",
+  "Al/Am Markt 5/@/Berlin/Germany",
+  "Al/Am Markt 5/Berlin/@/Germany",
+  "Al/@/10115 Berlin/Germany",
+  "Al/10115 Berlin/@/Germany",
+]
+
+test "a postal code or a house number with a phone number's form is still printed" (
+  digits: [u8; 16],
+  pick: u8,
+) {
+  (lead, between) = (each("", "CEP ", "Haifa ", "Ring ", "Office "), each("\n", ", "))
+  number = filled(needed_forms[Int(pick) % needed_forms.size], digits)
+  labels = writer()
+  for paste in needing {
+    if paste.contains(" @") and not lead.is_empty() { continue }
+    pasted = paste.replace("/", between).replace("@", lead + number)
+    expected = digits_of(pasted.replace("Tel. 13 3201 5000", ""))
+    for record in [labels.read(pasted), labels.read_as(pasted, "GE")] {
+      expect (pasted, digits_of(labels.lay_out(record, roomy).lines.join(""))) == (pasted, expected)
+    }
+  }
+}
+
+const phone_forms: List<Text> = [
+  "Tel. #######",
+  "Fax: ### - #######",
+  "Mobile ##### ######",
+  "Tél:##.##.##.##.##",
+  "+## (0) ### ######",
+  "0## #######",
+  "0#########",
+  "(###) ###-####",
+  "Office 1## ### ####",
+]
+
+// Some of these lack a part, have only a guessed country, or are refused.
+const addresses: List<Text> = [
+  "Al/Am Markt 5/10115 Berlin/Germany",
+  "Al/Postfach 12/10115 Berlin",
+  "Al/Am Markt 5/Berlin/Germany/al@example.com",
+  "Al/Rose Cottage/Ely/CB7 4DL/UK",
+  "Al/12 Elm St/Ava 65608 1234/USA",
+  "Al/Via Roma 5/00184 Roma/Italia",
+  "Al/Rua Augusta 15/Santos/Brasil/11010-000",
+  "Al/Via Roma 5/00184 Roma Italy",
+  "Al/12 Rustaveli Ave/0108 Tbilisi",
+]
+
+fn read_either_way(labels: LabelWriter, pasted: Str, code: Str) -> Address? {
+  (if code.is_empty() { labels.read(pasted) } else { labels.read_as(pasted, code) }) catch _ {
+    return none
+  }
+}
+
+test "a phone number on any line adds a phone part, as pasted, and changes nothing else" (
+  digits: [u8; 16],
+  pick: u8,
+) {
+  phone = Part { field: :phone, text: filled(phone_forms[Int(pick) % phone_forms.size], digits) }
+  (between, code) = (each("\n", ", "), each("", "DE", "GE"))
+  labels = writer()
+  for address in addresses {
+    lines = address.split('/').map(line => "{line}")
+    plain = read_either_way(labels, lines.join(between), code)
+    for at in 0..=lines.size {
+      pasted = (lines[..at] + [phone.text] + lines[at..]).join(between)
+      found = read_either_way(labels, pasted, code)
+      expect (pasted, found?.without_phones()) == (pasted, plain)
+      if found is some(record) {
+        expect record.parts.filter(part => part.field == :phone) == [phone]
+      }
+    }
+  }
+}
