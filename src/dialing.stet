@@ -16,10 +16,12 @@ pub fn is_sure(number: Str, setting: Setting = Setting {}) -> Bool {
   form = Form.new(number)
   if form.lead == :needed { return false }
   if not form.is_dialed() {
-    return setting.is_whole and setting.is_below and form.lead == :bare and not form.is_list()
+    // The address may only seem whole, and have "11010-000" for its real postal code.
+    return setting.is_whole and setting.is_below and form.lead == :bare and not form.has_sign()
   }
 
-  setting.is_whole or (not form.may_hold_more() and (setting.is_below or form.lead != :unknown))
+  if form.may_hold_more() { return setting.is_whole and form.lead != :unknown }
+  setting.is_whole or setting.is_below or form.lead != :unknown
 }
 
 // What comes before the digits.
@@ -100,9 +102,9 @@ fn Form.is_dialed(self) -> Bool {
 }
 
 // Returns true if it could be several houses or rooms, as "1001-1003" and "101/102/103" could.
-fn Form.is_list(self) -> Bool {
-  @digits.find_in(ascii_set("-/")) is not none and @groups.all(size => size == @groups[0])
-}
+fn Form.is_list(self) -> Bool { @has_sign() and @groups.all(size => size == @groups[0]) }
+
+fn Form.has_sign(self) -> Bool { @digits.find_in(ascii_set("-/+")) is not none }
 
 // A spaced dash may end an area code, but it's between two things in "00184 - 06 1234567", and in
 // "Tel. 06 1234567 - 00184". So is a plus, in "00184 +39 06 1234567".

@@ -39,8 +39,7 @@ test "so does being written as no postal code or house number is" {
 }
 
 test "a postal code's form is only sure once the address has another" {
-  number =
-    each("01304-001", "01.304-001", "1638001", "1234 5678", "021341234", "12345 6789", "1136912345")
+  number = each("01304001", "1638001", "1234 5678", "021341234", "12345 6789", "1136912345")
   expect sure_where(number) == "below and whole"
   expect sure_where(each("CEP ", "Haifa ", "Tel-Aviv ") + number) == "never"
 }
@@ -57,9 +56,12 @@ test sure_where {
   "125 1000-001"               => "whole"
   "125 3100001"                => "whole"
   "2-8-1 163-8001"             => "whole"
-  "4 - 512 555 1234"           => "below and whole"
-  "1500 - 01304-001"           => "below and whole"
-  "0819-07280"                 => "below and whole"
+  "4 - 512 555 1234"           => "never"
+  "1500 - 01304-001"           => "never"
+  "01.304-001"                 => "never"
+  "0819-07280"                 => "never"
+  "01304-001"                  => "never"
+  "CEP 01304-001 - 1500"       => "never"
   "1001 - 1003"                => "never"
   "11369-12345"                => "never"
   "101/102/103"                => "never"

@@ -62,6 +62,14 @@ test "a postal code or a house number with a phone number's form is still printe
   }
 }
 
+test "a postal code is still printed if a house number was taken for another country's" {
+  labels = writer()
+  record = labels.read("Al\nRua Augusta 15\nCaixa Postal\n12345 Santos\n11010-000")
+  expect record.flags
+    == [:unclassified("Caixa Postal"), :unclassified("11010-000"), :guessed_country]
+  expect labels.lay_out(record, roomy).lines.has("11010-000")
+}
+
 const phone_forms: List<Text> = [
   "Tel. #######",
   "Fax: ### - #######",
