@@ -110,10 +110,10 @@ export fn LabelWriter.read_as(self, pasted: Str, code: Str) -> Address fails Ref
 // left off.
 export fn LabelWriter.lay_out(self, record: Address, size: LabelSize) -> Label fails Refusal {
   claim if succeeds {
-    @is_sound(result, record, size) and keeps_town(result, record)
+    @is_sound(result, mailed(record), size) and keeps_town(result, record)
   }
 
-  claim if @has_room(record, size) { succeeds and is_in_full(result) }
+  claim if @has_room(mailed(record), size) { succeeds and is_in_full(result) }
 
   label.lay_out(record.without_phones(), @country(record.country), record.country != @home, size)
 }
@@ -122,12 +122,12 @@ export fn LabelWriter.lay_out(self, record: Address, size: LabelSize) -> Label f
 export fn LabelWriter.write(self, pasted: Str, size: LabelSize) -> (Address, Label) fails Refusal {
   claim if succeeds {
     @is_faithful(result.0, pasted, false)
-      and @is_sound(result.1, result.0, size)
+      and @is_sound(result.1, mailed(result.0), size)
       and keeps_town(result.1, result.0)
   }
 
   claim if @read(pasted) returns found {
-    if @has_room(found, size) { succeeds and is_in_full(result.1) }
+    if @has_room(mailed(found), size) { succeeds and is_in_full(result.1) }
   }
 
   record = @read(pasted)
@@ -144,6 +144,22 @@ spec fn LabelWriter.is_faithful(self, record: Address, pasted: Str, is_given: Bo
       identify.is_faithful(record, words.split(pasted), country, is_given)
     }
     and (as_pasted.is_plain(record) or any country in @countries { country.code == record.country })
+}
+
+// What a label is written from: every part but the phone numbers.
+spec fn mailed(record: Address) -> Address {
+  Address { ..record, parts: record.parts.filter(part => part.field is not :phone) }
+}
+
+// A record gets the label, or the refusal, that it would get without its phone parts.
+pub proof fn phones_change_no_label(writer: LabelWriter, record: Address, size: LabelSize) {
+  claim if writer.lay_out(record, size) returns written {
+    writer.lay_out(mailed(record), size) returns same and same == written
+  }
+
+  claim if writer.lay_out(record, size) fails refusal {
+    writer.lay_out(mailed(record), size) fails same and same == refusal
+  }
 }
 
 // What every label promises about the record that it was written from.

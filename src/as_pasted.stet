@@ -12,7 +12,9 @@ import ./template { Country }
 import ./words { Gap, Word }
 
 pub spec fn is_plain(record: Address) -> Bool {
-  record.flags.has(:as_pasted) and address.are_plain(record.parts)
+  record.flags.has(:as_pasted)
+    and address.are_plain(record.parts)
+    and any part in record.parts { part.field != :phone }
 }
 
 const below_name = Setting { is_below: true }
@@ -138,6 +140,10 @@ fn parts_of(
 
   var parts = List<Part>(), from: Size = 0
   for at, number in phones {
+    invariant every part in parts {
+      part.field is :plain_line | :phone or part.field == if_doubtful
+    }
+
     invariant from == if at == 0 { 0 } else { phones[at - 1].span.to }
     invariant every word: Text {
       address.count(parts, word) == words.count(pasted[..from], word)
