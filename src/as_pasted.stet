@@ -139,12 +139,11 @@ fn parts_of(
   claim every word: Text { address.count(result, word) == words.count(pasted, word) }
 
   var parts = List<Part>(), from: Size = 0
-  for at, number in phones {
+  for number in phones {
     invariant every part in parts {
       part.field is :plain_line | :phone or part.field == if_doubtful
     }
 
-    invariant from == if at == 0 { 0 } else { phones[at - 1].span.to }
     invariant every word: Text {
       address.count(parts, word) == words.count(pasted[..from], word)
     }
