@@ -115,7 +115,13 @@ export fn LabelWriter.lay_out(self, record: Address, size: LabelSize) -> Label f
 
   claim if @has_room(mailed(record), size) { succeeds and is_in_full(result) }
 
-  label.lay_out(record.without_phones(), @country(record.country), record.country != @home, size)
+  country = @country(record.country)
+  is_foreign = record.country != @home
+  if record.parts.any(part => part.field == :phone) {
+    label.lay_out(record.without_phones(), country, is_foreign, size)
+  } else {
+    label.lay_out(record, country, is_foreign, size)  // This saves a copy.
+  }
 }
 
 // Reads a pasted address and lays it out. Look at the record's flags before you print the label.

@@ -2,6 +2,7 @@
 
 import ./address { Address }
 import ./as_pasted
+import ./dialing
 import ./locality
 import ./name_only { Directory }
 import ./names
@@ -142,9 +143,11 @@ fn with_phones_aside(pasted: [Word], known: [Country], hint: Hint) -> List<Candi
     fails Refusal {
   claim if succeeds { are_faithful(result, pasted, known, hint) }
 
-  phones = phone.find_sure(pasted, known)
-  if phones.is_empty() { return with_late_phones_aside(pasted, known, hint) }
-  with_phones(with_late_phones_aside(phone.without(pasted, phones), known, hint), phones)
+  numbers = phone.find(pasted, 0, known)
+  if numbers.is_empty() { return read_whole(pasted, known, hint) }
+
+  sure = numbers.filter(number => dialing.is_sure(number.text))
+  with_phones(with_late_phones_aside(phone.without(pasted, sure), known, hint), sure)
 }
 
 // One more try for each number would take quadratic time on a paste that's full of them.
