@@ -3,7 +3,8 @@
 A library, written in Stet and called from Rust, that reads a pasted postal address by per-country
 templates and lays it out within a label's limits. If the label is too small, it joins lines, then
 abbreviates and wraps, then gives up optional details in the template's order, and then refuses.
-For a country that has a name but no template, it prints the address as it was pasted.
+For a country that has a name but no template, it prints the address as it was pasted. Phone numbers
+stay in the record, and are left off the label.
 
 ## Try it
 
@@ -96,13 +97,42 @@ Reading by a template can't tell some pastes apart:
   with no city, a note in that place is taken for one.
 - "93290 Tremblay en France", with no country after it, loses its last word to the country, which is flagged.
 
-A phone number after the postal code and the city is kept as one unclassified part, flagged and printed,
-and the rest is read as if it weren't there. So is one before the city, if the rest has a street and a
-house number. If it hasn't, the number may be taken for those, as "Ring 1001-1003" is. A phone number has
-to stand between separators, and have seven or more digits, with nothing else but spaces, the signs
-`+ ( ) / - .` and at most one leading word. It doesn't count if that word is a template's keyword, or if
-its digits are just one postal code. Phone numbers of other forms, or in other places, such as between
-the city and a postal code that follows it, may be misread.
+### Which phone numbers are left off
+
+A phone, fax or mobile number becomes a `Phone` part, as pasted and with its leading word. It isn't flagged,
+printed or reported as given up, and takes no room. The small caller shows it as "  - phone: " and its text.
+A stored record goes by its fields, so change a part's field to print it or leave it off.
+
+To have a phone number's form, text has to stand between separators, and have seven or more digits, with
+nothing else but spaces, the signs `+ ( ) / - .` and at most one leading word. It doesn't count if that word
+is a template's keyword, or if its digits are just one of a template's postal codes. But other postal codes
+and house numbers have that form too, and are never to be dropped. So just these are left off:
+
+| The number | Examples | Is left off |
+|-|-|-|
+| Has a phone word or sign, or begins with "+" | "Tel. 1234567", "Handy: 0171 1234567", "+39 06 1234567" | anywhere |
+| Begins with "0" or "(", and has ten or more digits, or nine with at most three in the first group | "06 1234567", "0612345678", "(512) 555-1234" | anywhere |
+| Has nine or more digits, in groups of at most four, the first of at most three, with one kind of separator | "612 345 678", "416-555-1234" | anywhere |
+| Begins with "+", "0" or "(" as above, after some other word, which could be a town or a person | "Anna 0171 1234567" | below the address, or in a whole one |
+| Is like the first three, but could also hold a postal code or a house number | "Tel. 06 1234567 - 00184", "00184 06 1234567", "125 1000-001" | in a whole address |
+| Is any other digits and spaces | "1234567", "2123 4567" | below a whole address |
+
+"Below" is after the postal code and the city, or after a name-only country's name. A whole address was read
+by a template, and has nothing flagged as missing. src/dialing.stet lists the phone words, and a few such as
+"Office" and "T" that count as no word at all.
+
+Everything else is still printed, so look at the label and the flags:
+- Numbers that the mail may need, such as "11010-000", "Haifa 3100001", "Ring 1001-1003", "101/102/103" and
+  "Kundennummer 12345678". A short phone number such as "2123 4567" can't be told from those.
+- Phone numbers of other forms, such as "030 1234567 (privat)", "Mobile phone 0171 1234567", "10115 Berlin
+  Tel. 030 1234567", or one whose leading word is an e-mail address or has a digit. They may be misread.
+
+With a template, a number that has the form but isn't left off is one unclassified part if it's after the
+postal code and the city, and the rest is read as if it weren't there. So is one before the city, if the rest
+has a street and a house number. If it hasn't, or in another place, the number may be taken for other parts.
+
+The rules can also take too much. A customer number such as "0123456789" is left off, and so is a postal code
+that only a space divides from a phone number, as in "Tel. 06 1234567 00184".
 
 ### What to know about small labels
 
@@ -145,9 +175,10 @@ guess from a postal code. Phone numbers and signs after it are passed over, and 
 | After a separator, with only words that have a digit or "@" after it | "India 560001" | flagged as a guess |
 | At the end, with a digit between it and the last separator | "00184 Roma Italy" | flagged as a guess |
 
-The record is flagged `AsPasted`, and each pasted line is a `PlainLine` part. If all that comes before the
-name is on one line, the paste is cut at every separator instead. The name is only taken out if it stands
-alone, and phone numbers after it are unclassified. With `read_as`, the paste needn't name the country.
+The record is flagged `AsPasted`, and each pasted line is a `PlainLine` part, but for its phone numbers. If
+all else that comes before the name is on one line, the paste is cut at every separator instead. The name is
+only taken out if it stands alone, and with nothing but phone numbers it's refused as empty. With `read_as`,
+the paste needn't name the country.
 
 Plain lines are joined and wrapped, but never abbreviated, given up or reordered, even once their country
 has a template. Except after a comma, one is never broken beside a word that has a digit, or is a lone
@@ -166,7 +197,7 @@ The limits:
   unclassified, flagged and printed.
 - A name with seven or more digits after it may be a phone number and its owner. It's taken for that after an
   address whose country is named or can be guessed, so "00184 Roma / Italy +39 06 1234567" gets a guess of
-  Germany.
+  Germany, and its last line is left off as a phone number.
 - In the sample list, "Congo" is the Republic of the Congo, and "Korea" is South Korea.
 
 ## What's proved, and what's tested
@@ -175,14 +206,20 @@ The proofs cover any paste, record, templates and size, for calls that don't pan
 go by the record's fields and flags, so a town that was misread as a building is treated as a building.
 
 Proved of every record that's read:
-- Its parts have each word exactly as often as the paste does, except for dashes that stand alone, and
-  up to four of the names that were given for the record's country. That the words keep their order,
-  and that a name is only taken from where a name counts, so that "Marie France" keeps hers, is only tested.
+- Its parts, phone parts included, have each word exactly as often as the paste does, except for dashes that
+  stand alone, and up to four of the names that were given for the record's country. That the words keep
+  their order, and that a name is only taken from where a name counts, so that "Marie France" keeps
+  hers, is only tested.
 - The text of each unclassified part is flagged as unclassified, and no other text is.
 - `read` flags the country as a guess unless it took one of that country's names out of the paste.
   Flagging a name that's doubtful is only tested.
-- If its country has no template, it's flagged as pasted, and has only plain lines and unclassified parts.
-  Where the paste is cut, and that just one name is taken out, is only tested.
+- If its country has no template, it's flagged as pasted, and has only plain lines, unclassified parts and
+  phone parts, with at least one that isn't a phone part. Where the paste is cut, and that just one name is
+  taken out, is only tested.
+
+Proved of every record that's laid out:
+- It gets the label, or the refusal, that it would get without its phone parts. So what follows is about its
+  other parts.
 
 Proved of every label that's returned:
 - It's within the line and width limits. Each attempt is measured on every call, and the proof is
@@ -224,6 +261,8 @@ Only tested, by examples and generated input:
 - That a pasted address for a name-only country keeps its words' order all the way to the label, and that
   such countries change nothing for a paste that names a template's country or none of theirs.
   tests/plain.tests tries these.
+- Which numbers are left off, that a phone part has its words in the pasted order, and that a postal code or
+  a house number isn't taken for one. tests/phones.tests tries these on many countries' forms.
 - That a template can't bring a line break into a label, and that no call panics.
 
 The Rust tests also share a writer among threads, and try huge pastes and 255 templates.
