@@ -202,14 +202,15 @@ The limits:
 
 ## What's proved, and what's tested
 
-The proofs cover any paste, record, templates and size, for calls that don't panic. Those about labels
-go by the record's fields and flags, so a town that was misread as a building is treated as a building.
+The proofs cover any paste, record, templates and size, for calls that don't panic. They don't say that a
+paste is read rightly, and those about labels go by the record's fields and flags. So a town that was misread
+as a building may be given up, and a house number or a postal code that was misread as a phone number is
+left off, perhaps with no flag. Look at a record's phone parts as well as its flags.
 
 Proved of every record that's read:
-- Its parts, phone parts included, have each word exactly as often as the paste does, except for dashes that
-  stand alone, and up to four of the names that were given for the record's country. That the words keep
-  their order, and that a name is only taken from where a name counts, so that "Marie France" keeps
-  hers, is only tested.
+- No word is lost, added or changed: the parts, phone parts included, have each as often as the paste does.
+  Only separators, lone dashes and up to four names of the record's country are taken out. That the words
+  keep their order, and that "Marie France" keeps her name, is only tested.
 - The text of each unclassified part is flagged as unclassified, and no other text is.
 - `read` flags the country as a guess unless it took one of that country's names out of the paste.
   Flagging a name that's doubtful is only tested.
@@ -218,8 +219,8 @@ Proved of every record that's read:
   taken out, is only tested.
 
 Proved of every record that's laid out:
-- It gets the label, or the refusal, that it would get without its phone parts. So what follows is about its
-  other parts.
+- It gets the label, or the refusal, that it would get without its phone parts. Those are never printed, and
+  "part" below means any other part.
 
 Proved of every label that's returned:
 - It's within the line and width limits. Each attempt is measured on every call, and the proof is
@@ -227,8 +228,8 @@ Proved of every label that's returned:
 - If the record's country isn't home, the last line is exactly that country's name.
 - Each part that isn't reported as given up is printed once, in a place of its own, with a separator or
   a line break before the next. Nothing else is printed but that name.
-- A house number, apartment, PO box or postal code is printed exactly, on one line. Any other part that's
-  printed keeps all its words in order, unless it's reported as abbreviated.
+- A part that was read as a house number, apartment, PO box or postal code is printed exactly, on one line.
+  Any other part that's printed keeps all its words in order, unless it's reported as abbreviated.
 - A plain line is never abbreviated or given up. Except after a comma, it's never broken beside a word that
   has a digit or is a lone letter. That a Roman numeral counts too is only tested.
 - A record with only plain lines and unclassified parts is printed in its own order, whatever template its
@@ -243,13 +244,13 @@ Proved of every label that's returned:
 
 Proved of when a label is refused or a detail given up, if no part is blank or unprintable:
 - If the address's lines fit in full, as they are or with neighbors joined in any way, it's accepted,
-  with nothing abbreviated or given up. If they'd fit that way without the first few details that may
-  go (NOTES.md says which), it's accepted, and no later detail goes. This leaves out any text that gets
-  wider by being joined.
-- The same goes for keeping later details if the library's own abbreviating and wrapping make the rest
-  fit. That those two save as much room as NOTES.md says is only tested.
+  with nothing abbreviated or given up. This leaves out odd text that gets wider by being joined, such as
+  a broken emoji.
+- Details are given up a field at a time, and only until the rest fits. It's refused only if it doesn't fit
+  without all those that may go (NOTES.md says which). Here "fits" means joined as above, or abbreviated
+  and wrapped in the library's own way. That this way saves as much room as NOTES.md says is only tested.
 
-Only tested, by examples and generated input:
+Only tested, by examples and generated input. REVIEWS.md has pastes for which some of these fail:
 - Finding the right country, setting phone numbers aside, giving each part the right field, and not
   refusing a good paste or template. Reading is a set of rules of thumb, so an odd address can be misread.
 - Ignoring case, accents, periods and soft hyphens, which the proofs rely on to tell a name, a dash or a
@@ -262,7 +263,8 @@ Only tested, by examples and generated input:
   such countries change nothing for a paste that names a template's country or none of theirs.
   tests/plain.tests tries these.
 - Which numbers are left off, that a phone part has its words in the pasted order, and that a postal code or
-  a house number isn't taken for one. tests/phones.tests tries these on many countries' forms.
+  a house number isn't taken for one. tests/phones.tests tries these on many countries' forms. A long house
+  number before a comma, as in "4-12-15-1203, Ginza", is known to be taken for one.
 - That a template can't bring a line break into a label, and that no call panics.
 
 The Rust tests also share a writer among threads, and try huge pastes and 255 templates.
