@@ -121,3 +121,43 @@ fn a_name_that_leads_a_phone_number_under_a_complete_address_is_not_the_country(
     assert_eq!(texts(&record, Field::Phone), ["Italy +39 06 1234567"]);
     assert_eq!((&record.country[..], record.flags), ("DE", vec![Flag::GuessedCountry]));
 }
+
+#[test]
+fn a_long_house_number_is_printed() {
+    for (top, country) in [
+        ("Ravi Rao / 16-11-477-12, Dilsukhnagar / Hyderabad 500036", "India"),
+        ("Nguyen Van An / 220/150/35/12, Xo Viet Nghe Tinh / Ho Chi Minh City 700000", "Vietnam"),
+    ] {
+        let record = read(&format!("{top} / {country}"));
+        assert_eq!(lay_out(&record, 8, 40), format!("{top} / {}", country.to_uppercase()));
+        assert_eq!(read_as(&format!("{top} / {country}"), &record.country), record);
+    }
+
+    let record = read("Taro Yamada / 4-12-15-1203, Ginza / Chuo-ku, Tokyo 104-0061 / Japan");
+    assert_eq!(
+        lay_out(&record, 8, 40),
+        "Taro Yamada / 4-12-15-1203 Ginza / Chuo-ku, Tokyo 104-0061 / JAPAN"
+    );
+    assert_eq!(record.flags, []);
+}
+
+#[test]
+fn a_customer_number_or_a_person_with_a_number_is_printed_above_the_address() {
+    for (top, doubtful) in [
+        ("Anna Roth / 912 345 678 / Packstation 123 / 10115 Berlin", "912 345 678"),
+        ("Müller GmbH / Anna 0171 1234567 / Hauptstraße 5 / 10115 Berlin", "Anna 0171 1234567"),
+    ] {
+        let record = read(&format!("{top} / Germany"));
+        assert_eq!(lay_out(&record, 8, 40), top);
+        assert_eq!(record.flags, [Flag::Unclassified(doubtful.into())]);
+    }
+}
+
+#[test]
+fn a_bare_number_is_left_off_below_the_address_or_with_groups_of_3_3_and_4() {
+    let record = read("John Doe / 512-555-1234 / 123 Main St / Austin, TX 78701 / USA");
+    assert_eq!(texts(&record, Field::Phone), ["512-555-1234"]);
+
+    let record = read("Ana Ruiz / Calle Mayor 5 / 28013 Madrid / España / 612 345 678");
+    assert_eq!(texts(&record, Field::Phone), ["612 345 678"]);
+}
