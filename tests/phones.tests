@@ -62,6 +62,45 @@ test "a postal code or a house number with a phone number's form is still printe
   }
 }
 
+type GroupSize = Int where 1 <= it <= 4
+type Groups = List<GroupSize> where 3 <= it.size <= 4
+
+// In each paste, @ is above the end of the address.
+const unfinished: List<Text> = [
+  "Al/@, Rua Augusta/Santos/Brasil",
+  "Al/@/Am Markt 5/10115 Berlin/Germany",
+  "Al/@/Postfach 12/10115 Berlin",
+  "Al/@, Broadway/Ava, MO 65608/USA",
+  "Al/1 Strand/Ely/@/CB7 4DL/UK",
+  "Al/1 Strand/Ely/@/UK",
+  "中国/518000/广东省 深圳市/深南路, @/王伟",
+]
+
+fn check_printed_above(text: Str) {
+  labels = LabelWriter.with_name_only(samples.few() + [samples.china()], samples.name_only(), "DE")
+  for paste in unfinished {
+    pasted = paste.replace("/", "\n").replace("@", text)
+    for record in [labels.read(pasted), labels.read_as(pasted, "GE")] {
+      printed = labels.lay_out(record, roomy).lines.join("")
+      expect (pasted, digits_of(printed)) == (pasted, digits_of(pasted))
+    }
+  }
+}
+
+test "above the address, digits in any groups but 3, 3 and 4 are printed" (
+  groups: Groups,
+  digits: [u8; 16],
+) {
+  if groups == [3, 3, 4] { return }
+  form = groups.map(size => "#".repeat(size)).join(each(" ", "-", "/", "."))
+  check_printed_above("{1 + digits[0] % 9}" + filled(form[1..], digits))
+}
+
+test "so is any number after a word that could be a person" (digits: [u8; 16]) {
+  form = each("0### #######", "+## ### #######", "(###) ###-####", "###-###-####")
+  check_printed_above(each("Anna ", "Dr.Roth: ", "王伟 ") + filled(form, digits))
+}
+
 test "a postal code is still printed if a house number was taken for another country's" {
   labels = writer()
   record = labels.read("Al\nRua Augusta 15\nCaixa Postal\n12345 Santos\n11010-000")
