@@ -1,9 +1,7 @@
 # Notes
 
 ## Open questions
-- A postal code or a house number can have a phone number's form, as "11010-000", "Haifa 3100001" and
-  "Vinohradská 2396/184" do. Rule 3 wins, so a number that could be one is still printed, and so is a short
-  phone number with no "Tel." or "+", such as Hong Kong's "2123 4567". Is that the right way to err?
+None.
 
 ## Rules that must always hold
 1. No label has more lines, or a wider line, than I asked for. If that can't be done, I get a refusal.
@@ -27,7 +25,8 @@
     with no name-only countries.
 15. A phone number that's left off the label is still in the record, as pasted.
 16. A record gets the label, or the refusal, that it would get without its phone parts.
-17. A paste with no phone number gets the answer that it did before phone numbers were left off.
+17. Unless it's below the address, a number is only left off if it has a phone word or sign, begins with
+    "+", "0" or "(", or has groups of 3, 3 and 4 digits, and never after a word that could be a person.
 
 ## Other rules
 
@@ -59,6 +58,7 @@ Reading:
   paste is refused if countries tie and none is home, or if words that could be a country follow the code.
 - The rules for reading call anything with a phone number's form a phone number. Only those that README.md
   says are left off become phone parts. The others keep the field that they'd have had.
+- Where a number could be a phone's or something that the mail needs, it's printed.
 - A number that's left off wherever it stands is taken out first, and the rest is read as if it weren't
   there. So a template's country with nothing but such numbers is refused as empty.
 - A dash between a phone number's digits stays, as in "030 - 1234567". Any template's keyword or postal
@@ -70,6 +70,8 @@ Reading:
   street, a house number and a city without the numbers before that city.
 - If there's no street without them, those that could be a range of houses are put back first. So
   "Ring 1001-1003" is still the street beside a real phone number. Its halves have to be equally long.
+- A number that's too long to hold a postal code, such as "612 345 678", is also set aside after the city,
+  even if the postal code comes later or is missing. It's then unclassified.
 - Where the postal code follows the city, a number isn't set aside if it holds the only one, as
   "Ava 65608 1234" does.
 - A city that follows its postal code can't begin with a number, unless the template lists it, as it

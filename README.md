@@ -112,18 +112,21 @@ and house numbers have that form too, and are never to be dropped. So just these
 |-|-|-|
 | Has a phone word or sign, or begins with "+" | "Tel. 1234567", "Handy: 0171 1234567", "+39 06 1234567" | anywhere |
 | Begins with "0" or "(", and has ten or more digits, or nine with at most three in the first group | "06 1234567", "0612345678", "(512) 555-1234" | anywhere |
-| Has nine or more digits, in groups of at most four, the first of at most three, with one kind of separator | "612 345 678", "416-555-1234" | anywhere |
-| Begins with "+", "0" or "(" as above, after some other word, which could be a town or a person | "Anna 0171 1234567" | below the address, or in a whole one |
-| Is like the first three, but could also hold a postal code or a house number | "Tel. 06 1234567 - 00184", "00184 06 1234567", "125 1000-001" | in a whole address |
-| Is any other digits and spaces | "1234567", "2123 4567" | below a whole address |
+| Has groups of 3, 3 and 4 digits, with one kind of separator | "416-555-1234" | anywhere |
+| Is like the first three, but could also hold a postal code or a house number | "Tel. 06 1234567 - 00184", "00184 06 1234567" | in a whole address |
+| Has nine or more digits, in other groups of at most four, the first of at most three, with one kind of separator | "612 345 678" | below the address |
+| Begins with "+", "0" or "(" as above, after some other word, which could be a town or a person | "Anna 0171 1234567" | below the address |
+| Is like "612 345 678" with a longer group or mixed separators, or is any other digits and spaces | "125 1000-001", "1234567", "2123 4567" | below a whole address |
 
-"Below" is after the postal code and the city, or after a name-only country's name. A whole address was read
-by a template, and has nothing flagged as missing. src/dialing.stet lists the phone words, and a few such as
-"Office" and "T" that count as no word at all.
+"Below" is after the postal code and the city, or after a name-only country's name. Where a template has the
+street after the city, a street and a house number have to be found too. A whole address was read by a template,
+and has nothing flagged as missing. src/dialing.stet lists the phone words, and a few such as "Office" and "T"
+that count as no word at all.
 
 Everything else is still printed, so look at the label and the flags:
 - Numbers that the mail may need, such as "11010-000", "Haifa 3100001", "Ring 1001-1003", "101/102/103" and
-  "Kundennummer 12345678". A short phone number such as "2123 4567" can't be told from those.
+  "Kundennummer 12345678". A short phone number such as "2123 4567" can't be told from those. Above the
+  address, nor can "612 345 678" or "1-800-555-1234" be told from a house's, such as "16-11-477-12".
 - Phone numbers of other forms, such as "030 1234567 (privat)", "Mobile phone 0171 1234567", "10115 Berlin
   Tel. 030 1234567", or one whose leading word is an e-mail address or has a digit. They may be misread.
 
@@ -131,8 +134,9 @@ With a template, a number that has the form but isn't left off is one unclassifi
 postal code and the city, and the rest is read as if it weren't there. So is one before the city, if the rest
 has a street and a house number. If it hasn't, or in another place, the number may be taken for other parts.
 
-The rules can also take too much. A customer number such as "0123456789" is left off, and so is a postal code
-that only a space divides from a phone number, as in "Tel. 06 1234567 00184".
+The rules can also take too much. A customer's or a house's number is left off if the table has its form and its
+place, as it does for "0123456789" and "220/150/1234" anywhere. So is a postal code that only a space divides
+from a phone number, as in "Tel. 06 1234567 00184".
 
 ### What to know about small labels
 
@@ -263,8 +267,8 @@ Only tested, by examples and generated input. REVIEWS.md has pastes for which so
   such countries change nothing for a paste that names a template's country or none of theirs.
   tests/plain.tests tries these.
 - Which numbers are left off, that a phone part has its words in the pasted order, and that a postal code or
-  a house number isn't taken for one. tests/phones.tests tries these on many countries' forms. A long house
-  number before a comma, as in "4-12-15-1203, Ginza", is known to be taken for one.
+  a house number isn't taken for one. tests/phones.tests tries these on many countries' forms, and on
+  digits in any groups above the address.
 - That a template can't bring a line break into a label, and that no call panics.
 
 The Rust tests also share a writer among threads, and try huge pastes and 255 templates.

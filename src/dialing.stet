@@ -15,13 +15,20 @@ pub data Setting {
 pub fn is_sure(number: Str, setting: Setting = Setting {}) -> Bool {
   form = Form.new(number)
   if form.lead == :needed { return false }
+  if not setting.is_below and not form.looks_like_phone() { return false }
   if not form.is_dialed() {
     // The address may only seem whole, and have "11010-000" for its real postal code.
     return setting.is_whole and setting.is_below and form.lead == :bare and not form.has_sign()
   }
 
-  if form.may_hold_more() { return setting.is_whole and form.lead != :unknown }
-  setting.is_whole or setting.is_below or form.lead != :unknown
+  not form.may_hold_more() or (setting.is_whole and form.lead != :unknown)
+}
+
+// Returns true if the text is one number, too long to be or to hold a postal code, with no word
+// that could be a town. It may still be a house's or a customer's, as "16-11-477-12" is.
+pub fn is_no_locality(number: Str) -> Bool {
+  form = Form.new(number)
+  form.lead is :bare | :phone_word and form.is_dialed() and not form.may_hold_more()
 }
 
 // What comes before the digits.
@@ -91,8 +98,13 @@ fn lead_of(word: Str, digits: Str) -> Lead {
 
 fn Form.is_marked(self) -> Bool { @lead == :phone_word or @digits.starts_with("+") }
 
-// Returns true if it isn't written as any one postal code or house number is. A code may have eight
-// digits, or nine or ten if its first group is long, but none of ten begins with 0.
+// Above the address, anything else could be a person, a house or a locker's customer number.
+fn Form.looks_like_phone(self) -> Bool {
+  @lead != :unknown and (@is_marked() or @has_area_code or @groups is [3, 3, 4])
+}
+
+// Returns true if it isn't written as any one postal code or short house number is. A code may have
+// eight digits, or nine or ten if its first group is long, but none of ten begins with 0.
 fn Form.is_dialed(self) -> Bool {
   if @is_marked() { return true }
   size = @groups.sum()

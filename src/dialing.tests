@@ -6,7 +6,7 @@ fn sure_where(number: Str) -> Str {
   both = is_sure(number, Setting { is_below: true, is_whole: true })
   match (anywhere, below, whole, both) {
     (true, true, true, true) => "anywhere"
-    (false, true, true, true) => "below or whole"
+    (false, true, false, true) => "below"
     (false, false, true, true) => "whole"
     (false, false, false, true) => "below and whole"
     (false, false, false, false) => "never"
@@ -30,7 +30,6 @@ test "so does being written as no postal code or house number is" {
     "06221 123456",
     "01.23.45.67.89",
     "(11) 98765-4321",
-    "612 345 678",
     "416-555-1234",
     "416.555.1234",
   )
@@ -45,17 +44,22 @@ test "a postal code's form is only sure once the address has another" {
 }
 
 test sure_where {
-  "Roma +39 06 1234567"        => "below or whole"
-  "Jordan 030 1234567"         => "below or whole"
+  "Roma +39 06 1234567"        => "below"
+  "Jordan 030 1234567"         => "below"
+  "612 345 678"                => "below"
+  "Büro 612 345 678"           => "below"
+  "T: 612 345 678"             => "below"
+  "16-11-477-12"               => "below"
   "Tel. 06 1234567 - 00184"    => "whole"
   "+39 06 1234567 - 12"        => "whole"
   "0108 - 32 1234567"          => "whole"
   "0108 +995 32 1234567"       => "whole"
   "00184 06 1234567"           => "whole"
   "01304-001 125"              => "whole"
-  "125 1000-001"               => "whole"
-  "125 3100001"                => "whole"
-  "2-8-1 163-8001"             => "whole"
+  "512 555-1234"               => "whole"
+  "125 1000-001"               => "below and whole"
+  "125 3100001"                => "below and whole"
+  "2-8-1 163-8001"             => "below and whole"
   "4 - 512 555 1234"           => "never"
   "1500 - 01304-001"           => "never"
   "01.304-001"                 => "never"

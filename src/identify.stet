@@ -25,6 +25,8 @@ data Candidate {
   locality_end: Size?,
   // The country writes the postal code after the city.
   is_code_last: Bool,
+  // The country writes the street after the city.
+  is_street_last: Bool,
   // The paste names no template's country, so this one goes by the postal code.
   is_inferred: Bool = false,
   // In a paste that names no country, a leftover that could be a country's name.
@@ -68,6 +70,7 @@ fn Candidate.new(found: Reading, is_guess: Bool = false) -> Candidate fails Refu
     city_start: found.city_start(),
     locality_end: found.locality_end(),
     is_code_last: found.country.puts_before(:city, :postal_code),
+    is_street_last: found.country.is_largest_first(),
   }
 }
 
@@ -180,7 +183,7 @@ fn with_late_phones_aside(pasted: [Word], known: [Country], hint: Hint) -> List<
 }
 
 // Does the same for the numbers that come before the city, if the rest has a street and a house
-// number. Here it's the later ones that are put back.
+// number. Here it's the later ones that are put back, if they could be some of the locality.
 fn with_early_phones_aside(pasted: [Word], known: [Country], hint: Hint) -> List<Candidate>
     fails Refusal {
   claim if succeeds { are_faithful(result, pasted, known, hint) }
@@ -198,9 +201,9 @@ fn with_early_phones_aside(pasted: [Word], known: [Country], hint: Hint) -> List
     }
 
     start = candidates.filter_map(each => each.city_start).max() else break
-    if last.index > start {
-      phones.retain(each => each.index < start)
-    } else if candidates.any(each => each.has_numbered_street()) {
+    if phones.any(each => each.index > start and not dialing.is_no_locality(each.text)) {
+      phones.retain(each => each.index < start or dialing.is_no_locality(each.text))
+    } else if phones[0].index > start or candidates.any(each => each.has_numbered_street()) {
       return with_phones(candidates, phones)
     } else if phones.any(each => each.may_be_houses()) {
       phones.retain(each => not each.may_be_houses())
@@ -224,13 +227,18 @@ fn Candidate.has_numbered_street(self) -> Bool {
   @address.text_of(:street) is not none and @address.text_of(:house_number) is not none
 }
 
+// Returns where numbers begin to be below the address. None is while it could be a missing house's.
+fn Candidate.address_end(self) -> Size? {
+  if @is_street_last and not @has_numbered_street() { none } else { @locality_end }
+}
+
 fn with_phones(take candidates: List<Candidate>, phones: [phone.Phone]) -> List<Candidate> {
   claim every each in result {
     any plain in old candidates { phone.adds_only(each.address, plain.address, phones) }
   }
 
   for edit each in candidates {
-    phone.add_to(edit each.address, each.starts, each.locality_end, phones)
+    phone.add_to(edit each.address, each.starts, each.address_end(), phones)
     each.starts = (each.starts + phones.map(added => added.index)).sorted()
   }
 

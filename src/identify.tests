@@ -248,6 +248,14 @@ test "a doubtful number is only a phone part under an address that has every par
   expect parts("Al, 1234567, Packstation 123, 10115 Berlin").contains("|unclassified=1234567|")
 }
 
+test "a long number after the city is no other part, even if it's printed" {
+  top = each("Al, 1 Strand, Ely", "Al, Rose Cottage, Ely")
+  for ending in ["612 345 678, CB7 4DL, UK", "612 345 678, UK", "UK, 612 345 678"] {
+    found = parts("{top}, {ending}")
+    expect found.contains("city=Ely|unclassified=612 345 678")
+  }
+}
+
 test "sure numbers above the address don't hide where the doubtful ones are" {
   top = "Tel. 030 12 34 56 7, Al, Markt 1001-1003, 69117 Heidelberg"
   expect parts("{top}, 06221 123 456") == parts(top) + "|phone=06221 123 456"

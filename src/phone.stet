@@ -177,13 +177,13 @@ pub fn Phone.to_part(self, setting: Setting, if_doubtful: Field) -> Part {
 }
 
 // Adds each number as a part. `starts` says where in the paste the record's parts begin, and
-// `locality_end` where its postal code and city have both ended.
-pub fn add_to(edit record: Address, starts: [Size], locality_end: Size?, phones: [Phone]) {
+// `address_end` where a number begins to be below the address.
+pub fn add_to(edit record: Address, starts: [Size], address_end: Size?, phones: [Phone]) {
   claim adds_only(record, old record, phones)
 
   is_whole = not record.flags.any(flag => flag is :missing(_))
   var placed = phones.map(phone => {
-    is_below = locality_end is some(end) and end <= phone.index
+    is_below = address_end is some(end) and end <= phone.index
     (phone.index, phone.to_part(Setting { is_below, is_whole }, :unclassified))
   })
 
