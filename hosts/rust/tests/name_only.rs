@@ -206,3 +206,38 @@ fn finding_a_name_has_the_limits_that_the_readme_gives() {
     let record = read("Al / Santos / Brasil / 11010-000");
     assert_eq!(record.flags, [Flag::Unclassified("11010-000".into()), Flag::AsPasted]);
 }
+
+#[test]
+fn a_name_at_the_end_outranks_one_before_a_house_number() {
+    for title in ["Sales Manager, Germany", "Sales Director, USA"] {
+        let top = format!("Jane Doe / {title} / 10230 Jasper Ave / Edmonton, AB T5J 4P6");
+        let record = read(&format!("{top} / Canada"));
+        assert_eq!(lay_out(&record, 8, 40), format!("{top} / CANADA"));
+        assert_eq!(record.flags, [Flag::AsPasted, Flag::GuessedCountry]);
+    }
+
+    let record = read("Marie, France, 10230 Jasper Ave, Edmonton, AB, T5J 4P6, Canada");
+    assert_eq!(
+        lay_out(&record, 8, 40),
+        "Marie / France / 10230 Jasper Ave / Edmonton / AB / T5J 4P6 / CANADA"
+    );
+    assert_eq!(record.flags, [Flag::AsPasted, Flag::GuessedCountry]);
+}
+
+#[test]
+fn another_countrys_name_alone_on_a_line_makes_the_country_a_guess() {
+    for pasted in [
+        "Luca Bruni / Via Roma 5 / 00184 Roma / Italia / Milano | Paris | Hong Kong",
+        "Luca Bruni / Via Roma 5 / 00184 Roma / Italia / Schweiz - +41 79 123 45 67",
+        "Anna Roth / Hauptstraße 5 / 10115 Berlin / Germany / Offices: Germany | France | USA",
+    ] {
+        assert!(read(pasted).flags.contains(&Flag::GuessedCountry), "{pasted}");
+    }
+
+    for pasted in [
+        "John Doe / 123 Main St / Atlanta / Georgia / 30301 / USA",
+        "John Doe / 12 Elm St / Lebanon, PA 17042 / USA",
+    ] {
+        assert_eq!(read(pasted).flags, []);
+    }
+}
