@@ -1,7 +1,9 @@
 # Notes
 
 ## Open questions
-None.
+- Does rule 7 cover a move that leaves another country's name alone at the end? It's taken not to, since rule 19
+  says that such a name wins. So "Paris 75002 / Jordan / France" goes to France, and "Paris, France 75002 /
+  Jordan" to Jordan. Both are flagged as guesses.
 
 ## Rules that must always hold
 1. No label has more lines, or a wider line, than I asked for. If that can't be done, I get a refusal.
@@ -22,11 +24,15 @@ None.
     the pasted order.
 13. A plain line is never broken beside a number, except after a comma.
 14. A paste that names a template's country, or has no name-only name, gets the same answer as it would
-    with no name-only countries.
+    with no name-only countries, except as rules 18 and 19 say.
 15. A phone number that's left off the label is still in the record, as pasted.
 16. A record gets the label, or the refusal, that it would get without its phone parts.
 17. Unless it's below the address, a number is only left off if it has a phone word or sign, begins with
     "+", "0" or "(", or has groups of 3, 3 and 4 digits, and never after a word that could be a person.
+18. Unless I give the code, a country's name that's alone on a line, and isn't a listed place, is never
+    overruled without a flag that the country is a guess.
+19. A name alone at the end outranks another country's that only stands before a postal code, and is then
+    flagged as a guess. Listed places don't count.
 
 ## Other rules
 
@@ -52,6 +58,9 @@ Reading:
 - Rule 10 goes by the last name that counts, and holds for `read_as` too.
 - A name that isn't at the paste's end is also flagged if the city is after the postal code, and is followed
   by another country's postal code, or by text that ends with its region.
+- Signs at either end of a line don't keep a name from being alone on it, but a phone number does.
+- Any country is a guess if another's name is between a separator and that one's own postal code's shape, so
+  that rule 7 holds. A name-only country has no such shape, so "Lebanon 17042 / USA" isn't flagged as one.
 - The record's country may be named again in that place, or alone just before a name that counts.
   None of those names is a part. Another country's name, or a listed place's, is kept.
 - If no country of either kind is named, it's inferred from the postal code and flagged as a guess. The
@@ -99,8 +108,8 @@ Reading for a name-only country:
 - A line stays one part when the name is taken out of it, so "Kyiv, Ukraine, 01001" is "Kyiv, 01001".
   A phone part, or any phone number after the name, divides its line, so that the words keep their order.
 - Phone parts don't count in deciding whether the address was pasted on one line.
-- `read_as` looks only for the given country's names, and flags one that `read` would. It doesn't count one
-  at the end of a longer place, as in "New Mexico".
+- `read_as` looks only for the given country's names, and flags one that `read` would for its place. It doesn't
+  count one at the end of a longer place, as in "New Mexico".
 - If `read_as` finds no name, it cuts the paste as if the name were before any final phone numbers and
   signs. Each of those numbers that isn't left off is a plain line of its own, with no flag, since it may
   be the postal code.

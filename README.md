@@ -97,6 +97,14 @@ Reading by a template can't tell some pastes apart:
   with no city, a note in that place is taken for one.
 - "93290 Tremblay en France", with no country after it, loses its last word to the country, which is flagged.
 
+If a paste names two countries, a name alone at the end outranks one that only stands before a postal code, as in
+"Sales Manager, Germany / 10230 Jasper Ave / … / Canada", and is flagged as a guess. So is any country, if
+another's name is alone on a line. Listed places such as Georgia don't count, and `read_as` heeds no other name.
+The limits:
+- A person or a town counts too. "Jordan" alone on a line makes any other country a guess, and as the last line
+  under "Paris, France 75002" it sends the mail to Jordan, as a guess.
+- A name that shares its line may be overruled with no flag, as in "00184 Roma, Italia / Milano | Hong Kong".
+
 ### Which phone numbers are left off
 
 A phone, fax or mobile number becomes a `Phone` part, as pasted and with its leading word. It isn't flagged,
@@ -171,11 +179,12 @@ with just a `code`, a `name` and `aliases`. Those are checked as a template's ar
 and home still needs a template. hosts/rust/src/name_only.txt has every other UN member, Hong Kong and Taiwan.
 
 If a paste names no template's country, the last name-only name in one of these places decides, before any
-guess from a postal code. Phone numbers and signs after it are passed over, and the longest name is meant.
+guess from a postal code. One that's alone at the end also outranks a template's name before a postal code.
+Phone numbers and signs after it are passed over, and the longest name is meant.
 
 | Where the name is | Example | The country is |
 |-|-|-|
-| Alone at the end | "Roma, Italy" | not flagged |
+| Alone at the end | "Roma, Italy" | not flagged, unless another name casts doubt on it |
 | After a separator, with only words that have a digit or "@" after it | "India 560001" | flagged as a guess |
 | At the end, with a digit between it and the last separator | "00184 Roma Italy" | flagged as a guess |
 
@@ -192,7 +201,8 @@ The limits:
 - Nothing is checked, so a missing street or postal code isn't flagged.
 - A town or a person in one of those places is taken for a country. "Lebanon 17042" goes to Lebanon and
   "10314 Staten Island" to Iceland (Ísland), as guesses. "Jordan" alone on the last line goes to Jordan, and
-  isn't flagged as one. "Lebanon, PA 17042" is safe, and so is a paste that names a template's country.
+  isn't flagged as one. "Lebanon, PA 17042" is safe, and so is a paste that names a template's country after
+  its postal code and city.
 - A name elsewhere is missed, as in "Roma Italy", or with a note under it. The paste is then refused, or
   its country is guessed from the postal code.
 - A name doesn't count where it's a template's listed place, or ends one or a template's name, as in
@@ -217,7 +227,9 @@ Proved of every record that's read:
   keep their order, and that "Marie France" keeps her name, is only tested.
 - The text of each unclassified part is flagged as unclassified, and no other text is.
 - `read` flags the country as a guess unless it took one of that country's names out of the paste.
-  Flagging a name that's doubtful is only tested.
+  Flagging a name that's doubtful is only tested, but for the next rule.
+- `read` flags the country as a guess if a line is just another country's name, and isn't a listed place. Telling
+  where a line ends, which signs to pass over and what's a listed place is only tested.
 - If its country has no template, it's flagged as pasted, and has only plain lines, unclassified parts and
   phone parts, with at least one that isn't a phone part. Where the paste is cut, and that just one name is
   taken out, is only tested.
@@ -264,8 +276,9 @@ Only tested, by examples and generated input. REVIEWS.md has pastes for which so
 - That a paste's whole house number, apartment or postal code ends up in one part, and that its town or
   only addressee isn't taken for an optional detail. tests/harms.tests tries these on labels of many sizes.
 - That a pasted address for a name-only country keeps its words' order all the way to the label, and that
-  such countries change nothing for a paste that names a template's country or none of theirs.
+  such countries change nothing for a paste that names none of theirs, or a template's with none of theirs alone.
   tests/plain.tests tries these.
+- That a name alone at the end outranks one before a postal code. tests/countries.tests tries this.
 - Which numbers are left off, that a phone part has its words in the pasted order, and that a postal code or
   a house number isn't taken for one. tests/phones.tests tries these on many countries' forms, and on
   digits in any groups above the address.

@@ -6,9 +6,10 @@ import ./src/identify
 import ./src/label { Label, LabelSize }
 import ./src/name_only { Directory, NameOnlyCountry }
 import ./src/refusal { Refusal }
+import ./src/rivals
 import ./src/template { Country, Template, TemplateError }
 import ./src/typed
-import ./src/words
+import ./src/words { Word }
 
 // Writes labels for the countries that it has templates or just names for.
 pub type LabelWriter { countries: List<Country>, name_only: Directory, home: Text }
@@ -89,6 +90,7 @@ fn check_names_differ(templates: [Template]) fails TemplateError {
 // Identifies a pasted address's country, and reads it into parts.
 export fn LabelWriter.read(self, pasted: Str) -> Address fails Refusal {
   claim if succeeds { @is_faithful(result, pasted, false) }
+  claim if succeeds { @heeds_names(result, words.split(pasted)) }
 
   identify.read_any(words.split(pasted), @countries, @name_only, @home)
 }
@@ -150,6 +152,12 @@ spec fn LabelWriter.is_faithful(self, record: Address, pasted: Str, is_given: Bo
       identify.is_faithful(record, words.split(pasted), country, is_given)
     }
     and (as_pasted.is_plain(record) or any country in @countries { country.code == record.country })
+}
+
+// A country's name that's alone on a line is never overruled without a flag.
+spec fn LabelWriter.heeds_names(self, record: Address, pasted: [Word]) -> Bool {
+  record.flags.has(:guessed_country)
+    or rivals.are_absent(pasted, record.country, @all_countries(), @countries)
 }
 
 // What a label is written from: every part but the phone numbers.

@@ -27,7 +27,7 @@ pub fn read_named(pasted: [Word], name: Mention, country: Country, known: [Count
   }
 
   span = name.span
-  is_alone = stands_alone(pasted, span)
+  is_alone = name.stands_alone(pasted)
   rest = if is_alone { without(pasted, span) } else { copy pasted }
   above = phone.find_sure(rest[..span.from], known)
   start = if is_alone or leads_sure_phone(pasted, name, known) { span.from } else { span.to }
@@ -86,13 +86,6 @@ fn address_end(pasted: [Word], known: [Country]) -> Size {
   var end = pasted.size
   while end > 0 and (in_phone[end - 1] or words.are_signs(pasted[end - 1..end])) { end -= 1 }
   end
-}
-
-// Signs after the name are passed over.
-fn stands_alone(pasted: [Word], name: Span) -> Bool {
-  later = pasted[name.to..]
-  size = later.find_where(word => word.gap != :space) else later.size
-  pasted[name.from].gap != :space and words.are_signs(later[..size])
 }
 
 // The stronger of the breaks around the name stays in its place, so its line isn't divided.

@@ -10,11 +10,20 @@ import ./phone
 import ./reader
 import ./reading { Reading, Span }
 import ./refusal { Refusal }
+import ./rivals
 import ./template { Country }
 import ./words { Word }
 
 // Words that spell the name of possible[index].
 data Mention { index: Size, span: Span }
+
+// What a candidate's country goes by.
+type Basis =
+  | name
+  // Its name only stands before a postal code, which may really be a house number.
+  | name_before_code
+  // The paste names no template's country.
+  | postal_code
 
 // A record that a paste may stand for.
 data Candidate {
@@ -27,8 +36,7 @@ data Candidate {
   is_code_last: Bool,
   // The country writes the street after the city.
   is_street_last: Bool,
-  // The paste names no template's country, so this one goes by the postal code.
-  is_inferred: Bool = false,
+  basis: Basis = :name,
   // In a paste that names no country, a leftover that could be a country's name.
   stray: Text? = none,
 }
@@ -84,15 +92,49 @@ pub fn read_any(pasted: [Word], known: [Country], others: Directory, home: Str) 
     as_pasted.is_plain(result) or any country in known { country.code == result.country }
   }
 
+  claim if succeeds {
+    result.flags.has(:guessed_country)
+      or rivals.are_absent(pasted, result.country, known + others.countries, known)
+  }
+
+  var record = read_likeliest(pasted, known, others, home)
+  if not record.flags.has(:guessed_country)
+      and (rivals.has_one_alone(pasted, record.country, known, others)
+        or rivals.has_one_before_code(pasted, record.country, known)) {
+    record.flags.push(:guessed_country)
+  }
+
+  record
+}
+
+fn read_likeliest(pasted: [Word], known: [Country], others: Directory, home: Str) -> Address
+    fails Refusal {
+  claim if succeeds {
+    any country in known + others.countries { is_faithful(result, pasted, country, false) }
+  }
+
+  claim if succeeds {
+    as_pasted.is_plain(result) or any country in known { country.code == result.country }
+  }
+
   if pasted.is_empty() { fail Refusal.empty }
   best = with_phones_aside(pasted, known, :home(home))
-  if best.all(each => each.is_inferred)
+  if best.all(each => each.basis != :name)
       and others.find(pasted, known) is some(name)
-      and not (name.leads_phone and is_settled_before(name.span.from, best, home)) {
+      and outranks(name, pasted, best, home) {
     return as_pasted.read_named(pasted, name, others.countries[name.index], known)
   }
 
   choose(best, home)
+}
+
+// Returns true if a name-only country's name is better evidence than what the candidates go by.
+fn outranks(name: name_only.Mention, pasted: [Word], best: [Candidate], home: Str) -> Bool {
+  if best.any(each => each.basis == :name_before_code) {
+    name.stands_alone(pasted) and not name.is_followed
+  } else {
+    not (name.leads_phone and is_settled_before(name.span.from, best, home))
+  }
 }
 
 // Returns true if the words before `end` are an address whose country can be guessed. A phone
@@ -190,8 +232,11 @@ fn with_early_phones_aside(pasted: [Word], known: [Country], hint: Hint) -> List
 
   var phones = phone.find(pasted, 0, known)
   for _ in 0..max_phone_tries {
+    invariant phone.are_from(phones, pasted)
+
     last = phones.last() else break
-    candidates = read_whole(phone.without(pasted, phones), known, hint) catch :empty { [] }
+    rest = phone.without(pasted, phones)
+    candidates = read_whole(rest, known, hint) catch :empty { [] }
 
     // What's missing may be in the last, as in "Ava 65608 1234".
     if candidates.all(each => each.locality_end is none)
@@ -201,12 +246,15 @@ fn with_early_phones_aside(pasted: [Word], known: [Country], hint: Hint) -> List
     }
 
     start = candidates.filter_map(each => each.city_start).max() else break
-    if phones.any(each => each.index > start and not dialing.is_no_locality(each.text)) {
-      phones.retain(each => each.index < start or dialing.is_no_locality(each.text))
+    if phones.any(each => each.may_be_locality(start)) {
+      phones = phone.except(phones, each => each.may_be_locality(start))
     } else if phones[0].index > start or candidates.any(each => each.has_numbered_street()) {
-      return with_phones(candidates, phones)
+      spec plain = candidates
+      whole = with_phones(candidates, phones)
+      proof stay_faithful(whole, plain, phones, pasted, rest, known, hint)
+      return whole
     } else if phones.any(each => each.may_be_houses()) {
-      phones.retain(each => not each.may_be_houses())
+      phones = phone.except(phones, each => each.may_be_houses())
     } else {
       break
     }
@@ -263,7 +311,9 @@ fn read_named(pasted: [Word], possible: [Country], known: [Country]) -> Candidat
     country = possible[mention.index]
     if names.without_before_code(pasted, mention.span, country, known) is some(rest) {
       found = reader.read_words(rest, country)
-      return Candidate.new(found, is_guess: names.may_end_elsewhere(found, known))
+      var named = Candidate.new(found, is_guess: names.may_end_elsewhere(found, known))
+      named.basis = :name_before_code
+      return named
     }
   }
 
@@ -403,7 +453,7 @@ fn scored_candidate(pasted: [Word], country: Country, home: Str) -> (Int, Candid
 
   stray = found.runs_on(:after).first_where(run => could_be_country(found.words_in(run)))
   var guess = Candidate.new(found, is_guess: true)
-  guess.is_inferred = true
+  guess.basis = :postal_code
   guess.stray = stray.map(run => words.join(found.words_in(run)))
   (reader.likeness(found), guess)
 }
@@ -427,4 +477,25 @@ pub proof fn is_faithful_without(
   }
 
   claim is_faithful(record, pasted, country, is_given)
+}
+
+proof fn stay_faithful(
+  whole: [Candidate],
+  plain: [Candidate],
+  phones: [phone.Phone],
+  pasted: [Word],
+  rest: [Word],
+  known: [Country],
+  hint: Hint,
+) {
+  require are_faithful(plain, rest, known, hint)
+  require every each in whole {
+    any other in plain { phone.adds_only(each.address, other.address, phones) }
+  }
+
+  require every word: Text {
+    words.count(rest, word) + phone.count(phones, word) == words.count(pasted, word)
+  }
+
+  claim are_faithful(whole, pasted, known, hint)
 }

@@ -106,9 +106,27 @@ test "a name before a house number, or another country's postal code, isn't the 
 }
 
 test "a different country at the end wins, and the other name is kept" {
-  pasted =
-    "Al, 1 Elm St, Ava, " + each("France 65608, USA", "France 65608 USA", "65608, France, USA")
-  expect country_of("DE", pasted) == "US" and parts(pasted).contains("=France")
+  (ending, country) = each(
+    ("France 65608, USA", "US?"),
+    ("France 65608 USA", "US?"),
+    ("65608, France, USA", "US"),
+    ("65608\nFrance\nUSA", "US?"),
+  )
+
+  pasted = "Al, 1 Elm St, Ava, {ending}"
+  expect country_of("DE", pasted) == country and parts(pasted).contains("=France")
+}
+
+test "another name before a number casts the same doubt wherever the country's own name is" {
+  top = "Al\nSales, Germany\n10230 Elm St\nAva, MO"
+  expect country_of("DE", top + each(" 65608\nUSA", " 65608 USA", ", USA 65608")) == "US?"
+}
+
+test "a listed place casts no doubt, alone on a line or before a number" {
+  expect country_of(
+    "DE",
+    "Al\n" + each("Georgia\n", "Georgia, ") + "1234 Elm St\nAva MO 65608\nUSA",
+  ) == "US"
 }
 
 test "a listed place's name isn't taken out before a postal code or another name" {

@@ -4,7 +4,7 @@ import ./names
 import ./phone
 import ./reading { Span }
 import ./template { Country, Template }
-import ./words { Word }
+import ./words { Phrase, Word }
 
 // A country whose addresses are printed as they were pasted. Its fields are like a template's.
 pub data NameOnlyCountry { code: Text, name: Text, aliases: List<Text> = [] }
@@ -16,6 +16,13 @@ pub fn NameOnlyCountry.as_template(self) -> Template {
 
 // The name-only countries. There may be hundreds, so they're looked up by their names' last words.
 pub type Directory { pub readonly countries: List<Country>, by_last_key: Map<Text, List<Size>> }
+  claim every index, country in @countries {
+    every name in country.names { is_indexed(@by_last_key, name, index) }
+  }
+
+spec fn is_indexed(by_last_key: Map<Text, List<Size>>, name: Phrase, index: Int) -> Bool {
+  by_last_key.get(name.last_key()) is some(listed) and any each in listed { each == index }
+}
 
 pub fn Directory.new(take countries: List<Country>) -> Directory {
   claim identical(result.countries, old countries)
@@ -30,6 +37,17 @@ pub fn Directory.new(take countries: List<Country>) -> Directory {
   Directory { countries, by_last_key }
 }
 
+// Returns true if the words are the name of one of the countries, other than the one with this
+// code.
+pub fn Directory.has_other_named(self, name: [Word], code: Str) -> Bool {
+  claim result
+    or every country in @countries { country.code == code or not country.is_called(name) }
+
+  last = name.last() else return false
+  listed = @by_last_key.get(last.key) else return false
+  listed.any(index => @countries[index].code != code and @countries[index].has_name(name))
+}
+
 // Words that spell the name of the directory's countries[index].
 pub data Mention {
   index: Size,
@@ -38,6 +56,13 @@ pub data Mention {
   is_followed: Bool,
   // With the digits after it, the name has a phone number's form, as "Brasil 01304-001" has.
   leads_phone: Bool,
+}
+
+// Signs after the name are passed over.
+pub fn Mention.stands_alone(self, pasted: [Word]) -> Bool {
+  later = pasted[@span.to..]
+  size = later.find_where(word => word.gap != :space) else later.size
+  pasted[@span.from].gap != :space and words.are_signs(later[..size])
 }
 
 pub spec fn Directory.is_named_by(self, mention: Mention, pasted: [Word]) -> Bool {

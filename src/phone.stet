@@ -55,6 +55,14 @@ pub fn find_sure(pasted: [Word], known: [Country]) -> List<Phone> {
   find(pasted, 0, known).filter(phone => dialing.is_sure(phone.text))
 }
 
+pub fn except(phones: [Phone], is_needed: pure fn(Phone) -> Bool) -> List<Phone> {
+  claim every pasted: List<Word> {
+    if are_from(phones, pasted) { are_from(result, pasted) }
+  }
+
+  phones.filter(phone => not is_needed(phone))
+}
+
 // Returns whether each word is in something that has a phone number's form.
 pub fn marks(pasted: [Word], known: [Country]) -> List<Bool> {
   var marked = List.filled(pasted.size, false)
@@ -120,6 +128,11 @@ pub fn Phone.may_be_houses(self) -> Bool {
   key = words.key_of(@text)
   sizes = key.split_in(range_signs).map(half => digit_count(half)).filter(size => size > 0)
   sizes is [first, second] and first == second
+}
+
+// Returns true if it could hold the postal code or the real city, when a city was found at `start`.
+pub fn Phone.may_be_locality(self, start: Size) -> Bool {
+  @index > start and not dialing.is_no_locality(@text)
 }
 
 fn is_keyword(run: [Word], country: Country) -> Bool {

@@ -140,6 +140,12 @@ pub fn Country.new(template: Template) -> Country fails Flaw {
   country
 }
 
+pub fn Country.has_name(self, name: [Word]) -> Bool {
+  claim result == @is_called(name)
+
+  @names.any(own => own.is_all_of(name))
+}
+
 pub fn Country.keywords(self, field: Field) -> [Phrase] { @keywords_by_field[Int(field)] }
 
 // If `pasted` begins with one of the country's postal codes, returns how many words that takes.

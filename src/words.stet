@@ -316,8 +316,21 @@ pub fn Word.is_lone_letter(self) -> Bool { @key.size == 1 and @key[0].is_letter(
 pub fn Word.is_joiner(self) -> Bool { @key == "-" or @key == "/" }
 
 // Returns true if the words have no letter or digit, as when "-" stands for an empty cell.
-pub fn are_signs(words: [Word]) -> Bool {
-  words.all(word => not word.text.chars.any(c => unicode.is_letter(c) or is_digit(c)))
+pub fn are_signs(words: [Word]) -> Bool { words.all(word => word.is_sign()) }
+
+fn Word.is_sign(self) -> Bool {
+  not @text.chars.any(c => unicode.is_letter(c) or is_digit(c))
+}
+
+pub fn trim_signs(words: [Word]) -> [Word] {
+  from = words.find_where(word => not word.is_sign()) else words.size
+  last = words[from..].find_last_where(word => not word.is_sign()) else -1
+  words[from..from + last + 1]
+}
+
+// Returns the words before the next line break.
+pub fn first_line(words: [Word]) -> [Word] {
+  words[..(words[1..].find_where(word => word.gap == :line) else (words.size - 1)) + 1]
 }
 
 // Words to look for, such as "PO Box". One that's written with a hyphen first, as in "-straße",
@@ -340,6 +353,17 @@ pub fn Phrase.last_key(self) -> Str { @own[@own.size - 1].key }
 // These words are the whole phrase, however they were typed.
 pub spec fn Phrase.is_spelled_by(self, words: [Word]) -> Bool {
   words.size == @own.size and every at, word in @own { words[at].key == word.key }
+}
+
+pub fn Phrase.is_all_of(self, words: [Word]) -> Bool {
+  claim result == @is_spelled_by(words)
+
+  if words.size != @own.size { return false }
+  for at, word in @own {
+    if words[at].key != word.key { return false }
+  }
+
+  true
 }
 
 // Returns true if `words` begin with the phrase. It only continues past a break where it has one

@@ -134,9 +134,9 @@ test "a phone number after the address changes neither its country nor any other
     == labels.read_as(top_of(picks), "IT").parts + [Part { field: :phone, text: phone }]
 }
 
-fn check_same_as_without(pasted: Str) {
+fn check_same_as_without(pasted: Str, is_disputed: Bool = false) {
   (before, labels) = (LabelWriter.new(samples.few(), "DE"), writer())
-  expected = before.read(pasted) catch refusal {
+  var expected = before.read(pasted) catch refusal {
     _ = labels.read(pasted) catch same {
       expect same == refusal
       return
@@ -145,6 +145,7 @@ fn check_same_as_without(pasted: Str) {
     panic("{pasted} wasn't refused")
   }
 
+  if is_disputed { expected.flags.push_unique(:guessed_country) }
   expect labels.read(pasted) == expected
   expect labels.read_as(pasted, expected.country) == before.read_as(pasted, expected.country)
 }
@@ -155,11 +156,19 @@ test "a paste with no name-only name gets the answer that it would with no such 
   check_same_as_without(paste_of(picks) + each("", "\n10115 Berlin", "\nAva, MO 65608"))
 }
 
-test "so does one that names a template's country, whatever else it names" (picks: Picks) {
+test "so does one that names a template's country, unless another name is alone" (picks: Picks) {
   named = each("\n10115 Berlin\nGermany", "\nEly\nUK CB7 4DL", "\nAva, MO 65608 USA")
   other = each("\nItalia", ", Jordan 11118", "\nFlat 2 Italy", "\nBrasil 01304-001")
-  check_same_as_without("Al\n12 Elm St" + named + other)
-  check_same_as_without(top_of(picks) + other + "\nFrance")
+  pasted = "Al\n12 Elm St" + named + other
+  is_alone = other == "\nItalia"
+  if is_alone and named.contains("UK CB7") {
+    record = writer().read(pasted)
+    expect record.country == "IT" and record.flags == [:as_pasted, :guessed_country]
+  } else {
+    check_same_as_without(pasted, is_disputed: is_alone)
+  }
+
+  check_same_as_without(top_of(picks) + other + "\nFrance", is_disputed: is_alone)
 }
 
 test "any text at all is read for a given country, and loses no letter or digit" (pasted: Text) {

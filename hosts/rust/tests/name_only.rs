@@ -191,6 +191,9 @@ fn finding_a_name_has_the_limits_that_the_readme_gives() {
         ("Al / 12 Elm St / Lebanon, PA 17042", "US", true),
         ("Al / 12 Elm St / 10314 Staten Island", "IS", true),
         ("Al / Am Markt 5 / 10115 Berlin / Jordan", "JO", false),
+        ("Al / 12 rue Foch / Paris, France 75002 / Jordan", "JO", true),
+        ("Jordan / Am Markt 5 / 10115 Berlin / Germany", "DE", true),
+        ("Al / 00184 Roma, Italia / Milano | Paris | Hong Kong", "HK", false),
         ("Al / 12 avenue Lumumba / Kinshasa / Congo", "CG", false),
         ("Al / Via Roma 5 / 00184 Roma / Italy +39 06 1234567", "DE", true),
     ] {

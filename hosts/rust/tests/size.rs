@@ -1,6 +1,6 @@
 //! Nothing limits a paste's size or the number of templates, so these try far more than a club has.
 
-use stet_address_label::{stet, Field, LabelSize, LabelWriter, Part, Refusal};
+use stet_address_label::{stet, Field, Flag, LabelSize, LabelWriter, Part, Refusal};
 
 #[test]
 fn a_huge_paste_keeps_every_digit_or_is_refused() {
@@ -66,7 +66,12 @@ fn a_huge_paste_of_phone_numbers_or_names_keeps_its_address() {
         let pasted = format!("Al\n{filler}\n{address}\n06221 123456");
         let record = writer.read(&pasted).unwrap();
         assert_eq!(record.text_of(Field::City).unwrap().as_deref(), Some("Ava"), "{scrap:?}");
-        assert!(writer.read_as(&pasted, "US").unwrap() == record, "{scrap:?}");
+
+        let mut given = writer.read_as(&pasted, "US").unwrap();
+        if scrap.starts_with("France") {
+            given.flags.push(Flag::GuessedCountry);
+        }
+        assert!(given == record, "{scrap:?}");
     }
 }
 
