@@ -238,3 +238,15 @@ fn a_firm_or_a_number_in_words_may_go() {
         );
     }
 }
+
+#[test]
+fn a_zero_width_space_splits_no_word() {
+    let record = read("John Doe / 1\u{200b}23 Ma\u{200b}in St / Austin, TX 787\u{200b}01 / USA");
+    assert_eq!(text_of(&record, Field::HouseNumber), "123");
+    assert_eq!(text_of(&record, Field::PostalCode), "78701");
+    assert_eq!(record.flags, []);
+    assert_eq!(
+        lay_out(&record, 8, 40),
+        "John Doe / 123 Main St / Austin, TX 78701 / UNITED STATES"
+    );
+}
