@@ -176,6 +176,21 @@ pub proof fn phones_change_no_label(writer: LabelWriter, record: Address, size: 
   }
 }
 
+// A paste gets the answer that it would without its zero-width spaces.
+pub proof fn zero_width_spaces_change_nothing(writer: LabelWriter, a: Str, b: Str, code: Str) {
+  require typed.visible(a) == typed.visible(b)
+
+  claim if writer.read(a) returns record { writer.read(b) returns same and same == record }
+  claim if writer.read(a) fails refusal { writer.read(b) fails same and same == refusal }
+  claim if writer.read_as(a, code) returns record {
+    writer.read_as(b, code) returns same and same == record
+  }
+
+  claim if writer.read_as(a, code) fails refusal {
+    writer.read_as(b, code) fails same and same == refusal
+  }
+}
+
 // What every label promises about the record that it was written from.
 spec fn LabelWriter.is_sound(self, written: Label, record: Address, size: LabelSize) -> Bool {
   label.is_within(written.lines, size)

@@ -12,6 +12,11 @@ pub spec fn is_separator(point: Int) -> Bool {
   }
 }
 
+// A text's code points, without its zero-width spaces.
+pub spec fn visible(text: [u8]) -> [Int] {
+  utf8_chars(text).filter(point => point != 0x200b and point != 0xfeff)
+}
+
 // The runs of code points between a text's separators.
 pub spec fn words_of(text: [u8]) -> [[Int]] { words_from([], utf8_chars(text)) }
 

@@ -4,6 +4,7 @@
 import ../address_label { LabelWriter }
 import ../src/address { Address, Flag, Part }
 import ../src/dialing { Setting }
+import ../src/refusal { Refusal }
 import ../src/samples
 
 // An address without its recipient. In `before_code`, "/" stands for a separator.
@@ -385,6 +386,39 @@ test "a soft hyphen anywhere in a word changes no reading, and is kept with the 
       record = writer.read(plain.replace(word, typed))
       expect visible_record(record) == expected
       expect samples.outline(record).contains(typed) == samples.outline(expected).contains(word)
+    }
+  }
+}
+
+// A record, or why there's none.
+type Answer = record(Address) | refusal(Refusal)
+
+fn answer_to(writer: LabelWriter, pasted: Str, code: Str) -> Answer {
+  record = (if code.is_empty() {
+    writer.read(pasted)
+  } else {
+    writer.read_as(pasted, code)
+  }) catch e {
+    return :refusal(e)
+  }
+
+  :record(record)
+}
+
+test "zero-width spaces anywhere in a paste change no answer" (
+  places: List<(u8, Bool)>,
+  text: Text,
+) {
+  writer = LabelWriter.with_name_only(samples.few(), samples.name_only(), "DE")
+  for plain in worded + ["Al - Via Po 12 - 14\n00184 Roma\nItalia", text] {
+    var pasted = copy plain
+    for (place, is_bom) in places {
+      at = pasted.first_chars(Int(place) % (pasted.char_count() + 1)).size
+      pasted.insert(at, if is_bom { "\u{feff}" } else { "\u{200b}" })
+    }
+
+    for code in ["", "US", "IT"] {
+      expect answer_to(writer, pasted, code) == answer_to(writer, plain, code)
     }
   }
 }
