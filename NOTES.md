@@ -33,12 +33,13 @@
     overruled without a flag that the country is a guess.
 19. A name alone at the end outranks another country's that only stands before a postal code, and is then
     flagged as a guess. Listed places don't count.
+20. A paste gets the answer that it would without its zero-width spaces (U+200B and U+FEFF).
 
 ## Other rules
 
 Reading:
 - Words are compared without case, accents, periods, parentheses or soft hyphens, and are kept as they
-  were typed.
+  were typed. Zero-width spaces aren't kept, and are ignored in a template's names and keywords too.
 - Commas, semicolons, tabs, bars, bullets and dashes between spaces separate parts, and aren't kept.
   A dash inside a number, as in "12 - 14", stays. Control characters count as spaces.
 - A spaced dash can only be inside a number if its sides are about as long, or the second is a letter.

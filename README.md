@@ -96,6 +96,7 @@ Reading by a template can't tell some pastes apart:
   gets the leftover before the code, with no flag. That's right for "Paris, 75002, France", but in a paste
   with no city, a note in that place is taken for one.
 - "93290 Tremblay en France", with no country after it, loses its last word to the country, which is flagged.
+- Zero-width spaces (U+200B and U+FEFF) are ignored, so two words with nothing else between them are one.
 
 If a paste names two countries, a name alone at the end outranks one that only stands before a postal code, as in
 "Sales Manager, Germany / 10230 Jasper Ave / … / Canada", and is flagged as a guess. So is any country, if
@@ -221,10 +222,13 @@ paste is read rightly, and those about labels go by the record's fields and flag
 as a building may be given up, and a house number or a postal code that was misread as a phone number is
 left off, perhaps with no flag. Look at a record's phone parts as well as its flags.
 
+Proved of every paste:
+- It gets the record, or the refusal, that it would get without its zero-width spaces (U+200B and U+FEFF).
+
 Proved of every record that's read:
 - No word is lost, added or changed: the parts, phone parts included, have each as often as the paste does.
-  Only separators, lone dashes and up to four names of the record's country are taken out. That the words
-  keep their order, and that "Marie France" keeps her name, is only tested.
+  Only separators, lone dashes, zero-width spaces and up to four names of the record's country are taken out.
+  That the words keep their order, and that "Marie France" keeps her name, is only tested.
 - The text of each unclassified part is flagged as unclassified, and no other text is.
 - `read` flags the country as a guess unless it took one of that country's names out of the paste.
   Flagging a name that's doubtful is only tested, but for the next rule.

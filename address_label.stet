@@ -146,7 +146,7 @@ export fn LabelWriter.write(self, pasted: Str, size: LabelSize) -> (Address, Lab
 // that were read to the pasted text itself.
 spec fn LabelWriter.is_faithful(self, record: Address, pasted: Str, is_given: Bool) -> Bool {
   (every word: Text {
-    words.count(words.split(pasted), word) == typed.count(pasted, word)
+    words.count(words.split(pasted), word) == typed.count(words.visible(pasted), word)
   })
     and any country in @all_countries() {
       identify.is_faithful(record, words.split(pasted), country, is_given)
@@ -179,6 +179,7 @@ pub proof fn phones_change_no_label(writer: LabelWriter, record: Address, size: 
 // A paste gets the answer that it would without its zero-width spaces.
 pub proof fn zero_width_spaces_change_nothing(writer: LabelWriter, a: Str, b: Str, code: Str) {
   require typed.visible(a) == typed.visible(b)
+  require words.split(a) returns _, words.split(b) returns _
 
   claim if writer.read(a) returns record { writer.read(b) returns same and same == record }
   claim if writer.read(a) fails refusal { writer.read(b) fails same and same == refusal }
@@ -189,6 +190,8 @@ pub proof fn zero_width_spaces_change_nothing(writer: LabelWriter, a: Str, b: St
   claim if writer.read_as(a, code) fails refusal {
     writer.read_as(b, code) fails same and same == refusal
   }
+
+  words.same_if_seen_so(a, b)
 }
 
 // What every label promises about the record that it was written from.

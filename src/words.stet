@@ -44,14 +44,37 @@ fn gap_made_by(c: Char) -> Gap? {
 }
 
 pub fn split(text: Str) -> List<Word> {
-  claim every word: Text { count(result, word) == typed.count(text, word) }
+  claim every word: Text { count(result, word) == typed.count(visible(text), word) }
 
-  all = split_at_separators(text)
-  prove every word: Text { count(all, word) == typed.count(text, word) } by {
+  seen = visible(text)
+  all = split_at_separators(seen)
+  prove every word: Text { count(all, word) == typed.count(seen, word) } by {
     count_of_single_words(all, word)
   }
 
   without_separating_dashes(all)
+}
+
+// Signatures hide zero-width spaces in addresses, so that those don't become links.
+pub fn visible(text: Str) -> Text {
+  claim utf8_chars(result) == typed.visible(text)
+
+  var seen = ""
+  for c in text.chars {
+    invariant utf8_chars(seen) + typed.visible(_rest) == typed.visible(text)
+
+    proof utf8_push(seen, Int(c))
+    if c is not '\u{200b}' | '\u{feff}' { seen.push_char(c) }
+  }
+
+  seen
+}
+
+pub proof fn same_if_seen_so(a: Str, b: Str) {
+  require typed.visible(a) == typed.visible(b), split(a) returns _, split(b) returns _
+  claim identical(split(a), split(b))
+
+  utf8_back(visible(a), visible(b))
 }
 
 fn split_at_separators(text: Str) -> List<Word> {

@@ -7,8 +7,8 @@ test "a word has the strongest break that comes before it" {
   expect join(words) == "Ann Lee, 12 Elm St, Ely, UK"
 }
 
-test "invisible and unsafe characters only separate words" {
-  expect join(split("\u{feff}10115\u{200b}Berlin\u{202e}\u{1b}")) == "10115 Berlin"
+test "unsafe characters only separate words, and zero-width spaces don't" {
+  expect join(split("\u{feff}10\u{200b}1\u{feff}15\u{202e}Berlin\u{1b}")) == "10115 Berlin"
 }
 
 test "joining words and splitting them again changes none" (text: Text) {
