@@ -250,3 +250,39 @@ fn a_zero_width_space_splits_no_word() {
         "John Doe / 123 Main St / Austin, TX 78701 / UNITED STATES"
     );
 }
+
+#[test]
+fn a_dash_or_a_comma_in_a_number_splits_nothing() {
+    for (pasted, label) in [
+        (
+            "João Silva, Av. Paulista 1000, 01310 - 100 São Paulo, Brasil",
+            "João Silva / Av. Paulista 1000 / 01310 - 100 São Paulo / BRAZIL",
+        ),
+        (
+            "Jan de Vries, Keizersgracht 123 - 2, 1015 CS Amsterdam, Nederland",
+            "Jan de Vries / Keizersgracht 123 - 2 / 1015 CS Amsterdam / NETHERLANDS",
+        ),
+        (
+            "Ana Ruiz, Ctra. de Burgos km 14,5, 28108 Alcobendas, España",
+            "Ana Ruiz / Ctra. de Burgos km 14,5 / 28108 Alcobendas / SPAIN",
+        ),
+    ] {
+        assert_eq!(lay_out(&read(pasted), 8, 40), label);
+    }
+
+    let record = read("Anna Roth / Hauptstraße 9 - 11a / 10115 Berlin / Germany");
+    assert_eq!((text_of(&record, Field::HouseNumber), record.flags), ("9 - 11a".into(), vec![]));
+}
+
+#[test]
+fn a_dash_or_a_comma_between_two_parts_still_separates_them() {
+    for pasted in [
+        "Luca Bruni - Via Roma 12 - 00184 Roma - Italia",
+        "Anna Roth,Hauptstraße 5,10115 Berlin,Germany",
+        "Anna Roth - Hauptstraße 5 - 030 1234567 - 10115 Berlin - Germany",
+        "Anna Roth / Hauptstraße 5 - 2. OG / 10115 Berlin / Germany",
+        "Alice Long / Flat 3,12 High Street / Guildford / GU1 2AA / UK",
+    ] {
+        assert_eq!(read(pasted), read(&pasted.replace(" - ", ",").replace(',', ", ")));
+    }
+}
