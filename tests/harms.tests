@@ -153,6 +153,55 @@ test "a number is one part, with or without spaces around its sign" {
 
 type Number = Int where 1 <= it <= 999
 
+type FirstHalf = Int where 1 <= it <= 9999
+type SecondHalf = Int where 0 <= it <= 999
+
+// In each paste, @ stands for the digits of a part of that field.
+const numbered: List<(Text, Field)> = [
+  ("Al/Am Markt @/10115 Berlin/Germany", :house_number),
+  ("Al/@, rue Foch/75002 Paris/France", :house_number),
+  ("Al/Flat @/12 High Street/Ely CB7 4DL/UK", :apartment),
+  ("Al/12 Elm St #@/Ava MO 65608/USA", :apartment),
+  ("Al/Postfach @/10115 Berlin/Germany", :po_box),
+  ("Al/Via Po @/00184 Roma/Italia", :plain_line),
+  ("Al/Av. Paulista 1000/@ Santos/Brasil", :plain_line),
+]
+
+test "a number with a short second half is one part, and is printed as pasted on one line" (
+  first: FirstHalf,
+  second: SecondHalf,
+) {
+  number = "{first}" + each(" - ", " – ", ",") + "{second}" + each("", "a")
+  between = each("\n", ", ", "\t")
+  writer = LabelWriter.with_name_only(samples.few(), samples.name_only(), "DE")
+  for (paste, field) in numbered {
+    record = writer.read(paste.replace("/", between).replace("@", number))
+    expect record.parts.any(part => part.field == field and part.text.contains(number))
+    expect record.flags.all(flag => flag == :as_pasted)
+
+    for max_width in [14, 18, 22, 40] {
+      written = writer.lay_out(record, LabelSize { max_lines: 8, max_width }) catch :does_not_fit {
+        expect max_width < 40
+        continue
+      }
+
+      expect written.lines.any(line => line.contains(number))
+    }
+  }
+}
+
+test "so is a postal code, wherever its template puts it" (first: FirstHalf, second: SecondHalf) {
+  code = "{first.zero_pad(5)} - {second.zero_pad(3)}"
+  lines = [`{recipient}`, `{street}, {house_number}`, `{postal_code} {city}`]
+  (given, ending) = each(
+    (samples.brazil(), "Santos - SP\n{code}"),
+    (Template { ..samples.brazil(), lines: lines.map(line => "{line}") }, "{code}, Santos"),
+  )
+
+  record = LabelWriter.new([given], "BR").read("Al\nRua Augusta, 15\n{ending}\nBrazil")
+  expect record.text_of(:postal_code) == code and record.flags.is_empty()
+}
+
 test "whatever follows a house number, it's recorded as it is or something is flagged" (
   house: Number,
   other: Number,
