@@ -87,7 +87,7 @@ it when its label is refused. `read_as` takes the country's code, for a paste th
 
 ### What to know about reading
 
-Reading by a template can't tell some pastes apart:
+Reading can't tell some pastes apart:
 - A country's name after the postal code and the city is flagged as a guess if anything but phone numbers
   and signs follows it, since a note looks like the state in "Germany, Pennsylvania".
 - Neither of two final names is the town, so "5 Church Street, Wales, UK" is flagged as having no city.
@@ -96,6 +96,10 @@ Reading by a template can't tell some pastes apart:
   gets the leftover before the code, with no flag. That's right for "Paris, 75002, France", but in a paste
   with no city, a note in that place is taken for one.
 - "93290 Tremblay en France", with no country after it, loses its last word to the country, which is flagged.
+- A spaced dash, or a comma with no space, stays between two numbers if the second has three digits at most and
+  no number after it, as in "Keizersgracht 123 - 2" and "km 14,5". So it also does in "Flat 3,12,High Street".
+  With a template the second has to end its line or have a separator after it, so "9 - 11a High Street" and
+  "01310 - 100 São Paulo" are still cut there, and what's left over is flagged.
 - Zero-width spaces (U+200B and U+FEFF) are ignored, so two words with nothing else between them are one.
 
 If a paste names two countries, a name alone at the end outranks one that only stands before a postal code, as in

@@ -8,6 +8,7 @@ import ./names
 import ./phone { Phone }
 import ./reading { Span }
 import ./refusal { Refusal }
+import ./separators
 import ./template { Country }
 import ./words { Gap, Word }
 
@@ -153,15 +154,16 @@ fn plain_lines(pasted: [Word], cut: Gap) -> List<Part> {
   claim every part in result { part.field == :plain_line }
   claim every word: Text { address.count(result, word) == words.count(pasted, word) }
 
+  whole = separators.rejoined(pasted, has_template: false)
   var parts = List<Part>(), from = 0
-  for to in 1..pasted.size + 1 {
-    invariant 0 <= from < to and (to <= pasted.size or from == pasted.size)
+  for to in 1..whole.size + 1 {
+    invariant 0 <= from < to and (to <= whole.size or from == whole.size)
     invariant every word: Text {
-      address.count(parts, word) == words.count(pasted[..from], word)
+      address.count(parts, word) == words.count(whole[..from], word)
     }
 
-    if pasted.get(to) is some(next) and Int(next.gap) < Int(cut) { continue }
-    parts.push(Part { field: :plain_line, text: words.join(pasted[from..to]) })
+    if whole.get(to) is some(next) and Int(next.gap) < Int(cut) { continue }
+    parts.push(Part { field: :plain_line, text: words.join(whole[from..to]) })
     from = to
   }
 

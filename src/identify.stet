@@ -11,6 +11,7 @@ import ./reader
 import ./reading { Reading, Span }
 import ./refusal { Refusal }
 import ./rivals
+import ./separators
 import ./template { Country }
 import ./words { Word }
 
@@ -171,14 +172,15 @@ spec fn are_faithful(
 fn read_whole(pasted: [Word], known: [Country], hint: Hint) -> List<Candidate> fails Refusal {
   claim if succeeds { are_faithful(result, pasted, known, hint) }
 
+  whole = separators.rejoined(pasted, has_template: true)
   match hint {
-    :home(home) => if read_named(pasted, known, known) is some(named) {
+    :home(home) => if read_named(whole, known, known) is some(named) {
       [named]
     } else {
-      likeliest(pasted, known, home)
+      likeliest(whole, known, home)
     }
     :given(country) => [
-      read_named(pasted, [country], known) else Candidate.new(reader.read_words(pasted, country)),
+      read_named(whole, [country], known) else Candidate.new(reader.read_words(whole, country)),
     ]
   }
 }

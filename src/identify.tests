@@ -288,3 +288,9 @@ test "a postal code with a phone number's form isn't set aside for a note to be 
 test "a soft hyphen doesn't hide a country's name" {
   expect country_of("DE", "Anna Roth\nHauptstraße 5\n10115 Berlin\nDeutsch\u{ad}land") == "DE"
 }
+
+test "no half of a number is taken from a phone number, or from beyond one" {
+  expect parts("Al - Am Markt 5 - 030 - 1234567 - 10115 Berlin").contains("=5|phone=030 - 1234567|")
+  expect parts("Al,Am Markt 5,030 1234567,12,10115 Berlin").contains("house_number=5|")
+  expect parts("Al,612 345 678,12,rue Foch,75002 Paris,France").contains("|house_number=12|")
+}

@@ -55,7 +55,9 @@ fn apartment_size(reading: Reading, rest: [Word], begins_run: Bool) -> Size? {
 
 // Extends a part of `size` words over the end of "Apt 4 - B" or "Flat 2 / 1". A number that more
 // words follow is left, since it's the house's in "Flat 3 - 12 High Street".
-fn with_second_half(rest: [Word], size: Size) -> Size {
+fn with_second_half(rest: [Word], first_size: Size) -> Size {
+  var size = first_size
+  while rest.get(size) is some(word) and word.is_joined_half() { size += 1 }
   [sign, half, ..] = rest[size..] else return size
   is_half = half.is_lone_letter() or (half.is_number() and rest.size == size + 2)
   if sign.is_joiner() and is_half { size + 2 } else { size }

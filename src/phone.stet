@@ -4,6 +4,7 @@ import unicode
 import ./address { Address, Field, Part }
 import ./dialing { Setting }
 import ./reading { Span }
+import ./separators
 import ./template { Country }
 import ./typed
 import ./words { Gap, Word }
@@ -86,7 +87,9 @@ fn number_end(pasted: [Word], from: Size) -> Size {
   claim result > from
 
   var to = next_break(pasted, from)
-  while to < pasted.size and pasted[to].dash is not none and words.has_digit(pasted[to - 1].text) {
+  while to < pasted.size
+      and pasted[to].separator is :dash(_)
+      and words.has_digit(pasted[to - 1].text) {
     end = next_break(pasted, to)
     if not is_all_dialed(pasted[to..end]) { break }
     to = end
@@ -104,11 +107,12 @@ fn is_phone(run: [Word], known: [Country]) -> Bool {
   if digits < min_digits { return false }
 
   lead_words = words.split(lead)
+  whole = separators.rejoined(run, has_template: true)
   not known.any(
     country => is_keyword(run[..1], country)
       or is_keyword(lead_words, country)
-      or is_postal_code(run, country)
-      or (digit_count(first_group) == 0 and is_postal_code(run[1..], country))
+      or is_postal_code(whole, country)
+      or (digit_count(first_group) == 0 and is_postal_code(whole[1..], country))
   )
 }
 

@@ -52,6 +52,7 @@ fn has_two_numbers(reading: Reading, line: StreetLine) -> Bool {
 
     if at < line.street.to { return true }
     if at > line.number.from
+        and not word.is_joined_half()
         and not reading.words[at - 1].is_joiner()
         and not is_number_suffix(reading.country, word) {
       return true
@@ -92,7 +93,7 @@ fn number_then_street(reading: Reading, run: Span, next: Span?) -> StreetLine? {
   from = run.from + try reading.words_in(run).find_where(word => is_house_number(country, word))
   var to = from + 1
   while to < run.to {
-    if is_number_suffix(country, reading.words[to]) {
+    if reading.words[to].is_joined_half() or is_number_suffix(country, reading.words[to]) {
       to += 1
     } else if is_second_half(country, reading.words[to..run.to]) {
       to += 2
@@ -121,12 +122,14 @@ fn street_then_number(reading: Reading, run: Span, previous: Span?) -> StreetLin
   var to = from + 1
   while from > run.from {
     step = if reading.words[from - 1].is_joiner() and from - 1 > run.from { 2 } else { 1 }
-    if not is_house_number(country, reading.words[from - step]) { break }
+    is_half = reading.words[from].is_joined_half()
+    if not (is_half or is_house_number(country, reading.words[from - step])) { break }
     from -= step
   }
 
   while to < run.to {
-    if reading.words[to].is_lone_letter() or is_number_suffix(country, reading.words[to]) {
+    word = reading.words[to]
+    if word.is_joined_half() or word.is_lone_letter() or is_number_suffix(country, word) {
       to += 1
     } else if is_second_half(country, reading.words[to..run.to]) {
       to += 2

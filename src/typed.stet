@@ -145,7 +145,12 @@ pub proof fn counts_add_up(first: Str, second: [u8]) {
     count(first.bytes + ", " + second, word) == count(first, word) + count(second, word)
   }
 
+  claim every word: Text {
+    count(first.bytes + "," + second, word) == count(first, word) + count(second, word)
+  }
+
   words_add_up(first, ' ', second)
+  words_add_up(first, ',', second)
   words_add_up(first, ',', " " + second)
 }
 

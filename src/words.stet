@@ -6,24 +6,41 @@ import ./typed
 // What separates a word from the one before it. A later case is a stronger break.
 pub type Gap = space | comma | line
 
+// What was typed between a word and the one before it, where some rule needs to know.
+pub type Separator =
+  // A dash between spaces.
+  | dash(Text)
+  // A comma with no space, as in "14,5".
+  | tight_comma
+  | other
+
 pub type Word {
   // The word as it was typed.
   pub readonly text: Text,
   // The form that's compared.
   pub readonly key: Text,
   pub gap: Gap,
-  // The dash before the word, if that's what made its gap a comma.
-  pub readonly dash: Text? = none,
+  pub readonly separator: Separator = :other,
+  // The separator divides nothing after all, so the gap is a space, and it's printed.
+  pub readonly is_joined: Bool = false,
   // The word is a dash between two numbers, which may be halves of one or belong to two parts.
   pub readonly is_inner_dash: Bool = false,
   // The word's place in the whole paste, which it keeps when other words are taken out.
   pub readonly index: Size = 0,
 }
   claim typed.has_key(@text, @key)
-  claim if @dash is some(dash) { typed.is_wordless(dash) }
+  claim if @separator is :dash(dash) { typed.is_wordless(dash) }
   claim if @is_inner_dash { typed.is_wordless(@text) }
 
 pub fn Word.new(take text: Text, gap: Gap) -> Word { Word { key: key_of(text), text, gap } }
+
+pub fn Word.joined(self) -> Word { Word { ..self, gap: :space, is_joined: true } }
+
+// Returns false if something, such as a phone number, was taken out from between them.
+pub fn Word.follows(self, other: Word) -> Bool { @index == other.index + 1 }
+
+// The 5 in "14,5", or the 2 in "123 - 2".
+pub fn Word.is_joined_half(self) -> Bool { @is_joined and @begins_with_digit() }
 
 // How often a word is among these.
 pub spec fn count(words: [Word], word: Str) -> Int {
@@ -82,7 +99,7 @@ fn split_at_separators(text: Str) -> List<Word> {
   claim every each in result { typed.is_one_word(each.text) }
 
   proof typed.words_add_up(text, '\n', "")
-  var words = List<Word>(), gap = Gap.line, word = ""
+  var words = List<Word>(), gap = Gap.line, separator = Separator.other, word = ""
   for c in (text + "\n").chars {
     invariant words.map(each => utf8_chars(each.text))
         + typed.words_from(utf8_chars(word), utf8_chars(_rest))
@@ -92,10 +109,13 @@ fn split_at_separators(text: Str) -> List<Word> {
     invariant if _rest.is_empty() { word.is_empty() } else { utf8_chars(_rest).last() == Int('\n') }
 
     if gap_made_by(c) is some(made) {
-      if not word.is_empty() {
+      if word.is_empty() {
+        separator = :other
+      } else {
         proof typed.unbroken_word([], utf8_chars(word))
-        words.push(Word.new(replace(edit word, ""), gap))
+        words.push(Word { ..Word.new(replace(edit word, ""), gap), separator })
         gap = :space
+        separator = if c == ',' { :tight_comma } else { :other }
       }
 
       if Int(made) > Int(gap) { gap = made }
@@ -146,7 +166,11 @@ fn without_separating_dashes(words: [Word]) -> List<Word> {
     }
 
     kept.push(
-      if is_after_dash { Word { ..placed, gap: :comma, dash: words[at - 1].text } } else { placed }
+      if is_after_dash {
+        Word { ..placed, gap: :comma, separator: :dash(words[at - 1].text) }
+      } else {
+        placed
+      }
     )
     is_after_dash = false
   }
@@ -160,20 +184,24 @@ fn is_one_number(first: Word, second: Word) -> Bool {
     and (second.is_lone_letter() or (first.key.size - second.key.size).abs() <= 1)
 }
 
-// Writes words on one line, with a comma for any break between them.
+// Writes words on one line, with a comma for any break between them, and any separator that stays.
 pub fn join(words: [Word]) -> Text {
   claim every each: Text { typed.count(result, each) == count(words, each) }
 
   var text = ""
   for at, word in words {
+    invariant every each: Text { typed.count(text, each) == count(words[..at], each) }
     invariant at > 0 or text.is_empty()
 
-    proof typed.counts_add_up(text, word.text)
-    if at > 0 {
+    if at == 0 {
+      text.add(word.text)
+    } else if word.gap == :space and word.is_joined {
+      add_after_separator(edit text, word)
+    } else {
+      proof typed.counts_add_up(text, word.text)
       text.add(if word.gap == :space { " " } else { ", " })
+      text.add(word.text)
     }
-
-    text.add(word.text)
   }
 
   text
@@ -188,16 +216,28 @@ pub fn join_with_dashes(words: [Word]) -> Text {
     invariant every each: Text { typed.count(text, each) == count(words[..at], each) }
     invariant at > 0 or text.is_empty()
 
-    proof typed.counts_add_up(text, word.text)
-    proof typed.counts_add_up_around(text, word.dash else "", word.text)
-    if at > 0 {
-      text.add(if word.dash is some(dash) { " {dash} " } else { " " })
-    }
-
-    text.add(word.text)
+    if at == 0 { text.add(word.text) } else { add_after_separator(edit text, word) }
   }
 
   text
+}
+
+fn add_after_separator(edit text: Text, word: Word) {
+  claim every each: Text {
+    typed.count(text, each) == typed.count(old text, each) + typed.count(word.text, each)
+  }
+
+  proof typed.counts_add_up(text, word.text)
+  match word.separator {
+    :dash(dash) => {
+      proof typed.counts_add_up_around(text, dash, word.text)
+      text.add(" {dash} ")
+    }
+    :tight_comma => text.add(",")
+    :other => text.add(" ")
+  }
+
+  text.add(word.text)
 }
 
 // Leaves out case, accents, periods, parentheses and soft hyphens, and writes every kind of dash as
@@ -251,6 +291,8 @@ pub fn has_digit(text: Str) -> Bool {
 
   false
 }
+
+pub fn Word.digit_count(self) -> Size { @text.char_list().count(c => is_digit(c)) }
 
 pub fn Word.begins_with_digit(self) -> Bool {
   @text.chars.first_where(c => c != '\u{ad}') is some(first) and is_digit(first)
