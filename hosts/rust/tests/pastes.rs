@@ -286,3 +286,27 @@ fn a_dash_or_a_comma_between_two_parts_still_separates_them() {
         assert_eq!(read(pasted), read(&pasted.replace(" - ", ",").replace(',', ", ")));
     }
 }
+
+#[test]
+fn a_firms_name_is_whole_and_in_order() {
+    let rest = "Hauptstraße 5 / 10115 Berlin";
+    let firm = "Müller, Meier & Partner GmbH";
+    for top in [firm, "Schmidt - Bau GmbH", "Anna Roth, Acme GmbH"] {
+        let record = read(&format!("{top} / {rest} / Germany"));
+        assert_eq!(lay_out(&record, 8, 40), format!("{top} / {rest}"));
+        assert_eq!(record.flags, []);
+    }
+
+    assert_eq!(lay_out(&read(&format!("{firm} / {rest} / Germany")), 3, 18), "refused");
+    assert_eq!(
+        lay_out(&read(&format!("Anna Roth / {firm} / {rest} / Germany")), 3, 18),
+        format!("Anna Roth / {rest} [{firm}]")
+    );
+}
+
+#[test]
+fn a_line_with_a_digit_still_has_a_recipient_and_a_firm() {
+    let record = read("Anna Roth, Acme GmbH, Hauptstraße 5, 10115 Berlin, Germany");
+    assert_eq!(text_of(&record, Field::Recipient), "Anna Roth");
+    assert_eq!(text_of(&record, Field::Organization), "Acme GmbH");
+}
