@@ -94,6 +94,35 @@ test "a place under a firm doesn't stand in for it, and is flagged in case it's 
   }
 }
 
+// Some of these are keywords, or a country's name.
+const partners: List<Text> = ["Müller", "Meier & Söhne", "Lane", "Court", "Kent", "France", "J."]
+
+type Partners = List<(u8, u8)> where 1 <= it.size <= 3
+
+test "a firm that's the only addressee is printed whole and in order, whatever is in its name" (
+  picks: Partners,
+) {
+  (keyword, rest) = each(
+    ("GmbH", "Am Markt 5\n10115 Berlin\nGermany"),
+    ("Ltd.", "12 High Street\nEly CB7 4DL\nUK"),
+    ("Inc", "12 Elm St\nAva, MO 65608"),
+    ("Ltd", "Am Markt 5\n10115 Berlin\nGermany"),
+    ("GmbH", "Via Po 5\n39100 Bozen\nItalia"),
+  )
+
+  separators: List<Str> = [", ", ",", " - ", " – ", " "]
+  firm = picks
+      .map(((name, after)) => partners[Int(name) % partners.size] + pick_from(separators, after))
+      .join("")
+    + each("", "Bau ")
+    + keyword
+  writer = LabelWriter.with_name_only(samples.few(), samples.name_only(), "DE")
+  record = writer.read(firm + each("", " | Tel. 030 1234567") + "\n{rest}")
+  expect writer.lay_out(record, LabelSize { max_lines: 8, max_width: 99 }).lines[0] == firm
+  expect record.flags.all(flag => flag is :as_pasted | :guessed_country)
+  if firm.size <= 30 { check_always_printed(writer, record, firm.replace(",", "")) }
+}
+
 test "a room or a building above a firm is flagged, since it's taken for the recipient" {
   top = each("First Floor", "Sears Tower", "Unit East")
   record = LabelWriter.new(samples.all(), "US").read("{top}\nAcme Inc\n12 Elm St\nAva, MO 65608")
