@@ -50,6 +50,9 @@ Reading:
   Such a dash, or a slash, joins the halves of a house number, an apartment or a PO box, as in "5 / 3" or
   "Apt 4 - B". A postal code's hyphen may be spaced too. But except in a house number, a second half
   with digits has to end its line or have a separator after it, so "Flat 3 - 12 High Street" is two parts.
+- Commas and spaced dashes don't divide a line that has no digit and ends with a firm's keyword, and are printed.
+  Any template's keyword counts, for any country. Final signs and phone numbers that are set aside don't count
+  as part of the line. Tabs, bars, semicolons and bullets still divide it.
 - Signs with no letter or digit, such as "-" for an empty cell, stay unclassified, and are passed over.
 - Words are never split, so "Hauptstr.5", or Japanese written without spaces, stays unclassified.
 - A country's name counts if it stands alone at the end, or follows that country's postal code and a

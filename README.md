@@ -100,6 +100,9 @@ Reading can't tell some pastes apart:
   no number after it, as in "Keizersgracht 123 - 2" and "km 14,5". So it also does in "Flat 3,12,High Street".
   With a template the second has to end its line or have a separator after it, so "9 - 11a High Street" and
   "01310 - 100 São Paulo" are still cut there, and what's left over is flagged.
+- Commas and dashes don't divide a line that has no digit and ends with a firm's keyword. So "Anna Roth, Acme GmbH"
+  is one firm, which may be given up whole if there's a recipient on another line. A name is still cut if its line
+  has a digit or ends otherwise, as in "Müller, Meier GmbH, Hauptstraße 5" and "Müller, Meier GmbH & Co. KG".
 - Zero-width spaces (U+200B and U+FEFF) are ignored, so two words with nothing else between them are one.
 
 If a paste names two countries, a name alone at the end outranks one that only stands before a postal code, as in
@@ -282,7 +285,8 @@ Only tested, by examples and generated input. REVIEWS.md has pastes for which so
 - That lines follow the template. tests/model.tests compares whole labels with a separate, plain model,
   and tests/audit.tests traces each pasted word to its place in the record.
 - That a paste's whole house number, apartment or postal code ends up in one part, and that its town or
-  only addressee isn't taken for an optional detail. tests/harms.tests tries these on labels of many sizes.
+  only addressee isn't cut in two or taken for an optional detail. tests/harms.tests tries these on labels of
+  many sizes.
 - That a pasted address for a name-only country keeps its words' order all the way to the label, and that
   such countries change nothing for a paste that names none of theirs, or a template's with none of theirs alone.
   tests/plain.tests tries these.

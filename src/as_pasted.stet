@@ -33,7 +33,8 @@ pub fn read_named(pasted: [Word], name: Mention, country: Country, known: [Count
   above = phone.find_sure(rest[..span.from], known)
   start = if is_alone or leads_sure_phone(pasted, name, known) { span.from } else { span.to }
   phones = above + phone.find(rest, start, known)
-  parts = parts_of(rest, phones, below_name, :unclassified, weakest_cut(rest[..span.from], above))
+  cut = weakest_cut(rest[..span.from], above)
+  parts = parts_of(rest, phones, below_name, :unclassified, cut, known)
   if parts.all(part => part.field == :phone) { fail Refusal.empty }
 
   var flags = address.unclassified_flags(parts)
@@ -66,7 +67,8 @@ pub fn read_as(pasted: [Word], others: Directory, index: Size, known: [Country])
   end = address_end(pasted, known)
   above = phone.find_sure(pasted[..end], known)
   phones = above + phone.find(pasted, end, known)
-  parts = parts_of(pasted, phones, Setting {}, :plain_line, weakest_cut(pasted[..end], above))
+  parts =
+    parts_of(pasted, phones, Setting {}, :plain_line, weakest_cut(pasted[..end], above), known)
   if parts.all(part => part.field == :phone) { fail Refusal.empty }
 
   record = Address { country: country.code, parts, flags: [:as_pasted] }
@@ -124,6 +126,7 @@ fn parts_of(
   setting: Setting,
   if_doubtful: Field,
   cut: Gap,
+  known: [Country],
 ) -> List<Part> {
   proved require phone.are_from(phones, pasted)
   claim every part in result {
@@ -132,38 +135,40 @@ fn parts_of(
 
   claim every word: Text { address.count(result, word) == words.count(pasted, word) }
 
+  rest = separators.rejoined(phone.without(pasted, phones), known, has_template: false)
   var parts = List<Part>(), from: Size = 0
-  for number in phones {
+  for at, number in phones {
     invariant every part in parts {
       part.field is :plain_line | :phone or part.field == if_doubtful
     }
 
     invariant every word: Text {
-      address.count(parts, word) == words.count(pasted[..from], word)
+      address.count(parts, word)
+        == words.count(rest[..from], word) + phone.count(phones[..at], word)
     }
 
-    parts.append(plain_lines(pasted[from..number.span.from], cut))
+    to = from + rest[from..].partition_point(word => word.index < number.index)
+    parts.append(plain_lines(rest[from..to], cut))
     parts.push(number.to_part(setting, if_doubtful))
-    from = number.span.to
+    from = to
   }
 
-  parts + plain_lines(pasted[from..], cut)
+  parts + plain_lines(rest[from..], cut)
 }
 
 fn plain_lines(pasted: [Word], cut: Gap) -> List<Part> {
   claim every part in result { part.field == :plain_line }
   claim every word: Text { address.count(result, word) == words.count(pasted, word) }
 
-  whole = separators.rejoined(pasted, has_template: false)
   var parts = List<Part>(), from = 0
-  for to in 1..whole.size + 1 {
-    invariant 0 <= from < to and (to <= whole.size or from == whole.size)
+  for to in 1..pasted.size + 1 {
+    invariant 0 <= from < to and (to <= pasted.size or from == pasted.size)
     invariant every word: Text {
-      address.count(parts, word) == words.count(whole[..from], word)
+      address.count(parts, word) == words.count(pasted[..from], word)
     }
 
-    if whole.get(to) is some(next) and Int(next.gap) < Int(cut) { continue }
-    parts.push(Part { field: :plain_line, text: words.join(whole[from..to]) })
+    if pasted.get(to) is some(next) and Int(next.gap) < Int(cut) { continue }
+    parts.push(Part { field: :plain_line, text: words.join(pasted[from..to]) })
     from = to
   }
 

@@ -26,28 +26,29 @@ fn writer() -> LabelWriter {
 fn parts_read(pasted: Str) -> Text { outline(writer().read(pasted)) }
 
 test parts_read {
-  "Al\nVia Po; 5 - int 2\n\n00184 Roma\nItalia" => "Al|Via Po, 5, int 2|00184 Roma"
-  "Al\nVia Po 12 - 14\tRoma\nItalia"            => "Al|Via Po 12 - 14, Roma"
-  "Al, Via Po - Roma, Italia"                   => "Al|Via Po|Roma"
-  "\nAl, Roma\nItalia\n00184, al@x.it"          => "Al|Roma|00184|al@x.it ?"
-  "Al, Via Po\n00184 Roma Italy"                => "Al, Via Po|00184 Roma Italy ?"
-  "Al\nRoma, Italia, 00184"                     => "Al|Roma, 00184 ?"
-  "Al\nRoma, Italia\n00184"                     => "Al|Roma|00184 ?"
-  "Al\nRoma\nItalia, 00184"                     => "Al|Roma|00184 ?"
-  "Al\nRoma\nItalia 00184"                      => "Al|Roma|Italia 00184 ?"
-  "Al\nItalia\nItalia"                          => "Al|Italia"
-  "Al\nRoma\nItalia *\n-"                       => "Al|Roma|*|-"
-  "Al\n06 1234567\nRoma\nItalia"                => "Al|<06 1234567>|Roma"
-  "Al, Tel. 1234567, Acme\nRoma\nItalia"        => "Al|<Tel. 1234567>|Acme|Roma"
-  "Al, Roma\nTel. 1234567\nItalia"              => "Al|Roma|<Tel. 1234567>"
-  "Al\n00184, Roma +39 06 1234567\nItalia"      => "Al|00184, Roma +39 06 1234567"
-  "Al\nRoma\nItalia\nLuca 06 1234567"           => "Al|Roma|<Luca 06 1234567>"
-  "Al\nRoma\nItalia +39 06 1234567"             => "Al|Roma|<Italia +39 06 1234567> ?"
-  "Al\nSantos, 11010-000\nBrasil"               => "Al|Santos, 11010-000"
-  "Al\nSantos\nBrasil\n11010-000"               => "Al|Santos|[11010-000]"
-  "Al\nRoma, Italia, 06 - 1234567"              => "Al|Roma|<06 - 1234567>"
-  "Al\nRoma, Italia, Tel. 06 1234567, 00184"    => "Al|Roma|<Tel. 06 1234567>|00184 ?"
-  "Al\nSantos\nBrasil 11010-000\n13 3201 5000"  => "Al|Santos|Brasil 11010-000|<13 3201 5000> ?"
+  "Al\nVia Po; 5 - int 2\n\n00184 Roma\nItalia"   => "Al|Via Po, 5, int 2|00184 Roma"
+  "Al\nVia Po 12 - 14\tRoma\nItalia"              => "Al|Via Po 12 - 14, Roma"
+  "Al, Via Po - Roma, Italia"                     => "Al|Via Po|Roma"
+  "\nAl, Roma\nItalia\n00184, al@x.it"            => "Al|Roma|00184|al@x.it ?"
+  "Al, Via Po\n00184 Roma Italy"                  => "Al, Via Po|00184 Roma Italy ?"
+  "Al\nRoma, Italia, 00184"                       => "Al|Roma, 00184 ?"
+  "Al\nRoma, Italia\n00184"                       => "Al|Roma|00184 ?"
+  "Al\nRoma\nItalia, 00184"                       => "Al|Roma|00184 ?"
+  "Al\nRoma\nItalia 00184"                        => "Al|Roma|Italia 00184 ?"
+  "Al, Acme GmbH, Tel. 1234567, Via Po 5, Italia" => "Al|Acme GmbH|<Tel. 1234567>|Via Po 5"
+  "Al\nItalia\nItalia"                            => "Al|Italia"
+  "Al\nRoma\nItalia *\n-"                         => "Al|Roma|*|-"
+  "Al\n06 1234567\nRoma\nItalia"                  => "Al|<06 1234567>|Roma"
+  "Al, Tel. 1234567, Acme\nRoma\nItalia"          => "Al|<Tel. 1234567>|Acme|Roma"
+  "Al, Roma\nTel. 1234567\nItalia"                => "Al|Roma|<Tel. 1234567>"
+  "Al\n00184, Roma +39 06 1234567\nItalia"        => "Al|00184, Roma +39 06 1234567"
+  "Al\nRoma\nItalia\nLuca 06 1234567"             => "Al|Roma|<Luca 06 1234567>"
+  "Al\nRoma\nItalia +39 06 1234567"               => "Al|Roma|<Italia +39 06 1234567> ?"
+  "Al\nSantos, 11010-000\nBrasil"                 => "Al|Santos, 11010-000"
+  "Al\nSantos\nBrasil\n11010-000"                 => "Al|Santos|[11010-000]"
+  "Al\nRoma, Italia, 06 - 1234567"                => "Al|Roma|<06 - 1234567>"
+  "Al\nRoma, Italia, Tel. 06 1234567, 00184"      => "Al|Roma|<Tel. 06 1234567>|00184 ?"
+  "Al\nSantos\nBrasil 11010-000\n13 3201 5000"    => "Al|Santos|Brasil 11010-000|<13 3201 5000> ?"
 }
 
 test "a name with nothing else but phone numbers is refused as empty" {

@@ -172,7 +172,7 @@ spec fn are_faithful(
 fn read_whole(pasted: [Word], known: [Country], hint: Hint) -> List<Candidate> fails Refusal {
   claim if succeeds { are_faithful(result, pasted, known, hint) }
 
-  whole = separators.rejoined(pasted, has_template: true)
+  whole = separators.rejoined(pasted, known, has_template: true)
   match hint {
     :home(home) => if read_named(whole, known, known) is some(named) {
       [named]

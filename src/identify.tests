@@ -294,3 +294,9 @@ test "no half of a number is taken from a phone number, or from beyond one" {
   expect parts("Al,Am Markt 5,030 1234567,12,10115 Berlin").contains("house_number=5|")
   expect parts("Al,612 345 678,12,rue Foch,75002 Paris,France").contains("|house_number=12|")
 }
+
+test "a firm's line takes no apartment with it, since a firm may be given up" {
+  rest = "Acme Ltd\n12 High Street\nEly CB7 4DL\nUK"
+  expect parts("Al\nFlat B, {rest}").contains("|apartment=Flat B|organization=Acme Ltd|")
+  expect parts("Al\nGarden Flat, {rest}").contains("|apartment=Garden Flat, Acme Ltd|")
+}

@@ -107,7 +107,7 @@ fn is_phone(run: [Word], known: [Country]) -> Bool {
   if digits < min_digits { return false }
 
   lead_words = words.split(lead)
-  whole = separators.rejoined(run, has_template: true)
+  whole = separators.rejoined(run, known, has_template: true)
   not known.any(
     country => is_keyword(run[..1], country)
       or is_keyword(lead_words, country)

@@ -1,35 +1,52 @@
-// Finds the commas and dashes that don't divide anything, and joins the words around them.
+// Finds the commas and dashes that don't divide anything, and joins the words around them. `known`
+// is every country that has a template.
 
+import ./template { Country }
 import ./words { Word }
 
-// The same words, with each short second half joined to its number. A template can tell a flat from
-// its house in "Flat 3,12 High Street", so with one, a half has to end its run.
-pub fn rejoined(pasted: [Word], has_template: Bool) -> List<Word> {
+// The same words, with each firm's name and each number's short second half joined up.
+pub fn rejoined(pasted: [Word], known: [Country], has_template: Bool) -> List<Word> {
   claim every word: Text { words.count(result, word) == words.count(pasted, word) }
 
-  var whole = List<Word>()
+  var whole = List<Word>(), is_in_firm = false
   for at, word in pasted {
-    stays = is_second_half(pasted, at, has_template)
+    if word.gap == :line { is_in_firm = is_firm(words.first_line(pasted[at..]), known) }
+    stays = word.gap == :comma
+      and pasted.get(at - 1) is some(before)
+      and word.follows(before)
+      and if is_in_firm {
+        word.separator is :dash(_) | :comma | :tight_comma
+      } else {
+        is_second_half(before, word, pasted.get(at + 1), has_template)
+      }
+
     whole.push(if stays { word.joined() } else { word })
   }
 
   whole
 }
 
+// A line with a digit may be a whole address, with a person before the firm.
+fn is_firm(line: [Word], known: [Country]) -> Bool {
+  name = words.trim_signs(line)
+  known.any(country => words.match_at_end(country.keywords(:organization), name) > 0)
+    and not line.any(word => words.has_digit(word.text))
+}
+
 const max_half_digits = 3
 
-fn is_second_half(pasted: [Word], at: Size, has_template: Bool) -> Bool {
-  half = pasted[at]
-  first = pasted.get(at - 1) else return false
+// A template can tell the flat from the house in "Flat 3,12 High Street", so with one, a half has
+// to end its run.
+fn is_second_half(first: Word, half: Word, after: read Word?, has_template: Bool) -> Bool {
   is_after_number = match half.separator {
     :dash(_) => first.is_number()
     :tight_comma => words.has_digit(first.text)
-    :other => false
+    else => false
   }
 
-  if not (is_after_number and half.follows(first) and half.begins_with_digit()) { return false }
+  if not (is_after_number and half.begins_with_digit()) { return false }
   if half.digit_count() > max_half_digits { return false }
 
-  next = pasted.get(at + 1) else return true
+  next = after else return true
   next.gap != :space or next.is_inner_dash or not (has_template or words.has_digit(next.text))
 }

@@ -1,7 +1,9 @@
+import ./samples
+
 // Writes the words with a bar for each break, with a template and then without.
 fn divided(pasted: Str) -> Text {
   all = words.split(pasted)
-  [true, false].map(has_template => runs_of(rejoined(all, has_template))).join(" or ")
+  [true, false].map(has_template => runs_of(rejoined(all, [], has_template))).join(" or ")
 }
 
 fn runs_of(all: [Word]) -> Text {
@@ -26,4 +28,17 @@ test divided {
   "5,1000"               => "5|1000 or 5|1000"
   "14, 5 ,6;7\t8,,9,\n1" => "14|5|6|7|8|9|1 or 14|5|6|7|8|9|1"
   "B,12,al1@x.it"        => "B|12|al1@x.it or B|12|al1@x.it"
+}
+
+fn firms_in(pasted: Str) -> Text {
+  runs_of(rejoined(words.split(pasted), [Country.new(samples.germany())], has_template: true))
+}
+
+test firms_in {
+  "A, B\nC , D – E,F gmbh.,\nG, H" => "A|B|C, D – E,F gmbh.|G|H"
+  "Roth，Acme GmbH ®"              => "Roth, Acme GmbH ®"
+  "Al | Roth, Acme GmbH"           => "Al|Roth, Acme GmbH"
+  "A\tB; C,, D,\tAcme GmbH"        => "A|B|C|D|Acme GmbH"
+  "Roth, 3M GmbH"                  => "Roth|3M GmbH"
+  "Acme GmbH, Roth"                => "Acme GmbH|Roth"
 }

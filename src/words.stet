@@ -8,11 +8,24 @@ pub type Gap = space | comma | line
 
 // What was typed between a word and the one before it, where some rule needs to know.
 pub type Separator =
+  | space
   // A dash between spaces.
   | dash(Text)
   // A comma with no space, as in "14,5".
   | tight_comma
+  // Any other single comma.
+  | comma
   | other
+
+// `made` is the gap that `c` makes.
+fn Separator.followed_by(self, c: Char, made: Gap) -> Separator {
+  match self {
+    :space if made == :space => :space
+    :space if c is ',' | '，' | '、' | '،' => :comma
+    :tight_comma | :comma if made == :space => :comma
+    else => :other
+  }
+}
 
 pub type Word {
   // The word as it was typed.
@@ -110,12 +123,12 @@ fn split_at_separators(text: Str) -> List<Word> {
 
     if gap_made_by(c) is some(made) {
       if word.is_empty() {
-        separator = :other
+        separator = separator.followed_by(c, made)
       } else {
         proof typed.unbroken_word([], utf8_chars(word))
         words.push(Word { ..Word.new(replace(edit word, ""), gap), separator })
         gap = :space
-        separator = if c == ',' { :tight_comma } else { :other }
+        separator = if c == ',' { :tight_comma } else { Separator.space.followed_by(c, made) }
       }
 
       if Int(made) > Int(gap) { gap = made }
@@ -234,7 +247,8 @@ fn add_after_separator(edit text: Text, word: Word) {
       text.add(" {dash} ")
     }
     :tight_comma => text.add(",")
-    :other => text.add(" ")
+    :comma => text.add(", ")
+    :space | :other => text.add(" ")
   }
 
   text.add(word.text)
