@@ -161,3 +161,38 @@ fn a_bare_number_is_left_off_below_the_address_or_with_groups_of_3_3_and_4() {
     let record = read("Ana Ruiz / Calle Mayor 5 / 28013 Madrid / España / 612 345 678");
     assert_eq!(texts(&record, Field::Phone), ["612 345 678"]);
 }
+
+#[test]
+fn a_tab_a_dash_or_a_spaced_colon_keeps_a_phone_word_with_its_number() {
+    let luca = "Luca Bruni / Via Roma 5 / 00184 Roma";
+    let record = read(&format!("{luca} / Italia / Tel:\t+39 06 1234567"));
+    assert_eq!(texts(&record, Field::Phone), ["Tel: +39 06 1234567"]);
+    assert_eq!(lay_out(&record, 8, 40), format!("{luca} / ITALY"));
+
+    let john = "John Doe / 123 Main St / Austin, TX 78701";
+    let record = read(&format!("{john} / Phone - 512-555-1234"));
+    assert_eq!(texts(&record, Field::Phone), ["Phone - 512-555-1234"]);
+    assert_eq!(lay_out(&record, 8, 40), format!("{john} / UNITED STATES"));
+    assert_eq!(record.flags, [Flag::GuessedCountry]);
+
+    let jean = "Jean Dupont / 12 rue de Rivoli / 75001 Paris";
+    let record = read(&format!("{jean} / France / Tél. : 01 23 45 67 89"));
+    assert_eq!(texts(&record, Field::Phone), ["Tél. : 01 23 45 67 89"]);
+    assert_eq!(lay_out(&record, 8, 40), format!("{jean} / FRANCE"));
+    assert_eq!(record.flags, []);
+}
+
+#[test]
+fn a_phone_word_before_a_tab_is_not_the_town() {
+    let top = "Alice Long / 12 High Street";
+    let record = read(&format!("{top} / Guildford / Tel:\t01483 123456 / Surrey / GU1 2AA / UK"));
+    assert_eq!(texts(&record, Field::Phone), ["Tel: 01483 123456"]);
+    assert_eq!(record.flags, []);
+    assert_eq!(
+        lay_out(&record, 5, 17),
+        format!("{top} / Guildford, Surrey / GU1 2AA / UNITED KINGDOM")
+    );
+
+    let small = writer().lay_out(&record, &LabelSize { max_lines: 4, max_width: 17 });
+    assert!(matches!(small, Err(stet::Error::Failed(Refusal::DoesNotFit))));
+}
