@@ -114,6 +114,8 @@ const phone_forms: List<Text> = [
   "Fax: ### - #######",
   "Mobile ##### ######",
   "Tél:##.##.##.##.##",
+  "Tél. : ## ## ## ## ##",
+  "Phone - ###-###-####",
   "+## (0) ### ######",
   "0## #######",
   "0#########",
@@ -157,6 +159,46 @@ test "a phone number on any line adds a phone part, as pasted, and changes nothi
       if found is some(record) {
         expect record.parts.filter(part => part.field == :phone) == [phone]
       }
+    }
+  }
+}
+
+const phone_leads: List<Text> = [
+  "Tel:", "Phone", "Tél. :", "(Fax)", "☎", "Mobile", "T:", "Home phone",
+]
+
+// With a space after their word, only the first five are ever left off.
+const led_forms: List<Text> = [
+  "#######",
+  "+## (0) ### ######",
+  "0## - #######",
+  "(###) ###-####",
+  "0# ####### - #####",
+  "### ###",
+  "#####-####",
+  "366 #######",
+  "0## ####### (privat)",
+  "###-###-#### x12",
+]
+
+test "tabs or a dash between a phone word and its number give the label that a space does" (
+  digits: [u8; 16],
+  picks: [u8; 3],
+) {
+  lead = phone_leads[Int(picks[0]) % phone_leads.size]
+  number = filled(led_forms[Int(picks[1]) % led_forms.size], digits)
+  (gap, code) = (each("\t", " \t\t ", " - ", " – "), each("", "DE", "GE"))
+  between = ["\n", ", ", "\t"][Int(picks[2]) % 3]
+  labels = writer()
+  for address in addresses {
+    lines = address.split('/').map(line => "{line}")
+    for at in 0..=lines.size {
+      pasted = (lines[..at] + ["{lead}@{number}"] + lines[at..]).join(between)
+      spaced = read_either_way(labels, pasted.replace("{lead}@", "{lead} "), code)
+      found = read_either_way(labels, pasted.replace("{lead}@", lead + gap), code)
+
+      // Records that differ only in their phone parts are proved to get the same label.
+      expect (pasted, found?.without_phones()) == (pasted, spaced?.without_phones())
     }
   }
 }
