@@ -34,6 +34,7 @@
 19. A name alone at the end outranks another country's that only stands before a postal code, and is then
     flagged as a guess. Listed places don't count.
 20. A paste gets the answer that it would without its zero-width spaces (U+200B and U+FEFF).
+21. Tabs or a dash between a phone word and its number give the label that a space does.
 
 ## Other rules
 
@@ -78,6 +79,9 @@ Reading:
 - Where a number could be a phone's or something that the mail needs, it's printed.
 - A number that's left off wherever it stands is taken out first, and the rest is read as if it weren't
   there. So a template's country with nothing but such numbers is refused as empty.
+- A phone word's number is what follows it, if that has only digits and signs up to the next separator, or begins
+  with six digits or more. So "Handy - 12 High Street" is two parts. With a colon, "Office", "T" and their like
+  count as phone words here. A phone part keeps the dash after its word, and has a space for the tabs.
 - A dash between a phone number's digits stays, as in "030 - 1234567". Any template's keyword or postal
   code rules a phone number out, so "555-1234" isn't one if there's a template for Japan.
 - A phone number between two commas of a part, as in "Acme, 030 1234567, Ltd", is listed after it.

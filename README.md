@@ -120,8 +120,9 @@ printed or reported as given up, and takes no room. The small caller shows it as
 A stored record goes by its fields, so change a part's field to print it or leave it off.
 
 To have a phone number's form, text has to stand between separators, and have seven or more digits, with
-nothing else but spaces, the signs `+ ( ) / - .` and at most one leading word. It doesn't count if that word
-is a template's keyword, or if its digits are just one of a template's postal codes. But other postal codes
+nothing else but spaces, the signs `+ ( ) / - .` and at most one leading word. Tabs or a dash after a phone
+word count as a space, and its colon may be spaced, as in "Tél. : 01 23 45 67 89". A number doesn't count if its
+word is a template's keyword, or if its digits are just one of a template's postal codes. But other postal codes
 and house numbers have that form too, and are never to be dropped. So just these are left off:
 
 | The number | Examples | Is left off |
@@ -152,7 +153,9 @@ has a street and a house number. If it hasn't, or in another place, the number m
 
 The rules can also take too much. A customer's or a house's number is left off if the table has its form and its
 place, as it does for "0123456789" and "220/150/1234" anywhere. So is a postal code that only a space divides
-from a phone number, as in "Tel. 06 1234567 00184".
+from a phone number, as in "Tel. 06 1234567 00184". A town or a surname that's also a phone word goes with the
+number after it, as in "Mobile - 251-555-1234". Any other word before a tab or a dash is a part of its own, as in
+"Schweiz - +41 79 123 45 67", and "Office" or "T" is too unless it has a colon.
 
 ### What to know about small labels
 
@@ -293,7 +296,7 @@ Only tested, by examples and generated input. REVIEWS.md has pastes for which so
 - That a name alone at the end outranks one before a postal code. tests/countries.tests tries this.
 - Which numbers are left off, that a phone part has its words in the pasted order, and that a postal code or
   a house number isn't taken for one. tests/phones.tests tries these on many countries' forms, and on
-  digits in any groups above the address.
+  digits in any groups above the address. It also tries tabs and dashes after a phone word against a space.
 - That a template can't bring a line break into a label, and that no call panics.
 
 The Rust tests also share a writer among threads, and try huge pastes and 255 templates.

@@ -31,6 +31,12 @@ pub fn is_no_locality(number: Str) -> Bool {
   form.lead is :bare | :phone_word and form.is_dialed() and not form.may_hold_more()
 }
 
+// Returns true for the key of a phone word or sign. A colon makes one of "Office" or "T" too.
+pub fn is_phone_word(key: Str) -> Bool {
+  lead = lead_of(key, "")
+  lead == :phone_word or (lead == :bare and key.has(':'))
+}
+
 // What comes before the digits.
 type Lead =
   | phone_word

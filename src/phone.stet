@@ -12,7 +12,27 @@ import ./words { Gap, Word }
 const min_digits = 7
 
 // `span` is among the words that were searched, and `index` is the first word's in the whole paste.
-pub data Phone { span: Span, index: Size, text: Text }
+pub type Phone {
+  pub readonly span: Span,
+  pub readonly index: Size,
+  pub readonly text: Text,
+  // What's printed if it isn't left off, which has no dash after a phone word.
+  printed: Text,
+}
+  claim every word: Text { typed.count(@printed, word) == typed.count(@text, word) }
+
+fn Phone.new(pasted: [Word], span: Span) -> Phone {
+  claim result.span == span
+    and every word: Text { typed.count(result.text, word) == span.count(pasted, word) }
+
+  run = pasted[span.from..span.to]
+  Phone {
+    span,
+    index: run[0].index,
+    text: words.join_with_dashes(run, keeps_all: true),
+    printed: words.join_with_dashes(run, keeps_all: false),
+  }
+}
 
 // The numbers are in order and apart, and each has the words of its span.
 pub spec fn are_from(phones: [Phone], pasted: [Word]) -> Bool {
@@ -30,6 +50,44 @@ pub spec fn count(phones: [Phone], word: Str) -> Int {
   phones.sum(phone => typed.count(phone.text, word))
 }
 
+// Takes the tabs or the dash between a phone word and its number for a space.
+pub fn with_leads_joined(take pasted: List<Word>) -> List<Word> {
+  claim every word: Text { words.count(result, word) == words.count(old pasted, word) }
+
+  for lead in 0..pasted.size {
+    start = number_after(pasted, lead) else continue
+    for at in lead + 1..start + 1 { pasted[at].gap = :space }
+  }
+
+  pasted
+}
+
+// Returns where the number begins, if this is a phone word with tabs or a dash before its number.
+fn number_after(pasted: [Word], lead: Size) -> Size? {
+  if is_colon_or_dash(pasted[lead]) { return none }
+  start = lead + 1 + try pasted[lead + 1..].find_where(word => not is_colon_or_dash(word))
+  later = pasted[lead + 1..start + 1]
+  if later.all(word => word.gap == :space) { return none }
+  if later.any(word => word.separator is not :space | :tabs | :dash(_)) { return none }
+
+  is_led = is_number_first(pasted[start..next_break(pasted, start)])
+    and dialing.is_phone_word(keys_of(pasted[lead..start]))
+  if is_led { start } else { none }
+}
+
+fn is_colon_or_dash(word: Word) -> Bool { word.key is ":" | "-" }
+
+fn keys_of(run: [Word]) -> Text { run.map(word => word.key).join("") }
+
+// In "Handy - 12 High Street", a surname comes before a house number.
+const max_house_digits = 5
+
+fn is_number_first(run: [Word]) -> Bool {
+  keys = keys_of(run)
+  (number, rest) = unicode.split_prefix_where(keys, c => is_dialed(c))
+  digit_count(number) > if rest.is_empty() { 0 } else { max_house_digits }
+}
+
 // Returns what has a phone number's form, from the word at `start` on.
 pub fn find(pasted: [Word], start: Size, known: [Country]) -> List<Phone> {
   claim are_from(result, pasted)
@@ -38,8 +96,7 @@ pub fn find(pasted: [Word], start: Size, known: [Country]) -> List<Phone> {
   while from < pasted.size {
     span = Span { from, to: number_end(pasted, from) }
     if pasted[from].gap != :space and is_phone(pasted[from..span.to], known) {
-      text = words.join_with_dashes(pasted[from..span.to])
-      phones.push(Phone { span, index: pasted[from].index, text })
+      phones.push(Phone.new(pasted, span))
       from = span.to
     } else {
       from = next_break(pasted, from)
@@ -99,7 +156,10 @@ fn number_end(pasted: [Word], from: Size) -> Size {
 }
 
 fn is_phone(run: [Word], known: [Country]) -> Bool {
-  if not is_all_dialed(run[1..]) { return false }
+  // The French put a space before the colon.
+  has_colon = run.get(1)?.key == ":" and dialing.is_phone_word(keys_of(run[..2]))
+  start = if has_colon { 2 } else { 1 }
+  if not is_all_dialed(run[start..]) { return false }
 
   // The leading word may have no space after it, as in "Tel:030".
   (lead, first_group) = unicode.split_suffix_where(run[0].key, c => is_dialed(c))
@@ -112,7 +172,7 @@ fn is_phone(run: [Word], known: [Country]) -> Bool {
     country => is_keyword(run[..1], country)
       or is_keyword(lead_words, country)
       or is_postal_code(whole, country)
-      or (digit_count(first_group) == 0 and is_postal_code(whole[1..], country))
+      or (digit_count(first_group) == 0 and is_postal_code(whole[start..], country))
   )
 }
 
@@ -190,7 +250,11 @@ pub spec fn adds_only(record: Address, plain: Address, phones: [Phone]) -> Bool 
 
 // A number that isn't surely a phone's gets the field `if_doubtful`, and is printed.
 pub fn Phone.to_part(self, setting: Setting, if_doubtful: Field) -> Part {
-  Part { field: if dialing.is_sure(@text, setting) { :phone } else { if_doubtful }, text: @text }
+  if dialing.is_sure(@text, setting) {
+    Part { field: :phone, text: @text }
+  } else {
+    Part { field: if_doubtful, text: @printed }
+  }
 }
 
 // Adds each number as a part. `starts` says where in the paste the record's parts begin, and

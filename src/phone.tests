@@ -24,8 +24,24 @@ test "nor is a keyword's number, or just a postal code" {
 }
 
 test phones_in {
+  "T : 1234567, Kunde : 1234567"      => "T : 1234567"
+  "Tel : 65608-1234"                  => ""
   "030 1234, 567"                     => "030 1234"
   "Tel. 030 - 1234567 – 0"            => "Tel. 030 - 1234567 – 0"
   "Berlin - 030 1234567 - ring twice" => "030 1234567"
   "Tel. 1234567 - Fax 1234568"        => "Tel. 1234567|Fax 1234568"
+}
+
+fn led(pasted: Str) -> Text { words.join(with_leads_joined(words.split(pasted))) }
+
+test led {
+  "Tél.\t:\t01 23"             => "Tél. : 01 23"
+  "Fax\t-\t+49 30"             => "Fax - +49 30"
+  "Office: - 512 555"          => "Office: 512 555"
+  "Office - 1201"              => "Office, 1201"
+  "Schweiz - +41 79 123 45 67" => "Schweiz, +41 79 123 45 67"
+  "Handy\t12345 High Street"   => "Handy, 12345 High Street"
+  "Tel.\t, 030 1234567"        => "Tel., 030 1234567"
+  "Tel.\t\n030 1234567"        => "Tel., 030 1234567"
+  "Tel.\t-"                    => "Tel., -"
 }

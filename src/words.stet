@@ -15,12 +15,14 @@ pub type Separator =
   | tight_comma
   // Any other single comma.
   | comma
+  | tabs
   | other
 
 // `made` is the gap that `c` makes.
 fn Separator.followed_by(self, c: Char, made: Gap) -> Separator {
   match self {
-    :space if made == :space => :space
+    :space | :tabs if c == '\t' => :tabs
+    :space | :tabs if made == :space => self
     :space if c is ',' | '，' | '、' | '،' => :comma
     :tight_comma | :comma if made == :space => :comma
     else => :other
@@ -220,8 +222,9 @@ pub fn join(words: [Word]) -> Text {
   text
 }
 
-// Writes words that only spaces and dashes separate as they were typed.
-pub fn join_with_dashes(words: [Word]) -> Text {
+// Writes words that only spaces and dashes separate as they were typed. A dash that was taken for a
+// space, as after a phone word, is only written if `keeps_all` is true.
+pub fn join_with_dashes(words: [Word], keeps_all: Bool) -> Text {
   claim every each: Text { typed.count(result, each) == count(words, each) }
 
   var text = ""
@@ -229,7 +232,14 @@ pub fn join_with_dashes(words: [Word]) -> Text {
     invariant every each: Text { typed.count(text, each) == count(words[..at], each) }
     invariant at > 0 or text.is_empty()
 
-    if at == 0 { text.add(word.text) } else { add_after_separator(edit text, word) }
+    if at == 0 {
+      text.add(word.text)
+    } else if keeps_all or word.gap != :space or word.is_joined {
+      add_after_separator(edit text, word)
+    } else {
+      proof typed.counts_add_up(text, word.text)
+      text.add(" " + word.text)
+    }
   }
 
   text
@@ -248,7 +258,7 @@ fn add_after_separator(edit text: Text, word: Word) {
     }
     :tight_comma => text.add(",")
     :comma => text.add(", ")
-    :space | :other => text.add(" ")
+    :space | :tabs | :other => text.add(" ")
   }
 
   text.add(word.text)
