@@ -45,8 +45,9 @@ Reading:
   A dash inside a number, as in "12 - 14", stays. Control characters count as spaces.
 - A spaced dash, or a comma with no space, stays between two numbers if the second begins with a digit, has
   three at most, and has no word with a digit next. With a template, it has to end its line or have a separator
-  after it. The first may be a lone letter before a dash, as in "C - 123". Phone numbers are set aside before
-  this, and a postal code that's whole without the second half doesn't get it.
+  after it. The first may be a lone letter before a dash, as in "C - 123". A sure phone number is neither half.
+  With a template, nor are seven bare digits the first (rule 11), and a postal code that's whole without the
+  second half doesn't get it.
 - Any other spaced dash can only be inside a number if its sides are about as long, or the second is a letter.
   Such a dash, or a slash, joins the halves of a house number, an apartment or a PO box, as in "5 / 3" or
   "Apt 4 - B". A postal code's hyphen may be spaced too. But except in a house number, a second half

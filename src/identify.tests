@@ -293,6 +293,9 @@ test "no half of a number is taken from a phone number, or from beyond one" {
   expect parts("Al - Am Markt 5 - 030 - 1234567 - 10115 Berlin").contains("=5|phone=030 - 1234567|")
   expect parts("Al,Am Markt 5,030 1234567,12,10115 Berlin").contains("house_number=5|")
   expect parts("Al,612 345 678,12,rue Foch,75002 Paris,France").contains("|house_number=12|")
+
+  phone = each("Tel. 030 1234567", "512-555-1234", "030 - 1234567", "1234567")
+  expect parts("Al - {phone} - 12 - rue Foch - 75002 Paris").contains("|house_number=12|")
 }
 
 test "a firm's line takes no apartment with it, since a firm may be given up" {

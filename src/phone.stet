@@ -9,7 +9,7 @@ import ./template { Country }
 import ./typed
 import ./words { Gap, Word }
 
-const min_digits = 7
+pub const min_digits = 7
 
 // `span` is among the words that were searched, and `index` is the first word's in the whole paste.
 pub type Phone {

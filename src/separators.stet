@@ -1,6 +1,8 @@
 // Finds the commas and dashes that don't divide anything, and joins the words around them. `known`
 // is every country that has a template.
 
+import ./dialing
+import ./phone
 import ./template { Country }
 import ./words { Word }
 
@@ -10,7 +12,10 @@ pub fn rejoined(pasted: [Word], known: [Country], has_template: Bool) -> List<Wo
 
   var whole = List<Word>(), is_in_firm = false
   for at, word in pasted {
-    if word.gap == :line { is_in_firm = is_firm(words.first_line(pasted[at..]), known) }
+    if word.gap == :line {
+      is_in_firm = is_divided_firm(words.first_line(pasted[at..]), known)
+    }
+
     stays = word.gap == :comma
       and pasted.get(at - 1) is some(before)
       and word.follows(before)
@@ -18,6 +23,7 @@ pub fn rejoined(pasted: [Word], known: [Country], has_template: Bool) -> List<Wo
         word.separator is :dash(_) | :comma | :tight_comma
       } else {
         is_second_half(before, word, pasted.get(at + 1), has_template)
+          and not ends_with_phone(pasted[..at], has_template)
       }
 
     whole.push(if stays { word.joined() } else { word })
@@ -27,7 +33,8 @@ pub fn rejoined(pasted: [Word], known: [Country], has_template: Bool) -> List<Wo
 }
 
 // A line with a digit may be a whole address, with a person before the firm.
-fn is_firm(line: [Word], known: [Country]) -> Bool {
+fn is_divided_firm(line: [Word], known: [Country]) -> Bool {
+  if not line.any(word => word.gap == :comma) { return false }
   name = words.trim_signs(line)
   known.any(country => words.match_at_end(country.keywords(:organization), name) > 0)
     and not line.any(word => words.has_digit(word.text))
@@ -49,4 +56,16 @@ fn is_second_half(first: Word, half: Word, after: read Word?, has_template: Bool
 
   next = after else return true
   next.gap != :space or next.is_inner_dash or not (has_template or words.has_digit(next.text))
+}
+
+// "Tel. 030 1234567 - 12" isn't set aside, since the 12 may be the house's, so it isn't joined
+// either. With a template, nor is "1234567 - 12", which would become the house number.
+fn ends_with_phone(before: [Word], has_template: Bool) -> Bool {
+  last = before[before.size - 1].key
+  if has_template and last.size >= phone.min_digits and last.bytes.all(byte => byte.is_digit()) {
+    return true
+  }
+
+  start = before.find_last_where(word => word.gap != :space) else 0
+  dialing.is_sure(words.join(before[start..]))
 }
