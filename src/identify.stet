@@ -234,8 +234,6 @@ fn with_early_phones_aside(pasted: [Word], known: [Country], hint: Hint) -> List
 
   var phones = phone.find(pasted, 0, known)
   for _ in 0..max_phone_tries {
-    invariant phone.are_from(phones, pasted)
-
     last = phones.last() else break
     rest = phone.without(pasted, phones)
     candidates = read_whole(rest, known, hint) catch :empty { [] }
@@ -277,7 +275,7 @@ fn Candidate.has_numbered_street(self) -> Bool {
   @address.text_of(:street) is not none and @address.text_of(:house_number) is not none
 }
 
-// Returns where numbers begin to be below the address. None is while it could be a missing house's.
+// Returns where numbers begin to be below the address, or none if a missing house could follow.
 fn Candidate.address_end(self) -> Size? {
   if @is_street_last and not @has_numbered_street() { none } else { @locality_end }
 }

@@ -113,6 +113,7 @@ pub fn find_sure(pasted: [Word], known: [Country]) -> List<Phone> {
   find(pasted, 0, known).filter(phone => dialing.is_sure(phone.text))
 }
 
+// Returns the numbers that are left when those that the address may need are put back.
 pub fn except(phones: [Phone], is_needed: pure fn(Phone) -> Bool) -> List<Phone> {
   claim every pasted: List<Word> {
     if are_from(phones, pasted) { are_from(result, pasted) }

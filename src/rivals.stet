@@ -35,7 +35,7 @@ pub fn has_one_alone(pasted: [Word], code: Str, known: [Country], others: Direct
   false
 }
 
-// Returns true if one is just before what could be its own postal code.
+// Returns true if such a name is just before what could be its own country's postal code.
 pub fn has_one_before_code(pasted: [Word], code: Str, known: [Country]) -> Bool {
   known.any(
     country => country.code != code

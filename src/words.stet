@@ -93,6 +93,7 @@ pub fn visible(text: Str) -> Text {
 
   var seen = ""
   for c in text.chars {
+    // The prover doesn't need this, but it shows a reader why the claim holds.
     invariant utf8_chars(seen) + typed.visible(_rest) == typed.visible(text)
 
     proof utf8_push(seen, Int(c))
@@ -119,8 +120,6 @@ fn split_at_separators(text: Str) -> List<Word> {
     invariant words.map(each => utf8_chars(each.text))
         + typed.words_from(utf8_chars(word), utf8_chars(_rest))
       == typed.words_of(text)
-    invariant every each in words { typed.is_one_word(each.text) }
-    invariant every point in utf8_chars(word) { not typed.is_separator(point) }
     invariant if _rest.is_empty() { word.is_empty() } else { utf8_chars(_rest).last() == Int('\n') }
 
     if gap_made_by(c) is some(made) {
@@ -229,7 +228,6 @@ pub fn join_with_dashes(words: [Word], keeps_all: Bool) -> Text {
 
   var text = ""
   for at, word in words {
-    invariant every each: Text { typed.count(text, each) == count(words[..at], each) }
     invariant at > 0 or text.is_empty()
 
     if at == 0 {
