@@ -61,11 +61,10 @@ fn is_second_half(first: Word, half: Word, after: read Word?, has_template: Bool
 // "Tel. 030 1234567 - 12" isn't set aside, since the 12 may be the house's, so it isn't joined
 // either. With a template, nor is "1234567 - 12", which would become the house number.
 fn ends_with_phone(before: [Word], has_template: Bool) -> Bool {
-  last = before[before.size - 1].key
-  if has_template and last.size >= phone.min_digits and last.bytes.all(byte => byte.is_digit()) {
-    return true
-  }
+  run = before[(before.find_last_where(word => word.gap != :space) else 0)..]
+  if run.sum(word => word.digit_count()) < phone.min_digits { return false }
 
-  start = before.find_last_where(word => word.gap != :space) else 0
-  dialing.is_sure(words.join(before[start..]))
+  last = run[run.size - 1].key
+  is_bare = last.size >= phone.min_digits and last.bytes.all(byte => byte.is_digit())
+  (has_template and is_bare) or dialing.is_sure(words.join(run))
 }

@@ -19,6 +19,8 @@ fn runs_of(all: [Word]) -> Text {
 
 test divided {
   "km 14,5,28108"        => "km 14,5|28108 or km 14,5|28108"
+  "PH 123 - 2"           => "PH 123 - 2 or PH 123 - 2"
+  "Ph 1234567 - 2"       => "Ph 1234567|2 or Ph 1234567|2"
   "1,2,3"                => "1,2,3 or 1,2,3"
   "C - 123"              => "C - 123 or C - 123"
   "123 – 2 - 1015 CS"    => "123 – 2|1015 CS or 123 – 2|1015 CS"
