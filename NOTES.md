@@ -1,62 +1,55 @@
 # Notes
 
-## Open questions
-- Does rule 7 cover a move that leaves another country's name alone at the end? It's taken not to, since rule 19
-  says that such a name wins. So "Paris 75002 / Jordan / France" goes to France, and "Paris, France 75002 /
-  Jordan" to Jordan. Both are flagged as guesses.
-
 ## Rules that must always hold
 1. No label has more lines, or a wider line, than I asked for. If that can't be done, I get a refusal.
 2. Mail going abroad has the country's name, whole and alone, on its last line.
 3. A house number, an apartment number or a postal code is never shortened, split or dropped.
-4. Nothing that I pasted vanishes from the record. What can't be classified is flagged, and printed.
-5. Only optional details are given up, in the set order, only when needed, and I'm told which.
-6. A country is never guessed silently.
-7. Moving the country's name from the end to just before a postal code that follows the city doesn't
-   change the record, unless that name is also a listed place. This is only for a country with a template.
-8. A phone number after a complete address changes neither its country nor any other part.
-9. A district that's flagged as a guess is never left off, unless the record has a region.
-10. A country's name after the postal code and the city is a guess if anything but phone numbers and
-    signs follows it.
-11. A phone number before the city never takes the place of a street and house number that the rest of
-    the paste has. This is only for a country with a template.
+4. Nothing that I pasted vanishes from the record. What can't be classified is flagged, and printed. A phone
+   number that's left off the label is still in the record, as pasted.
+5. Only optional details are given up, in the set order, only when needed, and I'm told which. A district
+   that's flagged as a guess is never given up, unless the record has a region.
+6. A country is never guessed silently. It's flagged as a guess if its name is after the postal code and the
+   city, and anything but phone numbers and signs follows it. Unless I give the code, it's also flagged if
+   another country's name is alone on a line, or only stands before a postal code, where a name alone at the
+   end outranks it. The name of a listed place doesn't count as another country's.
+7. For a country with a template, moving its name from the end to just before a postal code that follows the
+   city doesn't change the record. This doesn't cover a name that's also a listed place, or a move that leaves
+   another country's name alone at the end.
+8. A phone number after a complete address changes neither its country nor any other part. For a country with
+   a template, one before the city never takes the place of a street and house number that the rest has.
+9. Unless it's below the address, a number is only left off if it has a phone word or sign, begins with
+   "+", "0" or "(", or has groups of 3, 3 and 4 digits, and never after a word that could be a person.
+10. A record gets the label, or the refusal, that it would get without its phone parts.
+11. Tabs or a dash between a phone word and its number give the label that a space does.
 12. For a name-only country, every pasted word but its name and phone numbers is printed, unchanged and in
-    the pasted order.
-13. A plain line is never broken beside a number, except after a comma.
-14. A paste that names a template's country, or has no name-only name, gets the same answer as it would
-    with no name-only countries, except as rules 18 and 19 say.
-15. A phone number that's left off the label is still in the record, as pasted.
-16. A record gets the label, or the refusal, that it would get without its phone parts.
-17. Unless it's below the address, a number is only left off if it has a phone word or sign, begins with
-    "+", "0" or "(", or has groups of 3, 3 and 4 digits, and never after a word that could be a person.
-18. Unless I give the code, a country's name that's alone on a line, and isn't a listed place, is never
-    overruled without a flag that the country is a guess.
-19. A name alone at the end outranks another country's that only stands before a postal code, and is then
-    flagged as a guess. Listed places don't count.
-20. A paste gets the answer that it would without its zero-width spaces (U+200B and U+FEFF).
-21. Tabs or a dash between a phone word and its number give the label that a space does.
+    the pasted order. A plain line is never broken beside a number, except after a comma.
+13. A paste gets the answer that it would without its zero-width spaces (U+200B and U+FEFF).
 
 ## Other rules
 
-Reading:
+Words and separators:
 - Words are compared without case, accents, periods, parentheses or soft hyphens, and are kept as they
   were typed. Zero-width spaces aren't kept, and are ignored in a template's names and keywords too.
-- Commas, semicolons, tabs, bars, bullets and dashes between spaces separate parts, and aren't kept.
-  A dash inside a number, as in "12 - 14", stays. Control characters count as spaces.
-- A spaced dash, or a comma with no space, stays between two numbers if the second begins with a digit, has
-  three at most, and has no word with a digit next. With a template, it has to end its line or have a separator
-  after it. The first may be a lone letter before a dash, as in "C - 123". A sure phone number is neither half.
-  With a template, nor are seven bare digits the first (rule 11), and a postal code that's whole without the
-  second half doesn't get it.
-- Any other spaced dash can only be inside a number if its sides are about as long, or the second is a letter.
-  Such a dash, or a slash, joins the halves of a house number, an apartment or a PO box, as in "5 / 3" or
-  "Apt 4 - B". A postal code's hyphen may be spaced too. But except in a house number, a second half
-  with digits has to end its line or have a separator after it, so "Flat 3 - 12 High Street" is two parts.
-- Commas and spaced dashes don't divide a line that has no digit and ends with a firm's keyword, and are printed.
-  Any template's keyword counts, for any country. Final signs and phone numbers that are set aside don't count
-  as part of the line. Tabs, bars, semicolons and bullets still divide it.
-- Signs with no letter or digit, such as "-" for an empty cell, stay unclassified, and are passed over.
 - Words are never split, so "Hauptstr.5", or Japanese written without spaces, stays unclassified.
+- Signs with no letter or digit, such as "-" for an empty cell, stay unclassified, and are passed over.
+- Line breaks, commas (also "，", "、" and "،"), semicolons, tabs, bars and bullets separate parts, and aren't
+  kept. Other control characters count as spaces.
+- A dash between spaces separates parts too, except in these places, where it's kept:
+  - Between a phone number's digits, as in "030 - 1234567", and after its phone word, where only a phone part
+    keeps it.
+  - In a firm's line, which has no digit and ends with any template's keyword for a firm. Its commas are kept
+    too, but no other separator is. Final signs, and phone numbers that are set aside, aren't part of the line.
+  - Before a number's short second half, as in "123 - 2" and "C - 123". A comma with no space is kept there too,
+    after a digit, as in "14,5". That half begins with a digit, has three at most, and has no word with a digit
+    next. A number that's left off anywhere is neither half. With a template, the half has to end its line or have
+    a separator after it, seven bare digits can't be the first half, and a whole postal code gets no second half.
+  - Between numbers that are about as long, as in "12 - 14", or a number and a letter, as in "Apt 4 - B". Such a
+    dash, or a slash, joins the halves of a house number, an apartment or a PO box, and a postal code's hyphen may
+    be spaced too. But except in a house number, a second half with digits has to end its line or have a separator
+    after it, so "Flat 3 - 12 High Street" is two parts.
+
+Finding the country:
+- Two countries can't share a code, a name or an alias, whether or not they have templates.
 - A country's name counts if it stands alone at the end, or follows that country's postal code and a
   city. One that's also a listed region or city, such as Georgia, needs the postal code, and is flagged.
   So is one that's between the postal code and the city.
@@ -65,26 +58,27 @@ Reading:
 - Failing those, a name counts between a separator (or the paste's start) and that country's postal
   code, if the rest has a city and the name isn't a listed place. If the city comes after the code, no
   other postal code may follow, so that "Lee, Jordan, 12345 Elm St, Ava, MO 65608" isn't sent to Jordan.
-- Rule 10 goes by the last name that counts, and holds for `read_as` too.
 - A name that isn't at the paste's end is also flagged if the city is after the postal code, and is followed
   by another country's postal code, or by text that ends with its region.
-- Signs at either end of a line don't keep a name from being alone on it, but a phone number does.
-- Any country is a guess if another's name is between a separator and that one's own postal code's shape, so
-  that rule 7 holds. A name-only country has no such shape, so "Lebanon 17042 / USA" isn't flagged as one.
-- The record's country may be named again in that place, or alone just before a name that counts.
+- In rule 6, what follows a name goes by the last one that counts, and matters to `read_as` too. Signs at either
+  end of a line don't keep a name from being alone on it, but a phone number does. Another's name before a postal
+  code casts doubt wherever the winning name is, if it follows a separator and the code has that country's own
+  shape. A name-only country has no such shape, so "Lebanon 17042 / USA" isn't flagged.
+- The record's country may be named again before its postal code, or alone just before a name that counts.
   None of those names is a part. Another country's name, or a listed place's, is kept.
 - If no country of either kind is named, it's inferred from the postal code and flagged as a guess. The
   paste is refused if countries tie and none is home, or if words that could be a country follow the code.
+
+Phone numbers:
 - The rules for reading call anything with a phone number's form a phone number. Only those that README.md
-  says are left off become phone parts. The others keep the field that they'd have had.
-- Where a number could be a phone's or something that the mail needs, it's printed.
-- A number that's left off wherever it stands is taken out first, and the rest is read as if it weren't
-  there. So a template's country with nothing but such numbers is refused as empty.
+  says are left off become phone parts. Where a number could be something that the mail needs, it's printed.
+- Any template's keyword or postal code rules a phone number out, so "555-1234" isn't one if there's a template
+  for Japan.
 - A phone word's number is what follows it, if that has only digits and signs up to the next separator, or begins
   with six digits or more. So "Handy - 12 High Street" is two parts. With a colon, "Office", "T" and their like
-  count as phone words here. A phone part keeps the dash after its word, and has a space for the tabs.
-- A dash between a phone number's digits stays, as in "030 - 1234567". Any template's keyword or postal
-  code rules a phone number out, so "555-1234" isn't one if there's a template for Japan.
+  count as phone words here. A phone part has a space for the tabs after its word.
+- A number that's left off wherever it stands is taken out first, and the rest is read as if it weren't
+  there. So a template's country with nothing but such numbers is refused as empty.
 - A phone number between two commas of a part, as in "Acme, 030 1234567, Ltd", is listed after it.
 - A paste is read without its other phone numbers at most four times, each with more of the earlier ones
   put back. If none of those finds the postal code and the city before the rest, it's read as pasted.
@@ -96,11 +90,15 @@ Reading:
   even if the postal code comes later or is missing. It's then unclassified.
 - Where the postal code follows the city, a number isn't set aside if it holds the only one, as
   "Ava 65608 1234" does.
+
+Finding the other parts:
 - A city that follows its postal code can't begin with a number, unless the template lists it, as it
   might "9 de Julio". One with more than two digits in it is flagged as a guess.
 - Of the numbers with a postal code's shape, only the eight nearest the city's end are considered.
 - Where the house number follows the street, it's the line's last number. If there's another that isn't
   an ordinal such as "17.", it's flagged as a guess.
+- Only a letter from a to z, with or without an accent, can end a house's or an apartment's number as a word of
+  its own. So "5 B" is a house number, but the "Б" of "5 Б" is unclassified.
 - A street with its number on the wrong side is kept as pasted, and the number is flagged as missing.
 - A region that the template doesn't list may be read as the city.
 - A district that's known only by its position is flagged as a guess.
@@ -109,7 +107,6 @@ Reading:
 - A line with a place's keyword, such as "First Floor" or "Gregory House", is the recipient if it's
   first, but not under an organization. Beside one, the recipient is flagged as a guess, unless the
   keyword is a street's.
-- Two countries can't share a code, a name or an alias, whether or not they have templates.
 
 Reading for a name-only country:
 - The paste's start counts as a separator. A name stands alone if only signs are between it and the next
@@ -131,7 +128,7 @@ Layout:
 - Width is in fixed-width columns: 中 takes two, a soft hyphen one, and a combining accent none.
 - The caller names the home country, and any other is foreign.
 - Mail within the home country has no country line. A country's name is never abbreviated or joined.
-- A phone part is never printed, takes no room, and isn't reported as given up. It may even be blank.
+- A phone part may be blank, unlike any other.
 - Unclassified text starts its own line, under the part that it followed. It's never abbreviated.
 - Lines are joined from the top, with ", ". Abbreviations are applied all at once, or not at all.
 - A wide line is wrapped between words. A house number stays with the street's nearest word, and a
@@ -146,11 +143,12 @@ Layout:
   So a template has to list each kind of street, or "North Way" may become "N Way".
 - A detail with a digit or a lone letter in it, such as "Block C" or "корпус Б", is never given up.
   Nor is one with "#", or a letter that a sign joins on, as in "Block-C" or "Apt.B". Initials such as
-  "e.V." don't count, and nor do Indic and East Asian letters.
+  "e.V." don't count, and nor do Indic and East Asian letters. In a stored record, a zero-width space
+  sets a letter apart as a space does.
 - A detail also stays for a whole word of the capitals I, V and X, whatever periods and parentheses are
   around it, as in "Block (II)". "Block ii", "Block-II" and "I.V." don't count.
 - An organization stays unless there's a recipient, and a street or a PO box. A building stays unless
   there's a house number, a district unless there's a street and a city, and a region unless there's a
   postal code and a city.
-- The region that lets a guessed district go may itself be left off. Without that flag, the district may
-  go as any other does. Details that come after one that stays still go in their order.
+- The region that lets a guessed district go may itself be given up. A detail that stays doesn't hold back
+  those that the template lists after it.
