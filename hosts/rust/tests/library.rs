@@ -1,19 +1,14 @@
 //! Calls the library as the membership program would.
 
-use stet_address_label::{stet, Field, Flag, Flaw, LabelSize, LabelWriter, Refusal};
+mod common;
 
-fn writer() -> LabelWriter {
-    LabelWriter::new(&mailer::templates(), "DE").unwrap()
-}
-
-fn size(max_lines: usize, max_width: usize) -> LabelSize {
-    LabelSize { max_lines, max_width }
-}
+use common::{answer, size, templates_only, writer};
+use stet_address_label::{stet, Field, Flag, Flaw, LabelWriter, Refusal};
 
 #[test]
 fn a_paste_becomes_a_record_and_a_label() {
     let pasted = "Kenji Sato, 2-8-1 Nishi-Shinjuku, Shinjuku-ku, Tokyo 163-8001, Japan";
-    let (record, label) = writer().write(pasted, &size(5, 30)).unwrap();
+    let (record, label) = templates_only().write(pasted, &size(5, 30)).unwrap();
 
     assert_eq!(record.country, "JP");
     assert_eq!(record.text_of(Field::HouseNumber).unwrap().as_deref(), Some("2-8-1"));
@@ -26,7 +21,7 @@ fn a_paste_becomes_a_record_and_a_label() {
 
 #[test]
 fn a_flagged_record_can_be_corrected_and_laid_out_again() {
-    let writer = writer();
+    let writer = templates_only();
     let mut record = writer.read("Anna Roth\nAm Markt 5\nlinks\n10115 Berlin\nGermany").unwrap();
     assert_eq!(record.flags, [Flag::Unclassified("links".into())]);
 
@@ -37,10 +32,7 @@ fn a_flagged_record_can_be_corrected_and_laid_out_again() {
 
 #[test]
 fn a_refusal_says_why() {
-    let refusal = |pasted, size| match writer().write(pasted, &size) {
-        Err(stet::Error::Failed(refusal)) => refusal,
-        other => panic!("not refused: {other:?}"),
-    };
+    let refusal = |pasted, size| answer(templates_only().write(pasted, &size)).unwrap_err();
 
     assert_eq!(refusal("Al, 1 Strand, London WC2N 5HY", size(9, 7)), Refusal::DoesNotFit);
     assert_eq!(
@@ -60,7 +52,7 @@ fn a_template_that_calls_a_number_optional_is_refused() {
 
 #[test]
 fn threads_can_share_a_writer() {
-    let writer = writer();
+    let writer = templates_only();
     std::thread::scope(|scope| {
         for thread in 0..4 {
             let writer = &writer;
@@ -77,12 +69,12 @@ fn threads_can_share_a_writer() {
 
 #[test]
 fn every_name_of_a_name_only_country_finds_it() {
-    let others = mailer::name_only();
-    let writer = LabelWriter::with_name_only(&mailer::templates(), &others, "DE").unwrap();
+    let name_only = mailer::name_only();
+    let writer = writer();
 
     // The UN has 193 members.
-    assert_eq!(mailer::templates().len() + others.len(), 193 + 2);
-    for country in &others {
+    assert_eq!(mailer::templates().len() + name_only.len(), 193 + 2);
+    for country in &name_only {
         assert_eq!(country.name, country.name.to_uppercase());
         for name in country.aliases.iter().chain([&country.name]) {
             let pasted = format!("Al\n12 Long Road\n10115 Town\n{name}");

@@ -1,38 +1,11 @@
 //! Mail from Germany to the club's name-only countries. " / " stands for a line break.
 
+mod common;
+
+use common::{lay_out, lay_out_with, read, read_as, read_with, templates_only, writer};
 use stet_address_label::{
-    stet, Address, Field, Flag, Flaw, LabelSize, LabelWriter, NameOnlyCountry, Part, Refusal,
+    stet, Address, Field, Flag, Flaw, LabelWriter, NameOnlyCountry, Part, Refusal,
 };
-
-fn writer() -> LabelWriter {
-    LabelWriter::with_name_only(&mailer::templates(), &mailer::name_only(), "DE").unwrap()
-}
-
-fn templates_only() -> LabelWriter {
-    LabelWriter::new(&mailer::templates(), "DE").unwrap()
-}
-
-fn read_with(writer: &LabelWriter, pasted: &str) -> Result<Address, Refusal> {
-    writer.read(&pasted.replace(" / ", "\n")).map_err(|error| match error {
-        stet::Error::Failed(refusal) => refusal,
-        other => panic!("{other:?}"),
-    })
-}
-
-fn read(pasted: &str) -> Address {
-    read_with(&writer(), pasted).unwrap()
-}
-
-/// Returns the label, or "refused". Nothing may be abbreviated or left off.
-fn lay_out(record: &Address, max_lines: usize, max_width: usize) -> String {
-    let label = match writer().lay_out(record, &LabelSize { max_lines, max_width }) {
-        Err(stet::Error::Failed(Refusal::DoesNotFit)) => return "refused".into(),
-        other => other.unwrap(),
-    };
-
-    assert_eq!((label.abbreviated, label.dropped), (vec![], vec![]));
-    label.lines.join(" / ")
-}
 
 fn plain_lines(lines: &str) -> Vec<Part> {
     lines.split(" / ").map(|text| Part { field: Field::PlainLine, text: text.into() }).collect()
@@ -132,14 +105,14 @@ fn a_town_a_state_or_a_person_is_not_a_country() {
 }
 
 #[test]
-fn georgia_has_to_be_given() {
+fn the_country_of_georgia_is_only_read_if_its_code_is_given() {
     let top = "Nino Beridze / 12 Rustaveli Ave / 0108 Tbilisi";
     let named = format!("{top} / Georgia");
     assert_eq!(read_with(&writer(), &named), Err(Refusal::NoCountry));
     assert_eq!(read_with(&templates_only(), &named), Err(Refusal::NoCountry));
 
     for pasted in [top, &named] {
-        let record = writer().read_as(&pasted.replace(" / ", "\n"), "GE").unwrap();
+        let record = read_as(pasted, "GE");
         assert_eq!(lay_out(&record, 6, 32), format!("{top} / GEORGIA"));
         assert_eq!(record.flags, [Flag::AsPasted]);
     }
@@ -177,9 +150,8 @@ fn a_stored_record_stays_plain_once_its_country_has_a_template() {
     templates.push(dutch);
 
     let later = LabelWriter::new(&templates, "DE").unwrap();
-    let label = later.lay_out(&record, &LabelSize { max_lines: 6, max_width: 14 }).unwrap();
     assert_eq!(
-        label.lines.join(" / "),
+        lay_out_with(&later, &record, 6, 14),
         "Jo Bell / 24 avenue du / Général Foch / 1015 CS / Amsterdam / NETHERLANDS"
     );
 }

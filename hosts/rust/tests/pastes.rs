@@ -1,39 +1,17 @@
 //! Everyday pastes, read with the club's countries. " / " stands for a line break.
 
-use stet_address_label::{stet, Address, Field, Flag, LabelSize, LabelWriter, Refusal};
+mod common;
+
+use common::{lay_out, read, size, text_of, writer_in};
+use stet_address_label::{Address, Field, Flag, LabelSize};
 
 const ROOMY: LabelSize = LabelSize { max_lines: 6, max_width: 32 };
 
-fn writer(home: &str) -> LabelWriter {
-    LabelWriter::with_name_only(&mailer::templates(), &mailer::name_only(), home).unwrap()
-}
-
-/// Returns the record and the label, on which nothing may be abbreviated or left off.
+/// Calls the library's `write`. Nothing may be abbreviated or given up.
 fn write(home: &str, pasted: &str, size: LabelSize) -> (Address, String) {
-    let (record, label) = writer(home).write(&pasted.replace(" / ", "\n"), &size).unwrap();
+    let (record, label) = writer_in(home).write(&pasted.replace(" / ", "\n"), &size).unwrap();
     assert_eq!((label.abbreviated, label.dropped), (vec![], vec![]));
     (record, label.lines.join(" / "))
-}
-
-/// Reads a paste for mail from Germany.
-fn read(pasted: &str) -> Address {
-    writer("DE").read(&pasted.replace(" / ", "\n")).unwrap()
-}
-
-/// Returns the label with what was left off in brackets, or "refused". Nothing may be abbreviated.
-fn lay_out(record: &Address, max_lines: usize, max_width: usize) -> String {
-    let label = match writer("DE").lay_out(record, &LabelSize { max_lines, max_width }) {
-        Err(stet::Error::Failed(Refusal::DoesNotFit)) => return "refused".into(),
-        other => other.unwrap(),
-    };
-
-    assert_eq!(label.abbreviated, []);
-    let left_off: String = label.dropped.iter().map(|part| format!(" [{}]", part.text)).collect();
-    label.lines.join(" / ") + &left_off
-}
-
-fn text_of(record: &Address, field: Field) -> String {
-    record.text_of(field).unwrap().unwrap()
 }
 
 fn street_and_number(record: &Address) -> [String; 2] {
@@ -45,7 +23,7 @@ fn an_alias_above_the_postal_code_names_the_country() {
     for ending in [" / UK", ""] {
         let pasted =
             format!("Alice Long / 10 Princes Street / Edinburgh / Scotland / EH2 2AN{ending}");
-        let (record, label) = write("DE", &pasted, LabelSize { max_lines: 4, max_width: 20 });
+        let (record, label) = write("DE", &pasted, size(4, 20));
         assert_eq!(label, "Alice Long / 10 Princes Street / Edinburgh, EH2 2AN / UNITED KINGDOM");
         assert_eq!(text_of(&record, Field::City), "Edinburgh");
         assert_eq!(record.flags, []);
@@ -119,7 +97,7 @@ fn the_north_of_north_yorkshire_is_not_the_town() {
 #[test]
 fn north_way_is_wrapped_rather_than_called_n_way() {
     let pasted = "Al Long / 12345 North Way / Ava, MO 65608 / USA";
-    let (_, label) = write("US", pasted, LabelSize { max_lines: 4, max_width: 14 });
+    let (_, label) = write("US", pasted, size(4, 14));
     assert_eq!(label, "Al Long / 12345 North / Way / Ava, MO 65608");
 }
 
@@ -227,7 +205,7 @@ fn reading_has_the_limits_that_the_readme_gives() {
 }
 
 #[test]
-fn a_firm_or_a_number_in_words_may_go() {
+fn a_firm_or_a_detail_numbered_in_words_may_be_given_up() {
     let rest = "12 High Street / Guildford, GU1 2AA";
     for detail in ["Acme Ltd", "Block Two"] {
         let record = read(&format!("Accounts Dept / {detail} / {rest} / UK"));

@@ -1,30 +1,9 @@
 //! Phone numbers in mail from Germany to the club's countries. " / " stands for a line break.
 
-use stet_address_label::{stet, Address, Field, Flag, Flaw, LabelSize, LabelWriter, Refusal};
+mod common;
 
-fn writer() -> LabelWriter {
-    LabelWriter::with_name_only(&mailer::templates(), &mailer::name_only(), "DE").unwrap()
-}
-
-fn read(pasted: &str) -> Address {
-    writer().read(&pasted.replace(" / ", "\n")).unwrap()
-}
-
-fn read_as(pasted: &str, code: &str) -> Address {
-    writer().read_as(&pasted.replace(" / ", "\n"), code).unwrap()
-}
-
-/// Returns the label with what was given up in brackets. Nothing may be abbreviated.
-fn lay_out(record: &Address, max_lines: usize, max_width: usize) -> String {
-    let label = writer().lay_out(record, &LabelSize { max_lines, max_width }).unwrap();
-    assert_eq!(label.abbreviated, []);
-    let given_up: String = label.dropped.iter().map(|part| format!(" [{}]", part.text)).collect();
-    label.lines.join(" / ") + &given_up
-}
-
-fn texts(record: &Address, field: Field) -> Vec<&str> {
-    record.parts.iter().filter(|part| part.field == field).map(|part| &part.text[..]).collect()
-}
+use common::{lay_out, read, read_as, read_with, texts, writer};
+use stet_address_label::{stet, Field, Flag, Flaw, LabelWriter, Refusal};
 
 const ANNA: &str = "Anna Roth / Hauptstraße 5 / 10115 Berlin";
 
@@ -59,7 +38,7 @@ fn phone_numbers_cost_no_detail_and_are_not_given_up() {
 }
 
 #[test]
-fn a_name_only_country_loses_its_phone_number_above_or_below_its_name() {
+fn a_phone_number_is_left_off_above_or_below_a_name_only_countrys_name() {
     for pasted in [
         "Luca Bruni / Via Roma 5 / 00184 Roma / Italia / Tel. +39 06 1234567",
         "Luca Bruni / Tel. 06 1234567 / Via Roma 5 / 00184 Roma / Italia",
@@ -75,20 +54,19 @@ fn a_name_only_country_loses_its_phone_number_above_or_below_its_name() {
 }
 
 #[test]
-fn so_does_one_whose_code_is_given() {
+fn a_name_only_country_whose_code_is_given_has_its_phone_number_left_off() {
     let top = "Nino Beridze / 12 Rustaveli Ave / 0108 Tbilisi";
     let record = read_as(&format!("{top} / Tel. +995 32 1234567"), "GE");
     assert_eq!(lay_out(&record, 6, 32), format!("{top} / GEORGIA"));
 }
 
 #[test]
-fn a_name_with_only_a_phone_number_is_empty() {
-    let result = writer().read("Italia\nTel. +39 06 1234567");
-    assert!(matches!(result, Err(stet::Error::Failed(Refusal::Empty))));
+fn a_countrys_name_with_only_a_phone_number_is_refused_as_empty() {
+    assert_eq!(read_with(&writer(), "Italia / Tel. +39 06 1234567"), Err(Refusal::Empty));
 }
 
 #[test]
-fn a_note_is_still_flagged_and_printed() {
+fn a_note_in_a_paste_with_a_phone_number_is_flagged_and_printed() {
     let top = "Anna Roth / Hauptstraße 5 / bitte zweimal klingeln / 10115 Berlin";
     let record = read(&format!("{top} / Germany / Tel. 030 1234567"));
     assert_eq!(lay_out(&record, 6, 32), top);
@@ -96,7 +74,7 @@ fn a_note_is_still_flagged_and_printed() {
 }
 
 #[test]
-fn a_stored_record_goes_by_its_fields() {
+fn a_stored_parts_field_decides_whether_its_number_is_printed() {
     let mut record = read(&format!("{ANNA} / Germany / Tel. 030 1234567"));
     record.parts[5].field = Field::Unclassified;
     assert_eq!(lay_out(&record, 6, 32), format!("{ANNA} / Tel. 030 1234567"));
@@ -192,7 +170,5 @@ fn a_phone_word_before_a_tab_is_not_the_town() {
         lay_out(&record, 5, 17),
         format!("{top} / Guildford, Surrey / GU1 2AA / UNITED KINGDOM")
     );
-
-    let small = writer().lay_out(&record, &LabelSize { max_lines: 4, max_width: 17 });
-    assert!(matches!(small, Err(stet::Error::Failed(Refusal::DoesNotFit))));
+    assert_eq!(lay_out(&record, 4, 17), "refused");
 }

@@ -1,10 +1,13 @@
 //! Nothing limits a paste's size or the number of templates, so these try far more than a club has.
 
-use stet_address_label::{stet, Field, Flag, LabelSize, LabelWriter, Part, Refusal};
+mod common;
+
+use common::{answer, size, templates_only, writer};
+use stet_address_label::{stet, Field, Flag, LabelWriter, Part, Refusal};
 
 #[test]
 fn a_huge_paste_keeps_every_digit_or_is_refused() {
-    let writer = LabelWriter::new(&mailer::templates(), "DE").unwrap();
+    let writer = templates_only();
     let digits = |text: &str| text.bytes().filter(u8::is_ascii_digit).count();
 
     for scrap in
@@ -13,16 +16,16 @@ fn a_huge_paste_keeps_every_digit_or_is_refused() {
         let filler = scrap.repeat(200_000 / scrap.len());
         let pasted = format!("Al\n1 {filler}\nAva, MO 65608\nUSA");
 
-        let one_wide_line = LabelSize { max_lines: 2, max_width: 1_000_000 };
+        let one_wide_line = size(2, 1_000_000);
         let (_, label) = writer.write(&pasted, &one_wide_line).unwrap();
         assert_eq!(digits(&label.lines[0]), digits(&pasted), "{scrap:?}");
 
-        let small = writer.write(&pasted, &LabelSize { max_lines: 5, max_width: 30 });
+        let small = writer.write(&pasted, &size(5, 30));
         if scrap == "Acme, Inc, " {
             // All of those organizations are optional.
             assert_eq!(small.unwrap().1.lines, ["Al", "1 Acme", "Ava, MO 65608", "UNITED STATES"]);
         } else {
-            assert!(matches!(small, Err(stet::Error::Failed(Refusal::DoesNotFit))), "{scrap:?}");
+            assert!(matches!(answer(small), Err(Refusal::DoesNotFit)), "{scrap:?}");
         }
     }
 }
@@ -48,7 +51,7 @@ fn a_template_for_every_country_still_finds_the_right_one() {
 
 #[test]
 fn a_huge_paste_of_phone_numbers_or_names_keeps_its_address() {
-    let writer = LabelWriter::new(&mailer::templates(), "DE").unwrap();
+    let writer = templates_only();
     let address = "1 Elm St\nAva, MO, USA 65608";
 
     for number in ["06221 123456", "06221 123 456"] {
@@ -77,9 +80,9 @@ fn a_huge_paste_of_phone_numbers_or_names_keeps_its_address() {
 
 #[test]
 fn a_label_has_a_largest_size() {
-    let writer = LabelWriter::new(&mailer::templates(), "DE").unwrap();
+    let writer = templates_only();
     let write = |max_lines, max_width| {
-        writer.write("Al, 1 Strand, Ely CB7 4DL, UK", &LabelSize { max_lines, max_width })
+        writer.write("Al, 1 Strand, Ely CB7 4DL, UK", &size(max_lines, max_width))
     };
 
     let most = 1 << 56;
@@ -92,8 +95,7 @@ fn a_label_has_a_largest_size() {
 
 #[test]
 fn a_huge_paste_for_a_name_only_country_keeps_every_digit() {
-    let writer =
-        LabelWriter::with_name_only(&mailer::templates(), &mailer::name_only(), "DE").unwrap();
+    let writer = writer();
     let digits = |text: &str| text.bytes().filter(u8::is_ascii_digit).count();
 
     for scrap in
@@ -104,18 +106,18 @@ fn a_huge_paste_for_a_name_only_country_keeps_every_digit() {
         let record = writer.read(&pasted).unwrap();
         assert!(writer.read_as(&pasted, "IT").unwrap() == record, "{scrap:?}");
 
-        let one_wide_line = LabelSize { max_lines: 2, max_width: 1_000_000 };
+        let one_wide_line = size(2, 1_000_000);
         let label = writer.lay_out(&record, &one_wide_line).unwrap();
         let phones = record.parts.iter().filter(|part| part.field == Field::Phone);
         let left_off: usize = phones.map(|part| digits(&part.text)).sum();
         assert_eq!(digits(&label.lines[0]) + left_off, digits(&pasted), "{scrap:?}");
         assert_eq!(left_off > 0, scrap.contains("06221"), "{scrap:?}");
 
-        let small = writer.lay_out(&record, &LabelSize { max_lines: 5, max_width: 30 });
+        let small = writer.lay_out(&record, &size(5, 30));
         if scrap == "06221 123456\n" {
             assert_eq!(small.unwrap().lines, ["Al", "Roma", "ITALY"]);
         } else {
-            assert!(matches!(small, Err(stet::Error::Failed(Refusal::DoesNotFit))), "{scrap:?}");
+            assert!(matches!(answer(small), Err(Refusal::DoesNotFit)), "{scrap:?}");
         }
     }
 }
