@@ -216,3 +216,11 @@ fn another_countrys_name_alone_on_a_line_makes_the_country_a_guess() {
         assert_eq!(read(pasted).flags, []);
     }
 }
+
+#[test]
+fn a_given_code_outranks_a_templates_name_and_adds_no_flag() {
+    let pasted = "Nino Beridze / 12 Rustaveli Ave / 0108 Tbilisi / Germany";
+    let record = read_as(pasted, "GE");
+    assert_eq!(lay_out(&record, 8, 40), format!("{pasted} / GEORGIA"));
+    assert_eq!(record.flags, [Flag::AsPasted]);
+}

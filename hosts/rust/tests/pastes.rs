@@ -2,8 +2,8 @@
 
 mod common;
 
-use common::{lay_out, read, size, text_of, writer_in};
-use stet_address_label::{Address, Field, Flag, LabelSize};
+use common::{lay_out, read, read_with, size, text_of, writer, writer_in};
+use stet_address_label::{Address, Field, Flag, LabelSize, Refusal};
 
 const ROOMY: LabelSize = LabelSize { max_lines: 6, max_width: 32 };
 
@@ -287,4 +287,67 @@ fn a_line_with_a_digit_still_has_a_recipient_and_a_firm() {
     let record = read("Anna Roth, Acme GmbH, Hauptstraße 5, 10115 Berlin, Germany");
     assert_eq!(text_of(&record, Field::Recipient), "Anna Roth");
     assert_eq!(text_of(&record, Field::Organization), "Acme GmbH");
+}
+
+#[test]
+fn bullets_and_the_commas_of_other_scripts_separate_parts() {
+    for (pasted, label, flags) in [
+        (
+            "Kenji Sato、2-8-1 Nishi-Shinjuku、Shinjuku-ku、Tokyo 〒163-8001、日本",
+            "Kenji Sato / 2-8-1 Nishi-Shinjuku / Shinjuku-ku, Tokyo 〒163-8001 / JAPAN",
+            vec![],
+        ),
+        (
+            "Anna Roth • Hauptstraße 5 • 10115 Berlin • Germany",
+            "Anna Roth / Hauptstraße 5 / 10115 Berlin",
+            vec![],
+        ),
+        (
+            "Ali Hassan، 12 Tahrir Street، Cairo 11511، Egypt",
+            "Ali Hassan / 12 Tahrir Street / Cairo 11511 / EGYPT",
+            vec![Flag::AsPasted],
+        ),
+    ] {
+        let record = read(pasted);
+        assert_eq!(lay_out(&record, 8, 40), label);
+        assert_eq!(record.flags, flags);
+    }
+}
+
+#[test]
+fn a_lone_carriage_return_or_a_line_separator_is_a_line_break() {
+    let record = read("Luca Bruni\rVia Roma 5, Scala B\u{2028}00184 Roma\rItalia");
+    assert_eq!(lay_out(&record, 8, 40), "Luca Bruni / Via Roma 5, Scala B / 00184 Roma / ITALY");
+}
+
+#[test]
+fn a_paste_of_only_zero_width_spaces_is_refused_as_empty() {
+    assert_eq!(read_with(&writer(), "\u{200b}\u{feff}"), Err(Refusal::Empty));
+}
+
+#[test]
+fn a_zero_width_space_in_a_stored_detail_sets_its_letter_apart() {
+    let mut record = read("Alice Long / Rose Court / 12 High Street / Guildford / GU1 2AA / UK");
+    assert_eq!(record.parts[1].field, Field::Building);
+
+    record.parts[1].text = "Garden BlockC".into();
+    assert_eq!(
+        lay_out(&record, 4, 18),
+        "Alice Long / 12 High Street / Guildford, GU1 2AA / UNITED KINGDOM [Garden BlockC]"
+    );
+
+    record.parts[1].text = "Garden Block\u{200b}C".into();
+    assert_eq!(lay_out(&record, 4, 18), "refused");
+}
+
+#[test]
+fn only_a_latin_letter_is_taken_into_the_house_number_before_it() {
+    let record = read("Anna Roth / Hauptstraße 5 B / 10115 Berlin / Germany");
+    assert_eq!(text_of(&record, Field::HouseNumber), "5 B");
+    assert_eq!(record.flags, []);
+
+    let record = read("Anna Roth / Hauptstraße 5 Б / 10115 Berlin / Germany");
+    assert_eq!(text_of(&record, Field::HouseNumber), "5");
+    assert_eq!(record.flags, [Flag::Unclassified("Б".into())]);
+    assert_eq!(lay_out(&record, 8, 40), "Anna Roth / Hauptstraße 5 / Б / 10115 Berlin");
 }

@@ -172,3 +172,45 @@ fn a_phone_word_before_a_tab_is_not_the_town() {
     );
     assert_eq!(lay_out(&record, 4, 17), "refused");
 }
+
+#[test]
+fn a_dash_after_a_phone_word_is_kept_in_a_phone_part_but_not_printed() {
+    let record = read(&format!("{ANNA} / Germany / Fax - 030 - 1234567"));
+    assert_eq!(texts(&record, Field::Phone), ["Fax - 030 - 1234567"]);
+    assert_eq!(record.flags, []);
+
+    let luca = "Luca Bruni / Via Roma 5 / 00184 Roma";
+    let record = read(&format!("{luca} / Italia / Tel. - 06 1234567 - 00184"));
+    let printed = "Tel. 06 1234567 - 00184";
+    assert!(texts(&record, Field::Phone).is_empty());
+    assert_eq!(lay_out(&record, 8, 40), format!("{luca} / {printed} / ITALY"));
+    assert_eq!(record.flags, [Flag::Unclassified(printed.into()), Flag::AsPasted]);
+}
+
+#[test]
+fn a_short_number_is_printed_above_the_address_and_left_off_below_it() {
+    let record = read(
+        "Anna Roth / 2123 4567 / Hauptstraße 5 / Tel. 030 1234567 / 10115 Berlin / 2123 4568 / \
+         Germany",
+    );
+    assert_eq!(lay_out(&record, 8, 40), "Anna Roth / 2123 4567 / Hauptstraße 5 / 10115 Berlin");
+    assert_eq!(record.flags, [Flag::Unclassified("2123 4567".into())]);
+    assert_eq!(texts(&record, Field::Phone), ["Tel. 030 1234567", "2123 4568"]);
+
+    let all: Vec<&str> = record.parts.iter().map(|part| &part.text[..]).collect();
+    assert_eq!(
+        all.join("|"),
+        "Anna Roth|2123 4567|Hauptstraße|5|Tel. 030 1234567|10115|Berlin|2123 4568"
+    );
+}
+
+#[test]
+fn a_phone_number_may_have_the_digits_of_any_script() {
+    let record = read("Ali / 12 Tahrir Street / Cairo / Egypt / +٢٠ ٢ ١٢٣٤٥٦٧٨");
+    assert_eq!(lay_out(&record, 8, 40), "Ali / 12 Tahrir Street / Cairo / EGYPT");
+    assert_eq!(texts(&record, Field::Phone), ["+٢٠ ٢ ١٢٣٤٥٦٧٨"]);
+
+    let record = read(&format!("{ANNA} / Germany / 📞\t０３０ １２３４５６７"));
+    assert_eq!(texts(&record, Field::Phone), ["📞 ０３０ １２３４５６７"]);
+    assert_eq!(record.flags, []);
+}
