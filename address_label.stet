@@ -2,6 +2,7 @@
 
 import ./src/address { Address }
 import ./src/as_pasted
+import ./src/faithful
 import ./src/identify
 import ./src/label { Label, LabelSize }
 import ./src/name_only { Directory, NameOnlyCountry }
@@ -152,7 +153,7 @@ spec fn LabelWriter.is_faithful(self, record: Address, pasted: Str, is_given: Bo
     words.count(words_of(pasted), word) == typed.count(words.visible(pasted), word)
   })
     and any country in @all_countries() {
-      identify.is_faithful(record, words_of(pasted), country, is_given)
+      faithful.is_faithful(record, words_of(pasted), country, is_given)
     }
     and (as_pasted.is_plain(record) or any country in @countries { country.code == record.country })
 }

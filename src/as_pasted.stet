@@ -2,7 +2,7 @@
 
 import ./address { Address, Field, Part }
 import ./dialing { Setting }
-import ./identify
+import ./faithful { is_faithful }
 import ./name_only { Directory, Mention }
 import ./names
 import ./phone { Phone }
@@ -24,7 +24,7 @@ pub fn read_named(pasted: [Word], name: Mention, country: Country, known: [Count
     fails Refusal {
   proved require names.is_name(pasted, name.span, country)
   claim if succeeds {
-    identify.is_faithful(result, pasted, country, false) and is_plain(result)
+    is_faithful(result, pasted, country, false) and is_plain(result)
   }
 
   span = name.span
@@ -42,9 +42,9 @@ pub fn read_named(pasted: [Word], name: Mention, country: Country, known: [Count
   if name.is_followed or not is_alone { flags.push(:guessed_country) }
   record = Address { country: country.code, parts, flags }
   proof if is_alone {
-    identify.is_faithful_without(record, pasted, country, false, [pasted[span.from..span.to]])
+    faithful.is_faithful_without(record, pasted, country, false, [pasted[span.from..span.to]])
   } else {
-    identify.is_faithful_without(record, pasted, country, false, [])
+    faithful.is_faithful_without(record, pasted, country, false, [])
   }
 
   record
@@ -54,7 +54,7 @@ pub fn read_named(pasted: [Word], name: Mention, country: Country, known: [Count
 pub fn read_as(pasted: [Word], others: Directory, index: Size, known: [Country]) -> Address
     fails Refusal {
   claim if succeeds {
-    identify.is_faithful(result, pasted, others.countries[index], true) and is_plain(result)
+    is_faithful(result, pasted, others.countries[index], true) and is_plain(result)
   }
 
   country = others.countries[index]
@@ -72,7 +72,7 @@ pub fn read_as(pasted: [Word], others: Directory, index: Size, known: [Country])
   if parts.all(part => part.field == :phone) { fail Refusal.empty }
 
   record = Address { country: country.code, parts, flags: [:as_pasted] }
-  proof identify.is_faithful_without(record, pasted, country, true, [])
+  proof faithful.is_faithful_without(record, pasted, country, true, [])
   record
 }
 
