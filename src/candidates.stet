@@ -3,6 +3,7 @@
 
 import ./address { Address }
 import ./faithful { is_faithful }
+import ./landmarks { Landmarks }
 import ./locality
 import ./names
 import ./phone
@@ -27,14 +28,7 @@ pub type Basis =
 // A record that a paste may stand for.
 pub data Candidate {
   address: Address,
-  // Where in the paste each part begins.
-  starts: List<Size>,
-  city_start: Size?,
-  locality_end: Size?,
-  // The country writes the postal code after the city.
-  is_code_last: Bool,
-  // The country writes the street after the city.
-  is_street_last: Bool,
+  landmarks: Landmarks,
   basis: Basis = :name,
   // In a paste that names no country, a leftover that could be a country's name.
   stray: Text? = none,
@@ -55,15 +49,7 @@ fn Candidate.new(found: Reading, is_guess: Bool = false) -> Candidate fails Refu
   var record = found.to_address()
   if is_guess { record.flags.push(:guessed_country) }
   proof faithful.is_faithful_without(record, found.words, found.country, not is_guess, [])
-  starts = found.part_spans().map(span => found.words[span.from].index)
-  Candidate {
-    address: record,
-    starts,
-    city_start: found.city_start(),
-    locality_end: found.locality_end(),
-    is_code_last: found.country.puts_before(:city, :postal_code),
-    is_street_last: found.country.is_largest_first(),
-  }
+  Candidate { address: record, landmarks: Landmarks.new(found) }
 }
 
 // What the caller says of a paste: just the home country's code, or the country that it's for.
@@ -83,7 +69,8 @@ pub spec fn are_faithful(
   }
 }
 
-// Reads all of the words, with no phone number set aside.
+// Returns the best candidates, of which there are several if countries tie. Every word is read, so
+// any phone number has to have been set aside.
 pub fn find(pasted: [Word], known: [Country], hint: Hint) -> List<Candidate> fails Refusal {
   claim if succeeds { are_faithful(result, pasted, known, hint) }
 
@@ -98,23 +85,6 @@ pub fn find(pasted: [Word], known: [Country], hint: Hint) -> List<Candidate> fai
       read_named(whole, [country], known) else Candidate.new(reader.read_words(whole, country)),
     ]
   }
-}
-
-// Returns true if the postal code is in this number. Where the city comes after the code, that's
-// only a misreading, with "Tel." for the city.
-pub fn Candidate.ends_in(self, number: phone.Phone) -> Bool {
-  @is_code_last
-    and @locality_end is some(end)
-    and number.index < end <= number.index + number.span.size()
-}
-
-pub fn Candidate.has_numbered_street(self) -> Bool {
-  @address.text_of(:street) is not none and @address.text_of(:house_number) is not none
-}
-
-// Returns where numbers begin to be below the address, or none if a missing house could follow.
-pub fn Candidate.address_end(self) -> Size? {
-  if @is_street_last and not @has_numbered_street() { none } else { @locality_end }
 }
 
 // Returns none unless the paste names one of the `possible` countries as its own.

@@ -71,7 +71,7 @@ fn outranks(name: name_only.Mention, pasted: [Word], best: [Candidate], home: St
 // number after those can't change the country, even if it's written as "Jordan 030 1234567".
 fn is_settled_before(end: Size, best: [Candidate], home: Str) -> Bool {
   _ = choose(best, home) catch _ { return false }
-  best.all(each => each.locality_end is some(own) and own <= end)
+  best.all(each => each.landmarks.locality_end is some(own) and own <= end)
 }
 
 fn choose(best: [Candidate], home: Str) -> Address fails Refusal {

@@ -1,9 +1,13 @@
 // Reads a paste with its phone numbers set aside, so that no rule takes one for a postal code or a
 // street, and then adds them to each candidate. `known` is every country that has a template.
+//
+// There are three rounds, and each reads what the one before it left: the sure numbers, those after
+// the postal code and the city, and those before the city.
 
 import ./candidates { Candidate, Hint, are_faithful }
 import ./dialing
-import ./phone
+import ./landmarks { Landmarks }
+import ./phone { Phone }
 import ./refusal { Refusal }
 import ./template { Country }
 import ./words { Word }
@@ -16,26 +20,26 @@ pub fn read(pasted: [Word], known: [Country], hint: Hint) -> List<Candidate> fai
   if numbers.is_empty() { return candidates.find(pasted, known, hint) }
 
   sure = numbers.filter(number => dialing.is_sure(number.text))
-  with_phones(with_late_phones_aside(phone.without(pasted, sure), known, hint), sure)
+  with_phones(read_without_late(phone.without(pasted, sure), known, hint), sure)
 }
 
 // One more try for each number would take quadratic time on a paste that's full of them.
-const max_phone_tries = 4
+const max_tries = 4
 
 // Reads the paste without the phone numbers that follow its postal code and city, and then adds
 // them. Only a reading shows which those are, so all are taken out at first, and the earlier ones
 // put back.
-fn with_late_phones_aside(pasted: [Word], known: [Country], hint: Hint) -> List<Candidate>
+fn read_without_late(pasted: [Word], known: [Country], hint: Hint) -> List<Candidate>
     fails Refusal {
   claim if succeeds { are_faithful(result, pasted, known, hint) }
 
   var start: Size = 0
-  for _ in 0..max_phone_tries {
+  for _ in 0..max_tries {
     phones = phone.find(pasted, start, known)
     first = phones.first() else break
-    found = with_early_phones_aside(phone.without(pasted, phones), known, hint) catch :empty { [] }
+    found = read_without_early(phone.without(pasted, phones), known, hint) catch :empty { [] }
 
-    match found.filter_map(each => each.locality_end).max() {
+    match found.filter_map(each => each.landmarks.locality_end).max() {
       some(end) if end <= first.index => return with_phones(found, phones)
       some(end) => start = pasted.partition_point(word => word.index < end)
       // What's missing may be in the first, as in "Ava 65608 1234".
@@ -43,54 +47,89 @@ fn with_late_phones_aside(pasted: [Word], known: [Country], hint: Hint) -> List<
     }
   }
 
-  with_early_phones_aside(pasted, known, hint)
+  read_without_early(pasted, known, hint)
 }
 
-// Does the same for the numbers that come before the city, if the rest has a street and a house
-// number. Here it's the later ones that are put back, if they could be some of the locality.
-fn with_early_phones_aside(pasted: [Word], known: [Country], hint: Hint) -> List<Candidate>
+// Reads the paste without the phone numbers that come before its city, and then adds them. Each try
+// puts back those that the address seems to need, until one needs none of those that are left.
+fn read_without_early(pasted: [Word], known: [Country], hint: Hint) -> List<Candidate>
     fails Refusal {
   claim if succeeds { are_faithful(result, pasted, known, hint) }
 
   var phones = phone.find(pasted, 0, known)
-  for _ in 0..max_phone_tries {
-    last = phones.last() else break
+  for _ in 0..max_tries {
+    if phones.is_empty() { break }
     rest = phone.without(pasted, phones)
     found = candidates.find(rest, known, hint) catch :empty { [] }
-
-    // What's missing may be in the last, as in "Ava 65608 1234".
-    if found.all(each => each.locality_end is none)
-        and candidates.find(pasted, known, hint).any(each => each.ends_in(last)) {
-      _ = phones.pop()
-      continue
+    spare = if is_code_in_last(phones, found, pasted, known, hint) {
+      copy phones[..phones.size - 1]
+    } else {
+      not_needed(phones, found)
     }
 
-    start = found.filter_map(each => each.city_start).max() else break
-    if phones.any(each => each.may_be_locality(start)) {
-      phones = phone.except(phones, each => each.may_be_locality(start))
-    } else if phones[0].index > start or found.any(each => each.has_numbered_street()) {
+    if spare.size == phones.size {
       spec plain = found
       whole = with_phones(found, phones)
       proof stay_faithful(whole, plain, phones, pasted, rest, known, hint)
       return whole
-    } else if phones.any(each => each.may_be_houses()) {
-      phones = phone.except(phones, each => each.may_be_houses())
-    } else {
-      break
     }
+
+    phones = spare
   }
 
   candidates.find(pasted, known, hint)
 }
 
-fn with_phones(take found: List<Candidate>, phones: [phone.Phone]) -> List<Candidate> {
+// Returns true if what was `found` without the numbers has no locality, and the whole paste has its
+// postal code in the last of them, as "Ava 65608 1234" does.
+fn is_code_in_last(
+  phones: [Phone],
+  found: [Candidate],
+  pasted: [Word],
+  known: [Country],
+  hint: Hint,
+) -> Bool fails Refusal {
+  last = phones[phones.size - 1]
+  found.all(each => each.landmarks.locality_end is none)
+    and candidates.find(pasted, known, hint).any(each => has_code_in(last, each.landmarks))
+}
+
+// Where the city comes after the code, a code in a number is only a misreading, with "Tel." for the
+// city.
+fn has_code_in(number: Phone, marks: Landmarks) -> Bool {
+  marks.is_code_last
+    and marks.locality_end is some(end)
+    and number.index < end <= number.index + number.span.size()
+}
+
+// Returns the numbers that may stay aside, given what was `found` without them all. The address may
+// need one for its locality, and failing that, for its street.
+fn not_needed(phones: [Phone], found: [Candidate]) -> List<Phone> {
+  claim every pasted: List<Word> {
+    if phone.are_from(phones, pasted) { phone.are_from(result, pasted) }
+  }
+
+  city = found.filter_map(each => each.landmarks.city_start).max() else return []
+  if phones.any(each => each.may_be_locality(city)) {
+    phone.except(phones, each => each.may_be_locality(city))
+  } else if phones[0].index > city or found.any(each => each.landmarks.has_numbered_street) {
+    copy phones
+  } else if phones.any(each => each.may_be_houses()) {
+    phone.except(phones, each => each.may_be_houses())
+  } else {
+    []
+  }
+}
+
+fn with_phones(take found: List<Candidate>, phones: [Phone]) -> List<Candidate> {
   claim every each in result {
     any plain in old found { phone.adds_only(each.address, plain.address, phones) }
   }
 
   for edit each in found {
-    phone.add_to(edit each.address, each.starts, each.address_end(), phones)
-    each.starts = (each.starts + phones.map(added => added.index)).sorted()
+    edit marks = each.landmarks
+    phone.add_to(edit each.address, marks.part_starts, marks.address_end, phones)
+    marks.part_starts = (marks.part_starts + phones.map(added => added.index)).sorted()
   }
 
   found
@@ -99,7 +138,7 @@ fn with_phones(take found: List<Candidate>, phones: [phone.Phone]) -> List<Candi
 proof fn stay_faithful(
   whole: [Candidate],
   plain: [Candidate],
-  phones: [phone.Phone],
+  phones: [Phone],
   pasted: [Word],
   rest: [Word],
   known: [Country],

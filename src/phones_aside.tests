@@ -43,7 +43,7 @@ test "a phone number with a note after it isn't the postal code and the city" {
 
 test "a phone number after the name casts no doubt, even if it couldn't be set aside" {
   phone = each("512 555 1234", "5125551234")
-  top = "{phone}, ".repeat(max_phone_tries)
+  top = "{phone}, ".repeat(max_tries)
   expect country_of("DE", "{top}1 Elm St, Ava 65608 1234, USA, {phone}") == "US"
 }
 

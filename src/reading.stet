@@ -198,20 +198,6 @@ pub fn Reading.part_spans(self) -> List<Span> {
   spans
 }
 
-// Returns where in the whole paste the city begins.
-pub fn Reading.city_start(self) -> Size? { @span_of(:city).map(city => @words[city.from].index) }
-
-// Returns where in the whole paste the postal code and the city have both ended. Returns none if
-// one is missing, unless the country has no such field.
-pub fn Reading.locality_end(self) -> Size? {
-  if [Field.postal_code, :city].any(field => @country.has(field) and not @has(field)) {
-    return none
-  }
-
-  last = try @words[..max(@anchor.to, @span_of(:city)?.to else 0)].last()
-  last.index + 1
-}
-
 pub fn Reading.to_address(self) -> Address fails Refusal {
   claim fails == @words.is_empty()
   claim if succeeds { result.country == @country.code and result.flags_leftovers() }
