@@ -97,7 +97,10 @@ fn read_named(pasted: [Word], possible: [Country], known: [Country]) -> Candidat
     country = possible[mention.index]
     place_size = names.longest_place(possible, pasted[..mention.span.to])
     for span in names.with_any_extra(pasted, mention.span, country, known) {
-      if read_mentioned(pasted, span, place_size, country, known) is some(found) { return found }
+      // This tells "New Mexico" from "Mexico".
+      if place_size > span.size() { continue }
+      is_place = place_size == span.size()
+      if read_mentioned(pasted, span, is_place, country, known) is some(found) { return found }
     }
   }
 
@@ -137,60 +140,74 @@ fn mentions(pasted: [Word], possible: [Country], before: Follower) -> List<Menti
   found
 }
 
+// Where a name stood in a paste.
+data Site {
+  // Its place among the words that are left without it.
+  at: Size,
+  // It follows a separator.
+  is_alone: Bool,
+  // It may be the city or the region that has the same name.
+  may_be_place: Bool,
+}
+
 // Returns none if the name at `span` is likelier to be a person or a place within some other
-// country. `place_size` is the size of the longest place's name that ends where it does.
+// country. `is_place` is true if a template also lists it as a city or a region.
 fn read_mentioned(
   pasted: [Word],
   span: Span,
-  place_size: Size,
+  is_place: Bool,
   country: Country,
   known: [Country],
 ) -> Candidate? fails Refusal {
   proved require names.is_name_or_two(pasted, span, country)
   claim if succeeds and result is some(named) { is_faithful(named.address, pasted, country, false) }
 
-  // This tells "New Mexico" from "Mexico".
-  if place_size > span.size() { return none }
-
-  // `at` is where in `rest` the name was.
-  var rest = names.without(pasted, span), at = span.from, may_be_place = place_size == span.size()
-  proof names.span_is_lacking(rest, pasted, span, country)
-  if names.last_before_code(rest[..at], country) is some(extra)
-      and names.without_before_code(rest, extra, country, known) is some(shorter) {
-    proof names.lacks_add_up(shorter, rest, pasted, country)
-    at -= rest.size - shorter.size
-    rest = shorter
-    may_be_place = false
+  (rest, at) = names.without_both(pasted, span, country, known)
+  is_named_twice = at < span.from
+  site = Site {
+    at,
+    is_alone: pasted[span.from].gap != :space,
+    may_be_place: is_place and not is_named_twice,
   }
 
-  prove names.lacks_names(rest, pasted, country, 4)
   is_last = span.to == pasted.size
   var found = reader.read_words(rest, country)
-  if is_last and not may_be_place { locality.find_leftover_city(edit found) }
+  if is_last and not site.may_be_place { locality.find_leftover_city(edit found) }
 
-  is_alone = pasted[span.from].gap != :space
   is_at_edge = is_last or (span.from == 0 and country.is_largest_first())
-  if is_alone and is_at_edge and not may_be_place { return Candidate.new(found) }
-
-  // In any other case there has to be a city, and the country's own postal code before the name.
-  city = try found.span_of(:city)
-  if not found.has(:postal_code) or found.anchor.to > at { return none }
-  is_after_code = found.anchor.to == at
-  if not is_alone and found.has_leftover_before(at) { return none }
-
-  // In "12345 Elm St, Mexico, MO 65265", a street only looks like a code and its city.
-  if names.begins_with_other_locality(rest[at..], country, known) { return none }
-  if not found.has(:street) and names.has_other_locality(rest[at..], country, known) { return none }
-
-  // In "10115 Berlin Germany", the last word might have been the end of the city's name.
-  is_plain = city.from < at and (is_alone or is_after_code)
-  Candidate.new(
-    found,
-    is_guess: may_be_place
-      or not is_plain
+  if is_at_edge and site.is_alone and not site.may_be_place {
+    Candidate.new(found)
+  } else if site.follows_own_code(found) and not site.precedes_other_locality(found, known) {
+    is_guess = site.may_be_in_locality(found)
       or may_go_on(pasted[span.to..], known)
-      or names.may_end_elsewhere(found, known),
-  )
+      or names.may_end_elsewhere(found, known)
+    Candidate.new(found, is_guess)
+  } else {
+    none
+  }
+}
+
+// Returns true if the rest has a city, and has the country's postal code before the name, which
+// isn't just the end of a note.
+fn Site.follows_own_code(self, found: Reading) -> Bool {
+  found.has(:city)
+    and found.has(:postal_code)
+    and found.anchor.to <= @at
+    and (@is_alone or not found.has_leftover_before(@at))
+}
+
+// In "12345 Elm St, Mexico, MO 65265", a street only looks like a code and its city.
+fn Site.precedes_other_locality(self, found: Reading, known: [Country]) -> Bool {
+  later = found.words[@at..]
+  names.begins_with_other_locality(later, found.country, known)
+    or (not found.has(:street) and names.has_other_locality(later, found.country, known))
+}
+
+// Returns true if the name could be a place or some of one. It may be if the city comes after it,
+// and in "10115 Berlin Germany" it may be the end of the city's name.
+fn Site.may_be_in_locality(self, found: Reading) -> Bool {
+  is_after_city = found.span_of(:city) is some(city) and city.from < @at
+  @may_be_place or not is_after_city or not (@is_alone or found.anchor.to == @at)
 }
 
 // Returns true if what follows a name could be more of the address. Nothing tells a note from the

@@ -108,6 +108,29 @@ pub fn without(pasted: [Word], name: Span) -> List<Word> {
   rest
 }
 
+// Takes out the name, and the country's name before its postal code too, if that's earlier. Returns
+// the rest, and where in it `name` was.
+pub fn without_both(
+  pasted: [Word],
+  name: Span,
+  country: Country,
+  known: [Country],
+) -> (List<Word>, Size) {
+  proved require is_name_or_two(pasted, name, country)
+  claim lacks_names(result.0, pasted, country, 4)
+
+  rest = without(pasted, name)
+  proof span_is_lacking(rest, pasted, name, country)
+  if last_before_code(rest[..name.from], country) is some(earlier)
+      and without_before_code(rest, earlier, country, known) is some(shorter) {
+    proof lacks_add_up(shorter, rest, pasted, country)
+    at = name.from - (rest.size - shorter.size)
+    return (shorter, at)
+  }
+
+  (rest, name.from)
+}
+
 // Takes out a name that `last_before_code` found. Returns none if it may be a place's, or unless
 // the rest has a city, and has its postal code where the name was.
 pub fn without_before_code(
@@ -188,7 +211,7 @@ pub fn may_end_elsewhere(found: Reading, known: [Country]) -> Bool {
   )
 }
 
-pub proof fn span_is_lacking(rest: [Word], pasted: [Word], span: Span, country: Country) {
+proof fn span_is_lacking(rest: [Word], pasted: [Word], span: Span, country: Country) {
   require is_name_or_two(pasted, span, country), pasted.size <= 1 << 48
   require every word: Text {
     words.count(rest, word) + span.count(pasted, word) == words.count(pasted, word)
@@ -210,7 +233,7 @@ pub proof fn span_is_lacking(rest: [Word], pasted: [Word], span: Span, country: 
   }
 }
 
-pub proof fn lacks_add_up(shorter: [Word], rest: [Word], pasted: [Word], country: Country) {
+proof fn lacks_add_up(shorter: [Word], rest: [Word], pasted: [Word], country: Country) {
   require lacks_names(shorter, rest, country, 2), lacks_names(rest, pasted, country, 2)
   claim lacks_names(shorter, pasted, country, 4)
 
