@@ -2,8 +2,9 @@
 
 import unicode
 import ./address { Field }
+import ./phrase { Phrase }
 import ./typed
-import ./words { Phrase, Word }
+import ./words { Word }
 
 // In parts of this field, `short` may stand for `full`. If both begin with a hyphen, as "-straße"
 // and "-str." do, they're the ends of words.
@@ -93,7 +94,7 @@ pub fn shorten(text: Str, field: Field, rules: [Rule], kinds: [Phrase]) -> Text 
 
 fn start_of_last(phrases: [Phrase], pasted: [Word]) -> Int? {
   for from in reverse 0..pasted.size {
-    if words.match_at_start(phrases, pasted[from..]) > 0 { return from }
+    if phrase.match_at_start(phrases, pasted[from..]) > 0 { return from }
   }
 
   none

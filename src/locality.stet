@@ -1,5 +1,6 @@
 // Finds the region and the city, which are next to the postal code.
 
+import ./phrase
 import ./reading { Reading, Span }
 import ./words
 
@@ -18,9 +19,9 @@ fn region_span(reading: Reading) -> Span? {
   nearest = try runs.first()
 
   var name = if country.is_largest_first() {
-    nearest.first(words.match_at_start(names, reading.words_in(nearest)))
+    nearest.first(phrase.match_at_start(names, reading.words_in(nearest)))
   } else {
-    nearest.last(words.match_at_end(names, reading.words_in(nearest)))
+    nearest.last(phrase.match_at_end(names, reading.words_in(nearest)))
   }
 
   // In "00184 Roma, RM" the city comes between, and may have a region's name itself.
@@ -29,7 +30,7 @@ fn region_span(reading: Reading) -> Span? {
     and country.puts_before(:city, :region) == (side == :after)
   if is_city_between and (name.size() == 0 or name == nearest) {
     name = try runs.get(1)
-    if words.match_at_start(names, reading.words_in(name)) != name.size() { return none }
+    if phrase.match_at_start(names, reading.words_in(name)) != name.size() { return none }
   }
 
   if name.size() > 0 { name } else { none }
@@ -80,5 +81,5 @@ pub fn find_leftover_city(edit reading: Reading) {
 // does.
 fn could_be_city(reading: Reading, run: Span) -> Bool {
   not reading.has_digit(run)
-    or words.match_at_start(reading.country.keywords(:city), reading.words_in(run)) > 0
+    or phrase.match_at_start(reading.country.keywords(:city), reading.words_in(run)) > 0
 }

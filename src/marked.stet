@@ -2,6 +2,7 @@
 
 import unicode
 import ./address { Field }
+import ./phrase
 import ./reading { Reading, Span }
 import ./words { Word }
 
@@ -26,7 +27,7 @@ pub fn find_numbered(edit reading: Reading) {
 
 // A box's number may be in groups, as in "Postfach 10 20 30".
 fn box_size(reading: Reading, rest: [Word]) -> Size? {
-  keyword = words.match_at_start(reading.country.keywords(:po_box), rest)
+  keyword = phrase.match_at_start(reading.country.keywords(:po_box), rest)
   if keyword == 0 { return none }
   size = rest[keyword..].find_where(word => not word.is_number()) else (rest.size - keyword)
   if size > 0 { with_second_half(rest, keyword + size) } else { none }
@@ -37,11 +38,11 @@ fn apartment_size(reading: Reading, rest: [Word], begins_run: Bool) -> Size? {
 
   // The number may come first, as in "3rd Floor", but "W 3rd Unit 4" is a street and then a unit.
   if is_ordinal(rest[0]) {
-    size = 1 + words.match_at_start(keywords, rest[1..])
+    size = 1 + phrase.match_at_start(keywords, rest[1..])
     if size > 1 and (begins_run or number_size(rest[size..]) == 0) { return size }
   }
 
-  keyword = words.match_at_start(keywords, rest)
+  keyword = phrase.match_at_start(keywords, rest)
   if keyword > 0 {
     number = number_size(rest[keyword..])
     return if number > 0 { with_second_half(rest, keyword + number) } else { none }
@@ -49,7 +50,7 @@ fn apartment_size(reading: Reading, rest: [Word], begins_run: Bool) -> Size? {
 
   // Or it may be run together with the keyword, as in "#4".
   (prefix, number) = unicode.split_prefix_where(rest[0].text, c => not unicode.is_digit(c))
-  is_joined = not number.is_empty() and words.match_at_start(keywords, words.split(prefix)) > 0
+  is_joined = not number.is_empty() and phrase.match_at_start(keywords, words.split(prefix)) > 0
   if is_joined { with_second_half(rest, 1) } else { none }
 }
 
@@ -85,7 +86,7 @@ pub fn find_apartment_in_street(edit reading: Reading) {
   keywords = reading.country.keywords(:apartment)
   for from in street.from + 1..street.to {
     rest = Span { from, to: street.to }
-    if not (0 < words.match_at_start(keywords, reading.words_in(rest)) < rest.size()) { continue }
+    if not (0 < phrase.match_at_start(keywords, reading.words_in(rest)) < rest.size()) { continue }
     if not reading.has_keyword(rest, :street) { reading.assign(rest, :apartment) }
     return
   }
@@ -94,7 +95,7 @@ pub fn find_apartment_in_street(edit reading: Reading) {
 // Takes each run that begins with a keyword for the field.
 pub fn find_led_by_keyword(edit reading: Reading, field: Field) {
   for run in reading.runs() {
-    if words.match_at_start(reading.country.keywords(field), reading.words_in(run)) > 0 {
+    if phrase.match_at_start(reading.country.keywords(field), reading.words_in(run)) > 0 {
       reading.assign(run, field)
     }
   }
@@ -118,7 +119,7 @@ pub fn find_organizations(edit reading: Reading) {
     }
 
     var from = run.from
-    is_bare = words.match_at_start(keywords, reading.words_in(run)) == run.size()
+    is_bare = phrase.match_at_start(keywords, reading.words_in(run)) == run.size()
     if is_bare and runs.get(at - 1) is some(name) and name.to == run.from {
       if reading.words[run.from].gap == :comma { from = name.from }
     }

@@ -2,9 +2,10 @@
 
 import ./names
 import ./phone
+import ./phrase { Phrase }
 import ./reading { Span }
 import ./template { Country, Template }
-import ./words { Phrase, Word }
+import ./words { Word }
 
 // A country whose addresses are printed as they were pasted. Its fields are like a template's.
 pub data NameOnlyCountry { code: Text, name: Text, aliases: List<Text> = [] }
@@ -106,7 +107,7 @@ fn Directory.longest_at_end(
 
   var longest: Mention? = none
   for index in try @by_last_key.get((try pasted.last()).key) {
-    size = words.match_at_end(@countries[index].names, pasted)
+    size = phrase.match_at_end(@countries[index].names, pasted)
     if size > (longest?.span.size() else 0) {
       span = Span { from: pasted.size - size, to: pasted.size }
       longest = Mention { index, span, is_followed: is_followed or leads_phone, leads_phone }
@@ -132,5 +133,5 @@ fn is_listed(pasted: [Word], name: Span, known: [Country], is_given: Bool) -> Bo
   place_size = names.longest_place(known, before)
   place_size > name.size()
     or (place_size == name.size() and not is_given)
-    or known.any(country => words.match_at_end(country.names, before) >= name.size())
+    or known.any(country => phrase.match_at_end(country.names, before) >= name.size())
 }

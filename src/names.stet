@@ -1,6 +1,7 @@
 // Finds a country's names in a paste. `known` is every country that has a template.
 
 import ./address { Field }
+import ./phrase
 import ./reader
 import ./reading { Reading, Span }
 import ./template { Country }
@@ -44,7 +45,7 @@ pub fn last_before_break(pasted: [Word], country: Country) -> Span? {
   for last in reverse 0..pasted.size {
     to = last + 1
     if pasted.get(to)?.gap == :space { continue }
-    size = words.match_at_end(country.names, pasted[..to])
+    size = phrase.match_at_end(country.names, pasted[..to])
     if size > 0 { return Span { from: to - size, to } }
   }
 
@@ -57,7 +58,7 @@ pub fn last_before_code(pasted: [Word], country: Country) -> Span? {
 
   for from, word in reverse pasted {
     if word.gap == :space { continue }
-    to = from + words.match_at_start(country.names, pasted[from..])
+    to = from + phrase.match_at_start(country.names, pasted[from..])
     if to > from and country.postal_code_size(pasted[to..]) is not none { return Span { from, to } }
   }
 
@@ -77,7 +78,7 @@ pub fn with_any_extra(
   }
 
   before = pasted[..name.from]
-  size = words.match_at_end(country.names, before)
+  size = phrase.match_at_end(country.names, before)
   both = Span { ..name, from: name.from - size }
   is_alone = pasted[both.from].gap != :space and pasted[name.from].gap != :space
   if is_alone and size > 0 and size > longest_place(known, before) { [both, name] } else { [name] }
@@ -88,7 +89,7 @@ pub fn longest_place(countries: [Country], pasted: [Word]) -> Size {
   var longest: Size = 0
   for country in countries {
     for field in [Field.city, :region] {
-      longest = max(longest, words.match_at_end(country.keywords(field), pasted))
+      longest = max(longest, phrase.match_at_end(country.keywords(field), pasted))
     }
   }
 
@@ -178,12 +179,12 @@ fn has_locality_at(found: Reading, at: Size, known: [Country]) -> Bool {
 pub fn has_other_locality(later: [Word], country: Country, known: [Country]) -> Bool {
   for other in known {
     if other.code == country.code or not other.has(:region) { continue }
-    if 0 < later.size and words.match_at_end(other.keywords(:region), later) == later.size {
+    if 0 < later.size and phrase.match_at_end(other.keywords(:region), later) == later.size {
       return true
     }
 
     for code in reader.postal_code_candidates(later, other) {
-      if words.match_at_end(other.keywords(:region), later[..code.from]) > 0 { return true }
+      if phrase.match_at_end(other.keywords(:region), later[..code.from]) > 0 { return true }
     }
   }
 
@@ -193,7 +194,7 @@ pub fn has_other_locality(later: [Word], country: Country, known: [Country]) -> 
 // Returns true if `later` begins with another country's region and postal code.
 pub fn begins_with_other_locality(later: [Word], country: Country, known: [Country]) -> Bool {
   known.any(other => {
-    size = words.match_at_start(other.keywords(:region), later)
+    size = phrase.match_at_start(other.keywords(:region), later)
     other.code != country.code and size > 0 and other.postal_code_size(later[size..]) is not none
   })
 }
@@ -206,7 +207,7 @@ pub fn may_end_elsewhere(found: Reading, known: [Country]) -> Bool {
   later = found.words[city.to..]
   known.any(
     other => other.code != found.country.code
-      and (words.match_at_end(other.keywords(:region), later) > 0
+      and (phrase.match_at_end(other.keywords(:region), later) > 0
         or not reader.postal_code_candidates(later, other).is_empty())
   )
 }

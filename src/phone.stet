@@ -3,6 +3,7 @@
 import unicode
 import ./address { Address, Field, Part }
 import ./dialing { Setting }
+import ./phrase
 import ./reading { Span }
 import ./separators
 import ./template { Country }
@@ -201,7 +202,7 @@ pub fn Phone.may_be_locality(self, start: Size) -> Bool {
 }
 
 fn is_keyword(run: [Word], country: Country) -> Bool {
-  Field.all.any(field => words.match_at_start(country.keywords(field), run) > 0)
+  Field.all.any(field => phrase.match_at_start(country.keywords(field), run) > 0)
 }
 
 fn is_postal_code(run: [Word], country: Country) -> Bool {

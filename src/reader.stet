@@ -6,6 +6,7 @@
 import ./address { Field }
 import ./locality
 import ./marked
+import ./phrase
 import ./reading { Reading, Span }
 import ./street
 import ./template { Country }
@@ -47,8 +48,8 @@ pub fn postal_code_candidates(pasted: [Word], country: Country) -> List<Span> {
 
 // The number after "PO Box" or "Unit" isn't a postal code, but "FL" is a state as well as a floor.
 fn calls_for_number(country: Country, before: [Word]) -> Bool {
-  [Field.po_box, :apartment].any(field => words.match_at_end(country.keywords(field), before) > 0)
-    and words.match_at_end(country.keywords(:region), before) == 0
+  [Field.po_box, :apartment].any(field => phrase.match_at_end(country.keywords(field), before) > 0)
+    and phrase.match_at_end(country.keywords(:region), before) == 0
 }
 
 // Each rule takes words that the ones before it left, so the surest rules come first.

@@ -2,6 +2,7 @@
 // that misreads an address can't lose any of it.
 
 import ./address { Address, Field, Flag, Part }
+import ./phrase
 import ./refusal { Refusal }
 import ./template { Country }
 import ./words { Word }
@@ -154,7 +155,7 @@ pub fn Reading.has_digit(self, span: Span) -> Bool {
 // Returns true if one of the country's keywords for the field is anywhere in the span.
 pub fn Reading.has_keyword(self, span: Span, field: Field) -> Bool {
   for from in span.from..span.to {
-    if words.match_at_start(@country.keywords(field), @words[from..span.to]) > 0 { return true }
+    if phrase.match_at_start(@country.keywords(field), @words[from..span.to]) > 0 { return true }
   }
 
   false

@@ -3,6 +3,7 @@
 
 import ./dialing
 import ./phone
+import ./phrase
 import ./template { Country }
 import ./words { Word }
 
@@ -36,7 +37,7 @@ pub fn rejoined(pasted: [Word], known: [Country], has_template: Bool) -> List<Wo
 fn is_divided_firm(line: [Word], known: [Country]) -> Bool {
   if not line.any(word => word.gap == :comma) { return false }
   name = words.trim_signs(line)
-  known.any(country => words.match_at_end(country.keywords(:organization), name) > 0)
+  known.any(country => phrase.match_at_end(country.keywords(:organization), name) > 0)
     and not line.any(word => words.has_digit(word.text))
 }
 

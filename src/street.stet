@@ -1,6 +1,7 @@
 // Finds the street and its house number.
 
 import unicode
+import ./phrase
 import ./reading { Reading, Span }
 import ./template { Country }
 import ./words { Word }
@@ -165,7 +166,7 @@ fn is_house_number(country: Country, word: Word) -> Bool {
 }
 
 fn is_number_suffix(country: Country, word: Word) -> Bool {
-  words.match_at_start(country.keywords(:house_number), [word]) > 0
+  phrase.match_at_start(country.keywords(:house_number), [word]) > 0
 }
 
 // In "12 Elm Street Springfield IL", only the keyword shows where the street ends and the city
@@ -173,7 +174,7 @@ fn is_number_suffix(country: Country, word: Word) -> Bool {
 fn end_by_keyword(reading: Reading, street: Span) -> Size? {
   if not reading.country.has(:city) { return none }
   for from in street.from + 1..street.to {
-    size = words.match_at_start(reading.country.keywords(:street), reading.words[from..street.to])
+    size = phrase.match_at_start(reading.country.keywords(:street), reading.words[from..street.to])
     if size > 0 {
       return if from + size < street.to { from + size } else { none }
     }

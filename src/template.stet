@@ -2,8 +2,9 @@
 
 import ./abbreviate { Abbreviation, Rule }
 import ./address { Field }
+import ./phrase { Phrase }
 import ./postal_shape { Shape }
-import ./words { Phrase, Word }
+import ./words { Word }
 
 // How one country writes its addresses.
 pub data Template {

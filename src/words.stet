@@ -419,91 +419,3 @@ pub fn trim_signs(words: [Word]) -> [Word] {
 pub fn first_line(words: [Word]) -> [Word] {
   words[..(words[1..].find_where(word => word.gap == :line) else (words.size - 1)) + 1]
 }
-
-// Words to look for, such as "PO Box". One that's written with a hyphen first, as in "-straße",
-// matches the end of a word.
-pub type Phrase { own: List<Word>, pub readonly is_ending: Bool } where own.size > 0
-
-// Returns none if the text has nothing to look for, or is an ending of several words.
-pub fn Phrase.parse(text: Str) -> Phrase? {
-  own = split(text.trim_prefix("-"))
-  is_ending = text.starts_with("-")
-  if own.is_empty() or own.any(word => word.key.is_empty()) { return none }
-  if is_ending and own.size > 1 { return none }
-  Phrase { own, is_ending }
-}
-
-pub fn Phrase.word_count(self) -> Size { @own.size }
-
-pub fn Phrase.last_key(self) -> Str { @own[@own.size - 1].key }
-
-// These words are the whole phrase, however they were typed.
-pub spec fn Phrase.is_spelled_by(self, words: [Word]) -> Bool {
-  words.size == @own.size and every at, word in @own { words[at].key == word.key }
-}
-
-pub fn Phrase.is_all_of(self, words: [Word]) -> Bool {
-  claim result == @is_spelled_by(words)
-
-  if words.size != @own.size { return false }
-  for at, word in @own {
-    if words[at].key != word.key { return false }
-  }
-
-  true
-}
-
-// Returns true if `words` begin with the phrase. It only continues past a break where it has one
-// itself, as "Korea, Republic of" does.
-pub fn Phrase.begins(self, words: [Word]) -> Bool {
-  claim if result {
-    @own.size <= words.size and (@is_ending or @is_spelled_by(words[..@own.size]))
-  }
-
-  if words.size < @own.size { return false }
-  if @is_ending { return words[0].key.ends_with(@own[0].key) }
-  for at, word in @own {
-    if words[at].key != word.key or Int(words[at].gap) > Int(word.gap) { return false }
-  }
-
-  true
-}
-
-// Returns how many bytes of a word come before this ending.
-pub fn Phrase.stem_size(self, word: Str) -> Size? {
-  ending = @own[0].key
-  var stem = word, key_size = 0
-  while key_size < ending.size { key_size += key_of("{try stem.next_back()}").size }
-  if key_of(word[stem.size..]) == ending { stem.size } else { none }
-}
-
-// Returns the number of words in the longest phrase that `words` begin with, or 0.
-pub fn match_at_start(phrases: [Phrase], words: [Word]) -> Size {
-  claim result <= words.size
-    and (result == 0
-      or any phrase in phrases { phrase.is_ending or phrase.is_spelled_by(words[..result]) })
-
-  var longest: Size = 0
-  for phrase in phrases {
-    if phrase.begins(words) { longest = max(longest, phrase.word_count()) }
-  }
-
-  longest
-}
-
-// Returns the number of words in the longest phrase that `words` end with, or 0.
-pub fn match_at_end(phrases: [Phrase], words: [Word]) -> Size {
-  claim result <= words.size
-    and (result == 0 or any phrase in phrases {
-      phrase.is_ending or phrase.is_spelled_by(words[words.size - result..])
-    })
-
-  var longest: Size = 0
-  for phrase in phrases {
-    if phrase.begins(words.last_items(phrase.word_count())) {
-      longest = max(longest, phrase.word_count())
-    }
-  }
-
-  longest
-}
