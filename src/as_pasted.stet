@@ -3,6 +3,7 @@
 import ./address { Address, Field, Part }
 import ./dialing { Setting }
 import ./faithful { is_faithful }
+import ./gaps { Gap }
 import ./name_only { Directory, Mention }
 import ./names
 import ./phone { Phone }
@@ -10,7 +11,7 @@ import ./reading { Span }
 import ./refusal { Refusal }
 import ./separators
 import ./template { Country }
-import ./words { Gap, Word }
+import ./words { Word }
 
 pub spec fn is_plain(record: Address) -> Bool {
   record.flags.has(:as_pasted)

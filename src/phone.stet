@@ -3,12 +3,13 @@
 import unicode
 import ./address { Address, Field, Part }
 import ./dialing { Setting }
+import ./gaps { Gap }
 import ./phrase
 import ./reading { Span }
 import ./separators
 import ./template { Country }
 import ./typed
-import ./words { Gap, Word }
+import ./words { Word }
 
 pub const min_digits = 7
 
@@ -26,12 +27,13 @@ fn Phone.new(pasted: [Word], span: Span) -> Phone {
   claim result.span == span
     and every word: Text { typed.count(result.text, word) == span.count(pasted, word) }
 
+  // The only breaks in a number are its dashes. One after a phone word is already a space.
   run = pasted[span.from..span.to]
   Phone {
     span,
     index: run[0].index,
-    text: words.join_with_dashes(run, keeps_all: true),
-    printed: words.join_with_dashes(run, keeps_all: false),
+    text: words.join_showing(run, _ => true),
+    printed: words.join_showing(run, word => word.gap != :space),
   }
 }
 
@@ -69,7 +71,9 @@ fn number_after(pasted: [Word], lead: Size) -> Size? {
   start = lead + 1 + try pasted[lead + 1..].find_where(word => not is_colon_or_dash(word))
   later = pasted[lead + 1..start + 1]
   if later.all(word => word.gap == :space) { return none }
-  if later.any(word => word.separator is not :space | :tabs | :dash(_)) { return none }
+  if later.any(word => word.separator is not :space | :tabs | :inner_dash | :dropped(:dash(_))) {
+    return none
+  }
 
   is_led = is_number_first(pasted[start..next_break(pasted, start)])
     and dialing.is_phone_word(keys_of(pasted[lead..start]))
@@ -147,7 +151,7 @@ fn number_end(pasted: [Word], from: Size) -> Size {
 
   var to = next_break(pasted, from)
   while to < pasted.size
-      and pasted[to].separator is :dash(_)
+      and pasted[to].separator is :dropped(:dash(_))
       and words.has_digit(pasted[to - 1].text) {
     end = next_break(pasted, to)
     if not is_all_dialed(pasted[to..end]) { break }
@@ -226,7 +230,7 @@ pub fn without(pasted: [Word], phones: [Phone]) -> List<Word> {
       words.count(rest, each) + count(phones[..next], each) == words.count(pasted[..done], each)
     }
 
-    if Int(word.gap) > Int(gap) { gap = word.gap }
+    gap = gap.at_least(word.gap)
     if phones.get(next) is some(phone) and phone.span.from <= at {
       if at + 1 == phone.span.to { next += 1 }
     } else {

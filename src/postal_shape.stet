@@ -34,7 +34,7 @@ pub fn Shape.match_at_start(self, pasted: [Word]) -> Size? {
 
         word = try pasted.get(used)
         if used > 0 and word.gap != :space { return none }
-        if symbol == '-' and word.is_joined and word.separator is :dash(_) { continue }
+        if symbol == '-' and word.separator is :kept(:dash(_)) { continue }
         rest = word.key
         used += 1
       }

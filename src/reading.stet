@@ -90,7 +90,7 @@ pub fn Reading.runs(self) -> List<Span> {
 // A dash between two numbers turns out to be a separator once a part has taken just one of them.
 fn Reading.is_separator(self, at: Size) -> Bool {
   at > 0
-    and @words[at].is_inner_dash
+    and @words[at].is_inner_dash()
     and @marks[at].field == :unclassified
     and not (@has_leftover_before(at) and @marks.get(at + 1)?.field == :unclassified)
 }

@@ -21,7 +21,7 @@ pub fn rejoined(pasted: [Word], known: [Country], has_template: Bool) -> List<Wo
       and pasted.get(at - 1) is some(before)
       and word.follows(before)
       and if is_in_firm {
-        word.separator is :dash(_) | :comma | :tight_comma
+        word.separator is :dropped(_)
       } else {
         is_second_half(before, word, pasted.get(at + 1), has_template)
           and not ends_with_phone(pasted[..at], has_template)
@@ -47,8 +47,8 @@ const max_half_digits = 3
 // to end its run.
 fn is_second_half(first: Word, half: Word, after: read Word?, has_template: Bool) -> Bool {
   is_after_number = match half.separator {
-    :dash(_) => first.is_number()
-    :tight_comma => words.has_digit(first.text)
+    :dropped(:dash(_)) => first.is_number()
+    :dropped(:tight_comma) => words.has_digit(first.text)
     else => false
   }
 
@@ -56,7 +56,7 @@ fn is_second_half(first: Word, half: Word, after: read Word?, has_template: Bool
   if half.digit_count() > max_half_digits { return false }
 
   next = after else return true
-  next.gap != :space or next.is_inner_dash or not (has_template or words.has_digit(next.text))
+  next.gap != :space or next.is_inner_dash() or not (has_template or words.has_digit(next.text))
 }
 
 // "Tel. 030 1234567 - 12" isn't set aside, since the 12 may be the house's, so it isn't joined

@@ -104,7 +104,7 @@ fn number_then_street(reading: Reading, run: Span, next: Span?) -> StreetLine? {
   }
 
   number = Span { from, to }
-  if to + 1 < run.to and reading.words[to].is_inner_dash { to += 1 }  // As in "100 - 5th Avenue".
+  if to + 1 < run.to and reading.words[to].is_inner_dash() { to += 1 }  // As in "100 - 5th Avenue".
   if to < run.to {
     return StreetLine { street: Span { from: to, to: run.to }, number }
   }

@@ -1,33 +1,8 @@
 // Splits pasted text into words, and compares them without regard to how they were typed.
 
 import unicode
+import ./gaps { Gap, Punctuation, Separator, gap_made_by }
 import ./typed
-
-// What separates a word from the one before it. A later case is a stronger break.
-pub type Gap = space | comma | line
-
-// What was typed between a word and the one before it, where some rule needs to know.
-pub type Separator =
-  | space
-  // A dash between spaces.
-  | dash(Text)
-  // A comma with no space, as in "14,5".
-  | tight_comma
-  // Any other single comma.
-  | comma
-  | tabs
-  | other
-
-// `made` is the gap that `c` makes.
-fn Separator.followed_by(self, c: Char, made: Gap) -> Separator {
-  match self {
-    :space | :tabs if c == '\t' => :tabs
-    :space | :tabs if made == :space => self
-    :space if c is ',' | '，' | '、' | '،' => :comma
-    :tight_comma | :comma if made == :space => :comma
-    else => :other
-  }
-}
 
 pub type Word {
   // The word as it was typed.
@@ -36,43 +11,37 @@ pub type Word {
   pub readonly key: Text,
   pub gap: Gap,
   pub readonly separator: Separator = :other,
-  // The separator divides nothing after all, so the gap is a space, and it's printed.
-  pub readonly is_joined: Bool = false,
-  // The word is a dash between two numbers, which may be halves of one or belong to two parts.
-  pub readonly is_inner_dash: Bool = false,
   // The word's place in the whole paste, which it keeps when other words are taken out.
   pub readonly index: Size = 0,
 }
   claim typed.has_key(@text, @key)
-  claim if @separator is :dash(dash) { typed.is_wordless(dash) }
-  claim if @is_inner_dash { typed.is_wordless(@text) }
+  claim if @separator is :dropped(:dash(dash)) | :kept(:dash(dash)) { typed.is_wordless(dash) }
+  claim if @separator is :inner_dash { typed.is_wordless(@text) }
 
 pub fn Word.new(take text: Text, gap: Gap) -> Word { Word { key: key_of(text), text, gap } }
 
-pub fn Word.joined(self) -> Word { Word { ..self, gap: :space, is_joined: true } }
+// The same word, not divided from the one before it, and with any punctuation between them kept.
+pub fn Word.joined(self) -> Word {
+  separator: Separator = if @separator is :dropped(punctuation) {
+    :kept(punctuation)
+  } else {
+    @separator
+  }
+
+  Word { ..self, gap: :space, separator }
+}
 
 // Returns false if something, such as a phone number, was taken out from between them.
 pub fn Word.follows(self, other: Word) -> Bool { @index == other.index + 1 }
 
 // The 5 in "14,5", or the 2 in "123 - 2".
-pub fn Word.is_joined_half(self) -> Bool { @is_joined and @begins_with_digit() }
+pub fn Word.is_joined_half(self) -> Bool { @separator is :kept(_) and @begins_with_digit() }
+
+pub fn Word.is_inner_dash(self) -> Bool { @separator is :inner_dash }
 
 // How often a word is among these.
 pub spec fn count(words: [Word], word: Str) -> Int {
   words.sum(each => typed.count(each.text, word))
-}
-
-// Returns the gap that a character makes, or none if it's part of a word.
-fn gap_made_by(c: Char) -> Gap? {
-  claim (result is not none) == typed.is_separator(Int(c))
-
-  match c {
-    '\n' | '\r' | '\u{b}' | '\u{c}' | '\u{85}' | '\u{2028}' | '\u{2029}' => :line
-    // A tab separates the cells of a row that was copied from a spreadsheet.
-    ',' | ';' | '\t' | '|' | '•' | '，' | '、' | '،' => :comma
-    '\u{200b}' | '\u{feff}' => :space
-    else => if c.is_space() or c.is_unsafe_to_print() { :space } else { none }
-  }
 }
 
 pub fn split(text: Str) -> List<Word> {
@@ -129,10 +98,14 @@ fn split_at_separators(text: Str) -> List<Word> {
         proof typed.unbroken_word([], utf8_chars(word))
         words.push(Word { ..Word.new(replace(edit word, ""), gap), separator })
         gap = :space
-        separator = if c == ',' { :tight_comma } else { Separator.space.followed_by(c, made) }
+        separator = if c == ',' {
+          :dropped(:tight_comma)
+        } else {
+          Separator.space.followed_by(c, made)
+        }
       }
 
-      if Int(made) > Int(gap) { gap = made }
+      gap = gap.at_least(made)
     } else {
       proof utf8_push(word, Int(c))
       word.push_char(c)
@@ -176,12 +149,12 @@ fn without_separating_dashes(words: [Word]) -> List<Word> {
         continue
       }
 
-      placed.is_inner_dash = true
+      placed.separator = :inner_dash
     }
 
     kept.push(
       if is_after_dash {
-        Word { ..placed, gap: :comma, separator: :dash(words[at - 1].text) }
+        Word { ..placed, gap: :comma, separator: :dropped(:dash(words[at - 1].text)) }
       } else {
         placed
       }
@@ -198,8 +171,16 @@ fn is_one_number(first: Word, second: Word) -> Bool {
     and (second.is_lone_letter() or (first.key.size - second.key.size).abs() <= 1)
 }
 
-// Writes words on one line, with a comma for any break between them, and any separator that stays.
+// Writes words on one line, with a comma for any break between them, and any punctuation that's
+// kept.
 pub fn join(words: [Word]) -> Text {
+  claim every each: Text { typed.count(result, each) == count(words, each) }
+
+  join_showing(words, word => word.gap == :space and word.separator is :kept(_))
+}
+
+// Like `join`, but `shows` picks the words that have their punctuation written before them.
+pub fn join_showing(words: [Word], shows: pure fn(Word) -> Bool) -> Text {
   claim every each: Text { typed.count(result, each) == count(words, each) }
 
   var text = ""
@@ -209,8 +190,8 @@ pub fn join(words: [Word]) -> Text {
 
     if at == 0 {
       text.add(word.text)
-    } else if word.gap == :space and word.is_joined {
-      add_after_separator(edit text, word)
+    } else if shows(word) and word.separator is :dropped(punctuation) | :kept(punctuation) {
+      add_after(edit text, punctuation, word)
     } else {
       proof typed.counts_add_up(text, word.text)
       text.add(if word.gap == :space { " " } else { ", " })
@@ -221,42 +202,20 @@ pub fn join(words: [Word]) -> Text {
   text
 }
 
-// Writes words that only spaces and dashes separate as they were typed. A dash that was taken for a
-// space, as after a phone word, is only written if `keeps_all` is true.
-pub fn join_with_dashes(words: [Word], keeps_all: Bool) -> Text {
-  claim every each: Text { typed.count(result, each) == count(words, each) }
-
-  var text = ""
-  for at, word in words {
-    invariant at > 0 or text.is_empty()
-
-    if at == 0 {
-      text.add(word.text)
-    } else if keeps_all or word.gap != :space or word.is_joined {
-      add_after_separator(edit text, word)
-    } else {
-      proof typed.counts_add_up(text, word.text)
-      text.add(" " + word.text)
-    }
-  }
-
-  text
-}
-
-fn add_after_separator(edit text: Text, word: Word) {
+fn add_after(edit text: Text, punctuation: Punctuation, word: Word) {
+  proved require if punctuation is :dash(dash) { typed.is_wordless(dash) }
   claim every each: Text {
     typed.count(text, each) == typed.count(old text, each) + typed.count(word.text, each)
   }
 
   proof typed.counts_add_up(text, word.text)
-  match word.separator {
+  match punctuation {
     :dash(dash) => {
       proof typed.counts_add_up_around(text, dash, word.text)
       text.add(" {dash} ")
     }
     :tight_comma => text.add(",")
     :comma => text.add(", ")
-    :space | :tabs | :other => text.add(" ")
   }
 
   text.add(word.text)
