@@ -6,9 +6,9 @@ import ./src/faithful
 import ./src/identify
 import ./src/label { Label, LabelSize }
 import ./src/name_only { Directory, NameOnlyCountry }
-import ./src/phone
 import ./src/refusal { Refusal }
 import ./src/rivals
+import ./src/separators { split_paste }
 import ./src/template { Country, Template, TemplateError }
 import ./src/typed
 import ./src/words { Word }
@@ -92,9 +92,9 @@ fn check_names_differ(templates: [Template]) fails TemplateError {
 // Identifies a pasted address's country, and reads it into parts.
 export fn LabelWriter.read(self, pasted: Str) -> Address fails Refusal {
   claim if succeeds { @is_faithful(result, pasted, false) }
-  claim if succeeds { @heeds_names(result, words_of(pasted)) }
+  claim if succeeds { @heeds_names(result, split_paste(pasted)) }
 
-  identify.read_any(words_of(pasted), @countries, @name_only, @home)
+  identify.read_any(split_paste(pasted), @countries, @name_only, @home)
 }
 
 // Reads a pasted address whose country is already known, such as one that `read` couldn't place.
@@ -104,13 +104,11 @@ export fn LabelWriter.read_as(self, pasted: Str, code: Str) -> Address fails Ref
   }
 
   if @name_only.countries.find_where(country => country.code == code) is some(index) {
-    return as_pasted.read_as(words_of(pasted), @name_only, index, @countries)
+    return as_pasted.read_as(split_paste(pasted), @name_only, index, @countries)
   }
 
-  identify.read_as(words_of(pasted), @country(code), @countries)
+  identify.read_as(split_paste(pasted), @country(code), @countries)
 }
-
-fn words_of(pasted: Str) -> List<Word> { phone.with_leads_joined(words.split(pasted)) }
 
 // Lays out a record, which may have been stored or corrected since it was read. Its phone parts are
 // left off.
@@ -150,10 +148,10 @@ export fn LabelWriter.write(self, pasted: Str, size: LabelSize) -> (Address, Lab
 // that were read to the pasted text itself.
 spec fn LabelWriter.is_faithful(self, record: Address, pasted: Str, is_given: Bool) -> Bool {
   (every word: Text {
-    words.count(words_of(pasted), word) == typed.count(words.visible(pasted), word)
+    words.count(split_paste(pasted), word) == typed.count(words.visible(pasted), word)
   })
     and any country in @all_countries() {
-      faithful.is_faithful(record, words_of(pasted), country, is_given)
+      faithful.is_faithful(record, split_paste(pasted), country, is_given)
     }
     and (as_pasted.is_plain(record) or any country in @countries { country.code == record.country })
 }
@@ -183,7 +181,7 @@ pub proof fn phones_change_no_label(writer: LabelWriter, record: Address, size: 
 // A paste gets the answer that it would without its zero-width spaces.
 pub proof fn zero_width_spaces_change_nothing(writer: LabelWriter, a: Str, b: Str, code: Str) {
   require typed.visible(a) == typed.visible(b)
-  require words_of(a) returns _, words_of(b) returns _
+  require split_paste(a) returns _, split_paste(b) returns _
 
   claim if writer.read(a) returns record { writer.read(b) returns same and same == record }
   claim if writer.read(a) fails refusal { writer.read(b) fails same and same == refusal }

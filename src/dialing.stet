@@ -2,7 +2,22 @@
 // label. "11010-000" and "Vinohradská 2396/184" have that form too, and mail needs them.
 
 import unicode
-import ./words
+import ./words { Word }
+
+pub const min_digits = 7
+
+// Returns true for what a number's words may have in their keys, which have no periods or
+// parentheses.
+pub fn is_number_char(c: Char) -> Bool { unicode.is_digit(c) or c is '+' | '/' | '-' }
+
+pub fn digit_count(text: Str) -> Size {
+  var count: Size = 0
+  for c in text.chars {
+    if unicode.is_digit(c) { count += 1 }
+  }
+
+  count
+}
 
 // What's known of the address around a number.
 pub data Setting {
@@ -31,8 +46,9 @@ pub fn is_no_locality(number: Str) -> Bool {
   form.lead is :bare | :phone_word and form.is_dialed() and not form.may_hold_more()
 }
 
-// Returns true for the key of a phone word or sign. A colon makes one of "Office" or "T" too.
-pub fn is_phone_word(key: Str) -> Bool {
+// Returns true for a phone word or sign, and any colon. That makes one of "Office" or "T" too.
+pub fn is_phone_word(run: [Word]) -> Bool {
+  key = words.keys_of(run)
   lead = lead_of(key, "")
   lead == :phone_word or (lead == :bare and key.has(':'))
 }
@@ -78,8 +94,7 @@ fn Form.new(number: Str) -> Form {
   // A key has no periods or parentheses, but here they end a group.
   typed = unicode.nfkd(number)
   key = words.key_of(typed.replace(".", "-").replace(")", " "))
-  (word, rest) =
-    unicode.split_suffix_where(key, c => unicode.is_digit(c) or c is ' ' | '-' | '/' | '+')
+  (word, rest) = unicode.split_suffix_where(key, c => c == ' ' or is_number_char(c))
   digits = rest.trim_chars(ascii_set(" -/"))
   (before_digits, _) = unicode.split_prefix_where(typed, c => not unicode.is_digit(c))
   Form {
@@ -130,7 +145,7 @@ fn Form.is_divided(self) -> Bool {
   if @digits.has('+') and not @is_marked() { return true }
   (before, after) = @digits.cut_last_text(" - ")
   longest_area_code = if @is_marked() { 6 } else if @has_area_code { 3 } else { 0 }
-  after is not none and before.char_list().count(c => unicode.is_digit(c)) > longest_area_code
+  after is not none and digit_count(before) > longest_area_code
 }
 
 // Returns true if a postal code or a house number could be among the digits of a dialed number.

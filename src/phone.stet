@@ -2,7 +2,7 @@
 
 import unicode
 import ./address { Address, Field, Part }
-import ./dialing { Setting }
+import ./dialing { Setting, digit_count }
 import ./gaps { Gap }
 import ./phrase
 import ./reading { Span }
@@ -10,8 +10,6 @@ import ./separators
 import ./template { Country }
 import ./typed
 import ./words { Word }
-
-pub const min_digits = 7
 
 // `span` is among the words that were searched, and `index` is the first word's in the whole paste.
 pub type Phone {
@@ -53,46 +51,6 @@ pub spec fn count(phones: [Phone], word: Str) -> Int {
   phones.sum(phone => typed.count(phone.text, word))
 }
 
-// Takes the tabs or the dash between a phone word and its number for a space.
-pub fn with_leads_joined(take pasted: List<Word>) -> List<Word> {
-  claim every word: Text { words.count(result, word) == words.count(old pasted, word) }
-
-  for lead in 0..pasted.size {
-    start = number_after(pasted, lead) else continue
-    for at in lead + 1..start + 1 { pasted[at].gap = :space }
-  }
-
-  pasted
-}
-
-// Returns where the number begins, if this is a phone word with tabs or a dash before its number.
-fn number_after(pasted: [Word], lead: Size) -> Size? {
-  if is_colon_or_dash(pasted[lead]) { return none }
-  start = lead + 1 + try pasted[lead + 1..].find_where(word => not is_colon_or_dash(word))
-  later = pasted[lead + 1..start + 1]
-  if later.all(word => word.gap == :space) { return none }
-  if later.any(word => word.separator is not :space | :tabs | :inner_dash | :dropped(:dash(_))) {
-    return none
-  }
-
-  is_led = is_number_first(pasted[start..next_break(pasted, start)])
-    and dialing.is_phone_word(keys_of(pasted[lead..start]))
-  if is_led { start } else { none }
-}
-
-fn is_colon_or_dash(word: Word) -> Bool { word.key is ":" | "-" }
-
-fn keys_of(run: [Word]) -> Text { run.map(word => word.key).join("") }
-
-// In "Handy - 12 High Street", a surname comes before a house number.
-const max_house_digits = 5
-
-fn is_number_first(run: [Word]) -> Bool {
-  keys = keys_of(run)
-  (number, rest) = unicode.split_prefix_where(keys, c => is_dialed(c))
-  digit_count(number) > if rest.is_empty() { 0 } else { max_house_digits }
-}
-
 // Returns what has a phone number's form, from the word at `start` on.
 pub fn find(pasted: [Word], start: Size, known: [Country]) -> List<Phone> {
   claim are_from(result, pasted)
@@ -104,7 +62,7 @@ pub fn find(pasted: [Word], start: Size, known: [Country]) -> List<Phone> {
       phones.push(Phone.new(pasted, span))
       from = span.to
     } else {
-      from = next_break(pasted, from)
+      from = words.next_break(pasted, from)
     }
   }
 
@@ -137,24 +95,16 @@ pub fn marks(pasted: [Word], known: [Country]) -> List<Bool> {
   marked
 }
 
-fn next_break(pasted: [Word], from: Size) -> Size {
-  claim result > from
-
-  var to = from + 1
-  while pasted.get(to)?.gap == :space { to += 1 }
-  to
-}
-
 // Returns the next break, passing over a dash between digits, as in "030 - 1234567".
 fn number_end(pasted: [Word], from: Size) -> Size {
   claim result > from
 
-  var to = next_break(pasted, from)
+  var to = words.next_break(pasted, from)
   while to < pasted.size
       and pasted[to].separator is :dropped(:dash(_))
       and words.has_digit(pasted[to - 1].text) {
-    end = next_break(pasted, to)
-    if not is_all_dialed(pasted[to..end]) { break }
+    end = words.next_break(pasted, to)
+    if not has_only_number_chars(pasted[to..end]) { break }
     to = end
   }
 
@@ -163,14 +113,14 @@ fn number_end(pasted: [Word], from: Size) -> Size {
 
 fn is_phone(run: [Word], known: [Country]) -> Bool {
   // The French put a space before the colon.
-  has_colon = run.get(1)?.key == ":" and dialing.is_phone_word(keys_of(run[..2]))
+  has_colon = run.get(1)?.key == ":" and dialing.is_phone_word(run[..2])
   start = if has_colon { 2 } else { 1 }
-  if not is_all_dialed(run[start..]) { return false }
+  if not has_only_number_chars(run[start..]) { return false }
 
   // The leading word may have no space after it, as in "Tel:030".
-  (lead, first_group) = unicode.split_suffix_where(run[0].key, c => is_dialed(c))
+  (lead, first_group) = unicode.split_suffix_where(run[0].key, c => dialing.is_number_char(c))
   digits = digit_count(first_group) + run[1..].sum(word => digit_count(word.key))
-  if digits < min_digits { return false }
+  if digits < dialing.min_digits { return false }
 
   lead_words = words.split(lead)
   whole = separators.rejoined(run, known, has_template: true)
@@ -182,14 +132,9 @@ fn is_phone(run: [Word], known: [Country]) -> Bool {
   )
 }
 
-// This is for a word's key, which has no periods or parentheses.
-fn is_dialed(c: Char) -> Bool { unicode.is_digit(c) or c is '+' | '/' | '-' }
-
-fn is_all_dialed(run: [Word]) -> Bool {
-  run.all(word => word.key.char_list().all(c => is_dialed(c)))
+fn has_only_number_chars(run: [Word]) -> Bool {
+  run.all(word => word.key.char_list().all(c => dialing.is_number_char(c)))
 }
-
-fn digit_count(text: Str) -> Size { text.char_list().count(c => unicode.is_digit(c)) }
 
 const range_signs = ascii_set("-/")
 

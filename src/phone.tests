@@ -31,17 +31,3 @@ test phones_in {
   "Berlin - 030 1234567 - ring twice" => "030 1234567"
   "Tel. 1234567 - Fax 1234568"        => "Tel. 1234567|Fax 1234568"
 }
-
-fn led(pasted: Str) -> Text { words.join(with_leads_joined(words.split(pasted))) }
-
-test led {
-  "Tél.\t:\t01 23"             => "Tél. : 01 23"
-  "Fax\t-\t+49 30"             => "Fax - +49 30"
-  "Office: - 512 555"          => "Office: 512 555"
-  "Office - 1201"              => "Office, 1201"
-  "Schweiz - +41 79 123 45 67" => "Schweiz, +41 79 123 45 67"
-  "Handy\t12345 High Street"   => "Handy, 12345 High Street"
-  "Tel.\t, 030 1234567"        => "Tel., 030 1234567"
-  "Tel.\t\n030 1234567"        => "Tel., 030 1234567"
-  "Tel.\t-"                    => "Tel., -"
-}

@@ -76,7 +76,7 @@ pub fn Reading.has(self, field: Field) -> Bool { @marks.any(mark => mark.field =
 pub fn Reading.runs(self) -> List<Span> {
   var runs = List<Span>()
   for at, mark in @marks {
-    if mark.field != :unclassified or @is_separator(at) { continue }
+    if mark.field != :unclassified or @is_dividing_dash(at) { continue }
     if edit runs.last() is some(run) and run.to == at and @words[at].gap == :space {
       run.to = at + 1
     } else {
@@ -88,7 +88,8 @@ pub fn Reading.runs(self) -> List<Span> {
 }
 
 // A dash between two numbers turns out to be a separator once a part has taken just one of them.
-fn Reading.is_separator(self, at: Size) -> Bool {
+// This is the last of the steps that separators.stet lists.
+fn Reading.is_dividing_dash(self, at: Size) -> Bool {
   at > 0
     and @words[at].is_inner_dash()
     and @marks[at].field == :unclassified
@@ -192,7 +193,7 @@ pub fn Reading.part_spans(self) -> List<Span> {
       if field != :unclassified or @words[to].gap != :line { continue }
     }
 
-    if not (to == from + 1 and @is_separator(from)) { spans.push(Span { from, to }) }
+    if not (to == from + 1 and @is_dividing_dash(from)) { spans.push(Span { from, to }) }
     from = to
   }
 

@@ -1,11 +1,62 @@
-// Finds the commas and dashes that don't divide anything, and joins the words around them. `known`
-// is every country that has a template.
+// Decides which commas, tabs and dashes divide a paste. `known` is every country that has a
+// template.
+//
+// There are four steps, in this order, since each needs something that the one before didn't know:
+// 1. `words.split` takes a dash between spaces for a break, unless it's between numbers that may be
+//    halves of one. Then it stays a word, which is called an inner dash.
+// 2. `with_leads_joined` takes the tabs or the dash after a phone word for a space, so that the
+//    word is set aside with its number.
+// 3. Once phone numbers are set aside, `rejoined` undoes the breaks in a firm's name and before a
+//    number's short second half, and keeps their punctuation.
+// 4. Once words have fields, `Reading.is_dividing_dash` drops an inner dash that's between two
+//    parts.
 
+import unicode
 import ./dialing
-import ./phone
 import ./phrase
 import ./template { Country }
 import ./words { Word }
+
+// Takes the first two steps, which every reading of a paste begins with.
+pub fn split_paste(pasted: Str) -> List<Word> { with_leads_joined(words.split(pasted)) }
+
+// Takes the tabs or the dash between a phone word and its number for a space.
+fn with_leads_joined(take pasted: List<Word>) -> List<Word> {
+  claim every word: Text { words.count(result, word) == words.count(old pasted, word) }
+
+  for lead in 0..pasted.size {
+    start = number_after(pasted, lead) else continue
+    for at in lead + 1..start + 1 { pasted[at].gap = :space }
+  }
+
+  pasted
+}
+
+// Returns where the number begins, if this is a phone word with tabs or a dash before its number.
+fn number_after(pasted: [Word], lead: Size) -> Size? {
+  if is_colon_or_dash(pasted[lead]) { return none }
+  start = lead + 1 + try pasted[lead + 1..].find_where(word => not is_colon_or_dash(word))
+  later = pasted[lead + 1..start + 1]
+  if later.all(word => word.gap == :space) { return none }
+  if later.any(word => word.separator is not :space | :tabs | :inner_dash | :dropped(:dash(_))) {
+    return none
+  }
+
+  is_led = is_number_first(pasted[start..words.next_break(pasted, start)])
+    and dialing.is_phone_word(pasted[lead..start])
+  if is_led { start } else { none }
+}
+
+fn is_colon_or_dash(word: Word) -> Bool { word.key is ":" | "-" }
+
+// In "Handy - 12 High Street", a surname comes before a house number.
+const max_house_digits = 5
+
+fn is_number_first(run: [Word]) -> Bool {
+  keys = words.keys_of(run)
+  (number, rest) = unicode.split_prefix_where(keys, c => dialing.is_number_char(c))
+  dialing.digit_count(number) > if rest.is_empty() { 0 } else { max_house_digits }
+}
 
 // The same words, with each firm's name and each number's short second half joined up.
 pub fn rejoined(pasted: [Word], known: [Country], has_template: Bool) -> List<Word> {
@@ -63,9 +114,9 @@ fn is_second_half(first: Word, half: Word, after: read Word?, has_template: Bool
 // either. With a template, nor is "1234567 - 12", which would become the house number.
 fn ends_with_phone(before: [Word], has_template: Bool) -> Bool {
   run = before[(before.find_last_where(word => word.gap != :space) else 0)..]
-  if run.sum(word => word.digit_count()) < phone.min_digits { return false }
+  if run.sum(word => word.digit_count()) < dialing.min_digits { return false }
 
   last = run[run.size - 1].key
-  is_bare = last.size >= phone.min_digits and last.bytes.all(byte => byte.is_digit())
+  is_bare = last.size >= dialing.min_digits and last.bytes.all(byte => byte.is_digit())
   (has_template and is_bare) or dialing.is_sure(words.join(run))
 }

@@ -44,3 +44,17 @@ test firms_in {
   "Roth, 3M GmbH"                  => "Roth|3M GmbH"
   "Acme GmbH, Roth"                => "Acme GmbH|Roth"
 }
+
+fn led(pasted: Str) -> Text { words.join(split_paste(pasted)) }
+
+test led {
+  "Tél.\t:\t01 23"             => "Tél. : 01 23"
+  "Fax\t-\t+49 30"             => "Fax - +49 30"
+  "Office: - 512 555"          => "Office: 512 555"
+  "Office - 1201"              => "Office, 1201"
+  "Schweiz - +41 79 123 45 67" => "Schweiz, +41 79 123 45 67"
+  "Handy\t12345 High Street"   => "Handy, 12345 High Street"
+  "Tel.\t, 030 1234567"        => "Tel., 030 1234567"
+  "Tel.\t\n030 1234567"        => "Tel., 030 1234567"
+  "Tel.\t-"                    => "Tel., -"
+}

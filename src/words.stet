@@ -128,6 +128,7 @@ proof fn count_of_single_words(all: [Word], word: Str) {
 }
 
 // A dash between spaces does a comma's job in "Rua Augusta, 100 - Centro", but not in "12 - 14".
+// This is the first of the steps that separators.stet lists.
 fn without_separating_dashes(words: [Word]) -> List<Word> {
   proved require every each in words { typed.is_one_word(each.text) }
   claim every each: Text { count(result, each) == count(words, each) }
@@ -235,6 +236,9 @@ pub fn key_of(word: Str) -> Text {
 
   key
 }
+
+// The words' keys, with nothing between them.
+pub fn keys_of(words: [Word]) -> Text { words.map(word => word.key).join("") }
 
 // For a rule that can't use a word's key, because its case or its periods matter.
 pub fn without_soft_hyphens(word: Str) -> Text { word.replace("\u{ad}", "") }
@@ -372,6 +376,15 @@ pub fn trim_signs(words: [Word]) -> [Word] {
   from = words.find_where(word => not word.is_sign()) else words.size
   last = words[from..].find_last_where(word => not word.is_sign()) else -1
   words[from..from + last + 1]
+}
+
+// Returns the place of the next word after `from` that follows a break, or the end.
+pub fn next_break(words: [Word], from: Size) -> Size {
+  claim result > from
+
+  var to = from + 1
+  while words.get(to)?.gap == :space { to += 1 }
+  to
 }
 
 // Returns the words before the next line break.
