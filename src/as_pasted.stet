@@ -81,7 +81,7 @@ pub fn read_as(pasted: [Word], others: Directory, index: Size, known: [Country])
 fn leads_sure_phone(pasted: [Word], name: Mention, known: [Country]) -> Bool {
   name.leads_phone
     and phone.find(pasted, name.span.from, known).first() is some(number)
-    and dialing.is_sure(number.text, below_name)
+    and dialing.is_left_off(number.text, below_name)
 }
 
 // Returns where any phone numbers and signs at the paste's end begin.

@@ -1,9 +1,9 @@
 // Returns the least that has to be known for the number to be left off.
-fn sure_where(number: Str) -> Str {
-  anywhere = is_sure(number)
-  below = is_sure(number, Setting { is_below: true })
-  whole = is_sure(number, Setting { is_whole: true })
-  both = is_sure(number, Setting { is_below: true, is_whole: true })
+fn where_left_off(number: Str) -> Str {
+  anywhere = is_left_off(number)
+  below = is_left_off(number, Setting { is_below: true })
+  whole = is_left_off(number, Setting { is_whole: true })
+  both = is_left_off(number, Setting { is_below: true, is_whole: true })
   match (anywhere, below, whole, both) {
     (true, true, true, true) => "anywhere"
     (false, true, false, true) => "below"
@@ -17,11 +17,11 @@ fn sure_where(number: Str) -> Str {
 test "a phone word or a plus makes a number sure" {
   lead =
     each("Tel. ", "TÉL:", "Tel.-Nr. ", "(Fax) ", "Mobile ", "Han\u{ad}dy: ", "☎️ ", "+", "M: +")
-  expect sure_where(lead + each("1234567", "11010-000", "030 - 1234567", "１２３４５６７"))
+  expect where_left_off(lead + each("1234567", "11010-000", "030 - 1234567", "１２３４５６７"))
     == "anywhere"
 }
 
-test "so does being written as no postal code or house number is" {
+test "a number is sure if it's written as no postal code or house number is" {
   number = each(
     "030 1234567",
     "06 - 1234567",
@@ -34,16 +34,16 @@ test "so does being written as no postal code or house number is" {
     "416.555.1234",
   )
 
-  expect sure_where(each("", "Büro ", "T: ") + number) == "anywhere"
+  expect where_left_off(each("", "Büro ", "T: ") + number) == "anywhere"
 }
 
 test "a postal code's form is only sure once the address has another" {
   number = each("01304001", "1638001", "1234 5678", "021341234", "12345 6789", "1136912345")
-  expect sure_where(number) == "below and whole"
-  expect sure_where(each("CEP ", "Haifa ", "Tel-Aviv ") + number) == "never"
+  expect where_left_off(number) == "below and whole"
+  expect where_left_off(each("CEP ", "Haifa ", "Tel-Aviv ") + number) == "never"
 }
 
-test sure_where {
+test where_left_off {
   "Roma +39 06 1234567"        => "below"
   "Jordan 030 1234567"         => "below"
   "612 345 678"                => "below"

@@ -73,7 +73,7 @@ pub fn find(pasted: [Word], start: Size, known: [Country]) -> List<Phone> {
 pub fn find_sure(pasted: [Word], known: [Country]) -> List<Phone> {
   claim are_from(result, pasted)
 
-  find(pasted, 0, known).filter(phone => dialing.is_sure(phone.text))
+  find(pasted, 0, known).filter(phone => dialing.is_left_off(phone.text))
 }
 
 // Returns the numbers that are left when those that the address may need are put back.
@@ -201,7 +201,7 @@ pub spec fn adds_only(record: Address, plain: Address, phones: [Phone]) -> Bool 
 
 // A number that isn't surely a phone's gets the field `if_doubtful`, and is printed.
 pub fn Phone.to_part(self, setting: Setting, if_doubtful: Field) -> Part {
-  if dialing.is_sure(@text, setting) {
+  if dialing.is_left_off(@text, setting) {
     Part { field: :phone, text: @text }
   } else {
     Part { field: if_doubtful, text: @printed }

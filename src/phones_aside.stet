@@ -19,7 +19,7 @@ pub fn read(pasted: [Word], known: [Country], hint: Hint) -> List<Candidate> fai
   numbers = phone.find(pasted, 0, known)
   if numbers.is_empty() { return candidates.find(pasted, known, hint) }
 
-  sure = numbers.filter(number => dialing.is_sure(number.text))
+  sure = numbers.filter(number => dialing.is_left_off(number.text))
   with_phones(read_without_late(phone.without(pasted, sure), known, hint), sure)
 }
 

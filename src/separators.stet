@@ -118,5 +118,5 @@ fn ends_with_phone(before: [Word], has_template: Bool) -> Bool {
 
   last = run[run.size - 1].key
   is_bare = last.size >= dialing.min_digits and last.bytes.all(byte => byte.is_digit())
-  (has_template and is_bare) or dialing.is_sure(words.join(run))
+  (has_template and is_bare) or dialing.is_left_off(words.join(run))
 }

@@ -170,7 +170,7 @@ fn check_only_adds(
 
   is_whole = expected.flags.all(flag => flag is not :missing(_))
   is_phone =
-    is_below is some(below) and dialing.is_sure(extra, Setting { is_below: below, is_whole })
+    is_below is some(below) and dialing.is_left_off(extra, Setting { is_below: below, is_whole })
   part = Part { field: if is_phone { :phone } else { :unclassified }, text: extra }
   expect without(writer.read(pasted), part) == expected
   expect without(writer.read_as(pasted, expected.country), part)
