@@ -6,7 +6,7 @@ import ./faithful { is_faithful }
 import ./gaps { Gap }
 import ./name_only { Directory, Mention }
 import ./names
-import ./phone { Phone }
+import ./phone { PhoneLike }
 import ./reading { Span }
 import ./refusal { Refusal }
 import ./separators
@@ -31,11 +31,11 @@ pub fn read_named(pasted: [Word], name: Mention, country: Country, known: [Count
   span = name.span
   is_alone = name.stands_alone(pasted)
   rest = if is_alone { without(pasted, span) } else { copy pasted }
-  above = phone.find_sure(rest[..span.from], known)
-  start = if is_alone or leads_sure_phone(pasted, name, known) { span.from } else { span.to }
-  phones = above + phone.find(rest, start, known)
+  above = phone.only_sure(phone.find(rest[..span.from], 0, known))
+  start = if is_alone or leads_left_off_number(pasted, name, known) { span.from } else { span.to }
+  numbers = above + phone.find(rest, start, known)
   cut = weakest_cut(rest[..span.from], above)
-  parts = parts_of(rest, phones, below_name, :unclassified, cut, known)
+  parts = parts_of(rest, numbers, below_name, :unclassified, cut, known)
   if parts.all(part => part.field == :phone) { fail Refusal.empty }
 
   var flags = address.unclassified_flags(parts)
@@ -66,10 +66,10 @@ pub fn read_as(pasted: [Word], others: Directory, index: Size, known: [Country])
   // A final phone number mustn't change the other parts. But with no name before it, a doubtful one
   // is as likely to be a postal code, so it's a plain line.
   end = address_end(pasted, known)
-  above = phone.find_sure(pasted[..end], known)
-  phones = above + phone.find(pasted, end, known)
+  above = phone.only_sure(phone.find(pasted[..end], 0, known))
+  numbers = above + phone.find(pasted, end, known)
   parts =
-    parts_of(pasted, phones, Setting {}, :plain_line, weakest_cut(pasted[..end], above), known)
+    parts_of(pasted, numbers, Setting {}, :plain_line, weakest_cut(pasted[..end], above), known)
   if parts.all(part => part.field == :phone) { fail Refusal.empty }
 
   record = Address { country: country.code, parts, flags: [:as_pasted] }
@@ -78,7 +78,7 @@ pub fn read_as(pasted: [Word], others: Directory, index: Size, known: [Country])
 }
 
 // This tells "Italy +39 06 1234567", which is left off, from "Brasil 01304-001".
-fn leads_sure_phone(pasted: [Word], name: Mention, known: [Country]) -> Bool {
+fn leads_left_off_number(pasted: [Word], name: Mention, known: [Country]) -> Bool {
   name.leads_phone
     and phone.find(pasted, name.span.from, known).first() is some(number)
     and dialing.is_left_off(number.text, below_name)
@@ -109,10 +109,10 @@ fn without(pasted: [Word], name: Span) -> List<Word> {
 }
 
 // An address that was pasted on one line, but for its phone numbers, is cut at every separator.
-fn weakest_cut(before_name: [Word], phones: [Phone]) -> Gap {
-  proved require phone.are_from(phones, before_name)
+fn weakest_cut(before_name: [Word], numbers: [PhoneLike]) -> Gap {
+  proved require phone.are_from(numbers, before_name)
 
-  rest = phone.without(before_name, phones)
+  rest = phone.without(before_name, numbers)
   if rest.find_last_where(word => word.gap == :line) is some(at) and at > 0 {
     :line
   } else {
@@ -123,29 +123,29 @@ fn weakest_cut(before_name: [Word], phones: [Phone]) -> Gap {
 // A phone number divides its line, since the words have to keep their order.
 fn parts_of(
   pasted: [Word],
-  phones: [Phone],
+  numbers: [PhoneLike],
   setting: Setting,
   if_doubtful: Field,
   cut: Gap,
   known: [Country],
 ) -> List<Part> {
-  proved require phone.are_from(phones, pasted)
+  proved require phone.are_from(numbers, pasted)
   claim every part in result {
     part.field is :plain_line | :phone or part.field == if_doubtful
   }
 
   claim every word: Text { address.count(result, word) == words.count(pasted, word) }
 
-  rest = separators.rejoined(phone.without(pasted, phones), known, has_template: false)
+  rest = separators.rejoined(phone.without(pasted, numbers), known, has_template: false)
   var parts = List<Part>(), from: Size = 0
-  for at, number in phones {
+  for at, number in numbers {
     invariant every part in parts {
       part.field is :plain_line | :phone or part.field == if_doubtful
     }
 
     invariant every word: Text {
       address.count(parts, word)
-        == words.count(rest[..from], word) + phone.count(phones[..at], word)
+        == words.count(rest[..from], word) + phone.count(numbers[..at], word)
     }
 
     to = from + rest[from..].partition_point(word => word.index < number.index)

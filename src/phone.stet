@@ -1,4 +1,5 @@
-// Takes phone numbers out of a paste, so that no rule can misread one, and adds them to its record.
+// Finds what has a phone number's form, takes it out of a paste so that no rule can misread it, and
+// adds it to the record. dialing.stet decides which of those numbers are left off the label.
 
 import unicode
 import ./address { Address, Field, Part }
@@ -11,8 +12,10 @@ import ./template { Country }
 import ./typed
 import ./words { Word }
 
-// `span` is among the words that were searched, and `index` is the first word's in the whole paste.
-pub type Phone {
+// Words with a phone number's form, which may yet be a house's number or a postal code, and
+// printed. `span` is among the words that were searched, and `index` is the first word's in the
+// whole paste.
+pub type PhoneLike {
   pub readonly span: Span,
   pub readonly index: Size,
   pub readonly text: Text,
@@ -21,13 +24,13 @@ pub type Phone {
 }
   claim every word: Text { typed.count(@printed, word) == typed.count(@text, word) }
 
-fn Phone.new(pasted: [Word], span: Span) -> Phone {
+fn PhoneLike.new(pasted: [Word], span: Span) -> PhoneLike {
   claim result.span == span
     and every word: Text { typed.count(result.text, word) == span.count(pasted, word) }
 
   // The only breaks in a number are its dashes. One after a phone word is already a space.
   run = pasted[span.from..span.to]
-  Phone {
+  PhoneLike {
     span,
     index: run[0].index,
     text: words.join_showing(run, _ => true),
@@ -36,60 +39,62 @@ fn Phone.new(pasted: [Word], span: Span) -> Phone {
 }
 
 // The numbers are in order and apart, and each has the words of its span.
-pub spec fn are_from(phones: [Phone], pasted: [Word]) -> Bool {
-  every at, phone in phones {
-    phone.span.from < phone.span.to <= pasted.size
-      and (every earlier in phones[..at] { earlier.span.to <= phone.span.from })
+pub spec fn are_from(numbers: [PhoneLike], pasted: [Word]) -> Bool {
+  every at, number in numbers {
+    number.span.from < number.span.to <= pasted.size
+      and (every earlier in numbers[..at] { earlier.span.to <= number.span.from })
       and every word: Text {
-        typed.count(phone.text, word) == phone.span.count(pasted, word)
+        typed.count(number.text, word) == number.span.count(pasted, word)
       }
   }
 }
 
 // How often a word is in these numbers.
-pub spec fn count(phones: [Phone], word: Str) -> Int {
-  phones.sum(phone => typed.count(phone.text, word))
+pub spec fn count(numbers: [PhoneLike], word: Str) -> Int {
+  numbers.sum(number => typed.count(number.text, word))
 }
 
 // Returns what has a phone number's form, from the word at `start` on.
-pub fn find(pasted: [Word], start: Size, known: [Country]) -> List<Phone> {
+pub fn find(pasted: [Word], start: Size, known: [Country]) -> List<PhoneLike> {
   claim are_from(result, pasted)
 
-  var phones = List<Phone>(), from = start
+  var numbers = List<PhoneLike>(), from = start
   while from < pasted.size {
     span = Span { from, to: number_end(pasted, from) }
-    if pasted[from].gap != :space and is_phone(pasted[from..span.to], known) {
-      phones.push(Phone.new(pasted, span))
+    if pasted[from].gap != :space and has_phone_form(pasted[from..span.to], known) {
+      numbers.push(PhoneLike.new(pasted, span))
       from = span.to
     } else {
       from = words.next_break(pasted, from)
     }
   }
 
-  phones
+  numbers
 }
 
-// Returns the numbers that are left off wherever they stand.
-pub fn find_sure(pasted: [Word], known: [Country]) -> List<Phone> {
-  claim are_from(result, pasted)
+// Returns the sure numbers, which are left off wherever they stand.
+pub fn only_sure(numbers: [PhoneLike]) -> List<PhoneLike> {
+  claim every pasted: List<Word> {
+    if are_from(numbers, pasted) { are_from(result, pasted) }
+  }
 
-  find(pasted, 0, known).filter(phone => dialing.is_left_off(phone.text))
+  numbers.filter(number => dialing.is_left_off(number.text))
 }
 
 // Returns the numbers that are left when those that the address may need are put back.
-pub fn except(phones: [Phone], is_needed: pure fn(Phone) -> Bool) -> List<Phone> {
+pub fn except(numbers: [PhoneLike], is_needed: pure fn(PhoneLike) -> Bool) -> List<PhoneLike> {
   claim every pasted: List<Word> {
-    if are_from(phones, pasted) { are_from(result, pasted) }
+    if are_from(numbers, pasted) { are_from(result, pasted) }
   }
 
-  phones.filter(phone => not is_needed(phone))
+  numbers.filter(number => not is_needed(number))
 }
 
 // Returns whether each word is in something that has a phone number's form.
 pub fn marks(pasted: [Word], known: [Country]) -> List<Bool> {
   var marked = List.filled(pasted.size, false)
-  for phone in find(pasted, 0, known) {
-    for at in phone.span.from..phone.span.to { marked[at] = true }
+  for number in find(pasted, 0, known) {
+    for at in number.span.from..number.span.to { marked[at] = true }
   }
 
   marked
@@ -111,7 +116,7 @@ fn number_end(pasted: [Word], from: Size) -> Size {
   to
 }
 
-fn is_phone(run: [Word], known: [Country]) -> Bool {
+fn has_phone_form(run: [Word], known: [Country]) -> Bool {
   // The French put a space before the colon.
   has_colon = run.get(1)?.key == ":" and dialing.is_phone_word(run[..2])
   start = if has_colon { 2 } else { 1 }
@@ -139,14 +144,14 @@ fn has_only_number_chars(run: [Word]) -> Bool {
 const range_signs = ascii_set("-/")
 
 // Returns true if the digits are two numbers of the same length, as in "Ring 1001-1003".
-pub fn Phone.may_be_houses(self) -> Bool {
+pub fn PhoneLike.may_be_houses(self) -> Bool {
   key = words.key_of(@text)
   sizes = key.split_in(range_signs).map(half => digit_count(half)).filter(size => size > 0)
   sizes is [first, second] and first == second
 }
 
 // Returns true if it could hold the postal code or the real city, when a city was found at `start`.
-pub fn Phone.may_be_locality(self, start: Size) -> Bool {
+pub fn PhoneLike.may_be_locality(self, start: Size) -> Bool {
   @index > start and not dialing.is_no_locality(@text)
 }
 
@@ -159,25 +164,25 @@ fn is_postal_code(run: [Word], country: Country) -> Bool {
 }
 
 // The strongest of the breaks around a number stays in its place.
-pub fn without(pasted: [Word], phones: [Phone]) -> List<Word> {
-  proved require are_from(phones, pasted)
+pub fn without(pasted: [Word], numbers: [PhoneLike]) -> List<Word> {
+  proved require are_from(numbers, pasted)
   claim every each: Text {
-    words.count(result, each) + count(phones, each) == words.count(pasted, each)
+    words.count(result, each) + count(numbers, each) == words.count(pasted, each)
   }
 
   var rest = List<Word>(), next = 0, gap = Gap.space
   for at, word in pasted {
-    invariant 0 <= next <= phones.size and (next == phones.size or at < phones[next].span.to)
+    invariant 0 <= next <= numbers.size and (next == numbers.size or at < numbers[next].span.to)
 
-    spec done = if next < phones.size { min(at, phones[next].span.from) } else { at }
+    spec done = if next < numbers.size { min(at, numbers[next].span.from) } else { at }
 
     invariant every each: Text {
-      words.count(rest, each) + count(phones[..next], each) == words.count(pasted[..done], each)
+      words.count(rest, each) + count(numbers[..next], each) == words.count(pasted[..done], each)
     }
 
     gap = gap.at_least(word.gap)
-    if phones.get(next) is some(phone) and phone.span.from <= at {
-      if at + 1 == phone.span.to { next += 1 }
+    if numbers.get(next) is some(number) and number.span.from <= at {
+      if at + 1 == number.span.to { next += 1 }
     } else {
       var kept = word
       kept.gap = gap
@@ -190,17 +195,17 @@ pub fn without(pasted: [Word], phones: [Phone]) -> List<Word> {
 }
 
 // `record` is `plain` with the numbers' words added, and is flagged to match.
-pub spec fn adds_only(record: Address, plain: Address, phones: [Phone]) -> Bool {
+pub spec fn adds_only(record: Address, plain: Address, numbers: [PhoneLike]) -> Bool {
   record.country == plain.country
     and record.flags_leftovers()
     and (record.flags.has(:guessed_country) or not plain.flags.has(:guessed_country))
     and every word: Text {
-      address.count(record.parts, word) == address.count(plain.parts, word) + count(phones, word)
+      address.count(record.parts, word) == address.count(plain.parts, word) + count(numbers, word)
     }
 }
 
-// A number that isn't surely a phone's gets the field `if_doubtful`, and is printed.
-pub fn Phone.to_part(self, setting: Setting, if_doubtful: Field) -> Part {
+// A number that isn't left off gets the field `if_doubtful`, and is printed.
+pub fn PhoneLike.to_part(self, setting: Setting, if_doubtful: Field) -> Part {
   if dialing.is_left_off(@text, setting) {
     Part { field: :phone, text: @text }
   } else {
@@ -210,19 +215,19 @@ pub fn Phone.to_part(self, setting: Setting, if_doubtful: Field) -> Part {
 
 // Adds each number as a part. `starts` says where in the paste the record's parts begin, and
 // `address_end` where a number begins to be below the address.
-pub fn add_to(edit record: Address, starts: [Size], address_end: Size?, phones: [Phone]) {
-  claim adds_only(record, old record, phones)
+pub fn add_to(edit record: Address, starts: [Size], address_end: Size?, numbers: [PhoneLike]) {
+  claim adds_only(record, old record, numbers)
 
   is_whole = not record.flags.any(flag => flag is :missing(_))
-  var placed = phones.map(phone => {
-    is_below = address_end is some(end) and end <= phone.index
-    (phone.index, phone.to_part(Setting { is_below, is_whole }, :unclassified))
+  var placed = numbers.map(number => {
+    is_below = address_end is some(end) and end <= number.index
+    (number.index, number.to_part(Setting { is_below, is_whole }, :unclassified))
   })
 
   for at, part in record.parts {
     invariant every word: Text {
       placed.sum(each => typed.count(each.1.text, word))
-        == address.count(record.parts[..at], word) + count(phones, word)
+        == address.count(record.parts[..at], word) + count(numbers, word)
     }
 
     placed.push((starts[at], part))
