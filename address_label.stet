@@ -55,9 +55,9 @@ export fn LabelWriter.with_name_only(
   if not codes.has(home) { fail TemplateError { code: home, flaw: :missing } }
 
   bare = name_only.map(each => each.as_template())
-  others = checked(bare, edit codes)
+  directory = Directory.new(checked(bare, edit codes))
   check_names_differ(templates + bare)
-  LabelWriter { countries, name_only: Directory.new(others), home }
+  LabelWriter { countries, name_only: directory, home }
 }
 
 // `codes` are those that have been given so far.

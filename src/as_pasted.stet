@@ -4,7 +4,7 @@ import ./address { Address, Field, Part }
 import ./dialing { Setting }
 import ./faithful { is_faithful }
 import ./gaps { Gap }
-import ./name_only { Directory, Mention }
+import ./name_only { Directory, FinalName }
 import ./names
 import ./phone { PhoneLike }
 import ./reading { Span }
@@ -21,7 +21,7 @@ pub spec fn is_plain(record: Address) -> Bool {
 
 const below_name = Setting { is_below: true }
 
-pub fn read_named(pasted: [Word], name: Mention, country: Country, known: [Country]) -> Address
+pub fn read_named(pasted: [Word], name: FinalName, country: Country, known: [Country]) -> Address
     fails Refusal {
   proved require names.is_name(pasted, name.span, country)
   claim if succeeds {
@@ -52,14 +52,14 @@ pub fn read_named(pasted: [Word], name: Mention, country: Country, known: [Count
 }
 
 // Reads a paste that the caller says is for the directory's countries[index].
-pub fn read_as(pasted: [Word], others: Directory, index: Size, known: [Country]) -> Address
+pub fn read_as(pasted: [Word], name_only: Directory, index: Size, known: [Country]) -> Address
     fails Refusal {
   claim if succeeds {
-    is_faithful(result, pasted, others.countries[index], true) and is_plain(result)
+    is_faithful(result, pasted, name_only.countries[index], true) and is_plain(result)
   }
 
-  country = others.countries[index]
-  if others.find(pasted, known, given: index) is some(name) {
+  country = name_only.countries[index]
+  if name_only.find(pasted, known, given: index) is some(name) {
     return read_named(pasted, name, country, known)
   }
 
@@ -78,7 +78,7 @@ pub fn read_as(pasted: [Word], others: Directory, index: Size, known: [Country])
 }
 
 // This tells "Italy +39 06 1234567", which is left off, from "Brasil 01304-001".
-fn leads_left_off_number(pasted: [Word], name: Mention, known: [Country]) -> Bool {
+fn leads_left_off_number(pasted: [Word], name: FinalName, known: [Country]) -> Bool {
   name.leads_phone
     and phone.find(pasted, name.span.from, known).first() is some(number)
     and dialing.is_left_off(number.text, below_name)

@@ -217,14 +217,14 @@ fn may_go_on(later: [Word], known: [Country]) -> Bool {
 }
 
 // For a paste that names no country, returns the readings that are most like their countries' own.
-fn likeliest(pasted: [Word], countries: [Country], home: Str) -> List<Candidate> fails Refusal {
+fn likeliest(pasted: [Word], known: [Country], home: Str) -> List<Candidate> fails Refusal {
   claim if succeeds {
     every each in result {
-      any country in countries { is_faithful(each.address, pasted, country, false) }
+      any country in known { is_faithful(each.address, pasted, country, false) }
     }
   }
 
-  scored = countries.filter_map(country => scored_candidate(pasted, country, home))
+  scored = known.filter_map(country => scored_candidate(pasted, country, home))
   top = scored.map(each => each.0).max()
   scored.filter(each => each.0 == top).map(each => each.1)
 }

@@ -5,17 +5,17 @@ import ./address { Address }
 import ./as_pasted
 import ./candidates { Candidate }
 import ./faithful { is_faithful }
-import ./name_only { Directory }
+import ./name_only { Directory, FinalName }
 import ./phones_aside
 import ./refusal { Refusal }
 import ./rivals
 import ./template { Country }
 import ./words { Word }
 
-pub fn read_any(pasted: [Word], known: [Country], others: Directory, home: Str) -> Address
+pub fn read_any(pasted: [Word], known: [Country], name_only: Directory, home: Str) -> Address
     fails Refusal {
   claim if succeeds {
-    any country in known + others.countries { is_faithful(result, pasted, country, false) }
+    any country in known + name_only.countries { is_faithful(result, pasted, country, false) }
   }
 
   claim if succeeds {
@@ -24,12 +24,12 @@ pub fn read_any(pasted: [Word], known: [Country], others: Directory, home: Str) 
 
   claim if succeeds {
     result.flags.has(:guessed_country)
-      or rivals.are_absent(pasted, result.country, known + others.countries, known)
+      or rivals.are_absent(pasted, result.country, known + name_only.countries, known)
   }
 
-  var record = read_likeliest(pasted, known, others, home)
+  var record = read_likeliest(pasted, known, name_only, home)
   if not record.flags.has(:guessed_country)
-      and (rivals.has_one_alone(pasted, record.country, known, others)
+      and (rivals.has_one_alone(pasted, record.country, known, name_only)
         or rivals.has_one_before_code(pasted, record.country, known)) {
     record.flags.push(:guessed_country)
   }
@@ -37,10 +37,10 @@ pub fn read_any(pasted: [Word], known: [Country], others: Directory, home: Str) 
   record
 }
 
-fn read_likeliest(pasted: [Word], known: [Country], others: Directory, home: Str) -> Address
+fn read_likeliest(pasted: [Word], known: [Country], name_only: Directory, home: Str) -> Address
     fails Refusal {
   claim if succeeds {
-    any country in known + others.countries { is_faithful(result, pasted, country, false) }
+    any country in known + name_only.countries { is_faithful(result, pasted, country, false) }
   }
 
   claim if succeeds {
@@ -50,16 +50,16 @@ fn read_likeliest(pasted: [Word], known: [Country], others: Directory, home: Str
   if pasted.is_empty() { fail Refusal.empty }
   best = phones_aside.read(pasted, known, :home(home))
   if best.all(each => each.basis != :name)
-      and others.find(pasted, known) is some(name)
+      and name_only.find(pasted, known) is some(name)
       and outranks(name, pasted, best, home) {
-    return as_pasted.read_named(pasted, name, others.countries[name.index], known)
+    return as_pasted.read_named(pasted, name, name_only.countries[name.index], known)
   }
 
   choose(best, home)
 }
 
 // Returns true if a name-only country's name is better evidence than what the candidates go by.
-fn outranks(name: name_only.Mention, pasted: [Word], best: [Candidate], home: Str) -> Bool {
+fn outranks(name: FinalName, pasted: [Word], best: [Candidate], home: Str) -> Bool {
   if best.any(each => each.basis == :name_before_code) {
     name.stands_alone(pasted) and not name.is_followed
   } else {

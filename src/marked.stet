@@ -60,7 +60,7 @@ fn with_second_half(rest: [Word], first_size: Size) -> Size {
   var size = first_size
   while rest.get(size) is some(word) and word.is_joined_half() { size += 1 }
   [sign, half, ..] = rest[size..] else return size
-  is_half = half.is_lone_letter() or (half.is_number() and rest.size == size + 2)
+  is_half = half.is_lone_latin_letter() or (half.is_number() and rest.size == size + 2)
   if sign.is_joiner() and is_half { size + 2 } else { size }
 }
 
@@ -68,7 +68,7 @@ fn with_second_half(rest: [Word], first_size: Size) -> Size {
 fn number_size(rest: [Word]) -> Size {
   at = if rest.first()?.key == "#" { 1 } else { 0 }
   if not (rest.get(at) is some(word) and word.is_number()) { return 0 }
-  if rest.size == at + 2 and rest[at + 1].is_lone_letter() { at + 2 } else { at + 1 }
+  if rest.size == at + 2 and rest[at + 1].is_lone_latin_letter() { at + 2 } else { at + 1 }
 }
 
 // "3rd", "3." and "3º" are ordinals, but "3" and "3B" aren't.

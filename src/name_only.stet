@@ -49,8 +49,8 @@ pub fn Directory.has_other_named(self, name: [Word], code: Str) -> Bool {
   listed.any(index => @countries[index].code != code and @countries[index].has_name(name))
 }
 
-// Words that spell the name of the directory's countries[index].
-pub data Mention {
+// Words at or near a paste's end that spell the name of the directory's countries[index].
+pub data FinalName {
   index: Size,
   span: Span,
   // There's more after the name than phone numbers and signs.
@@ -60,26 +60,26 @@ pub data Mention {
 }
 
 // Signs after the name are passed over.
-pub fn Mention.stands_alone(self, pasted: [Word]) -> Bool {
+pub fn FinalName.stands_alone(self, pasted: [Word]) -> Bool {
   later = pasted[@span.to..]
   size = later.find_where(word => word.gap != :space) else later.size
   pasted[@span.from].gap != :space and words.are_signs(later[..size])
 }
 
-pub spec fn Directory.is_named_by(self, mention: Mention, pasted: [Word]) -> Bool {
-  mention.index < @countries.size and names.is_name(pasted, mention.span, @countries[mention.index])
+pub spec fn Directory.is_named_by(self, name: FinalName, pasted: [Word]) -> Bool {
+  name.index < @countries.size and names.is_name(pasted, name.span, @countries[name.index])
 }
 
 // Returns the last name that's in a place where one counts. If the caller has `given` the index of
 // a country, it has to be one of that country's. A name that leads a phone number gives way to any
 // earlier one, since it may just say whose number that is.
-pub fn Directory.find(self, pasted: [Word], known: [Country], given: Size? = none) -> Mention? {
+pub fn Directory.find(self, pasted: [Word], known: [Country], given: Size? = none) -> FinalName? {
   claim if result is some(found) {
     @is_named_by(found, pasted) and (given is none or given == found.index)
   }
 
   in_phone = phone.marks(pasted, known)
-  var is_followed = false, last_resort: Mention? = none
+  var is_followed = false, last_resort: FinalName? = none
   for at, word in reverse pasted {
     if @longest_at_end(pasted[..at + 1], is_followed, in_phone[at]) is some(found)
         and (given is none or given == found.index)
@@ -102,15 +102,15 @@ fn Directory.longest_at_end(
   pasted: [Word],
   is_followed: Bool,
   leads_phone: Bool,
-) -> Mention? {
+) -> FinalName? {
   claim if result is some(found) { @is_named_by(found, pasted) }
 
-  var longest: Mention? = none
+  var longest: FinalName? = none
   for index in try @by_last_key.get((try pasted.last()).key) {
     size = phrase.match_at_end(@countries[index].names, pasted)
     if size > (longest?.span.size() else 0) {
       span = Span { from: pasted.size - size, to: pasted.size }
-      longest = Mention { index, span, is_followed: is_followed or leads_phone, leads_phone }
+      longest = FinalName { index, span, is_followed: is_followed or leads_phone, leads_phone }
     }
   }
 
@@ -119,7 +119,7 @@ fn Directory.longest_at_end(
 
 // A name has to follow a separator, unless it's at the end and there's a digit since the last one.
 // That tells "00184 Roma Italy" from "c/o Michael Jordan".
-fn is_in_place(pasted: [Word], name: Mention) -> Bool {
+fn is_in_place(pasted: [Word], name: FinalName) -> Bool {
   from = name.span.from
   start = pasted[..from + 1].find_last_where(word => word.gap != :space) else 0
   start == from

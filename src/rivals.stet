@@ -21,14 +21,14 @@ pub spec fn are_absent(pasted: [Word], code: Str, all: [Country], known: [Countr
 }
 
 // Returns true if the name of a country other than `code`'s is alone on a line.
-pub fn has_one_alone(pasted: [Word], code: Str, known: [Country], others: Directory) -> Bool {
-  claim result or are_absent(pasted, code, known + others.countries, known)
+pub fn has_one_alone(pasted: [Word], code: Str, known: [Country], name_only: Directory) -> Bool {
+  claim result or are_absent(pasted, code, known + name_only.countries, known)
 
   for from, word in pasted {
     if word.gap != :line { continue }
     line = words.trim_signs(words.first_line(pasted[from..]))
     is_rival = known.any(country => country.code != code and country.has_name(line))
-      or others.has_other_named(line, code)
+      or name_only.has_other_named(line, code)
     if is_rival and names.longest_place(known, line) < line.size { return true }
   }
 

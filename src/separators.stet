@@ -74,7 +74,7 @@ pub fn rejoined(pasted: [Word], known: [Country], has_template: Bool) -> List<Wo
       and if is_in_firm {
         word.separator is :dropped(_)
       } else {
-        is_second_half(before, word, pasted.get(at + 1), has_template)
+        is_short_half(before, word, pasted.get(at + 1), has_template)
           and not ends_with_phone(pasted[..at], has_template)
       }
 
@@ -96,7 +96,7 @@ const max_half_digits = 3
 
 // A template can tell the flat from the house in "Flat 3,12 High Street", so with one, a half has
 // to end its run.
-fn is_second_half(first: Word, half: Word, after: read Word?, has_template: Bool) -> Bool {
+fn is_short_half(first: Word, half: Word, after: read Word?, has_template: Bool) -> Bool {
   is_after_number = match half.separator {
     :dropped(:dash(_)) => first.is_number()
     :dropped(:tight_comma) => words.has_digit(first.text)

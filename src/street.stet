@@ -96,7 +96,7 @@ fn number_then_street(reading: Reading, run: Span, next: Span?) -> StreetLine? {
   while to < run.to {
     if reading.words[to].is_joined_half() or is_number_suffix(country, reading.words[to]) {
       to += 1
-    } else if is_second_half(country, reading.words[to..run.to]) {
+    } else if begins_with_joiner_and_half(country, reading.words[to..run.to]) {
       to += 2
     } else {
       break
@@ -130,9 +130,9 @@ fn street_then_number(reading: Reading, run: Span, previous: Span?) -> StreetLin
 
   while to < run.to {
     word = reading.words[to]
-    if word.is_joined_half() or word.is_lone_letter() or is_number_suffix(country, word) {
+    if word.is_joined_half() or word.is_lone_latin_letter() or is_number_suffix(country, word) {
       to += 1
-    } else if is_second_half(country, reading.words[to..run.to]) {
+    } else if begins_with_joiner_and_half(country, reading.words[to..run.to]) {
       to += 2
     } else {
       break
@@ -152,10 +152,12 @@ fn street_then_number(reading: Reading, run: Span, previous: Span?) -> StreetLin
 }
 
 // Returns true if the words begin with what follows the 12 in "12 - 14" or "12 / A".
-fn is_second_half(country: Country, rest: [Word]) -> Bool {
+fn begins_with_joiner_and_half(country: Country, rest: [Word]) -> Bool {
   [sign, half, ..] = rest else return false
   sign.is_joiner()
-    and (half.is_lone_letter() or is_house_number(country, half) or is_number_suffix(country, half))
+    and (half.is_lone_latin_letter()
+      or is_house_number(country, half)
+      or is_number_suffix(country, half))
 }
 
 // "12", "221B", "5/12" and "12bis" are house numbers, but "5th" isn't.

@@ -169,7 +169,7 @@ fn without_separating_dashes(words: [Word]) -> List<Word> {
 fn is_one_number(first: Word, second: Word) -> Bool {
   first.is_number()
     and second.is_number()
-    and (second.is_lone_letter() or (first.key.size - second.key.size).abs() <= 1)
+    and (second.is_lone_latin_letter() or (first.key.size - second.key.size).abs() <= 1)
 }
 
 // Writes words on one line, with a comma for any break between them, and any punctuation that's
@@ -283,8 +283,8 @@ pub fn Word.begins_with_digit(self) -> Bool {
   @text.chars.first_where(c => c != '\u{ad}') is some(first) and is_digit(first)
 }
 
-// A lone letter counts, since it does a number's job in "Flat B" or "Block C".
-pub fn Word.is_number(self) -> Bool { has_digit(@text) or @is_lone_letter() }
+// A lone Latin letter counts, since it does a number's job in "Flat B" or "Block C".
+pub fn Word.is_number(self) -> Bool { has_digit(@text) or @is_lone_latin_letter() }
 
 pub fn Word.has_digit_or_at_sign(self) -> Bool { has_digit(@text) or @text.has('@') }
 
@@ -360,7 +360,9 @@ fn is_one_letter(key: Str) -> Bool {
   key.char_list() is [c] and c.utf8_size() <= 2 and unicode.is_letter(c)
 }
 
-pub fn Word.is_lone_letter(self) -> Bool { @key.size == 1 and @key[0].is_letter() }
+// Its key is one of a to z. Reading only takes those for some of a number, so "5 Б" isn't a house
+// number, though `is_one_letter` keeps that "Б" on a label.
+pub fn Word.is_lone_latin_letter(self) -> Bool { @key.size == 1 and @key[0].is_letter() }
 
 // A sign that may stand between two halves of a number, as in "12 - 14" or "5 / 3".
 pub fn Word.is_joiner(self) -> Bool { @key == "-" or @key == "/" }
