@@ -7,7 +7,6 @@ import ./gaps { Gap }
 import ./name_only { Directory, FinalName }
 import ./names
 import ./phone { PhoneLike }
-import ./reading { Span }
 import ./refusal { Refusal }
 import ./separators
 import ./template { Country }
@@ -19,7 +18,12 @@ pub spec fn is_plain(record: Address) -> Bool {
     and any part in record.parts { part.field != :phone }
 }
 
-const below_name = Setting { is_below: true }
+// Whether an address ends with its country's name, which decides what becomes of the numbers after
+// it. With no name, a doubtful one is as likely to be the postal code, so it's a plain line.
+table Ending | is_below: Bool | if_doubtful: Field {
+  named      | true           | :unclassified
+  unnamed    | false          | :plain_line
+}
 
 pub fn read_named(pasted: [Word], name: FinalName, country: Country, known: [Country]) -> Address
     fails Refusal {
@@ -30,18 +34,17 @@ pub fn read_named(pasted: [Word], name: FinalName, country: Country, known: [Cou
 
   span = name.span
   is_alone = name.stands_alone(pasted)
-  rest = if is_alone { without(pasted, span) } else { copy pasted }
-  above = phone.only_sure(phone.find(rest[..span.from], 0, known))
-  start = if is_alone or leads_left_off_number(pasted, name, known) { span.from } else { span.to }
-  numbers = above + phone.find(rest, start, known)
-  cut = weakest_cut(rest[..span.from], above)
-  parts = parts_of(rest, numbers, below_name, :unclassified, cut, known)
-  if parts.all(part => part.field == :phone) { fail Refusal.empty }
 
-  var flags = address.unclassified_flags(parts)
-  flags.push(:as_pasted)
-  if name.is_followed or not is_alone { flags.push(:guessed_country) }
-  record = Address { country: country.code, parts, flags }
+  // The name's own gap stays in its place, so that its line isn't divided.
+  rest = if is_alone {
+    names.without(pasted, span, leaving: pasted[span.from].gap)
+  } else {
+    copy pasted
+  }
+
+  start = if is_alone or leads_left_off_number(pasted, name, known) { span.from } else { span.to }
+  var record = record_of(rest, span.from, start, :named, country, known)
+  if name.is_followed or not is_alone { record.flags.push(:guessed_country) }
   proof if is_alone {
     faithful.is_faithful_without(record, pasted, country, false, [pasted[span.from..span.to]])
   } else {
@@ -63,25 +66,50 @@ pub fn read_as(pasted: [Word], name_only: Directory, index: Size, known: [Countr
     return read_named(pasted, name, country, known)
   }
 
-  // A final phone number mustn't change the other parts. But with no name before it, a doubtful one
-  // is as likely to be a postal code, so it's a plain line.
+  // A final phone number mustn't change the other parts.
   end = address_end(pasted, known)
-  above = phone.only_sure(phone.find(pasted[..end], 0, known))
-  numbers = above + phone.find(pasted, end, known)
-  parts =
-    parts_of(pasted, numbers, Setting {}, :plain_line, weakest_cut(pasted[..end], above), known)
-  if parts.all(part => part.field == :phone) { fail Refusal.empty }
-
-  record = Address { country: country.code, parts, flags: [:as_pasted] }
+  record = record_of(pasted, end, end, :unnamed, country, known)
   proof faithful.is_faithful_without(record, pasted, country, true, [])
   record
+}
+
+// The address is the words before `end`, and only its sure numbers are set aside. From `start` on,
+// everything with a phone number's form is.
+fn record_of(
+  pasted: [Word],
+  end: Size,
+  start: Size,
+  ending: Ending,
+  country: Country,
+  known: [Country],
+) -> Address fails Refusal {
+  proved require end <= start
+  claim if succeeds {
+    result.country == country.code and result.flags_leftovers() and is_plain(result)
+  }
+
+  claim if succeeds {
+    every word: Text {
+      address.count(result.parts, word) == words.count(pasted, word)
+    }
+  }
+
+  above = phone.only_sure(phone.find(pasted[..end], 0, known))
+  below = phone.find(pasted, start, known)
+  proof phone.join_up(above, below, pasted, end)
+  parts = parts_of(pasted, above + below, ending, weakest_cut(pasted[..end], above), known)
+  if parts.all(part => part.field == :phone) { fail Refusal.empty }
+
+  var flags = address.unclassified_flags(parts)
+  flags.push(:as_pasted)
+  Address { country: country.code, parts, flags }
 }
 
 // This tells "Italy +39 06 1234567", which is left off, from "Brasil 01304-001".
 fn leads_left_off_number(pasted: [Word], name: FinalName, known: [Country]) -> Bool {
   name.leads_phone
     and phone.find(pasted, name.span.from, known).first() is some(number)
-    and dialing.is_left_off(number.text, below_name)
+    and dialing.is_left_off(number.text, Setting { is_below: true })
 }
 
 // Returns where any phone numbers and signs at the paste's end begin.
@@ -90,22 +118,6 @@ fn address_end(pasted: [Word], known: [Country]) -> Size {
   var end = pasted.size
   while end > 0 and (in_phone[end - 1] or words.are_signs(pasted[end - 1..end])) { end -= 1 }
   end
-}
-
-// The stronger of the breaks around the name stays in its place, so its line isn't divided.
-fn without(pasted: [Word], name: Span) -> List<Word> {
-  claim if name.from <= name.to {
-    every word: Text {
-      words.count(result, word) + name.count(pasted, word) == words.count(pasted, word)
-    }
-  }
-
-  var rest = pasted[..name.from] + pasted[name.to..]
-  if name.from < rest.size and rest[name.from].gap != :line {
-    rest[name.from].gap = pasted[name.from].gap
-  }
-
-  rest
 }
 
 // An address that was pasted on one line, but for its phone numbers, is cut at every separator.
@@ -124,14 +136,13 @@ fn weakest_cut(before_name: [Word], numbers: [PhoneLike]) -> Gap {
 fn parts_of(
   pasted: [Word],
   numbers: [PhoneLike],
-  setting: Setting,
-  if_doubtful: Field,
+  ending: Ending,
   cut: Gap,
   known: [Country],
 ) -> List<Part> {
   proved require phone.are_from(numbers, pasted)
   claim every part in result {
-    part.field is :plain_line | :phone or part.field == if_doubtful
+    part.field is :plain_line | :phone or part.field == ending.if_doubtful
   }
 
   claim every word: Text { address.count(result, word) == words.count(pasted, word) }
@@ -140,7 +151,7 @@ fn parts_of(
   var parts = List<Part>(), from: Size = 0
   for at, number in numbers {
     invariant every part in parts {
-      part.field is :plain_line | :phone or part.field == if_doubtful
+      part.field is :plain_line | :phone or part.field == ending.if_doubtful
     }
 
     invariant every word: Text {
@@ -150,7 +161,7 @@ fn parts_of(
 
     to = from + rest[from..].partition_point(word => word.index < number.index)
     parts.append(plain_lines(rest[from..to], cut))
-    parts.push(number.to_part(setting, if_doubtful))
+    parts.push(number.to_part(Setting { is_below: ending.is_below }, ending.if_doubtful))
     from = to
   }
 

@@ -1,6 +1,7 @@
 // Finds a country's names in a paste. `known` is every country that has a template.
 
 import ./address { Field }
+import ./gaps { Gap }
 import ./phrase
 import ./reader
 import ./reading { Reading, Span }
@@ -96,8 +97,8 @@ pub fn longest_place(countries: [Country], pasted: [Word]) -> Size {
   longest
 }
 
-// Returns the paste with a line break in place of the name.
-pub fn without(pasted: [Word], name: Span) -> List<Word> {
+// Returns the paste without the name, and with a gap of at least `leaving` in its place.
+pub fn without(pasted: [Word], name: Span, leaving: Gap) -> List<Word> {
   claim if name.from <= name.to {
     every word: Text {
       words.count(result, word) + name.count(pasted, word) == words.count(pasted, word)
@@ -105,7 +106,7 @@ pub fn without(pasted: [Word], name: Span) -> List<Word> {
   }
 
   var rest = pasted[..name.from] + pasted[name.to..]
-  if name.from < rest.size { rest[name.from].gap = :line }
+  if name.from < rest.size { rest[name.from].gap = rest[name.from].gap.at_least(leaving) }
   rest
 }
 
@@ -120,7 +121,7 @@ pub fn without_both(
   proved require is_name_or_two(pasted, name, country)
   claim lacks_names(result.0, pasted, country, 4)
 
-  rest = without(pasted, name)
+  rest = without(pasted, name, leaving: :line)
   proof span_is_lacking(rest, pasted, name, country)
   if last_before_code(rest[..name.from], country) is some(earlier)
       and without_before_code(rest, earlier, country, known) is some(shorter) {
@@ -146,7 +147,7 @@ pub fn without_before_code(
   if longest_place(known, pasted[..name.to]) >= name.size() { return none }
 
   for span in with_any_extra(pasted, name, country, known) {
-    rest = without(pasted, span)
+    rest = without(pasted, span, leaving: :line)
     proof span_is_lacking(rest, pasted, span, country)
     found = reader.read_words(rest, country)
     is_whole = has_locality_at(found, span.from, known)

@@ -57,6 +57,7 @@ pub spec fn count(numbers: [PhoneLike], word: Str) -> Int {
 // Returns what has a phone number's form, from the word at `start` on.
 pub fn find(pasted: [Word], start: Size, known: [Country]) -> List<PhoneLike> {
   claim are_from(result, pasted)
+  claim every number in result { start <= number.span.from }
 
   var numbers = List<PhoneLike>(), from = start
   while from < pasted.size {
@@ -238,4 +239,11 @@ pub fn add_to(edit record: Address, starts: [Size], address_end: Size?, numbers:
   record.parts = placed.map(each => each.1)
   record.flags.retain(flag => flag is not :unclassified(_))
   record.flags = address.unclassified_flags(record.parts) + record.flags
+}
+
+// The numbers before `end` and those from there on make one list of the paste's numbers.
+pub proof fn join_up(above: [PhoneLike], below: [PhoneLike], pasted: [Word], end: Size) {
+  require end <= pasted.size, are_from(above, pasted[..end]), are_from(below, pasted)
+  require every number in below { end <= number.span.from }
+  claim are_from(above + below, pasted)
 }
