@@ -1,8 +1,6 @@
 import ./src/address { Part }
 import ./src/samples
 
-fn writer_in(home: Str) -> LabelWriter { LabelWriter.new(samples.all(), home) }
-
 test "a writer needs one sound template for each code, and one for home" {
   hong_kong = Template { code: "HK", name: "HONG KONG", lines: [`{recipient}`] }
   expect LabelWriter.new([hong_kong], "HK") succeeds
@@ -19,7 +17,7 @@ test "a writer needs one sound template for each code, and one for home" {
 }
 
 test "the caller can settle which country a paste is for" {
-  writer = writer_in("GB")
+  writer = samples.template_writer("GB")
   pasted = "Al\nAm Markt 5\n10115 Berlin\nring twice"
   expect writer.read(pasted) fails :unknown_country("ring twice")
   expect writer.read_as(pasted, "DE").flags == [:unclassified("ring twice")]
@@ -30,9 +28,9 @@ test "the caller can settle which country a paste is for" {
 test "only mail that goes abroad names its country" {
   pasted = "Anna Roth, Am Markt 5, 10115 Berlin, Deutschland"
   size = LabelSize { max_lines: 5, max_width: 30 }
-  (record, at_home) = writer_in("DE").write(pasted, size)
+  (record, at_home) = samples.template_writer("DE").write(pasted, size)
   expect at_home.lines == ["Anna Roth", "Am Markt 5", "10115 Berlin"]
-  expect writer_in("GB").lay_out(record, size).lines == at_home.lines + ["GERMANY"]
+  expect samples.template_writer("GB").lay_out(record, size).lines == at_home.lines + ["GERMANY"]
 }
 
 test "two countries can't share a name, though one may repeat its own" {
@@ -47,16 +45,16 @@ test "two countries can't share a name, though one may repeat its own" {
 
 test "a stored record needs some parts, and a country that has a template" {
   size = LabelSize { max_lines: 5, max_width: 30 }
-  expect writer_in("GB").lay_out(Address { country: "DE", parts: [] }, size) fails :empty
-  expect writer_in("GB").lay_out(Address { country: "XX", parts: [] }, size) fails :no_template(
-    "XX"
-  )
+  expect samples.template_writer("GB")
+    .lay_out(Address { country: "DE", parts: [] }, size) fails :empty
+  expect samples.template_writer("GB")
+    .lay_out(Address { country: "XX", parts: [] }, size) fails :no_template("XX")
 }
 
 test "a town that's taken for a district isn't given up" {
   pasted = "Alice Long\n12 High Street\nBirmingham\nWest Midlands\nB1 1AA\nUK"
   size = LabelSize { max_lines: 5, max_width: 20 }
-  expect writer_in("DE").write(pasted, size) fails :does_not_fit
+  expect samples.template_writer("DE").write(pasted, size) fails :does_not_fit
 }
 
 fn spain() -> NameOnlyCountry {
@@ -103,7 +101,7 @@ test "a stored record can be laid out for a name-only country, whatever its fiel
 }
 
 test "a phone part takes no room and isn't given up, wherever it is and whatever it holds" {
-  writer = writer_in("GB")
+  writer = samples.template_writer("GB")
   plain = writer.read("Anna Roth, Am Markt 5, links, 10115 Berlin, Germany")
   var record = copy plain
   phone = Part { field: :phone, text: each("Tel. 030 1234567", "", "030\n1234567") }

@@ -1,4 +1,3 @@
-import ../address_label { LabelWriter }
 import ./samples
 
 // Writes the parts and then the flags. An unclassified part is in brackets, and a phone part in
@@ -19,11 +18,7 @@ fn outline(record: Address) -> Text {
   }
 }
 
-fn writer() -> LabelWriter {
-  LabelWriter.with_name_only(samples.few(), samples.name_only(), "DE")
-}
-
-fn parts_read(pasted: Str) -> Text { outline(writer().read(pasted)) }
+fn parts_read(pasted: Str) -> Text { outline(samples.name_only_writer().read(pasted)) }
 
 test parts_read {
   "Al\nVia Po; 5 - int 2\n\n00184 Roma\nItalia"   => "Al|Via Po, 5, int 2|00184 Roma"
@@ -52,21 +47,22 @@ test parts_read {
 }
 
 test "a name with nothing else but phone numbers is refused as empty" {
-  expect writer().read(
+  expect samples.name_only_writer().read(
     each("", "Fax 1234567\n") + "Italia" + each("\nTel. 1234567", " +39 1234567")
   ) fails :empty
-  expect writer().read(each("Italia", "\nPapua New Guinea,")) fails :empty
+  expect samples.name_only_writer().read(each("Italia", "\nPapua New Guinea,")) fails :empty
 }
 
 test "a template's name comes before a name-only one, and that before a postal code" {
+  writer = samples.name_only_writer()
   top = "Anna Roth\nHauptstraße 5\n10115 Berlin"
-  expect writer().read(top).country == "DE"
-  expect writer().read("{top}\nJordan").country == "JO"
-  expect writer().read("{top}\nGermany\nJordan").country == "DE"
+  expect writer.read(top).country == "DE"
+  expect writer.read("{top}\nJordan").country == "JO"
+  expect writer.read("{top}\nGermany\nJordan").country == "DE"
 }
 
 fn parts_given(code: Str, pasted: Str) -> Text {
-  record = writer().read_as(pasted, code)
+  record = samples.name_only_writer().read_as(pasted, code)
   expect record.country == code
   outline(record)
 }
@@ -90,7 +86,7 @@ test parts_given {
 }
 
 test "a paste needs more than its country's name, even if the caller gives the country" {
-  expect writer()
+  expect samples.name_only_writer()
     .read_as(each("", " ,", "Georgia", "Tel. 1234567", "Georgia\nTel. 1234567"), "GE") fails :empty
 }
 
@@ -102,14 +98,14 @@ test "a phone number that a country's name leads doesn't move a complete address
     "Al\nSantos\nBrasil 11010-000",
   )
 
-  plain = writer().read(top)
+  plain = samples.name_only_writer().read(top)
   phone = Part { field: :phone, text: "Jordan 030 1234567" }
-  record = writer().read("{top}\n{phone.text}")
+  record = samples.name_only_writer().read("{top}\n{phone.text}")
   expect record.country == plain.country and record.parts == plain.parts + [phone]
 }
 
 test "such a name counts if the paste would be refused without it" {
   top = each("Al\nRua Augusta 1500\nSantos", "Al\nRua Augusta 15000\nSantos\nSP")
-  expect writer().read(top) fails
-  expect writer().read("{top}\nBrasil 11010-000").country == "BR"
+  expect samples.name_only_writer().read(top) fails
+  expect samples.name_only_writer().read("{top}\nBrasil 11010-000").country == "BR"
 }

@@ -3,8 +3,7 @@ import ./samples
 import ./template { Keywords }
 
 fn read_as(code: Str, pasted: Str) -> Address {
-  country =
-    Country.new(samples.all().first_where(each => each.code == code) else panic("no sample"))
+  country = Country.new(samples.template_for(code))
   read_words(words.split(pasted), country).to_address()
 }
 

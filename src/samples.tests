@@ -1,5 +1,7 @@
-// Templates that the tests share. Each country is here for a different way of writing addresses.
+// Templates and writers that the tests share. Each country is here for a different way of writing
+// addresses.
 
+import ../address_label { LabelWriter }
 import ./abbreviate { Abbreviation }
 import ./address { Address, Field }
 import ./name_only { NameOnlyCountry }
@@ -188,6 +190,10 @@ pub fn all() -> List<Template> {
   ]
 }
 
+pub fn template_for(code: Str) -> Template {
+  all().first_where(each => each.code == code) else panic("no template")
+}
+
 // The templates that name-only countries are tried beside.
 pub fn few() -> List<Template> { [germany(), france(), united_states(), britain()] }
 
@@ -204,6 +210,12 @@ pub fn name_only() -> List<NameOnlyCountry> {
     NameOnlyCountry { code: "JO", name: "JORDAN" },
   ]
 }
+
+// A writer with every template, and no name-only countries.
+pub fn template_writer(home: Str = "DE") -> LabelWriter { LabelWriter.new(all(), home) }
+
+// A writer for mail from Germany, with a few templates and the name-only countries.
+pub fn name_only_writer() -> LabelWriter { LabelWriter.with_name_only(few(), name_only(), "DE") }
 
 // Writes an address's parts briefly, as in "postal_code=10115|city=Berlin".
 pub fn outline(found: Address) -> Text {

@@ -62,7 +62,7 @@ fn traced(rest: [Typed], size: Size, role: Role) -> Traced {
 data Audit { names: List<Text>, may_begin_with_name: Bool, is_certain: Bool, is_flagged: Bool }
 
 pub fn is_faithful(record: Address, pasted: Str, is_country_given: Bool = false) -> Bool {
-  given = samples.all().first_where(each => each.code == record.country) else panic("no template")
+  given = samples.template_for(record.country)
   is_flagged = record.flags.has(:guessed_country)
   audit = Audit {
     names: [given.name] + given.aliases,

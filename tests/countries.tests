@@ -1,12 +1,7 @@
 // The harm of a paste that names two countries: its mail goes to the wrong one, and no flag says
 // so.
 
-import ../address_label { LabelWriter }
 import ../src/samples
-
-fn writer() -> LabelWriter {
-  LabelWriter.with_name_only(samples.few(), samples.name_only(), "DE")
-}
 
 // Names that aren't listed places, with their countries' codes.
 const names: List<(Text, Text)> = [
@@ -40,11 +35,11 @@ fn text_of(picks: Picks) -> Text {
 
 test "a name alone on a line is never overruled without a flag" (above: Picks, below: Picks) {
   ending = each("", "\nUK", " Brasil", "\nAva, MO, USA 65608", "\n10115 Berlin")
-  labels = writer()
+  writer = samples.name_only_writer()
   for (name, code) in names {
     for line in ["{name}", "* {name}, 🌍"] {
       pasted = "{text_of(above)}\n{line}\n{text_of(below)}{ending}"
-      record = labels.read(pasted) catch _ { continue }
+      record = writer.read(pasted) catch _ { continue }
       expect (pasted, record.country == code or record.flags.has(:guessed_country))
         == (pasted, true)
     }
@@ -60,10 +55,10 @@ test "a name at the end outranks another's before a postal code's shape, as a gu
   (other, other_code) = names[each(0..3)]
   after = each(" Jasper Ave/Edmonton AB T5J 4P6", " Main St/Ava 65608", "/Edmonton", "")
   top = "Jane Doe/Sales Manager, {other}/{number}{after}/".replace("/", between.typed)
-  labels = writer()
+  writer = samples.name_only_writer()
   for (name, code) in names {
     for ending in ["", "\nTel. 030 1234567"] {
-      record = labels.read(top + name + ending)
+      record = writer.read(top + name + ending)
       if code == other_code { continue }
       expect record.country == code and record.flags.has(:guessed_country)
       expect samples.outline(record).contains(other)

@@ -116,7 +116,7 @@ test "a firm that's the only addressee is printed whole and in order, whatever i
       .join("")
     + each("", "Bau ")
     + keyword
-  writer = LabelWriter.with_name_only(samples.few(), samples.name_only(), "DE")
+  writer = samples.name_only_writer()
   record = writer.read(firm + each("", " | Tel. 030 1234567") + "\n{rest}")
   expect writer.lay_out(record, LabelSize { max_lines: 8, max_width: 99 }).lines[0] == firm
   expect record.flags.all(flag => flag is :as_pasted | :guessed_country)
@@ -125,7 +125,7 @@ test "a firm that's the only addressee is printed whole and in order, whatever i
 
 test "a room or a building above a firm is flagged, since it's taken for the recipient" {
   top = each("First Floor", "Sears Tower", "Unit East")
-  record = LabelWriter.new(samples.all(), "US").read("{top}\nAcme Inc\n12 Elm St\nAva, MO 65608")
+  record = samples.template_writer("US").read("{top}\nAcme Inc\n12 Elm St\nAva, MO 65608")
   expect record.flags.has(:guessed(:recipient))
 }
 
@@ -171,7 +171,7 @@ const halved: List<(Text, Field, Text, Text)> = [
 
 test "a number is one part, with or without spaces around its sign" {
   sign = each("-", " - ", " – ", "/", " / ")
-  writer = LabelWriter.new(samples.all(), "DE")
+  writer = samples.template_writer()
   for (pasted, field, first, second) in halved {
     if field == :postal_code and sign.has('/') { continue }
     number = first + sign + second
@@ -202,7 +202,7 @@ test "a number with a short second half is one part, and is printed as pasted on
 ) {
   number = "{first}" + each(" - ", " – ", ",") + "{second}" + each("", "a")
   between = each("\n", ", ", "\t")
-  writer = LabelWriter.with_name_only(samples.few(), samples.name_only(), "DE")
+  writer = samples.name_only_writer()
   for (paste, field) in numbered {
     record = writer.read(paste.replace("/", between).replace("@", number))
     expect record.parts.any(part => part.field == field and part.text.contains(number))
@@ -237,7 +237,7 @@ test "whatever follows a house number, it's recorded as it is or something is fl
 ) {
   after = each("App. @", "Haus @", "@ OG", "@. OG", "Whg @", "Top @ links", "+ @", "bis @", "@")
   line = each("Hauptstraße", "Am Markt", "Straße des 17. Juni") + " {house}"
-  writer = LabelWriter.new(samples.all(), "DE")
+  writer = samples.template_writer()
   expect writer.read("Al\n{line}\n10115 Berlin\nGermany").flags.is_empty()
 
   record = writer.read("Al\n{line} {after.replace("@", "{other}")}\n10115 Berlin\nGermany")
@@ -245,7 +245,7 @@ test "whatever follows a house number, it's recorded as it is or something is fl
 }
 
 test "soft hyphens hide no detail's number, and no word that can be abbreviated" {
-  writer = LabelWriter.new(samples.all(), "DE")
+  writer = samples.template_writer()
   number = each("C\u{ad}", "I\u{ad}I", "\u{ad}(IV)\u{ad}", "Wing\u{ad}-B")
   record = writer.read("Alice Long, Block {number}, 12 High Street, Guildford, GU12 2AA")
   check_always_printed(writer, record, number)

@@ -6,10 +6,6 @@ import ../src/address { Address, Part }
 import ../src/label { LabelSize }
 import ../src/samples
 
-fn writer() -> LabelWriter {
-  LabelWriter.with_name_only(samples.few(), samples.name_only(), "DE")
-}
-
 const roomy = LabelSize { max_lines: 99, max_width: 999 }
 
 // Puts a digit for each #.
@@ -51,13 +47,13 @@ test "a postal code or a house number with a phone number's form is still printe
 ) {
   (lead, between) = (each("", "CEP ", "Haifa ", "Ring ", "Office "), each("\n", ", "))
   number = filled(needed_forms[Int(pick) % needed_forms.size], digits)
-  labels = writer()
+  writer = samples.name_only_writer()
   for paste in needing {
     if paste.contains(" @") and not lead.is_empty() { continue }
     pasted = paste.replace("/", between).replace("@", lead + number)
     expected = digits_of(pasted.replace("Tel. 13 3201 5000", ""))
-    for record in [labels.read(pasted), labels.read_as(pasted, "GE")] {
-      expect (pasted, digits_of(labels.lay_out(record, roomy).lines.join(""))) == (pasted, expected)
+    for record in [writer.read(pasted), writer.read_as(pasted, "GE")] {
+      expect (pasted, digits_of(writer.lay_out(record, roomy).lines.join(""))) == (pasted, expected)
     }
   }
 }
@@ -77,11 +73,11 @@ const unfinished: List<Text> = [
 ]
 
 fn check_printed_above(text: Str) {
-  labels = LabelWriter.with_name_only(samples.few() + [samples.china()], samples.name_only(), "DE")
+  writer = LabelWriter.with_name_only(samples.few() + [samples.china()], samples.name_only(), "DE")
   for paste in unfinished {
     pasted = paste.replace("/", "\n").replace("@", text)
-    for record in [labels.read(pasted), labels.read_as(pasted, "GE")] {
-      printed = labels.lay_out(record, roomy).lines.join("")
+    for record in [writer.read(pasted), writer.read_as(pasted, "GE")] {
+      printed = writer.lay_out(record, roomy).lines.join("")
       expect (pasted, digits_of(printed)) == (pasted, digits_of(pasted))
     }
   }
@@ -102,11 +98,11 @@ test "so is any number after a word that could be a person" (digits: [u8; 16]) {
 }
 
 test "a postal code is still printed if a house number was taken for another country's" {
-  labels = writer()
-  record = labels.read("Al\nRua Augusta 15\nCaixa Postal\n12345 Santos\n11010-000")
+  writer = samples.name_only_writer()
+  record = writer.read("Al\nRua Augusta 15\nCaixa Postal\n12345 Santos\n11010-000")
   expect record.flags
     == [:unclassified("Caixa Postal"), :unclassified("11010-000"), :guessed_country]
-  expect labels.lay_out(record, roomy).lines.has("11010-000")
+  expect writer.lay_out(record, roomy).lines.has("11010-000")
 }
 
 const phone_forms: List<Text> = [
@@ -136,8 +132,8 @@ const addresses: List<Text> = [
   "Al/12 Rustaveli Ave/0108 Tbilisi",
 ]
 
-fn read_either_way(labels: LabelWriter, pasted: Str, code: Str) -> Address? {
-  (if code.is_empty() { labels.read(pasted) } else { labels.read_as(pasted, code) }) catch _ {
+fn read_either_way(writer: LabelWriter, pasted: Str, code: Str) -> Address? {
+  (if code.is_empty() { writer.read(pasted) } else { writer.read_as(pasted, code) }) catch _ {
     return none
   }
 }
@@ -148,13 +144,13 @@ test "a phone number on any line adds a phone part, as pasted, and changes nothi
 ) {
   phone = Part { field: :phone, text: filled(phone_forms[Int(pick) % phone_forms.size], digits) }
   (between, code) = (each("\n", ", "), each("", "DE", "GE"))
-  labels = writer()
+  writer = samples.name_only_writer()
   for address in addresses {
     lines = address.split('/').map(line => "{line}")
-    plain = read_either_way(labels, lines.join(between), code)
+    plain = read_either_way(writer, lines.join(between), code)
     for at in 0..=lines.size {
       pasted = (lines[..at] + [phone.text] + lines[at..]).join(between)
-      found = read_either_way(labels, pasted, code)
+      found = read_either_way(writer, pasted, code)
       expect (pasted, found?.without_phones()) == (pasted, plain)
       if found is some(record) {
         expect record.parts.filter(part => part.field == :phone) == [phone]
@@ -189,13 +185,13 @@ test "tabs or a dash between a phone word and its number give the label that a s
   number = filled(led_forms[Int(picks[1]) % led_forms.size], digits)
   (gap, code) = (each("\t", " \t\t ", " - ", " – "), each("", "DE", "GE"))
   between = ["\n", ", ", "\t"][Int(picks[2]) % 3]
-  labels = writer()
+  writer = samples.name_only_writer()
   for address in addresses {
     lines = address.split('/').map(line => "{line}")
     for at in 0..=lines.size {
       pasted = (lines[..at] + ["{lead}@{number}"] + lines[at..]).join(between)
-      spaced = read_either_way(labels, pasted.replace("{lead}@", "{lead} "), code)
-      found = read_either_way(labels, pasted.replace("{lead}@", lead + gap), code)
+      spaced = read_either_way(writer, pasted.replace("{lead}@", "{lead} "), code)
+      found = read_either_way(writer, pasted.replace("{lead}@", lead + gap), code)
 
       // Records that differ only in their phone parts are proved to get the same label.
       expect (pasted, found?.without_phones()) == (pasted, spaced?.without_phones())

@@ -6,10 +6,6 @@ import ../src/address { Address, Part }
 import ../src/label { LabelSize }
 import ../src/samples
 
-fn writer() -> LabelWriter {
-  LabelWriter.with_name_only(samples.few(), samples.name_only(), "DE")
-}
-
 // None of these has a name-only name that could count.
 const scraps: List<Text> = [
   "Alice Long", "Acme Corporation", "Lincoln Avenue", "Hauptstraße", "Block C", "Phase II", "Б",
@@ -76,14 +72,14 @@ test "all but the name and phones is printed in order, and no plain line is brok
 ) {
   top = top_of(picks)
   (ending, kept, is_guess) = endings[each(0..endings.size)]
-  labels = writer()
-  record = labels.read(top + ending)
+  writer = samples.name_only_writer()
+  record = writer.read(top + ending)
   expect record.country == "IT" and record.flags.has(:guessed_country) == is_guess
-  expect labels.read_as(top + ending, "IT") == record
-  expect labels.lay_out(record, LabelSize { max_lines: 2, max_width: 999 }) succeeds
+  expect writer.read_as(top + ending, "IT") == record
+  expect writer.lay_out(record, LabelSize { max_lines: 2, max_width: 999 }) succeeds
 
   for max_lines in [2, 4, 6, 99] {
-    written = labels.lay_out(record, LabelSize { max_lines, max_width }) catch :does_not_fit {
+    written = writer.lay_out(record, LabelSize { max_lines, max_width }) catch :does_not_fit {
       continue
     }
 
@@ -119,25 +115,25 @@ fn check_breaks(lines: [Text], parts: [Part]) {
 test "a phone number after the address changes neither its country nor any other part" (
   picks: Picks,
 ) {
-  labels = writer()
+  writer = samples.name_only_writer()
   phone = each("Tel. 06221 123456", "+39 06 - 1234567")
   after = each("\n", ", ") + phone
   for (ending, _, _) in endings {
     pasted = top_of(picks) + ending
-    (plain, record) = (labels.read(pasted), labels.read(pasted + after))
+    (plain, record) = (writer.read(pasted), writer.read(pasted + after))
     expect record.country == plain.country
     expect record.parts == plain.parts + [Part { field: :phone, text: phone }]
     expect record.flags == plain.flags
   }
 
-  expect labels.read_as(top_of(picks) + after, "IT").parts
-    == labels.read_as(top_of(picks), "IT").parts + [Part { field: :phone, text: phone }]
+  expect writer.read_as(top_of(picks) + after, "IT").parts
+    == writer.read_as(top_of(picks), "IT").parts + [Part { field: :phone, text: phone }]
 }
 
 fn check_same_as_without(pasted: Str, is_disputed: Bool = false) {
-  (before, labels) = (LabelWriter.new(samples.few(), "DE"), writer())
+  (before, writer) = (LabelWriter.new(samples.few(), "DE"), samples.name_only_writer())
   var expected = before.read(pasted) catch refusal {
-    _ = labels.read(pasted) catch same {
+    _ = writer.read(pasted) catch same {
       expect same == refusal
       return
     }
@@ -146,8 +142,8 @@ fn check_same_as_without(pasted: Str, is_disputed: Bool = false) {
   }
 
   if is_disputed { expected.flags.push_unique(:guessed_country) }
-  expect labels.read(pasted) == expected
-  expect labels.read_as(pasted, expected.country) == before.read_as(pasted, expected.country)
+  expect writer.read(pasted) == expected
+  expect writer.read_as(pasted, expected.country) == before.read_as(pasted, expected.country)
 }
 
 test "a paste with no name-only name gets the answer that it would with no such countries" (
@@ -162,7 +158,7 @@ test "so does one that names a template's country, unless another name is alone"
   pasted = "Al\n12 Elm St" + named + other
   is_alone = other == "\nItalia"
   if is_alone and named.contains("UK CB7") {
-    record = writer().read(pasted)
+    record = samples.name_only_writer().read(pasted)
     expect record.country == "IT" and record.flags == [:as_pasted, :guessed_country]
   } else {
     check_same_as_without(pasted, is_disputed: is_alone)
@@ -172,9 +168,10 @@ test "so does one that names a template's country, unless another name is alone"
 }
 
 test "any text at all is read for a given country, and loses no letter or digit" (pasted: Text) {
-  record = writer().read_as("x {pasted} x" + each("", "\nGeorgia"), "GE")
+  record = samples.name_only_writer().read_as("x {pasted} x" + each("", "\nGeorgia"), "GE")
   expect letters_and_digits(record) == "x{pasted}x".char_list().filter(c => is_letter_or_digit(c))
-  expect writer().lay_out(record, LabelSize { max_lines: 1 << 56, max_width: 1 << 56 }) succeeds
+  expect samples.name_only_writer()
+    .lay_out(record, LabelSize { max_lines: 1 << 56, max_width: 1 << 56 }) succeeds
 }
 
 fn is_letter_or_digit(c: Char) -> Bool { unicode.is_letter(c) or unicode.is_digit(c) }

@@ -51,7 +51,7 @@ test "a record has every pasted word in order, and flags what's unclassified or 
   picks: [(u8, Break)],
 ) {
   ending = each("", "\n10115 Berlin", "\nUSA", "\nUK", "\n中国", "\nFrance")
-  check_records(LabelWriter.new(samples.all(), "DE"), paste_of(picks) + ending)
+  check_records(samples.template_writer(), paste_of(picks) + ending)
 }
 
 fn check_records(writer: LabelWriter, pasted: Str) {
@@ -82,16 +82,16 @@ test "a phone number in the middle of a part loses none of it" {
     "Alice Long\n10115\nAlice Long, 10115 12, Alice Long\nUSA",
     "Ely GU1 2AA, Acme, Tel. 10115 12, Ltd",
   )
-  expect audit.is_faithful(LabelWriter.new(samples.all(), "DE").read(pasted), pasted)
+  expect audit.is_faithful(samples.template_writer().read(pasted), pasted)
 }
 
 test "a dash that doesn't separate anything is kept" {
   pasted = "- GU1 2AA, Wales\n10115 Berlin"
-  expect audit.is_faithful(LabelWriter.new(samples.all(), "DE").read(pasted), pasted)
+  expect audit.is_faithful(samples.template_writer().read(pasted), pasted)
 }
 
 test "a phone number changes no paste that has a postal code and a city" (picks: [(u8, Break)]) {
-  writer = LabelWriter.new(samples.all(), "DE")
+  writer = samples.template_writer()
   pasted = paste_of(picks.first_items(8)) + each("", "\n10115 Berlin", "\nEly GU1 2AA\nUK")
   plain = writer.read(pasted) catch _ { return }
   if plain.text_of(:postal_code) is none or plain.text_of(:city) is none { return }
@@ -121,7 +121,7 @@ test "a template with any fields in any order can read a paste and print all but
 test "any text at all is read or refused, and loses no letter or digit" (pasted: Text, pick: u8) {
   all = samples.all()
   code = all[Int(pick) % all.size].code
-  record = LabelWriter.new(all, "DE").read_as("x {pasted} x", code)
+  record = samples.template_writer().read_as("x {pasted} x", code)
   kept = record.parts.map(part => part.text).join("")
   expect letters_and_digits(kept) == letters_and_digits("x{pasted}x")
 }
@@ -138,7 +138,7 @@ test "a label fits, keeps every number, and accounts for every other word" (
   max_width: Width,
 ) {
   given = each(samples.germany(), samples.united_states(), samples.britain(), samples.china())
-  writer = LabelWriter.new(samples.all(), "DE")
+  writer = samples.template_writer()
   pasted = "Alice Long\n" + paste_of(picks.first_items(8))
   record = writer.read_as(pasted, given.code)
   expect writer.lay_out(record, LabelSize { max_lines: 99, max_width: 999 }).dropped.is_empty()
@@ -167,7 +167,7 @@ test "a label fits, keeps every number, and accounts for every other word" (
 test "a smaller label never gives up less, and one that had room for everything gives up nothing" (
   max_width: Width,
 ) {
-  writer = LabelWriter.new(samples.all(), "DE")
+  writer = samples.template_writer()
   record =
     writer.read("Al Long, Acme Ltd, Rose Court, 12 High Street, Merrow, Ely, Kent, GU1 2AA, UK")
   order = ["Kent", "Merrow", "Rose Court", "Acme Ltd"]
@@ -202,7 +202,7 @@ test "numbers get the right fields, even when they have each other's shapes" (
     ),
   )
 
-  record = LabelWriter.new(samples.all(), "GB").read(lines.join(each("\n", ", ")))
+  record = samples.template_writer("GB").read(lines.join(each("\n", ", ")))
   expect record.text_of(:house_number) == "{house}" and record.text_of(:postal_code) == code
   expect record.text_of(:apartment) == apartment and record.flags.is_empty()
 }

@@ -70,7 +70,7 @@ table Separator | typed: Str {
 }
 
 fn name_of(country: Str, pick: u8) -> Text {
-  given = samples.all().first_where(each => each.code == country) else panic("no template")
+  given = samples.template_for(country)
   names = [given.name] + given.aliases
   names[Int(pick) % names.size]
 }
@@ -80,7 +80,7 @@ test "wherever a country is named, once or twice, the record is just the address
   before_name: Separator,
   picks: (u8, u8),
 ) {
-  writer = LabelWriter.new(samples.all(), "DE")
+  writer = samples.template_writer()
   for known in city_first {
     top = "Al Long/{known.before_code}".replace("/", between.typed)
     name = before_name.typed + name_of(known.country, picks.0)
@@ -192,7 +192,7 @@ test "a phone number after the postal code and the city only adds itself" (
   pick: u8,
 ) {
   phone = phone_of(lead, phone_forms[Int(pick) % phone_forms.size], digits)
-  writer = LabelWriter.new(samples.all(), each("DE", "GB"))
+  writer = samples.template_writer(each("DE", "GB"))
   for (address, later) in complete {
     for count in 0..=later.size {
       lines = [address.replace("/", between.typed)] + later[..count]
@@ -227,7 +227,7 @@ test "a phone number before the city only adds itself, if the rest has a street"
   pick: u8,
 ) {
   phone = phone_of(lead, phone_forms[Int(pick) % phone_forms.size], digits)
-  writer = LabelWriter.new(samples.all(), "DE")
+  writer = samples.template_writer()
   for (above, below) in with_streets {
     lines = above + [below.replace("/", between.typed)]
     plain = writer.read(lines.join(between.typed))
@@ -248,7 +248,7 @@ test "that goes for a street that has a phone number's form too" (
   houses = "1001" + each("-", " - ", "/") + "1003"
   (street, rest) =
     each(("Ring {houses}", "10115 Berlin\nGermany"), ("{houses}, Broadway", "Ava MO 65608"))
-  writer = LabelWriter.new(samples.all(), "DE")
+  writer = samples.template_writer()
   plain = "Al\n{street}\n{rest}"
   expect writer.read(plain).text_of(:house_number) == houses
   for middle in ["{street}\n{phone}", "{phone}\n{street}"] {
@@ -278,7 +278,7 @@ test "a name is a guess just if more than phone numbers and signs follow it" (
 ) {
   later = picks.first_items(4).map(pick => trailers[Int(pick) % trailers.size])
   after = later.map(((text, _)) => between.typed + text).join("")
-  writer = LabelWriter.new(samples.all(), "DE")
+  writer = samples.template_writer()
   for known in city_first {
     address = "Al Long/{known.before_code} {known.code}".replace("/", between.typed)
     name = between.typed + name_of(known.country, name_pick)
@@ -296,7 +296,7 @@ test "a name is a guess just if more than phone numbers and signs follow it" (
 
 test "signs in place of an empty cell only add themselves" (between: Separator) {
   signs = each("-", "–", "----", "?", ".", "* * *")
-  writer = LabelWriter.new(samples.all(), "DE")
+  writer = samples.template_writer()
   for known in city_first {
     cells = "Al Long/{known.before_code}".split('/').map(cell => "{cell}")
       + ["{known.code}", name_of(known.country, 0)]
@@ -313,7 +313,7 @@ test "dashes between the parts read as commas do, whatever numbers meet at one" 
   house: Number,
   other: Number,
 ) {
-  writer = LabelWriter.new(samples.all(), "DE")
+  writer = samples.template_writer()
   for shorter in [1, 10, 100, 1000, 10_000] {
     (a, b) = (house / shorter + 1, other / shorter + 1)
     for cells in [
@@ -334,7 +334,7 @@ test "a phone number among any words is never the city, and changes no part sile
 ) {
   phone = phone_of(:bare, phone_forms[Int(pick) % phone_forms.size], digits)
   note = each("Mobile phone @", "@ (privat)", "Tel. @ abends", "Tel. @ Fax @").replace("@", phone)
-  writer = LabelWriter.new(samples.all(), "DE")
+  writer = samples.template_writer()
   address = "Al\nAm Markt 5\n69117 Heidelberg"
   for pasted in [
     "{address}\n{note}\nGermany",
@@ -376,7 +376,7 @@ fn visible_record(record: Address) -> Address {
 }
 
 test "a soft hyphen anywhere in a word changes no reading, and is kept with the word" {
-  writer = LabelWriter.new(samples.all(), "DE")
+  writer = samples.template_writer()
   plain = worded[each(0..worded.size)]
   expected = writer.read(plain)
   for word in plain.replace(",", "").words() {
@@ -409,7 +409,7 @@ test "zero-width spaces anywhere in a paste change no answer" (
   places: List<(u8, Bool)>,
   text: Text,
 ) {
-  writer = LabelWriter.with_name_only(samples.few(), samples.name_only(), "DE")
+  writer = samples.name_only_writer()
   for plain in worded + ["Al - Via Po 12 - 14\n00184 Roma\nItalia", text] {
     var pasted = copy plain
     for (place, is_bom) in places {
