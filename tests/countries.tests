@@ -2,6 +2,7 @@
 // so.
 
 import ../src/samples
+import ./pastes { Divider, Pick, paste_of }
 
 // Names that aren't listed places, with their countries' codes.
 const names: List<(Text, Text)> = [
@@ -21,24 +22,16 @@ const scraps: List<Text> = [
   "USA", "UK", "Italia", "Brasil", "Jordan 11118", "00184 Roma Italy",
 ]
 
-table Break | typed: Str {
-  line      | "\n"
-  comma     | ", "
-  bar       | " | "
-}
-
-type Picks = List<(u8, Break)> where it.size <= 5
-
-fn text_of(picks: Picks) -> Text {
-  picks.map(((pick, after)) => scraps[Int(pick) % scraps.size] + after.typed).join("")
-}
+type Picks = List<Pick> where it.size <= 5
 
 test "a name alone on a line is never overruled without a flag" (above: Picks, below: Picks) {
   ending = each("", "\nUK", " Brasil", "\nAva, MO, USA 65608", "\n10115 Berlin")
   writer = samples.name_only_writer()
+  above_text = paste_of(above, scraps, [:line, :comma, :bar])
+  below_text = paste_of(below, scraps, [:line, :comma, :bar])
   for (name, code) in names {
     for line in ["{name}", "* {name}, 🌍"] {
-      pasted = "{text_of(above)}\n{line}\n{text_of(below)}{ending}"
+      pasted = "{above_text}\n{line}\n{below_text}{ending}"
       record = writer.read(pasted) catch _ { continue }
       expect (pasted, record.country == code or record.flags.has(:guessed_country))
         == (pasted, true)
@@ -50,7 +43,7 @@ type FiveDigits = Int where 10_000 <= it <= 99_999
 
 test "a name at the end outranks another's before a postal code's shape, as a guess" (
   number: FiveDigits,
-  between: Break,
+  between: Divider,
 ) {
   (other, other_code) = names[each(0..3)]
   after = each(" Jasper Ave/Edmonton AB T5J 4P6", " Main St/Ava 65608", "/Edmonton", "")

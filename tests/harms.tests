@@ -7,8 +7,7 @@ import ../src/address { Address, Field, Part }
 import ../src/label { LabelSize }
 import ../src/samples
 import ../src/template { Keywords, Template }
-
-fn pick_from(all: [Str], pick: u8) -> Str { all[Int(pick) % all.size] }
+import ./pastes { pick_from }
 
 // Expects each label that the record fits on to have these words, together, and some label to fit.
 fn check_always_printed(writer: LabelWriter, record: Address, needed: Str) {
@@ -112,7 +111,7 @@ test "a firm that's the only addressee is printed whole and in order, whatever i
 
   separators: List<Str> = [", ", ",", " - ", " – ", " "]
   firm = picks
-      .map(((name, after)) => partners[Int(name) % partners.size] + pick_from(separators, after))
+      .map(((name, after)) => pick_from(partners, name) + pick_from(separators, after))
       .join("")
     + each("", "Bau ")
     + keyword

@@ -72,7 +72,7 @@ table with_ties(text: Str) -> Text {
   else                          => text
 }
 
-fn words_of(unit: Unit) -> List<Unit> {
+fn split_unit(unit: Unit) -> List<Unit> {
   if unit.field is :house_number | :apartment | :po_box | :postal_code { return [unit] }
   marked: Text = if unit.field == :plain_line { with_ties(unit.text) } else { unit.text }
   var all = marked.words()
@@ -192,7 +192,7 @@ fn model(parts: [Part], flags: [Flag], given: Template, ending: [Text], size: La
     }
 
     short = filled(kept.map(part => Part { ..part, text: short_form(part, given) }), given)
-    narrow = short.flat_map(line => wrapped(line.flat_map(unit => words_of(unit)), width))
+    narrow = short.flat_map(line => wrapped(line.flat_map(unit => split_unit(unit)), width))
     if joined(narrow, room, width) is some(lines) {
       abbreviated = kept.filter(part => short_form(part, given) != part.text)
       return Label { lines: lines + ending, abbreviated, dropped }

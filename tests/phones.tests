@@ -5,19 +5,9 @@ import ../address_label { LabelWriter }
 import ../src/address { Address, Part }
 import ../src/label { LabelSize }
 import ../src/samples
+import ./pastes { pick_from, with_digits }
 
 const roomy = LabelSize { max_lines: 99, max_width: 999 }
-
-// Puts a digit for each #.
-fn filled(form: Str, digits: [u8; 16]) -> Text {
-  var text = ""
-  for at, piece in form.split('#').list() {
-    if at > 0 { text.add("{digits[at] % 10}") }
-    text.add(piece)
-  }
-
-  text
-}
 
 fn digits_of(text: Str) -> List<u8> { text.bytes.filter(byte => byte.is_digit()).sorted() }
 
@@ -46,7 +36,7 @@ test "a postal code or a house number with a phone number's form is still printe
   pick: u8,
 ) {
   (lead, between) = (each("", "CEP ", "Haifa ", "Ring ", "Office "), each("\n", ", "))
-  number = filled(needed_forms[Int(pick) % needed_forms.size], digits)
+  number = with_digits(pick_from(needed_forms, pick), digits)
   writer = samples.name_only_writer()
   for paste in needing {
     if paste.contains(" @") and not lead.is_empty() { continue }
@@ -89,12 +79,12 @@ test "above the address, digits in any groups but 3, 3 and 4 are printed" (
 ) {
   if groups == [3, 3, 4] { return }
   form = groups.map(size => "#".repeat(size)).join(each(" ", "-", "/", "."))
-  check_printed_above("{1 + digits[0] % 9}" + filled(form[1..], digits))
+  check_printed_above("{1 + digits[0] % 9}" + with_digits(form[1..], digits))
 }
 
 test "so is any number after a word that could be a person" (digits: [u8; 16]) {
   form = each("0### #######", "+## ### #######", "(###) ###-####", "###-###-####")
-  check_printed_above(each("Anna ", "Dr.Roth: ", "王伟 ") + filled(form, digits))
+  check_printed_above(each("Anna ", "Dr.Roth: ", "王伟 ") + with_digits(form, digits))
 }
 
 test "a postal code is still printed if a house number was taken for another country's" {
@@ -142,7 +132,7 @@ test "a phone number on any line adds a phone part, as pasted, and changes nothi
   digits: [u8; 16],
   pick: u8,
 ) {
-  phone = Part { field: :phone, text: filled(phone_forms[Int(pick) % phone_forms.size], digits) }
+  phone = Part { field: :phone, text: with_digits(pick_from(phone_forms, pick), digits) }
   (between, code) = (each("\n", ", "), each("", "DE", "GE"))
   writer = samples.name_only_writer()
   for address in addresses {
@@ -181,10 +171,10 @@ test "tabs or a dash between a phone word and its number give the label that a s
   digits: [u8; 16],
   picks: [u8; 3],
 ) {
-  lead = phone_leads[Int(picks[0]) % phone_leads.size]
-  number = filled(led_forms[Int(picks[1]) % led_forms.size], digits)
+  lead = pick_from(phone_leads, picks[0])
+  number = with_digits(pick_from(led_forms, picks[1]), digits)
   (gap, code) = (each("\t", " \t\t ", " - ", " – "), each("", "DE", "GE"))
-  between = ["\n", ", ", "\t"][Int(picks[2]) % 3]
+  between = pick_from(["\n", ", ", "\t"], picks[2])
   writer = samples.name_only_writer()
   for address in addresses {
     lines = address.split('/').map(line => "{line}")

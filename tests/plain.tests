@@ -2,9 +2,10 @@
 
 import unicode
 import ../address_label { LabelWriter }
-import ../src/address { Address, Part }
+import ../src/address { Part }
 import ../src/label { LabelSize }
 import ../src/samples
+import ./pastes { Pick, letters_and_digits, paste_of, split_words }
 
 // None of these has a name-only name that could count.
 const scraps: List<Text> = [
@@ -17,24 +18,12 @@ const scraps: List<Text> = [
 // This many of the last scraps name a template's country.
 const template_names = 3
 
-table Break | typed: Str {
-  space     | " "
-  comma     | ", "
-  line      | "\n"
-}
-
-type Picks = List<(u8, Break)> where it.size <= 10
-
-fn paste_of(picks: Picks, stock: [Text] = scraps) -> Text {
-  picks.map(((pick, after)) => stock[Int(pick) % stock.size] + after.typed).join("")
-}
+type Picks = List<Pick> where it.size <= 10
 
 // The top of a paste that names no template's country.
 fn top_of(picks: Picks) -> Text {
   paste_of(picks, scraps[..scraps.size - template_names]) + "Roma"
 }
-
-fn words_of(text: Str) -> List<Text> { text.replace(",", " ").words().map(word => "{word}") }
 
 // What may follow an address, what's printed of it, and whether the country is then a guess.
 const endings: List<(Text, Text, Bool)> = [
@@ -86,7 +75,7 @@ test "all but the name and phones is printed in order, and no plain line is brok
     lines = written.lines[..written.lines.size - 1]
     expect written.lines.last() == "ITALY" and written.lines.size <= max_lines
     expect lines.all(line => unicode.display_width(line) <= max_width)
-    expect words_of(lines.join(" ")) == words_of("{without_phones(top)} {kept}")
+    expect split_words(lines.join(" ")) == split_words("{without_phones(top)} {kept}")
     check_breaks(lines, record.parts.filter(part => part.field != :phone))
   }
 }
@@ -96,7 +85,7 @@ fn check_breaks(lines: [Text], parts: [Part]) {
   var line_starts = Set<Int>(), at = 0
   for line in lines {
     line_starts.add(at)
-    at += words_of(line).size
+    at += split_words(line).size
   }
 
   at = 0
@@ -149,7 +138,7 @@ fn check_same_as_without(pasted: Str, is_disputed: Bool = false) {
 test "a paste with no name-only name gets the answer that it would with no such countries" (
   picks: Picks,
 ) {
-  check_same_as_without(paste_of(picks) + each("", "\n10115 Berlin", "\nAva, MO 65608"))
+  check_same_as_without(paste_of(picks, scraps) + each("", "\n10115 Berlin", "\nAva, MO 65608"))
 }
 
 test "so does one that names a template's country, unless another name is alone" (picks: Picks) {
@@ -168,14 +157,9 @@ test "so does one that names a template's country, unless another name is alone"
 }
 
 test "any text at all is read for a given country, and loses no letter or digit" (pasted: Text) {
-  record = samples.name_only_writer().read_as("x {pasted} x" + each("", "\nGeorgia"), "GE")
-  expect letters_and_digits(record) == "x{pasted}x".char_list().filter(c => is_letter_or_digit(c))
-  expect samples.name_only_writer()
-    .lay_out(record, LabelSize { max_lines: 1 << 56, max_width: 1 << 56 }) succeeds
-}
-
-fn is_letter_or_digit(c: Char) -> Bool { unicode.is_letter(c) or unicode.is_digit(c) }
-
-fn letters_and_digits(record: Address) -> List<Char> {
-  record.parts.flat_map(part => part.text.char_list()).filter(c => is_letter_or_digit(c))
+  writer = samples.name_only_writer()
+  record = writer.read_as("x {pasted} x" + each("", "\nGeorgia"), "GE")
+  kept = record.parts.map(part => part.text).join("")
+  expect letters_and_digits(kept) == letters_and_digits("x{pasted}x")
+  expect writer.lay_out(record, LabelSize { max_lines: 1 << 56, max_width: 1 << 56 }) succeeds
 }

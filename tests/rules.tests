@@ -7,6 +7,7 @@ import ../src/label { LabelSize }
 import ../src/samples
 import ../src/template { Template }
 import ./audit
+import ./pastes { Pick, letters_and_digits, paste_of, pick_from, split_words }
 
 // Scraps that the sample templates give a meaning to, so that random pastes reach every rule.
 const scraps: List<Text> = [
@@ -18,40 +19,23 @@ const scraps: List<Text> = [
   "Marie France", "Wales", "Tel. 10115 12",
 ]
 
-type Break = space | comma | line
 type LineCount = Int where 0 <= it <= 10
 type Width = Int where 0 <= it <= 40
 
-fn paste_of(picks: [(u8, Break)]) -> Text {
-  var pasted = ""
-  for (pick, after) in picks {
-    pasted.add(scraps[Int(pick) % scraps.size])
-    pasted.add(match after {
-      :space => " "
-      :comma => ", "
-      :line => "\n"
-    })
-  }
+// The words of some text, without its commas and lone dashes, which may only separate them.
+fn real_words(text: Str) -> List<Text> { split_words(text).filter(word => word != "-") }
 
-  pasted
-}
-
-// The words of some text, without the punctuation that only separates them.
-fn words_of(text: Str) -> List<Text> {
-  text.replace(",", " ").words().filter(word => word != "-").map(word => "{word}")
-}
-
-fn words_in(record: Address) -> List<Text> { record.parts.flat_map(part => words_of(part.text)) }
+fn words_in(record: Address) -> List<Text> { record.parts.flat_map(part => real_words(part.text)) }
 
 fn phone_words(record: Address) -> List<Text> {
-  record.parts.filter(part => part.field == :phone).flat_map(part => words_of(part.text))
+  record.parts.filter(part => part.field == :phone).flat_map(part => real_words(part.text))
 }
 
 test "a record has every pasted word in order, and flags what's unclassified or guessed" (
-  picks: [(u8, Break)],
+  picks: [Pick],
 ) {
   ending = each("", "\n10115 Berlin", "\nUSA", "\nUK", "\n中国", "\nFrance")
-  check_records(samples.template_writer(), paste_of(picks) + ending)
+  check_records(samples.template_writer(), paste_of(picks, scraps) + ending)
 }
 
 fn check_records(writer: LabelWriter, pasted: Str) {
@@ -90,9 +74,9 @@ test "a dash that doesn't separate anything is kept" {
   expect audit.is_faithful(samples.template_writer().read(pasted), pasted)
 }
 
-test "a phone number changes no paste that has a postal code and a city" (picks: [(u8, Break)]) {
+test "a phone number changes no paste that has a postal code and a city" (picks: [Pick]) {
   writer = samples.template_writer()
-  pasted = paste_of(picks.first_items(8)) + each("", "\n10115 Berlin", "\nEly GU1 2AA\nUK")
+  pasted = paste_of(picks.first_items(8), scraps) + each("", "\n10115 Berlin", "\nEly GU1 2AA\nUK")
   plain = writer.read(pasted) catch _ { return }
   if plain.text_of(:postal_code) is none or plain.text_of(:city) is none { return }
 
@@ -105,41 +89,37 @@ test "a phone number changes no paste that has a postal code and a city" (picks:
 // The claims say nothing of a call that panics, and every sample template has the usual fields.
 test "a template with any fields in any order can read a paste and print all but phone numbers" (
   fields: [Field],
-  picks: [(u8, Break)],
+  picks: [Pick],
 ) {
   used = Set.of(fields).keys().filter(field => field is not :unclassified | :plain_line | :phone)
   var given = Template { ..samples.united_states(), lines: used.map(field => "\{{field.name}}") }
   if not used.has(:postal_code) { given.postal_codes = [] }
 
   writer = LabelWriter.new([given], "US")
-  record = writer.read_as("Al\n12 Elm Street Ava\n" + paste_of(picks.first_items(8)), "US")
+  record = writer.read_as("Al\n12 Elm Street Ava\n" + paste_of(picks.first_items(8), scraps), "US")
   written = writer.lay_out(record, LabelSize { max_lines: 99, max_width: 999 })
-  expect (words_of(written.lines.join(" ")) + phone_words(record)).sorted()
+  expect (real_words(written.lines.join(" ")) + phone_words(record)).sorted()
     == words_in(record).sorted()
 }
 
 test "any text at all is read or refused, and loses no letter or digit" (pasted: Text, pick: u8) {
   all = samples.all()
-  code = all[Int(pick) % all.size].code
+  code = pick_from(all, pick).code
   record = samples.template_writer().read_as("x {pasted} x", code)
   kept = record.parts.map(part => part.text).join("")
   expect letters_and_digits(kept) == letters_and_digits("x{pasted}x")
 }
 
-fn letters_and_digits(text: Str) -> List<Char> {
-  text.char_list().filter(c => unicode.is_letter(c) or unicode.is_digit(c))
-}
-
 fn has_digit(word: Str) -> Bool { word.bytes.any(byte => byte.is_digit()) }
 
 test "a label fits, keeps every number, and accounts for every other word" (
-  picks: [(u8, Break)],
+  picks: [Pick],
   max_lines: LineCount,
   max_width: Width,
 ) {
   given = each(samples.germany(), samples.united_states(), samples.britain(), samples.china())
   writer = samples.template_writer()
-  pasted = "Alice Long\n" + paste_of(picks.first_items(8))
+  pasted = "Alice Long\n" + paste_of(picks.first_items(8), scraps)
   record = writer.read_as(pasted, given.code)
   expect writer.lay_out(record, LabelSize { max_lines: 99, max_width: 999 }).dropped.is_empty()
 
@@ -151,13 +131,14 @@ test "a label fits, keeps every number, and accounts for every other word" (
   expect written.lines.all(line => 0 < unicode.display_width(line) <= max_width)
   if given.code != "DE" { expect written.lines.last() == given.name }
 
-  printed =
-    words_of(written.lines[..written.lines.size - if given.code == "DE" { 0 } else { 1 }].join(" "))
+  printed = real_words(
+    written.lines[..written.lines.size - if given.code == "DE" { 0 } else { 1 }].join(" ")
+  )
   expect (printed + phone_words(record)).filter(word => has_digit(word)).sorted()
-    == words_of(pasted).filter(word => has_digit(word)).sorted()
+    == real_words(pasted).filter(word => has_digit(word)).sorted()
 
   // Each of the sample abbreviations replaces one word with one.
-  left_off = written.dropped.flat_map(part => words_of(part.text)) + phone_words(record)
+  left_off = written.dropped.flat_map(part => real_words(part.text)) + phone_words(record)
   expect printed.size + left_off.size == words_in(record).size
   if written.abbreviated.is_empty() {
     expect (printed + left_off).sorted() == words_in(record).sorted()

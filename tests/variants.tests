@@ -6,6 +6,7 @@ import ../src/address { Address, Flag, Part }
 import ../src/dialing { Setting }
 import ../src/refusal { Refusal }
 import ../src/samples
+import ./pastes { Divider, pick_from, with_digits }
 
 // An address without its recipient. In `before_code`, "/" stands for a separator.
 data Known { country: Text, before_code: Text, code: Text, outline: Text }
@@ -62,22 +63,15 @@ const city_first: List<Known> = [
   },
 ]
 
-table Separator | typed: Str {
-  line          | "\n"
-  comma         | ", "
-  tab           | "\t"
-  bar           | " | "
-}
-
 fn name_of(country: Str, pick: u8) -> Text {
   given = samples.template_for(country)
   names = [given.name] + given.aliases
-  names[Int(pick) % names.size]
+  pick_from(names, pick)
 }
 
 test "wherever a country is named, once or twice, the record is just the address" (
-  between: Separator,
-  before_name: Separator,
+  between: Divider,
+  before_name: Divider,
   picks: (u8, u8),
 ) {
   writer = samples.template_writer()
@@ -140,14 +134,8 @@ table Lead | typed: Str {
   unspaced | "Tél:"
 }
 
-fn phone_of(lead: Lead, form: Str, digits: [u8; 16]) -> Text {
-  var phone = "{lead.typed}"
-  for at, piece in form.split('#').list() {
-    if at > 0 { phone.add("{digits[at] % 10}") }
-    phone.add(piece)
-  }
-
-  phone
+fn phone_of(lead: Lead, pick: u8, digits: [u8; 16]) -> Text {
+  lead.typed + with_digits(pick_from(phone_forms, pick), digits)
 }
 
 // Expects the same refusal for both pastes, or the same record but for one part. `is_below` is
@@ -186,12 +174,12 @@ fn without(take record: Address, part: Part) -> Address {
 }
 
 test "a phone number after the postal code and the city only adds itself" (
-  between: Separator,
+  between: Divider,
   lead: Lead,
   digits: [u8; 16],
   pick: u8,
 ) {
-  phone = phone_of(lead, phone_forms[Int(pick) % phone_forms.size], digits)
+  phone = phone_of(lead, pick, digits)
   writer = samples.template_writer(each("DE", "GB"))
   for (address, later) in complete {
     for count in 0..=later.size {
@@ -221,12 +209,12 @@ const with_streets: List<(List<Text>, Text)> = [
 ]
 
 test "a phone number before the city only adds itself, if the rest has a street" (
-  between: Separator,
+  between: Divider,
   lead: Lead,
   digits: [u8; 16],
   pick: u8,
 ) {
-  phone = phone_of(lead, phone_forms[Int(pick) % phone_forms.size], digits)
+  phone = phone_of(lead, pick, digits)
   writer = samples.template_writer()
   for (above, below) in with_streets {
     lines = above + [below.replace("/", between.typed)]
@@ -244,7 +232,7 @@ test "that goes for a street that has a phone number's form too" (
   digits: [u8; 16],
   pick: u8,
 ) {
-  phone = phone_of(lead, phone_forms[Int(pick) % phone_forms.size], digits)
+  phone = phone_of(lead, pick, digits)
   houses = "1001" + each("-", " - ", "/") + "1003"
   (street, rest) =
     each(("Ring {houses}", "10115 Berlin\nGermany"), ("{houses}, Broadway", "Ava MO 65608"))
@@ -272,11 +260,11 @@ const trailers: List<(Text, Bool)> = [
 ]
 
 test "a name is a guess just if more than phone numbers and signs follow it" (
-  between: Separator,
+  between: Divider,
   picks: [u8],
   name_pick: u8,
 ) {
-  later = picks.first_items(4).map(pick => trailers[Int(pick) % trailers.size])
+  later = picks.first_items(4).map(pick => pick_from(trailers, pick))
   after = later.map(((text, _)) => between.typed + text).join("")
   writer = samples.template_writer()
   for known in city_first {
@@ -294,7 +282,7 @@ test "a name is a guess just if more than phone numbers and signs follow it" (
   }
 }
 
-test "signs in place of an empty cell only add themselves" (between: Separator) {
+test "signs in place of an empty cell only add themselves" (between: Divider) {
   signs = each("-", "–", "----", "?", ".", "* * *")
   writer = samples.template_writer()
   for known in city_first {
@@ -332,7 +320,7 @@ test "a phone number among any words is never the city, and changes no part sile
   digits: [u8; 16],
   pick: u8,
 ) {
-  phone = phone_of(:bare, phone_forms[Int(pick) % phone_forms.size], digits)
+  phone = phone_of(:bare, pick, digits)
   note = each("Mobile phone @", "@ (privat)", "Tel. @ abends", "Tel. @ Fax @").replace("@", phone)
   writer = samples.template_writer()
   address = "Al\nAm Markt 5\n69117 Heidelberg"
