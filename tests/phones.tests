@@ -2,9 +2,10 @@
 // phone number is still on the envelope. Each paste is built from parts that the test knows.
 
 import ../address_label { LabelWriter }
-import ../src/address { Address, Part }
+import ../src/address { Part }
 import ../src/label { LabelSize }
 import ../src/samples
+import ./answers { answer_to }
 import ./pastes { pick_from, with_digits }
 
 const roomy = LabelSize { max_lines: 99, max_width: 999 }
@@ -122,12 +123,6 @@ const addresses: List<Text> = [
   "Al/12 Rustaveli Ave/0108 Tbilisi",
 ]
 
-fn read_either_way(writer: LabelWriter, pasted: Str, code: Str) -> Address? {
-  (if code.is_empty() { writer.read(pasted) } else { writer.read_as(pasted, code) }) catch _ {
-    return none
-  }
-}
-
 test "a phone number on any line adds a phone part, as pasted, and changes nothing else" (
   digits: [u8; 16],
   pick: u8,
@@ -137,12 +132,12 @@ test "a phone number on any line adds a phone part, as pasted, and changes nothi
   writer = samples.name_only_writer()
   for address in addresses {
     lines = address.split('/').map(line => "{line}")
-    plain = read_either_way(writer, lines.join(between), code)
+    plain = answer_to(writer, lines.join(between), code)
     for at in 0..=lines.size {
       pasted = (lines[..at] + [phone.text] + lines[at..]).join(between)
-      found = read_either_way(writer, pasted, code)
-      expect (pasted, found?.without_phones()) == (pasted, plain)
-      if found is some(record) {
+      found = answer_to(writer, pasted, code)
+      expect (pasted, found.without_phones()) == (pasted, plain)
+      if found is :record(record) {
         expect record.parts.filter(part => part.field == :phone) == [phone]
       }
     }
@@ -180,11 +175,11 @@ test "tabs or a dash between a phone word and its number give the label that a s
     lines = address.split('/').map(line => "{line}")
     for at in 0..=lines.size {
       pasted = (lines[..at] + ["{lead}@{number}"] + lines[at..]).join(between)
-      spaced = read_either_way(writer, pasted.replace("{lead}@", "{lead} "), code)
-      found = read_either_way(writer, pasted.replace("{lead}@", lead + gap), code)
+      spaced = answer_to(writer, pasted.replace("{lead}@", "{lead} "), code)
+      found = answer_to(writer, pasted.replace("{lead}@", lead + gap), code)
 
       // Records that differ only in their phone parts are proved to get the same label.
-      expect (pasted, found?.without_phones()) == (pasted, spaced?.without_phones())
+      expect (pasted, found.without_phones()) == (pasted, spaced.without_phones())
     }
   }
 }

@@ -5,6 +5,7 @@ import ../address_label { LabelWriter }
 import ../src/address { Part }
 import ../src/label { LabelSize }
 import ../src/samples
+import ./answers { answer_to }
 import ./pastes { Pick, letters_and_digits, paste_of, split_words }
 
 // None of these has a name-only name that could count.
@@ -121,18 +122,13 @@ test "a phone number after the address changes neither its country nor any other
 
 fn check_same_as_without(pasted: Str, is_disputed: Bool = false) {
   (before, writer) = (LabelWriter.new(samples.few(), "DE"), samples.name_only_writer())
-  var expected = before.read(pasted) catch refusal {
-    _ = writer.read(pasted) catch same {
-      expect same == refusal
-      return
-    }
-
-    panic("{pasted} wasn't refused")
+  var expected = answer_to(before, pasted)
+  if edit expected is :record(record) {
+    if is_disputed { record.flags.push_unique(:guessed_country) }
+    expect writer.read_as(pasted, record.country) == before.read_as(pasted, record.country)
   }
 
-  if is_disputed { expected.flags.push_unique(:guessed_country) }
-  expect writer.read(pasted) == expected
-  expect writer.read_as(pasted, expected.country) == before.read_as(pasted, expected.country)
+  expect (pasted, answer_to(writer, pasted)) == (pasted, expected)
 }
 
 test "a paste with no name-only name gets the answer that it would with no such countries" (
@@ -141,7 +137,9 @@ test "a paste with no name-only name gets the answer that it would with no such 
   check_same_as_without(paste_of(picks, scraps) + each("", "\n10115 Berlin", "\nAva, MO 65608"))
 }
 
-test "so does one that names a template's country, unless another name is alone" (picks: Picks) {
+test "name-only countries don't change a template's paste, unless one's name is alone" (
+  picks: Picks,
+) {
   named = each("\n10115 Berlin\nGermany", "\nEly\nUK CB7 4DL", "\nAva, MO 65608 USA")
   other = each("\nItalia", ", Jordan 11118", "\nFlat 2 Italy", "\nBrasil 01304-001")
   pasted = "Al\n12 Elm St" + named + other

@@ -4,8 +4,8 @@
 import ../address_label { LabelWriter }
 import ../src/address { Address, Flag, Part }
 import ../src/dialing { Setting }
-import ../src/refusal { Refusal }
 import ../src/samples
+import ./answers { answer_to, check_only_adds }
 import ./pastes { Divider, pick_from, with_digits }
 
 // An address without its recipient. In `before_code`, "/" stands for a separator.
@@ -138,39 +138,14 @@ fn phone_of(lead: Lead, pick: u8, digits: [u8; 16]) -> Text {
   lead.typed + with_digits(pick_from(phone_forms, pick), digits)
 }
 
-// Expects the same refusal for both pastes, or the same record but for one part. `is_below` is
-// given for a phone number, and says whether it follows the postal code and the city.
-fn check_only_adds(
-  writer: LabelWriter,
-  plain: Str,
-  pasted: Str,
-  extra: Str,
-  is_below: Bool? = none,
-) {
-  expected = writer.read(plain) catch refusal {
-    _ = writer.read(pasted) catch same {
-      expect same == refusal
-      return
-    }
-
-    panic("extra text got this accepted: {pasted}")
-  }
-
-  is_whole = expected.flags.all(flag => flag is not :missing(_))
-  is_phone =
-    is_below is some(below) and dialing.is_left_off(extra, Setting { is_below: below, is_whole })
-  part = Part { field: if is_phone { :phone } else { :unclassified }, text: extra }
-  expect without(writer.read(pasted), part) == expected
-  expect without(writer.read_as(pasted, expected.country), part)
-    == writer.read_as(plain, expected.country)
-}
-
-fn without(take record: Address, part: Part) -> Address {
-  expect record.parts.count(each => each == part) == 1
-  expect record.flags.has(:unclassified(part.text)) == (part.field == :unclassified)
-  record.parts.retain(each => each != part)
-  record.flags.retain(flag => flag != :unclassified(part.text))
-  record
+// Expects a number to add just its own part, which is a phone part if it's left off where it
+// stands.
+fn check_adds_number(writer: LabelWriter, plain: Str, pasted: Str, number: Str, is_below: Bool) {
+  check_only_adds(writer, plain, pasted, record => {
+    is_whole = record.flags.all(flag => flag is not :missing(_))
+    is_phone = dialing.is_left_off(number, Setting { is_below, is_whole })
+    Part { field: if is_phone { :phone } else { :unclassified }, text: number }
+  })
 }
 
 test "a phone number after the postal code and the city only adds itself" (
@@ -186,7 +161,7 @@ test "a phone number after the postal code and the city only adds itself" (
       lines = [address.replace("/", between.typed)] + later[..count]
       for at in 1..=lines.size {
         pasted = (lines[..at] + [phone] + lines[at..]).join(between.typed)
-        check_only_adds(writer, lines.join(between.typed), pasted, phone, is_below: true)
+        check_adds_number(writer, lines.join(between.typed), pasted, phone, is_below: true)
       }
     }
   }
@@ -222,7 +197,7 @@ test "a phone number before the city only adds itself, if the rest has a street"
     expect plain.text_of(:street) is not none and plain.text_of(:house_number) is not none
     for at in 0..=above.size {
       pasted = (lines[..at] + [phone] + lines[at..]).join(between.typed)
-      check_only_adds(writer, lines.join(between.typed), pasted, phone, is_below: false)
+      check_adds_number(writer, lines.join(between.typed), pasted, phone, is_below: false)
     }
   }
 }
@@ -240,7 +215,7 @@ test "that goes for a street that has a phone number's form too" (
   plain = "Al\n{street}\n{rest}"
   expect writer.read(plain).text_of(:house_number) == houses
   for middle in ["{street}\n{phone}", "{phone}\n{street}"] {
-    check_only_adds(writer, plain, "Al\n{middle}\n{rest}", phone, is_below: false)
+    check_adds_number(writer, plain, "Al\n{middle}\n{rest}", phone, is_below: false)
   }
 }
 
@@ -284,13 +259,14 @@ test "a name is a guess just if more than phone numbers and signs follow it" (
 
 test "signs in place of an empty cell only add themselves" (between: Divider) {
   signs = each("-", "–", "----", "?", ".", "* * *")
+  added = Part { field: :unclassified, text: signs }
   writer = samples.template_writer()
   for known in city_first {
     cells = "Al Long/{known.before_code}".split('/').map(cell => "{cell}")
       + ["{known.code}", name_of(known.country, 0)]
     for at in 0..cells.size {
       pasted = (cells[..at] + ["{signs}"] + cells[at..]).join(between.typed)
-      check_only_adds(writer, cells.join(between.typed), pasted, signs)
+      check_only_adds(writer, cells.join(between.typed), pasted, _ => added)
     }
   }
 }
@@ -376,21 +352,6 @@ test "a soft hyphen anywhere in a word changes no reading, and is kept with the 
       expect samples.outline(record).contains(typed) == samples.outline(expected).contains(word)
     }
   }
-}
-
-// A record, or why there's none.
-type Answer = record(Address) | refusal(Refusal)
-
-fn answer_to(writer: LabelWriter, pasted: Str, code: Str) -> Answer {
-  record = (if code.is_empty() {
-    writer.read(pasted)
-  } else {
-    writer.read_as(pasted, code)
-  }) catch e {
-    return :refusal(e)
-  }
-
-  :record(record)
 }
 
 test "zero-width spaces anywhere in a paste change no answer" (
