@@ -104,7 +104,7 @@ test "a phone number that a country's name leads doesn't move a complete address
   expect record.country == plain.country and record.parts == plain.parts + [phone]
 }
 
-test "such a name counts if the paste would be refused without it" {
+test "a name that leads a phone number counts if the paste would be refused without it" {
   top = each("Al\nRua Augusta 1500\nSantos", "Al\nRua Augusta 15000\nSantos\nSP")
   expect samples.name_only_writer().read(top) fails
   expect samples.name_only_writer().read("{top}\nBrasil 11010-000").country == "BR"

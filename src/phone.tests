@@ -11,13 +11,13 @@ test "a phone number has seven digits, a few signs, and at most one word first" 
   expect phones_in(pasted) == pasted
 }
 
-test "anything else isn't one" {
+test "too few digits, or any other word, rules out a phone number" {
   expect phones_in(
     each("Tel. 123 456", "Tel no 1234567", "1234567 home", "1234567 x2", "al1234567@a.de")
   ) == ""
 }
 
-test "nor is a keyword's number, or just a postal code" {
+test "a keyword's number, or just a postal code, isn't a phone number" {
   expect phones_in(each("Postfach 10 20 30 40", "Hofweg 1001-1003", "#1234567", "MO 65608 1234"))
     == ""
   expect phones_in(each("65608-1234", "USA 65608-1234", "CEP 01021-000")) == ""

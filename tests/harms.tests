@@ -218,7 +218,10 @@ test "a number with a short second half is one part, and is printed as pasted on
   }
 }
 
-test "so is a postal code, wherever its template puts it" (first: FirstHalf, second: SecondHalf) {
+test "a postal code with a short second half is one part, wherever its template puts it" (
+  first: FirstHalf,
+  second: SecondHalf,
+) {
   code = "{first.zero_pad(5)} - {second.zero_pad(3)}"
   lines = [`{recipient}`, `{street}, {house_number}`, `{postal_code} {city}`]
   (given, ending) = each(

@@ -238,13 +238,17 @@ test "an ordinary address is laid out as the model says, at every size" {
   compare(stock[..ordinary_size], each(0..49), each(false, true))
 }
 
-test "so are any parts in any order" (picks: Picks, max_width: Width, is_foreign: Bool) {
+test "any parts in any order are laid out as the model says" (
+  picks: Picks,
+  max_width: Width,
+  is_foreign: Bool,
+) {
   set_time_limit(120s)
   chosen = picks.map(pick => stock[Int(pick) % stock.size])
   compare(chosen + stock[..each(0, ordinary_size)], max_width, is_foreign)
 }
 
-test "so is one with a guessed district or city, with a region or without" (
+test "a guessed district or city is laid out as the model says, with a region or without" (
   max_width: Width,
   is_foreign: Bool,
 ) {
@@ -254,7 +258,7 @@ test "so is one with a guessed district or city, with a region or without" (
   compare(chosen, max_width, is_foreign, [:guessed(each(Field.district, :city))])
 }
 
-test "so are plain lines, whatever template their country has been given" {
+test "plain lines are laid out as the model says, whatever template their country has been given" {
   set_time_limit(120s)
   compare(stock.filter(((field, _)) => field is :plain_line | :unclassified), each(0..49), true)
 }

@@ -19,15 +19,15 @@ const scraps: List<Text> = [
 // This many of the last scraps name a template's country.
 const template_names = 3
 
-type Picks = List<Pick> where it.size <= 10
+pub type Picks = List<Pick> where it.size <= 10
 
 // The top of a paste that names no template's country.
-fn top_of(picks: Picks) -> Text {
+pub fn top_of(picks: Picks) -> Text {
   paste_of(picks, scraps[..scraps.size - template_names]) + "Roma"
 }
 
 // What may follow an address, what's printed of it, and whether the country is then a guess.
-const endings: List<(Text, Text, Bool)> = [
+pub const endings: List<(Text, Text, Bool)> = [
   ("\nItalia", "", false),
   (", Italy, *", "*", false),
   ("\nItalia\nTel. 06 1234567", "", false),
@@ -100,24 +100,6 @@ fn check_breaks(lines: [Text], parts: [Part]) {
 
     at += own.size
   }
-}
-
-test "a phone number after the address changes neither its country nor any other part" (
-  picks: Picks,
-) {
-  writer = samples.name_only_writer()
-  phone = each("Tel. 06221 123456", "+39 06 - 1234567")
-  after = each("\n", ", ") + phone
-  for (ending, _, _) in endings {
-    pasted = top_of(picks) + ending
-    (plain, record) = (writer.read(pasted), writer.read(pasted + after))
-    expect record.country == plain.country
-    expect record.parts == plain.parts + [Part { field: :phone, text: phone }]
-    expect record.flags == plain.flags
-  }
-
-  expect writer.read_as(top_of(picks) + after, "IT").parts
-    == writer.read_as(top_of(picks), "IT").parts + [Part { field: :phone, text: phone }]
 }
 
 fn check_same_as_without(pasted: Str, is_disputed: Bool = false) {

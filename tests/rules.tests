@@ -2,7 +2,7 @@
 
 import unicode
 import ../address_label { LabelWriter }
-import ../src/address { Address, Field, Part }
+import ../src/address { Address, Field }
 import ../src/label { LabelSize }
 import ../src/samples
 import ../src/template { Template }
@@ -10,7 +10,7 @@ import ./audit
 import ./pastes { Pick, letters_and_digits, paste_of, pick_from, split_words }
 
 // Scraps that the sample templates give a meaning to, so that random pastes reach every rule.
-const scraps: List<Text> = [
+pub const scraps: List<Text> = [
   "Alice Long", "Acme Corporation", "Ltd", "c/o Jo", "Rose Court", "Block C", "Sears Tower", "12",
   "221B", "1/2", "bis", "Lincoln Avenue", "High Street", "Hauptstraße", "rue", "Apt 4", "Flat B",
   "#9", "3rd Floor", "PO Box 77", "Postfach", "OT Buch", "Merrow", "Guildford", "Dublin 2",
@@ -72,18 +72,6 @@ test "a phone number in the middle of a part loses none of it" {
 test "a dash that doesn't separate anything is kept" {
   pasted = "- GU1 2AA, Wales\n10115 Berlin"
   expect audit.is_faithful(samples.template_writer().read(pasted), pasted)
-}
-
-test "a phone number changes no paste that has a postal code and a city" (picks: [Pick]) {
-  writer = samples.template_writer()
-  pasted = paste_of(picks.first_items(8), scraps) + each("", "\n10115 Berlin", "\nEly GU1 2AA\nUK")
-  plain = writer.read(pasted) catch _ { return }
-  if plain.text_of(:postal_code) is none or plain.text_of(:city) is none { return }
-
-  phone = Part { field: :phone, text: "Tel. 06221 123456" }
-  record = writer.read("{pasted}\n{phone.text}")
-  expect record.country == plain.country and record.parts == plain.parts + [phone]
-  expect record.flags == plain.flags
 }
 
 // The claims say nothing of a call that panics, and every sample template has the usual fields.

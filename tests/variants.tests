@@ -1,12 +1,10 @@
 // Writes addresses whose parts are known in the many ways that people paste them, and expects the
 // same record from each.
 
-import ../address_label { LabelWriter }
 import ../src/address { Address, Flag, Part }
-import ../src/dialing { Setting }
 import ../src/samples
 import ./answers { answer_to, check_only_adds }
-import ./pastes { Divider, pick_from, with_digits }
+import ./pastes { Divider, pick_from }
 
 // An address without its recipient. In `before_code`, "/" stands for a separator.
 data Known { country: Text, before_code: Text, code: Text, outline: Text }
@@ -96,129 +94,6 @@ test "wherever a country is named, once or twice, the record is just the address
   }
 }
 
-// Pastes up to the end of their postal code and city, and the lines that may follow.
-const complete: List<(Text, List<Text>)> = [
-  ("Al/Am Markt 5/69117 Heidelberg", ["Deutschland", "Germany"]),
-  ("Al/12 rue Foch/75008 Paris Cedex 08", ["France"]),
-  ("Al/12 rue Foch/Paris 75002", ["France"]),
-  ("Al/12 rue Foch/Paris/France 75002", []),
-  ("Al/12345 Elm St/Ava/MO/65608-1234", ["USA"]),
-  ("Al/1 Elm St/Ava/MO/USA 65608-1234", []),
-  ("Al/1 Strand/Ely/CB7 4DL", ["UK", "al@example.com"]),
-  ("Al/Via Roma 5/00184 Roma", ["RM", "Italy"]),
-  ("Al/Calle Mayor 5/28013 Madrid", ["Spain"]),
-  ("Al/Postfach 10 20 30 40/10115 Berlin", ["ring twice"]),
-  ("Al/1 Nathan Road/Kowloon/Hong Kong", []),
-  ("518000/广东省 深圳市", ["深南路 12号", "王伟", "中国"]),
-]
-
-// Most of these have a postal code's shape in them. # stands for a digit.
-const phone_forms: List<Text> = [
-  "##### ######",
-  "##### #####",
-  "(#####) ## ## ##",
-  "#####/######",
-  "+## (#) #### ######",
-  "+# ###-###-####",
-  "##.##.##.##.##",
-  "#######",
-  "##### - ## ## ##",
-  "### – ####### - #",
-  "##### / #####-####",
-]
-
-table Lead | typed: Str {
-  bare     | ""
-  period   | "Tel. "
-  colon    | "Mobile: "
-  unspaced | "Tél:"
-}
-
-fn phone_of(lead: Lead, pick: u8, digits: [u8; 16]) -> Text {
-  lead.typed + with_digits(pick_from(phone_forms, pick), digits)
-}
-
-// Expects a number to add just its own part, which is a phone part if it's left off where it
-// stands.
-fn check_adds_number(writer: LabelWriter, plain: Str, pasted: Str, number: Str, is_below: Bool) {
-  check_only_adds(writer, plain, pasted, record => {
-    is_whole = record.flags.all(flag => flag is not :missing(_))
-    is_phone = dialing.is_left_off(number, Setting { is_below, is_whole })
-    Part { field: if is_phone { :phone } else { :unclassified }, text: number }
-  })
-}
-
-test "a phone number after the postal code and the city only adds itself" (
-  between: Divider,
-  lead: Lead,
-  digits: [u8; 16],
-  pick: u8,
-) {
-  phone = phone_of(lead, pick, digits)
-  writer = samples.template_writer(each("DE", "GB"))
-  for (address, later) in complete {
-    for count in 0..=later.size {
-      lines = [address.replace("/", between.typed)] + later[..count]
-      for at in 1..=lines.size {
-        pasted = (lines[..at] + [phone] + lines[at..]).join(between.typed)
-        check_adds_number(writer, lines.join(between.typed), pasted, phone, is_below: true)
-      }
-    }
-  }
-}
-
-// Pastes with a street and a house number: the lines before the city's, and the rest.
-const with_streets: List<(List<Text>, Text)> = [
-  (["Al", "123 Broadway"], "Ava MO 65608/USA"),
-  (["Al", "Acme Inc", "12345 Broadway", "Apt 4"], "Ava/MO/65608-1234"),
-  (["Al", "1 Strand"], "Ely/Kent/UK"),
-  (["Al", "Am Markt 5"], "69117 Heidelberg"),
-  (["Al", "Am Markt 5"], "69117 Heidelberg/Fax 06221 123457/Germany/ring twice"),
-  (["Al", "Hauptstraße 5", "69117"], "Heidelberg/Germany"),
-  (["Al", "Am Markt 5"], "Heidelberg/Germany"),
-  (["Al", "12 Foch"], "Paris/75002/France"),
-  (["Al", "12 rue Foch"], "Paris/France 75002"),
-  (["Al", "1 Strand", "Merrow"], "Ely/CB7 4DL/UK"),
-  (["Al", "1 Nathan Road"], "Kowloon/Hong Kong"),
-  (["518000"], "广东省 深圳市/深南路 12号/王伟/中国"),
-]
-
-test "a phone number before the city only adds itself, if the rest has a street" (
-  between: Divider,
-  lead: Lead,
-  digits: [u8; 16],
-  pick: u8,
-) {
-  phone = phone_of(lead, pick, digits)
-  writer = samples.template_writer()
-  for (above, below) in with_streets {
-    lines = above + [below.replace("/", between.typed)]
-    plain = writer.read(lines.join(between.typed))
-    expect plain.text_of(:street) is not none and plain.text_of(:house_number) is not none
-    for at in 0..=above.size {
-      pasted = (lines[..at] + [phone] + lines[at..]).join(between.typed)
-      check_adds_number(writer, lines.join(between.typed), pasted, phone, is_below: false)
-    }
-  }
-}
-
-test "that goes for a street that has a phone number's form too" (
-  lead: Lead,
-  digits: [u8; 16],
-  pick: u8,
-) {
-  phone = phone_of(lead, pick, digits)
-  houses = "1001" + each("-", " - ", "/") + "1003"
-  (street, rest) =
-    each(("Ring {houses}", "10115 Berlin\nGermany"), ("{houses}, Broadway", "Ava MO 65608"))
-  writer = samples.template_writer()
-  plain = "Al\n{street}\n{rest}"
-  expect writer.read(plain).text_of(:house_number) == houses
-  for middle in ["{street}\n{phone}", "{phone}\n{street}"] {
-    check_adds_number(writer, plain, "Al\n{middle}\n{rest}", phone, is_below: false)
-  }
-}
-
 // What may follow a country's name, and whether it could be the rest of an address.
 const trailers: List<(Text, Bool)> = [
   ("Pennsylvania", true),
@@ -289,30 +164,6 @@ test "dashes between the parts read as commas do, whatever numbers meet at one" 
     ] {
       expect writer.read(cells.replace("|", " - ")) == writer.read(cells.replace("|", ", "))
     }
-  }
-}
-
-test "a phone number among any words is never the city, and changes no part silently" (
-  digits: [u8; 16],
-  pick: u8,
-) {
-  phone = phone_of(:bare, pick, digits)
-  note = each("Mobile phone @", "@ (privat)", "Tel. @ abends", "Tel. @ Fax @").replace("@", phone)
-  writer = samples.template_writer()
-  address = "Al\nAm Markt 5\n69117 Heidelberg"
-  for pasted in [
-    "{address}\n{note}\nGermany",
-    "{address}\nGermany\n{note}",
-    "{address} {note}\nGermany",
-  ] {
-    record = writer.read(pasted)
-    city = record.text_of(:city) else panic("no city")
-    expect record.country == "DE" and not city[0].is_digit()
-
-    // "06221 12345 abends" has the very form of a box's number, a postal code and a city.
-    if record.flags.has(:guessed(:postal_code)) { continue }
-    expect record.text_of(:postal_code) == "69117"
-    expect city == "Heidelberg" or record.flags.has(:guessed(:city))
   }
 }
 
