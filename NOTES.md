@@ -10,8 +10,8 @@
    that's flagged as a guess is never given up, unless the record has a region.
 6. A country is never guessed silently. It's flagged as a guess if its name is after the postal code and the
    city, and anything but phone numbers and signs follows it. Unless I give the code, it's also flagged if
-   another country's name is alone on a line, or only stands before a postal code, where a name alone at the
-   end outranks it. The name of a listed place doesn't count as another country's.
+   another country's name is alone on a line. A name alone at the end outranks another's that only stands
+   before a postal code, and is then flagged too. A listed place's name doesn't count as another country's.
 7. For a country with a template, moving its name from the end to just before a postal code that follows the
    city doesn't change the record. This doesn't cover a name that's also a listed place, or a move that leaves
    another country's name alone at the end.
@@ -49,7 +49,8 @@ Words and separators:
     after it, so "Flat 3 - 12 High Street" is two parts.
 
 Finding the country:
-- Two countries can't share a code, a name or an alias, whether or not they have templates.
+- Two countries can't share a code, a name or an alias, whether or not they have templates. A name-only country's
+  names are checked as a template's are, with the same errors, and it can't be home.
 - A country's name counts if it stands alone at the end, or follows that country's postal code and a
   city. One that's also a listed region or city, such as Georgia, needs the postal code, and is flagged.
   So is one that's between the postal code and the city.
@@ -66,19 +67,28 @@ Finding the country:
   shape. A name-only country has no such shape, so "Lebanon 17042 / USA" isn't flagged.
 - The record's country may be named again before its postal code, or alone just before a name that counts.
   None of those names is a part. Another country's name, or a listed place's, is kept.
+- `read_as` heeds no name but those of the country that it's given.
 - If no country of either kind is named, it's inferred from the postal code and flagged as a guess. The
   paste is refused if countries tie and none is home, or if words that could be a country follow the code.
 
 Phone numbers:
 - The rules for reading call anything with a phone number's form a phone number. Only those that README.md
   says are left off become phone parts. Where a number could be something that the mail needs, it's printed.
-- Any template's keyword or postal code rules a phone number out, so "555-1234" isn't one if there's a template
-  for Japan.
+- A number doesn't have that form if its word is any template's keyword, or if its digits are just one of any
+  template's postal codes. So "555-1234" isn't one if there's a template for Japan.
+- A number is never left off if its leading word is an e-mail address or has a digit. A few words, such as "Office"
+  and "T", count as no word at all. A phone word's colon may be spaced, as in "Tél. : 01 23 45 67 89".
+- Where a template has the street after the city, a number is only below the address once a street and a house
+  number have been found too.
 - A phone word's number is what follows it, if that has only digits and signs up to the next separator, or begins
   with six digits or more. So "Handy - 12 High Street" is two parts. With a colon, "Office", "T" and their like
-  count as phone words here. A phone part has a space for the tabs after its word.
+  count as phone words here. Any other word before a tab or a dash is a part of its own, as in
+  "Schweiz - +41 79 123 45 67". A phone part has its leading word, and a space for any tabs after that.
 - A number that's left off wherever it stands is taken out first, and the rest is read as if it weren't
   there. So a template's country with nothing but such numbers is refused as empty.
+- With a template, a number that isn't left off is one unclassified part if it's after the postal code and the
+  city, and the rest is read as if it weren't there. So is one before the city, if the rest has a street and a
+  house number.
 - A phone number between two commas of a part, as in "Acme, 030 1234567, Ltd", is listed after it.
 - A paste is read without its other phone numbers at most four times, each with more of the earlier ones
   put back. If none of those finds the postal code and the city before the rest, it's read as pasted.
@@ -94,13 +104,14 @@ Phone numbers:
 Finding the other parts:
 - A city that follows its postal code can't begin with a number, unless the template lists it, as it
   might "9 de Julio". One with more than two digits in it is flagged as a guess.
+- Where the postal code belongs before the city, a paste that ends with its country and has no other city gets
+  the leftover before the code, as in "Paris, 75002, France".
 - Of the numbers with a postal code's shape, only the eight nearest the city's end are considered.
 - Where the house number follows the street, it's the line's last number. If there's another that isn't
   an ordinal such as "17.", it's flagged as a guess.
-- Only a letter from a to z, with or without an accent, can end a house's or an apartment's number as a word of
-  its own. So "5 B" is a house number, but the "Б" of "5 Б" is unclassified.
+- A lone letter after a house's or an apartment's number is only taken into it if it's one of a to z, with or
+  without an accent. So "5 B" is a house number, but the "Б" of "5 Б" is unclassified.
 - A street with its number on the wrong side is kept as pasted, and the number is flagged as missing.
-- A region that the template doesn't list may be read as the city.
 - A district that's known only by its position is flagged as a guess.
   It stays unclassified, and the city is flagged, if only a space is between a city and a region that
   the template puts on different lines, since "North Devon" may be one name.
@@ -109,6 +120,15 @@ Finding the other parts:
   keyword is a street's.
 
 Reading for a name-only country:
+- If a paste names no template's country, the last name-only name that counts decides, before any guess from a
+  postal code. Phone numbers and signs after it are passed over.
+- A name counts if it's alone at the end, as in "Roma, Italy". It counts as a guess after a separator, if each
+  word after it has a digit or "@", as in "India 560001". So it does at the end, with a digit between it and the
+  last separator, as in "00184 Roma Italy".
+- A name doesn't count where it's a template's listed place, or ends one or a template's name, as in "Georgia",
+  "New Mexico" and "Northern Ireland".
+- Each pasted line is a plain line, but for its phone numbers. If all else that comes before the name is on one
+  line, the paste is cut at every separator instead. The name is only taken out if it stands alone.
 - The paste's start counts as a separator. A name stands alone if only signs are between it and the next
   separator. Only the longest name that ends at a word is tried, so "Papua New Guinea" is never Guinea.
 - A name that leads a phone number's form, as in "Brasil 01304-001", only counts if nothing before it gives
@@ -118,8 +138,8 @@ Reading for a name-only country:
 - A line stays one part when the name is taken out of it, so "Kyiv, Ukraine, 01001" is "Kyiv, 01001".
   A phone part, or any phone number after the name, divides its line, so that the words keep their order.
 - Phone parts don't count in deciding whether the address was pasted on one line.
-- `read_as` looks only for the given country's names, and flags one that `read` would for its place. It doesn't
-  count one at the end of a longer place, as in "New Mexico".
+- With `read_as`, the paste needn't name the country. A name is flagged if `read` would flag it for its place. It
+  counts even if it's a listed place, but not at the end of a longer one, as in "New Mexico".
 - If `read_as` finds no name, it cuts the paste as if the name were before any final phone numbers and
   signs. Each of those numbers that isn't left off is a plain line of its own, with no flag, since it may
   be the postal code.
@@ -128,7 +148,7 @@ Layout:
 - Width is in fixed-width columns: 中 takes two, a soft hyphen one, and a combining accent none.
 - The caller names the home country, and any other is foreign.
 - Mail within the home country has no country line. A country's name is never abbreviated or joined.
-- A phone part may be blank, unlike any other.
+- A stored phone part may be blank, unlike any other part.
 - Unclassified text starts its own line, under the part that it followed. It's never abbreviated.
 - Lines are joined from the top, with ", ". Abbreviations are applied all at once, or not at all.
 - A wide line is wrapped between words. A house number stays with the street's nearest word, and a

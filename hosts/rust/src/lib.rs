@@ -2,6 +2,11 @@
 
 use stet_address_label::{Abbreviation, Field, Keywords, NameOnlyCountry, Template};
 
+/// This has `cargo test` run README.md's example.
+#[cfg(doctest)]
+#[doc = include_str!("../../../README.md")]
+struct Readme;
+
 pub fn templates() -> Vec<Template> {
     vec![germany(), france(), britain(), united_states(), japan()]
 }

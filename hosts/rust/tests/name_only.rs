@@ -157,32 +157,6 @@ fn a_stored_record_stays_plain_once_its_country_has_a_template() {
 }
 
 #[test]
-fn finding_a_name_has_the_limits_that_the_readme_gives() {
-    for (pasted, country, is_guess) in [
-        ("Al / 12 Elm St / Lebanon 17042", "LB", true),
-        ("Al / 12 Elm St / Lebanon, PA 17042", "US", true),
-        ("Al / 12 Elm St / 10314 Staten Island", "IS", true),
-        ("Al / Am Markt 5 / 10115 Berlin / Jordan", "JO", false),
-        ("Al / 12 rue Foch / Paris, France 75002 / Jordan", "JO", true),
-        ("Jordan / Am Markt 5 / 10115 Berlin / Germany", "DE", true),
-        ("Al / 00184 Roma, Italia / Milano | Paris | Hong Kong", "HK", false),
-        ("Al / 12 avenue Lumumba / Kinshasa / Congo", "CG", false),
-        ("Al / Via Roma 5 / 00184 Roma / Italy +39 06 1234567", "DE", true),
-    ] {
-        let record = read(pasted);
-        assert_eq!(record.country, country);
-        assert_eq!(record.flags.contains(&Flag::GuessedCountry), is_guess, "{pasted}");
-    }
-
-    for pasted in ["Al / Via Roma 5 / Roma Italy", "Al / Via Roma 5 / Roma / Italy / ring twice"] {
-        assert_eq!(read_with(&writer(), pasted), Err(Refusal::NoCountry));
-    }
-
-    let record = read("Al / Santos / Brasil / 11010-000");
-    assert_eq!(record.flags, [Flag::Unclassified("11010-000".into()), Flag::AsPasted]);
-}
-
-#[test]
 fn a_name_at_the_end_outranks_one_before_a_house_number() {
     for title in ["Sales Manager, Germany", "Sales Director, USA"] {
         let top = format!("Jane Doe / {title} / 10230 Jasper Ave / Edmonton, AB T5J 4P6");

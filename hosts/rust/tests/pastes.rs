@@ -193,18 +193,6 @@ fn a_soft_hyphen_in_the_name_is_ignored() {
 }
 
 #[test]
-fn reading_has_the_limits_that_the_readme_gives() {
-    assert!(read("Al, 5 Church Street, Wales, UK").flags.contains(&Flag::Missing(Field::City)));
-
-    let record = read("Al, 12 rue Foch, ring twice, 75002, France");
-    assert_eq!((text_of(&record, Field::City), record.flags), ("ring twice".into(), vec![]));
-
-    let record = read("Al, 12 rue Foch, 93290 Tremblay en France");
-    assert_eq!(text_of(&record, Field::City), "Tremblay en");
-    assert_eq!(record.flags, [Flag::GuessedCountry]);
-}
-
-#[test]
 fn a_firm_or_a_detail_numbered_in_words_may_be_given_up() {
     let rest = "12 High Street / Guildford, GU1 2AA";
     for detail in ["Acme Ltd", "Block Two"] {
