@@ -96,7 +96,6 @@ fn record_of(
 
   above = phone.only_sure(phone.find(pasted[..end], 0, known))
   below = phone.find(pasted, start, known)
-  proof phone.join_up(above, below, pasted, end)
   parts = parts_of(pasted, above + below, ending, weakest_cut(pasted[..end], above), known)
   if parts.all(part => part.field == :phone) { fail Refusal.empty }
 

@@ -69,8 +69,8 @@ pub spec fn are_faithful(
   }
 }
 
-// Returns the best candidates, of which there are several if countries tie. Every word is read, so
-// any phone number has to have been set aside.
+// Returns the best candidates, of which there are several if countries tie. It reads every word
+// that it's given, so phones_aside.stet takes phone numbers out first.
 pub fn find(pasted: [Word], known: [Country], hint: Hint) -> List<Candidate> fails Refusal {
   claim if succeeds { are_faithful(result, pasted, known, hint) }
 

@@ -240,10 +240,3 @@ pub fn add_to(edit record: Address, starts: [Size], address_end: Size?, numbers:
   record.flags.retain(flag => flag is not :unclassified(_))
   record.flags = address.unclassified_flags(record.parts) + record.flags
 }
-
-// The numbers before `end` and those from there on make one list of the paste's numbers.
-pub proof fn join_up(above: [PhoneLike], below: [PhoneLike], pasted: [Word], end: Size) {
-  require end <= pasted.size, are_from(above, pasted[..end]), are_from(below, pasted)
-  require every number in below { end <= number.span.from }
-  claim are_from(above + below, pasted)
-}
